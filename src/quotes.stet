@@ -1,0 +1,100 @@
+// Finds direct quotations. Wherever the marks could be read in two ways, the quotation is taken to
+// be the longer one, since changing somebody's words is worse than leaving the writer's alone.
+import ./chars
+
+// One that isn't closed runs to the end of the text.
+pub data Quotation { end: Size, is_closed: Bool }
+
+// Returns the quotation that opens at this offset, if one does.
+pub fn quotation_at(text: Str, start: Size) -> Quotation? {
+  end = match chars.after(text, start) {
+    '>' if chars.before(text, start) == '\n' => some(start + text[start..].find_or_end('\n'))
+    '"' | '“' | '„' | '«' | '”' if not is_inch_mark(text, start) => double_end(text, start)
+    '\'' | '‘' if opens_single(text, start) => single_end(text, start)
+    else => return none
+  }
+
+  Quotation { end: end else text.size, is_closed: end is not none }
+}
+
+fn past_char(text: Str, at: Size) -> Size { at + chars.after(text, at).utf8_size() }
+
+fn is_inch_mark(text: Str, at: Size) -> Bool {
+  chars.after(text, at) is '"' | '”'
+    and chars.before(text, at).is_digit()
+    and not chars.is_in_word(chars.after(text, past_char(text, at)))
+}
+
+// Whether the mark here, inside a quotation, opens another. In German, “ is a closing mark.
+fn opens_double(text: Str, at: Size) -> Bool {
+  match chars.after(text, at) {
+    '„' | '«' => true
+    '“' => follows_gap(text, at)
+    '"' => follows_gap(text, at) and not chars.after(text, at + 1).is_space()
+    else => false
+  }
+}
+
+fn follows_gap(text: Str, at: Size) -> Bool {
+  before = chars.before(text, at)
+  before.is_space() or before is '(' | '['
+}
+
+fn double_end(text: Str, start: Size) -> Size? {
+  var at = past_char(text, start), depth = 1
+  var possible_end: Size? = none
+  while at < text.size {
+    c = chars.after(text, at)
+    next = past_char(text, at)
+    if opens_double(text, at) {
+      if possible_end is not none { return possible_end }
+
+      // A long quotation repeats its opening mark at each paragraph.
+      if not text[..at].ends_with("\n\n") { depth += 1 }
+    } else if c is '"' | '“' | '”' | '»' {
+      if depth > 1 {
+        depth -= 1
+      } else if is_inch_mark(text, at) {
+        possible_end = next
+      } else {
+        return next
+      }
+    }
+
+    at = next
+  }
+
+  possible_end
+}
+
+// An apostrophe at the start of a word may stand for missing letters, as in '90s.
+fn opens_single(text: Str, at: Size) -> Bool {
+  rest = text[past_char(text, at)..]
+  is_elision = rest.bytes is ['0'..='9', '0', 's', ..]
+    or ["til ", "em ", "em.", "em,", "cause "].any(word => rest.starts_with(word))
+  before = chars.before(text, at)
+  (before.is_space() or before is '(' | '[' | '—' | '–' | '-' | ':')
+    and not chars.after(rest, 0).is_space()
+    and not is_elision
+}
+
+// A mark after a letter may be an apostrophe, as in "the kids' school". So it ends the quotation
+// only if no later mark does.
+fn single_end(text: Str, start: Size) -> Size? {
+  var at = past_char(text, start)
+  var possible_end: Size? = none
+  while at < text.size {
+    c = chars.after(text, at)
+    next = past_char(text, at)
+    is_over = (c is '\'' | '‘' and opens_single(text, at)) or text[at..].starts_with("\n\n")
+    if is_over and possible_end is not none { break }
+    if c is '\'' | '’' and not chars.is_in_word(chars.after(text, next)) {
+      if chars.before(text, at) is not 's' | 'n' { return next }
+      possible_end = next
+    }
+
+    at = next
+  }
+
+  possible_end
+}

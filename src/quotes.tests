@@ -1,0 +1,47 @@
+// Returns the text with brackets around each quotation.
+fn bracketed(text: Str) -> Text {
+  var out = "", at: Size = 0
+  while at < text.size {
+    if quotation_at(text, at) is some(quotation) {
+      out.add("[{text[at..quotation.end]}{if quotation.is_closed { "]" } else { "" }}")
+      at = quotation.end
+    } else {
+      out.push_char(chars.after(text, at))
+      at = past_char(text, at)
+    }
+  }
+
+  out
+}
+
+fn check(expected: Str) {
+  expect bracketed(expected.replace("[", "").replace("]", "")) == expected
+}
+
+test "each kind of mark" {
+  check(`She said ["I sent it,"] and [“it's lost”] and [«non»] and [„nein“] too.`)
+  check(`She said ['I didn't'] and [‘he won’t’] too.`)
+  check("It says:\n[> She is late.]\nShe isn't > 65.")
+}
+
+test "a quotation inside another doesn't end it" {
+  check(`["He said "she lied" to her"] she says`)
+  check(`[“He said “she lied” to her”] she says`)
+  check(`[“He said “$5 is hers” to her”] she says`)
+  check(`["He said 'she lied' to her"] she says`)
+}
+
+test "apostrophes and inches aren't quotations" {
+  check(`The kids' school, in the '90s, had a 30" door 'til now.`)
+  check(`['The kids' school was callin' her'] she says`)
+  check(`["The 30" door is hers"] she says`)
+  check(`["Call 311"] she says, ["now"]`)
+  check(`['Yes'] she says, ['now']`)
+}
+
+test "a quotation may run over paragraphs" {
+  check("[\"She left.\n\n\"She came back.\"] She")
+  check("[“She left.\n\nShe came back.”] She")
+}
+
+test "one that isn't closed runs to the end" { check("She said [\"he left.\n\nHe did.") }
