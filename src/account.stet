@@ -1,0 +1,54 @@
+// The account as the caseworker typed it, with her tags and her answers. Every letter is worked
+// out afresh from this.
+import json { Json }
+import ./people { Form, PersonId }
+
+// What the writer has said that a word means.
+pub type Answer =
+  | tagged(PersonId)  // She picked this name from the list as she typed.
+  | person(PersonId)
+  | person_as(PersonId, Form)
+  | verb_of(PersonId)
+  | short_for_is
+  | short_for_has
+  | ownership  // The 's of "Ms. Vale's form".
+  | as_typed
+
+pub Answer is Json
+
+pub fn Answer.who(self) -> PersonId? {
+  match self {
+    :tagged(id) | :person(id) | :person_as(id, _) | :verb_of(id) => id
+    :short_for_is | :short_for_has | :ownership | :as_typed => none
+  }
+}
+
+// A mark counts only while its bytes are exactly one word, so an answer about "her" says nothing
+// once that has grown into "here".
+pub data Mark { start: Size, end: Size, answer: Answer } where start < end
+pub Mark is Json
+
+pub data Account { text: Text = "", marks: List<Mark> = [] }
+pub Account is Json
+
+// The marks on either side stay with their words, and any that the change cuts into are dropped.
+pub fn Account.replace(edit self, start: Size, end: Size, replacement: Str) {
+  require start <= end <= @text.size
+
+  @text = "{@text[..start]}{replacement}{@text[end..]}"
+  @marks.retain(mark => mark.end <= start or end <= mark.start)
+  growth = replacement.size - (end - start)
+  for edit mark in @marks {
+    if mark.start >= end {
+      mark = Mark { ..mark, start: mark.start + growth, end: mark.end + growth }
+    }
+  }
+}
+
+// Records an answer, in place of any earlier one about the same words.
+pub fn Account.mark(edit self, mark: Mark) {
+  claim @text == old @text
+
+  @marks.retain(other => other.end <= mark.start or mark.end <= other.start)
+  @marks.push(mark)
+}
