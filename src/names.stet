@@ -1,0 +1,47 @@
+// Recognizes people's names in the text, whether they were tagged, typed out or pasted.
+import ./chars
+import ./lexicon
+import ./people { Person, PersonId }
+
+// One way in which a name may be written. "Ms. Vale" is certain, but "Vale", "Mr. Vale" and a name
+// of one word, such as "May", could be someone or something else.
+pub data Spelling { text: Text, person: PersonId, is_certain: Bool }
+
+pub fn without_article(name: Str) -> Str { name.trim_prefix("the ").trim_prefix("The ") }
+
+// Lists the longest spellings first, and of two that are alike, the certain one.
+pub fn spellings(people: [Person]) -> List<Spelling> {
+  var all = List<Spelling>()
+  for id, person in people {
+    full = without_article(person.name)
+    parts = full.words().list()
+    for article in ["", "the ", "The "] {
+      text = "{article}{full}"
+      is_certain = text.contains(" ")
+      all.push(Spelling { text: chars.capitalize(text), person: id, is_certain })
+      all.push_unique(Spelling { text, person: id, is_certain })
+    }
+
+    for text in shortenings(parts, is_organization: person.goes_by("it") or full != person.name) {
+      all.push(Spelling { text, person: id, is_certain: false })
+    }
+  }
+
+  all.sorted_by(spelling => (-spelling.text.size, not spelling.is_certain))
+}
+
+fn shortenings(parts: [Str], is_organization: Bool) -> List<Text> {
+  [first, .., last] = parts else return []
+  if is_organization {
+    return ["the {last}", "The {last}", "the {first}", "The {first}"]
+  }
+
+  var short: List<Text> = [last]
+  if not lexicon.titles.has(first.lower_ascii().trim_suffix(".")) { short.push(first) }
+  for title in lexicon.titles {
+    short.push("{chars.capitalize(title)} {last}")
+    short.push("{chars.capitalize(title)}. {last}")
+  }
+
+  short
+}

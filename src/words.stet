@@ -1,0 +1,155 @@
+// Splits an account into sentences of words.
+import unicode
+import ./account { Account, Answer }
+import ./chars
+import ./lexicon
+import ./names { Spelling }
+import ./people { Person, PersonId }
+import ./quotes
+
+// A whole name is one word, and so is a whole quotation. An ending is the 's or 'll of the word
+// before it.
+pub type Kind = plain | name | possible_name | ending | punctuation | quotation(is_closed: Bool)
+
+pub data Word {
+  gap: Text,  // the white space before it
+  text: Text,
+  key: Text,  // in lower case, with straight apostrophes
+  start: Size,
+  kind: Kind,
+  named: List<PersonId>,  // whose name it may be, or who is named inside the quotation
+  answer: Answer?,
+}
+
+pub type Sentence = List<Word>
+
+pub fn Word.end(self) -> Size { @start + @text.size }
+pub fn Word.is_name(self) -> Bool { @kind is :name | :possible_name }
+
+pub fn split(account: Account, people: [Person]) -> List<Sentence> {
+  text = account.text
+  spellings = names.spellings(people)
+  answers = Map.of(account.marks, mark => ((mark.start, mark.end), mark.answer))
+  var sentences = List<Sentence>(), sentence = List<Word>(), at: Size = 0
+  loop {
+    (gap, rest) = unicode.split_prefix_where(text[at..], c => c.is_space())
+    if rest.is_empty() { break }
+    start = at + gap.size
+    (kind, end, named) = read_word(text, start, spellings)
+    key = unicode.lower(text[start..end]).replace("’", "'")
+    word = Word {
+      gap,
+      text: text[start..end],
+      key,
+      start,
+      kind,
+      named,
+      answer: answers.get((start, end)),
+    }
+
+    if starts_sentence(word, sentence) { sentences.push(replace(edit sentence, [])) }
+    sentence.push(word)
+    at = end
+  }
+
+  if not sentence.is_empty() { sentences.push(sentence) }
+  sentences
+}
+
+fn read_word(text: Str, start: Size, spellings: [Spelling]) -> (Kind, Size, List<PersonId>) {
+  if quotes.quotation_at(text, start) is some(quotation) {
+    return (
+      :quotation(quotation.is_closed),
+      quotation.end,
+      named_in(text[start..quotation.end], spellings),
+    )
+  }
+
+  if ending_size(text, start) is some(size) { return (:ending, start + size, []) }
+  if name_at(text, start, spellings) is some(name) { return name }
+  first = chars.after(text, start)
+  if not chars.is_in_word(first) { return (:punctuation, start + first.utf8_size(), []) }
+
+  var end = start + first.utf8_size()
+  while not is_word_end(text, end) { end += chars.after(text, end).utf8_size() }
+  if chars.after(text, end) == '.' and is_abbreviation(text[start..end]) { end += 1 }
+  (:plain, end, [])
+}
+
+// A hyphenated word, an address such as her@example.org, and "she/her" are each one word.
+fn is_word_end(text: Str, at: Size) -> Bool {
+  c = chars.after(text, at)
+  if c is not '\'' | '’' | '-' | '.' | '/' | '@' | '_' { return not chars.is_in_word(c) }
+  ending_size(text, at) is not none or not chars.is_in_word(chars.after(text, at + c.utf8_size()))
+}
+
+fn ending_size(text: Str, at: Size) -> Size? {
+  mark = chars.after(text, at)
+  if mark is not '\'' | '’' or chars.before(text, at).is_space() { return none }
+  (letters, _) = unicode.split_prefix_where(text[at + mark.utf8_size()..], chars.is_in_word)
+  if letters.lower_ascii() is "s" | "re" | "ve" | "ll" | "d" | "" {
+    mark.utf8_size() + letters.size
+  } else {
+    none
+  }
+}
+
+fn name_at(text: Str, start: Size, spellings: [Spelling]) -> (Kind, Size, List<PersonId>)? {
+  rest = text[start..]
+  best = try spellings.first_where(
+    each => rest.starts_with(each.text) and is_word_end(rest, each.text.size)
+  )
+  var named = List<PersonId>()
+  for each in spellings {
+    if each.text == best.text and each.is_certain == best.is_certain {
+      named.push_unique(each.person)
+    }
+  }
+
+  (
+    if best.is_certain and named.size == 1 { :name } else { :possible_name },
+    start + best.text.size,
+    named,
+  )
+}
+
+fn named_in(quotation: Str, spellings: [Spelling]) -> List<PersonId> {
+  var all = List<PersonId>()
+  for (at, _) in unicode.char_indices(quotation) {
+    if chars.is_in_word(chars.before(quotation, at)) { continue }
+    (_, _, named) = name_at(quotation, at, spellings) else continue
+    for id in named { all.push_unique(id) }
+  }
+
+  all
+}
+
+fn is_abbreviation(word: Str) -> Bool {
+  key = word.lower_ascii()
+  is_initial = word.char_count() == 1 and chars.is_capitalized(word)
+  is_title = word.size <= 4 and lexicon.titles.has(key) and key != "miss"
+  is_initial
+    or is_title
+    or word.bytes is [.., '.', 'a'..='z' | 'A'..='Z']
+    or lexicon.abbreviations.has(key)
+}
+
+pub fn Word.starts_paragraph(self) -> Bool { @gap.count("\n") >= 2 }
+
+fn starts_sentence(word: Word, so_far: [Word]) -> Bool {
+  last = so_far.last_where(each => each.key != ")") else return false
+  if word.gap.is_empty() { return false }
+  is_new_item =
+    word.gap.contains("\n") and (word.key is "-" | "*" | "•" or last.key.starts_with(">"))
+  if word.starts_paragraph() or is_new_item { return true }
+  is_capitalized = chars.is_capitalized(word.text)
+  match last.kind {
+    :punctuation => last.key is "." | "!" | "?"
+    :quotation(_) => is_capitalized and last.text.char_list() is [.., '.' | '!' | '?', _]
+    // The period of "5 p.m." ends a sentence before "She", but not before "Monday".
+    else => last.key.ends_with(".")
+      and not lexicon.titles.has(last.key.trim_suffix("."))
+      and is_capitalized
+      and (word.kind is :name or lexicon.is_function_word(word.key))
+  }
+}

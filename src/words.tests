@@ -1,0 +1,54 @@
+import ./samples { everyone, lee, vale }
+
+fn sentences(text: Str) -> List<Sentence> { split(Account { text }, everyone()) }
+
+fn shown(text: Str) -> Text {
+  sentences(text).map(sentence => sentence.map(word => word.text).join("|")).join(" // ")
+}
+
+expect shown("Ms. Vale's form isn't here. She’ll call!")
+  == "Ms. Vale|'s|form|isn't|here|. // She|’ll|call|!"
+
+expect shown("The Benefits Office has Sam Jones' file")
+  == "The Benefits Office|has|Sam Jones|'|file"
+
+expect shown("Dr. Fox came at 5 p.m. Monday, or 6 p.m. He left")
+  == "Dr.|Fox|came|at|5|p.m.|Monday|,|or|6|p.m. // He|left"
+
+expect shown(`She said "No. Never." He left.`) == `She|said|"No. Never." // He|left|.`
+expect shown("her@example.org she/her Vale-Smith") == "her@example.org|she/her|Vale-Smith"
+expect shown("Facts\n\nShe\nleft\n- one") == "Facts // She|left // -|one"
+
+test "part of a name, or a name of one word, is only possibly that person" {
+  expect sentences(each("Vale", "Mr. Vale", "Ms Vale", "Sam", "the Office", "Kai"))
+      .flat_map(all => all.map(word => word.kind))
+    == [:possible_name]
+}
+
+test "a quotation knows who is named in it" {
+  expect sentences(`"Mr. Lee met Ms. Vale's son"`)[0][0].named == [lee, vale]
+}
+
+const pieces = [
+  "\"",
+  "'",
+  "’",
+  "“",
+  "”",
+  ">",
+  " ",
+  "\n",
+  ".",
+  "-",
+  "s",
+  "é",
+  "\u{301}",
+  "5",
+  "Ms. Vale",
+]
+
+test "splitting loses nothing but the white space at the end" (picks: List<u8>, extra: Text) {
+  text = picks.map(pick => pieces[Int(pick) % pieces.size]).join("") + extra
+  joined = sentences(text).flat_map(sentence => sentence.map(word => word.gap + word.text)).join("")
+  expect text.starts_with(joined) and unicode.trim(text[joined.size..]).is_empty()
+}
