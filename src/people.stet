@@ -48,8 +48,6 @@ pub fn Pronouns.has(self, word: Str) -> Bool {
   Form.all.any(form => @spells(form, word))
 }
 
-pub fn Pronouns.takes_plural_verb(self) -> Bool { @subject == "they" }
-
 fn from_forms(forms: [Str]) -> Pronouns? {
   [subject, object, determiner, possessive, reflexive] = forms else return none
   Pronouns { subject, object, determiner, possessive, reflexive }

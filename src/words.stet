@@ -6,6 +6,7 @@ import ./lexicon
 import ./names { Spelling }
 import ./people { Person, PersonId }
 import ./quotes
+import ./roles { Role }
 
 // A whole name is one word, and so is a whole quotation. An ending is the 's or 'll of the word
 // before it.
@@ -19,6 +20,7 @@ pub data Word {
   kind: Kind,
   named: List<PersonId>,  // whose name it may be, or who is named inside the quotation
   answer: Answer?,
+  role: Role = :literal,
 }
 
 pub type Sentence = List<Word>

@@ -1,0 +1,160 @@
+// Words a sentence for one reader, once each word's role is known.
+import unicode
+import ./chars
+import ./people { Form, Person, PersonId }
+import ./roles { Ending, Mention }
+import ./words { Word }
+
+// How a letter refers to someone at one place.
+type Voice =
+  | you
+  | name
+  | pronoun(Text)
+  | pronoun_and_name(Text)  // A name alone can't stand in for "herself".
+
+fn refers_to(word: Word, id: PersonId) -> Bool {
+  claim result == (word.named.has(id) or (word.role is :mention(mention) and mention.person == id))
+
+  word.named.has(id) or (word.role is :mention(mention) and mention.person == id)
+}
+
+// Whether this pronoun, put at `at`, could be taken for someone other than the person who's meant.
+// The reader is "you", and so is no rival. A reflexive can only point back, and so can a pronoun
+// for a stranger, since "her" in "her daughter" isn't the daughter.
+fn is_ambiguous(
+  sentence: [Word],
+  at: Size,
+  pronoun: Str,
+  meant: Mention,
+  people: [Person],
+  reader: PersonId,
+) -> Bool {
+  reach = if meant.form is :reflexive { at } else { sentence.size }
+  for id, other in people {
+    if id == meant.person or id == reader or not other.goes_by(pronoun) { continue }
+    if sentence[..reach].any(word => refers_to(word, id)) { return true }
+  }
+
+  sentence[..at].any(word => word.role is :stranger(stranger) and stranger.could_be(pronoun))
+}
+
+// Keeps the pronoun that was typed if it's one of the person's own, and otherwise uses their first.
+fn stated_pronoun(person: Person, form: Form, typed: Str) -> Text? {
+  claim (result is none) == person.pronouns.is_empty()
+  claim if result is some(word) {
+    any set in person.pronouns { set.spells(form, word) }
+  }
+
+  if person.pronouns.any(set => set.spells(form, typed)) { return typed }
+  (try person.pronouns.first()).word(form)
+}
+
+fn voice(sentence: [Word], at: Size, meant: Mention, people: [Person], reader: PersonId) -> Voice {
+  require at < sentence.size and meant.person < people.size
+
+  if meant.person == reader { return :you }
+  if sentence[at].is_name() { return :name }
+  pronoun = stated_pronoun(people[meant.person], meant.form, sentence[at].key) else return :name
+  if not is_ambiguous(sentence, at, pronoun, meant, people, reader) { return :pronoun(pronoun) }
+  if meant.form is :reflexive { :pronoun_and_name(pronoun) } else { :name }
+}
+
+table second_person(form: Form) -> Str {
+  :subject or :object => "you"
+  :determiner         => "your"
+  :possessive         => "yours"
+  :reflexive          => "yourself"
+}
+
+fn name_as(person: Person, form: Form) -> Text {
+  owner = if person.is_plural and person.name.ends_with("s") {
+    "{person.name}'"
+  } else {
+    "{person.name}'s"
+  }
+
+  match form {
+    :subject | :object => person.name
+    :determiner | :possessive => owner
+    :reflexive => "{owner} self"
+  }
+}
+
+// Gives a new word the capitals and the kind of apostrophe of the one that it replaces.
+fn in_style_of(typed: Str, word: Str) -> Text {
+  styled: Text = if typed.contains("’") { word.replace("'", "’") } else { word }
+  if typed == unicode.upper(typed) { return unicode.upper(styled) }
+  if chars.is_capitalized(typed) { chars.capitalize(styled) } else { styled }
+}
+
+fn mention_text(sentence: [Word], at: Size, form: Form, person: Person, voiced: Voice) -> Text {
+  word = sentence[at]
+  match voiced {
+    :you => {
+      you = if form is :reflexive and person.is_plural { "yourselves" } else { second_person(form) }
+      if not word.is_name() { return in_style_of(word.text, you) }
+      if sentence[..at].all(earlier => earlier.kind is :punctuation) {
+        chars.capitalize(you)
+      } else {
+        you
+      }
+    }
+    :name if word.is_name() => word.text
+    :name if chars.is_capitalized(word.text) => chars.capitalize(name_as(person, form))
+    :name => name_as(person, form)
+    :pronoun(pronoun) => in_style_of(word.text, pronoun)
+    :pronoun_and_name(pronoun) => "{in_style_of(word.text, pronoun)} ({person.name})"
+  }
+}
+
+// What a verb or an ending has to know about its subject, as this reader sees it.
+data Subject { is_plural: Bool, is_name: Bool }
+
+fn subject_at(sentence: [Word], at: Size, people: [Person], reader: PersonId) -> Subject {
+  :mention(meant) = sentence[at].role else panic("a subject is always a mention")
+  match voice(sentence, at, meant, people, reader) {
+    :you => Subject { is_plural: true, is_name: false }
+    :name => Subject { is_plural: people[meant.person].is_plural, is_name: true }
+    :pronoun(word) | :pronoun_and_name(word) => Subject {
+      is_plural: word is "they" | "them",
+      is_name: false,
+    }
+  }
+}
+
+fn ending_text(ending: Ending, subject: Subject) -> Text {
+  match (subject.is_name, subject.is_plural) {
+    (false, false) => ending.singular
+    (false, true) => ending.plural
+    (true, false) => ending.after_name
+    (true, true) => ending.after_plural_name
+  }
+}
+
+// Returns what the reader sees in place of one word.
+pub fn wording(sentence: [Word], at: Size, people: [Person], reader: PersonId) -> Text {
+  require at < sentence.size
+
+  // A quotation never changes, whatever role it was given, and nor does a word that's in doubt.
+  claim if sentence[at].kind is :quotation(_) { result == sentence[at].text }
+  claim if sentence[at].role is :in_doubt(_) { result == sentence[at].text }
+
+  word = sentence[at]
+  if word.kind is :quotation(_) { return word.text }
+  match word.role {
+    :literal | :stranger(_) | :in_doubt(_) => word.text
+    :mention(meant) => {
+      voiced = voice(sentence, at, meant, people, reader)
+      mention_text(sentence, at, meant.form, people[meant.person], voiced)
+    }
+    :verb(position, forms) => {
+      subject = subject_at(sentence, position, people, reader)
+      in_style_of(word.text, if subject.is_plural { forms.plural } else { forms.singular })
+    }
+    :ending(position, ending) => {
+      subject = subject_at(sentence, position, people, reader)
+      if subject.is_name and sentence[position].is_name() { return word.text }
+      in_style_of(word.text, ending_text(ending, subject))
+    }
+  }
+}

@@ -1,0 +1,66 @@
+// Roles are given by hand here, so these tests don't depend on how the editor finds them.
+import ./account { Account }
+import ./roles { Role }
+import ./samples { alex, everyone, kai, office, ortiz, parks, sam, vale }
+import ./verbs { Inflection }
+
+fn retold(text: Str, given: [(Int, Role)], reader: PersonId) -> Text {
+  var sentence = words.split(Account { text }, everyone()).pop() else panic("there's a sentence")
+  for (at, role) in given { sentence[at].role = role }
+  List
+    .filled_by(sentence.size, at => sentence[at].gap + wording(sentence, at, everyone(), reader))
+    .join("")
+}
+
+fn means(person: PersonId, form: Form) -> Role { :mention(Mention { person, form }) }
+
+const has = Role.verb(0, Inflection { singular: "has", plural: "have" })
+
+fn has_sent(text: Str, who: PersonId, reader: PersonId) -> Text {
+  retold(text, [(0, means(who, :subject)), (1, has), (3, means(who, :determiner))], reader)
+}
+
+test "the reader becomes you, in the capitals that were typed" {
+  expect has_sent("Ms. Vale has sent her form.", vale, reader: vale) == "You have sent your form."
+  expect has_sent("SHE HAS SENT HER FORM.", vale, reader: vale) == "YOU HAVE SENT YOUR FORM."
+  expect has_sent("Ms. Vale has sent her form.", vale, reader: office)
+    == "Ms. Vale has sent her form."
+}
+
+test "stated pronouns win over typed ones" {
+  typed = "She has sent her form."
+  expect has_sent(typed, sam, reader: office) == "They have sent their form."
+  expect has_sent(typed, alex, reader: office) == "Xe has sent xyr form."
+  expect has_sent(typed, kai, reader: office) == "Kai has sent Kai's form."
+  expect has_sent("They have sent xyr form.", alex, reader: office) == "They have sent xyr form."
+}
+
+test "a pronoun that could mean two people becomes a name, unless one is the reader" {
+  text = "Ms. Vale showed Senator Ortiz her form."
+  given = [(0, means(vale, :subject)), (2, means(ortiz, :object)), (3, means(vale, :determiner))]
+  expect retold(text, given, office) == "Ms. Vale showed Senator Ortiz Ms. Vale's form."
+  expect retold(text, given, ortiz) == "Ms. Vale showed you her form."
+}
+
+test "a reflexive that could mean two people gets a name after it" {
+  expect retold(
+    "Ms. Vale asked Senator Ortiz about herself.",
+    [(4, means(vale, :reflexive))],
+    office,
+  ) == "Ms. Vale asked Senator Ortiz about herself (Ms. Vale)."
+  expect retold(
+    "Ms. Vale introduced herself to Senator Ortiz.",
+    [(2, means(vale, :reflexive))],
+    office,
+  ) == "Ms. Vale introduced herself to Senator Ortiz."
+}
+
+test "a contraction is spelled out after a name" {
+  text = "Sam Jones told the Parks they’re late."
+  expect retold(text, [(3, means(sam, :subject)), (4, :ending(3, :be))], office)
+    == "Sam Jones told the Parks Sam Jones is late."
+  expect retold(text, [(3, means(parks, :subject)), (4, :ending(3, :be))], office)
+    == "Sam Jones told the Parks the Parks are late."
+  expect retold("She’s late.", [(0, means(vale, :subject)), (1, :ending(0, :be))], vale)
+    == "You’re late."
+}

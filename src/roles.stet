@@ -1,0 +1,48 @@
+// What a word does in its sentence. Roles don't depend on who is reading.
+import ./account { Answer }
+import ./people { Form, PersonId }
+import ./verbs { Inflection }
+
+// `subject` is the position in the sentence of the mention that the word goes with.
+pub type Role =
+  | literal
+  | mention(Mention)
+  | verb(subject: Size, Inflection)
+  | ending(subject: Size, Ending)
+  | stranger(Stranger)
+  | in_doubt(Question)
+
+pub data Mention { person: PersonId, form: Form }
+
+// An ending is spelled out if its pronoun has to become a name, as "they'll" becomes "Sam will".
+// One for ownership disappears, as "Ms. Vale's" becomes "your".
+pub table Ending | singular: Str | plural: Str | after_name: Str | after_plural_name: Str {
+  be             | "'s"          | "'re"       | " is"           | " are"
+  have           | "'s"          | "'ve"       | " has"          | " have"
+  will           | "'ll"         | "'ll"       | " will"         | " will"
+  would          | "'d"          | "'d"        | " would"        | " would"
+  had            | "'d"          | "'d"        | " had"          | " had"
+  ownership      | ""            | ""          | ""              | ""
+}
+
+// Someone who isn't one of the case's people, such as "her daughter", but whom a pronoun could
+// mean.
+pub type Stranger = woman | man | anyone | group
+
+pub fn Stranger.could_be(self, pronoun: Str) -> Bool {
+  match pronoun {
+    "she" | "her" | "hers" | "herself" => self is :woman | :anyone
+    "he" | "him" | "his" | "himself" => self is :man | :anyone
+    "they" | "them" | "their" | "theirs" | "themself" | "themselves" => self is :group | :anyone
+    else => false
+  }
+}
+
+pub type Topic = who | which_sense | whose_verb
+pub data Question { topic: Topic, choices: List<Answer> }
+
+// Leaving the word alone is always one of the choices.
+pub fn ask(topic: Topic, take choices: List<Answer>) -> Role {
+  choices.push(:as_typed)
+  :in_doubt(Question { topic, choices })
+}
