@@ -1,5 +1,6 @@
 // The small classes of English words that show how a sentence is put together, in lower case.
 import ./people
+import ./roles { Stranger }
 import ./verbs { word_set }
 
 pub const titles = word_set(
@@ -45,4 +46,68 @@ pub fn is_function_word(word: Str) -> Bool {
     or is_pronoun(word)
     or word == "me"
     or word == "us"
+}
+
+const plain_adverbs = word_set("""
+  again almost alone already also always anymore anyway away earlier either even ever first further here
+  however indeed instead just later maybe meanwhile neither nevertheless never nonetheless not now often once
+  perhaps rather seldom sometimes soon still then therefore thus today tomorrow tonight too twice yesterday
+  """)
+
+const not_adverbs = word_set(
+  "ally apply assembly comply elderly family fly imply july rally reapply rely reply supply tally"
+)
+
+pub fn is_adverb(word: Str) -> Bool {
+  plain_adverbs.has(word) or (word.ends_with("ly") and not not_adverbs.has(word))
+}
+
+pub const dates = word_set("""
+  monday tuesday wednesday thursday friday saturday sunday january february march april may june july
+  august september october november december last next
+  """)
+
+// These describe a person as often as a thing, as in "found her ineligible".
+pub const states = word_set("""
+  able afraid aware back eligible fit home homeless ill ineligible late liable ready responsible sick unable unfit
+  """)
+
+// A whole clause can follow these with no "that", as in "I think Ms. Vale is right".
+const reporting_verbs = word_set("""
+  admit admitted agree agreed argue argued assume assumed believe believed claim claimed confirm confirmed
+  decide decided ensure explain explained fear feared feel felt hear heard hope hoped insist insisted know knew
+  learn learned mean meant note noted prove proved report reported say said saying seem seemed state stated
+  suspect suspected think thought understand understood wrote
+  """)
+
+pub fn is_reporting_verb(word: Str) -> Bool { reporting_verbs.has(verbs.base_of(word)) }
+
+const women = word_set("""
+  aunt daughter girl girlfriend granddaughter grandmother lady landlady mom mother mrs ms niece sister
+  widow wife woman
+  """)
+
+const men = word_set("""
+  boy boyfriend brother dad father gentleman grandfather grandson husband man mr nephew son uncle widower
+  """)
+
+const anyone = word_set("""
+  adjuster agent aide applicant attorney baby boss caregiver caseworker child claimant clerk client colleague
+  constituent counselor cousin director doctor dr employee employer examiner friend guardian inspector
+  judge landlord lawyer manager neighbor nurse officer official owner parent partner person physician receptionist
+  representative roommate senator spouse supervisor teacher tenant veteran worker
+  """)
+
+// Says what kind of person a noun or a title stands for, if any.
+pub fn person_noun(word: Str) -> Stranger? {
+  noun = word.trim_suffix(".").trim_prefix("ex-").trim_prefix("step").trim_suffix("-in-law")
+  if women.has(noun) { return :woman }
+  if men.has(noun) { return :man }
+  if anyone.has(noun) { return :anyone }
+  one = noun.trim_suffix("s")
+  is_group = women.has(one)
+    or men.has(one)
+    or anyone.has(one)
+    or noun is "children" | "family" | "kids" | "men" | "people" | "staff" | "women"
+  if is_group { :group } else { none }
 }

@@ -1,5 +1,8 @@
-// People for the tests.
-import ./people { Person }
+// People and cases for the tests.
+import ./account { Account, Answer, Mark }
+import ./case { Case }
+import ./people { Person, Reader }
+import ./words { Word }
 
 pub fn person(name: Str, pronouns: Str) -> Person {
   Person { name, pronouns: people.parse_pronouns(pronouns) else panic("bad pronouns: {pronouns}") }
@@ -26,3 +29,34 @@ pub fn everyone() -> List<Person> {
     Person { ..person("the Parks", "they"), is_plural: true },
   ]
 }
+
+fn doubts(of: Case) -> List<Word> {
+  of.read().flat_map(sentence => sentence.filter(word => word.role is :in_doubt(_)))
+}
+
+// Answers the editor's questions in order. Each answer has to be one that it offers.
+pub fn case_of(text: Str, answers: [Answer] = []) -> Case {
+  var sample = Case { people: everyone(), account: Account { text } }
+  for answer in answers {
+    open = doubts(sample)
+    word = open.first() else panic("nothing more is asked about: {text}")
+    expect word.role is :in_doubt(question) and question.choices.has(answer)
+    sample.account.mark(Mark { start: word.start, end: word.end(), answer })
+  }
+
+  sample
+}
+
+// The words that the editor asks about.
+pub fn asked(text: Str, answers: [Answer] = []) -> Text {
+  doubts(case_of(text, answers)).map(word => word.text).join(", ")
+}
+
+// What a reader is told. Any question that's left open shows at the end.
+pub fn told(reader: Reader, text: Str, answers: [Answer] = []) -> Text {
+  open = asked(text, answers)
+  retold = case_of(text, answers).retold_for(reader)
+  if open.is_empty() { retold } else { "{retold} [asks: {open}]" }
+}
+
+pub fn to_vale(text: Str, answers: [Answer] = []) -> Text { told(:constituent, text, answers) }

@@ -1,0 +1,23 @@
+import ./samples { asked, office, to_vale, told, vale }
+
+test "each reader's own name becomes you" {
+  text = "Ms. Vale asked Senator Ortiz to call the Benefits Office."
+  expect told(:constituent, text) == "You asked Senator Ortiz to call the Benefits Office."
+  expect told(:agency, text) == "Ms. Vale asked Senator Ortiz to call you."
+  expect told(:legislator, text) == "Ms. Vale asked you to call the Benefits Office."
+}
+
+expect to_vale(`Ms. Vale read "Ms. Vale failed to appear."`)
+  == `You read "Ms. Vale failed to appear."`
+
+test "it asks about part of a name" {
+  expect asked("Vale met Mr. Vale.") == "Vale, Mr. Vale"
+  expect to_vale("Vale met Mr. Vale.", [:person(vale), :as_typed]) == "You met Mr. Vale."
+}
+
+test "it asks about a name inside a longer phrase" {
+  expect asked("Our client Ms. Vale called.") == "Ms. Vale"
+  expect told(:agency, "I tried the Benefits Office hotline.", [:person_as(office, :determiner)])
+    == "I tried your hotline."
+  expect told(:agency, "I tried the Benefits Office twice.") == "I tried you twice."
+}

@@ -1,0 +1,31 @@
+// A case is one account and the people in it. Its letters are worked out from those alone.
+import json { Json }
+import ./account { Account }
+import ./attach_names
+import ./people { Person, Reader }
+import ./retell
+import ./words { Sentence }
+
+pub data Case { people: List<Person>, account: Account = Account {} }
+  where people.size >= Reader.all.size, "needs a constituent, an agency and a legislator"
+
+pub Case is Json
+
+// Splits the account into sentences, and gives each word its role.
+pub fn Case.read(self) -> List<Sentence> {
+  var sentences = words.split(@account, @people)
+  for edit sentence in sentences { attach_names.attach(edit sentence, @people) }
+
+  sentences
+}
+
+pub fn Case.retold_for(self, reader: Reader) -> Text {
+  var text = ""
+  for sentence in @read() {
+    for at, word in sentence {
+      text.add(word.gap + retell.wording(sentence, at, @people, reader.id))
+    }
+  }
+
+  text
+}

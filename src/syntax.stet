@@ -1,0 +1,96 @@
+// Questions about a word's neighbors. A position may be outside the sentence, where there's no
+// word.
+import ./lexicon
+import ./verbs
+import ./words { Word }
+
+pub fn key_at(sentence: [Word], at: Int) -> Str {
+  if 0 <= at < sentence.size { sentence[at].key } else { "" }
+}
+
+fn is_adverb_at(sentence: [Word], at: Int) -> Bool {
+  sentence.get(at) is some(word) and word.kind is :plain and lexicon.is_adverb(word.key)
+}
+
+// The position of the next word that isn't an adverb.
+pub fn next(sentence: [Word], at: Int) -> Int {
+  var position = at + 1
+  while is_adverb_at(sentence, position) { position += 1 }
+  position
+}
+
+// The position of the previous word that isn't an adverb.
+pub fn previous(sentence: [Word], at: Int) -> Int {
+  var position = at - 1
+  while is_adverb_at(sentence, position) { position -= 1 }
+  position
+}
+
+// Whether this could begin the thing that's owned, after a word such as "her".
+pub fn could_start_noun(sentence: [Word], at: Int) -> Bool {
+  word = sentence.get(at) else return false
+  match word.kind {
+    :plain => not lexicon.is_function_word(word.key)
+      and (not verbs.is_auxiliary(word.key) or word.text == "May")
+    :name | :possible_name | :quotation(_) => true
+    :punctuation => word.key is "$" | "£" | "€" | "#"
+    :ending => false
+  }
+}
+
+// Whether this is a known verb with a tense, and not a noun or an infinitive that's spelled alike.
+pub fn is_verb_at(sentence: [Word], at: Int) -> Bool {
+  word = sentence.get(at) else return false
+  before = key_at(sentence, at - 1)
+  if word.kind is not :plain or word.text == "May" or lexicon.prepositions.has(before) {
+    return false
+  }
+
+  is_owned = lexicon.determiners.has(before) or before == "'s"
+  verbs.is_auxiliary(word.key) or (verbs.is_finite(word.key) and not is_owned)
+}
+
+pub fn starts_clause(sentence: [Word], at: Int) -> Bool {
+  before = sentence.get(previous(sentence, at)) else return true
+  before.kind is :punctuation | :quotation(_) or lexicon.conjunctions.has(before.key)
+}
+
+// Whether the word comes just after its own verb, as in "Has Ms. Vale called?" or "nor does she".
+pub fn is_inverted(sentence: [Word], at: Size) -> Bool {
+  if not verbs.is_auxiliary(key_at(sentence, at - 1)) { return false }
+  if at == 1 or key_at(sentence, at - 2) is "nor" | "neither" | "so" | "only" | "as" { return true }
+  if key_at(sentence, sentence.size - 1) != "?" { return false }
+  opener =
+    sentence[..at - 1].find_last_where(word => word.key is "," | ";" | ":" | "and" | "but" | "or")
+  not (any earlier in (opener else 0)..at - 1 { verbs.is_auxiliary(sentence[earlier].key) })
+}
+
+pub type Standing = subject | object | unclear
+
+// Judges from the words before a name whether it's the subject of a verb.
+pub fn standing(sentence: [Word], at: Size) -> Standing {
+  before = previous(sentence, at)
+  key = key_at(sentence, before)
+  if key == "and" {
+    // In "a letter to Mr. Lee and Ms. Vale is", no clause has ended, so none can be starting.
+    if not (any earlier in 0..before { is_verb_at(sentence, earlier) }) { return :object }
+    if lexicon.prepositions.has(key_at(sentence, before - 2)) and sentence[before - 1].is_name() {
+      return :unclear
+    }
+  }
+
+  if starts_clause(sentence, at) or is_inverted(sentence, at) or lexicon.is_reporting_verb(key) {
+    return :subject
+  }
+
+  if key == "like" { return :unclear }
+  if lexicon.prepositions.has(key) or (verbs.is_gerund(key) and before == 0) { return :object }
+  if is_verb_at(sentence, before)
+      or verbs.is_base(key)
+      or verbs.is_participle(key)
+      or verbs.is_gerund(key) {
+    :unclear
+  } else {
+    :subject
+  }
+}
