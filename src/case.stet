@@ -2,8 +2,10 @@
 import json { Json }
 import ./account { Account }
 import ./attach_names
+import ./attach_pronouns
 import ./people { Person, Reader }
 import ./retell
+import ./strangers
 import ./words { Sentence }
 
 pub data Case { people: List<Person>, account: Account = Account {} }
@@ -14,7 +16,12 @@ pub Case is Json
 // Splits the account into sentences, and gives each word its role.
 pub fn Case.read(self) -> List<Sentence> {
   var sentences = words.split(@account, @people)
-  for edit sentence in sentences { attach_names.attach(edit sentence, @people) }
+  var context = attach_pronouns.Context.new()
+  for edit sentence in sentences {
+    attach_names.attach(edit sentence, @people)
+    strangers.attach(edit sentence)
+    context.attach(edit sentence, @people)
+  }
 
   sentences
 }

@@ -82,6 +82,13 @@ const reporting_verbs = word_set("""
 
 pub fn is_reporting_verb(word: Str) -> Bool { reporting_verbs.has(verbs.base_of(word)) }
 
+const personal_verbs = word_set("""
+  ask asked call called came drove emailed help helped meet met phoned said say spoke tell thanked told visit visited wrote
+  """)
+
+// Whether this is something that one person does to another.
+pub fn is_personal_verb(word: Str) -> Bool { personal_verbs.has(verbs.base_of(word)) }
+
 const women = word_set("""
   aunt daughter girl girlfriend granddaughter grandmother lady landlady mom mother mrs ms niece sister
   widow wife woman

@@ -1,0 +1,184 @@
+// Works out who each pronoun means, reading the account from the start.
+import ./account { Answer }
+import ./lexicon
+import ./people { Form, Person, PersonId }
+import ./pronoun_forms
+import ./roles { Mention, Role, Stranger, ask }
+import ./syntax
+import ./verbs
+import ./words { Sentence, Word }
+
+// What has been read so far. Each map holds the number of the last sentence that had its key.
+pub type Context {
+  sentence_number: Int = 0,
+  first_nearby: Int = 0,  // the sentence before this one, unless that's in another paragraph
+  people: Map<PersonId, Int> = Map(),
+  strangers: Map<Stranger, Int> = Map(),
+  last_plural_noun: Int = -1,
+}
+
+pub fn Context.new() -> Context { Context {} }
+
+pub fn Context.attach(edit self, edit sentence: Sentence, everyone: [Person]) {
+  is_new_paragraph = @sentence_number == 0 or sentence.any(word => word.starts_paragraph())
+  @sentence_number += 1
+  @first_nearby = if is_new_paragraph { @sentence_number } else { @sentence_number - 1 }
+  for at in 0..sentence.size {
+    if sentence[at].kind is :plain and @pronoun_role(sentence, at, everyone) is some(role) {
+      sentence[at].role = role
+    }
+
+    match sentence[at].role {
+      :mention(mention) => @people[mention.person] = @sentence_number
+      :stranger(stranger) => @strangers[stranger] = @sentence_number
+      else => if verbs.has_s_ending(sentence[at].key) and not syntax.is_verb_at(sentence, at) {
+        @last_plural_noun = @sentence_number
+      }
+    }
+
+    for id in sentence[at].named { @people[id] = @sentence_number }
+  }
+}
+
+type Verdict = person(PersonId) | nobody_listed | unsure(likeliest: List<PersonId>)
+
+// Returns none if the word isn't a pronoun.
+fn Context.pronoun_role(self, sentence: [Word], at: Size, everyone: [Person]) -> Role? {
+  word = sentence[at]
+  if word.answer is some(:person_as(person, form)) { return :mention(Mention { person, form }) }
+  forms = pronoun_forms.possible(sentence, at, everyone)
+  if forms.is_empty() { return none }
+
+  verdict: Verdict = match word.answer {
+    some(:person(id)) => :person(id)
+    some(:as_typed) => :nobody_listed
+    else => @who(sentence, at, forms, everyone)
+  }
+
+  match verdict {
+    :person(person) => {
+      if forms is [form] { return :mention(Mention { person, form }) }
+
+      // Had Ms. Vale sent the forms to herself, it wouldn't say "Ms. Vale sent her forms".
+      if own_subject(sentence, at) == person and forms.has(:determiner) {
+        return :mention(Mention { person, form: :determiner })
+      }
+
+      ask(:which_sense, forms.map(form => Answer.person_as(person, form)))
+    }
+    :nobody_listed => match [Stranger.woman, :man, :group].first_where(
+      kind => kind.could_be(word.key)
+    ) {
+      some(stranger) => :stranger(stranger)
+      none => :literal
+    }
+    :unsure(likeliest) => {
+      var choices = likeliest.map(id => Answer.person(id))
+      for id in 0..everyone.size { choices.push_unique(:person(id)) }
+      ask(:who, choices)
+    }
+  }
+}
+
+// The subject of the verb that comes just before this word, as in "Ms. Vale has thanked her".
+fn own_subject(sentence: [Word], at: Size) -> PersonId? {
+  verb = syntax.key_at(sentence, at - 1)
+  if lexicon.is_function_word(verb) or syntax.starts_clause(sentence, at) { return none }
+  var position = syntax.previous(sentence, at - 1)
+  while verbs.is_auxiliary(syntax.key_at(sentence, position)) {
+    position = syntax.previous(sentence, position)
+  }
+
+  :mention(Mention { person, form: :subject }) = (try sentence.get(position)).role else return none
+  person
+}
+
+fn Context.was_seen_since(self, id: PersonId, first: Int) -> Bool {
+  @people.get(id) is some(last) and last >= first
+}
+
+fn Context.strangers_since(self, first: Int, pronoun: Str) -> List<Stranger> {
+  @strangers.filter_map((stranger, last) => if last >= first and stranger.could_be(pronoun) {
+    some(stranger)
+  } else {
+    none
+  })
+}
+
+fn ids_where(everyone: [Person], test: fn(PersonId, Person) -> Bool) -> List<PersonId> {
+  var ids = List<PersonId>()
+  for id, person in everyone {
+    if test(id, person) { ids.push(id) }
+  }
+
+  ids
+}
+
+fn Context.who(self, sentence: [Word], at: Size, forms: [Form], everyone: [Person]) -> Verdict {
+  key = sentence[at].key
+  subject = own_subject(sentence, at)
+  if subject is some(id) and everyone[id].goes_by(key) and (forms is [:reflexive] or key == "its") {
+    return :person(id)
+  }
+
+  // "Her" isn't Ms. Vale in "Ms. Vale thanked her", and nor is "she" in "She thanked Ms. Vale".
+  possible = ids_where(
+    everyone,
+    (id, _) => not (forms is [:object] and subject == id)
+      and not (forms is [:subject]
+        and at == 0
+        and sentence.any(word => word.is_name() and word.named.has(id))),
+  )
+  fitting = possible.filter(id => everyone[id].goes_by(key))
+  organizations =
+    possible.filter(id => everyone[id].goes_by("it") and @was_seen_since(id, @first_nearby))
+
+  // "It" is usually a thing, so it's never taken for granted, and isn't asked about as an object.
+  if key is "it" | "its" | "itself" {
+    return if organizations.is_empty() or forms is [:object] {
+      :nobody_listed
+    } else {
+      :unsure(organizations)
+    }
+  }
+
+  // "They" may also be an agency, some things, or two of the people together.
+  if Stranger.group.could_be(key) {
+    seen = fitting.filter(id => @people.has(id) and not organizations.has(id))
+    if seen.is_empty() and organizations.is_empty() { return :nobody_listed }
+    is_crowded = @people.count((_, last) => last >= @first_nearby) > 1
+    is_own = forms is [:determiner] and subject is some(id) and fitting.has(id)
+    has_rival = is_crowded
+      or @last_plural_noun >= @first_nearby
+      or organizations.any(id => not fitting.has(id))
+    if has_rival and not is_own { return :unsure(organizations + seen) }
+  }
+
+  @nearest(sentence, at, fitting)
+}
+
+// Chooses among the people who go by this pronoun, if just one of them is close enough to be meant.
+fn Context.nearest(self, sentence: [Word], at: Size, fitting: [PersonId]) -> Verdict {
+  key = sentence[at].key
+  here = fitting.filter(id => @was_seen_since(id, @sentence_number))
+
+  // Once a pronoun is settled, the rest of its sentence follows, until someone else comes in.
+  is_settled = sentence[..at].any(
+    word => not word.is_name() and word.role is :mention(mention) and here.has(mention.person)
+  )
+  latest = fitting.filter_map(id => @people.get(id)).max() else @first_nearby
+  first = if is_settled { @sentence_number } else { min(latest, @first_nearby) }
+
+  // A name may come after its pronoun, as in "When she called, Ms. Vale was put on hold".
+  candidates = fitting.filter(
+    id => @was_seen_since(id, first)
+      or (here.is_empty() and sentence[at..].any(word => word.named.has(id)))
+  )
+  strangers = @strangers_since(if here.is_empty() { first } else { @sentence_number }, key)
+  match candidates {
+    // A stated pronoun such as "per" may be an ordinary word as well.
+    [id] if strangers.is_empty() and not lexicon.prepositions.has(key) => :person(id)
+    [] if strangers.any(stranger => stranger is not :anyone) => :nobody_listed
+    else => :unsure(candidates)
+  }
+}

@@ -1,0 +1,61 @@
+import ./samples { asked, kai, office, ortiz, sam, to_vale, told, vale }
+
+expect to_vale("Ms. Vale sent her form. She signed it herself. I told her it was hers.")
+  == "You sent your form. You signed it yourself. I told you it was yours."
+
+expect to_vale("Ms. Vale sent her forms.") == "You sent your forms."
+expect to_vale("When she called, Ms. Vale waited.") == "When you called, you waited."
+
+expect to_vale("Ms. Vale met Mr. Lee. He gave her his card.")
+  == "You met Mr. Lee. He gave you his card."
+
+expect to_vale("Ms. Vale called. Nobody came.\n\nIt rained. She left.")
+  == "You called. Nobody came.\n\nIt rained. You left."
+
+expect to_vale("Ms. Vale called. Senator Ortiz thanked her.")
+  == "You called. Senator Ortiz thanked you."
+
+expect to_vale("Ms. Vale called. She thanked Senator Ortiz.")
+  == "You called. You thanked Senator Ortiz."
+
+test "it asks when two people fit, and one answer settles the sentence" {
+  text = "Senator Ortiz met Ms. Vale. She lost her card."
+  expect asked(text) == "She, her"
+  expect to_vale(text, [:person(vale)]) == "Senator Ortiz met you. You lost your card."
+  expect to_vale(text, [:person(ortiz)]) == "Senator Ortiz met you. She lost her card."
+}
+
+test "it asks which kind of her" {
+  text = "Ms. Vale called. Mr. Lee sent her forms."
+  expect to_vale(text, [:person_as(vale, :object)]) == "You called. Mr. Lee sent you forms."
+  expect to_vale(text, [:person_as(vale, :determiner)]) == "You called. Mr. Lee sent your forms."
+}
+
+test "someone who isn't tagged could be meant too" {
+  text = "Ms. Vale told her daughter that she won."
+  expect asked(text) == "she"
+  expect to_vale(text, [:as_typed]) == "You told your daughter that she won."
+  expect told(:agency, text, [:person(vale)]) == "Ms. Vale told her daughter that Ms. Vale won."
+  expect asked(each("Ms. Vale saw Dr. Fox. She left.", "Ms. Vale met Maria. She left.")) == "She"
+  expect asked("Ms. Vale's son called. He left.") == ""
+  expect asked(each("Ms. Vale, a veteran, lost her card.", "Ms. Vale is a nurse. She left.")) == ""
+}
+
+test "a pronoun that fits nobody is asked about, and put right" {
+  expect to_vale("Sam Jones called. She left.", [:person(sam)]) == "Sam Jones called. They left."
+  expect to_vale("Kai lost his card.", [:person(kai), :person(kai)]) == "Kai lost Kai's card."
+}
+
+test "they may be a person, an agency or some things" {
+  expect asked("Sam Jones lost their card. They left.") == ""
+  expect asked("Ms. Vale sent the forms. They got lost.") == ""
+  expect asked("Sam Jones sent the forms. They got lost.") == "They"
+  text = "I called the Benefits Office. They refused."
+  expect told(:agency, text, [:person(office)]) == "I called you. You refused."
+}
+
+test "it is an agency only where that's plain" {
+  expect told(:agency, "The Benefits Office lost its copy and never found it.")
+    == "You lost your copy and never found it."
+  expect asked("The Benefits Office got the form. It vanished.") == "It"
+}

@@ -1,0 +1,62 @@
+// Notices people who aren't on the case's list, such as "her daughter" or "Dr. Fox".
+import ./chars
+import ./lexicon
+import ./roles { Stranger }
+import ./syntax { key_at }
+import ./verbs
+import ./words { Sentence, Word }
+
+pub fn attach(edit sentence: Sentence) {
+  for at in 0..sentence.size {
+    if sentence[at].role is :literal
+        and sentence[at].named.is_empty()
+        and stranger_at(sentence, at) is some(stranger) {
+      sentence[at].role = :stranger(stranger)
+    }
+  }
+}
+
+fn stranger_at(sentence: [Word], at: Size) -> Stranger? {
+  (first_word, _) = sentence[at].key.cut(' ')
+  if lexicon.person_noun(first_word) is some(stranger) {
+    return if describes_known_person(sentence, at) { none } else { stranger }
+  }
+
+  if looks_like_name(sentence, at) { :anyone } else { none }
+}
+
+// The noun brings in nobody new in "landlord Mr. Lee", "Ms. Vale, a veteran," or "she is a nurse".
+fn describes_known_person(sentence: [Word], at: Size) -> Bool {
+  if is_name_at(sentence, at + 1) { return true }
+  if key_at(sentence, at + 1) == ","
+      and is_name_at(sentence, at + 2)
+      and key_at(sentence, at + 3) is "," | "." {
+    return true
+  }
+
+  any article in at - 3..at {
+    key_at(sentence, article) is "a" | "an"
+      and (key_at(sentence, article - 1) == "as"
+        or (key_at(sentence, article - 1) is "," | "is" | "was"
+          and (is_name_at(sentence, article - 2) or key_at(sentence, article - 2) is "she" | "he")))
+  }
+}
+
+fn is_name_at(sentence: [Word], at: Int) -> Bool {
+  sentence.get(at) is some(word) and word.is_name()
+}
+
+// Most capitalized words are places and programs, so one counts only if it acts as a person would.
+fn looks_like_name(sentence: [Word], at: Size) -> Bool {
+  word = sentence[at]
+  is_proper = word.kind is :plain
+    and chars.is_capitalized(word.text)
+    and word.text != word.text.upper_ascii()
+    and not lexicon.is_function_word(word.key)
+    and not lexicon.is_adverb(word.key)
+    and not lexicon.dates.has(word.key)
+    and not verbs.is_finite(word.key)
+  is_proper
+    and (lexicon.is_personal_verb(key_at(sentence, at + 1))
+      or lexicon.is_personal_verb(key_at(sentence, at - 1)))
+}
