@@ -1,6 +1,7 @@
 // A case is one account and the people in it. Its letters are worked out from those alone.
 import json { Json }
 import ./account { Account }
+import ./attach_endings
 import ./attach_names
 import ./attach_pronouns
 import ./people { Person, Reader }
@@ -21,6 +22,7 @@ pub fn Case.read(self) -> List<Sentence> {
     attach_names.attach(edit sentence, @people)
     strangers.attach(edit sentence)
     context.attach(edit sentence, @people)
+    attach_endings.attach(edit sentence)
   }
 
   sentences

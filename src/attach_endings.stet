@@ -1,0 +1,77 @@
+// Works out what an ending such as 's or 'd stands for, after a name or a pronoun.
+import ./account { Answer }
+import ./lexicon
+import ./people { Form }
+import ./roles { Ending, Mention, ask }
+import ./syntax { could_start_noun, key_at }
+import ./verbs
+import ./words { Sentence, Word }
+
+pub fn attach(edit sentence: Sentence) {
+  for at in 1..sentence.size {
+    if sentence[at].kind is not :ending { continue }
+    :mention(Mention { person, .. }) = sentence[at - 1].role else continue
+    endings = possible(sentence, at)
+    if endings is [ending] {
+      sentence[at - 1].role = :mention(Mention { person, form: form_before(ending, sentence, at) })
+      sentence[at].role = :ending(at - 1, ending)
+    } else {
+      // The two halves change together or not at all, or a letter could say "you's".
+      sentence[at - 1].role = :literal
+      sentence[at - 1].named = [person]
+      if not endings.is_empty() {
+        sentence[at].role = ask(:which_sense, endings.filter_map(answer_for))
+      }
+    }
+  }
+}
+
+table answer_for(ending: Ending) -> Answer? {
+  :be                     => :short_for_is
+  :have                   => :short_for_has
+  :ownership              => :ownership
+  :will or :would or :had => none
+}
+
+fn form_before(ending: Ending, sentence: [Word], at: Size) -> Form {
+  if ending is not :ownership { return :subject }
+  if could_start_noun(sentence, at + 1) or key_at(sentence, at + 1) == "will" {
+    :determiner
+  } else {
+    :possessive
+  }
+}
+
+fn possible(sentence: [Word], at: Size) -> List<Ending> {
+  if sentence[at].answer is some(answer) {
+    return Ending.all.filter(ending => answer_for(ending) == answer)
+  }
+
+  after = key_at(sentence, syntax.next(sentence, at))
+  match sentence[at].key {
+    "'re" => [:be]
+    "'ve" => [:have]
+    "'ll" => [:will]
+    "'d"
+      if after is "been" | "better"
+        or (verbs.is_participle(after) and not verbs.is_base(after)) => [:had]
+    "'d" => [:would]
+    "'s" if after is "been" | "got" | "had" => [:have]
+    "'s" if sentence[at - 1].is_name() => possible_after_name(sentence, at)
+    "'s" if verbs.is_participle(after) => [:be, :have]
+    "'s" => [:be]
+    else => [:ownership]
+  }
+}
+
+// It nearly always shows ownership, but not in "Ms. Vale's sent the form" or "Ms. Vale's waiting".
+fn possible_after_name(sentence: [Word], at: Size) -> List<Ending> {
+  if syntax.standing(sentence, at - 1) is not :subject { return [:ownership] }
+  position = syntax.next(sentence, at)
+  after = key_at(sentence, position)
+  if lexicon.determiners.has(after) or lexicon.prepositions.has(after) { return [:be] }
+
+  is_predicate = verbs.is_participle(after) or verbs.is_gerund(after) or lexicon.states.has(after)
+  has_own_verb = any later in position + 1..=position + 2 { syntax.is_verb_at(sentence, later) }
+  if is_predicate and not has_own_verb { [:ownership, :be, :have] } else { [:ownership] }
+}

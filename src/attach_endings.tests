@@ -1,0 +1,23 @@
+import ./samples { asked, kai, to_vale, told }
+
+expect to_vale("Ms. Vale's form and Mr. Lee's came.") == "Your form and Mr. Lee's came."
+expect to_vale("The form is Ms. Vale’s.") == "The form is yours."
+
+expect to_vale("Ms. Vale's hearing is today. Ms. Vale's signed form came.")
+  == "Your hearing is today. Your signed form came."
+
+expect told(:agency, "I read the Benefits Office's letter.") == "I read your letter."
+
+expect to_vale("Ms. Vale's been ill. She's waiting, she'll call and she'd like news.")
+  == "You've been ill. You're waiting, you'll call and you'd like news."
+
+expect to_vale("He'd left.", [:person(kai)]) == "Kai had left."
+expect to_vale("He'd leave.", [:person(kai)]) == "Kai would leave."
+
+test "it asks what 's stands for, and changes neither half until it knows" {
+  text = "Ms. Vale called. She's paid."
+  expect to_vale(text) == "You called. She's paid. [asks: 's]"
+  expect to_vale(text, [:short_for_has]) == "You called. You've paid."
+  expect to_vale(text, [:short_for_is]) == "You called. You're paid."
+  expect asked("Ms. Vale's sent the form.") == "'s"
+}
