@@ -4,6 +4,7 @@ import ./account { Account }
 import ./attach_endings
 import ./attach_names
 import ./attach_pronouns
+import ./attach_verbs
 import ./people { Person, Reader }
 import ./retell
 import ./strangers
@@ -23,6 +24,7 @@ pub fn Case.read(self) -> List<Sentence> {
     strangers.attach(edit sentence)
     context.attach(edit sentence, @people)
     attach_endings.attach(edit sentence)
+    attach_verbs.attach(edit sentence, @people)
   }
 
   sentences

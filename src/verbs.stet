@@ -58,6 +58,11 @@ const regular_bases = word_set("""
 
 pub fn is_base(word: Str) -> Bool { irregular_bases.has(word) or regular_bases.has(word) }
 
+// Whether a verb after this word has no tense, as in "can call" and "did call".
+pub fn is_modal(word: Str) -> Bool {
+  unchanging_auxiliaries.has(word) and word is not "had" | "hadn't"
+}
+
 pub fn is_auxiliary(word: Str) -> Bool {
   unchanging_auxiliaries.has(word)
     or auxiliaries.any(verb => verb.singular == word or verb.plural == word)

@@ -1,0 +1,232 @@
+// Finds the verbs that have to agree with each person in a sentence.
+import ./account { Answer }
+import ./chars
+import ./lexicon
+import ./people { Person, PersonId }
+import ./roles { ask }
+import ./syntax { is_verb_at, key_at, next, previous }
+import ./verbs { Inflection, word_set }
+import ./words { Sentence, Word }
+
+const also_nouns = word_set("""
+  answer appeal call change charge check claim cost cut delay demand doubt email fax fear file help hope issue list
+  mail note offer pay phone plan promise rent reply report request return review study support visit vote wish work worry
+  """)
+
+// A mention that a verb could agree with.
+data Subject { at: Size, person: PersonId, is_plural: Bool }
+
+pub fn attach(edit sentence: Sentence, people: [Person]) {
+  var subjects = List<Subject>()
+  for at in 0..sentence.size {
+    if sentence[at].key == ";" { subjects.clear() }
+    if sentence[at].answer is some(:verb_of(person)) {
+      attach_as_answered(edit sentence, at, person)
+    }
+
+    :mention(mention) = sentence[at].role else {
+      attach_further_verb(edit sentence, at, subjects)
+      continue
+    }
+
+    if mention.form is not :subject | :object { continue }
+    is_name = sentence[at].is_name()
+    is_plural = if is_name { people[mention.person].is_plural } else { sentence[at].key == "they" }
+    subject = Subject { at, person: mention.person, is_plural }
+    attach_relative_verb(edit sentence, subject)
+    if mention.form is :subject {
+      attach_main_verb(edit sentence, subject)
+      subjects.push(subject)
+    } else if is_name
+        and syntax.standing(sentence, at) is :unclear
+        and is_verb_at(sentence, next(sentence, at)) {
+      link(edit sentence, next(sentence, at), [subject], is_sure: false)
+    }
+  }
+}
+
+fn inflect(word: Str, may_be_plural: Bool) -> Inflection? {
+  verbs.inflect(word, is_plural: false)
+    else if may_be_plural { verbs.inflect(word, is_plural: true) } else { none }
+}
+
+// Attaches a verb to the first of these subjects, or asks whose it is. A word that's the same for
+// every reader, such as "sent", needs neither.
+fn link(edit sentence: Sentence, at: Int, subjects: [Subject], is_sure: Bool) {
+  word = sentence.get(at) else return
+  if word.kind is not :plain
+      or word.role is not :literal
+      or word.answer is not none
+      or lexicon.is_function_word(word.key) {
+    return
+  }
+
+  forms = inflect(word.key, subjects[0].is_plural) else return
+
+  // "They put" may be in the past, and then mustn't become "Sam puts".
+  if is_sure and not verbs.is_past(word.key) {
+    sentence[at].role = :verb(subjects[0].at, forms)
+  } else {
+    var choices = List<Answer>()
+    for subject in subjects { choices.push_unique(:verb_of(subject.person)) }
+    sentence[at].role = ask(:whose_verb, choices)
+  }
+}
+
+fn attach_as_answered(edit sentence: Sentence, at: Size, person: PersonId) {
+  forms = inflect(sentence[at].key, may_be_plural: true) else return
+  subject = sentence[..at].find_last_where(word => can_be_subject(word, person))
+    else sentence.find_where(word => can_be_subject(word, person))
+  if subject is some(position) and sentence[at].kind is :plain {
+    sentence[at].role = :verb(position, forms)
+  }
+}
+
+pub fn can_be_subject(word: Word, person: PersonId) -> Bool {
+  word.role is :mention(mention) and mention.person == person and mention.form is :subject | :object
+}
+
+// As in "Ms. Vale, who has waited".
+fn attach_relative_verb(edit sentence: Sentence, subject: Subject) {
+  relative = subject.at + if key_at(sentence, subject.at + 1) is "," | "(" { 2 } else { 1 }
+  if key_at(sentence, relative) is "who" | "which" {
+    // "Which" isn't the agency in "a letter from the Office, which is enclosed".
+    is_sure =
+      sentence[relative].key == "who" or syntax.standing(sentence, subject.at) is not :object
+    link(edit sentence, next(sentence, relative), [subject], is_sure)
+  }
+}
+
+fn attach_main_verb(edit sentence: Sentence, subject: Subject) {
+  if syntax.is_inverted(sentence, subject.at) {
+    return link(edit sentence, subject.at - 1, [subject], is_sure: true)
+  }
+
+  var at = next(sentence, subject.at)
+  if key_at(sentence, at).ends_with("self")
+      or key_at(sentence, at) is "themselves" | "both" | "all" | "each" {
+    at = next(sentence, at)
+  }
+
+  if key_at(sentence, at) == "no" and key_at(sentence, at + 1) == "longer" {
+    at = next(sentence, at + 1)
+  }
+
+  key = key_at(sentence, at)
+  if key is "," | "(" | "—" | "–" {
+    if verb_after_aside(sentence, at) is some(verb) {
+      link(edit sentence, verb, [subject], is_sure: key_at(sentence, subject.at - 1) != ",")
+    }
+  } else if lexicon.prepositions.has(key) {
+    // "Ms. Vale of Elm Street has" is plain enough, but a longer phrase may hold another subject.
+    for verb in at + 1..sentence.size {
+      if is_verb_at(sentence, verb) {
+        return link(
+          edit sentence,
+          verb,
+          [subject],
+          is_sure: sentence[at + 1..verb].all(word => chars.is_capitalized(word.text)),
+        )
+      }
+    }
+  } else if key.bytes is ['a'..='z', ..] {
+    is_sure = verbs.is_finite(key)
+      or not sentence[subject.at].is_name()
+      or not follows_noun(sentence, subject.at)
+    link(edit sentence, at, [subject], is_sure)
+  }
+}
+
+fn follows_noun(sentence: [Word], at: Size) -> Bool {
+  syntax.could_start_noun(sentence, previous(sentence, at))
+}
+
+// As in "Ms. Vale, a veteran, has". There's no aside in "her landlord, Mr. Lee, has".
+fn verb_after_aside(sentence: [Word], opener: Int) -> Int? {
+  if verbs.is_auxiliary(key_at(sentence, next(sentence, opener))) { return none }
+  for closer in opener + 1..sentence.size {
+    verb = next(sentence, closer)
+    if sentence[closer].key is "," | ")" | "—" | "–"
+        and (is_verb_at(sentence, verb) or takes_object(sentence, verb)) {
+      return verb
+    }
+  }
+
+  none
+}
+
+// Whether a word such as "calls" shows itself to be a verb by what follows it.
+fn takes_object(sentence: [Word], at: Int) -> Bool {
+  after = sentence.get(at + 1) else return false
+  (verbs.has_s_ending(sentence[at].key) or verbs.is_base(sentence[at].key))
+    and (after.is_name()
+      or lexicon.is_pronoun(after.key)
+      or after.key is "a" | "an" | "the" | "me" | "us" | "my" | "our")
+}
+
+// As in "Ms. Vale lives alone and has no car".
+fn attach_further_verb(edit sentence: Sentence, at: Size, subjects: [Subject]) {
+  nearest = subjects.last() else return
+  key = sentence[at].key
+  joint = previous(sentence, at)
+  is_listed = key_at(sentence, joint) == ","
+  if not is_listed and not lexicon.conjunctions.has(key_at(sentence, joint)) { return }
+
+  // A word such as "certifies" isn't a listed verb, but "forms and letters" is just two nouns.
+  is_known = is_verb_at(sentence, at) or takes_object(sentence, at)
+  if not is_known
+      and (is_listed
+        or not verbs.has_s_ending(key)
+        or verbs.has_s_ending(key_at(sentence, joint - 1))
+        or key_at(sentence, joint - 1) == ",") {
+    return
+  }
+
+  // After "they will call and" or "they want to call and", the next verb has no tense either.
+  is_bare = not verbs.is_auxiliary(key) and not verbs.has_s_ending(key)
+  if is_bare
+      and sentence[nearest.at..at].any(
+        word => word.key is "to" | "'ll" | "'d" | "do" | "don't" or verbs.is_modal(word.key)
+      ) {
+    return
+  }
+
+  // The comma ends her clause in "The form, which Ms. Vale sent, is lost".
+  is_nested = is_inside_another_clause(sentence, nearest)
+  if is_listed and is_nested { return }
+
+  // A noun can only be joined to another noun, so "works" is a verb after "lives alone and".
+  may_be_noun = (not is_known or also_nouns.has(verbs.base_of(key)))
+    and not takes_object(sentence, at)
+    and sentence[previous(sentence, joint)].role is not :verb(..)
+  has_rival = is_nested or has_another_clause(sentence, nearest.at, at)
+  link(edit sentence, at, subjects.reversed(), is_sure: not may_be_noun and not has_rival)
+}
+
+fn is_inside_another_clause(sentence: [Word], subject: Subject) -> Bool {
+  not syntax.starts_clause(sentence, subject.at)
+    and sentence[..subject.at].any(word => match word.role {
+      :mention(mention) => mention.person != subject.person or mention.form is :determiner
+      :stranger(_) | :in_doubt(_) => true
+      else => lexicon.determiners.has(word.key)
+    })
+}
+
+// Whether something else has had a verb since the subject, as in "She says the form is lost and".
+fn has_another_clause(sentence: [Word], subject: Size, end: Size) -> Bool {
+  var has_opened = false
+  for at in subject + 1..end {
+    key = sentence[at].key
+    is_own = sentence[at].role is :verb(..) or sentence[previous(sentence, at)].role is :verb(..)
+    if has_opened and is_verb_at(sentence, at) and not is_own { return true }
+    has_opened = has_opened
+      or lexicon.subordinators.has(key)
+      or lexicon.is_reporting_verb(key)
+      or lexicon.other_subjects.has(key)
+      or (syntax.starts_clause(sentence, at)
+        and not is_verb_at(sentence, at)
+        and not lexicon.is_adverb(key))
+  }
+
+  false
+}

@@ -1,0 +1,64 @@
+import ./samples { asked, lee, office, to_vale, told, vale }
+
+test "the spec's example" {
+  text = "Ms. Vale has sent her form."
+  expect told(:constituent, text) == "You have sent your form."
+  expect told(each(:agency, :legislator), text) == text
+}
+
+test "a verb is found past adverbs and asides" {
+  expect to_vale("Ms. Vale still doesn’t know.") == "You still don’t know."
+  expect to_vale("Ms. Vale herself no longer drives.") == "You yourself no longer drive."
+  expect to_vale("Ms. Vale, who is 80, was ill.") == "You, who are 80, were ill."
+  expect to_vale("Ms. Vale, however, recertifies the lease.")
+    == "You, however, recertify the lease."
+  expect to_vale("Ms. Vale (case 12) goes today.") == "You (case 12) go today."
+  expect to_vale("Ms. Vale of Elm Street has called.") == "You of Elm Street have called."
+  expect to_vale("I think Ms. Vale qualifies.") == "I think you qualify."
+}
+
+test "a verb may come first" {
+  expect to_vale("Has Ms. Vale called? Why does she wait? Is her form in?")
+    == "Have you called? Why do you wait? Is your form in?"
+  expect to_vale("Ms. Vale isn't paid, nor is she insured.")
+    == "You aren't paid, nor are you insured."
+  expect to_vale("The applicant is Ms. Vale.") == "The applicant is you."
+}
+
+test "another subject's verb is left alone" {
+  expect to_vale("The letter from Ms. Vale has come.") == "The letter from you has come."
+  expect to_vale("Ms. Vale's son has called.") == "Your son has called."
+  expect to_vale("Reaching Ms. Vale is hard.") == "Reaching you is hard."
+  expect to_vale("A letter to Mr. Lee and Ms. Vale is here.")
+    == "A letter to Mr. Lee and you is here."
+  expect to_vale("Ms. Vale and Mr. Lee have called.") == "You and Mr. Lee have called."
+  expect to_vale("The form Ms. Vale has sent is lost.") == "The form you have sent is lost."
+  expect to_vale("The form, which Ms. Vale sent, is lost.") == "The form, which you sent, is lost."
+  expect to_vale("Mr. Lee sends Ms. Vale letters and is kind.")
+    == "Mr. Lee sends you letters and is kind."
+}
+
+test "one subject may have several verbs" {
+  expect to_vale("Ms. Vale lives alone, works nights and has no car.")
+    == "You live alone, work nights and have no car."
+  expect to_vale("Ms. Vale applied in May but still hasn't heard.")
+    == "You applied in May but still haven't heard."
+  expect to_vale("Ms. Vale sends forms and letters and calls the bank.")
+    == "You send forms and letters and call the bank."
+}
+
+test "it asks about a word that may be a noun, or someone else's verb" {
+  expect asked("Ms. Vale makes visits and calls.") == "calls"
+  expect asked("Ms. Vale says the form is lost and needs replacing.") == "needs"
+  expect asked("The man who called Ms. Vale is here.") == "is"
+  text = "Ms. Vale says that Mr. Lee is rude and wants a refund."
+  expect to_vale(text, [:verb_of(vale)]) == "You say that Mr. Lee is rude and want a refund."
+  expect to_vale(text, [:verb_of(lee)]) == "You say that Mr. Lee is rude and wants a refund."
+}
+
+test "verbs follow a change from they to a singular" {
+  text = "I called the Benefits Office. They deny it and are firm, but will look and write."
+  expect to_vale(text, [:person(office)])
+    == "I called the Benefits Office. It denies it and is firm, but will look and write."
+  expect asked("I called the Benefits Office. They cut the grant.", [:person(office)]) == "cut"
+}
