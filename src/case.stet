@@ -6,11 +6,10 @@ import ./attach_names
 import ./attach_pronouns
 import ./attach_verbs
 import ./people { Person, Reader }
-import ./retell
 import ./strangers
 import ./words { Sentence }
 
-pub data Case { people: List<Person>, account: Account = Account {} }
+pub data Case { people: List<Person>, account: Account = Account {}, signature: Text = "" }
   where people.size >= Reader.all.size, "needs a constituent, an agency and a legislator"
 
 pub Case is Json
@@ -28,15 +27,4 @@ pub fn Case.read(self) -> List<Sentence> {
   }
 
   sentences
-}
-
-pub fn Case.retold_for(self, reader: Reader) -> Text {
-  var text = ""
-  for sentence in @read() {
-    for at, word in sentence {
-      text.add(word.gap + retell.wording(sentence, at, @people, reader.id))
-    }
-  }
-
-  text
 }

@@ -1,6 +1,7 @@
 // People and cases for the tests.
 import ./account { Account, Answer, Mark }
 import ./case { Case }
+import ./letter
 import ./people { Person, Reader }
 import ./words { Word }
 
@@ -30,7 +31,7 @@ pub fn everyone() -> List<Person> {
   ]
 }
 
-fn doubts(of: Case) -> List<Word> {
+pub fn doubts(of: Case) -> List<Word> {
   of.read().flat_map(sentence => sentence.filter(word => word.role is :in_doubt(_)))
 }
 
@@ -55,7 +56,8 @@ pub fn asked(text: Str, answers: [Answer] = []) -> Text {
 // What a reader is told. Any question that's left open shows at the end.
 pub fn told(reader: Reader, text: Str, answers: [Answer] = []) -> Text {
   open = asked(text, answers)
-  retold = case_of(text, answers).retold_for(reader)
+  sample = case_of(text, answers)
+  retold = letter.join(letter.body(sample.read(), sample.people, reader))
   if open.is_empty() { retold } else { "{retold} [asks: {open}]" }
 }
 

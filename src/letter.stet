@@ -1,0 +1,47 @@
+// Puts together the whole letter for one reader.
+import ./case { Case }
+import ./names
+import ./people { Person, Reader }
+import ./retell
+import ./words { Sentence }
+
+// What a letter has in place of one word of the account, which starts at the offset `source`.
+pub data Piece { gap: Text, text: Text, source: Size, is_changed: Bool }
+
+pub fn body(sentences: [Sentence], people: [Person], reader: Reader) -> List<Piece> {
+  var pieces = List<Piece>()
+  for sentence in sentences {
+    for at, word in sentence {
+      text = retell.wording(sentence, at, people, reader.id)
+      pieces.push(Piece { gap: word.gap, is_changed: text != word.text, text, source: word.start })
+    }
+  }
+
+  pieces
+}
+
+pub fn join(pieces: [Piece]) -> Text { pieces.map(piece => piece.gap + piece.text).join("") }
+
+// Says why the letters aren't ready to send, if they aren't.
+pub fn unfinished(sentences: [Sentence]) -> Text? {
+  if sentences.any(sentence => sentence.any(word => word.kind is :quotation(false))) {
+    return "a quotation isn't closed"
+  }
+
+  questions = sentences.sum(sentence => sentence.count(word => word.role is :in_doubt(_)))
+  if questions == 0 { none } else { "{questions.with_noun("question", "questions")} to answer" }
+}
+
+pub fn opening(of: Case, sentences: [Sentence], reader: Reader) -> Text {
+  var text = ""
+  if unfinished(sentences) is some(reason) { text.add("DRAFT: {reason}\n\n") }
+  if reader is not :constituent { text.add("Re: {of.people[Reader.constituent.id].name}\n\n") }
+  "{text}Dear {names.without_article(of.people[reader.id].name)},\n\n"
+}
+
+pub fn closing(of: Case) -> Text { "\n\nSincerely,\n{of.signature}\n" }
+
+pub fn write(of: Case, reader: Reader) -> Text {
+  sentences = of.read()
+  opening(of, sentences, reader) + join(body(sentences, of.people, reader)) + closing(of)
+}

@@ -1,0 +1,120 @@
+import sim
+import ./account { Mark }
+import ./samples { case_of }
+
+test "a letter has a greeting and a signature" {
+  sample = Case {
+    ..case_of("Ms. Vale has sent her form to the Benefits Office.\n"),
+    signature: "Jo",
+  }
+
+  expect write(sample, :constituent)
+    == "Dear Ms. Vale,\n\nYou have sent your form to the Benefits Office.\n\nSincerely,\nJo\n"
+  expect write(sample, :agency)
+    == "Re: Ms. Vale\n\nDear Benefits Office,\n\nMs. Vale has sent her form to you.\n\nSincerely,\nJo\n"
+}
+
+test "an unfinished letter says that it's a draft" {
+  expect write(case_of("She left."), :agency).starts_with("DRAFT: 1 question to answer\n")
+  expect write(case_of(`I said "no.`), :agency).starts_with("DRAFT: a quotation isn't closed\n")
+}
+
+const vocabulary = [
+  " Ms. Vale",
+  " Senator Ortiz",
+  " the Benefits Office",
+  " Mr. Lee",
+  " Sam Jones",
+  " the Parks",
+  " Kai",
+  " she",
+  " her",
+  " hers",
+  " herself",
+  " he",
+  " him",
+  " his",
+  " they",
+  " their",
+  " it",
+  " its",
+  "'s",
+  "'re",
+  "'d",
+  " has",
+  " have",
+  " is",
+  " calls",
+  " sent",
+  " says",
+  " form",
+  " clerk",
+  " the",
+  " and",
+  " who",
+  " that",
+  " to",
+  " still",
+  ",",
+  ";",
+  " (",
+  ")",
+]
+
+fn babble(picks: [u8]) -> Text {
+  picks.map(pick => vocabulary[Int(pick) % vocabulary.size]).join("")
+}
+
+// Gives any of the offered answers to every question, which also shows that the questions run out.
+fn answered(text: Str) -> Case {
+  var sample = case_of(text)
+  for _ in 0..=text.size {
+    open = samples.doubts(sample)
+    word = open.first() else return sample
+    :in_doubt(question) = word.role else panic("it's in doubt")
+    sample.account.mark(Mark {
+      start: word.start,
+      end: word.end(),
+      answer: question.choices[Sim.below(question.choices.size)],
+    })
+  }
+
+  panic("the questions never end")
+}
+
+test "a quotation reaches every letter unchanged" (
+  before: [u8; 4],
+  quoted: [u8; 6],
+  after: [u8; 4],
+  reader: Reader,
+) {
+  (open, close) = [("\"", "\""), ("“", "”"), ("'", "'"), ("‘", "’"), ("\n> ", "\n")][Sim.below(5)]
+  quotation = "{open}So{babble(quoted)}.{close}"
+  expect write(answered("So{babble(before)} {quotation} so{babble(after)}"), reader)
+    .contains(quotation)
+}
+
+test "no letter says she in a sentence with two women" (
+  start: [u8; 5],
+  middle: [u8; 5],
+  end: [u8; 5],
+) {
+  sample = answered("So{babble(start)} Ms. Vale{babble(middle)} Senator Ortiz{babble(end)}")
+  sentences = sample.read()
+  for piece in body(sentences, sample.people, :agency) {
+    // A word is left alone only if the writer asked for that, of it or of its ending, or if it
+    // means a third woman.
+    is_left_alone =
+      sample.account.marks.any(mark => mark.answer is :as_typed and mark.start <= piece.source + 3)
+    expect piece.text is not "she" | "her" | "hers" or is_left_alone
+  }
+}
+
+test "a sentence about others reads the same to a reader who isn't in it" {
+  text = each(
+    "Mr. Lee has sent his form.",
+    "Sam Jones says they're owed their deposit.",
+    "The Parks have lost their home.",
+  )
+  expect samples.told(each(Reader.all), text) == text
+}
