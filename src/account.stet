@@ -23,6 +23,18 @@ pub fn Answer.who(self) -> PersonId? {
   }
 }
 
+// What this answer becomes when someone is removed, and everyone after them moves up.
+pub fn Answer.without(self, removed: PersonId) -> Answer {
+  match self {
+    _ if @who() == removed => :as_typed
+    :tagged(id) if id > removed => :tagged(id - 1)
+    :person(id) if id > removed => :person(id - 1)
+    :person_as(id, form) if id > removed => :person_as(id - 1, form)
+    :verb_of(id) if id > removed => :verb_of(id - 1)
+    else => self
+  }
+}
+
 // A mark counts only while its bytes are exactly one word, so an answer about "her" says nothing
 // once that has grown into "here".
 pub data Mark { start: Size, end: Size, answer: Answer } where start < end

@@ -1,18 +1,33 @@
 // A case is one account and the people in it. Its letters are worked out from those alone.
 import json { Json }
-import ./account { Account }
+import ./account { Account, Answer, Mark }
 import ./attach_endings
 import ./attach_names
 import ./attach_pronouns
 import ./attach_verbs
-import ./people { Person, Reader }
+import ./chars
+import ./names
+import ./people { Person, PersonId, Reader }
 import ./strangers
 import ./words { Sentence }
 
 pub data Case { people: List<Person>, account: Account = Account {}, signature: Text = "" }
-  where people.size >= Reader.all.size, "needs a constituent, an agency and a legislator"
+  where people.size >= Reader.all.size, "needs a constituent, an agency and a legislator",
+    account.marks.all(mark => mark.answer.who() is not some(id) or id < people.size),
+    "has an answer about someone who isn't in it"
 
-pub Case is Json
+pub Case is Json { is_saved = true }
+
+// Nobody's pronouns are assumed, so the two people go by name until theirs are stated.
+pub fn Case.blank() -> Case {
+  Case {
+    people: [
+      Person { name: "the constituent", pronouns: [] },
+      Person { name: "the agency", pronouns: people.well_known.filter(set => set.subject == "it") },
+      Person { name: "the legislator", pronouns: [] },
+    ],
+  }
+}
 
 // Splits the account into sentences, and gives each word its role.
 pub fn Case.read(self) -> List<Sentence> {
@@ -27,4 +42,53 @@ pub fn Case.read(self) -> List<Sentence> {
   }
 
   sentences
+}
+
+pub fn Case.update_person(edit self, id: PersonId, take person: Person) {
+  require id < @people.size
+
+  if person.pronouns != @people[id].pronouns { @pin_pronouns(id) }
+  if person.name != @people[id].name { @rename(id, person.name) }
+  @people[id] = person
+}
+
+// Without this, a "she" that no longer fits its person would pass to the next nearest woman.
+fn Case.pin_pronouns(edit self, id: PersonId) {
+  sentences = @read()
+  for sentence in sentences {
+    for word in sentence {
+      if not word.is_name() and word.role is :mention(mention) and mention.person == id {
+        @account.mark(word.marked(:person_as(id, mention.form)))
+      }
+    }
+  }
+}
+
+// Rewrites each use of the whole name. A quotation isn't a name, so it keeps the old one.
+fn Case.rename(edit self, id: PersonId, name: Str) {
+  sentences = @read()
+  old_name: Text = names.without_article(@people[id].name)
+  for sentence in reverse sentences {
+    for at, word in reverse sentence {
+      is_theirs =
+        word.named == [id] and (word.kind is :name or (word.is_name() and word.answer is not none))
+      if not is_theirs or not word.text.ends_with(old_name) { continue }
+      text: Text = if at == 0 { chars.capitalize(name) } else { name }
+      @account.replace(word.start, word.end(), text)
+      @account.mark(Mark {
+        start: word.start,
+        end: word.start + text.size,
+        answer: word.answer else Answer.tagged(id),
+      })
+    }
+  }
+}
+
+// Their name stays in the text, and their pronouns are left as typed, so as not to pass to others.
+pub fn Case.remove_person(edit self, id: PersonId) {
+  require Reader.all.size <= id < @people.size
+
+  @pin_pronouns(id)
+  @account.marks = @account.marks.map(mark => Mark { ..mark, answer: mark.answer.without(id) })
+  _ = @people.remove(id)
 }

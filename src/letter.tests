@@ -1,5 +1,4 @@
 import sim
-import ./account { Mark }
 import ./samples { case_of }
 
 test "a letter has a greeting and a signature" {
@@ -72,11 +71,7 @@ fn answered(text: Str) -> Case {
     open = samples.doubts(sample)
     word = open.first() else return sample
     :in_doubt(question) = word.role else panic("it's in doubt")
-    sample.account.mark(Mark {
-      start: word.start,
-      end: word.end(),
-      answer: question.choices[Sim.below(question.choices.size)],
-    })
+    sample.account.mark(word.marked(question.choices[Sim.below(question.choices.size)]))
   }
 
   panic("the questions never end")

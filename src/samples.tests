@@ -42,7 +42,7 @@ pub fn case_of(text: Str, answers: [Answer] = []) -> Case {
     open = doubts(sample)
     word = open.first() else panic("nothing more is asked about: {text}")
     expect word.role is :in_doubt(question) and question.choices.has(answer)
-    sample.account.mark(Mark { start: word.start, end: word.end(), answer })
+    sample.account.mark(word.marked(answer))
   }
 
   sample

@@ -1,6 +1,6 @@
 // Splits an account into sentences of words.
 import unicode
-import ./account { Account, Answer }
+import ./account { Account, Answer, Mark }
 import ./chars
 import ./lexicon
 import ./names { Spelling }
@@ -27,6 +27,8 @@ pub type Sentence = List<Word>
 
 pub fn Word.end(self) -> Size { @start + @text.size }
 pub fn Word.is_name(self) -> Bool { @kind is :name | :possible_name }
+
+pub fn Word.marked(self, answer: Answer) -> Mark { Mark { start: @start, end: @end(), answer } }
 
 pub fn split(account: Account, people: [Person]) -> List<Sentence> {
   text = account.text

@@ -1,0 +1,26 @@
+import ./letter
+import ./samples { case_of, lee, office, person, sam, vale }
+
+fn Case.told(self, reader: Reader) -> Text { letter.join(letter.body(@read(), @people, reader)) }
+
+test "a new name goes everywhere but into quotations" {
+  var sample = case_of(`Ms. Vale's notice from the Benefits Office says "Ms. Vale is late."`)
+  sample.update_person(vale, person("Dana", "she"))
+  sample.update_person(office, person("Medicaid", "it"))
+  expect sample.account.text == `Dana's notice from Medicaid says "Ms. Vale is late."`
+  expect sample.told(:constituent) == `Your notice from Medicaid says "Ms. Vale is late."`
+}
+
+test "new pronouns apply to what's already typed" {
+  var sample =
+    case_of("Senator Ortiz wrote.\n\nMs. Vale called. She has lost her card and needs it.")
+  sample.update_person(vale, person("Mx. Vale", "they"))
+  expect sample.told(:agency)
+    == "Senator Ortiz wrote.\n\nMx. Vale called. They have lost their card and need it."
+}
+
+test "removing someone keeps the answers about everyone else" {
+  var sample = case_of("Mr. Lee lost his card.\n\nShe has it.", [:person(sam)])
+  sample.remove_person(lee)
+  expect sample.told(:agency) == "Mr. Lee lost his card.\n\nThey have it."
+}
