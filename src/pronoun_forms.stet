@@ -27,14 +27,18 @@ const mass_nouns = word_set("""
 const amounts =
   word_set("$ £ € one two three four five six seven eight nine ten many more less enough")
 
-// Returns the forms that this word could be here. With none it isn't a pronoun, and with more than
-// one the editor can't tell.
-pub fn possible(sentence: [Word], at: Size, everyone: [Person]) -> List<Form> {
-  key = sentence[at].key
-  forms = Form.all.filter(
+// Returns the forms that are spelled this way, in anyone's pronouns.
+pub fn spelled(key: Str, everyone: [Person]) -> List<Form> {
+  Form.all.filter(
     form => people.well_known.any(set => set.spells(form, key))
       or everyone.any(person => person.pronouns.any(set => set.spells(form, key)))
   )
+}
+
+// Returns the forms that this word could be here. With none it isn't a pronoun, and with more than
+// one the editor can't tell.
+pub fn possible(sentence: [Word], at: Size, everyone: [Person]) -> List<Form> {
+  forms = spelled(sentence[at].key, everyone)
   match forms {
     [:object, :determiner] => object_or_determiner(sentence, at)
     [:determiner, :possessive] => if is_before_noun(sentence, at) {

@@ -1,0 +1,183 @@
+// The case being edited, with its cursor, its reader and its undo history. This knows nothing about
+// the screen or the keys.
+import unicode
+import ./account { Answer, Mark }
+import ./attach_verbs
+import ./case { Case }
+import ./chars
+import ./letter
+import ./people { Person, PersonId, Reader }
+import ./pronoun_forms
+import ./roles { Question, Role, ask }
+import ./words { Sentence, Word }
+
+data Version { case: Case, cursor: Size }
+
+pub type Editor {
+  pub readonly case: Case,
+  pub readonly sentences: Frozen<List<Sentence>>,  // always `case.read()`
+  pub readonly cursor: Size,
+  pub readonly reader: Reader = :constituent,
+  past: List<Frozen<Version>> = [],
+  future: List<Frozen<Version>> = [],
+  is_mid_word: Bool = false,  // The letters of one word are undone together.
+}
+
+pub data Asking { word: Word, question: Question }
+
+pub fn Editor.new(take case: Case) -> Editor {
+  Editor { sentences: Frozen.of(case.read()), cursor: case.account.text.size, case }
+}
+
+pub fn Editor.text(self) -> Str { @case.account.text }
+
+pub fn Editor.letter_body(self) -> List<letter.Piece> {
+  letter.body(@sentences, @case.people, @reader)
+}
+
+pub fn Editor.switch_reader(edit self, reader: Reader) {
+  // Nothing else changes, so switching back restores the same editor, and with it the same text.
+  claim identical(self, Editor { ..old self, reader })
+
+  @reader = reader
+}
+
+pub fn Editor.move_to(edit self, offset: Int) {
+  @cursor = unicode.grapheme_start(@text(), offset)
+  @is_mid_word = false
+}
+
+pub fn Editor.previous_offset(self) -> Size { unicode.grapheme_start(@text(), @cursor - 1) }
+
+pub fn Editor.next_offset(self) -> Size {
+  @cursor + unicode.first_graphemes(@text()[@cursor..], 1).size
+}
+
+fn Editor.version(self) -> Frozen<Version> { Frozen.of(Version { case: @case, cursor: @cursor }) }
+
+fn Editor.change(edit self, continues_word: Bool = false, action: fn(edit Case)) {
+  if not (continues_word and @is_mid_word) { @past.push(@version()) }
+  @future.clear()
+  action(edit @case)
+  @sentences = Frozen.of(@case.read())
+  @move_to(@cursor)
+  @is_mid_word = continues_word
+}
+
+fn Editor.restore(edit self, version: Version) {
+  @case = version.case
+  @sentences = Frozen.of(@case.read())
+  @move_to(version.cursor)
+}
+
+pub fn Editor.undo(edit self) {
+  version = @past.pop() else return
+  @future.push(@version())
+  @restore(version)
+}
+
+pub fn Editor.redo(edit self) {
+  version = @future.pop() else return
+  @past.push(@version())
+  @restore(version)
+}
+
+pub fn Editor.insert(edit self, typed: Str) {
+  text = typed.replace("\r\n", "\n").replace("\r", "\n")
+  at = @cursor
+  @change(
+    continues_word: text.chars.all(chars.is_in_word),
+    (edit draft) => draft.account.replace(at, at, text),
+  )
+  @cursor = at + text.size
+}
+
+// Erases everything between the cursor and this offset.
+pub fn Editor.erase_to(edit self, offset: Size) {
+  (start, end) = (min(offset, @cursor), max(offset, @cursor))
+  if start == end { return }
+  @change((edit draft) => draft.account.replace(start, end, ""))
+  @move_to(start)
+}
+
+pub fn Editor.tag(edit self, id: PersonId) {
+  at = @cursor
+  before = @text()[..at].trim_chars(" ")
+  starts_sentence = chars.before(before, before.size) is '.' | '!' | '?' | '\n'
+  name: Text = if starts_sentence {
+    chars.capitalize(@case.people[id].name)
+  } else {
+    @case.people[id].name
+  }
+
+  @change((edit draft) => {
+    draft.account.replace(at, at, name)
+    draft.account.mark(Mark { start: at, end: at + name.size, answer: :tagged(id) })
+  })
+
+  @cursor = at + name.size
+}
+
+pub fn Editor.answer(edit self, word: Word, answer: Answer) {
+  @change((edit draft) => draft.account.mark(word.marked(answer)))
+}
+
+// Adds the person if `id` is just past the end of the list.
+pub fn Editor.put_person(edit self, id: PersonId, person: Person) {
+  @change((edit draft) => if id == draft.people.size {
+    draft.people.push(person)
+  } else {
+    draft.update_person(id, person)
+  })
+}
+
+pub fn Editor.remove_person(edit self, id: PersonId) {
+  @change((edit draft) => draft.remove_person(id))
+}
+
+pub fn Editor.sign(edit self, signature: Str) {
+  @change((edit draft) => draft.signature = signature)
+}
+
+pub fn Editor.first_question(self) -> Asking? {
+  for sentence in @sentences {
+    for word in sentence {
+      if word.role is :in_doubt(question) { return Asking { word, question } }
+    }
+  }
+
+  none
+}
+
+// Offers every meaning that the word at the cursor could have, so that a wrong guess can be put
+// right.
+pub fn Editor.question_at_cursor(self) -> Asking? {
+  for sentence in @sentences {
+    at = sentence.find_last_where(
+      word => word.kind is not :punctuation and word.start <= @cursor <= word.end()
+    ) else continue
+    :in_doubt(question) = any_meaning(sentence, at, @case.people) else return none
+    return Asking { word: sentence[at], question }
+  }
+
+  none
+}
+
+fn any_meaning(sentence: [Word], at: Size, everyone: [Person]) -> Role {
+  ids: List<PersonId> = List.filled_by(everyone.size, id => id)
+  match sentence[at].kind {
+    :quotation(_) | :punctuation => :literal
+    :name | :possible_name => ask(:who, ids.map(id => Answer.person(id)))
+    :ending if sentence[at].key != "'s" => :literal
+    :ending => ask(:which_sense, [:ownership, :short_for_is, :short_for_has])
+    :plain => {
+      forms = pronoun_forms.spelled(sentence[at].key, everyone)
+      if not forms.is_empty() {
+        return ask(:who, ids.flat_map(id => forms.map(form => Answer.person_as(id, form))))
+      }
+
+      subjects = ids.filter(id => sentence.any(word => attach_verbs.can_be_subject(word, id)))
+      ask(:whose_verb, subjects.map(id => Answer.verb_of(id)))
+    }
+  }
+}

@@ -1,0 +1,77 @@
+import ./samples { case_of, office, ortiz, person, vale }
+
+fn Editor.shown(self) -> Text { letter.join(@letter_body()) }
+
+test "tagging and typing are retold at once, and undone a word at a time" {
+  var editor = Editor.new(case_of(""))
+  editor.tag(office)
+  for typed in [" ", "ow", "es", " "] { editor.insert(typed) }
+  editor.tag(vale)
+  expect editor.shown() == "The Benefits Office owes you"
+  for _ in 0..3 { editor.undo() }
+  expect editor.text() == "The Benefits Office "
+  editor.redo()
+  expect editor.text() == "The Benefits Office owes"
+}
+
+test "a wrong guess can be corrected" {
+  var editor = Editor.new(case_of("Ms. Vale read her speech."))
+  editor.move_to(15)
+  asking = editor.question_at_cursor() else panic("the cursor is on a pronoun")
+  expect asking.question.choices.has(:person_as(ortiz, :determiner))
+  editor.answer(asking.word, :person_as(ortiz, :determiner))
+  editor.switch_reader(:legislator)
+  expect editor.shown() == "Ms. Vale read your speech."
+}
+
+type Step =
+  | insert(Text)
+  | phrase
+  | tag(u8)
+  | move(u8)
+  | backspace
+  | delete
+  | answer(u8)
+  | correct(u8)
+  | rename(u8)
+  | remove
+  | undo
+  | redo
+
+fn Editor.pick(edit self, asking: Asking?, choice: u8) {
+  Asking { word, question } = asking else return
+  @answer(word, question.choices[Int(choice) % question.choices.size])
+}
+
+test "after any edits, switching readers and back restores the text" (
+  steps: List<Step>,
+  first: Reader,
+  second: Reader,
+) {
+  var editor =
+    Editor.new(case_of("Ms. Vale's told Senator Ortiz she has sent her forms. Kai's is late."))
+  for step in steps {
+    count = editor.case.people.size
+    match step {
+      :insert(text) => editor.insert(text)
+      :phrase => editor.insert(" and he's sure they have ")
+      :tag(id) => editor.tag(Int(id) % count)
+      :move(offset) => editor.move_to(offset)
+      :backspace => editor.erase_to(editor.previous_offset())
+      :delete => editor.erase_to(editor.next_offset())
+      :answer(choice) => editor.pick(editor.first_question(), choice)
+      :correct(choice) => editor.pick(editor.question_at_cursor(), choice)
+      :rename(id) => editor.put_person(Int(id) % count, person("Zoë Ünal", "they"))
+      :remove => if count > 3 { editor.remove_person(3) }
+      :undo => editor.undo()
+      :redo => editor.redo()
+    }
+  }
+
+  editor.switch_reader(first)
+  before = editor.shown()
+  editor.switch_reader(second)
+  expect letter.write(editor.case, second).contains(editor.shown())
+  editor.switch_reader(first)
+  expect editor.shown() == before
+}
