@@ -12,6 +12,10 @@ pub table Reader | id: PersonId | title: Str {
   legislator     | 2            | "Legislator"
 }
 
+pub fn Reader.after(self, steps: Int) -> Reader {
+  Reader.all[(@id + steps).floor_mod(Reader.all.size)]
+}
+
 // As in they, them, their, theirs and themself.
 pub type Form = subject | object | determiner | possessive | reflexive
 pub Form is Json
