@@ -1,6 +1,7 @@
 // The account and one reader's letter, side by side.
 import extra/term_ui as ui
 import extra/tui { Event, Frame, Style, StyledRange }
+import ./app { App }
 import ./editor { Editor }
 import ./letter
 import ./page { Page }
@@ -8,6 +9,7 @@ import ./people { PersonId }
 import ./words { Word }
 
 pub const doubt_style = Style { color: :black, background: :yellow }
+const asked_style = Style { bold: true, reverse: true }
 pub const quotation_style = Style { italic: true }
 pub const changed_style = Style { color: :green, bold: true }
 
@@ -16,18 +18,24 @@ pub fn person_style(id: PersonId) -> Style {
   Style { color: colors[id % colors.size], underline: true }
 }
 
-pub fn show(edit editor: Editor) {
+pub fn show(edit app: App) {
   ui.row(height: :fill, () => {
     ui.panel("Account", width: :fill, () => ui.with_size((columns, rows) => {
-      ui.on_event(event => handle(edit editor, event, columns, rows))
-      ui.canvas((edit frame) => draw_account(edit frame, editor))
+      if app.mode is :typing {
+        ui.on_event(event => handle(edit app.editor, event, columns, rows))
+      }
+
+      ui.canvas((edit frame) => draw_account(edit frame, app))
     }))
 
-    ui.panel("Letter to {editor.case.people[editor.reader.id].name}", width: :fill, () => {
-      ui.canvas((edit frame) => draw_letter(edit frame, editor))
+    ui.panel("Letter to {app.editor.case.people[app.editor.reader.id].name}", width: :fill, () => {
+      ui.canvas((edit frame) => draw_letter(edit frame, app.editor, focus_of(app)))
     })
   })
 }
+
+// The offset in the account that both panes keep in view.
+fn focus_of(app: App) -> Size { app.asking()?.word.start else app.editor.cursor }
 
 // Returns false if the event isn't for typing or moving the cursor.
 fn handle(edit editor: Editor, event: Event, columns: Size, rows: Size) -> Bool {
@@ -73,25 +81,29 @@ fn style_of(word: Word, sentence: [Word]) -> Style? {
   }
 }
 
-fn draw_account(edit frame: Frame, editor: Editor) {
+fn draw_account(edit frame: Frame, app: App) {
   var styles = List<StyledRange>()
-  for sentence in editor.sentences {
+  for sentence in app.editor.sentences {
     for word in sentence {
       style = style_of(word, sentence) else continue
       styles.push(StyledRange { start: word.start, end: word.end(), style })
     }
   }
 
-  frame.cursor = Page.new(editor.text(), frame.columns).draw(edit frame, styles, editor.cursor)
+  if app.asking()?.word is some(word) {
+    styles.push(StyledRange { start: word.start, end: word.end(), style: asked_style })
+  }
+
+  place = Page.new(app.editor.text(), frame.columns).draw(edit frame, styles, focus_of(app))
+  if app.mode is :typing { frame.cursor = place }
 }
 
-// The letter scrolls along with the account.
-fn draw_letter(edit frame: Frame, editor: Editor) {
+fn draw_letter(edit frame: Frame, editor: Editor, account_focus: Size) {
   var text = letter.opening(editor.case, editor.sentences, editor.reader)
   var styles = List<StyledRange>(), focus = text.size
   for piece in editor.letter_body() {
     text.add(piece.gap)
-    if piece.source <= editor.cursor { focus = text.size }
+    if piece.source <= account_focus { focus = text.size }
     if piece.is_changed {
       styles.push(StyledRange {
         start: text.size,

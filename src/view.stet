@@ -4,12 +4,25 @@ import extra/tui { Style }
 import ./app { App }
 import ./panes
 import ./people { Reader }
+import ./question_view
 
 // This runs again after every key, so it changes the state only inside a handler.
 pub fn show(edit app: App) {
+  ui.intercept_keys(_ => {
+    app.notice.clear()
+    false
+  })
+
   reader_tabs(app.editor.reader)
-  panes.show(edit app.editor)
-  shortcuts(edit app)
+  panes.show(edit app)
+  match app.mode {
+    :typing => {
+      status_line(app)
+      shortcuts(edit app)
+    }
+    :answering(asking) | :correcting(asking) => question_view.show(edit app, asking)
+  }
+
   ui.key_help()
 }
 
@@ -22,9 +35,21 @@ fn reader_tabs(current: Reader) {
   })
 }
 
+fn status_line(app: App) {
+  if not app.notice.is_empty() {
+    ui.text(" {app.notice}", style: Style { bold: true })
+  } else if app.editor.first_question() is some(asking) {
+    ui.label(" {question_view.title(asking)}  Ctrl-A to answer.", style: panes.doubt_style)
+  } else {
+    ui.label("")
+  }
+}
+
 fn shortcuts(edit app: App) {
   if ui.is_pressed(:tab, help: "reader") { app.editor.switch_reader(app.editor.reader.after(1)) }
   if ui.is_pressed(:tab, mods: :shift) { app.editor.switch_reader(app.editor.reader.after(-1)) }
+  if ui.is_pressed(:char('a'), mods: :ctrl) { app.ask_next_question() }
+  if ui.is_pressed(:char('f'), mods: :ctrl, help: "fix word") { app.ask_about_cursor() }
   if ui.is_pressed(:char('z'), mods: :ctrl) { app.editor.undo() }
   if ui.is_pressed(:char('y'), mods: :ctrl) { app.editor.redo() }
   if ui.is_pressed(:char('q'), mods: :ctrl, help: "quit") { ui.quit() }

@@ -1,0 +1,60 @@
+// Puts the editor's questions to the writer.
+import extra/term_ui as ui
+import ./account { Answer }
+import ./app { App }
+import ./editor { Asking }
+import ./people { Form, Person }
+
+const max_rows = 7
+
+pub fn title(asking: Asking) -> Text {
+  match asking.question.topic {
+    :who => "Who is “{asking.word.text}”?"
+    :which_sense => "What does “{asking.word.text}” mean here?"
+    :whose_verb => "Whose verb is “{asking.word.text}”?"
+  }
+}
+
+table example(form: Form) -> Str {
+  :subject    => "you called"
+  :object     => "to you"
+  :determiner => "your form"
+  :possessive => "it's yours"
+  :reflexive  => "yourself"
+}
+
+fn describe(answer: Answer, everyone: [Person]) -> Text {
+  match answer {
+    :tagged(id) | :person(id) | :verb_of(id) => everyone[id].name
+    :person_as(id, form) => "{everyone[id].name}, as in “{example(form)}”"
+    :short_for_is => "It's short for “is”"
+    :short_for_has => "It's short for “has”"
+    :ownership => "It shows whose something is"
+    :as_typed => "None of these, so leave it as typed"
+  }
+}
+
+pub fn show(edit app: App, asking: Asking) {
+  choices = asking.question.choices
+  ui.panel(title(asking), () => {
+    app.selected = ui.list(
+      "choices",
+      choices.size,
+      app.selected,
+      height: :fixed(min(choices.size, max_rows)),
+      row => ui.label(
+        "{"{row + 1}".pad_start(2)}  {describe(choices[row], app.editor.case.people)}"
+      ),
+    )
+
+    if ui.is_pressed(:enter, help: "choose (or press its number)") {
+      app.answer(asking, choices[app.selected])
+    }
+
+    for row, digit in "123456789".char_list() {
+      if row < choices.size and ui.is_pressed(:char(digit)) { app.answer(asking, choices[row]) }
+    }
+
+    if ui.is_pressed(:escape, help: "back") { app.enter(:typing) }
+  })
+}

@@ -1,0 +1,42 @@
+import ./driver { Driver, ctrl, down, escape, left }
+
+test "a question is shown, but typing never answers it" {
+  var user = Driver.new("Senator Ortiz met Ms. Vale. She has ")
+  user.press("1 son.\r")
+  expect user.shows("Who is “She”?") and user.shows("DRAFT: 1 question to answer")
+  expect user.letter() == "Senator Ortiz met you. She has 1 son."
+}
+
+test "questions are asked one after another, until none is left" {
+  var user = Driver.new("Senator Ortiz met Ms. Vale. She's paid.")
+  user.press(ctrl('a'))
+  expect user.shows("1  Ms. Vale") and user.shows("2  Senator Ortiz")
+  expect ui.highlighted_text(user.frame()) == "Constituent\nShe\n1  Ms. Vale"
+  user.press("1")
+  expect user.shows("What does “'s” mean here?")
+  user.press("{down}\r")
+  expect user.letter() == "Senator Ortiz met you. You've paid."
+  expect user.shows("no questions left") and not user.shows("DRAFT")
+  user.press(" 1")
+  expect user.account().ends_with("paid. 1") and not user.shows("no questions left")
+}
+
+test "a question can be put off, and other keys don't reach the account meanwhile" {
+  var user = Driver.new("She left.")
+  user.press("{ctrl('a')}x{escape}")
+  expect user.account() == "She left." and user.shows("Ctrl-A to answer")
+}
+
+test "a word that the editor attached can be given to someone else" {
+  var user = Driver.new("Ms. Vale read her speech")
+  user.press("{left.repeat(8)}{ctrl('f')}")
+  expect user.shows("6  Senator Ortiz, as in “your form”")
+  user.press("6\t\t")
+  expect user.letter() == "Ms. Vale read your speech"
+}
+
+test "a quotation can't be given a meaning" {
+  var user = Driver.new(`I said "she left"`)
+  user.press(ctrl('f'))
+  expect user.app.mode is :typing and user.shows("outside any quotation")
+}
