@@ -2,6 +2,8 @@
 import ./account { Answer }
 import ./case { Case }
 import ./editor { Asking, Editor }
+import ./people { PersonId, Reader }
+import ./person_form { PersonForm }
 
 // What the keys are doing. Questions wait until they're called up, so that no key that was meant
 // for the account can answer one.
@@ -9,6 +11,9 @@ pub type Mode =
   | typing
   | answering(Asking)   // one open question after another
   | correcting(Asking)  // just the word at the cursor
+  | listing_people
+  | editing(PersonForm)
+  | signing(Text)
 
 pub data App {
   editor: Editor,
@@ -17,7 +22,13 @@ pub data App {
   notice: Text = "",   // shown until the next key
 }
 
-pub fn App.new(take case: Case) -> App { App { editor: Editor.new(case) } }
+// A new case begins with its people, since nothing can be attached until they have names.
+pub fn App.new(take case: Case) -> App {
+  App {
+    mode: if case == Case.blank() { :listing_people } else { :typing },
+    editor: Editor.new(case),
+  }
+}
 
 pub fn App.enter(edit self, take mode: Mode) {
   @mode = mode
@@ -42,4 +53,23 @@ pub fn App.ask_about_cursor(edit self) {
 pub fn App.answer(edit self, asking: Asking, answer: Answer) {
   @editor.answer(asking.word, answer)
   if @mode is :answering(_) { @ask_next_question() } else { @enter(:typing) }
+}
+
+pub fn App.accept(edit self, form: PersonForm) {
+  person = form.person(@editor.case.people) catch problem {
+    @notice = problem.message
+    return
+  }
+
+  @editor.put_person(form.id, person)
+  @mode = :listing_people
+  @selected = form.id
+}
+
+pub fn App.remove_person(edit self, id: PersonId) {
+  if id < Reader.all.size {
+    @notice = "A reader has a letter, and so can be renamed but not removed."
+  } else {
+    @editor.remove_person(id)
+  }
 }

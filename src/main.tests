@@ -13,7 +13,7 @@ with Env = FakeEnv.new(),
 test "Ctrl-Q quits, and the terminal is put back" {
   // If the key were lost, the program would rightly keep running.
   run_as_written()
-  Stdin.after(1s, "Hello")
+  Stdin.after(1s, "\rHello")
   Stdin.after(2s, "\x11")
   expect main() == 0 and Terminal.mode is :normal
   expect Stdout.out.contains("Hello")

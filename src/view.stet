@@ -4,6 +4,7 @@ import extra/tui { Style }
 import ./app { App }
 import ./panes
 import ./people { Reader }
+import ./people_view
 import ./question_view
 
 // This runs again after every key, so it changes the state only inside a handler.
@@ -15,14 +16,16 @@ pub fn show(edit app: App) {
 
   reader_tabs(app.editor.reader)
   panes.show(edit app)
+  status_line(app)
   match app.mode {
-    :typing => {
-      status_line(app)
-      shortcuts(edit app)
-    }
+    :typing => shortcuts(edit app)
+    :listing_people => people_view.show_list(edit app)
+    :editing(form) => people_view.show_form(edit app, form)
+    :signing(signature) => people_view.show_signature(edit app, signature)
     :answering(asking) | :correcting(asking) => question_view.show(edit app, asking)
   }
 
+  if ui.is_pressed(:char('q'), mods: :ctrl, help: "quit") { ui.quit() }
   ui.key_help()
 }
 
@@ -38,7 +41,7 @@ fn reader_tabs(current: Reader) {
 fn status_line(app: App) {
   if not app.notice.is_empty() {
     ui.text(" {app.notice}", style: Style { bold: true })
-  } else if app.editor.first_question() is some(asking) {
+  } else if app.mode is :typing and app.editor.first_question() is some(asking) {
     ui.label(" {question_view.title(asking)}  Ctrl-A to answer.", style: panes.doubt_style)
   } else {
     ui.label("")
@@ -48,9 +51,9 @@ fn status_line(app: App) {
 fn shortcuts(edit app: App) {
   if ui.is_pressed(:tab, help: "reader") { app.editor.switch_reader(app.editor.reader.after(1)) }
   if ui.is_pressed(:tab, mods: :shift) { app.editor.switch_reader(app.editor.reader.after(-1)) }
+  if ui.is_pressed(:char('p'), mods: :ctrl, help: "people") { app.enter(:listing_people) }
   if ui.is_pressed(:char('a'), mods: :ctrl) { app.ask_next_question() }
   if ui.is_pressed(:char('f'), mods: :ctrl, help: "fix word") { app.ask_about_cursor() }
   if ui.is_pressed(:char('z'), mods: :ctrl) { app.editor.undo() }
   if ui.is_pressed(:char('y'), mods: :ctrl) { app.editor.redo() }
-  if ui.is_pressed(:char('q'), mods: :ctrl, help: "quit") { ui.quit() }
 }

@@ -30,8 +30,12 @@ fn main() {
   terminal = Exec.stream(child, :input) else panic("it has no terminal")
   var screen = tui.Pane.new(80, 24, 0)
   wait_for(terminal, edit screen, "Dear constituent")
-  terminal.add("The constituent has called.".bytes)
-  wait_for(terminal, edit screen, "You have called.")
+  terminal.add("\r\x15Ms. Vale\rshe\r".bytes)
+  wait_for(terminal, edit screen, "Ms. Vale (she/her)")
+  terminal.add("\x1b".bytes)
+  wait_for(terminal, edit screen, "fix word")
+  terminal.add("Ms. Vale has sent her form.".bytes)
+  wait_for(terminal, edit screen, "You have sent your form.")
   terminal.add("\x11".bytes)
 
   // Read to the end, since it can't end while the terminal's buffer is full.
