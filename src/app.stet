@@ -1,6 +1,7 @@
 // The state of the interface.
 import ./account { Answer }
 import ./case { Case }
+import ./chars
 import ./editor { Asking, Editor }
 import ./people { PersonId, Reader }
 import ./person_form { PersonForm }
@@ -9,6 +10,7 @@ import ./person_form { PersonForm }
 // for the account can answer one.
 pub type Mode =
   | typing
+  | tagging(query: Text)
   | answering(Asking)   // one open question after another
   | correcting(Asking)  // just the word at the cursor
   | listing_people
@@ -33,6 +35,20 @@ pub fn App.new(take case: Case) -> App {
 pub fn App.enter(edit self, take mode: Mode) {
   @mode = mode
   @selected = 0
+}
+
+// In the middle of a word, as in an email address, an @ is just an @.
+pub fn App.type_char(edit self, c: Char) {
+  if c == '@' and not chars.is_in_word(chars.before(@editor.text(), @editor.cursor)) {
+    @enter(:tagging(""))
+  } else {
+    @editor.insert("{c}")
+  }
+}
+
+pub fn App.tag(edit self, id: PersonId) {
+  @editor.tag(id)
+  @enter(:typing)
 }
 
 pub fn App.asking(self) -> Asking? {
@@ -62,8 +78,13 @@ pub fn App.accept(edit self, form: PersonForm) {
   }
 
   @editor.put_person(form.id, person)
+  if form.is_for_tag { return @tag(form.id) }
   @mode = :listing_people
   @selected = form.id
+}
+
+pub fn App.cancel(edit self, form: PersonForm) {
+  @mode = if form.is_for_tag { :typing } else { :listing_people }
 }
 
 pub fn App.remove_person(edit self, id: PersonId) {

@@ -21,9 +21,7 @@ pub fn person_style(id: PersonId) -> Style {
 pub fn show(edit app: App) {
   ui.row(height: :fill, () => {
     ui.panel("Account", width: :fill, () => ui.with_size((columns, rows) => {
-      if app.mode is :typing {
-        ui.on_event(event => handle(edit app.editor, event, columns, rows))
-      }
+      if app.mode is :typing { ui.on_event(event => handle(edit app, event, columns, rows)) }
 
       ui.canvas((edit frame) => draw_account(edit frame, app))
     }))
@@ -38,10 +36,15 @@ pub fn show(edit app: App) {
 fn focus_of(app: App) -> Size { app.asking()?.word.start else app.editor.cursor }
 
 // Returns false if the event isn't for typing or moving the cursor.
-fn handle(edit editor: Editor, event: Event, columns: Size, rows: Size) -> Bool {
+fn handle(edit app: App, event: Event, columns: Size, rows: Size) -> Bool {
+  if event is :key(:char(c), :plain) {
+    app.type_char(c)
+    return true
+  }
+
+  edit editor = app.editor
   match event {
     :paste(text) => editor.insert(text)
-    :key(:char(c), :plain) => editor.insert("{c}")
     :key(:enter, :plain) => editor.insert("\n")
     :key(:backspace, :plain) => editor.erase_to(editor.previous_offset())
     :key(:delete, :plain) => editor.erase_to(editor.next_offset())

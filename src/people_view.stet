@@ -76,7 +76,7 @@ pub fn show_form(edit app: App, take form: PersonForm) {
 
     if from_name { ui.focus("Pronouns") }
     if ui.is_pressed(:enter, help: "accept") or from_pronouns { app.accept(form) }
-    if ui.is_pressed(:escape, help: "cancel") { app.mode = :listing_people }
+    if ui.is_pressed(:escape, help: "cancel") { app.cancel(form) }
   })
 }
 

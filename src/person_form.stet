@@ -7,6 +7,7 @@ pub data PersonForm {
   name: Text = "",
   pronouns: Text = "",
   is_plural: Bool = false,
+  is_for_tag: Bool = false,  // Their name goes into the account once the form is accepted.
 }
 
 pub table Problem  | message: Str {

@@ -6,6 +6,7 @@ import ./panes
 import ./people { Reader }
 import ./people_view
 import ./question_view
+import ./tag_view
 
 // This runs again after every key, so it changes the state only inside a handler.
 pub fn show(edit app: App) {
@@ -19,6 +20,7 @@ pub fn show(edit app: App) {
   status_line(app)
   match app.mode {
     :typing => shortcuts(edit app)
+    :tagging(query) => tag_view.show(edit app, query)
     :listing_people => people_view.show_list(edit app)
     :editing(form) => people_view.show_form(edit app, form)
     :signing(signature) => people_view.show_signature(edit app, signature)
@@ -44,7 +46,10 @@ fn status_line(app: App) {
   } else if app.mode is :typing and app.editor.first_question() is some(asking) {
     ui.label(" {question_view.title(asking)}  Ctrl-A to answer.", style: panes.doubt_style)
   } else {
-    ui.label("")
+    ui.label(
+      if app.mode is :typing { " Type @ to tag someone." } else { "" },
+      style: ui.theme().muted,
+    )
   }
 }
 
