@@ -1,0 +1,63 @@
+import system { FakeDisk }
+import ./samples { case_of, vale }
+
+with Fs, Disk, FileInfo, FileControl = FakeDisk.new()
+
+fn first() -> Case {
+  Case { ..case_of("Senator Ortiz met Ms. Vale. She is ill.", [:person(vale)]), signature: "Jo" }
+}
+
+fn second() -> Case { case_of("Ms. Vale is better.") }
+
+test "each reader gets a file of their own, and the case is read back with its answers" {
+  expect load(".") is none
+  expect save(".", first(), none).is_empty()
+  expect io.read_text("constituent.txt")
+    == "Dear Ms. Vale,\n\nSenator Ortiz met you. You are ill.\n\nSincerely,\nJo\n"
+  expect io.read_text("agency.txt")
+    .contains("Dear Benefits Office,\n\nSenator Ortiz met Ms. Vale. She is ill.")
+  expect io.read_text("legislator.txt")
+    .contains("Dear Senator Ortiz,\n\nYou met Ms. Vale. She is ill.")
+  expect load(".") == first() and differing_letters(".", first()).is_empty()
+  expect save(".", second(), first()).is_empty()
+}
+
+test "a letter that was edited by hand is never lost" {
+  _ = save(".", first(), none)
+  for number in 1..=2 {
+    io.save("agency.txt", "edit {number}")
+    expect differing_letters(".", first()) == ["agency.txt"]
+    expect save(".", first(), first()) == ["agency-old-{number}.txt"]
+  }
+
+  expect io.read_text("agency-old-1.txt") == "edit 1"
+    and io.read_text("agency-old-2.txt") == "edit 2"
+}
+
+test "a power cut during a save loses nothing that was saved before" {
+  _ = save(".", first(), none)
+  io.save("agency.txt", "edited")
+  Disk.power_loss_after = each(0..30)
+  is_saved = {
+    _ = save(".", second(), first())
+    true
+  } catch _ {
+    false
+  }
+
+  Disk.restart(each(0..4))
+
+  found = load(".") else panic("the case is gone")
+  expect found == second() or (found == first() and not is_saved)
+  expect io.read_text("agency.txt") == "edited" or io.read_text("agency-old-1.txt") == "edited"
+  expect [first(), second()].any(
+    case => io.read_text("constituent.txt") == letter.write(case, :constituent)
+  )
+  if is_saved { expect differing_letters(".", found).is_empty() }
+}
+
+test "a damaged case is refused" {
+  good = json.encode(first())
+  io.save("case.json", each(good[..40], good.replace(`"person":0`, `"person":99`), `{"people":[]}`))
+  expect load(".") fails json.Error { .. }
+}
