@@ -19,6 +19,7 @@ pub type Mode =
 
 pub data App {
   editor: Editor,
+  saved: Case? = none,
   mode: Mode = :typing,
   selected: Size = 0,  // a row in the mode's list
   notice: Text = "",   // shown until the next key
@@ -30,6 +31,10 @@ pub fn App.new(take case: Case) -> App {
     mode: if case == Case.blank() { :listing_people } else { :typing },
     editor: Editor.new(case),
   }
+}
+
+pub fn App.has_changes(self) -> Bool {
+  if @saved is some(saved) { @editor.case != saved } else { @editor.case != Case.blank() }
 }
 
 pub fn App.enter(edit self, take mode: Mode) {

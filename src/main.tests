@@ -1,38 +1,113 @@
-// These tests run the real main on a fake terminal. Time is simulated, so waiting takes no time.
-import sockets { FakeSignals }
-import system { FakeEnv, FakeLog, FakeStdin, FakeStdout }
-import unix { FakeTerminal }
+// These tests run the real main on a simulated machine.
+import extra/tui
+import server/scenarios {
+  HostProcess, becomes_true, read_file, run_command, set_disk_fault, start_command, write_file,
+}
+import ./driver { ctrl }
+import ./samples { case_of }
 
-with Env = FakeEnv.new(),
-  Log = FakeLog.new(),
-  Signals = FakeSignals.new(),
-  Stdin = FakeStdin { input: [], stays_open: true },
-  Stdout, Console = FakeStdout.new(),
-  Terminal = FakeTerminal.new()
-
-test "Ctrl-Q quits, and the terminal is put back" {
-  // If the key were lost, the program would rightly keep running.
-  run_as_written()
-  Stdin.after(1s, "\rHello")
-  Stdin.after(2s, "\x11")
-  expect main() == 0 and Terminal.mode is :normal
-  expect Stdout.out.contains("Hello")
+fn screen(program: HostProcess) -> Text {
+  var pane = tui.Pane.new(80, 24, 0)
+  _ = pane.push(program.terminal_output().bytes)
+  pane.frame(0).text()
 }
 
-test "Ctrl-C isn't a success" {
-  run_as_written()
-  Stdin.after(1s, "\x03")
-  expect main() == 130
+// Types the keys, and waits for the screen to show the text.
+fn press(program: HostProcess, keys: Str, expected: Str) {
+  program.type_text(keys)
+  expect becomes_true(5s, () => screen(program).contains(expected))
 }
 
-test "the terminal is put back after SIGTERM" {
-  run_as_written()  // If the signal were lost, the program would rightly keep running.
-  Signals.after(1s, :term)
-  _ = main()
-  expect Terminal.mode is :normal and Signals.exit_signal == :term
+fn start() -> HostProcess {
+  program = start_command("vale", has_terminal: true)
+  press(program, "", "Account")
+  program
 }
 
-test "it says so if there's no terminal" {
-  Terminal.attached = false
-  expect main() == 1 and Log.lines.any(line => line.contains("can't use the terminal"))
+fn start_typing() -> HostProcess {
+  write_file("vale/case.json", json.encode(case_of("")))
+  program = start()
+  press(program, "@\r has sent her form.", "You have sent your form.")
+  program
+}
+
+fn holds(name: Str, text: Str) -> Bool {
+  read_file("vale/{name}") is some(found) and found.contains(text)
+}
+
+test "Ctrl-S saves three letters, which outlast a power cut" with scenarios {
+  scenarios.run(main, autostart: false, () => {
+    program = start_typing()
+    press(program, "", "not saved")
+    press(program, ctrl('s'), "Saved three letters.")
+    expect not screen(program).contains("not saved")
+    scenarios.power_loss()
+    expect holds("constituent.txt", "You have sent your form.")
+    expect holds("agency.txt", "Ms. Vale has sent her form.")
+    expect holds("legislator.txt", "Dear Senator Ortiz,")
+    press(start(), "", "You have sent your form.")
+  })
+}
+
+test "the work is saved however the program is ended" with scenarios {
+  way = each(0..3)
+  scenarios.run(main, autostart: false, () => {
+    program = start_typing()
+    if way == 2 {
+      program.signal(:term)
+    } else {
+      program.type_text(ctrl(if way == 0 { 'q' } else { 'c' }))
+    }
+
+    expect program.wait_for_exit(10s) == [0, 130, 143][way]
+    expect holds("constituent.txt", "You have sent your form.")
+    expect program.terminal_output().contains("\x1b[?1049l")  // The terminal is put back.
+  })
+}
+
+test "just looking at a case changes no file" with scenarios {
+  scenarios.run(main, autostart: false, () => {
+    write_file("vale/case.json", json.encode(case_of("Ms. Vale called.")))
+    write_file("vale/agency.txt", "edited")
+    program = start()
+    press(program, "", "Not what this account gives")
+    program.type_text("\t{ctrl('q')}")
+    expect program.wait_for_exit(5s) == 0 and read_file("vale/agency.txt") == "edited"
+  })
+}
+
+test "on a full disk it stays open, and prints the case if it has to stop" with scenarios {
+  scenarios.run(main, autostart: false, () => {
+    program = start_typing()
+    set_disk_fault(:full, checks_next_run: false)
+    press(program, ctrl('q'), "Not saved:")
+    program.type_text(ctrl('c'))
+    expect program.wait_for_exit(5s) == 1
+    expect program.terminal_output().contains(`"text":"Ms. Vale has sent her form."`)
+  })
+}
+
+test "a case can't be open twice at once" with scenarios {
+  scenarios.run(main, autostart: false, () => {
+    first = start_typing()
+    second = run_command("vale")
+    expect second.exit_code == 1 and second.stderr.contains("open in another window")
+    press(first, ctrl('s'), "Saved")
+  })
+}
+
+test "a damaged case is reported and left alone" with scenarios {
+  scenarios.run(main, autostart: false, () => {
+    write_file("vale/case.json", "[")
+    result = run_command("vale")
+    expect result.exit_code == 1 and result.stderr.contains("doesn't hold a valid case")
+    expect read_file("vale/case.json") == "["
+  })
+}
+
+test "it says so if there's no terminal" with scenarios {
+  scenarios.run(main, autostart: false, () => {
+    result = run_command("vale")
+    expect result.exit_code == 1 and result.stderr.contains("can't use the terminal")
+  })
 }

@@ -15,7 +15,7 @@ pub fn show(edit app: App) {
     false
   })
 
-  reader_tabs(app.editor.reader)
+  top_line(app)
   panes.show(edit app)
   status_line(app)
   match app.mode {
@@ -27,16 +27,18 @@ pub fn show(edit app: App) {
     :answering(asking) | :correcting(asking) => question_view.show(edit app, asking)
   }
 
-  if ui.is_pressed(:char('q'), mods: :ctrl, help: "quit") { ui.quit() }
   ui.key_help()
 }
 
-fn reader_tabs(current: Reader) {
+fn top_line(app: App) {
   ui.row(() => {
     ui.label(" Reader: ")
     for reader in Reader.all {
-      ui.label(" {reader.title} ", style: Style { reverse: reader == current })
+      ui.label(" {reader.title} ", style: Style { reverse: reader == app.editor.reader })
     }
+
+    ui.spacer()
+    if app.has_changes() { ui.label("not saved ", style: ui.theme().muted) }
   })
 }
 
