@@ -21,3 +21,8 @@ test "it asks about a name inside a longer phrase" {
     == "I tried your hotline."
   expect told(:agency, "I tried the Benefits Office twice.") == "I tried you twice."
 }
+
+test "a name is known across a line break, and in other capitals" {
+  expect to_vale(each("I met Ms.\nVale.", "I met Ms.  Vale.", "I met MS. VALE.")) == "I met you."
+  expect told(:agency, "I met the benefits office.", [:person(office)]) == "I met you."
+}

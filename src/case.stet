@@ -1,5 +1,6 @@
 // A case is one account and the people in it. Its letters are worked out from those alone.
 import json { Json }
+import unicode
 import ./account { Account, Answer, Mark }
 import ./attach_endings
 import ./attach_names
@@ -67,12 +68,16 @@ fn Case.pin_pronouns(edit self, id: PersonId) {
 // Rewrites each use of the whole name. A quotation isn't a name, so it keeps the old one.
 fn Case.rename(edit self, id: PersonId, name: Str) {
   sentences = @read()
-  old_name: Text = names.without_article(@people[id].name)
+  old_name = unicode.lower(names.without_article(@people[id].name))
   for sentence in reverse sentences {
     for at, word in reverse sentence {
       is_theirs =
         word.named == [id] and (word.kind is :name or (word.is_name() and word.answer is not none))
-      if not is_theirs or not word.text.ends_with(old_name) { continue }
+      if not is_theirs
+          or not unicode.lower(unicode.words(word.text).join(" ")).ends_with(old_name) {
+        continue
+      }
+
       text: Text = if at == 0 { chars.capitalize(name) } else { name }
       @account.replace(word.start, word.end(), text)
       @account.mark(Mark {

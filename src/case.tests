@@ -24,3 +24,9 @@ test "removing someone keeps the answers about everyone else" {
   sample.remove_person(lee)
   expect sample.told(:agency) == "Mr. Lee lost his card.\n\nThey have it."
 }
+
+test "a name that's broken across lines is renamed too" {
+  var sample = case_of("I met Ms.\nVale.")
+  sample.update_person(vale, person("Ms. Hill", "she"))
+  expect sample.account.text == "I met Ms. Hill."
+}

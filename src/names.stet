@@ -1,4 +1,5 @@
 // Recognizes people's names in the text, whether they were tagged, typed out or pasted.
+import unicode
 import ./chars
 import ./lexicon
 import ./people { Person, PersonId }
@@ -6,6 +7,23 @@ import ./people { Person, PersonId }
 // One way in which a name may be written. "Ms. Vale" is certain, but "Vale", "Mr. Vale" and a name
 // of one word, such as "May", could be someone or something else.
 pub data Spelling { text: Text, person: PersonId, is_certain: Bool }
+
+// Returns how many bytes this takes at the start of the text, if it's there. In pasted text, a line
+// may break in the middle of a name.
+pub fn Spelling.size_in(self, text: Str) -> Size? {
+  var rest = text
+  for part in @text.words() {
+    if rest.size < text.size {
+      (gap, after) = unicode.split_prefix_where(rest, c => c.is_space())
+      if gap.is_empty() or gap.count("\n") > 1 { return none }
+      rest = after
+    }
+
+    rest = try rest.strip_prefix(part)
+  }
+
+  if rest.size < text.size { text.size - rest.size } else { none }
+}
 
 pub fn without_article(name: Str) -> Str { name.trim_prefix("the ").trim_prefix("The ") }
 
@@ -20,6 +38,10 @@ pub fn spellings(people: [Person]) -> List<Spelling> {
       is_certain = text.contains(" ")
       all.push(Spelling { text: chars.capitalize(text), person: id, is_certain })
       all.push_unique(Spelling { text, person: id, is_certain })
+      if is_certain {
+        all.push(Spelling { text: unicode.upper(text), person: id, is_certain })
+        all.push(Spelling { text: unicode.lower(text), person: id, is_certain: false })
+      }
     }
 
     for text in shortenings(parts, is_organization: person.goes_by("it") or full != person.name) {

@@ -100,9 +100,8 @@ fn ending_size(text: Str, at: Size) -> Size? {
 
 fn name_at(text: Str, start: Size, spellings: [Spelling]) -> (Kind, Size, List<PersonId>)? {
   rest = text[start..]
-  best = try spellings.first_where(
-    each => rest.starts_with(each.text) and is_word_end(rest, each.text.size)
-  )
+  best =
+    try spellings.first_where(each => each.size_in(rest) is some(size) and is_word_end(rest, size))
   var named = List<PersonId>()
   for each in spellings {
     if each.text == best.text and each.is_certain == best.is_certain {
@@ -112,7 +111,7 @@ fn name_at(text: Str, start: Size, spellings: [Spelling]) -> (Kind, Size, List<P
 
   (
     if best.is_certain and named.size == 1 { :name } else { :possible_name },
-    start + best.text.size,
+    start + (try best.size_in(rest)),
     named,
   )
 }
