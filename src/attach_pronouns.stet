@@ -12,6 +12,7 @@ import ./words { Sentence, Word }
 pub type Context {
   sentence_number: Int = 0,
   first_nearby: Int = 0,  // the sentence before this one, unless that's in another paragraph
+  first_in_paragraph: Int = 0,
   people: Map<PersonId, Int> = Map(),
   strangers: Map<Stranger, Int> = Map(),
   last_plural_noun: Int = -1,
@@ -23,6 +24,7 @@ pub fn Context.attach(edit self, edit sentence: Sentence, everyone: [Person]) {
   is_new_paragraph = @sentence_number == 0 or sentence.any(word => word.starts_paragraph())
   @sentence_number += 1
   @first_nearby = if is_new_paragraph { @sentence_number } else { @sentence_number - 1 }
+  if is_new_paragraph { @first_in_paragraph = @sentence_number }
   for at in 0..sentence.size {
     if sentence[at].kind is :plain and @pronoun_role(sentence, at, everyone) is some(role) {
       sentence[at].role = role
@@ -130,8 +132,10 @@ fn Context.who(self, sentence: [Word], at: Size, forms: [Form], everyone: [Perso
         and sentence.any(word => word.is_name() and word.named.has(id))),
   )
   fitting = possible.filter(id => everyone[id].goes_by(key))
-  organizations =
-    possible.filter(id => everyone[id].goes_by("it") and @was_seen_since(id, @first_nearby))
+
+  // An agency stays in mind for the rest of its paragraph, and for the sentence after its own.
+  in_mind = min(@first_in_paragraph, @sentence_number - 1)
+  organizations = possible.filter(id => everyone[id].goes_by("it") and @was_seen_since(id, in_mind))
 
   // "It" is usually a thing, so it's never taken for granted, and isn't asked about as an object.
   if key is "it" | "its" | "itself" {

@@ -59,3 +59,9 @@ test "it is an agency only where that's plain" {
     == "You lost your copy and never found it."
   expect asked("The Benefits Office got the form. It vanished.") == "It"
 }
+
+test "an agency may be meant some sentences later" {
+  expect asked("I called the Benefits Office. Ms. Vale is ill. It has not replied.") == "It"
+  expect asked("I called the Benefits Office.\n\nThey have not replied.") == "They"
+  expect asked("I called the Benefits Office.\n\nThe rent is due. It is high.") == ""
+}
