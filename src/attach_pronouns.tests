@@ -37,6 +37,7 @@ test "someone who isn't tagged could be meant too" {
   expect to_vale(text, [:as_typed]) == "You told your daughter that she won."
   expect told(:agency, text, [:person(vale)]) == "Ms. Vale told her daughter that Ms. Vale won."
   expect asked(each("Ms. Vale saw Dr. Fox. She left.", "Ms. Vale met Maria. She left.")) == "She"
+  expect asked("Please call Ms. Vale. Her number is below.") == ""
   expect asked("Ms. Vale's son called. He left.") == ""
   expect asked(each("Ms. Vale, a veteran, lost her card.", "Ms. Vale is a nurse. She left.")) == ""
 }

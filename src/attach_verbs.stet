@@ -113,7 +113,7 @@ fn attach_main_verb(edit sentence: Sentence, subject: Subject) {
   }
 
   key = key_at(sentence, at)
-  if key is "," | "(" | "—" | "–" {
+  if key is "," | "(" | "—" | "–" | "-" {
     if verb_after_aside(sentence, at) is some(verb) {
       link(edit sentence, verb, [subject], is_sure: key_at(sentence, subject.at - 1) != ",")
     }
@@ -146,7 +146,7 @@ fn verb_after_aside(sentence: [Word], opener: Int) -> Int? {
   if verbs.is_auxiliary(key_at(sentence, next(sentence, opener))) { return none }
   for closer in opener + 1..sentence.size {
     verb = next(sentence, closer)
-    if sentence[closer].key is "," | ")" | "—" | "–"
+    if sentence[closer].key is "," | ")" | "—" | "–" | "-"
         and (is_verb_at(sentence, verb) or takes_object(sentence, verb)) {
       return verb
     }

@@ -12,6 +12,7 @@ test "a verb is found past adverbs and asides" {
   expect to_vale("Ms. Vale, who is 80, was ill.") == "You, who are 80, were ill."
   expect to_vale("Ms. Vale, however, recertifies the lease.")
     == "You, however, recertify the lease."
+  expect to_vale("Ms. Vale - a nurse - has none.") == "You - a nurse - have none."
   expect to_vale("Ms. Vale (case 12) goes today.") == "You (case 12) go today."
   expect to_vale("Ms. Vale of Elm Street has called.") == "You of Elm Street have called."
   expect to_vale("I think Ms. Vale qualifies.") == "I think you qualify."
@@ -61,4 +62,11 @@ test "verbs follow a change from they to a singular" {
   expect to_vale(text, [:person(office)])
     == "I called the Benefits Office. It denies it and is firm, but will look and write."
   expect asked("I called the Benefits Office. They cut the grant.", [:person(office)]) == "cut"
+}
+
+test "a speaker may follow the verb, but you never does" {
+  expect to_vale(`"I am ill," says Ms. Vale.`) == `"I am ill," you say.`
+  expect to_vale(`"Why?" asked Ms. Vale.`) == `"Why?" you asked.`
+  expect told(:agency, `"I am ill," says Ms. Vale.`) == `"I am ill," says Ms. Vale.`
+  expect to_vale(`Form "A" says Ms. Vale is ill.`) == `Form "A" says you are ill.`
 }

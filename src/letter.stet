@@ -3,16 +3,33 @@ import ./case { Case }
 import ./names
 import ./people { Person, Reader }
 import ./retell
-import ./words { Sentence }
+import ./syntax
+import ./words { Sentence, Word }
 
 // What a letter has in place of one word of the account, which starts at the offset `source`.
 pub data Piece { gap: Text, text: Text, source: Size, is_changed: Bool }
+
+// Returns which word goes at this position. They keep their order, except that "says Ms. Vale"
+// becomes "you say".
+fn word_for(sentence: [Word], at: Size, reader: Reader) -> Size {
+  if is_late_speaker(sentence, at, reader) { return at - 1 }
+  if is_late_speaker(sentence, at + 1, reader) { at + 1 } else { at }
+}
+
+fn is_late_speaker(sentence: [Word], at: Size, reader: Reader) -> Bool {
+  0 < at < sentence.size
+    and sentence[at].is_name()
+    and sentence[at].role is :mention(mention)
+    and mention.person == reader.id
+    and sentence[at - 1].kind is :plain
+    and syntax.is_speaker_after_verb(sentence, at)
+}
 
 pub fn body(sentences: [Sentence], people: [Person], reader: Reader) -> List<Piece> {
   var pieces = List<Piece>()
   for sentence in sentences {
     for at, word in sentence {
-      text = retell.wording(sentence, at, people, reader.id)
+      text = retell.wording(sentence, word_for(sentence, at, reader), people, reader.id)
       pieces.push(Piece { gap: word.gap, is_changed: text != word.text, text, source: word.start })
     }
   }

@@ -51,7 +51,7 @@ pub fn is_function_word(word: Str) -> Bool {
 const plain_adverbs = word_set("""
   again almost alone already also always anymore anyway away earlier either even ever first further here
   however indeed instead just later maybe meanwhile neither nevertheless never nonetheless not now often once
-  perhaps rather seldom sometimes soon still then therefore thus today tomorrow tonight too twice yesterday
+  perhaps please rather seldom sometimes soon still then therefore thus today tomorrow tonight too twice yesterday
   """)
 
 const not_adverbs = word_set(

@@ -55,8 +55,19 @@ pub fn starts_clause(sentence: [Word], at: Int) -> Bool {
   before.kind is :punctuation | :quotation(_) or lexicon.conjunctions.has(before.key)
 }
 
+// Whether this is the speaker in `"No," says Ms. Vale.`
+pub fn is_speaker_after_verb(sentence: [Word], at: Int) -> Bool {
+  verb = key_at(sentence, at - 1)
+  quotation =
+    sentence.get(at - if key_at(sentence, at - 2) == "," { 3 } else { 2 }) else return false
+  quotation.kind is :quotation(_)
+    and (lexicon.is_reporting_verb(verb) or verbs.base_of(verb) is "ask" | "asked" | "write")
+    and key_at(sentence, at + 1) is "" | "." | "," | ";"
+}
+
 // Whether the word comes just after its own verb, as in "Has Ms. Vale called?" or "nor does she".
 pub fn is_inverted(sentence: [Word], at: Size) -> Bool {
+  if is_speaker_after_verb(sentence, at) { return true }
   if not verbs.is_auxiliary(key_at(sentence, at - 1)) { return false }
   if at == 1 or key_at(sentence, at - 2) is "nor" | "neither" | "so" | "only" | "as" { return true }
   if key_at(sentence, sentence.size - 1) != "?" { return false }
