@@ -8,6 +8,7 @@ pub type Answer =
   | tagged(PersonId)  // She picked this name from the list as she typed.
   | person(PersonId)
   | person_as(PersonId, Form)
+  | group_with(PersonId)  // "They" are this person and others.
   | verb_of(PersonId)
   | short_for_is
   | short_for_has
@@ -18,7 +19,7 @@ pub Answer is Json
 
 pub fn Answer.who(self) -> PersonId? {
   match self {
-    :tagged(id) | :person(id) | :person_as(id, _) | :verb_of(id) => id
+    :tagged(id) | :person(id) | :person_as(id, _) | :group_with(id) | :verb_of(id) => id
     :short_for_is | :short_for_has | :ownership | :as_typed => none
   }
 }
@@ -30,6 +31,7 @@ pub fn Answer.without(self, removed: PersonId) -> Answer {
     :tagged(id) if id > removed => :tagged(id - 1)
     :person(id) if id > removed => :person(id - 1)
     :person_as(id, form) if id > removed => :person_as(id - 1, form)
+    :group_with(id) if id > removed => :group_with(id - 1)
     :verb_of(id) if id > removed => :verb_of(id - 1)
     else => self
   }

@@ -1,7 +1,7 @@
 // Works out who each pronoun means, reading the account from the start.
 import ./account { Answer }
 import ./lexicon
-import ./people { Form, Person, PersonId }
+import ./people { Form, Person, PersonId, Reader }
 import ./pronoun_forms
 import ./roles { Mention, Role, Stranger, ask }
 import ./syntax
@@ -14,6 +14,7 @@ pub type Context {
   first_nearby: Int = 0,  // the sentence before this one, unless that's in another paragraph
   first_in_paragraph: Int = 0,
   people: Map<PersonId, Int> = Map(),
+  joined: Map<PersonId, Int> = Map(),  // as in "Ms. Vale and her husband"
   strangers: Map<Stranger, Int> = Map(),
   last_plural_noun: Int = -1,
 }
@@ -38,8 +39,26 @@ pub fn Context.attach(edit self, edit sentence: Sentence, everyone: [Person]) {
       }
     }
 
+    if sentence[at].role is :mention(mention) and is_joined(sentence, at) {
+      @joined[mention.person] = @sentence_number
+    }
+
     for id in sentence[at].named { @people[id] = @sentence_number }
   }
+}
+
+fn is_joined(sentence: [Word], at: Size) -> Bool {
+  (syntax.key_at(sentence, at + 1) == "and"
+      and not syntax.is_verb_at(sentence, syntax.next(sentence, at + 1)))
+    or (syntax.key_at(sentence, at - 1) == "and" and sentence[at].is_name())
+}
+
+// A group is only ever retold for a reader who is in it.
+fn Context.groups_for(self, pronoun: Str) -> List<Answer> {
+  if not Stranger.group.could_be(pronoun) { return [] }
+  Reader.all
+    .filter(reader => @joined.get(reader.id) is some(last) and last >= @first_in_paragraph)
+    .map(reader => Answer.group_with(reader.id))
 }
 
 type Verdict = person(PersonId) | nobody_listed | unsure(likeliest: List<PersonId>)
@@ -51,9 +70,12 @@ fn Context.pronoun_role(self, sentence: [Word], at: Size, everyone: [Person]) ->
   forms = pronoun_forms.possible(sentence, at, everyone)
   if forms.is_empty() { return none }
 
+  groups = @groups_for(word.key)
   verdict: Verdict = match word.answer {
+    some(:group_with(person)) => return :group(Mention { person, form: forms[0] })
     some(:person(id)) => :person(id)
     some(:as_typed) => :nobody_listed
+    _ if not groups.is_empty() => :unsure([])
     else => @who(sentence, at, forms, everyone)
   }
 
@@ -75,7 +97,7 @@ fn Context.pronoun_role(self, sentence: [Word], at: Size, everyone: [Person]) ->
       none => :literal
     }
     :unsure(likeliest) => {
-      var choices = likeliest.map(id => Answer.person(id))
+      var choices = groups + likeliest.map(id => Answer.person(id))
       for id in 0..everyone.size { choices.push_unique(:person(id)) }
       ask(:who, choices)
     }

@@ -1,3 +1,4 @@
+import ./account { Answer }
 import ./samples { asked, kai, office, ortiz, sam, to_vale, told, vale }
 
 expect to_vale("Ms. Vale sent her form. She signed it herself. I told her it was hers.")
@@ -65,4 +66,22 @@ test "an agency may be meant some sentences later" {
   expect asked("I called the Benefits Office. Ms. Vale is ill. It has not replied.") == "It"
   expect asked("I called the Benefits Office.\n\nThey have not replied.") == "They"
   expect asked("I called the Benefits Office.\n\nThe rent is due. It is high.") == ""
+}
+
+test "they may be a reader together with others" {
+  text = "Ms. Vale and her son have lost their home. They're cold."
+  expect asked(text) == "their, They"
+  answers = [Answer.group_with(vale), :group_with(vale)]
+  expect to_vale(text, answers) == "You and your son have lost your home. You're cold."
+  expect told(:agency, text, answers) == text
+  expect asked("Mr. Lee and Ms. Vale blame themselves.") == "themselves"
+  expect asked("I met Ms. Vale and took the forms. They are here.") == ""
+}
+
+test "a name is used where they could be one person or a group" {
+  text = "Ms. Vale and Mr. Lee say they paid Sam Jones their fee."
+  answers = [Answer.group_with(vale), :person(sam)]
+  expect told(:agency, text, answers)
+    == "Ms. Vale and Mr. Lee say they paid Sam Jones Sam Jones's fee."
+  expect to_vale(text, answers) == "You and Mr. Lee say you paid Sam Jones their fee."
 }

@@ -8,7 +8,7 @@ import ./chars
 import ./letter
 import ./people { Person, PersonId, Reader }
 import ./pronoun_forms
-import ./roles { Question, Role, ask }
+import ./roles { Question, Role, Stranger, ask }
 import ./words { Sentence, Word }
 
 data Version { case: Case, cursor: Size }
@@ -173,7 +173,12 @@ fn any_meaning(sentence: [Word], at: Size, everyone: [Person]) -> Role {
     :plain => {
       forms = pronoun_forms.spelled(sentence[at].key, everyone)
       if not forms.is_empty() {
-        return ask(:who, ids.flat_map(id => forms.map(form => Answer.person_as(id, form))))
+        var choices = ids.flat_map(id => forms.map(form => Answer.person_as(id, form)))
+        if Stranger.group.could_be(sentence[at].key) {
+          choices += Reader.all.map(reader => Answer.group_with(reader.id))
+        }
+
+        return ask(:who, choices)
       }
 
       subjects = ids.filter(id => sentence.any(word => attach_verbs.can_be_subject(word, id)))

@@ -77,7 +77,7 @@ fn destination(editor: Editor, key: tui.Key, mods: tui.Mods, columns: Size, rows
 fn style_of(word: Word, sentence: [Word]) -> Style? {
   if word.kind is :quotation(_) { return quotation_style }
   match word.role {
-    :mention(mention) => person_style(mention.person)
+    :mention(mention) | :group(mention) => person_style(mention.person)
     :verb(subject, _) | :ending(subject, _) => style_of(sentence[subject], sentence)
     :in_doubt(_) => doubt_style
     :literal | :stranger(_) => none

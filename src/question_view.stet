@@ -27,6 +27,7 @@ fn describe(answer: Answer, everyone: [Person]) -> Text {
   match answer {
     :tagged(id) | :person(id) | :verb_of(id) => everyone[id].name
     :person_as(id, form) => "{everyone[id].name}, as in “{example(form)}”"
+    :group_with(id) => "{everyone[id].name}, together with others"
     :short_for_is => "It's short for “is”"
     :short_for_has => "It's short for “has”"
     :ownership => "It shows whose something is"

@@ -2,7 +2,7 @@
 import unicode
 import ./chars
 import ./people { Form, Person, PersonId }
-import ./roles { Ending, Mention }
+import ./roles { Ending, Mention, Stranger }
 import ./words { Word }
 
 // How a letter refers to someone at one place.
@@ -35,7 +35,11 @@ fn is_ambiguous(
     if sentence[..reach].any(word => refers_to(word, id)) { return true }
   }
 
-  sentence[..at].any(word => word.role is :stranger(stranger) and stranger.could_be(pronoun))
+  sentence[..at].any(word => match word.role {
+    :stranger(stranger) => stranger.could_be(pronoun)
+    :group(member) => member.person != reader and Stranger.group.could_be(pronoun)
+    else => false
+  })
 }
 
 // Keeps the pronoun that was typed if it's one of the person's own, and otherwise uses their first.
@@ -59,11 +63,12 @@ fn voice(sentence: [Word], at: Size, meant: Mention, people: [Person], reader: P
   if meant.form is :reflexive { :pronoun_and_name(pronoun) } else { :name }
 }
 
-table second_person(form: Form) -> Str {
-  :subject or :object => "you"
-  :determiner         => "your"
-  :possessive         => "yours"
-  :reflexive          => "yourself"
+table second_person(form: Form, is_plural: Bool) -> Str {
+  :subject or :object | _     => "you"
+  :determiner         | _     => "your"
+  :possessive         | _     => "yours"
+  :reflexive          | false => "yourself"
+  :reflexive          | true  => "yourselves"
 }
 
 fn name_as(person: Person, form: Form) -> Text {
@@ -91,7 +96,7 @@ fn mention_text(sentence: [Word], at: Size, form: Form, person: Person, voiced: 
   word = sentence[at]
   match voiced {
     :you => {
-      you = if form is :reflexive and person.is_plural { "yourselves" } else { second_person(form) }
+      you = second_person(form, person.is_plural)
       if not word.is_name() { return in_style_of(word.text, you) }
       if sentence[..at].all(earlier => earlier.kind is :punctuation) {
         chars.capitalize(you)
@@ -147,6 +152,9 @@ pub fn wording(sentence: [Word], at: Size, people: [Person], reader: PersonId) -
       voiced = voice(sentence, at, meant, people, reader)
       mention_text(sentence, at, meant.form, people[meant.person], voiced)
     }
+    :group(member) if member.person == reader =>
+      in_style_of(word.text, second_person(member.form, is_plural: true))
+    :group(_) => word.text
     :verb(position, forms) => {
       subject = subject_at(sentence, position, people, reader)
       in_style_of(word.text, if subject.is_plural { forms.plural } else { forms.singular })

@@ -7,6 +7,7 @@ import ./verbs { Inflection }
 pub type Role =
   | literal
   | mention(Mention)
+  | group(with_member: Mention)  // "they", for this person together with others
   | verb(subject: Size, Inflection)
   | ending(subject: Size, Ending)
   | stranger(Stranger)
