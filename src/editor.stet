@@ -15,13 +15,15 @@ data Version { case: Case, cursor: Size }
 
 pub type Editor {
   pub readonly case: Case,
-  pub readonly sentences: Frozen<List<Sentence>>,  // always `case.read()`
+  pub readonly sentences: Frozen<List<Sentence>>,
   pub readonly cursor: Size,
   pub readonly reader: Reader = :constituent,
   past: List<Frozen<Version>> = [],
   future: List<Frozen<Version>> = [],
   is_mid_word: Bool = false,  // The letters of one word are undone together.
 }
+  // The letters always come from the account as it is now.
+  claim @sentences == @case.read()
 
 pub data Asking { word: Word, question: Question }
 
@@ -40,6 +42,16 @@ pub fn Editor.switch_reader(edit self, reader: Reader) {
   claim identical(self, Editor { ..old self, reader })
 
   @reader = reader
+}
+
+// The letter is the same after a visit to any other reader.
+pub fn switching_back_restores(take editor: Editor, other: Reader) -> Bool {
+  claim result
+
+  (reader, before) = (editor.reader, editor.letter_body())
+  editor.switch_reader(other)
+  editor.switch_reader(reader)
+  editor.letter_body() == before
 }
 
 pub fn Editor.move_to(edit self, offset: Int) {

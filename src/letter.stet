@@ -12,6 +12,11 @@ pub data Piece { gap: Text, text: Text, source: Size, is_changed: Bool }
 // Returns which word goes at this position. They keep their order, except that "says Ms. Vale"
 // becomes "you say".
 fn word_for(sentence: [Word], at: Size, reader: Reader) -> Size {
+  require at < sentence.size
+
+  // A quotation stays in its place.
+  claim if sentence[at].kind is :quotation(_) { result == at }
+
   if is_late_speaker(sentence, at, reader) { return at - 1 }
   if is_late_speaker(sentence, at + 1, reader) { at + 1 } else { at }
 }

@@ -72,7 +72,11 @@ pub type Name = Text where not it.is_blank(), "can't be blank"
 pub data Person { name: Name, pronouns: List<Pronouns>, is_plural: Bool = false }
 pub Person is Json
 
-pub fn Person.goes_by(self, word: Str) -> Bool { @pronouns.any(set => set.has(word)) }
+pub fn Person.goes_by(self, word: Str) -> Bool {
+  claim result == any set in @pronouns { set.has(word) }
+
+  @pronouns.any(set => set.has(word))
+}
 
 // Reads "she", "she/her", "she/they", all five forms of any other set, or "name" for no pronouns.
 pub fn parse_pronouns(typed: Str) -> List<Pronouns>? {

@@ -53,8 +53,43 @@ fn stated_pronoun(person: Person, form: Form, typed: Str) -> Text? {
   (try person.pronouns.first()).word(form)
 }
 
+// Whether anyone but the reader and the person who's meant is in these words and goes by the
+// pronoun.
+spec fn has_rival(
+  words: [Word],
+  pronoun: Str,
+  meant: PersonId,
+  people: [Person],
+  reader: PersonId,
+) -> Bool {
+  any id in 0..people.size {
+    id != meant and id != reader and people[id].goes_by(pronoun) and any word in words {
+      word.named.has(id) or (word.role is :mention(mention) and mention.person == id)
+    }
+  }
+}
+
 fn voice(sentence: [Word], at: Size, meant: Mention, people: [Person], reader: PersonId) -> Voice {
   require at < sentence.size and meant.person < people.size
+
+  // The reader, and nobody else, is "you".
+  claim (result is :you) == (meant.person == reader)
+
+  // A pronoun is always one that the person has stated.
+  claim if result is :pronoun(word) | :pronoun_and_name(word) {
+    any set in people[meant.person].pronouns { set.spells(meant.form, word) }
+  }
+
+  // It never stands alone if it could mean someone else in the sentence.
+  claim if result is :pronoun(word) {
+    not has_rival(
+      if meant.form is :reflexive { sentence[..at] } else { sentence },
+      word,
+      meant.person,
+      people,
+      reader,
+    )
+  }
 
   if meant.person == reader { return :you }
   if sentence[at].is_name() { return :name }
