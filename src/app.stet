@@ -51,6 +51,18 @@ pub fn App.type_char(edit self, c: Char) {
   }
 }
 
+// A form that's open isn't part of the case yet, so there's nothing in it to undo.
+pub fn App.undo(edit self) {
+  match @mode {
+    :typing | :listing_people => @editor.undo()
+    :answering(_) | :correcting(_) => {
+      @editor.undo()
+      @enter(:typing)
+    }
+    :tagging(_) | :editing(_) | :signing(_) => {}
+  }
+}
+
 pub fn App.tag(edit self, id: PersonId) {
   @editor.tag(id)
   @enter(:typing)

@@ -36,9 +36,7 @@ pub fn show_list(edit app: App) {
     }
 
     if ui.is_pressed(:delete, help: "remove") { app.remove_person(app.selected) }
-    if ui.is_pressed(:char('s'), help: "signature") {
-      app.mode = :signing(app.editor.case.signature)
-    }
+    if ui.is_pressed(:char('s'), help: "sign") { app.mode = :signing(app.editor.case.signature) }
 
     if ui.is_pressed(:escape, help: "write") { app.enter(:typing) }
   })
@@ -62,7 +60,7 @@ pub fn show_form(edit app: App, take form: PersonForm) {
     from_pronouns = field(
       "Pronouns",
       edit form.pronouns,
-      "she, he, they, she/they… or none, to use only the name",
+      "she, he, they, she/they… or blank, to use only the name",
     )
     ui.row(
       padding: (1, 0),
@@ -72,10 +70,14 @@ pub fn show_form(edit app: App, take form: PersonForm) {
         edit form.is_plural,
       ),
     )
+    ui.label(
+      " Enter goes on and accepts. Tab moves, and Space ticks the box.",
+      style: ui.theme().muted,
+    )
     app.mode = :editing(form)
 
     if from_name { ui.focus("Pronouns") }
-    if ui.is_pressed(:enter, help: "accept") or from_pronouns { app.accept(form) }
+    if ui.is_pressed(:enter) or from_pronouns { app.accept(form) }
     if ui.is_pressed(:escape, help: "cancel") { app.cancel(form) }
   })
 }

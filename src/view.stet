@@ -27,6 +27,8 @@ pub fn show(edit app: App) {
     :answering(asking) | :correcting(asking) => question_view.show(edit app, asking)
   }
 
+  // This is taken in every mode, or it would suspend the program.
+  if ui.is_pressed(:char('z'), mods: :ctrl) { app.undo() }
   ui.key_help()
 }
 
@@ -49,7 +51,11 @@ fn status_line(app: App) {
     ui.label(" {question_view.title(asking)}  Ctrl-A to answer.", style: panes.doubt_style)
   } else {
     ui.label(
-      if app.mode is :typing { " Type @ to tag someone." } else { "" },
+      if app.mode is :typing {
+        " Type @ to tag someone. Ctrl-Z undoes, and Ctrl-Y redoes."
+      } else {
+        ""
+      },
       style: ui.theme().muted,
     )
   }
@@ -61,6 +67,5 @@ fn shortcuts(edit app: App) {
   if ui.is_pressed(:char('p'), mods: :ctrl, help: "people") { app.enter(:listing_people) }
   if ui.is_pressed(:char('a'), mods: :ctrl) { app.ask_next_question() }
   if ui.is_pressed(:char('f'), mods: :ctrl, help: "fix word") { app.ask_about_cursor() }
-  if ui.is_pressed(:char('z'), mods: :ctrl) { app.editor.undo() }
   if ui.is_pressed(:char('y'), mods: :ctrl) { app.editor.redo() }
 }

@@ -1,4 +1,4 @@
-import ./driver { Driver, backspace, ctrl, home, left, up }
+import ./driver { Driver, backspace, ctrl, down, escape, home, left, up }
 
 test "the letter follows the typing, and Tab changes its reader" {
   var user = Driver.new("")
@@ -39,4 +39,55 @@ test "both panes scroll with the cursor" {
   expect user.shows("You are last.") and not user.shows("first")
   user.press("\x1b[1;5H")
   expect user.shows("Ms. Vale is first.") and user.shows("You are first.")
+}
+
+test "Ctrl-Z never suspends the program" {
+  var user = Driver.new("")
+  user.press("@{ctrl('z')}\r{ctrl('p')}{down.repeat(3)}\x1b[3~{ctrl('z')}")
+  expect user.account() == "Ms. Vale" and user.shows("Mr. Lee")
+}
+
+const keys: List<Text> = [
+  "@",
+  "\r",
+  "\t",
+  "a",
+  "s",
+  "1",
+  "2",
+  "é",
+  "\"",
+  " she has ",
+  ". They",
+  up,
+  down,
+  left,
+  home,
+  backspace,
+  "\x1b[3~",
+  escape,
+  escape,
+  ctrl('a'),
+  ctrl('f'),
+  ctrl('p'),
+  ctrl('u'),
+  ctrl('y'),
+  ctrl('z'),
+]
+
+test "after any keys, on any screen, everything can be undone" (
+  picks: [u8; 40],
+  columns: u8,
+  rows: u8,
+) {
+  var user = Driver.new("Senator Ortiz met Ms. Vale. She's paid, and Mr. Lee has his.")
+  before = user.app.editor.case
+  user.session.resize((Int(columns) % 100 + 1, Int(rows) % 30 + 1))
+  for pick in picks { user.press(keys[Int(pick) % keys.size]) }
+
+  for _ in 0..2 { user.press(escape) }
+
+  // " she has " is undone in five steps, and no other key takes more.
+  for _ in 0..picks.size * 5 { user.app.editor.undo() }
+  expect user.app.mode is :typing and user.app.editor.case == before
 }
