@@ -1,12 +1,15 @@
 // Types into the built program, PROGRAM, on a terminal of its own, and checks what it draws.
 //
-// Keep this to starting, a key or two and quitting. Test whole screens with a ui.Session.
+// It fills in a person, types a sentence, pastes about a hundred pages and reads the saved letter.
 import exec
 import io
 import net
 import settings
 import tasks
 import extra/tui
+
+const paragraph = "\r\rMs. Vale says, \"I told her twice.\" She lives alone and has no car."
+const paragraphs = 5000
 
 // Plays the program's output on `screen`, which is a terminal emulator, until that shows `text`.
 fn wait_for(terminal: net.Conn, edit screen: tui.Pane, text: Str) {
@@ -37,13 +40,19 @@ fn write_a_case(folder: Path) {
   wait_for(terminal, edit screen, "fix word")
   terminal.add("Ms. Vale has sent her form.".bytes)
   wait_for(terminal, edit screen, "You have sent your form.")
+  terminal.add("\x1b[200~{paragraph.repeat(paragraphs)}\r\rShe is done.\x1b[201~".bytes)
+  wait_for(terminal, edit screen, "You are done.")
   terminal.add("\x11".bytes)
 
   // Read to the end, since it can't end while the terminal's buffer is full.
   while tasks.limit_waits(10s, () => terminal.next()) is not none {}
   if not exec.wait_for_end(child) is :exited(0) { panic("it didn't end cleanly") }
   letter = io.read_text("{folder}/constituent.txt")
-  if not letter.contains("You have sent your form.") { panic("it saved {letter}") }
+  retold = "\n\nYou say, \"I told her twice.\" You live alone and have no car.".repeat(paragraphs)
+  if letter
+      != "Dear Ms. Vale,\n\nYou have sent your form.{retold}\n\nYou are done.\n\nSincerely,\n\n" {
+    panic("it saved {letter.first_bytes(300)}")
+  }
 }
 
 fn main() { io.with_temp_folder(folder => write_a_case(folder)) }
