@@ -4,7 +4,11 @@
 - A name can't stand in for a reflexive: "Ms. Vale called Senator Ortiz Ms. Vale" isn't English. So
   where "herself" follows two people that it could mean, the name is added: "herself (Ms. Vale)".
 - The spec doesn't say whether a letter may be saved while the editor still has questions. It is
-  saved, with the doubtful words as typed, and its first line says that it's a draft.
+  saved, with the doubtful words as typed, and its first line says that it's a draft. So is one with
+  a quotation that isn't closed.
+- Does someone who isn't listed, such as "her daughter", count as a second person for a pronoun?
+  They do, for the pronouns that come after them in the sentence. A pronoun that means them stays as
+  typed, since there's no name to use.
 
 ## What must always hold
 1. Words inside a direct quotation never change.
@@ -14,3 +18,27 @@
 5. The reader, and nobody else, becomes "you", and the verbs agree.
 6. When the editor can't tell what a word means, it asks, and leaves the word as typed until then.
 7. What I saved is never lost, and each reader's file holds that reader's letter.
+
+## Other rules
+- A quotation is text in double, single or angled marks, or a line that begins with `>`. One that
+  isn't closed runs to the end of the account.
+- A pronoun is attached without asking if just one person who goes by it was mentioned in its own
+  sentence or the one before, or else if just one was mentioned last. "It" is asked about only near
+  an agency, and never as an object.
+- Part of a name, or a name of one word, is asked about unless it was tagged.
+- A word that the writer leaves as typed is the same in every letter, whatever rules 2, 3 and 5 say.
+- "I", "we" and "you" in the account are never changed.
+- "They" can mean a reader together with others, and is then "you" in that reader's letter.
+- The reader is "you", and so never forces a name on someone who shares their pronouns.
+- Someone with several sets of pronouns keeps the one that was typed, and otherwise gets their first.
+- Words keep their order, except that `"No," says Ms. Vale` becomes `"No," you say`.
+- Renaming someone rewrites their whole name in the account, outside quotations. Removing someone
+  leaves their words as typed. The three readers can't be removed, and no two people share a name.
+- A letter has a greeting and a signature. The agency's and the legislator's begin with "Re:" and
+  the constituent's name.
+- An @ after a letter or a digit is just an @, and so is @@.
+- Changes are also saved at Ctrl-C or a signal. If that fails, case.json is printed instead. If a
+  save fails at Ctrl-S or Ctrl-Q, the editor stays open.
+- A letter's file that the editor didn't write from the last save, such as one edited by hand, is
+  kept as agency-old-1.txt or the like before it's replaced. Opening a case reports such files.
+- A new folder is private to its owner, and a case can be open in only one window at a time.

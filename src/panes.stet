@@ -10,8 +10,8 @@ import ./words { Word }
 
 pub const doubt_style = Style { color: :black, background: :yellow }
 const asked_style = Style { bold: true, reverse: true }
-pub const quotation_style = Style { italic: true }
-pub const changed_style = Style { color: :green, bold: true }
+const quotation_style = Style { italic: true }
+const changed_style = Style { color: :green, bold: true }
 
 pub fn person_style(id: PersonId) -> Style {
   colors: [tui.Color; 4] = [:cyan, :magenta, :yellow, :blue]
