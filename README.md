@@ -37,7 +37,8 @@ you send it. NOTES.md has the smaller rules.
 
 ## What's proved
 - Whatever was found to be a quotation is worded exactly as typed, for every reader, and so is a word
-  that the editor is asking about. Finding quotations is only tested.
+  that the editor is asking about. Finding quotations, and joining the words into a letter, are only
+  tested.
 - For a word that's attached to one person, the choice between "you", a pronoun and a name:
   - It's "you" for the reader, and for nobody else.
   - A pronoun is one that the person has stated.

@@ -94,6 +94,7 @@ pub fn Editor.redo(edit self) {
   @restore(version)
 }
 
+// allow(slow-guard): each change reads every mark anyway.
 pub fn Editor.insert(edit self, typed: Str) {
   text = typed.replace("\r\n", "\n").replace("\r", "\n")
   at = @cursor
@@ -105,6 +106,7 @@ pub fn Editor.insert(edit self, typed: Str) {
 }
 
 // Erases everything between the cursor and this offset.
+// allow(slow-guard): each change reads every mark anyway.
 pub fn Editor.erase_to(edit self, offset: Size) {
   (start, end) = (min(offset, @cursor), max(offset, @cursor))
   if start == end { return }
@@ -112,6 +114,7 @@ pub fn Editor.erase_to(edit self, offset: Size) {
   @move_to(start)
 }
 
+// allow(slow-guard): each change reads every mark anyway.
 pub fn Editor.tag(edit self, id: PersonId) {
   at = @cursor
   before = @text()[..at].trim_chars(" ")
@@ -130,6 +133,7 @@ pub fn Editor.tag(edit self, id: PersonId) {
   @cursor = at + name.size
 }
 
+// allow(slow-guard): each change reads every mark anyway.
 pub fn Editor.answer(edit self, word: Word, answer: Answer) {
   @change((edit draft) => draft.account.mark(word.marked(answer)))
 }
