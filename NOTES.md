@@ -1,15 +1,5 @@
 # Notes
 
-## Open questions
-- A name can't stand in for a reflexive: "Ms. Vale called Senator Ortiz Ms. Vale" isn't English. So
-  where "herself" follows two people that it could mean, the name is added: "herself (Ms. Vale)".
-- The spec doesn't say whether a letter may be saved while the editor still has questions. It is
-  saved, with the doubtful words as typed, and its first line says that it's a draft. So is one with
-  a quotation that isn't closed.
-- Does someone who isn't listed, such as "her daughter", count as a second person for a pronoun?
-  They do, for the pronouns that come after them in the sentence. A pronoun that means them stays as
-  typed, since there's no name to use.
-
 ## What must always hold
 1. Words inside a direct quotation never change.
 2. A name is used whenever a pronoun could mean two people in the same sentence.
@@ -30,12 +20,17 @@
 - "I", "we" and "you" in the account are never changed.
 - "They" can mean a reader together with others, and is then "you" in that reader's letter.
 - The reader is "you", and so never forces a name on someone who shares their pronouns.
+- Where a reflexive follows two people that it could mean, the name is added: "herself (Ms. Vale)".
+- Someone who isn't listed, such as "her daughter", counts as a second person only for the pronouns
+  that come after them in the sentence. A pronoun that means them stays as typed.
 - Someone with several sets of pronouns keeps the one that was typed, and otherwise gets their first.
 - Words keep their order, except that `"No," says Ms. Vale` becomes `"No," you say`.
 - Renaming someone rewrites their whole name in the account, outside quotations. Removing someone
   leaves their words as typed. The three readers can't be removed, and no two people share a name.
 - A letter has a greeting and a signature. The agency's and the legislator's begin with "Re:" and
   the constituent's name.
+- A letter with open questions is saved, with the doubtful words as typed, and its first line says
+  DRAFT. So is one with a quotation that isn't closed.
 - An @ after a letter or a digit is just an @, and so is @@.
 - Changes are also saved at Ctrl-C or a signal. If that fails, case.json is printed instead. If a
   save fails at Ctrl-S or Ctrl-Q, the editor stays open.
