@@ -70,3 +70,29 @@ test "a speaker may follow the verb, but you never does" {
   expect told(:agency, `"I am ill," says Ms. Vale.`) == `"I am ill," says Ms. Vale.`
   expect to_vale(`Form "A" says Ms. Vale is ill.`) == `Form "A" says you are ill.`
 }
+
+test "a verb after another clause is asked about, and stays as typed until then" {
+  (text, verb) = each(
+    ("Ms. Vale believes the notice contains errors and is invalid.", "is"),
+    ("Ms. Vale says that the roof leaks and needs repair.", "needs"),
+    ("Ms. Vale has a car that stalls and needs repair.", "needs"),
+    ("Ms. Vale got a letter saying the benefit ends in May and is not renewable.", "is"),
+  )
+  expect asked(text) == verb
+  expect told(each(:constituent, :agency, :legislator), text).contains(" and {verb} ")
+}
+
+test "the answer settles a verb after another clause" {
+  expect to_vale("Ms. Vale believes the notice contains errors and is invalid.", [:as_typed])
+    == "You believe the notice contains errors and is invalid."
+  text = "Ms. Vale says that the roof leaks and wants it fixed."
+  expect asked(text) == "wants"
+  expect to_vale(text, [:verb_of(vale)]) == "You say that the roof leaks and want it fixed."
+}
+
+test "a verb agrees if no clause has opened since its subject" {
+  expect to_vale("Ms. Vale says that she has called four times and was told to wait.")
+    == "You say that you have called four times and were told to wait."
+  expect to_vale("Ms. Vale applied in May, was denied in June, and is now appealing.")
+    == "You applied in May, were denied in June, and are now appealing."
+}
