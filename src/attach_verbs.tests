@@ -1,4 +1,6 @@
-import ./samples { asked, lee, office, to_vale, told, vale }
+import sim
+import ./people { Reader }
+import ./samples { asked, everyone, invented_word, lee, office, to_vale, told, vale }
 
 test "the spec's example" {
   text = "Ms. Vale has sent her form."
@@ -95,4 +97,52 @@ test "a verb agrees if no clause has opened since its subject" {
     == "You say that you have called four times and were told to wait."
   expect to_vale("Ms. Vale applied in May, was denied in June, and is now appealing.")
     == "You applied in May, were denied in June, and are now appealing."
+}
+
+// Each of these ends where another clause's verb goes.
+const openings = [
+  "bought a car that",
+  "bought a car, which",
+  "hired a man who",
+  "hired a man whose van",
+  "called Mr. Lee, who",
+  "left because the roof",
+  "called when the roof",
+  "asked whether the roof",
+  "paid, although the roof",
+  "said that the roof",
+  "said the roof",
+  "thought the roof",
+  "complained the roof",
+  "told me the roof",
+  "will claim the roof",
+  "got a letter saying the roof",
+  "got a letter alleging the roof",
+]
+
+const joints = [" and", " but", " or", " yet", ", and", " and still", ",", ", then"]
+
+const predicates = [
+  ("is", "are", "late"),
+  ("wasn't", "weren't", "paid"),
+  ("has", "have", "stopped"),
+  ("needs", "need", "help"),
+  ("dislikes", "dislike", "the cold"),
+  ("shivers", "shiver", "at night"),
+]
+
+test "whatever verb the other clause has, only an answer changes the next one" (
+  reader: Reader,
+  seed: u8,
+) {
+  other_verb = sim.one_of([invented_word(seed) + "s", invented_word(seed) + "ed", "fails"])
+  middle = "{sim.one_of(openings)} {other_verb}{sim.one_of(joints)}"
+  (singular, plural, rest) = sim.one_of(predicates)
+  text = "Today {everyone()[reader.id].name} {middle} {singular} {rest}."
+  as_typed = "Today you {middle} {singular} {rest}."
+
+  expect told(reader, text) == "{as_typed} [asks: {singular}]"
+  expect told(reader, text, [:as_typed]) == as_typed
+  expect told(reader, text, [:verb_of(reader.id)]) == "Today you {middle} {plural} {rest}."
+  expect told(reader.after(1), text, [:verb_of(reader.id)]) == text
 }

@@ -62,3 +62,10 @@ pub fn told(reader: Reader, text: Str, answers: [Answer] = []) -> Text {
 }
 
 pub fn to_vale(text: Str, answers: [Answer] = []) -> Text { told(:constituent, text, answers) }
+
+// A word that's in none of the editor's lists.
+pub fn invented_word(seed: u8) -> Text {
+  ["bl", "gr", "sn", "v"][seed % 4]
+    + ["a", "e", "i", "o"][seed / 4 % 4]
+    + ["rp", "mf", "lk", "nt"][seed / 16 % 4]
+}
