@@ -1,8 +1,10 @@
 // Finds the verbs that have to agree with each person in a sentence.
 import ./account { Answer }
 import ./chars
+import ./clauses
 import ./lexicon
-import ./people { Person, PersonId }
+import ./people { Person, PersonId, Reader }
+import ./retell
 import ./roles { ask }
 import ./syntax { is_verb_at, key_at, next, previous }
 import ./verbs { Inflection, word_set }
@@ -25,7 +27,12 @@ pub fn attach(edit sentence: Sentence, people: [Person]) {
     }
 
     :mention(mention) = sentence[at].role else {
-      attach_further_verb(edit sentence, at, subjects)
+      if may_be_anothers_verb(sentence, at, subjects, people) {
+        link(edit sentence, at, subjects.reversed(), is_sure: false)
+      } else {
+        attach_further_verb(edit sentence, at, subjects)
+      }
+
       continue
     }
 
@@ -35,7 +42,7 @@ pub fn attach(edit sentence: Sentence, people: [Person]) {
     subject = Subject { at, person: mention.person, is_plural }
     attach_relative_verb(edit sentence, subject)
     if mention.form is :subject {
-      attach_main_verb(edit sentence, subject)
+      attach_main_verb(edit sentence, subject, people)
       subjects.push(subject)
     } else if is_name
         and syntax.standing(sentence, at) is :unclear
@@ -86,18 +93,21 @@ pub fn can_be_subject(word: Word, person: PersonId) -> Bool {
   word.role is :mention(mention) and mention.person == person and mention.form is :subject | :object
 }
 
-// As in "Ms. Vale, who has waited".
-fn attach_relative_verb(edit sentence: Sentence, subject: Subject) {
+fn relative_after(sentence: [Word], subject: Subject) -> Int? {
   relative = subject.at + if key_at(sentence, subject.at + 1) is "," | "(" { 2 } else { 1 }
-  if key_at(sentence, relative) is "who" | "which" {
-    // "Which" isn't the agency in "a letter from the Office, which is enclosed".
-    is_sure =
-      sentence[relative].key == "who" or syntax.standing(sentence, subject.at) is not :object
-    link(edit sentence, next(sentence, relative), [subject], is_sure)
-  }
+  if key_at(sentence, relative) is "who" | "which" { relative } else { none }
 }
 
-fn attach_main_verb(edit sentence: Sentence, subject: Subject) {
+// As in "Ms. Vale, who has waited".
+fn attach_relative_verb(edit sentence: Sentence, subject: Subject) {
+  relative = relative_after(sentence, subject) else return
+
+  // "Which" isn't the agency in "a letter from the Office, which is enclosed".
+  is_sure = sentence[relative].key == "who" or syntax.standing(sentence, subject.at) is not :object
+  link(edit sentence, next(sentence, relative), [subject], is_sure)
+}
+
+fn attach_main_verb(edit sentence: Sentence, subject: Subject, people: [Person]) {
   if syntax.is_inverted(sentence, subject.at) {
     return link(edit sentence, subject.at - 1, [subject], is_sure: true)
   }
@@ -115,7 +125,10 @@ fn attach_main_verb(edit sentence: Sentence, subject: Subject) {
   key = key_at(sentence, at)
   if key is "," | "(" | "—" | "–" | "-" {
     if verb_after_aside(sentence, at) is some(verb) {
-      link(edit sentence, verb, [subject], is_sure: key_at(sentence, subject.at - 1) != ",")
+      is_sure = key_at(sentence, subject.at - 1) != ","
+        and not (aside_may_go_on(sentence, verb)
+          and may_be_anothers_verb(sentence, verb, [subject], people))
+      link(edit sentence, verb, [subject], is_sure)
     }
   } else if lexicon.prepositions.has(key) {
     // "Ms. Vale of Elm Street has" is plain enough, but a longer phrase may hold another subject.
@@ -145,14 +158,22 @@ fn follows_noun(sentence: [Word], at: Size) -> Bool {
 fn verb_after_aside(sentence: [Word], opener: Int) -> Int? {
   if verbs.is_auxiliary(key_at(sentence, next(sentence, opener))) { return none }
   for closer in opener + 1..sentence.size {
-    verb = next(sentence, closer)
-    if sentence[closer].key is "," | ")" | "—" | "–" | "-"
-        and (is_verb_at(sentence, verb) or takes_object(sentence, verb)) {
-      return verb
-    }
+    if ends_aside(sentence, closer) { return next(sentence, closer) }
   }
 
   none
+}
+
+// As it does past "needs" in "Ms. Vale, whose car stalls, needs oil and is old, has called".
+fn aside_may_go_on(sentence: [Word], verb: Size) -> Bool {
+  rest = sentence[verb..]
+  list_end = rest.find_where(word => lexicon.conjunctions.has(word.key)) else return false
+  any closer in list_end..rest.size { ends_aside(rest, closer) }
+}
+
+fn ends_aside(sentence: [Word], closer: Int) -> Bool {
+  sentence[closer].key is "," | ")" | "—" | "–" | "-"
+    and is_known_verb(sentence, next(sentence, closer))
 }
 
 // Whether a word such as "calls" shows itself to be a verb by what follows it.
@@ -164,23 +185,66 @@ fn takes_object(sentence: [Word], at: Int) -> Bool {
       or after.key is "a" | "an" | "the" | "me" | "us" | "my" | "our")
 }
 
+// Whether any letter would have another word here, if this were the subject's verb.
+fn would_change(sentence: [Word], at: Int, subject: Subject, people: [Person]) -> Bool {
+  key = key_at(sentence, at)
+  forms = inflect(key, subject.is_plural) else return false
+  Reader.all.any(reader => retell.verb_form(sentence, subject.at, forms, people, reader.id) != key)
+}
+
+// Whether this is a joined verb that only the writer may give to the nearest subject, as in "Ms.
+// Vale says that the roof leaks and needs repair".
+fn may_be_anothers_verb(sentence: [Word], at: Size, subjects: [Subject], people: [Person]) -> Bool {
+  nearest = subjects.last() else return false
+  joint = previous(sentence, at)
+  if not clauses.is_joint(sentence, joint) or not would_change(sentence, at, nearest, people) {
+    return false
+  }
+
+  opener = clauses.last_opener(sentence, last_appearance(sentence, nearest), at) else return false
+
+  // There's no list in "The form, which Ms. Vale says was sent, is lost".
+  is_past_clause = sentence[joint].key == ","
+    and is_inside_another_clause(sentence, nearest)
+    and not sentence[at..].any(word => lexicon.conjunctions.has(word.key))
+  not is_past_clause
+    and (reads_as_verb(sentence, at) or clauses.is_joined_to_verb(sentence, opener, at))
+}
+
+// The position of a "who" that means this person and is a subject too, which it isn't in "Ms. Vale,
+// who the clerk dislikes".
+fn own_relative(sentence: [Word], subject: Subject) -> Int? {
+  relative = try relative_after(sentence, subject)
+  verb = next(sentence, relative)
+  is_subject = is_verb_at(sentence, verb) or sentence.get(verb)?.role is some(:verb(..))
+  if is_subject { relative } else { none }
+}
+
+fn last_appearance(sentence: [Word], subject: Subject) -> Int {
+  own_relative(sentence, subject) else subject.at
+}
+
+fn is_known_verb(sentence: [Word], at: Int) -> Bool {
+  is_verb_at(sentence, at) or takes_object(sentence, at)
+}
+
+// Judges the word after a joint. One such as "certifies" isn't a listed verb, but "forms and
+// letters" is just two nouns.
+fn reads_as_verb(sentence: [Word], at: Size) -> Bool {
+  joint = previous(sentence, at)
+  is_known_verb(sentence, at)
+    or (verbs.has_s_ending(sentence[at].key)
+      and key_at(sentence, joint) != ","
+      and key_at(sentence, joint - 1) != ","
+      and not verbs.has_s_ending(key_at(sentence, joint - 1)))
+}
+
 // As in "Ms. Vale lives alone and has no car".
 fn attach_further_verb(edit sentence: Sentence, at: Size, subjects: [Subject]) {
   nearest = subjects.last() else return
   key = sentence[at].key
   joint = previous(sentence, at)
-  is_listed = key_at(sentence, joint) == ","
-  if not is_listed and not lexicon.conjunctions.has(key_at(sentence, joint)) { return }
-
-  // A word such as "certifies" isn't a listed verb, but "forms and letters" is just two nouns.
-  is_known = is_verb_at(sentence, at) or takes_object(sentence, at)
-  if not is_known
-      and (is_listed
-        or not verbs.has_s_ending(key)
-        or verbs.has_s_ending(key_at(sentence, joint - 1))
-        or key_at(sentence, joint - 1) == ",") {
-    return
-  }
+  if not clauses.is_joint(sentence, joint) or not reads_as_verb(sentence, at) { return }
 
   // After "they will call and" or "they want to call and", the next verb has no tense either.
   is_bare = not verbs.is_auxiliary(key) and not verbs.has_s_ending(key)
@@ -193,13 +257,13 @@ fn attach_further_verb(edit sentence: Sentence, at: Size, subjects: [Subject]) {
 
   // The comma ends her clause in "The form, which Ms. Vale sent, is lost".
   is_nested = is_inside_another_clause(sentence, nearest)
-  if is_listed and is_nested { return }
+  if sentence[joint].key == "," and is_nested { return }
 
   // A noun can only be joined to another noun, so "works" is a verb after "lives alone and".
-  may_be_noun = (not is_known or also_nouns.has(verbs.base_of(key)))
+  may_be_noun = (not is_known_verb(sentence, at) or also_nouns.has(verbs.base_of(key)))
     and not takes_object(sentence, at)
     and sentence[previous(sentence, joint)].role is not :verb(..)
-  has_rival = is_nested or has_another_clause(sentence, nearest.at, at)
+  has_rival = is_nested or has_another_clause(sentence, last_appearance(sentence, nearest), at)
   link(edit sentence, at, subjects.reversed(), is_sure: not may_be_noun and not has_rival)
 }
 
@@ -213,7 +277,7 @@ fn is_inside_another_clause(sentence: [Word], subject: Subject) -> Bool {
 }
 
 // Whether something else has had a verb since the subject, as in "She says the form is lost and".
-fn has_another_clause(sentence: [Word], subject: Size, end: Size) -> Bool {
+fn has_another_clause(sentence: [Word], subject: Int, end: Size) -> Bool {
   var has_opened = false
   for at in subject + 1..end {
     key = sentence[at].key

@@ -1,6 +1,6 @@
 import sim
 import ./people { Reader }
-import ./samples { asked, everyone, invented_word, lee, office, to_vale, told, vale }
+import ./samples { asked, everyone, invented_word, lee, office, sam, to_vale, told, vale }
 
 test "the spec's example" {
   text = "Ms. Vale has sent her form."
@@ -145,4 +145,53 @@ test "whatever verb the other clause has, only an answer changes the next one" (
   expect told(reader, text, [:as_typed]) == as_typed
   expect told(reader, text, [:verb_of(reader.id)]) == "Today you {middle} {plural} {rest}."
   expect told(reader.after(1), text, [:verb_of(reader.id)]) == text
+}
+
+test "a who that means the person counts as that person" {
+  expect to_vale("Ms. Vale, who lives alone and has no car, is ill and needs help.")
+    == "You, who live alone and have no car, are ill and need help."
+  expect told(:agency, "The Benefits Office, which lost it, is shut and has no phone.")
+    == "You, which lost it, are shut and have no phone."
+  expect asked("Ms. Vale, who says the roof leaks and needs repair, called.") == "needs"
+  expect asked("Ms. Vale, who the clerk dislikes and has ignored, called.") == "has"
+}
+
+test "nothing is asked about a word that's the same in every letter" {
+  expect asked(
+    each(
+      "Mr. Lee says that the roof leaks and needs repair.",
+      "Sam Jones called. They say the roof leaks and want it fixed.",
+      "Ms. Vale says that the roof leaked and needed repair.",
+      "Ms. Vale believes the notice contains errors and omissions.",
+      "Ms. Vale says that rats and roaches are everywhere.",
+      "Ms. Vale reports leaks and drafts.",
+      "The form, which Ms. Vale says was sent, is lost.",
+    )
+  ) == ""
+}
+
+test "a verb that a stated pronoun would change is asked about too" {
+  expect asked("Sam Jones called. She says the roof leaks and needs repair.", [:person(sam)])
+    == "needs"
+}
+
+test "a noun such as claim opens a clause only if one seems to follow" {
+  thing = each(
+    "a claim",
+    "a notice two weeks old",
+    "hearing loss",
+    "her disability claim for food stamps",
+    "a fair hearing",
+    "state benefits",
+    "a written notice",
+  )
+  expect asked("Ms. Vale has {thing} and is waiting.") == ""
+  expect asked("Ms. Vale got notice the benefit ends in May and is not renewable.") == "is"
+}
+
+test "each verb of a list is asked about, even inside an aside" {
+  expect asked("Ms. Vale says the roof leaks, drips, and sags.") == "drips, sags"
+  expect asked("Ms. Vale, whose car stalls, needs oil and is old, has called.") == "needs, is, has"
+  expect to_vale("Ms. Vale, whose car stalls, needs food and a ride.")
+    == "You, whose car stalls, need food and a ride."
 }

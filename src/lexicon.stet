@@ -28,6 +28,10 @@ pub const subordinators = word_set("""
   when whenever where whereas whether which while who whom whose why
   """)
 
+// So do these, though they say little about the word that follows them.
+pub const rare_subordinators =
+  word_set("lest till whereby wherein whereupon wherever whichever whilst whoever whomever")
+
 // Subjects that are never one of the people in the case.
 pub const other_subjects = word_set("""
   i we you there anybody anyone anything everybody everyone everything nobody nothing somebody
@@ -67,6 +71,8 @@ pub const dates = word_set("""
   august september october november december last next
   """)
 
+pub const spans_of_time = word_set("days hours minutes months nights times weeks years")
+
 // These describe a person as often as a thing, as in "found her ineligible".
 pub const states = word_set("""
   able afraid aware back eligible fit home homeless ill ineligible late liable ready responsible sick unable unfit
@@ -81,6 +87,24 @@ const reporting_verbs = word_set("""
   """)
 
 pub fn is_reporting_verb(word: Str) -> Bool { reporting_verbs.has(verbs.base_of(word)) }
+
+// Verbs of saying or thinking. Their clause may come after an object, as in "told me the roof
+// leaks".
+pub const saying_verbs = verbs.every_form("""
+  acknowledge admit advise affirm agree allege announce argue assert assume assure attest believe certify claim
+  comment complain concede conclude confess confirm contend convince decide declare disclose doubt emphasize
+  estimate expect explain fear feel figure forget guess hear hope imagine imply indicate inform insist know learn
+  mean mention note notice notify predict presume promise realise realize reassure recall reckon recognise
+  recognize regret reiterate remark remember remind reply report reveal say state suggest suppose suspect swear
+  tell testify think understand warn wish wonder worry write
+  """)
+  .union(word_set("admitted admitting forgetting learnt regretted regretting"))
+
+// The forms of those that are as often a noun, or describe one.
+pub const saying_nouns = word_set("""
+  certified claim comment doubt estimate fear feeling figure guess hearing hope mean meaning note notice promise
+  remark reply report state understanding warning wish worry writing written
+  """)
 
 const personal_verbs = word_set("""
   ask asked call called came drove emailed help helped meet met phoned said say spoke tell thanked told visit visited wrote

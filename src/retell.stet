@@ -3,6 +3,7 @@ import unicode
 import ./chars
 import ./people { Form, Person, PersonId }
 import ./roles { Ending, Mention, Stranger }
+import ./verbs { Inflection }
 import ./words { Word }
 
 // How a letter refers to someone at one place.
@@ -162,6 +163,21 @@ fn subject_at(sentence: [Word], at: Size, people: [Person], reader: PersonId) ->
   }
 }
 
+// The form of a verb that this reader sees, if its subject is the mention at `subject`.
+pub fn verb_form(
+  sentence: [Word],
+  subject: Size,
+  forms: Inflection,
+  people: [Person],
+  reader: PersonId,
+) -> Text {
+  if subject_at(sentence, subject, people, reader).is_plural {
+    forms.plural
+  } else {
+    forms.singular
+  }
+}
+
 fn ending_text(ending: Ending, subject: Subject) -> Text {
   match (subject.is_name, subject.is_plural) {
     (false, false) => ending.singular
@@ -190,10 +206,8 @@ pub fn wording(sentence: [Word], at: Size, people: [Person], reader: PersonId) -
     :group(member) if member.person == reader =>
       in_style_of(word.text, second_person(member.form, is_plural: true))
     :group(_) => word.text
-    :verb(position, forms) => {
-      subject = subject_at(sentence, position, people, reader)
-      in_style_of(word.text, if subject.is_plural { forms.plural } else { forms.singular })
-    }
+    :verb(subject, forms) =>
+      in_style_of(word.text, verb_form(sentence, subject, forms, people, reader))
     :ending(position, ending) => {
       subject = subject_at(sentence, position, people, reader)
       if subject.is_name and sentence[position].is_name() { return word.text }

@@ -105,6 +105,23 @@ fn singular_of(base: Str) -> Text {
   if takes_es(base) { "{base}es" } else { "{base}s" }
 }
 
+// All the forms of these verbs, apart from those with a doubled letter, such as "admitted".
+pub fn every_form(bases: Str) -> Set<Text> {
+  var forms = Set<Text>()
+  for base in bases.words() {
+    singular = singular_of(base)
+    stem = if base.ends_with("ee") { base } else { base.trim_suffix("e") }
+    forms.extend([base, singular, "{stem}ing"])
+    if irregulars.first_where(verb => verb.base == base) is some(verb) {
+      forms.extend([verb.past, verb.participle])
+    } else {
+      forms.add("{singular.trim_suffix("s").trim_suffix("e")}ed")
+    }
+  }
+
+  forms
+}
+
 // Takes the ending off a word such as "sends", and returns any other word as it is.
 pub fn base_of(word: Str) -> Text {
   if not has_s_ending(word) { return word }

@@ -28,3 +28,8 @@ test "every listed verb comes back from its singular" {
     expect inflect(verb.singular, is_plural: false) == verb
   }
 }
+
+expect every_form("say reply agree hope wish") == word_set("""
+  say says saying said reply replies replying replied agree agrees agreeing agreed
+  hope hopes hoping hoped wish wishes wishing wished
+  """)
