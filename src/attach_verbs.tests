@@ -195,3 +195,23 @@ test "each verb of a list is asked about, even inside an aside" {
   expect to_vale("Ms. Vale, whose car stalls, needs food and a ride.")
     == "You, whose car stalls, need food and a ride."
 }
+
+test "another clause may begin with no word to announce it" {
+  expect to_vale("Ms. Vale called, but the roof leaks and needs repair.")
+    == "You called, but the roof leaks and needs repair. [asks: needs]"
+  expect to_vale("Mold sickens Ms. Vale and is spreading.")
+    == "Mold sickens you and is spreading. [asks: is]"
+}
+
+test "an object isn't taken for another clause" {
+  did = each(
+    "found a new job",
+    "sees a doctor every two weeks",
+    "sent the lease and the bank statements",
+    "sent the lease, a photo, and the bank statements",
+    "is old but healthy, takes two pills",
+    "applied, and was denied food stamps,",
+  )
+  expect to_vale("Ms. Vale {did} and is waiting.").ends_with(" and are waiting.")
+  expect to_vale("Most days Ms. Vale walks and is tired.") == "Most days you walk and are tired."
+}
