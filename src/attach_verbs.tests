@@ -118,6 +118,14 @@ const openings = [
   "will claim the roof",
   "got a letter saying the roof",
   "got a letter alleging the roof",
+  "denied the roof",
+  "found out the roof",
+  "grew afraid the roof",
+  "sent a photo showing the roof",
+  "called but the roof",
+  "rented a flat, and the roof",
+  "had one problem: the roof",
+  "bought a car and this",
 ]
 
 const joints = [" and", " but", " or", " yet", ", and", " and still", ",", ", then"]
