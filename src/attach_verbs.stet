@@ -201,6 +201,13 @@ fn may_be_anothers_verb(sentence: [Word], at: Size, subjects: [Subject], people:
     return false
   }
 
+  // The name only seems to be a subject in "Mold sickens Ms. Vale and is spreading".
+  if joint == next(sentence, nearest.at)
+      and clauses.could_be_verb(sentence, nearest.at - 1)
+      and sentence[joint].key != "," {
+    return reads_as_verb(sentence, at)
+  }
+
   opener = clauses.last_opener(sentence, last_appearance(sentence, nearest), at) else return false
 
   // There's no list in "The form, which Ms. Vale says was sent, is lost".

@@ -121,8 +121,10 @@ const openings = [
   "denied the roof",
   "found out the roof",
   "grew afraid the roof",
+  "had been concerned the roof",
   "sent a photo showing the roof",
   "called but the roof",
+  "called and the roof",
   "rented a flat, and the roof",
   "had one problem: the roof",
   "bought a car and this",
@@ -144,7 +146,7 @@ test "whatever verb the other clause has, only an answer changes the next one" (
   seed: u8,
 ) {
   other_verb = sim.one_of([invented_word(seed) + "s", invented_word(seed) + "ed", "fails"])
-  middle = "{sim.one_of(openings)} {other_verb}{sim.one_of(joints)}"
+  middle = "{each(openings)} {other_verb}{sim.one_of(joints)}"
   (singular, plural, rest) = sim.one_of(predicates)
   text = "Today {everyone()[reader.id].name} {middle} {singular} {rest}."
   as_typed = "Today you {middle} {singular} {rest}."
@@ -214,6 +216,9 @@ test "another clause may begin with no word to announce it" {
 test "an object isn't taken for another clause" {
   did = each(
     "found a new job",
+    "was denied her food stamps",
+    "has no car but two bikes",
+    "- a nurse - lives alone",
     "sees a doctor every two weeks",
     "sent the lease and the bank statements",
     "sent the lease, a photo, and the bank statements",

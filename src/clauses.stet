@@ -1,5 +1,6 @@
 // Finds where another clause may have begun, so that a later verb could belong to its subject. No
 // list holds every verb, so nothing here depends on knowing that clause's own.
+import ./chars
 import ./lexicon
 import ./syntax { is_verb_at, key_at, next, previous }
 import ./verbs
@@ -18,8 +19,8 @@ fn opens_clause(sentence: [Word], at: Int) -> Bool {
   key = sentence[at].key
   lexicon.subordinators.has(key)
     or lexicon.rare_subordinators.has(key)
-    or (lexicon.saying_verbs.has(key)
-      and (not may_be_noun(sentence, at) or looks_like_clause(sentence, next(sentence, at))))
+    or (lexicon.saying_verbs.has(key) and not may_be_noun(sentence, at))
+    or (may_lead_to_subject(sentence, at) and looks_like_clause(sentence, next(sentence, at)))
 }
 
 // As in "filed a claim" and "has hearing loss", but not "will claim" or "has written".
@@ -33,12 +34,46 @@ fn may_be_noun(sentence: [Word], at: Int) -> Bool {
   lexicon.saying_nouns.has(verbs.base_of(word.key)) and not is_verb
 }
 
+// These words are followed by a clause only now and then, as in "but the roof leaks".
+fn may_lead_to_subject(sentence: [Word], at: Int) -> Bool {
+  after = sentence.get(next(sentence, at)) else return false
+  is_pronoun =
+    after.key is "he" | "she" | "it" | "they" | "this" or lexicon.other_subjects.has(after.key)
+  match sentence[at].key {
+    "but" | "yet" | ":" | "—" | "–" | "-" => true
+    "," => is_pronoun
+    "and" | "or" => is_pronoun or follows_whole_clause(sentence, at)
+    key => (lexicon.saying_verbs.has(key) or lexicon.clause_takers.has(key))
+      and (lexicon.is_function_word(after.key)
+        or after.key == "out"
+        or chars.is_capitalized(after.text))
+      and not is_refusal(sentence, at)
+  }
+}
+
+// As the "and" does in "called and" and "has a flat, and", but not in "has a lease, a photo, and".
+fn follows_whole_clause(sentence: [Word], conjunction: Int) -> Bool {
+  last = previous(sentence, conjunction)
+  if key_at(sentence, last) != "," { return is_verb_at(sentence, last) }
+  start = sentence[..last].find_last_where(word => word.key == ",") else return true
+  any at in start..last { could_be_verb(sentence, at) }
+}
+
+// As in "was denied her food stamps".
+fn is_refusal(sentence: [Word], at: Int) -> Bool {
+  sentence[at].key == "denied"
+    and key_at(sentence, previous(sentence, at)) is "was" | "were" | "be" | "been" | "being"
+}
+
 // Whether the words from here to the next joint could be a subject and then a verb.
 fn looks_like_clause(sentence: [Word], start: Int) -> Bool {
-  if lexicon.prepositions.has(key_at(sentence, start)) { return false }
-  for at in start..sentence.size {
-    if is_joint(sentence, at) { return false }
-    if at > start and could_be_verb(sentence, at) { return true }
+  if lexicon.prepositions.has(sentence[start].key) or could_be_verb(sentence, start) {
+    return false
+  }
+
+  for at in start + 1..sentence.size {
+    if syntax.starts_clause(sentence, at) { return false }
+    if could_be_verb(sentence, at) { return true }
   }
 
   false
@@ -48,15 +83,19 @@ pub fn is_joint(sentence: [Word], at: Int) -> Bool {
   key_at(sentence, at) == "," or lexicon.conjunctions.has(key_at(sentence, at))
 }
 
-fn could_be_verb(sentence: [Word], at: Int) -> Bool {
+// Whether this is a known verb, or ends as one would.
+pub fn could_be_verb(sentence: [Word], at: Int) -> Bool {
+  word = sentence.get(at) else return false
   before = key_at(sentence, at - 1)
+  is_noun = lexicon.spans_of_time.has(word.key)
+    or (lexicon.determiners.has(before) and before != "this")
+    or lexicon.prepositions.has(before)
+    or before is "two" | "three" | "four" | "five" | "few" | "many"
   is_verb_at(sentence, at)
-    or (sentence[at].kind is :plain
-      and verbs.has_s_ending(sentence[at].key)
-      and not lexicon.is_adverb(sentence[at].key)
-      and not lexicon.spans_of_time.has(sentence[at].key)
-      and not lexicon.determiners.has(before)
-      and not lexicon.prepositions.has(before))
+    or (word.kind is :plain
+      and (verbs.has_s_ending(word.key) or verbs.is_past(word.key))
+      and not lexicon.is_adverb(word.key)
+      and not is_noun)
 }
 
 // Whether this word is joined straight to the other clause's verb, and so is a verb itself. That

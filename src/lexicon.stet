@@ -106,6 +106,17 @@ pub const saying_nouns = word_set("""
   remark reply report state understanding warning wish worry writing written
   """)
 
+// These take an object at least as often as a clause: "found a job" and "found the roof leaks".
+pub const clause_takers = verbs.every_form("""
+  accept add answer consider deny determine discover dispute ensure find maintain observe point prove read repeat
+  respond see seem show stress verify
+  """)
+  .union(
+    word_set(
+      "afraid aware certain concern concerned confident evidence glad news proof sure upset word"
+    )
+  )
+
 const personal_verbs = word_set("""
   ask asked call called came drove emailed help helped meet met phoned said say spoke tell thanked told visit visited wrote
   """)
