@@ -1,6 +1,6 @@
 import sim
 import ./people { Reader }
-import ./samples { asked, everyone, invented_word, lee, office, sam, to_vale, told, vale }
+import ./samples { asked, everyone, invented_word, lee, office, ortiz, sam, to_vale, told, vale }
 
 test "the spec's example" {
   text = "Ms. Vale has sent her form."
@@ -227,4 +227,24 @@ test "an object isn't taken for another clause" {
   )
   expect to_vale("Ms. Vale {did} and is waiting.").ends_with(" and are waiting.")
   expect to_vale("Most days Ms. Vale walks and is tired.") == "Most days you walk and are tired."
+}
+
+test "a who makes a subject of someone who was an object" {
+  expect to_vale("I wrote to Ms. Vale, who no longer drives and has no car.")
+    == "I wrote to you, who no longer drive and have no car."
+  expect to_vale("Mr. Lee met Ms. Vale, who is 80 and has no car.")
+    == "Mr. Lee met you, who are 80 and have no car."
+  expect to_vale("The letter to Ms. Vale, who is 80 and has no car, is lost and needs replacing.")
+    == "The letter to you, who are 80 and have no car, is lost and needs replacing."
+  expect asked("I called Mr. Lee, who makes visits and calls.") == ""
+  expect asked("I met Ms. Vale, who says the roof leaks and needs repair.") == "needs"
+  expect asked("Medicaid dropped Ms. Vale, who is 80, and has not replied.") == "has"
+}
+
+test "a verb after such a who may be either person's" {
+  text = "Ms. Vale wrote to Senator Ortiz, who chairs the panel and wants a vote."
+  expect told(:legislator, text, [:verb_of(ortiz)])
+    == "Ms. Vale wrote to you, who chair the panel and want a vote."
+  expect to_vale(text, [:verb_of(vale)])
+    == "You wrote to Senator Ortiz, who chairs the panel and want a vote."
 }
