@@ -248,3 +248,17 @@ test "a verb after such a who may be either person's" {
   expect to_vale(text, [:verb_of(vale)])
     == "You wrote to Senator Ortiz, who chairs the panel and want a vote."
 }
+
+test "a who's verbs agree wherever its name stands" (reader: Reader) {
+  (before, after) = each(
+    ("Today", ", called."),
+    ("I wrote to", "."),
+    ("The clerk thanked", "."),
+    ("A letter for", ", is lost."),
+  )
+  (singular, plural, rest) = sim.one_of(predicates)
+  joint = sim.one_of(["and", "but", "and still"])
+  name = everyone()[reader.id].name
+  expect told(reader, "{before} {name}, who {singular} {rest} {joint} has none{after}")
+    == "{before} you, who {plural} {rest} {joint} have none{after}"
+}
