@@ -5,7 +5,7 @@ import ./clauses
 import ./lexicon
 import ./people { Person, PersonId, Reader }
 import ./retell
-import ./roles { ask }
+import ./roles { Mention, ask }
 import ./syntax { is_verb_at, key_at, next, previous }
 import ./verbs { Inflection, word_set }
 import ./words { Sentence, Word }
@@ -20,19 +20,25 @@ data Subject { at: Size, person: PersonId, is_plural: Bool }
 
 pub fn attach(edit sentence: Sentence, people: [Person]) {
   var subjects = List<Subject>()
+
+  // an object since the last subject, if "who" or "which" follows it
+  var described: Subject? = none
   for at in 0..sentence.size {
-    if sentence[at].key == ";" { subjects.clear() }
+    if sentence[at].key == ";" {
+      subjects.clear()
+      described = none
+    }
+
     if sentence[at].answer is some(:verb_of(person)) {
       attach_as_answered(edit sentence, at, person)
     }
 
     :mention(mention) = sentence[at].role else {
-      if may_be_anothers_verb(sentence, at, subjects, people) {
-        link(edit sentence, at, subjects.reversed(), is_sure: false)
-      } else {
-        attach_further_verb(edit sentence, at, subjects)
+      if described is some(object) {
+        attach_verb_after_who(edit sentence, at, object, subjects, people)
       }
 
+      attach_joined_verb(edit sentence, at, subjects, people)
       continue
     }
 
@@ -44,6 +50,9 @@ pub fn attach(edit sentence: Sentence, people: [Person]) {
     if mention.form is :subject {
       attach_main_verb(edit sentence, subject, people)
       subjects.push(subject)
+      described = none
+    } else if own_relative(sentence, subject) is not none {
+      described = subject
     } else if is_name
         and syntax.standing(sentence, at) is :unclear
         and is_verb_at(sentence, next(sentence, at)) {
@@ -104,15 +113,12 @@ fn attach_relative_verb(edit sentence: Sentence, subject: Subject) {
 
   // "Which" isn't the agency in "a letter from the Office, which is enclosed".
   is_sure = sentence[relative].key == "who" or syntax.standing(sentence, subject.at) is not :object
-  link(edit sentence, next(sentence, relative), [subject], is_sure)
+  link(edit sentence, verb_position(sentence, relative), [subject], is_sure)
 }
 
-fn attach_main_verb(edit sentence: Sentence, subject: Subject, people: [Person]) {
-  if syntax.is_inverted(sentence, subject.at) {
-    return link(edit sentence, subject.at - 1, [subject], is_sure: true)
-  }
-
-  var at = next(sentence, subject.at)
+// Where a subject's verb would be, as in "she herself no longer drives".
+fn verb_position(sentence: [Word], subject: Int) -> Int {
+  var at = next(sentence, subject)
   if key_at(sentence, at).ends_with("self")
       or key_at(sentence, at) is "themselves" | "both" | "all" | "each" {
     at = next(sentence, at)
@@ -122,6 +128,15 @@ fn attach_main_verb(edit sentence: Sentence, subject: Subject, people: [Person])
     at = next(sentence, at + 1)
   }
 
+  at
+}
+
+fn attach_main_verb(edit sentence: Sentence, subject: Subject, people: [Person]) {
+  if syntax.is_inverted(sentence, subject.at) {
+    return link(edit sentence, subject.at - 1, [subject], is_sure: true)
+  }
+
+  at = verb_position(sentence, subject.at)
   key = key_at(sentence, at)
   if key is "," | "(" | "—" | "–" | "-" {
     if verb_after_aside(sentence, at) is some(verb) {
@@ -185,6 +200,46 @@ fn takes_object(sentence: [Word], at: Int) -> Bool {
       or after.key is "a" | "an" | "the" | "me" | "us" | "my" | "our")
 }
 
+fn attach_joined_verb(edit sentence: Sentence, at: Size, subjects: [Subject], people: [Person]) {
+  if may_be_anothers_verb(sentence, at, subjects, people) {
+    link(edit sentence, at, subjects.reversed(), is_sure: false)
+  } else {
+    attach_further_verb(edit sentence, at, subjects)
+  }
+}
+
+// As in "I wrote to Ms. Vale, who lives alone and has no car".
+fn attach_verb_after_who(
+  edit sentence: Sentence,
+  at: Size,
+  object: Subject,
+  subjects: [Subject],
+  people: [Person],
+) {
+  who = last_appearance(sentence, object)
+  joint = previous(sentence, at)
+  if joint < who
+      or not clauses.is_joint(sentence, joint)
+      or not would_change(sentence, at, object, people) {
+    return
+  }
+
+  // A "which" may not mean the object, so it only adds a choice to a question that's asked anyway.
+  has_rival = subjects.last() is some(subject) and would_change(sentence, at, subject, people)
+  if sentence[who].key == "which" and not has_rival { return }
+
+  is_in_aside = who > object.at + 1 and not sentence[who..at].any(word => word.key is "," | ")")
+  if is_in_aside and not has_rival {
+    return attach_joined_verb(edit sentence, at, [object], people)
+  }
+
+  // The main verb is still to come after "The letter to Ms. Vale, who is 80,".
+  has_main_verb = any earlier in 0..object.at { clauses.could_be_verb(sentence, earlier) }
+  if has_main_verb and reads_as_verb(sentence, at) and not is_lone_comma(sentence, joint) {
+    link(edit sentence, at, [object] + subjects.reversed(), is_sure: false)
+  }
+}
+
 // Whether any letter would have another word here, if this were the subject's verb.
 fn would_change(sentence: [Word], at: Int, subject: Subject, people: [Person]) -> Bool {
   key = key_at(sentence, at)
@@ -211,18 +266,21 @@ fn may_be_anothers_verb(sentence: [Word], at: Size, subjects: [Subject], people:
   opener = clauses.last_opener(sentence, last_appearance(sentence, nearest), at) else return false
 
   // There's no list in "The form, which Ms. Vale says was sent, is lost".
-  is_past_clause = sentence[joint].key == ","
-    and is_inside_another_clause(sentence, nearest)
-    and not sentence[at..].any(word => lexicon.conjunctions.has(word.key))
+  is_past_clause = is_inside_another_clause(sentence, nearest) and is_lone_comma(sentence, joint)
   not is_past_clause
     and (reads_as_verb(sentence, at) or clauses.is_joined_to_verb(sentence, opener, at))
+}
+
+// A list always ends with a conjunction.
+fn is_lone_comma(sentence: [Word], joint: Size) -> Bool {
+  not sentence[joint..].any(word => lexicon.conjunctions.has(word.key))
 }
 
 // The position of a "who" that means this person and is a subject too, which it isn't in "Ms. Vale,
 // who the clerk dislikes".
 fn own_relative(sentence: [Word], subject: Subject) -> Int? {
   relative = try relative_after(sentence, subject)
-  verb = next(sentence, relative)
+  verb = verb_position(sentence, relative)
   is_subject = is_verb_at(sentence, verb) or sentence.get(verb)?.role is some(:verb(..))
   if is_subject { relative } else { none }
 }
@@ -275,7 +333,9 @@ fn attach_further_verb(edit sentence: Sentence, at: Size, subjects: [Subject]) {
 }
 
 fn is_inside_another_clause(sentence: [Word], subject: Subject) -> Bool {
-  not syntax.starts_clause(sentence, subject.at)
+  // An object's "who" starts a clause of its own.
+  sentence[subject.at].role is :mention(Mention { form: :subject, .. })
+    and not syntax.starts_clause(sentence, subject.at)
     and sentence[..subject.at].any(word => match word.role {
       :mention(mention) => mention.person != subject.person or mention.form is :determiner
       :stranger(_) | :in_doubt(_) => true
