@@ -26,3 +26,11 @@ test "a name is known across a line break, and in other capitals" {
   expect to_vale(each("I met Ms.\nVale.", "I met Ms.  Vale.", "I met MS. VALE.")) == "I met you."
   expect told(:agency, "I met the benefits office.", [:person(office)]) == "I met you."
 }
+
+test "the reader is yours after a word for a person" {
+  text = "Ms. Vale is a longtime constituent of Senator Ortiz."
+  expect told(:legislator, text) == "Ms. Vale is a longtime constituent of yours."
+  expect to_vale(text) == "You are a longtime constituent of Senator Ortiz."
+  expect to_vale("A friend of Ms. Vale has called. A photo of Ms. Vale is enclosed.")
+    == "A friend of yours has called. A photo of you is enclosed."
+}
