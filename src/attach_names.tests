@@ -1,4 +1,6 @@
-import ./samples { asked, office, to_vale, told, vale }
+import sim
+import ./people { Reader }
+import ./samples { asked, everyone, invented_word, office, to_vale, told, vale }
 
 test "each reader's own name becomes you" {
   text = "Ms. Vale asked Senator Ortiz to call the Benefits Office."
@@ -33,4 +35,59 @@ test "the reader is yours after a word for a person" {
   expect to_vale(text) == "You are a longtime constituent of Senator Ortiz."
   expect to_vale("A friend of Ms. Vale has called. A photo of Ms. Vale is enclosed.")
     == "A friend of yours has called. A photo of you is enclosed."
+}
+
+const descriptions = [
+  "very close",
+  "trusted",
+  "former, unpaid",
+  "old and dear",
+  "72-year-old",
+  "Medicaid",
+  "once loyal",
+  `"valued"`,
+  "(retired)",
+  "claims",
+]
+
+// Each noun is given with whether it's one person.
+const nouns = [
+  ("constituent", true),
+  ("client", true),
+  ("friend", true),
+  ("employee", true),
+  ("tenant", true),
+  ("sister-in-law", true),
+  ("relative", true),
+  ("co-worker", true),
+  ("supporter", true),
+  ("boss", true),
+  ("photo", false),
+  ("client survey", false),
+  ("note from the landlord", false),
+  ("clerk called friends", false),
+  ("neighbor is guardian", false),
+  ("neighbor became guardian", false),
+]
+
+type Descriptions = List<u8> where it.size <= 4
+
+test "after of, yours is for the reader, and only after a word for one person" (
+  reader: Reader,
+  picks: Descriptions,
+) {
+  article = sim.one_of(["a", "an", "the", "my"])
+  (noun, is_person) = each(nouns)
+  var phrase = "I saw {article}"
+  for pick in picks {
+    phrase.add(" {descriptions.get(pick % 16) else invented_word(pick)}")
+  }
+
+  phrase.add(" {noun} of")
+  name = everyone()[reader.id].name
+  you = if is_person and article is "a" | "an" { "yours" } else { "you" }
+
+  expect told(reader, "{phrase} {name}.") == "{phrase} {you}."
+  expect told(reader, "{phrase} {name}'s lawyer.") == "{phrase} your lawyer."
+  expect told(reader.after(1 + Sim.below(2)), "{phrase} {name}.") == "{phrase} {name}."
 }

@@ -1,5 +1,6 @@
 import ./account { Answer }
-import ./samples { asked, kai, office, ortiz, sam, to_vale, told, vale }
+import ./letter
+import ./samples { asked, case_of, kai, office, ortiz, person, sam, to_vale, told, vale }
 
 expect to_vale("Ms. Vale sent her form. She signed it herself. I told her it was hers.")
   == "You sent your form. You signed it yourself. I told you it was yours."
@@ -84,4 +85,14 @@ test "a name is used where they could be one person or a group" {
   expect told(:agency, text, answers)
     == "Ms. Vale and Mr. Lee say they paid Sam Jones Sam Jones's fee."
   expect to_vale(text, answers) == "You and Mr. Lee say you paid Sam Jones their fee."
+}
+
+test "a pronoun is yours after a word for a person, as a name is" {
+  (pronouns, object) = each(("she", "her"), ("he", "him"), ("they", "them"), ("xe", "xem"))
+  var sample = case_of("Jo Hill wrote. A friend of {object} has a photo of {object}.")
+  sample.people[vale] = person("Jo Hill", pronouns)
+  doubts = samples.doubts(sample)
+  for word in doubts { sample.account.mark(word.marked(:person(vale))) }
+  expect letter.write(sample, :constituent)
+    .starts_with("Dear Jo Hill,\n\nYou wrote. A friend of yours has a photo of you.")
 }
