@@ -91,3 +91,12 @@ test "after of, yours is for the reader, and only after a word for one person" (
   expect told(reader, "{phrase} {name}'s lawyer.") == "{phrase} your lawyer."
   expect told(reader.after(1 + Sim.below(2)), "{phrase} {name}.") == "{phrase} {name}."
 }
+
+expect to_vale("A friend of Ms. Vale's been calling.") == "A friend of yours has been calling."
+expect to_vale("I met a friend of Ms. Vale's.") == "I met a friend of yours."
+
+expect to_vale("I met a Benefits Office friend of Ms. Vale.", [:as_typed])
+  == "I met a Benefits Office friend of yours."
+
+expect to_vale("A judge made Mr. Lee guardian of Ms. Vale.")
+  == "A judge made Mr. Lee guardian of you."

@@ -96,3 +96,13 @@ test "a pronoun is yours after a word for a person, as a name is" {
   expect letter.write(sample, :constituent)
     .starts_with("Dear Jo Hill,\n\nYou wrote. A friend of yours has a photo of you.")
 }
+
+test "her and them are yours after a word for a person, once they're known to mean the reader" {
+  answers = [Answer.person(vale), :person_as(vale, :object)]
+  expect to_vale("Ms. Vale is ill. A friend of her called.", answers)
+    == "You are ill. A friend of yours called."
+  expect to_vale("Ms. Vale met a friend of her son.", [:person(vale)])
+    == "You met a friend of your son."
+  expect to_vale("Ms. Vale and Mr. Lee left. I am a friend of them.", [:group_with(vale)])
+    == "You and Mr. Lee left. I am a friend of yours."
+}

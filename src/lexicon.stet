@@ -153,3 +153,20 @@ pub fn person_noun(word: Str) -> Stranger? {
     or noun is "children" | "family" | "kids" | "men" | "people" | "staff" | "women"
   if is_group { :group } else { none }
 }
+
+// More words for a person, which say what they are to someone else.
+const relations = word_set("""
+  accountant acquaintance admirer adviser advisor advocate ally appointee assistant associate backer beneficiary
+  buddy carer caretaker classmate companion confidant contact contractor coworker creditor critic customer delegate
+  dependent deputy descendant donor enemy fan follower godchild grandchild grandparent guest heir helper housemate
+  in-law intern lodger member mentor neighbour opponent patient peer pupil relative renter resident rival
+  secretary sibling spokesman spokesperson spokeswoman sponsor staffer student subordinate supporter teammate
+  therapist victim visitor volunteer voter ward witness
+  """)
+
+pub fn is_one_person(word: Str) -> Bool {
+  (_, last_part) = word.cut_last('-')
+  [word, last_part else word].any(
+    noun => relations.has(noun) or person_noun(noun) is some(:woman | :man | :anyone)
+  )
+}

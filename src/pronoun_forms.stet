@@ -89,7 +89,9 @@ fn object_or_determiner(sentence: [Word], at: Size) -> List<Form> {
     or (lexicon.dates.has(after) or lexicon.states.has(after))
       and (ends_phrase or key_at(sentence, at + 2).bytes is ['0'..='9', ..])
   is_speech = sentence[at + 1].kind is :quotation(_) or after is "asking" | "saying" | "stating"
+  is_friends_verb = syntax.follows_a_friend_of(sentence, at) and verbs.is_finite(after)
   if is_amount
+      or is_friends_verb
       or is_gift
       or is_caused
       or is_circumstance

@@ -3,6 +3,7 @@ import unicode
 import ./chars
 import ./people { Form, Person, PersonId }
 import ./roles { Ending, Mention, Stranger }
+import ./syntax
 import ./verbs { Inflection }
 import ./words { Word }
 
@@ -107,6 +108,15 @@ table second_person(form: Form, is_plural: Bool) -> Str {
   :reflexive          | true  => "yourselves"
 }
 
+// The reader takes the possessive in "a friend of yours".
+fn readers_form(sentence: [Word], at: Size, form: Form) -> Form {
+  if form is :subject | :object and syntax.follows_a_friend_of(sentence, at) {
+    :possessive
+  } else {
+    form
+  }
+}
+
 fn name_as(person: Person, form: Form) -> Text {
   owner = if person.is_plural and person.name.ends_with("s") {
     "{person.name}'"
@@ -132,7 +142,7 @@ fn mention_text(sentence: [Word], at: Size, form: Form, person: Person, voiced: 
   word = sentence[at]
   match voiced {
     :you => {
-      you = second_person(form, person.is_plural)
+      you = second_person(readers_form(sentence, at, form), person.is_plural)
       if not word.is_name() { return in_style_of(word.text, you) }
       if sentence[..at].all(earlier => earlier.kind is :punctuation) {
         chars.capitalize(you)
@@ -203,14 +213,22 @@ pub fn wording(sentence: [Word], at: Size, people: [Person], reader: PersonId) -
       voiced = voice(sentence, at, meant, people, reader)
       mention_text(sentence, at, meant.form, people[meant.person], voiced)
     }
-    :group(member) if member.person == reader =>
-      in_style_of(word.text, second_person(member.form, is_plural: true))
+    :group(member) if member.person == reader => in_style_of(
+      word.text,
+      second_person(readers_form(sentence, at, member.form), is_plural: true),
+    )
     :group(_) => word.text
     :verb(subject, forms) =>
       in_style_of(word.text, verb_form(sentence, subject, forms, people, reader))
     :ending(position, ending) => {
       subject = subject_at(sentence, position, people, reader)
       if subject.is_name and sentence[position].is_name() { return word.text }
+
+      // The ending is the friend's in "A friend of Ms. Vale's been calling".
+      if syntax.follows_a_friend_of(sentence, position) {
+        return in_style_of(word.text, ending.after_name)
+      }
+
       in_style_of(word.text, ending_text(ending, subject))
     }
   }

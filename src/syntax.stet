@@ -76,6 +76,28 @@ pub fn is_inverted(sentence: [Word], at: Size) -> Bool {
   not (any earlier in (opener else 0)..at - 1 { verbs.is_auxiliary(sentence[earlier].key) })
 }
 
+// Whether the word comes after "a friend of", "an old and trusted client of" or the like.
+pub fn follows_a_friend_of(sentence: [Word], at: Int) -> Bool {
+  if key_at(sentence, at - 1) != "of" or not lexicon.is_one_person(key_at(sentence, at - 2)) {
+    return false
+  }
+
+  var article = at - 3
+  while could_describe(sentence, article) { article -= 1 }
+  key_at(sentence, article) is "a" | "an"
+}
+
+// Whether this could be one of the describing words between "a" and its noun.
+fn could_describe(sentence: [Word], at: Int) -> Bool {
+  match key_at(sentence, at) {
+    "," | "(" | ")" | "and" | "or" | "but" | "yet" | "outside" => true
+    "became" | "becomes" | "remained" | "remains" => false
+    // A name does in "a Housing Office clerk", but not in "a judge made Mr. Lee guardian".
+    _ if sentence.get(at) is some(word) and word.is_name() => not is_verb_at(sentence, at - 1)
+    else => could_start_noun(sentence, at) or is_adverb_at(sentence, at)
+  }
+}
+
 pub type Standing = subject | object | unclear
 
 // Judges from the words before a name whether it's the subject of a verb.
