@@ -100,3 +100,15 @@ expect to_vale("I met a Benefits Office friend of Ms. Vale.", [:as_typed])
 
 expect to_vale("A judge made Mr. Lee guardian of Ms. Vale.")
   == "A judge made Mr. Lee guardian of you."
+
+test "the agency is your office after at" {
+  text = "A clerk at the Benefits Office has lost the form."
+  expect told(:agency, text) == "A clerk at your office has lost the form."
+  expect told(each(:constituent, :legislator), text) == text
+}
+
+test "a possessive and the other readers stay as they were after at" {
+  text = "Ms. Vale wrote at the Benefits Office's request. Mr. Lee shouted at Ms. Vale."
+  expect told(:agency, text) == "Ms. Vale wrote at your request. Mr. Lee shouted at Ms. Vale."
+  expect to_vale(text) == "You wrote at the Benefits Office's request. Mr. Lee shouted at you."
+}
