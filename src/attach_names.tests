@@ -1,6 +1,7 @@
 import sim
-import ./people { Reader }
-import ./samples { asked, everyone, invented_word, office, to_vale, told, vale }
+import ./letter
+import ./people { Person, Reader }
+import ./samples { asked, case_of, everyone, invented_word, office, person, to_vale, told, vale }
 
 test "each reader's own name becomes you" {
   text = "Ms. Vale asked Senator Ortiz to call the Benefits Office."
@@ -111,4 +112,40 @@ test "a possessive and the other readers stay as they were after at" {
   text = "Ms. Vale wrote at the Benefits Office's request. Mr. Lee shouted at Ms. Vale."
   expect told(:agency, text) == "Ms. Vale wrote at your request. Mr. Lee shouted at Ms. Vale."
   expect to_vale(text) == "You wrote at the Benefits Office's request. Mr. Lee shouted at you."
+}
+
+test "your office is the agency's name after at, in its own letter alone" (
+  named: Reader,
+  reader: Reader,
+) {
+  start = sim.one_of(["I have an appointment", "A clerk", "So"])
+  preposition = each("at", "AT", "to", "from")
+  end = sim.one_of([".", " has it.", " today, I waited.", " and the bank."])
+  name = everyone()[named.id].name
+  is_place = named is :agency and preposition is "at" | "AT"
+  you: Text = if reader != named { name } else if is_place { "your office" } else { "you" }
+
+  expect told(reader, "{start} {preposition} {name}{end}") == "{start} {preposition} {you}{end}"
+}
+
+test "a verb agrees with your office, or with you, whichever it goes with" {
+  (name, is_plural, s, has) =
+    each(("the Housing Office", false, "s", "has"), ("Social Services", true, "", "have"))
+  (text, retold) = each(
+    ("I was at {name}, which {has} moved.", "I was at your office, which has moved."),
+    (
+      "I shouted at {name}, who owe{s} rent and {has} moved.",
+      "I shouted at your office, who owes rent and has moved.",
+    ),
+    (
+      "So {name} say{s} I was at {name} and {has} proof.",
+      "So you say I was at your office and have proof.",
+    ),
+  )
+  var sample = case_of(text)
+  sample.people[office] = Person { ..person(name, "it"), is_plural }
+  doubts = samples.doubts(sample)
+  for word in doubts { sample.account.mark(word.marked(:verb_of(office))) }
+  expect letter.write(sample, :agency).contains(retold)
+  expect letter.write(sample, :legislator).contains(text)
 }
