@@ -30,7 +30,13 @@ pub fn attach(edit sentence: Sentence, people: [Person]) {
     }
 
     if sentence[at].answer is some(:verb_of(person)) {
-      attach_as_answered(edit sentence, at, person)
+      own = if described?.person == person {
+        described
+      } else {
+        subjects.last_where(subject => subject.person == person)
+      }
+
+      attach_as_answered(edit sentence, at, person, own)
     }
 
     :mention(mention) = sentence[at].role else {
@@ -89,10 +95,17 @@ fn link(edit sentence: Sentence, at: Int, subjects: [Subject], is_sure: Bool) {
   }
 }
 
-fn attach_as_answered(edit sentence: Sentence, at: Size, person: PersonId) {
+// A joined verb goes with `own`, the person's last appearance as a subject, and not with the nearer
+// mention in "you say I was at your office and have proof".
+fn attach_as_answered(edit sentence: Sentence, at: Size, person: PersonId, own: Subject?) {
   forms = inflect(sentence[at].key, may_be_plural: true) else return
-  subject = sentence[..at].find_last_where(word => can_be_subject(word, person))
-    else sentence.find_where(word => can_be_subject(word, person))
+  subject = if own is some(earlier) and clauses.is_joint(sentence, previous(sentence, at)) {
+    some(earlier.at)
+  } else {
+    sentence[..at].find_last_where(word => can_be_subject(word, person))
+      else sentence.find_where(word => can_be_subject(word, person))
+  }
+
   if subject is some(position) and sentence[at].kind is :plain {
     sentence[at].role = :verb(position, forms)
   }

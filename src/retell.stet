@@ -1,7 +1,7 @@
 // Words a sentence for one reader, once each word's role is known.
 import unicode
 import ./chars
-import ./people { Form, Person, PersonId }
+import ./people { Form, Person, PersonId, Reader }
 import ./roles { Ending, Mention, Stranger }
 import ./syntax
 import ./verbs { Inflection }
@@ -9,7 +9,8 @@ import ./words { Word }
 
 // How a letter refers to someone at one place.
 type Voice =
-  | you
+  | you  // in any form, such as "yours"
+  | your_office
   | name
   | pronoun(Text)
   | pronoun_and_name(Text)  // A name alone can't stand in for "herself".
@@ -71,11 +72,28 @@ spec fn has_rival(
   }
 }
 
+// As the agency is in "a clerk at the Housing Office", but not in "at the Housing Office's
+// request".
+fn is_place(sentence: [Word], at: Size, meant: Mention) -> Bool {
+  meant.person == Reader.agency.id
+    and meant.form is :subject | :object
+    and sentence[at].is_name()
+    and syntax.key_at(sentence, at - 1) == "at"
+}
+
 fn voice(sentence: [Word], at: Size, meant: Mention, people: [Person], reader: PersonId) -> Voice {
   require at < sentence.size and meant.person < people.size
 
-  // The reader, and nobody else, is "you".
-  claim (result is :you) == (meant.person == reader)
+  // The reader, and nobody else, is "you" or "your office".
+  claim (result is :you | :your_office) == (meant.person == reader)
+
+  // No person is called an office, and the agency is only where it was named after "at".
+  claim if result is :your_office {
+    meant.person == Reader.agency.id
+      and sentence[at].is_name()
+      and at > 0
+      and sentence[at - 1].key == "at"
+  }
 
   // A pronoun is always one that the person has stated.
   claim if result is :pronoun(word) | :pronoun_and_name(word) {
@@ -93,7 +111,10 @@ fn voice(sentence: [Word], at: Size, meant: Mention, people: [Person], reader: P
     )
   }
 
-  if meant.person == reader { return :you }
+  if meant.person == reader {
+    return if is_place(sentence, at, meant) { :your_office } else { :you }
+  }
+
   if sentence[at].is_name() { return :name }
   pronoun = stated_pronoun(people[meant.person], meant.form, sentence[at].key) else return :name
   if not is_ambiguous(sentence, at, pronoun, meant, people, reader) { return :pronoun(pronoun) }
@@ -150,6 +171,7 @@ fn mention_text(sentence: [Word], at: Size, form: Form, person: Person, voiced: 
         you
       }
     }
+    :your_office => "your office"
     :name if word.is_name() => word.text
     :name if chars.is_capitalized(word.text) => chars.capitalize(name_as(person, form))
     :name => name_as(person, form)
@@ -165,6 +187,7 @@ fn subject_at(sentence: [Word], at: Size, people: [Person], reader: PersonId) ->
   :mention(meant) = sentence[at].role else panic("a subject is always a mention")
   match voice(sentence, at, meant, people, reader) {
     :you => Subject { is_plural: true, is_name: false }
+    :your_office => Subject { is_plural: false, is_name: true }
     :name => Subject { is_plural: people[meant.person].is_plural, is_name: true }
     :pronoun(word) | :pronoun_and_name(word) => Subject {
       is_plural: word is "they" | "them",
