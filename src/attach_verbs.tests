@@ -262,3 +262,6 @@ test "a who's verbs agree wherever its name stands" (reader: Reader) {
   expect told(reader, "{before} {name}, who {singular} {rest} {joint} has none{after}")
     == "{before} you, who {plural} {rest} {joint} have none{after}"
 }
+
+expect to_vale("A friend of Ms. Vale who lives nearby has called.")
+  == "A friend of yours who lives nearby has called."
