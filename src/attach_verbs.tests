@@ -265,3 +265,23 @@ test "a who's verbs agree wherever its name stands" (reader: Reader) {
 
 expect to_vale("A friend of Ms. Vale who lives nearby has called.")
   == "A friend of yours who lives nearby has called."
+
+test "a who that may mean someone else changes no verb without an answer" (
+  reader: Reader,
+  seed: u8,
+) {
+  someone = sim.one_of(["A friend", "The son", "An assistant", "One lawyer"])
+  name = everyone()[reader.id].name
+  start = "{someone} {each("of", "for", "from")} {name}"
+  verb = invented_word(seed)
+  clause = "who {verb}s daily and has a car"
+
+  expect told(reader, "{start} {clause} called.").ends_with(" {clause} called.")
+  text = "{start}, {clause}, called."
+  expect told(reader, text).ends_with(", {clause}, called. [asks: {verb}s, has]")
+  expect told(reader, text, [:verb_of(reader.id), :verb_of(reader.id)])
+    .ends_with(", who {verb} daily and have a car, called.")
+}
+
+expect told(:agency, "A clerk at the Benefits Office, who is new, has lost it.")
+  == "A clerk at your office, who is new, has lost it."
