@@ -52,7 +52,7 @@ pub fn attach(edit sentence: Sentence, people: [Person]) {
     is_name = sentence[at].is_name()
     is_plural = if is_name { people[mention.person].is_plural } else { sentence[at].key == "they" }
     subject = Subject { at, person: mention.person, is_plural }
-    attach_relative_verb(edit sentence, subject)
+    attach_relative_verb(edit sentence, subject, people)
     if mention.form is :subject {
       attach_main_verb(edit sentence, subject, people)
       subjects.push(subject)
@@ -117,16 +117,33 @@ pub fn can_be_subject(word: Word, person: PersonId) -> Bool {
 
 fn relative_after(sentence: [Word], subject: Subject) -> Int? {
   relative = subject.at + if key_at(sentence, subject.at + 1) is "," | "(" { 2 } else { 1 }
-  if key_at(sentence, relative) is "who" | "which" { relative } else { none }
+  match key_at(sentence, relative) {
+    // With no comma, it's the friend in "a friend of Ms. Vale who lives nearby".
+    "who" if relative == subject.at + 1 and follows_another_person(sentence, subject.at) => none
+    "who" | "which" => relative
+    else => none
+  }
+}
+
+fn follows_another_person(sentence: [Word], at: Size) -> Bool {
+  noun = key_at(sentence, at - 2)
+  key_at(sentence, at - 1) is "of" | "at" | "for" | "from"
+    and (lexicon.person_noun(noun) is not none or lexicon.is_one_person(verbs.base_of(noun)))
 }
 
 // As in "Ms. Vale, who has waited".
-fn attach_relative_verb(edit sentence: Sentence, subject: Subject) {
+fn attach_relative_verb(edit sentence: Sentence, subject: Subject, people: [Person]) {
   relative = relative_after(sentence, subject) else return
+  verb = verb_position(sentence, relative)
+  is_sure = if sentence[relative].key == "who" {
+    not (follows_another_person(sentence, subject.at)
+      and would_change(sentence, verb, subject, people))
+  } else {
+    // "Which" isn't the agency in "a letter from the Office, which is enclosed".
+    syntax.standing(sentence, subject.at) is not :object
+  }
 
-  // "Which" isn't the agency in "a letter from the Office, which is enclosed".
-  is_sure = sentence[relative].key == "who" or syntax.standing(sentence, subject.at) is not :object
-  link(edit sentence, verb_position(sentence, relative), [subject], is_sure)
+  link(edit sentence, verb, [subject], is_sure)
 }
 
 // Where a subject's verb would be, as in "she herself no longer drives".
@@ -242,13 +259,15 @@ fn attach_verb_after_who(
   if sentence[who].key == "which" and not has_rival { return }
 
   is_in_aside = who > object.at + 1 and not sentence[who..at].any(word => word.key is "," | ")")
-  if is_in_aside and not has_rival {
+  if is_in_aside and not has_rival and not follows_another_person(sentence, object.at) {
     return attach_joined_verb(edit sentence, at, [object], people)
   }
 
   // The main verb is still to come after "The letter to Ms. Vale, who is 80,".
   has_main_verb = any earlier in 0..object.at { clauses.could_be_verb(sentence, earlier) }
-  if has_main_verb and reads_as_verb(sentence, at) and not is_lone_comma(sentence, joint) {
+  if (is_in_aside or has_main_verb)
+      and reads_as_verb(sentence, at)
+      and not is_lone_comma(sentence, joint) {
     link(edit sentence, at, [object] + subjects.reversed(), is_sure: false)
   }
 }
@@ -294,7 +313,7 @@ fn is_lone_comma(sentence: [Word], joint: Size) -> Bool {
 fn own_relative(sentence: [Word], subject: Subject) -> Int? {
   relative = try relative_after(sentence, subject)
   verb = verb_position(sentence, relative)
-  is_subject = is_verb_at(sentence, verb) or sentence.get(verb)?.role is some(:verb(..))
+  is_subject = clauses.could_be_verb(sentence, verb) or sentence.get(verb)?.role is some(:verb(..))
   if is_subject { relative } else { none }
 }
 
