@@ -49,6 +49,10 @@ const descriptions = [
   `"valued"`,
   "(retired)",
   "claims",
+  "IT",
+  "not so close",
+  "no longer active",
+  "children's",
 ]
 
 // Each noun is given with whether it's one person.

@@ -123,6 +123,8 @@ const openings = [
   "grew afraid the roof",
   "had been concerned the roof",
   "sent a photo showing the roof",
+  "will pay provided the roof",
+  "left in case the roof",
   "called but the roof",
   "called and the roof",
   "rented a flat, and the roof",

@@ -111,11 +111,9 @@ pub const clause_takers = verbs.every_form("""
   accept add answer consider deny determine discover dispute ensure find maintain observe point prove read repeat
   respond see seem show stress verify
   """)
-  .union(
-    word_set(
-      "afraid aware certain concern concerned confident evidence glad news proof sure upset word"
-    )
-  )
+  .union(word_set("""
+    afraid aware case certain concern concerned confident evidence glad news proof provided sure time upset word
+    """))
 
 const personal_verbs = word_set("""
   ask asked call called came drove emailed help helped meet met phoned said say spoke tell thanked told visit visited wrote

@@ -89,12 +89,14 @@ pub fn follows_a_friend_of(sentence: [Word], at: Int) -> Bool {
 
 // Whether this could be one of the describing words between "a" and its noun.
 fn could_describe(sentence: [Word], at: Int) -> Bool {
-  match key_at(sentence, at) {
-    "," | "(" | ")" | "and" | "or" | "but" | "yet" | "outside" => true
+  word = sentence.get(at) else return false
+  match word.key {
+    "," | "(" | ")" | "'" | "'s" | "and" | "or" | "but" | "yet" | "so" | "outside" => true
+    "no" => key_at(sentence, at + 1) == "longer"
     "became" | "becomes" | "remained" | "remains" => false
     // A name does in "a Housing Office clerk", but not in "a judge made Mr. Lee guardian".
-    _ if sentence.get(at) is some(word) and word.is_name() => not is_verb_at(sentence, at - 1)
-    else => could_start_noun(sentence, at) or is_adverb_at(sentence, at)
+    _ if word.is_name() => not is_verb_at(sentence, at - 1)
+    else => could_start_noun(sentence, at) or is_adverb_at(sentence, at) or word.text is "IT" | "US"
   }
 }
 
