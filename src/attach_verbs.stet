@@ -21,7 +21,7 @@ data Subject { at: Size, person: PersonId, is_plural: Bool }
 pub fn attach(edit sentence: Sentence, people: [Person]) {
   var subjects = List<Subject>()
 
-  // an object since the last subject, if "who" or "which" follows it
+  // The latest object that has a "who" or a "which" of its own, until another subject comes.
   var described: Subject? = none
   for at in 0..sentence.size {
     if sentence[at].key == ";" {

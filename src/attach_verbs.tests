@@ -119,6 +119,8 @@ const openings = [
   "got a letter saying the roof",
   "got a letter alleging the roof",
   "denied the roof",
+  "denied water",
+  "maintained water",
   "found out the roof",
   "grew afraid the roof",
   "had been concerned the roof",

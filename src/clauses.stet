@@ -1,5 +1,5 @@
 // Finds where another clause may have begun, so that a later verb could belong to its subject. No
-// list holds every verb, so nothing here depends on knowing that clause's own.
+// list holds every verb, so nothing here needs that clause's own verb to be listed.
 import ./chars
 import ./lexicon
 import ./syntax { is_verb_at, key_at, next, previous }
@@ -40,14 +40,15 @@ fn may_lead_to_subject(sentence: [Word], at: Int) -> Bool {
   is_pronoun =
     after.key is "he" | "she" | "it" | "they" | "this" or lexicon.other_subjects.has(after.key)
   match sentence[at].key {
-    "but" | "yet" | ":" | "—" | "–" | "-" => true
+    "but" | "yet" | ":" | "—" | "–" | "-" | "deny" | "denies" | "denying" => true
+    "denied" => key_at(sentence, previous(sentence, at)) is not "is" | "was" | "were" | "be"
+      | "been" | "being" | "got"
     "," => is_pronoun
     "and" | "or" => is_pronoun or follows_whole_clause(sentence, at)
     key => (lexicon.saying_verbs.has(key) or lexicon.clause_takers.has(key))
       and (lexicon.is_function_word(after.key)
         or after.key == "out"
         or chars.is_capitalized(after.text))
-      and not is_refusal(sentence, at)
   }
 }
 
@@ -57,12 +58,6 @@ fn follows_whole_clause(sentence: [Word], conjunction: Int) -> Bool {
   if key_at(sentence, last) != "," { return is_verb_at(sentence, last) }
   start = sentence[..last].find_last_where(word => word.key == ",") else return true
   any at in start..last { could_be_verb(sentence, at) }
-}
-
-// As in "was denied her food stamps".
-fn is_refusal(sentence: [Word], at: Int) -> Bool {
-  sentence[at].key == "denied"
-    and key_at(sentence, previous(sentence, at)) is "was" | "were" | "be" | "been" | "being"
 }
 
 // Whether the words from here to the next joint could be a subject and then a verb.

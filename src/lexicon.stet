@@ -91,25 +91,27 @@ pub fn is_reporting_verb(word: Str) -> Bool { reporting_verbs.has(verbs.base_of(
 // Verbs of saying or thinking. Their clause may come after an object, as in "told me the roof
 // leaks".
 pub const saying_verbs = verbs.every_form("""
-  acknowledge admit advise affirm agree allege announce argue assert assume assure attest believe certify claim
-  comment complain concede conclude confess confirm contend convince decide declare disclose doubt emphasize
-  estimate expect explain fear feel figure forget guess hear hope imagine imply indicate inform insist know learn
-  mean mention note notice notify predict presume promise realise realize reassure recall reckon recognise
-  recognize regret reiterate remark remember remind reply report reveal say state suggest suppose suspect swear
-  tell testify think understand warn wish wonder worry write
+  acknowledge admit advise affirm agree allege announce answer argue assert assume assure attest
+  believe certify claim comment complain concede conclude confess confirm consider contend convince
+  decide declare determine disclose discover dispute doubt emphasize estimate expect explain fear
+  feel figure forget guess hear hope imagine imply indicate inform insist know learn maintain mean
+  mention note notice notify observe predict presume promise realise realize reassure recall reckon
+  recognise recognize regret reiterate remark remember remind repeat reply report respond reveal say
+  state stress suggest suppose suspect swear tell testify think understand verify warn wish wonder
+  worry write
   """)
   .union(word_set("admitted admitting forgetting learnt regretted regretting"))
 
 // The forms of those that are as often a noun, or describe one.
 pub const saying_nouns = word_set("""
-  certified claim comment doubt estimate fear feeling figure guess hearing hope mean meaning note notice promise
-  remark reply report state understanding warning wish worry writing written
+  answer certified claim comment dispute doubt estimate fear feeling figure guess hearing hope mean
+  meaning note notice promise remark repeat reply report state stress understanding warning wish
+  worry writing written
   """)
 
 // These take an object at least as often as a clause: "found a job" and "found the roof leaks".
 pub const clause_takers = verbs.every_form("""
-  accept add answer consider deny determine discover dispute ensure find maintain observe point prove read repeat
-  respond see seem show stress verify
+  accept add ensure find point prove read see seem show
   """)
   .union(word_set("""
     afraid aware case certain concern concerned confident evidence glad news proof provided sure time upset word
@@ -154,12 +156,13 @@ pub fn person_noun(word: Str) -> Stranger? {
 
 // More words for a person, which say what they are to someone else.
 const relations = word_set("""
-  accountant acquaintance admirer adviser advisor advocate ally appointee assistant associate backer beneficiary
-  buddy carer caretaker classmate companion confidant contact contractor coworker creditor critic customer delegate
-  dependent deputy descendant donor enemy fan follower godchild grandchild grandparent guest heir helper housemate
-  in-law intern lodger member mentor neighbour opponent patient peer pupil relative renter resident rival
-  secretary sibling spokesman spokesperson spokeswoman sponsor staffer student subordinate supporter teammate
-  therapist victim visitor volunteer voter ward witness
+  accountant acquaintance admirer adviser advisor advocate ally appointee assistant associate backer
+  beneficiary buddy carer caretaker classmate companion confidant contact contractor coworker
+  creditor critic customer delegate dependent deputy descendant donor enemy fan follower godchild
+  grandchild grandparent guest heir helper housemate in-law intern lodger member mentor neighbour
+  opponent patient peer pupil relative renter resident rival secretary sibling spokesman
+  spokesperson spokeswoman sponsor staffer student subordinate supporter teammate therapist victim
+  visitor volunteer voter ward witness
   """)
 
 pub fn is_one_person(word: Str) -> Bool {
