@@ -61,3 +61,30 @@ test "a damaged case is refused" {
   io.save("case.json", each(good[..40], good.replace(`"person":0`, `"person":99`), `{"people":[]}`))
   expect load(".") fails json.Error { .. }
 }
+
+// As the first version of the program wrote it.
+const earlier_case = [
+  `{"people":[{"name":"Ms. Vale","pronouns":[{"subject":"she","object":"her","determiner":"her",`,
+  `"possessive":"hers","reflexive":"herself"}],"is_plural":false},`,
+  `{"name":"the Housing Office","pronouns":[],"is_plural":false},`,
+  `{"name":"Senator Ortiz","pronouns":[],"is_plural":false}],`,
+  `"account":{"text":"Ms. Vale says the form is lost and wants a copy. She says the furnace is `,
+  `broken and needs repair. A clerk at the Office knows. She has a car that stalls and is old.",`,
+  `"marks":[{"start":35,"end":40,"answer":{"verb_of":0}},{"start":84,"end":89,"answer":"as_typed"},`,
+  `{"start":109,"end":119,"answer":{"person":1}},{"start":127,"end":130,"answer":{"person":0}}]},`,
+  `"signature":""}`,
+].join("")
+
+test "an earlier case keeps its answers, and is a draft if it has a new question" {
+  io.save("case.json", earlier_case)
+  found = load(".") else panic("it's there")
+  for reader in Reader.all {
+    expect letter.write(found, reader).starts_with("DRAFT: 1 question to answer\n")
+  }
+
+  expect letter.write(found, :constituent).contains(
+    "You say the form is lost and want a copy. You say the furnace is broken and needs repair."
+  )
+  expect letter.write(found, :constituent).contains("You have a car that stalls and is old.")
+  expect letter.write(found, :agency).contains("A clerk at your office knows.")
+}
