@@ -1,13 +1,22 @@
 # Notes
 
+## Open questions
+- Rule 8 and "verbs with no such word before them agree as they do today" clash where a clause begins
+  with no opening word. The editor asks if the clause shows by its shape, as in "called, but the roof
+  leaks and needs repair". It doesn't after a noun and a bare "and", as in "rents a flat and the roof
+  leaks and needs repair", since "sent the lease and the bank statements and is waiting" looks the
+  same. Should it ask about both?
+
 ## What must always hold
 1. Words inside a direct quotation never change.
 2. A name is used whenever a pronoun could mean two people in the same sentence.
 3. Nobody is called by a pronoun that they didn't state.
 4. Switching readers and back restores the same text.
-5. The reader, and nobody else, becomes "you", and the verbs agree.
+5. The reader, and nobody else, becomes "you", "yours" or "your office", and the verbs agree.
 6. When the editor can't tell what a word means, it asks, and leaves the word as typed until then.
 7. What I saved is never lost, and each reader's file holds that reader's letter.
+8. A verb that may belong to something else is never changed to suit the reader without my being
+   asked.
 
 ## Other rules
 - A quotation is text in double, single or angled marks, or a line that begins with `>`. One that
@@ -24,6 +33,10 @@
 - Someone who isn't listed, such as "her daughter", counts as a second person only for the pronouns
   that come after them in the sentence. A pronoun that means them stays as typed.
 - Someone with several sets of pronouns keeps the one that was typed, and otherwise gets their first.
+- A "which" straight after a subject counts as that person, as a "who" does.
+- In "a friend of Ms. Vale who lives nearby", the verb is the friend's. With a comma before "who", the
+  editor asks. The same goes for a person "at", "for" or "from" someone.
+- In "a friend of her called", the editor asks which kind of "her" it is.
 - Words keep their order, except that `"No," says Ms. Vale` becomes `"No," you say`.
 - Renaming someone rewrites their whole name in the account, outside quotations. Removing someone
   leaves their words as typed. The three readers can't be removed, and no two people share a name.
@@ -34,6 +47,7 @@
 - An @ after a letter or a digit is just an @, and so is @@.
 - Changes are also saved at Ctrl-C or a signal. If that fails, case.json is printed instead. If a
   save fails at Ctrl-S or Ctrl-Q, the editor stays open.
-- A letter's file that the editor didn't write from the last save, such as one edited by hand, is
-  kept as agency-old-1.txt or the like before it's replaced. Opening a case reports such files.
+- A letter's file that isn't what the last saved case gives, such as one edited by hand or worded by
+  an earlier version, is kept as agency-old-1.txt or the like before it's replaced. Opening a case
+  reports such files.
 - A new folder is private to its owner, and a case can be open in only one window at a time.

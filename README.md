@@ -35,17 +35,48 @@ the words that changed are green. Pronouns can be she, he, they, it, xe or ze, a
 The editor reads English by rules of thumb and a table of irregular verbs, so read a letter before
 you send it. NOTES.md has the smaller rules.
 
+## Three rules, and their limits
+**Whose verb?** Take a verb that's joined on by "and", "but", "or", "nor", "yet" or a comma in a
+list, and that some letter would change. If a word that can open another clause stands between it
+and the person's last appearance as a subject, the editor asks whose it is, as it does for "needs" in
+"Ms. Vale says that the roof leaks and needs repair". Such words are "that", "which", "who",
+"because", "when" and their like, and verbs of saying or thinking. A "who" that means the person
+counts as that person.
+- It goes by the word, so it also asks where you'd have no doubt: "has waited since May and is upset".
+- The verbs of saying or thinking come from a list. A noun such as "a claim", a verb such as "find"
+  or "deny", and a joint such as "but" count only if a subject and a verb seem to follow.
+- A clause with no such word can be missed, and the verb is then changed: "rents a flat and the roof
+  leaks and needs repair". With a comma after "flat", it asks.
+- A rare verb in a list or after a plural noun can be taken for a noun, and then stays as typed:
+  "believes the notice contains errors and protests".
+
+**"A constituent of yours."** The reader is "yours" after "a" or "an", any describing words, a word
+for a person, and "of". That goes for a name, and for a pronoun such as "him". After any other "of"
+the reader is "you", and a possessive is "your": "a photo of you", "a friend of your son".
+- The words for a person come from a list, and one that's missing from it gives "of you".
+- So do "the landlord of Ms. Vale" and "two friends of Ms. Vale". Write "Ms. Vale's landlord".
+- A possessive straight before a verb is misread, so write "A friend of Ms. Vale called", with no 's.
+
+**"A clerk at your office."** In the agency's own letter, its name straight after "at" becomes "your
+office", and a verb that goes with it agrees: "at your office, which has moved". Its possessive is
+still "your", as in "at your request", and the other two readers are "you" after "at".
+- It's "office" whatever the agency is, and whatever "at" means: "angry at your office".
+- A pronoun for the agency is "you", and so is its name after any other word, such as "in".
+
 ## What's proved
 - Whatever was found to be a quotation is worded exactly as typed, for every reader, and so is a word
   that the editor is asking about. Finding quotations, and joining the words into a letter, are only
   tested.
-- For a word that's attached to one person, the choice between "you", a pronoun and a name:
-  - It's "you" for the reader, and for nobody else.
+- For a word that's attached to one person, the choice between a form of "you", "your office", a
+  pronoun and a name:
+  - It's a form of "you", such as "yours", or it's "your office", for the reader and for nobody else.
+  - It's "your office" only for the agency, and only for a name straight after "at".
   - A pronoun is one that the person has stated.
   - A pronoun never stands alone if another listed person in the sentence, other than the reader, goes
     by it too. For a reflexive such as "herself", only those who come before it count.
 
-  Attaching words to people, and spelling out that choice, are only tested.
+  Attaching words to people, and spelling out that choice, are only tested. So are where "yours" is
+  used, and that "your office" is used wherever it should be.
 - Switching to another reader and back gives the same retold text, and changes nothing else in the
   editor. The text is always retold from the account as it is now.
 
