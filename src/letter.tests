@@ -54,6 +54,10 @@ const vocabulary = [
   " that",
   " to",
   " still",
+  " which",
+  " but",
+  " at",
+  " a friend of",
   ",",
   ";",
   " (",
