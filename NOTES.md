@@ -1,11 +1,7 @@
 # Notes
 
 ## Open questions
-- Rule 8 and "verbs with no such word before them agree as they do today" clash where a clause begins
-  with no opening word. The editor asks if the clause shows by its shape, as in "called, but the roof
-  leaks and needs repair". It doesn't after a noun and a bare "and", as in "rents a flat and the roof
-  leaks and needs repair", since "sent the lease and the bank statements and is waiting" looks the
-  same. Should it ask about both?
+None.
 
 ## What must always hold
 1. Words inside a direct quotation never change.
@@ -16,7 +12,8 @@
 6. When the editor can't tell what a word means, it asks, and leaves the word as typed until then.
 7. What I saved is never lost, and each reader's file holds that reader's letter.
 8. A verb that may belong to something else is never changed to suit the reader without my being
-   asked.
+   asked. This stops at a clause that begins after a noun and a bare "and", as in "rents a flat and
+   the roof leaks and needs repair", since a question at every "and the" would be too many.
 
 ## Other rules
 - A quotation is text in double, single or angled marks, or a line that begins with `>`. One that

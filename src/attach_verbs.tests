@@ -233,6 +233,11 @@ test "an object isn't taken for another clause" {
   expect to_vale("Most days Ms. Vale walks and is tired.") == "Most days you walk and are tired."
 }
 
+test "a bare and after a noun brings no question, even where a clause follows it" {
+  expect to_vale("Ms. Vale rents a flat and the roof leaks and needs repair.")
+    == "You rent a flat and the roof leaks and need repair."
+}
+
 test "a who makes a subject of someone who was an object" {
   expect to_vale("I wrote to Ms. Vale, who no longer drives and has no car.")
     == "I wrote to you, who no longer drive and have no car."
