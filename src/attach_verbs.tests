@@ -294,3 +294,67 @@ test "a who that may mean someone else changes no verb without an answer" (
 
 expect told(:agency, "A clerk at the Benefits Office, who is new, has lost it.")
   == "A clerk at your office, who is new, has lost it."
+
+test "a name may be a subject whatever comes before it" {
+  (reader, text, retold) = each(
+    (
+      Reader.constituent,
+      "This morning Ms. Vale called and wants an update.",
+      "This morning you called and want an update.",
+    ),
+    (
+      Reader.constituent,
+      "Last fall Ms. Vale applied for a voucher and has heard nothing.",
+      "Last fall you applied for a voucher and have heard nothing.",
+    ),
+    (
+      Reader.constituent,
+      "Records show Ms. Vale paid and is current.",
+      "Records show you paid and are current.",
+    ),
+    (
+      Reader.constituent,
+      "It appears Ms. Vale applied in time and is eligible.",
+      "It appears you applied in time and are eligible.",
+    ),
+    (
+      Reader.constituent,
+      "When the check stopped Ms. Vale called and was put on hold.",
+      "When the check stopped you called and were put on hold.",
+    ),
+    (
+      Reader.agency,
+      "At the hearing the Benefits Office lost the file and was ordered to find it.",
+      "At the hearing you lost the file and were ordered to find it.",
+    ),
+    (
+      Reader.legislator,
+      "Last fall Senator Ortiz wrote and has had no reply.",
+      "Last fall you wrote and have had no reply.",
+    ),
+  )
+  expect told(reader, text, [:verb_of(reader.id)]) == retold
+  expect told(reader.after(each(1, 2)), text, [:verb_of(reader.id)]) == text
+}
+
+test "a name that may be an object changes no verb without an answer" {
+  text = "Evicting Ms. Vale violated the lease and was illegal."
+  expect to_vale(text) == "Evicting you violated the lease and was illegal. [asks: was]"
+  expect to_vale(text, [:as_typed]) == "Evicting you violated the lease and was illegal."
+}
+
+test "nothing is asked where a name is plainly an object, or plainly a subject" {
+  text = each(
+    "The landlord evicted Ms. Vale and has changed the locks.",
+    "The check for Ms. Vale bounced and was returned.",
+    "A tenant like Ms. Vale called and was put on hold.",
+    "The clerk helped Ms. Vale apply and was kind.",
+    "The clerk denied Ms. Vale benefits and has not said why.",
+    "I called Ms. Vale weeks ago and was told to wait.",
+    "I called Ms. Vale afterwards and was told to wait.",
+    "The landlord, who had Ms. Vale evicted, is selling.",
+    "This morning Mr. Lee called and wants an update.",
+  )
+  expect to_vale(text) == text.replace("Ms. Vale", "you")
+  expect to_vale("Last week Ms. Vale called and is upset.") == "Last week you called and are upset."
+}
