@@ -358,3 +358,59 @@ test "nothing is asked where a name is plainly an object, or plainly a subject" 
   expect to_vale(text) == text.replace("Ms. Vale", "you")
   expect to_vale("Last week Ms. Vale called and is upset.") == "Last week you called and are upset."
 }
+
+// Each of these could come before a name, and none ends in a preposition.
+const beginnings = [
+  "This morning",
+  "Last fall",
+  "In the spring",
+  "At the hearing",
+  "At first",
+  "By then",
+  "On my last visit",
+  "Records show",
+  "It appears",
+  "It looks like",
+  "Assuming",
+  "When the check stopped",
+  "Once the rent was paid",
+  "The roof leaks and",
+  "The pipes burst and",
+  "The man who called",
+  "Mr. Lee called and this morning",
+  "Mr. Lee found",
+]
+
+// These are the same in every letter.
+const past_verbs = ["called", "wrote", "could pay", "had left", "never paid", "quit"]
+
+test "whatever comes before a name and its verb, a joined verb is asked about" (
+  reader: Reader,
+  seed: u8,
+) {
+  before = each(beginnings)
+  middle = sim.one_of([sim.one_of(past_verbs), invented_word(seed) + "ed"]) + sim.one_of(joints)
+  (singular, plural, rest) = sim.one_of(predicates[..4])
+  text = "{before} {everyone()[reader.id].name} {middle} {singular} {rest}."
+
+  expect told(reader, text) == "{before} you {middle} {singular} {rest}. [asks: {singular}]"
+  expect told(reader, text, [:verb_of(reader.id)]) == "{before} you {middle} {plural} {rest}."
+  expect told(reader.after(1), text, [:verb_of(reader.id)]) == text
+}
+
+test "the verb straight after such a name is asked about too, listed or not" {
+  before = each(beginnings)
+  (singular, plural, rest) = each(predicates)
+  text = "{before} Ms. Vale {singular} {rest} and has no car."
+
+  expect asked(text) == "{singular}, has"
+  expect to_vale(text, [:verb_of(vale), :verb_of(vale)])
+    == "{before} you {plural} {rest} and have no car."
+}
+
+test "a name that may be a subject casts doubt on an earlier subject's verb" {
+  text = "Senator Ortiz wants {each("Ms. Vale", "Mr. Lee")} housed and is writing."
+  expect asked(text) == "is"
+  expect told(:legislator, text, [:verb_of(ortiz)]).ends_with(" housed and are writing.")
+  expect to_vale(text, [:verb_of(ortiz)]).ends_with(" housed and is writing.")
+}
