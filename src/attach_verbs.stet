@@ -1,12 +1,13 @@
 // Finds the verbs that have to agree with each person in a sentence.
 import ./account { Answer }
 import ./chars
-import ./clauses
+import ./clauses { takes_object }
 import ./lexicon
 import ./people { Person, PersonId, Reader }
+import ./possible_subjects
 import ./retell
-import ./roles { Mention, ask }
-import ./syntax { is_verb_at, key_at, next, previous }
+import ./roles { Mention, Question, ask }
+import ./syntax { is_verb_at, key_at, next, previous, verb_position }
 import ./verbs { Inflection, word_set }
 import ./words { Sentence, Word }
 
@@ -15,8 +16,9 @@ const also_nouns = word_set("""
   mail note offer pay phone plan promise rent reply report request return review study support visit vote wish work worry
   """)
 
-// A mention that a verb could agree with.
-data Subject { at: Size, person: PersonId, is_plural: Bool }
+// A mention that a verb could agree with. One that isn't sure may be an object instead, as in
+// "Records show Ms. Vale paid", so only the writer can give it a verb.
+data Subject { at: Size, person: PersonId, is_plural: Bool, is_sure: Bool = true }
 
 pub fn attach(edit sentence: Sentence, people: [Person]) {
   var subjects = List<Subject>()
@@ -59,10 +61,16 @@ pub fn attach(edit sentence: Sentence, people: [Person]) {
       described = none
     } else if own_relative(sentence, subject) is not none {
       described = subject
-    } else if is_name
-        and syntax.standing(sentence, at) is :unclear
-        and is_verb_at(sentence, next(sentence, at)) {
-      link(edit sentence, next(sentence, at), [subject], is_sure: false)
+    } else if is_name {
+      if syntax.standing(sentence, at) is :unclear and is_verb_at(sentence, next(sentence, at)) {
+        link(edit sentence, next(sentence, at), [subject], is_sure: false)
+      }
+
+      if not possible_subjects.includes(sentence, at) { continue }
+      subjects.push(Subject { ..subject, is_sure: false })
+      if not possible_subjects.ends_longer_subject(sentence, at) {
+        ask_if_changed(edit sentence, verb_position(sentence, at), [subject], people)
+      }
     }
   }
 }
@@ -76,22 +84,39 @@ fn inflect(word: Str, may_be_plural: Bool) -> Inflection? {
 // every reader, such as "sent", needs neither.
 fn link(edit sentence: Sentence, at: Int, subjects: [Subject], is_sure: Bool) {
   word = sentence.get(at) else return
-  if word.kind is not :plain
-      or word.role is not :literal
-      or word.answer is not none
-      or lexicon.is_function_word(word.key) {
-    return
-  }
-
+  if word.role is not :literal or not is_open(word) { return }
   forms = inflect(word.key, subjects[0].is_plural) else return
 
   // "They put" may be in the past, and then mustn't become "Sam puts".
   if is_sure and not verbs.is_past(word.key) {
     sentence[at].role = :verb(subjects[0].at, forms)
   } else {
-    var choices = List<Answer>()
-    for subject in subjects { choices.push_unique(:verb_of(subject.person)) }
-    sentence[at].role = ask(:whose_verb, choices)
+    ask_whose(edit sentence[at], subjects)
+  }
+}
+
+// Whether the word could be made a verb, without going against the writer.
+fn is_open(word: Word) -> Bool {
+  word.kind is :plain and word.answer is none and not lexicon.is_function_word(word.key)
+}
+
+// Adds to the choices, if this is already being asked.
+fn ask_whose(edit word: Word, subjects: [Subject]) {
+  var choices = List<Answer>()
+  if word.role is :in_doubt(question) {
+    choices = question.choices.filter(each => each != :as_typed)
+  }
+
+  for subject in subjects { choices.push_unique(:verb_of(subject.person)) }
+  word.role = ask(:whose_verb, choices)
+}
+
+// Asks whose a verb is, unless it's the same in every letter. The subjects are in their order.
+fn ask_if_changed(edit sentence: Sentence, at: Int, subjects: [Subject], people: [Person]) {
+  if sentence[at].role is :literal | :in_doubt(Question { topic: :whose_verb, .. })
+      and is_open(sentence[at])
+      and may_change(sentence, at, subjects, people) {
+    ask_whose(edit sentence[at], subjects.reversed())
   }
 }
 
@@ -144,21 +169,6 @@ fn attach_relative_verb(edit sentence: Sentence, subject: Subject, people: [Pers
   }
 
   link(edit sentence, verb, [subject], is_sure)
-}
-
-// Where a subject's verb would be, as in "she herself no longer drives".
-fn verb_position(sentence: [Word], subject: Int) -> Int {
-  var at = next(sentence, subject)
-  if key_at(sentence, at).ends_with("self")
-      or key_at(sentence, at) is "themselves" | "both" | "all" | "each" {
-    at = next(sentence, at)
-  }
-
-  if key_at(sentence, at) == "no" and key_at(sentence, at + 1) == "longer" {
-    at = next(sentence, at + 1)
-  }
-
-  at
 }
 
 fn attach_main_verb(edit sentence: Sentence, subject: Subject, people: [Person]) {
@@ -221,20 +231,11 @@ fn ends_aside(sentence: [Word], closer: Int) -> Bool {
     and is_known_verb(sentence, next(sentence, closer))
 }
 
-// Whether a word such as "calls" shows itself to be a verb by what follows it.
-fn takes_object(sentence: [Word], at: Int) -> Bool {
-  after = sentence.get(at + 1) else return false
-  (verbs.has_s_ending(sentence[at].key) or verbs.is_base(sentence[at].key))
-    and (after.is_name()
-      or lexicon.is_pronoun(after.key)
-      or after.key is "a" | "an" | "the" | "me" | "us" | "my" | "our")
-}
-
 fn attach_joined_verb(edit sentence: Sentence, at: Size, subjects: [Subject], people: [Person]) {
   if may_be_anothers_verb(sentence, at, subjects, people) {
     link(edit sentence, at, subjects.reversed(), is_sure: false)
   } else {
-    attach_further_verb(edit sentence, at, subjects)
+    attach_further_verb(edit sentence, at, subjects, people)
   }
 }
 
@@ -255,7 +256,7 @@ fn attach_verb_after_who(
   }
 
   // A "which" may not mean the object, so it only adds a choice to a question that's asked anyway.
-  has_rival = subjects.last() is some(subject) and would_change(sentence, at, subject, people)
+  has_rival = may_change(sentence, at, subjects, people)
   if sentence[who].key == "which" and not has_rival { return }
 
   is_in_aside = who > object.at + 1 and not sentence[who..at].any(word => word.key is "," | ")")
@@ -279,6 +280,16 @@ fn would_change(sentence: [Word], at: Int, subject: Subject, people: [Person]) -
   Reader.all.any(reader => retell.verb_form(sentence, subject.at, forms, people, reader.id) != key)
 }
 
+// The same for the nearest sure subject, and for each later name that may be one.
+fn may_change(sentence: [Word], at: Int, subjects: [Subject], people: [Person]) -> Bool {
+  for subject in reverse subjects {
+    if would_change(sentence, at, subject, people) { return true }
+    if subject.is_sure { break }
+  }
+
+  false
+}
+
 // Whether this is a joined verb that only the writer may give to the nearest subject, as in "Ms.
 // Vale says that the roof leaks and needs repair".
 fn may_be_anothers_verb(sentence: [Word], at: Size, subjects: [Subject], people: [Person]) -> Bool {
@@ -298,7 +309,8 @@ fn may_be_anothers_verb(sentence: [Word], at: Size, subjects: [Subject], people:
   opener = clauses.last_opener(sentence, last_appearance(sentence, nearest), at) else return false
 
   // There's no list in "The form, which Ms. Vale says was sent, is lost".
-  is_past_clause = is_inside_another_clause(sentence, nearest) and is_lone_comma(sentence, joint)
+  is_past_clause = (not nearest.is_sure or is_inside_another_clause(sentence, nearest))
+    and is_lone_comma(sentence, joint)
   not is_past_clause
     and (reads_as_verb(sentence, at) or clauses.is_joined_to_verb(sentence, opener, at))
 }
@@ -337,7 +349,7 @@ fn reads_as_verb(sentence: [Word], at: Size) -> Bool {
 }
 
 // As in "Ms. Vale lives alone and has no car".
-fn attach_further_verb(edit sentence: Sentence, at: Size, subjects: [Subject]) {
+fn attach_further_verb(edit sentence: Sentence, at: Size, subjects: [Subject], people: [Person]) {
   nearest = subjects.last() else return
   key = sentence[at].key
   joint = previous(sentence, at)
@@ -352,6 +364,14 @@ fn attach_further_verb(edit sentence: Sentence, at: Size, subjects: [Subject]) {
     return
   }
 
+  if not nearest.is_sure {
+    if not ends_inner_clause(sentence, nearest, at) {
+      ask_if_changed(edit sentence, at, subjects, people)
+    }
+
+    return
+  }
+
   // The comma ends her clause in "The form, which Ms. Vale sent, is lost".
   is_nested = is_inside_another_clause(sentence, nearest)
   if sentence[joint].key == "," and is_nested { return }
@@ -362,6 +382,24 @@ fn attach_further_verb(edit sentence: Sentence, at: Size, subjects: [Subject]) {
     and sentence[previous(sentence, joint)].role is not :verb(..)
   has_rival = is_nested or has_another_clause(sentence, last_appearance(sentence, nearest), at)
   link(edit sentence, at, subjects.reversed(), is_sure: not may_be_noun and not has_rival)
+}
+
+// Whether the comma before this verb closes an aside, as in "The form, which Ms. Vale sent, is
+// lost".
+fn ends_inner_clause(sentence: [Word], subject: Subject, verb: Size) -> Bool {
+  joint = previous(sentence, verb)
+  if sentence[joint].key != "," or key_at(sentence, joint + 1) == "then" { return false }
+  if not is_lone_comma(sentence, joint) {
+    opener = sentence[..subject.at].find_last_where(word => word.key == ",") else return false
+    return sentence[opener + 1].key is "which" | "who" | "whom" | "whose"
+      and not aside_may_go_on(sentence, verb)
+  }
+
+  // Nothing is opened by the first comma of "called, waited, was cut off".
+  any opener in 0..joint {
+    sentence[opener].key == ","
+      and (opener < subject.at or not is_verb_at(sentence, next(sentence, opener)))
+  }
 }
 
 fn is_inside_another_clause(sentence: [Word], subject: Subject) -> Bool {

@@ -376,6 +376,7 @@ const beginnings = [
   "Once the rent was paid",
   "The roof leaks and",
   "The pipes burst and",
+  "Mold sickens Mr. Lee and",
   "The man who called",
   "Mr. Lee called and this morning",
   "Mr. Lee found",
@@ -414,3 +415,5 @@ test "a name that may be a subject casts doubt on an earlier subject's verb" {
   expect told(:legislator, text, [:verb_of(ortiz)]).ends_with(" housed and are writing.")
   expect to_vale(text, [:verb_of(ortiz)]).ends_with(" housed and is writing.")
 }
+
+expect asked("This morning Ms. Vale slid and was hurt.") == "was"

@@ -93,6 +93,15 @@ pub fn could_be_verb(sentence: [Word], at: Int) -> Bool {
       and not is_noun)
 }
 
+// Whether a word such as "calls" shows itself to be a verb by what follows it.
+pub fn takes_object(sentence: [Word], at: Int) -> Bool {
+  after = sentence.get(at + 1) else return false
+  (verbs.has_s_ending(sentence[at].key) or verbs.is_base(sentence[at].key))
+    and (after.is_name()
+      or lexicon.is_pronoun(after.key)
+      or after.key is "a" | "an" | "the" | "me" | "us" | "my" | "our")
+}
+
 // Whether this word is joined straight to the other clause's verb, and so is a verb itself. That
 // holds in "that the roof leaks and drips", but not in "that it lists names and dates".
 pub fn is_joined_to_verb(sentence: [Word], opener: Int, at: Int) -> Bool {

@@ -66,6 +66,12 @@ pub fn is_adverb(word: Str) -> Bool {
   plain_adverbs.has(word) or (word.ends_with("ly") and not not_adverbs.has(word))
 }
 
+// These say when or where, though they end as a verb would.
+pub const adverbs_in_s = word_set("""
+  afternoons afterwards downstairs evenings fridays indoors mondays mornings outdoors overseas
+  saturdays sundays thursdays tuesdays upstairs wednesdays weekdays weekends
+  """)
+
 pub const dates = word_set("""
   monday tuesday wednesday thursday friday saturday sunday january february march april may june july
   august september october november december last next
@@ -116,6 +122,8 @@ pub const clause_takers = verbs.every_form("""
   .union(word_set("""
     afraid aware case certain concern concerned confident evidence glad news proof provided sure time upset word
     """))
+
+pub const seeming_verbs = verbs.every_form("appear feel look seem sound")
 
 const personal_verbs = word_set("""
   ask asked call called came drove emailed help helped meet met phoned said say spoke tell thanked told visit visited wrote

@@ -6,7 +6,7 @@ import ./verbs { word_set }
 import ./words { Word }
 
 // These can take two objects, as in "sent her money".
-const giving_verbs = word_set("""
+pub const giving_verbs = word_set("""
   ask asked asking award awarded bring brought charge charged charging cost denied deny denying email emailed faxed
   gave give given giving grant granted hand handed issue issued lend lent mail mailed offer offered owe owed paid pay
   paying promise promised refund refunded refused send sending sent show showed shown tell told write wrote

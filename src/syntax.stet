@@ -26,6 +26,21 @@ pub fn previous(sentence: [Word], at: Int) -> Int {
   position
 }
 
+// Where a subject's verb would be, as in "she herself no longer drives".
+pub fn verb_position(sentence: [Word], subject: Int) -> Int {
+  var at = next(sentence, subject)
+  if key_at(sentence, at).ends_with("self")
+      or key_at(sentence, at) is "themselves" | "both" | "all" | "each" {
+    at = next(sentence, at)
+  }
+
+  if key_at(sentence, at) == "no" and key_at(sentence, at + 1) == "longer" {
+    at = next(sentence, at + 1)
+  }
+
+  at
+}
+
 // Whether this could begin the thing that's owned, after a word such as "her".
 pub fn could_start_noun(sentence: [Word], at: Int) -> Bool {
   word = sentence.get(at) else return false

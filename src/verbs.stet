@@ -16,6 +16,13 @@ const irregular_bases: Set<Text> = Set.of(irregulars.map(verb => verb.base))
 const irregular_pasts: Set<Text> = Set.of(irregulars.map(verb => verb.past))
 const irregular_participles: Set<Text> = Set.of(irregulars.map(verb => verb.participle))
 
+// Past tenses that the table leaves out, since their verbs are rare or are more often nouns.
+pub const rare_pasts = word_set("""
+  awoke burnt burst clung crept dove dreamt dwelt flung knelt lay leapt learnt misheard misspoke
+  outgrew overdrew overslept overspent overtook prepaid reread resold retook shone shrank slid spat
+  spelt spilt sprang spun strove stung sublet swept swung thrust withstood wound
+  """)
+
 const auxiliaries: List<Inflection> = [
   ("is", "are"),
   ("isn't", "aren't"),
