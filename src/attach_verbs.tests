@@ -417,3 +417,20 @@ test "a name that may be a subject casts doubt on an earlier subject's verb" {
 }
 
 expect asked("This morning Ms. Vale slid and was hurt.") == "was"
+
+test "a verb isn't lost in a list, or to a name that has no verb of its own" {
+  expect to_vale("The next day Ms. Vale called, was put on hold, and gave up.", [:verb_of(vale)])
+    == "The next day you called, were put on hold, and gave up."
+  expect to_vale("Ms. Vale called the bank and Mr. Lee and is upset.", [:verb_of(vale)])
+    == "You called the bank and Mr. Lee and are upset."
+  expect to_vale("Ms. Vale calls and shivers.", [:verb_of(vale)]) == "You call and shiver."
+}
+
+test "a comma that closes an aside joins no verb" {
+  text = each(
+    "The form, which Ms. Vale sent, is lost and can't be found.",
+    "The form, as Ms. Vale knows, is lost.",
+    "The form Ms. Vale sent, a W-2, is lost.",
+  )
+  expect asked(text) == "" and to_vale(text).contains(", is lost")
+}
