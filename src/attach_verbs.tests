@@ -1,4 +1,5 @@
 import sim
+import ./account { Answer }
 import ./people { Reader }
 import ./samples { asked, everyone, invented_word, lee, office, ortiz, sam, to_vale, told, vale }
 
@@ -433,4 +434,39 @@ test "a comma that closes an aside joins no verb" {
     "The form Ms. Vale sent, a W-2, is lost.",
   )
   expect asked(text) == "" and to_vale(text).contains(", is lost")
+}
+
+// Whether the joined verb agrees at once or after an answer, and is as typed for another reader.
+fn expect_agreement(reader: Reader, before: Str, middle: Str, predicate: (Str, Str, Str)) {
+  (singular, plural, rest) = predicate
+  text = "{before} {everyone()[reader.id].name} {middle} {singular} {rest}."
+  answers: List<Answer> = if asked(text) == singular { [:verb_of(reader.id)] } else { [] }
+  expect told(reader, text, answers) == "{before} you {middle} {plural} {rest}."
+  expect told(reader.after(1), text, answers) == text
+}
+
+const plain_beginnings = ["Today", "Last week", "The next day", "The clerk said that", "On May 5,"]
+
+test "whatever stands between a name's first verb and a joined one, it agrees or is asked about" (
+  reader: Reader,
+) {
+  before = sim.one_of([sim.one_of(beginnings), sim.one_of(plain_beginnings)])
+  between = each(
+    "",
+    " twice, waited",
+    " the bank and Mr. Lee",
+    " the bank and Mr. Lee in May",
+    " the bank, Mr. Lee, and the clinic",
+    " the bank, the clinic, and Sam Jones",
+    " (Mr. Lee says)",
+    ", Mr. Lee thinks,",
+  )
+  joint = if between.ends_with(",") { " and" } else { sim.one_of(joints) }
+  (singular, plural, rest) = sim.one_of(predicates[..4])
+  expect_agreement(
+    reader,
+    before,
+    "called{between}{joint}",
+    (singular, plural, "{rest} and gave up"),
+  )
 }
