@@ -7,7 +7,7 @@ import ./people { Person, PersonId, Reader }
 import ./possible_subjects
 import ./retell
 import ./roles { Mention, Question, ask }
-import ./syntax { is_verb_at, key_at, next, previous, verb_position }
+import ./syntax { is_aside_mark, is_verb_at, key_at, next, previous, verb_position }
 import ./verbs { Inflection, word_set }
 import ./words { Sentence, Word }
 
@@ -57,7 +57,8 @@ pub fn attach(edit sentence: Sentence, people: [Person]) {
     attach_relative_verb(edit sentence, subject, people)
     if mention.form is :subject {
       attach_main_verb(edit sentence, subject, people)
-      subjects.push(subject)
+      is_sure = subjects.is_empty() or not is_named_in_passing(sentence, subject)
+      subjects.push(Subject { ..subject, is_sure })
       described = none
     } else if own_relative(sentence, subject) is not none {
       described = subject
@@ -73,6 +74,33 @@ pub fn attach(edit sentence: Sentence, people: [Person]) {
       }
     }
   }
+}
+
+// As Mr. Lee is in "called the bank and Mr. Lee and is upset" and "paid, Mr. Lee says, and is
+// current", where an earlier subject's verbs go on after him.
+fn is_named_in_passing(sentence: [Word], subject: Subject) -> Bool {
+  if syntax.is_inverted(sentence, subject.at) or own_relative(sentence, subject) is not none {
+    return false
+  }
+
+  before = key_at(sentence, subject.at - 1)
+  at = verb_position(sentence, subject.at)
+  key = key_at(sentence, at)
+  if is_aside_mark(key) {
+    return before == "," or verb_after_aside(sentence, at) is none
+  }
+
+  if lexicon.prepositions.has(key) {
+    for later in at..sentence.size {
+      if is_verb_at(sentence, later) { break }
+      if clauses.is_joint(sentence, later) { return true }
+    }
+  }
+
+  lexicon.conjunctions.has(key)
+    or (lexicon.saying_verbs.has(key)
+      and is_aside_mark(before)
+      and is_aside_mark(key_at(sentence, at + 1)))
 }
 
 fn inflect(word: Str, may_be_plural: Bool) -> Inflection? {
@@ -178,7 +206,7 @@ fn attach_main_verb(edit sentence: Sentence, subject: Subject, people: [Person])
 
   at = verb_position(sentence, subject.at)
   key = key_at(sentence, at)
-  if key is "," | "(" | "—" | "–" | "-" {
+  if is_aside_mark(key) and key != ")" {
     if verb_after_aside(sentence, at) is some(verb) {
       is_sure = key_at(sentence, subject.at - 1) != ","
         and not (aside_may_go_on(sentence, verb)
@@ -233,7 +261,7 @@ fn ends_aside(sentence: [Word], closer: Int) -> Bool {
 
 fn attach_joined_verb(edit sentence: Sentence, at: Size, subjects: [Subject], people: [Person]) {
   if may_be_anothers_verb(sentence, at, subjects, people) {
-    link(edit sentence, at, subjects.reversed(), is_sure: false)
+    ask_if_changed(edit sentence, at, subjects, people)
   } else {
     attach_further_verb(edit sentence, at, subjects, people)
   }
@@ -280,11 +308,11 @@ fn would_change(sentence: [Word], at: Int, subject: Subject, people: [Person]) -
   Reader.all.any(reader => retell.verb_form(sentence, subject.at, forms, people, reader.id) != key)
 }
 
-// The same for the nearest sure subject, and for each later name that may be one.
+// The same for each of these subjects, back to the last one that surely began a main clause.
 fn may_change(sentence: [Word], at: Int, subjects: [Subject], people: [Person]) -> Bool {
   for subject in reverse subjects {
     if would_change(sentence, at, subject, people) { return true }
-    if subject.is_sure { break }
+    if leads_main_clause(sentence, subject) { break }
   }
 
   false
@@ -309,8 +337,7 @@ fn may_be_anothers_verb(sentence: [Word], at: Size, subjects: [Subject], people:
   opener = clauses.last_opener(sentence, last_appearance(sentence, nearest), at) else return false
 
   // There's no list in "The form, which Ms. Vale says was sent, is lost".
-  is_past_clause = (not nearest.is_sure or is_inside_another_clause(sentence, nearest))
-    and is_lone_comma(sentence, joint)
+  is_past_clause = not leads_main_clause(sentence, nearest) and is_lone_comma(sentence, joint)
   not is_past_clause
     and (reads_as_verb(sentence, at) or clauses.is_joined_to_verb(sentence, opener, at))
 }
@@ -353,7 +380,16 @@ fn attach_further_verb(edit sentence: Sentence, at: Size, subjects: [Subject], p
   nearest = subjects.last() else return
   key = sentence[at].key
   joint = previous(sentence, at)
-  if not clauses.is_joint(sentence, joint) or not reads_as_verb(sentence, at) { return }
+  if not clauses.is_joint(sentence, joint) { return }
+  if not reads_as_verb(sentence, at) {
+    // An unlisted word may be a verb in "calls and shivers", or a noun in "calls and roofers come".
+    follows_own_verb = joint == verb_position(sentence, nearest.at) + 1
+    if follows_own_verb and sentence[joint].key != "," and verbs.has_s_ending(key) {
+      ask_if_changed(edit sentence, at, subjects, people)
+    }
+
+    return
+  }
 
   // After "they will call and" or "they want to call and", the next verb has no tense either.
   is_bare = not verbs.is_auxiliary(key) and not verbs.has_s_ending(key)
@@ -364,17 +400,14 @@ fn attach_further_verb(edit sentence: Sentence, at: Size, subjects: [Subject], p
     return
   }
 
-  if not nearest.is_sure {
+  is_nested = is_inside_another_clause(sentence, nearest)
+  if not nearest.is_sure or (is_nested and sentence[joint].key == ",") {
     if not ends_inner_clause(sentence, nearest, at) {
       ask_if_changed(edit sentence, at, subjects, people)
     }
 
     return
   }
-
-  // The comma ends her clause in "The form, which Ms. Vale sent, is lost".
-  is_nested = is_inside_another_clause(sentence, nearest)
-  if sentence[joint].key == "," and is_nested { return }
 
   // A noun can only be joined to another noun, so "works" is a verb after "lives alone and".
   may_be_noun = (not is_known_verb(sentence, at) or also_nouns.has(verbs.base_of(key)))
@@ -400,6 +433,10 @@ fn ends_inner_clause(sentence: [Word], subject: Subject, verb: Size) -> Bool {
     sentence[opener].key == ","
       and (opener < subject.at or not is_verb_at(sentence, next(sentence, opener)))
   }
+}
+
+fn leads_main_clause(sentence: [Word], subject: Subject) -> Bool {
+  subject.is_sure and not is_inside_another_clause(sentence, subject)
 }
 
 fn is_inside_another_clause(sentence: [Word], subject: Subject) -> Bool {

@@ -26,6 +26,8 @@ pub fn previous(sentence: [Word], at: Int) -> Int {
   position
 }
 
+pub fn is_aside_mark(key: Str) -> Bool { key is "," | "(" | ")" | "—" | "–" | "-" }
+
 // Where a subject's verb would be, as in "she herself no longer drives".
 pub fn verb_position(sentence: [Word], subject: Int) -> Int {
   var at = next(sentence, subject)
