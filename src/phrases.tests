@@ -1,4 +1,7 @@
-import ./samples { asked, to_vale, told, vale }
+import sim
+import ./account { Answer }
+import ./people { Reader }
+import ./samples { asked, everyone, invented_word, to_vale, told, vale }
 
 // Her letter, with any question answered as her verb.
 fn finished(text: Str) -> Text {
@@ -49,4 +52,90 @@ test "a phrase with no verb after it brings no question" {
       "Mr. Lee applied and after a long wait was denied.",
     )
   ) == ""
+}
+
+const phrases = [
+  "so far",
+  "so far this year",
+  "to date",
+  "in June",
+  "on June 5, 2026",
+  "on Monday the 5th",
+  "in June the next year",
+  "in May and June",
+  "for two and a half years",
+  "from then on",
+  "since then",
+  "after that",
+  "as a result",
+  "as a result of the delay",
+  "as of today",
+  "as a veteran",
+  "two weeks later",
+  "only a few days later",
+  "three visits later",
+  "two weeks later in court",
+  "a year ago",
+  "not long ago",
+  "at the hearing",
+  "after a long wait",
+  "after mailing it",
+  "after moving out",
+  "after the claim failed",
+  "after Mr. Lee called",
+  "because of this",
+  "due to illness",
+  "throughout the winter",
+  "despite repeated calls",
+  "despite many calls and letters",
+  "despite two missed payments",
+  "in a letter dated May 5",
+  "in a letter that I saw",
+  "with Mr. Lee",
+  "with the help of my son and Mr. Lee",
+  "(in June)",
+  "in June,",
+]
+
+const predicates = [
+  ("is", "are", "late"),
+  ("was", "were", "denied"),
+  ("hasn't", "haven't", "heard"),
+  ("needs", "need", "help"),
+  ("dislikes", "dislike", "the cold"),
+]
+
+// Each is given with how the reader's letter has it.
+const starts = [
+  ("NAME applied", "You applied"),
+  ("NAME applied in May", "You applied in May"),
+  ("This morning NAME called", "This morning you called"),
+  ("The clerk said NAME applied", "The clerk said you applied"),
+  ("I wrote to NAME, who applied", "I wrote to you, who applied"),
+]
+
+test "whatever the phrase, the verb after it agrees or is asked about" (reader: Reader) {
+  (start, retold_start) = sim.one_of(starts)
+  middle = "{sim.one_of([" and", " but", ", and", " and then", ", yet"])} {each(phrases)}"
+  (singular, plural, rest) = sim.one_of(predicates)
+  text = "{start.replace("NAME", everyone()[reader.id].name)}{middle} {singular} {rest}."
+  answers: List<Answer> = if asked(text) == singular { [:verb_of(reader.id)] } else { [] }
+
+  expect told(reader, text, answers) == "{retold_start}{middle} {plural} {rest}."
+  expect told(reader.after(1), text, answers) == text
+}
+
+test "no verb that may be another's is changed across a phrase without an answer" (seed: u8) {
+  phrase = each(phrases).trim_suffix(",")
+  noun = invented_word(seed)
+  (singular, _, rest) = sim.one_of(predicates)
+  others = sim.one_of([
+    "and {phrase} the {noun} {singular} {rest}",
+    "and {phrase} {noun} {singular} {rest}",
+    "and {phrase} was a {noun}",
+    "and the {noun} leaks and {phrase} {singular} {rest}",
+    "for a {noun} that leaks and {phrase} {singular} {rest}",
+  ])
+
+  expect to_vale("Ms. Vale applied in May {others}.").starts_with("You applied in May {others}.")
 }
