@@ -1,20 +1,16 @@
 // Finds the verbs that have to agree with each person in a sentence.
 import ./account { Answer }
 import ./chars
-import ./clauses { takes_object }
+import ./clauses { is_lone_comma, takes_object }
 import ./lexicon
 import ./people { Person, PersonId, Reader }
+import ./phrases
 import ./possible_subjects
 import ./retell
 import ./roles { Mention, Question, ask }
 import ./syntax { is_aside_mark, is_verb_at, key_at, next, previous, verb_position }
-import ./verbs { Inflection, word_set }
+import ./verbs { Inflection }
 import ./words { Sentence, Word }
-
-const also_nouns = word_set("""
-  answer appeal call change charge check claim cost cut delay demand doubt email fax fear file help hope issue list
-  mail note offer pay phone plan promise rent reply report request return review study support visit vote wish work worry
-  """)
 
 // A mention that a verb could agree with. One that isn't sure may be an object instead, as in
 // "Records show Ms. Vale paid", so only the writer can give it a verb.
@@ -22,13 +18,18 @@ data Subject { at: Size, person: PersonId, is_plural: Bool, is_sure: Bool = true
 
 pub fn attach(edit sentence: Sentence, people: [Person]) {
   var subjects = List<Subject>()
+  phrase_joints = phrases.joints(sentence)
 
   // The latest object that has a "who" or a "which" of its own, until another subject comes.
   var described: Subject? = none
+
+  // The same, but kept past a subject, which may only be inside a phrase.
+  var last_described: Subject? = none
   for at in 0..sentence.size {
     if sentence[at].key == ";" {
       subjects.clear()
       described = none
+      last_described = none
     }
 
     if sentence[at].answer is some(:verb_of(person)) {
@@ -38,15 +39,21 @@ pub fn attach(edit sentence: Sentence, people: [Person]) {
         subjects.last_where(subject => subject.person == person)
       }
 
-      attach_as_answered(edit sentence, at, person, own)
+      is_joined = phrase_joints.has(at) or clauses.is_joint(sentence, previous(sentence, at))
+      attach_as_answered(edit sentence, at, person, if is_joined { own } else { none })
     }
 
     :mention(mention) = sentence[at].role else {
+      if is_span_of_time(sentence, at) { continue }
       if described is some(object) {
         attach_verb_after_who(edit sentence, at, object, subjects, people)
       }
 
       attach_joined_verb(edit sentence, at, subjects, people)
+      if phrase_joints.get(at) is some(joint) {
+        attach_verb_after_phrase(edit sentence, at, joint, subjects, last_described, people)
+      }
+
       continue
     }
 
@@ -62,6 +69,7 @@ pub fn attach(edit sentence: Sentence, people: [Person]) {
       described = none
     } else if own_relative(sentence, subject) is not none {
       described = subject
+      last_described = subject
     } else if is_name {
       if syntax.standing(sentence, at) is :unclear and is_verb_at(sentence, next(sentence, at)) {
         link(edit sentence, next(sentence, at), [subject], is_sure: false)
@@ -101,6 +109,11 @@ fn is_named_in_passing(sentence: [Word], subject: Subject) -> Bool {
     or (lexicon.saying_verbs.has(key)
       and is_aside_mark(before)
       and is_aside_mark(key_at(sentence, at + 1)))
+}
+
+// As in "and weeks later", which only looks like a joined verb.
+fn is_span_of_time(sentence: [Word], at: Size) -> Bool {
+  key_at(sentence, at + 1) is "later" | "ago" and lexicon.spans_of_time.has(sentence[at].key)
 }
 
 fn inflect(word: Str, may_be_plural: Bool) -> Inflection? {
@@ -152,7 +165,7 @@ fn ask_if_changed(edit sentence: Sentence, at: Int, subjects: [Subject], people:
 // mention in "you say I was at your office and have proof".
 fn attach_as_answered(edit sentence: Sentence, at: Size, person: PersonId, own: Subject?) {
   forms = inflect(sentence[at].key, may_be_plural: true) else return
-  subject = if own is some(earlier) and clauses.is_joint(sentence, previous(sentence, at)) {
+  subject = if own is some(earlier) {
     some(earlier.at)
   } else {
     sentence[..at].find_last_where(word => can_be_subject(word, person))
@@ -287,18 +300,67 @@ fn attach_verb_after_who(
   has_rival = may_change(sentence, at, subjects, people)
   if sentence[who].key == "which" and not has_rival { return }
 
-  is_in_aside = who > object.at + 1 and not sentence[who..at].any(word => word.key is "," | ")")
+  is_in_aside = is_in_aside_of(sentence, object, at)
   if is_in_aside and not has_rival and not follows_another_person(sentence, object.at) {
     return attach_joined_verb(edit sentence, at, [object], people)
   }
 
-  // The main verb is still to come after "The letter to Ms. Vale, who is 80,".
-  has_main_verb = any earlier in 0..object.at { clauses.could_be_verb(sentence, earlier) }
-  if (is_in_aside or has_main_verb)
+  if (is_in_aside or follows_main_verb(sentence, object))
       and reads_as_verb(sentence, at)
       and not is_lone_comma(sentence, joint) {
     link(edit sentence, at, [object] + subjects.reversed(), is_sure: false)
   }
+}
+
+fn is_in_aside_of(sentence: [Word], object: Subject, at: Int) -> Bool {
+  who = last_appearance(sentence, object)
+  who > object.at + 1 and not sentence[who..at].any(word => word.key is "," | ")")
+}
+
+// The main verb is still to come after "The letter to Ms. Vale, who is 80,".
+fn follows_main_verb(sentence: [Word], object: Subject) -> Bool {
+  any earlier in 0..object.at { clauses.could_be_verb(sentence, earlier) }
+}
+
+// As in "Ms. Vale applied in May and after a long wait was denied".
+fn attach_verb_after_phrase(
+  edit sentence: Sentence,
+  at: Size,
+  joint: Int,
+  subjects: [Subject],
+  described: Subject?,
+  people: [Person],
+) {
+  var owners = subjects.filter(subject => subject.at < joint)
+
+  // The phrase is an aside in "Ms. Vale, after the claim was denied, called".
+  if owners.last() is some(nearest) and joint == nearest.at + 1 and sentence[joint].key == "," {
+    return
+  }
+
+  if described is some(object)
+      and last_appearance(sentence, object) < joint
+      and not owners.any(owner => owner.at > object.at and leads_main_clause(sentence, owner))
+      and sentence[last_appearance(sentence, object)].key == "who"
+      and (is_in_aside_of(sentence, object, joint) or follows_main_verb(sentence, object)) {
+    owners.push(Subject { ..object, is_sure: false })
+  }
+
+  if not may_change(sentence, at, owners, people) { return }
+
+  // A name inside the phrase may only seem to be the subject, as in "with my son and Mr. Lee has".
+  if sentence[at].role is :verb(subject, _)
+      and subject > joint
+      and sentence[at].answer is none
+      and sentence[subject].is_name()
+      and not owners.all(owner => can_be_subject(sentence[subject], owner.person)) {
+    sentence[at].role = :literal
+  }
+
+  inner = subjects
+    .filter(subject => subject.at > joint)
+    .map(subject => Subject { ..subject, is_sure: false })
+  ask_if_changed(edit sentence, at, owners + inner, people)
 }
 
 // Whether any letter would have another word here, if this were the subject's verb.
@@ -340,11 +402,6 @@ fn may_be_anothers_verb(sentence: [Word], at: Size, subjects: [Subject], people:
   is_past_clause = not leads_main_clause(sentence, nearest) and is_lone_comma(sentence, joint)
   not is_past_clause
     and (reads_as_verb(sentence, at) or clauses.is_joined_to_verb(sentence, opener, at))
-}
-
-// A list always ends with a conjunction.
-fn is_lone_comma(sentence: [Word], joint: Size) -> Bool {
-  not sentence[joint..].any(word => lexicon.conjunctions.has(word.key))
 }
 
 // The position of a "who" that means this person and is a subject too, which it isn't in "Ms. Vale,
@@ -410,7 +467,7 @@ fn attach_further_verb(edit sentence: Sentence, at: Size, subjects: [Subject], p
   }
 
   // A noun can only be joined to another noun, so "works" is a verb after "lives alone and".
-  may_be_noun = (not is_known_verb(sentence, at) or also_nouns.has(verbs.base_of(key)))
+  may_be_noun = (not is_known_verb(sentence, at) or lexicon.also_nouns.has(verbs.base_of(key)))
     and not takes_object(sentence, at)
     and sentence[previous(sentence, joint)].role is not :verb(..)
   has_rival = is_nested or has_another_clause(sentence, last_appearance(sentence, nearest), at)

@@ -61,7 +61,7 @@ fn follows_whole_clause(sentence: [Word], conjunction: Int) -> Bool {
 }
 
 // Whether the words from here to the next joint could be a subject and then a verb.
-fn looks_like_clause(sentence: [Word], start: Int) -> Bool {
+pub fn looks_like_clause(sentence: [Word], start: Int) -> Bool {
   if lexicon.prepositions.has(sentence[start].key) or could_be_verb(sentence, start) {
     return false
   }
@@ -76,6 +76,11 @@ fn looks_like_clause(sentence: [Word], start: Int) -> Bool {
 
 pub fn is_joint(sentence: [Word], at: Int) -> Bool {
   key_at(sentence, at) == "," or lexicon.conjunctions.has(key_at(sentence, at))
+}
+
+// A list always ends with a conjunction.
+pub fn is_lone_comma(sentence: [Word], joint: Size) -> Bool {
+  not sentence[joint..].any(word => lexicon.conjunctions.has(word.key))
 }
 
 // Whether this is a known verb, or ends as one would.

@@ -20,6 +20,14 @@ pub const prepositions = word_set("""
   regarding through to toward towards under unlike upon via with within without
   """)
 
+// These begin a phrase as a preposition does, or as the first word of one, but have other uses too.
+pub const other_prepositions = word_set("""
+  according after ahead amid amidst amongst apart as aside atop barring because before beneath beyond
+  considering contrary down due excluding following given minus next notwithstanding off opposite out
+  owing past pending plus prior pursuant regardless since subsequent thanks throughout till underneath
+  until up versus
+  """)
+
 pub const conjunctions = word_set("and but or nor yet")
 
 // These begin a clause inside another.
@@ -124,6 +132,12 @@ pub const clause_takers = verbs.every_form("""
     """))
 
 pub const seeming_verbs = verbs.every_form("appear feel look seem sound")
+
+// Verbs that are as often a noun.
+pub const also_nouns = word_set("""
+  answer appeal call change charge check claim cost cut delay demand doubt email fax fear file help hope issue list
+  mail note offer pay phone plan promise rent reply report request return review study support visit vote wish work worry
+  """)
 
 const personal_verbs = word_set("""
   ask asked call called came drove emailed help helped meet met phoned said say spoke tell thanked told visit visited wrote

@@ -1,2 +1,253 @@
 // Finds the verbs that are joined on across a phrase, as in "applied in May and so far has no
-// answer".
+// answer". Nothing marks where most phrases end, so one may have several words that could be its
+// verb.
+import ./clauses { could_be_verb, is_joint, is_lone_comma, takes_object }
+import ./lexicon
+import ./roles { Mention }
+import ./syntax { is_aside_mark, is_verb_at, key_at, next, previous, verb_position }
+import ./time_phrases
+import ./verbs
+import ./words { Word }
+
+// Maps the position of each such word to that of the joint before its phrase.
+pub fn joints(sentence: [Word]) -> Map<Int, Int> {
+  var found = Map<Int, Int>()
+  for joint in 0..sentence.size {
+    start = phrase_after(sentence, joint) else continue
+    for verb in possible_verbs(sentence, joint, start) { found[verb] = joint }
+  }
+
+  found
+}
+
+// The next word, past adverbs, "herself", "no longer" and marks such as a comma.
+fn word_after(sentence: [Word], at: Int) -> Int {
+  var position = verb_position(sentence, at)
+  while is_aside_mark(key_at(sentence, position)) { position = verb_position(sentence, position) }
+  position
+}
+
+fn is_preposition(key: Str) -> Bool {
+  lexicon.prepositions.has(key) or lexicon.other_prepositions.has(key)
+}
+
+// Where a phrase begins, if this is a joint and has one after it.
+fn phrase_after(sentence: [Word], joint: Int) -> Int? {
+  if not is_joint(sentence, joint) { return none }
+  start = word_after(sentence, joint)
+  is_comma = sentence[joint].key == ","
+  if is_comma and is_joint(sentence, previous(sentence, joint)) { return none }
+  if time_phrases.end(sentence, start) is not none { return start }
+
+  // There's no list in "called, as the rent is late".
+  is_phrase = is_preposition(key_at(sentence, start)) or end_of_later(sentence, start) is not none
+  if is_phrase and not (is_comma and is_lone_comma(sentence, joint)) { start } else { none }
+}
+
+// The position just past "three visits later" or "not long ago".
+fn end_of_later(sentence: [Word], start: Int) -> Int? {
+  if is_verb_at(sentence, start) { return none }
+  for at in start..sentence.size {
+    if sentence[at].key is "later" | "ago" { return at + 1 }
+    if is_joint(sentence, at) or is_auxiliary_at(sentence, at) { break }
+  }
+
+  none
+}
+
+fn possible_verbs(sentence: [Word], joint: Int, start: Int) -> List<Int> {
+  if time_phrases.end(sentence, start) is some(end) {
+    after = word_after(sentence, end - 1)
+    if is_verb_after_time(sentence, after) { return [after] }
+
+    // The phrase goes on in "on the day she called".
+    if starts_subject(sentence, after) and key_at(sentence, start + 1) != "the" { return [] }
+  } else if not is_preposition(sentence[start].key) {
+    after = word_after(sentence, (end_of_later(sentence, start) else return []) - 1)
+    return if may_be_verb(sentence, joint, after) { [after] } else { [] }
+  }
+
+  verbs_in_phrase(sentence, joint, start)
+}
+
+// Whether this is a subject, as in "in June checks were stopped" and "in June payments stopped".
+fn has_own_verb(sentence: [Word], at: Int) -> Bool {
+  after = next(sentence, at)
+  is_auxiliary_at(sentence, after)
+    or (not is_verb_at(sentence, at)
+      and verbs.is_past(key_at(sentence, after))
+      and not syntax.could_start_noun(sentence, after + 1))
+}
+
+fn is_verb_after_time(sentence: [Word], at: Int) -> Bool {
+  key = key_at(sentence, at)
+  is_auxiliary_at(sentence, at)
+    or ((verbs.is_finite(key) or verbs.has_s_ending(key))
+      and not time_phrases.is_time(key)
+      and not has_own_verb(sentence, at)
+      and (verbs.is_past(key)
+        or not has_later_verb(sentence, at)
+        or is_only_a_verb(sentence, at)
+        or lexicon.saying_verbs.has(key)))
+}
+
+// The search ends at the first sure verb, unless that may belong to a clause inside the phrase, as
+// in "after the claim was denied is in debt" and "with the money she saved has paid".
+fn verbs_in_phrase(sentence: [Word], joint: Int, start: Int) -> List<Int> {
+  var found = List<Int>(), inner_clauses = 0
+  for at in start..sentence.size {
+    if ends_phrase(sentence, at) { break }
+    if lexicon.subordinators.has(sentence[at].key) or is_second_noun(sentence, at) {
+      inner_clauses += 1
+    }
+
+    if at == start { continue }
+    before = previous(sentence, at)
+    is_taken = lexicon.conjunctions.has(sentence[before].key) or is_subject_at(sentence, before)
+    if not is_taken and may_be_verb(sentence, joint, at) { found.push(at) }
+    if is_sure_verb(sentence, at) {
+      if inner_clauses == 0 { break }
+      inner_clauses -= 1
+    }
+  }
+
+  found
+}
+
+fn ends_phrase(sentence: [Word], at: Int) -> Bool {
+  sentence[at].key == ";"
+    or phrase_after(sentence, at) is not none
+    or starts_new_clause(sentence, at)
+}
+
+// As "the judge" is in "at the hearing the judge".
+fn is_second_noun(sentence: [Word], at: Int) -> Bool {
+  starts_subject(sentence, at) and syntax.could_start_noun(sentence, at - 1)
+}
+
+// Whether this has a tense of its own, which the second word of "has had" doesn't, nor the last of
+// "against her will" and "to do".
+fn is_auxiliary_at(sentence: [Word], at: Int) -> Bool {
+  word = sentence.get(at) else return false
+  before = key_at(sentence, previous(sentence, at))
+  match word.key {
+    "may" => word.text != "May"
+    "will" => before != "her" and not lexicon.determiners.has(before)
+    "have" | "had" | "do" => before != "to" and (before == "may" or not verbs.is_auxiliary(before))
+    key => verbs.is_auxiliary(key)
+  }
+}
+
+// Whether this is surely a verb, whoever its subject is.
+fn is_sure_verb(sentence: [Word], at: Int) -> Bool {
+  if is_auxiliary_at(sentence, at) { return true }
+  if not is_verb_at(sentence, at) { return false }
+  before = previous(sentence, at)
+  if is_subject_at(sentence, before) { return true }
+
+  // It isn't in "despite calls and visits" or "with signed and dated forms".
+  key = sentence[at].key
+  if not is_joint(sentence, before) {
+    return takes_object(sentence, at) and verbs.has_s_ending(key) and is_only_a_verb(sentence, at)
+  }
+
+  takes_object(sentence, at)
+    or (verbs.is_past(key) and not verbs.is_past(key_at(sentence, before - 1)))
+}
+
+// As "the judge" does in "at the hearing, the judge was rude".
+fn starts_new_clause(sentence: [Word], at: Int) -> Bool {
+  before = key_at(sentence, at - 1)
+  (before is "," | "but" | "yet" or (before == "and" and key_at(sentence, at - 2) == ","))
+    and starts_subject(sentence, at)
+    and clauses.looks_like_clause(sentence, at)
+}
+
+// Whether this begins a person or a thing, and not a time such as "the next day".
+fn starts_subject(sentence: [Word], at: Int) -> Bool {
+  word = sentence.get(at) else return false
+  if word.is_name() or lexicon.is_pronoun(word.key) or lexicon.other_subjects.has(word.key) {
+    return true
+  }
+
+  if not lexicon.determiners.has(word.key) { return false }
+  for later in at + 1..=at + 3 {
+    if is_auxiliary_at(sentence, later) { break }
+    if time_phrases.is_time(key_at(sentence, later)) { return false }
+  }
+
+  true
+}
+
+// Whether the next verb is surely this word's. It is in "at the office it was", but not in "after
+// mailing it was" or "with my son and Mr. Lee has".
+fn is_subject_at(sentence: [Word], at: Int) -> Bool {
+  word = sentence.get(at) else return false
+  before = key_at(sentence, at - 1)
+  if word.is_name() {
+    return word.role is :mention(Mention { form: :subject, .. })
+      and lexicon.subordinators.has(before)
+  }
+
+  is_object = is_preposition(before)
+    or verbs.is_gerund(before)
+    or verbs.is_finite(before)
+    or before == "all"
+    or key_at(sentence, at - 2) == "to"
+  word.key is "i" | "we" | "he" | "she" | "they" | "who"
+    or (not is_object
+      and (word.key is "it" | "that" | "which" or lexicon.other_subjects.has(word.key)))
+}
+
+// Whether a word in the phrase after this joint may be the joined verb.
+fn may_be_verb(sentence: [Word], joint: Int, at: Int) -> Bool {
+  if is_auxiliary_at(sentence, at) { return true }
+  if not could_be_verb(sentence, at)
+      or key_at(sentence, at - 1) == "her"
+      or has_own_verb(sentence, at) {
+    return false
+  }
+
+  key = sentence[at].key
+  if takes_object(sentence, at) or lexicon.saying_verbs.has(key) { return true }
+  if is_verb_at(sentence, at) {
+    return is_only_a_verb(sentence, at) or not has_later_verb(sentence, at)
+  }
+
+  // An unlisted word is a noun in "and on food stamps." and "to me and to the state senators in
+  // May".
+  sentence.get(at + 1) is some(after)
+    and after.kind is not :punctuation
+    and not is_joint(sentence, at + 1)
+    and not has_later_verb(sentence, at)
+    and not repeats_preposition(sentence, joint)
+}
+
+fn is_only_a_verb(sentence: [Word], at: Int) -> Bool {
+  is_verb_at(sentence, at) and not lexicon.also_nouns.has(verbs.base_of(sentence[at].key))
+}
+
+fn repeats_preposition(sentence: [Word], joint: Int) -> Bool {
+  preposition = key_at(sentence, word_after(sentence, joint))
+  any at in 0..joint {
+    sentence[at].key == preposition and time_phrases.end(sentence, at) is none
+  }
+}
+
+// As there is after "calls" in "despite many calls to the office has no answer".
+fn has_later_verb(sentence: [Word], at: Int) -> Bool {
+  for later in at + 1..sentence.size {
+    key = sentence[later].key
+    if key is "," | ";" or lexicon.subordinators.has(key) or is_subject_at(sentence, later) {
+      break
+    }
+
+    is_verb = is_auxiliary_at(sentence, later)
+      or (verbs.has_s_ending(key)
+        and could_be_verb(sentence, later)
+        and (takes_object(sentence, later) or is_only_a_verb(sentence, later)))
+    if is_verb { return not is_joint(sentence, previous(sentence, later)) }
+  }
+
+  false
+}

@@ -46,6 +46,7 @@ test "a phrase with no verb after it brings no question" {
       "Ms. Vale wrote to the bank and to the state senators in May.",
       "Ms. Vale is ill and in debt and says the rent is late.",
       "Ms. Vale lives in town and in a flat that is cold.",
+      "Ms. Vale applied and in June payments stopped.",
       "Ms. Vale called, as the rent is late.",
       "Ms. Vale applied and in June said the rent is late.",
       "The check for Ms. Vale bounced and in June was returned.",
@@ -75,11 +76,14 @@ const phrases = [
   "only a few days later",
   "three visits later",
   "two weeks later in court",
+  "weeks later",
   "a year ago",
   "not long ago",
   "at the hearing",
   "after a long wait",
   "after mailing it",
+  "after I mailed it",
+  "despite all that",
   "after moving out",
   "after the claim failed",
   "after Mr. Lee called",
@@ -91,6 +95,10 @@ const phrases = [
   "despite two missed payments",
   "in a letter dated May 5",
   "in a letter that I saw",
+  "on the day I called",
+  "with the money I saved",
+  "against my will",
+  "to do so",
   "with Mr. Lee",
   "with the help of my son and Mr. Lee",
   "(in June)",
