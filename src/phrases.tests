@@ -147,3 +147,22 @@ test "no verb that may be another's is changed across a phrase without an answer
 
   expect to_vale("Ms. Vale applied in May {others}.").starts_with("You applied in May {others}.")
 }
+
+test "a later verb isn't changed if a phrase brought in a subject" {
+  expect to_vale("Ms. Vale applied in May and in June the roof leaks and needs repair.")
+    .ends_with("and in June the roof leaks and needs repair. [asks: needs]")
+  expect to_vale("Ms. Vale applied in May and in June the claim, a small one, was denied.")
+    .ends_with("and in June the claim, a small one, was denied. [asks: was]")
+}
+
+test "a phrase with no subject leaves a later verb to agree" {
+  did = each(
+    "wants to move and to get a lawyer",
+    "is set on moving and on finding a flat",
+    "spoke to me and to the state senators",
+    "applied in May and in June",
+  )
+  expect to_vale("Ms. Vale {did} and is saving.").ends_with(" and are saving.")
+  expect to_vale("Ms. Vale applied and, despite the delay, was approved.")
+    == "You applied and, despite the delay, were approved."
+}
