@@ -166,3 +166,11 @@ test "a phrase with no subject leaves a later verb to agree" {
   expect to_vale("Ms. Vale applied and, despite the delay, was approved.")
     == "You applied and, despite the delay, were approved."
 }
+
+test "whatever the phrase, its own subject's next verb isn't changed without an answer" (seed: u8) {
+  noun = invented_word(seed)
+  middle = sim.one_of(["{noun}s and", "{noun}ed but", "leaks, and", "{noun}, a small one,"])
+  (singular, _, rest) = sim.one_of(predicates)
+  others = "and {each(phrases)} the roof {middle} {singular} {rest}"
+  expect to_vale("Ms. Vale applied in May {others}.").starts_with("You applied in May {others}.")
+}
