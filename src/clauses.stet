@@ -2,6 +2,7 @@
 // list holds every verb, so nothing here needs that clause's own verb to be listed.
 import ./chars
 import ./lexicon
+import ./phrases
 import ./syntax { is_verb_at, key_at, next, previous }
 import ./verbs
 import ./words { Word }
@@ -21,6 +22,7 @@ fn opens_clause(sentence: [Word], at: Int) -> Bool {
     or lexicon.rare_subordinators.has(key)
     or (lexicon.saying_verbs.has(key) and not may_be_noun(sentence, at))
     or (may_lead_to_subject(sentence, at) and looks_like_clause(sentence, next(sentence, at)))
+    or phrases.leads_to_clause(sentence, at)
 }
 
 // As in "filed a claim" and "has hearing loss", but not "will claim" or "has written".

@@ -20,6 +20,39 @@ pub fn joints(sentence: [Word]) -> Map<Int, Int> {
   found
 }
 
+// Whether a phrase after this joint seems to lead to a subject and its verb, as in "and in June the
+// roof leaks".
+pub fn leads_to_clause(sentence: [Word], joint: Int) -> Bool {
+  start = phrase_after(sentence, joint) else return false
+  after_time = time_phrases.end(sentence, start).map(end => word_after(sentence, end - 1))
+  var has_subject = false
+  for at in start + 1..sentence.size {
+    if has_subject {
+      if could_be_verb(sentence, at) { return true }
+      if lexicon.conjunctions.has(sentence[at].key) { break }
+    } else if is_sure_verb(sentence, at) or phrase_after(sentence, at) is not none {
+      break
+    } else {
+      is_bare_noun = after_time == at
+        and syntax.could_start_noun(sentence, at)
+        and not could_be_verb(sentence, at)
+      has_subject = is_bare_noun
+        or (starts_subject(sentence, at) and (after_time == at or not is_object(sentence, at)))
+    }
+  }
+
+  false
+}
+
+// As "a lawyer" is in "with a lawyer", "to get a lawyer" and "on finding a lawyer".
+fn is_object(sentence: [Word], at: Int) -> Bool {
+  before = key_at(sentence, at - 1)
+  opener = key_at(sentence, at - 2)
+  is_preposition(before)
+    or (is_preposition(opener) and verbs.is_gerund(before))
+    or (opener == "to" and verbs.is_base(before))
+}
+
 // The next word, past adverbs, "herself", "no longer" and marks such as a comma.
 fn word_after(sentence: [Word], at: Int) -> Int {
   var position = verb_position(sentence, at)
@@ -189,13 +222,13 @@ fn is_subject_at(sentence: [Word], at: Int) -> Bool {
       and lexicon.subordinators.has(before)
   }
 
-  is_object = is_preposition(before)
+  may_be_object = is_preposition(before)
     or verbs.is_gerund(before)
     or verbs.is_finite(before)
     or before == "all"
     or key_at(sentence, at - 2) == "to"
   word.key is "i" | "we" | "he" | "she" | "they" | "who"
-    or (not is_object
+    or (not may_be_object
       and (word.key is "it" | "that" | "which" or lexicon.other_subjects.has(word.key)))
 }
 

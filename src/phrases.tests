@@ -80,6 +80,7 @@ const phrases = [
   "a year ago",
   "not long ago",
   "at the hearing",
+  "on appeal",
   "after a long wait",
   "after mailing it",
   "after I mailed it",
