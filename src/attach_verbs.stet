@@ -346,6 +346,12 @@ fn attach_verb_after_phrase(
     owners.push(Subject { ..object, is_sure: false })
   }
 
+  if owners.last() is some(nearest)
+      and phrases.is_plainly_joined(sentence, joint, at)
+      and is_alone_until(sentence, nearest, joint) {
+    return link(edit sentence, at, owners.reversed(), is_sure: true)
+  }
+
   if not may_change(sentence, at, owners, people) { return }
 
   // A name inside the phrase may only seem to be the subject, as in "with my son and Mr. Lee has".
@@ -361,6 +367,16 @@ fn attach_verb_after_phrase(
     .filter(subject => subject.at > joint)
     .map(subject => Subject { ..subject, is_sure: false })
   ask_if_changed(edit sentence, at, owners + inner, people)
+}
+
+// Whether this subject has had a verb by the joint, and nothing else can have become a subject.
+fn is_alone_until(sentence: [Word], subject: Subject, joint: Size) -> Bool {
+  verb = verb_position(sentence, subject.at)
+  leads_main_clause(sentence, subject)
+    and clauses.could_be_verb(sentence, verb)
+    and phrases.joins_only_verbs(sentence, verb, joint)
+    and clauses.last_opener(sentence, subject.at, joint) is none
+    and not has_another_clause(sentence, subject.at, joint)
 }
 
 // Whether any letter would have another word here, if this were the subject's verb.

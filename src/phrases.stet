@@ -20,11 +20,42 @@ pub fn joints(sentence: [Word]) -> Map<Int, Int> {
   found
 }
 
+// Whether just a phrase such as "in June" stands between this joint and a form of "be", "have" or
+// "do", so that the verb has no subject of its own.
+pub fn is_plainly_joined(sentence: [Word], joint: Int, verb: Int) -> Bool {
+  if word_after_time(sentence, joint) != verb or not is_auxiliary_at(sentence, verb) {
+    return false
+  }
+
+  // The subject comes last in "and so far has he called?" and "and in June was the hearing".
+  if sentence[sentence.size - 1].key == "?" { return false }
+  if sentence[verb].key.trim_suffix("n't") is not "is" | "was" | "are" | "were" { return true }
+  after = key_at(sentence, next(sentence, verb))
+  verbs.is_participle(after)
+    or verbs.is_gerund(after)
+    or lexicon.prepositions.has(after)
+    or lexicon.states.has(after)
+}
+
+// Whether every joint in this stretch joins a verb, so that no "and the" can have begun a clause.
+pub fn joins_only_verbs(sentence: [Word], start: Int, end: Int) -> Bool {
+  every joint in start..end {
+    not is_joint(sentence, joint)
+      or is_joint(sentence, next(sentence, joint))
+      or is_verb_at(sentence, word_after_time(sentence, joint) else next(sentence, joint))
+  }
+}
+
+// The position of the next word, if a phrase such as "in June" follows this joint.
+fn word_after_time(sentence: [Word], joint: Int) -> Int? {
+  word_after(sentence, (try time_phrases.end(sentence, word_after(sentence, joint))) - 1)
+}
+
 // Whether a phrase after this joint seems to lead to a subject and its verb, as in "and in June the
 // roof leaks".
 pub fn leads_to_clause(sentence: [Word], joint: Int) -> Bool {
   start = phrase_after(sentence, joint) else return false
-  after_time = time_phrases.end(sentence, start).map(end => word_after(sentence, end - 1))
+  after_time = word_after_time(sentence, joint)
   var has_subject = false
   for at in start + 1..sentence.size {
     if has_subject {

@@ -1,7 +1,7 @@
 import sim
 import ./account { Answer }
 import ./people { Reader }
-import ./samples { asked, everyone, invented_word, to_vale, told, vale }
+import ./samples { asked, everyone, invented_word, office, to_vale, told, vale }
 
 // Her letter, with any question answered as her verb.
 fn finished(text: Str) -> Text {
@@ -174,4 +174,32 @@ test "whatever the phrase, its own subject's next verb isn't changed without an 
   (singular, _, rest) = sim.one_of(predicates)
   others = "and {each(phrases)} the roof {middle} {singular} {rest}"
   expect to_vale("Ms. Vale applied in May {others}.").starts_with("You applied in May {others}.")
+}
+
+test "a verb agrees with no question after a plain phrase of time" {
+  expect to_vale("Ms. Vale applied in May, in June was denied, and as a result is in debt.")
+    == "You applied in May, in June were denied, and as a result are in debt."
+  phrase = each("so far", "to date", "on June 5", "two weeks later", "for three years")
+  expect to_vale("Ms. Vale applied in May and {phrase} has no answer.")
+    == "You applied in May and {phrase} have no answer."
+}
+
+test "it asks if the subject may be elsewhere, even after such a phrase" {
+  expect asked(
+    each(
+      "Ms. Vale applied in May and in June was the hearing.",
+      "Ms. Vale applied in May and for that time was needed.",
+      "Ms. Vale says the roof leaks and in June was fixed.",
+      "Ms. Vale rents a flat and the roof leaks and in June was fixed.",
+      "Ms. Vale wrote to Mr. Lee, who left and in June was fined.",
+      "Ms. Vale had Mr. Lee arrested and in June was freed.",
+      "Mold sickens Ms. Vale and in June was found.",
+    )
+  ) == "was"
+}
+
+test "a verb after a phrase follows a stated pronoun" {
+  text = "I called the Benefits Office. They lost it and so far have no copy."
+  expect to_vale(text, [:person(office)])
+    == "I called the Benefits Office. It lost it and so far has no copy."
 }

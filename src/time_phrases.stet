@@ -17,9 +17,10 @@ const times = word_set("""
   while winter year
   """)
 
+// "This" and "that" are left out, since "time" is the subject in "for that time was needed".
 const counts = word_set("""
-  a an the this that following next last same past few several many couple of first second third one
-  two three four five six seven eight nine ten eleven twelve
+  a an the following next last same past few several many couple of first second third one two three
+  four five six seven eight nine ten eleven twelve
   """)
 
 fn is_number(key: Str) -> Bool { key.bytes is ['0'..='9', ..] }
