@@ -341,7 +341,8 @@ fn attach_verb_after_phrase(
   if described is some(object)
       and last_appearance(sentence, object) < joint
       and not owners.any(owner => owner.at > object.at and leads_main_clause(sentence, owner))
-      and sentence[last_appearance(sentence, object)].key == "who"
+      and (sentence[last_appearance(sentence, object)].key == "who"
+        or may_change(sentence, at, owners, people))
       and (is_in_aside_of(sentence, object, joint) or follows_main_verb(sentence, object)) {
     owners.push(Subject { ..object, is_sure: false })
   }

@@ -1,7 +1,7 @@
 import sim
 import ./account { Answer }
 import ./people { Reader }
-import ./samples { asked, everyone, invented_word, office, to_vale, told, vale }
+import ./samples { asked, everyone, invented_word, office, ortiz, to_vale, told, vale }
 
 // Her letter, with any question answered as her verb.
 fn finished(text: Str) -> Text {
@@ -202,4 +202,12 @@ test "a verb after a phrase follows a stated pronoun" {
   text = "I called the Benefits Office. They lost it and so far have no copy."
   expect to_vale(text, [:person(office)])
     == "I called the Benefits Office. It lost it and so far has no copy."
+}
+
+test "each person whose verb it may be is offered" {
+  text = "Ms. Vale wrote to the Benefits Office, which moved and in June was closed."
+  expect told(:agency, text, [:verb_of(office)]).ends_with(" and in June were closed.")
+  across = "Ms. Vale applied and {each("after calling", "with my son and")} Senator Ortiz was seen."
+  expect to_vale(across, [:verb_of(vale)]).ends_with(" Senator Ortiz were seen.")
+  expect told(:legislator, across, [:verb_of(ortiz)]).ends_with(" you were seen.")
 }
