@@ -58,6 +58,11 @@ const vocabulary = [
   " but",
   " at",
   " a friend of",
+  " this morning",
+  " in June",
+  " after",
+  " so far",
+  " weeks later",
   ",",
   ";",
   " (",
