@@ -58,6 +58,7 @@ test "a phrase with no verb after it brings no question" {
 const phrases = [
   "so far",
   "so far this year",
+  "no longer",
   "to date",
   "in June",
   "on June 5, 2026",
@@ -211,3 +212,5 @@ test "each person whose verb it may be is offered" {
   expect to_vale(across, [:verb_of(vale)]).ends_with(" Senator Ortiz were seen.")
   expect told(:legislator, across, [:verb_of(ortiz)]).ends_with(" you were seen.")
 }
+
+expect finished("Ms. Vale is 80 and no longer drives.") == "You are 80 and no longer drive."
