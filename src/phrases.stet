@@ -48,7 +48,7 @@ pub fn joins_only_verbs(sentence: [Word], start: Int, end: Int) -> Bool {
 
 // The position of the next word, if a phrase such as "in June" follows this joint.
 fn word_after_time(sentence: [Word], joint: Int) -> Int? {
-  word_after(sentence, (try time_phrases.end(sentence, word_after(sentence, joint))) - 1)
+  word_after(sentence, (try time_phrases.end(sentence, start_after(sentence, joint))) - 1)
 }
 
 // Whether a phrase after this joint seems to lead to a subject and its verb, as in "and in June the
@@ -91,6 +91,12 @@ fn word_after(sentence: [Word], at: Int) -> Int {
   position
 }
 
+// The same after a joint, where "no longer" is itself the phrase.
+fn start_after(sentence: [Word], joint: Int) -> Int {
+  at = next(sentence, joint)
+  if key_at(sentence, at) == "no" { at } else { word_after(sentence, joint) }
+}
+
 fn is_preposition(key: Str) -> Bool {
   lexicon.prepositions.has(key) or lexicon.other_prepositions.has(key)
 }
@@ -98,7 +104,7 @@ fn is_preposition(key: Str) -> Bool {
 // Where a phrase begins, if this is a joint and has one after it.
 fn phrase_after(sentence: [Word], joint: Int) -> Int? {
   if not is_joint(sentence, joint) { return none }
-  start = word_after(sentence, joint)
+  start = start_after(sentence, joint)
   is_comma = sentence[joint].key == ","
   if is_comma and is_joint(sentence, previous(sentence, joint)) { return none }
   if time_phrases.end(sentence, start) is not none { return start }

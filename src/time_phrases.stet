@@ -7,7 +7,7 @@ import ./words { Word }
 const set_phrases: List<List<Text>> = [
   "as a result", "at first", "at last", "at once", "at present", "by now", "by then", "for now",
   "from now on", "from then on", "in fact", "in the end", "in the meantime", "in turn",
-  "since then", "so far", "to date",
+  "no longer", "since then", "so far", "to date",
 ].map(phrase => phrase.words().map(word => Text(word)))
 
 const prepositions = word_set("at by during for in on over throughout within")
