@@ -88,3 +88,21 @@ test "an earlier case keeps its answers, and is a draft if it has a new question
   expect letter.write(found, :constituent).contains("You have a car that stalls and is old.")
   expect letter.write(found, :agency).contains("A clerk at your office knows.")
 }
+
+test "an earlier case keeps its answers where a name follows other words, or a verb a phrase" {
+  account = [
+    `"account":{"text":"Records show Ms. Vale is current and has proof. Ms. Vale applied and so far `,
+    `has no answer. Ms. Vale called and in June was denied.",`,
+    `"marks":[{"start":22,"end":24,"answer":{"verb_of":0}},{"start":76,"end":79,"answer":{"verb_of":0}},`,
+    `{"start":119,"end":122,"answer":"as_typed"}]},"signature":""}`,
+  ].join("")
+  (people, _) = earlier_case.cut_text(`"account"`)
+  io.save("case.json", people + account)
+  written = letter.write(load(".") else panic("it's there"), :constituent)
+
+  expect written.starts_with("DRAFT: 1 question to answer\n")
+  expect written.contains("Records show you are current and has proof.")
+  expect written.contains(
+    "You applied and so far have no answer. You called and in June was denied."
+  )
+}
