@@ -14,6 +14,10 @@ None.
 8. A verb that may belong to something else is never changed to suit the reader without my being
    asked. This stops at a clause that begins after a noun and a bare "and", as in "rents a flat and
    the roof leaks and needs repair", since a question at every "and the" would be too many.
+9. A joined verb agrees with "you", or is asked about and leaves the letter a draft, whatever comes
+   before a name that has a verb straight after it, unless that's a preposition. So does one after a
+   phrase that begins with a preposition or "as", ends in "later" or "ago", or is "so far". README.md
+   has the limits.
 
 ## Other rules
 - A quotation is text in double, single or angled marks, or a line that begins with `>`. One that
@@ -33,6 +37,8 @@ None.
 - A "which" straight after a subject counts as that person, as a "who" does.
 - In "a friend of Ms. Vale who lives nearby", the verb is the friend's. With a comma before "who", the
   editor asks. The same goes for a person "at", "for" or "from" someone.
+- A name that only ends a list, or speaks in an aside, doesn't take the next verb from an earlier
+  subject. The editor asks in "Ms. Vale called the bank and Mr. Lee and is upset".
 - In "a friend of her called", the editor asks which kind of "her" it is.
 - Words keep their order, except that `"No," says Ms. Vale` becomes `"No," you say`.
 - Renaming someone rewrites their whole name in the account, outside quotations. Removing someone

@@ -35,7 +35,7 @@ the words that changed are green. Pronouns can be she, he, they, it, xe or ze, a
 The editor reads English by rules of thumb and a table of irregular verbs, so read a letter before
 you send it. NOTES.md has the smaller rules.
 
-## Three rules, and their limits
+## Five rules, and their limits
 **Whose verb?** Take a verb that's joined on by "and", "but", "or", "nor", "yet" or a comma in a
 list, and that some letter would change. If a word that can open another clause stands between it
 and the person's last appearance as a subject, the editor asks whose it is, as it does for "needs" in
@@ -46,9 +46,38 @@ counts as that person.
 - The verbs of saying or thinking come from a list. A noun such as "a claim", a verb such as "find"
   or "deny", and a joint such as "but" count only if a subject and a verb seem to follow.
 - A clause with no such word can be missed, and the verb is then changed: "rents a flat and the roof
-  leaks and needs repair". With a comma after "flat", it asks.
+  leaks and needs repair". With a comma after "flat", it asks. That's meant, since a question at every
+  "and the" would be too many.
 - A rare verb in a list or after a plural noun can be taken for a noun, and then stays as typed:
   "believes the notice contains errors and protests".
+
+**Words before a name.** A name that has a verb straight after it, in any tense, may be that verb's
+subject, whatever comes before the name. A verb that's joined on later, and that some letter would
+change, agrees with the person or is asked about. It agrees in "Last week Ms. Vale called and is
+upset", and the editor asks in "This morning Ms. Vale called and wants an update".
+- It also asks where you'd have no doubt: "Evicting Ms. Vale violated the lease and was illegal".
+- A name straight after a preposition is no subject: "The check for Ms. Vale bounced and was
+  returned". The "like" of "It looks like Ms. Vale paid" isn't a preposition.
+- Adverbs may come between the name and its verb, but an aside may not. So "This morning Ms. Vale, a
+  veteran, called and is upset" stays as typed, with no question. Put a comma after "morning".
+- A verb with no tense doesn't count: "helped Ms. Vale apply and was kind". Nor does a rare verb that
+  could be a thing that's given, as "letters" is in "sent Ms. Vale letters".
+- Someone who begins a new clause takes the verbs that follow: "called and Mr. Lee answered and is
+  upset".
+
+**A phrase before a joined verb.** A verb is still joined when a phrase stands between it and the
+"and", "but" or the like, if that phrase begins with a preposition or "as", ends in "later" or "ago",
+or is "so far" or "no longer". The verb agrees, or is asked about. If the phrase may hold a subject of
+its own, the verb is never changed without a question.
+- Only "is", "was", "has", "does" and their other forms agree unasked, and only after a plain phrase
+  such as "in June", "two weeks later" or "as a result". The editor asks about the rest. A verb
+  straight after a comma, as in "and, despite the delay, was approved", goes by the first rule.
+- Where a subject plainly follows, as in "and in June the claim was denied", the verb stays as typed
+  with no question. Where that's less plain it asks: "and at the hearing the judge was rude".
+- After any other phrase the verb stays as typed, with no question: "and last week was denied", "and
+  the next day was denied", "and so is in debt". Name the person again, or use Ctrl-F.
+- A rare verb can be taken for a noun here too, mostly at the end of a clause: "and after the hearing
+  shivers".
 
 **"A constituent of yours."** The reader is "yours" after "a" or "an", any describing words, a word
 for a person, and "of". That goes for a name, and for a pronoun such as "him". After any other "of"
