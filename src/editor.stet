@@ -156,6 +156,11 @@ pub fn Editor.sign(edit self, signature: Str) {
 }
 
 pub fn Editor.first_question(self) -> Asking? {
+  // The editor has something to ask for as long as any word is in doubt.
+  claim (result is not none) == any sentence in @sentences {
+    any word in sentence { word.role is :in_doubt(_) }
+  }
+
   for sentence in @sentences {
     for word in sentence {
       if word.role is :in_doubt(question) { return Asking { word, question } }

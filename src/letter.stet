@@ -44,8 +44,17 @@ pub fn body(sentences: [Sentence], people: [Person], reader: Reader) -> List<Pie
 
 pub fn join(pieces: [Piece]) -> Text { pieces.map(piece => piece.gap + piece.text).join("") }
 
+// Whether a question is open, or a quotation isn't closed.
+pub spec fn is_draft(sentences: [Sentence]) -> Bool {
+  any sentence in sentences {
+    any word in sentence { word.role is :in_doubt(_) or word.kind is :quotation(false) }
+  }
+}
+
 // Says why the letters aren't ready to send, if they aren't.
 pub fn unfinished(sentences: [Sentence]) -> Text? {
+  claim (result is not none) == is_draft(sentences)
+
   if sentences.any(sentence => sentence.any(word => word.kind is :quotation(false))) {
     return "a quotation isn't closed"
   }
@@ -55,6 +64,8 @@ pub fn unfinished(sentences: [Sentence]) -> Text? {
 }
 
 pub fn opening(of: Case, sentences: [Sentence], reader: Reader) -> Text {
+  claim result.starts_with("DRAFT") == is_draft(sentences)
+
   var text = ""
   if unfinished(sentences) is some(reason) { text.add("DRAFT: {reason}\n\n") }
   if reader is not :constituent { text.add("Re: {of.people[Reader.constituent.id].name}\n\n") }
@@ -64,6 +75,9 @@ pub fn opening(of: Case, sentences: [Sentence], reader: Reader) -> Text {
 pub fn closing(of: Case) -> Text { "\n\nSincerely,\n{of.signature}\n" }
 
 pub fn write(of: Case, reader: Reader) -> Text {
+  // A letter that isn't ready begins with DRAFT, and one that's ready doesn't.
+  claim result.starts_with("DRAFT") == is_draft(of.read())
+
   sentences = of.read()
   opening(of, sentences, reader) + join(body(sentences, of.people, reader)) + closing(of)
 }

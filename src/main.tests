@@ -111,3 +111,23 @@ test "it says so if there's no terminal" with scenarios {
     expect result.exit_code == 1 and result.stderr.contains("can't use the terminal")
   })
 }
+
+test "the screen and all three files say DRAFT until the letter is ready" with scenarios {
+  (doubtful, reason, cure) = each(
+    (" Mr. Lee met Kai.", "1 question to answer", "{ctrl('a')}1"),
+    (` She said "no.`, "a quotation isn't closed", `"`),
+  )
+  scenarios.run(main, autostart: false, () => {
+    program = start_typing()
+    press(program, doubtful, "DRAFT: {reason}")
+    press(program, ctrl('s'), "Saved three drafts: {reason}.")
+    names = ["constituent.txt", "agency.txt", "legislator.txt"]
+    for name in names {
+      expect read_file("vale/{name}") is some(found) and found.starts_with("DRAFT: {reason}\n")
+    }
+
+    press(program, "{cure}{ctrl('s')}", "Saved three letters.")
+    expect not screen(program).contains("DRAFT")
+    for name in names { expect holds(name, "Dear ") and not holds(name, "DRAFT") }
+  })
+}
