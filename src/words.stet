@@ -30,15 +30,60 @@ pub fn Word.is_name(self) -> Bool { @kind is :name | :possible_name }
 
 pub fn Word.marked(self, answer: Answer) -> Mark { Mark { start: @start, end: @end(), answer } }
 
+// The text that these words make, each after its gap.
+pub spec fn typed_text(words: [Word]) -> [u8] {
+  words.flat_map(word => word.gap.bytes + word.text.bytes)
+}
+
+spec fn is_white_space(text: Str) -> Bool {
+  every c in text.chars { c.is_space() }
+}
+
+// Whether the word is what the text has at its offset, after nothing but white space. If a
+// quotation opens there, the word is all of it, and knows whether it's closed. No other word is a
+// quotation.
+pub spec fn is_word_of(word: Word, text: Str) -> Bool {
+  end = word.start + word.text.size
+  is_white_space(word.gap)
+    and end <= text.size
+    and text.bytes[word.start..end] == word.text.bytes
+    and match quotes.quotation_at(text, word.start) {
+      some(quotation) => word.kind == :quotation(quotation.is_closed) and end == quotation.end
+      none => word.kind is not :quotation(_)
+    }
+}
+
+// Whether these words make the whole text, once and in order, less any white space at its end.
+pub spec fn is_all_of(sentences: [Sentence], text: Str) -> Bool {
+  any rest: Text {
+    sentences.flat_map(sentence => typed_text(sentence)) + rest.bytes == text.bytes
+      and is_white_space(rest)
+  }
+}
+
 pub fn split(account: Account, people: [Person]) -> List<Sentence> {
+  claim is_all_of(result, account.text)
+  claim every sentence in result {
+    every word in sentence { is_word_of(word, account.text) }
+  }
+
   text = account.text
   spellings = names.spellings(people)
   answers = Map.of(account.marks, mark => ((mark.start, mark.end), mark.answer))
   var sentences = List<Sentence>(), sentence = List<Word>(), at: Size = 0
   loop {
-    (gap, rest) = unicode.split_prefix_where(text[at..], c => c.is_space())
-    if rest.is_empty() { break }
+    invariant at <= text.size
+    invariant sentences.flat_map(done => typed_text(done)) + typed_text(sentence)
+      == text.bytes[..at]
+    invariant every done in sentences {
+      every word in done { is_word_of(word, text) }
+    }
+
+    invariant every word in sentence { is_word_of(word, text) }
+
+    gap = leading_space(text[at..])
     start = at + gap.size
+    if start == text.size { break }
     (kind, end, named) = read_word(text, start, spellings)
     key = unicode.lower(text[start..end]).replace("’", "'")
     word = Word {
@@ -60,7 +105,26 @@ pub fn split(account: Account, people: [Person]) -> List<Sentence> {
   sentences
 }
 
+fn leading_space(text: Str) -> Text {
+  claim text.starts_with(result) and is_white_space(result)
+
+  var space = ""
+  for c in text.chars {
+    invariant space.bytes + _rest.bytes == text.bytes and is_white_space(space)
+
+    if not c.is_space() { break }
+    space.push_char(c)
+  }
+
+  space
+}
+
 fn read_word(text: Str, start: Size, spellings: [Spelling]) -> (Kind, Size, List<PersonId>) {
+  claim match quotes.quotation_at(text, start) {
+    some(quotation) => result.0 == :quotation(quotation.is_closed) and result.1 == quotation.end
+    none => result.0 is not :quotation(_)
+  }
+
   if quotes.quotation_at(text, start) is some(quotation) {
     return (
       :quotation(quotation.is_closed),
