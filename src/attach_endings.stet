@@ -8,6 +8,8 @@ import ./verbs
 import ./words { Sentence, Word }
 
 pub fn attach(edit sentence: Sentence) {
+  claim words.are_same(sentence, old sentence)
+
   for at in 1..sentence.size {
     if sentence[at].kind is not :ending { continue }
     :mention(Mention { person, .. }) = sentence[at - 1].role else continue

@@ -9,6 +9,8 @@ import ./verbs
 import ./words { Sentence, Word }
 
 pub fn attach(edit sentence: Sentence, people: [Person]) {
+  claim words.are_same(sentence, old sentence)
+
   for at in 0..sentence.size {
     if not sentence[at].is_name() { continue }
     if sentence[at].kind is :possible_name and sentence[at].answer is some(answer) {

@@ -22,6 +22,8 @@ pub type Context {
 pub fn Context.new() -> Context { Context {} }
 
 pub fn Context.attach(edit self, edit sentence: Sentence, everyone: [Person]) {
+  claim words.are_same(sentence, old sentence)
+
   is_new_paragraph = @sentence_number == 0 or sentence.any(word => word.starts_paragraph())
   @sentence_number += 1
   @first_nearby = if is_new_paragraph { @sentence_number } else { @sentence_number - 1 }

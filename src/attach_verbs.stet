@@ -17,6 +17,8 @@ import ./words { Sentence, Word }
 data Subject { at: Size, person: PersonId, is_plural: Bool, is_sure: Bool = true }
 
 pub fn attach(edit sentence: Sentence, people: [Person]) {
+  claim words.are_same(sentence, old sentence)
+
   var subjects = List<Subject>()
   phrase_joints = phrases.joints(sentence)
 

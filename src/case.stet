@@ -32,9 +32,19 @@ pub fn Case.blank() -> Case {
 
 // Splits the account into sentences, and gives each word its role.
 pub fn Case.read(self) -> List<Sentence> {
+  // No word is dropped, doubled or changed on the way, and each quotation is still one word.
+  claim words.is_all_of(result, @account.text)
+  claim every sentence in result {
+    every word in sentence { words.is_word_of(word, @account.text) }
+  }
+
   var sentences = words.split(@account, @people)
   var context = attach_pronouns.Context.new()
+  spec typed = sentences
   for edit sentence in sentences {
+    invariant sentences.size == typed.size
+    invariant every at in 0..typed.size { words.are_same(sentences[at], typed[at]) }
+
     attach_names.attach(edit sentence, @people)
     strangers.attach(edit sentence)
     context.attach(edit sentence, @people)
@@ -42,6 +52,7 @@ pub fn Case.read(self) -> List<Sentence> {
     attach_verbs.attach(edit sentence, @people)
   }
 
+  proof words.same_words_make_same_text(sentences, typed)
   sentences
 }
 

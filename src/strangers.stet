@@ -7,6 +7,8 @@ import ./verbs
 import ./words { Sentence, Word }
 
 pub fn attach(edit sentence: Sentence) {
+  claim words.are_same(sentence, old sentence)
+
   for at in 0..sentence.size {
     if sentence[at].role is :literal
         and sentence[at].named.is_empty()

@@ -61,6 +61,21 @@ pub spec fn is_all_of(sentences: [Sentence], text: Str) -> Bool {
   }
 }
 
+// Whether these are the same words, apart from what they're taken to mean.
+pub spec fn are_same(words: [Word], others: [Word]) -> Bool {
+  words.size == others.size and every at, word in words {
+    word == Word { ..others[at], role: word.role, named: word.named }
+  }
+}
+
+pub proof fn same_words_make_same_text(sentences: [Sentence], others: [Sentence]) {
+  require sentences.size == others.size
+  require every at in 0..others.size { are_same(sentences[at], others[at]) }
+
+  claim sentences.flat_map(sentence => typed_text(sentence))
+    == others.flat_map(sentence => typed_text(sentence))
+}
+
 pub fn split(account: Account, people: [Person]) -> List<Sentence> {
   claim is_all_of(result, account.text)
   claim every sentence in result {
