@@ -42,9 +42,6 @@ pub fn Case.read(self) -> List<Sentence> {
   var context = attach_pronouns.Context.new()
   spec typed = sentences
   for edit sentence in sentences {
-    invariant sentences.size == typed.size
-    invariant every at in 0..typed.size { words.are_same(sentences[at], typed[at]) }
-
     attach_names.attach(edit sentence, @people)
     strangers.attach(edit sentence)
     context.attach(edit sentence, @people)

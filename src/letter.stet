@@ -1,7 +1,10 @@
 // Puts together the whole letter for one reader.
+part proofs/letter
+
 import ./case { Case }
 import ./names
 import ./people { Person, Reader }
+import ./quotes
 import ./retell
 import ./syntax
 import ./words { Sentence, Word }
@@ -17,8 +20,26 @@ fn word_for(sentence: [Word], at: Size, reader: Reader) -> Size {
   // A quotation stays in its place.
   claim if sentence[at].kind is :quotation(_) { result == at }
 
+  // Nothing moves but the reader's name and the word just before it.
+  claim result == at
+    or (result < sentence.size and result == at + 1 and is_readers_name(sentence[result], reader))
+    or (result == at - 1 and is_readers_name(sentence[at], reader))
+
   if is_late_speaker(sentence, at, reader) { return at - 1 }
   if is_late_speaker(sentence, at + 1, reader) { at + 1 } else { at }
+}
+
+// Words only move in pairs, so none is left out or used twice.
+pub proof fn each_word_is_used_once(sentence: [Word], at: Size, reader: Reader) {
+  require at < sentence.size
+
+  claim word_for(sentence, word_for(sentence, at, reader), reader) == at
+}
+
+spec fn is_readers_name(word: Word, reader: Reader) -> Bool {
+  word.kind is :name | :possible_name
+    and word.role is :mention(mention)
+    and mention.person == reader.id
 }
 
 fn is_late_speaker(sentence: [Word], at: Size, reader: Reader) -> Bool {
@@ -30,19 +51,51 @@ fn is_late_speaker(sentence: [Word], at: Size, reader: Reader) -> Bool {
     and syntax.is_speaker_after_verb(sentence, at)
 }
 
-pub fn body(sentences: [Sentence], people: [Person], reader: Reader) -> List<Piece> {
+fn pieces_of(sentence: [Word], people: [Person], reader: Reader) -> List<Piece> {
+  // Each word has one piece, with the same white space before it.
+  claim result.size == sentence.size and every at, piece in result {
+    piece.gap == sentence[at].gap
+      and piece.text == retell.wording(sentence, word_for(sentence, at, reader), people, reader.id)
+  }
+
+  // A quotation's piece is that quotation, as typed.
+  claim every at, word in sentence {
+    if word.kind is :quotation(_) { result[at].text == word.text }
+  }
+
   var pieces = List<Piece>()
-  for sentence in sentences {
-    for at, word in sentence {
-      text = retell.wording(sentence, word_for(sentence, at, reader), people, reader.id)
-      pieces.push(Piece { gap: word.gap, is_changed: text != word.text, text, source: word.start })
-    }
+  for at, word in sentence {
+    text = retell.wording(sentence, word_for(sentence, at, reader), people, reader.id)
+    pieces.push(Piece { gap: word.gap, is_changed: text != word.text, text, source: word.start })
   }
 
   pieces
 }
 
-pub fn join(pieces: [Piece]) -> Text { pieces.map(piece => piece.gap + piece.text).join("") }
+pub fn body(sentences: [Sentence], people: [Person], reader: Reader) -> List<Piece> {
+  claim every sentence in sentences {
+    every word in sentence {
+      if word.kind is :quotation(_) {
+        any piece in result { piece.text == word.text }
+      }
+    }
+  }
+
+  sentences.flat_map(sentence => pieces_of(sentence, people, reader))
+}
+
+spec fn text_of(pieces: [Piece]) -> [u8] {
+  pieces.flat_map(piece => piece.gap.bytes + piece.text.bytes)
+}
+
+pub fn join(pieces: [Piece]) -> Text {
+  claim result.bytes == text_of(pieces)
+  claim every piece in pieces { result.bytes.contains(piece.text.bytes) } by {
+    has_each_piece(pieces)
+  }
+
+  pieces.map(piece => piece.gap + piece.text).join("")
+}
 
 // Whether a question is open, or a quotation isn't closed.
 pub spec fn is_draft(sentences: [Sentence]) -> Bool {
@@ -77,6 +130,21 @@ pub fn closing(of: Case) -> Text { "\n\nSincerely,\n{of.signature}\n" }
 pub fn write(of: Case, reader: Reader) -> Text {
   // A letter that isn't ready begins with DRAFT, and one that's ready doesn't.
   claim result.starts_with("DRAFT") == is_draft(of.read())
+
+  // Between the greeting and the signature, it has each sentence's pieces, in order, and no more.
+  claim result.bytes
+    == opening(of, of.read(), reader).bytes
+      + text_of(of.read().flat_map(sentence => pieces_of(sentence, of.people, reader)))
+      + closing(of).bytes
+
+  // Every quotation reaches it whole.
+  claim every sentence in of.read() {
+    every word in sentence {
+      if quotes.quotation_at(of.account.text, word.start) is some(quotation) {
+        result.bytes.contains(of.account.text.bytes[word.start..quotation.end])
+      }
+    }
+  }
 
   sentences = of.read()
   opening(of, sentences, reader) + join(body(sentences, of.people, reader)) + closing(of)

@@ -87,13 +87,8 @@ pub fn split(account: Account, people: [Person]) -> List<Sentence> {
   answers = Map.of(account.marks, mark => ((mark.start, mark.end), mark.answer))
   var sentences = List<Sentence>(), sentence = List<Word>(), at: Size = 0
   loop {
-    invariant at <= text.size
     invariant sentences.flat_map(done => typed_text(done)) + typed_text(sentence)
       == text.bytes[..at]
-    invariant every done in sentences {
-      every word in done { is_word_of(word, text) }
-    }
-
     invariant every word in sentence { is_word_of(word, text) }
 
     gap = leading_space(text[at..])
