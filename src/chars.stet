@@ -17,7 +17,18 @@ pub fn is_in_word(c: Char) -> Bool {
 
 pub fn is_capitalized(word: Str) -> Bool { unicode.is_upper(after(word, 0)) }
 
+// The word with its first character as a capital, and the rest as it was.
+pub spec fn capitalized(word: [u8]) -> [u8] {
+  if word.size <= Size.max_items() and word.decode_char(0) is some((first, size)) {
+    "{unicode.title_char(first)}".bytes + word[size..]
+  } else {
+    word
+  }
+}
+
 pub fn capitalize(word: Str) -> Text {
+  claim result == capitalized(word)
+
   (first, size) = word.bytes.decode_char(0) else return word
   "{unicode.title_char(first)}{word[size..]}"
 }

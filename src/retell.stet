@@ -5,6 +5,7 @@ import ./people { Form, Person, PersonId, Reader }
 import ./roles { Ending, Mention, Stranger }
 import ./syntax
 import ./verbs { Inflection }
+import ./wording_rules as rules { has_rival }
 import ./words { Word }
 
 // How a letter refers to someone at one place.
@@ -32,6 +33,8 @@ fn is_ambiguous(
   people: [Person],
   reader: PersonId,
 ) -> Bool {
+  claim result == rules.could_mean_another(sentence, at, pronoun, meant, people, reader)
+
   reach = if meant.form is :reflexive { at } else { sentence.size }
   for id, other in people {
     if id == meant.person or id == reader or not other.goes_by(pronoun) { continue }
@@ -47,6 +50,7 @@ fn is_ambiguous(
 
 // Keeps the pronoun that was typed if it's one of the person's own, and otherwise uses their first.
 fn stated_pronoun(person: Person, form: Form, typed: Str) -> Text? {
+  claim result == rules.own_pronoun(person, form, typed)
   claim (result is none) == person.pronouns.is_empty()
   claim if result is some(word) {
     any set in person.pronouns { set.spells(form, word) }
@@ -54,22 +58,6 @@ fn stated_pronoun(person: Person, form: Form, typed: Str) -> Text? {
 
   if person.pronouns.any(set => set.spells(form, typed)) { return typed }
   (try person.pronouns.first()).word(form)
-}
-
-// Whether anyone but the reader and the person who's meant is in these words and goes by the
-// pronoun.
-spec fn has_rival(
-  words: [Word],
-  pronoun: Str,
-  meant: PersonId,
-  people: [Person],
-  reader: PersonId,
-) -> Bool {
-  any id in 0..people.size {
-    id != meant and id != reader and people[id].goes_by(pronoun) and any word in words {
-      word.named.has(id) or (word.role is :mention(mention) and mention.person == id)
-    }
-  }
 }
 
 // As the agency is in "a clerk at the Housing Office", but not in "at the Housing Office's
@@ -154,6 +142,8 @@ fn name_as(person: Person, form: Form) -> Text {
 
 // Gives a new word the capitals and the kind of apostrophe of the one that it replaces.
 fn in_style_of(typed: Str, word: Str) -> Text {
+  claim rules.reads_as(result, word)
+
   styled: Text = if typed.contains("’") { word.replace("'", "’") } else { word }
   if typed == unicode.upper(typed) { return unicode.upper(styled) }
   if chars.is_capitalized(typed) { chars.capitalize(styled) } else { styled }
@@ -227,6 +217,20 @@ pub fn wording(sentence: [Word], at: Size, people: [Person], reader: PersonId) -
   // A quotation never changes, whatever role it was given, and nor does a word that's in doubt.
   claim if sentence[at].kind is :quotation(_) { result == sentence[at].text }
   claim if sentence[at].role is :in_doubt(_) { result == sentence[at].text }
+
+  // Anyone but the reader keeps a name that was typed. In place of a pronoun they get one that they
+  // stated wherever it's clear, and otherwise their name.
+  claim if sentence[at].kind is not :quotation(_)
+      and sentence[at].role is :mention(meant)
+      and meant.person != reader {
+    rules.is_right_for_another(result, sentence, at, meant, people, reader)
+  }
+
+  // Someone who isn't listed stays as typed, and so does a word that's attached to nobody.
+  claim if sentence[at].role is :literal | :stranger(_) { result == sentence[at].text }
+  claim if sentence[at].role is :group(member) and member.person != reader {
+    result == sentence[at].text
+  }
 
   word = sentence[at]
   if word.kind is :quotation(_) { return word.text }
