@@ -218,6 +218,20 @@ pub fn wording(sentence: [Word], at: Size, people: [Person], reader: PersonId) -
   claim if sentence[at].kind is :quotation(_) { result == sentence[at].text }
   claim if sentence[at].role is :in_doubt(_) { result == sentence[at].text }
 
+  // The reader is "your office", or the form of "you" that belongs there, as in "a friend of
+  // yours".
+  claim if sentence[at].kind is not :quotation(_)
+      and sentence[at].role is :mention(meant)
+      and meant.person == reader {
+    rules.is_right_for_reader(result, sentence, at, meant, people)
+  }
+
+  claim if sentence[at].kind is not :quotation(_)
+      and sentence[at].role is :group(member)
+      and member.person == reader {
+    rules.is_you(result, sentence, at, member.form, is_plural: true)
+  }
+
   // Anyone but the reader keeps a name that was typed. In place of a pronoun they get one that they
   // stated wherever it's clear, and otherwise their name.
   claim if sentence[at].kind is not :quotation(_)

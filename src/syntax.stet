@@ -93,14 +93,35 @@ pub fn is_inverted(sentence: [Word], at: Size) -> Bool {
   not (any earlier in (opener else 0)..at - 1 { verbs.is_auxiliary(sentence[earlier].key) })
 }
 
+// Whether the word comes after "a" or "an", any describing words, a word for a person, and "of". An
+// "A" that's somebody's name is a describing word, and no article.
+pub spec fn is_after_a_friend_of(sentence: [Word], at: Int) -> Bool {
+  3 <= at <= sentence.size
+    and sentence[at - 1].key == "of"
+    and lexicon.is_one_person(sentence[at - 2].key)
+    and any article in 0..at - 2 {
+      sentence[article].key is "a" | "an"
+        and not could_describe(sentence, article)
+        and every between in article + 1..at - 2 { could_describe(sentence, between) }
+    }
+}
+
 // Whether the word comes after "a friend of", "an old and trusted client of" or the like.
 pub fn follows_a_friend_of(sentence: [Word], at: Int) -> Bool {
+  claim result == is_after_a_friend_of(sentence, at)
+
   if key_at(sentence, at - 1) != "of" or not lexicon.is_one_person(key_at(sentence, at - 2)) {
     return false
   }
 
   var article = at - 3
-  while could_describe(sentence, article) { article -= 1 }
+  while could_describe(sentence, article) {
+    invariant article <= at - 3
+    invariant every between in article + 1..at - 2 { could_describe(sentence, between) }
+
+    article -= 1
+  }
+
   key_at(sentence, article) is "a" | "an"
 }
 

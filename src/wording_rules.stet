@@ -2,8 +2,9 @@
 // from that code on purpose, so that one slip can't change both.
 import unicode
 import ./chars
-import ./people { Form, Person, PersonId }
+import ./people { Form, Person, PersonId, Reader }
 import ./roles { Mention, Stranger }
+import ./syntax
 import ./words { Word }
 
 // Whether what's shown is this word, in any capitals and with either kind of apostrophe.
@@ -109,4 +110,37 @@ pub spec fn is_right_for_another(
   any first: Text {
     reads_as(first, pronoun) and shown == "{first} ({person.name})"
   }
+}
+
+// Whether this is the agency's name, straight after "at" and not as an owner.
+spec fn is_office(sentence: [Word], at: Size, meant: Mention) -> Bool {
+  meant.person == Reader.agency.id
+    and meant.form is :subject | :object
+    and sentence[at].kind is :name | :possible_name
+    and at > 0
+    and sentence[at - 1].key == "at"
+}
+
+// Whether what's shown is the form of "you" that belongs here.
+pub spec fn is_you(shown: Str, sentence: [Word], at: Size, form: Form, is_plural: Bool) -> Bool {
+  match form {
+    :subject | :object if syntax.is_after_a_friend_of(sentence, at) => reads_as(shown, "yours")
+    :subject | :object => reads_as(shown, "you")
+    :determiner => reads_as(shown, "your")
+    :possessive => reads_as(shown, "yours")
+    :reflexive if is_plural => reads_as(shown, "yourselves")
+    :reflexive => reads_as(shown, "yourself")
+  }
+}
+
+// Whether this is what the letter has to show for a word that means its reader.
+pub spec fn is_right_for_reader(
+  shown: Str,
+  sentence: [Word],
+  at: Size,
+  meant: Mention,
+  people: [Person],
+) -> Bool {
+  if is_office(sentence, at, meant) { return shown == "your office" }
+  is_you(shown, sentence, at, meant.form, people[meant.person].is_plural)
 }
