@@ -174,6 +174,10 @@ fn mention_text(sentence: [Word], at: Size, form: Form, person: Person, voiced: 
 data Subject { is_plural: Bool, is_name: Bool }
 
 fn subject_at(sentence: [Word], at: Size, people: [Person], reader: PersonId) -> Subject {
+  claim sentence[at].role is :mention(meant)
+    and result.is_plural == rules.takes_plural(sentence, at, meant, people, reader)
+    and result.is_name == rules.is_noun(sentence, at, meant, people, reader)
+
   :mention(meant) = sentence[at].role else panic("a subject is always a mention")
   match voice(sentence, at, meant, people, reader) {
     :you => Subject { is_plural: true, is_name: false }
@@ -240,6 +244,34 @@ pub fn wording(sentence: [Word], at: Size, people: [Person], reader: PersonId) -
     rules.is_right_for_another(result, sentence, at, meant, people, reader)
   }
 
+  // A verb agrees with the mention that it's attached to, and so does an ending such as 's.
+  claim if sentence[at].kind is not :quotation(_) and sentence[at].role is :verb(subject, forms) {
+    sentence[subject].role is :mention(meant)
+      and rules.reads_as(
+        result,
+        if rules.takes_plural(sentence, subject, meant, people, reader) {
+          forms.plural
+        } else {
+          forms.singular
+        },
+      )
+  }
+
+  claim if sentence[at].kind is not :quotation(_)
+      and sentence[at].role is :ending(subject, ending) {
+    sentence[subject].role is :mention(meant)
+      and rules.is_right_ending(
+        result,
+        sentence[at].text,
+        ending,
+        sentence,
+        subject,
+        meant,
+        people,
+        reader,
+      )
+  }
+
   // Someone who isn't listed stays as typed, and so does a word that's attached to nobody.
   claim if sentence[at].role is :literal | :stranger(_) { result == sentence[at].text }
   claim if sentence[at].role is :group(member) and member.person != reader {
@@ -271,6 +303,29 @@ pub fn wording(sentence: [Word], at: Size, people: [Person], reader: PersonId) -
       }
 
       in_style_of(word.text, ending_text(ending, subject))
+    }
+  }
+}
+
+// Whichever way the letter words a subject, its verb goes with that. This looks only at the two
+// texts, and not at how either was chosen, so no letter has "you has", "they has" or "Sam have".
+pub proof fn verb_agrees_with_what_is_shown(
+  sentence: [Word],
+  at: Size,
+  subject: Size,
+  forms: Inflection,
+  meant: Mention,
+  people: [Person],
+  reader: PersonId,
+) {
+  require at < sentence.size and subject < sentence.size and meant.person < people.size
+  require sentence[at].kind is not :quotation(_) and sentence[at].role == :verb(subject, forms)
+  require sentence[subject].kind is not :quotation(_) and sentence[subject].role == :mention(meant)
+  require meant.form is :subject | :object
+
+  claim if wording(sentence, subject, people, reader) returns shown {
+    if wording(sentence, at, people, reader) returns verb {
+      rules.agree(shown, verb, forms, sentence[subject], meant, people[meant.person], reader)
     }
   }
 }

@@ -144,12 +144,29 @@ pub fn base_of(word: Str) -> Text {
   without_s
 }
 
+// Whether these could be one verb's forms, the right way round.
+pub spec fn is_pair(verb: Inflection) -> Bool {
+  (singular, plural) = (verb.singular.bytes, verb.plural.bytes)
+  (verb.singular, verb.plural) is ("is", "are")
+      | ("isn't", "aren't")
+      | ("was", "were")
+      | ("wasn't", "weren't")
+      | ("has", "have")
+      | ("hasn't", "haven't")
+      | ("doesn't", "don't")
+    or singular == plural + "s"
+    or singular == plural + "es"
+    or (plural.ends_with("y") and singular == plural[..plural.size - 1] + "ies")
+}
+
 // Returns both forms of a verb that follows a singular or a plural subject. It's none if the word
 // is the same after any subject, or can't follow this one.
 pub fn inflect(word: Str, is_plural: Bool) -> Inflection? {
   claim if result is some(verb) {
     word == if is_plural { verb.plural } else { verb.singular }
   }
+
+  claim if result is some(verb) { is_pair(verb) }
 
   if is_auxiliary(word) {
     return auxiliaries.first_where(

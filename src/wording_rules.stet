@@ -3,8 +3,9 @@
 import unicode
 import ./chars
 import ./people { Form, Person, PersonId, Reader }
-import ./roles { Mention, Stranger }
+import ./roles { Ending, Mention, Stranger }
 import ./syntax
+import ./verbs { Inflection }
 import ./words { Word }
 
 // Whether what's shown is this word, in any capitals and with either kind of apostrophe.
@@ -143,4 +144,88 @@ pub spec fn is_right_for_reader(
 ) -> Bool {
   if is_office(sentence, at, meant) { return shown == "your office" }
   is_you(shown, sentence, at, meant.form, people[meant.person].is_plural)
+}
+
+// Whether the letter has a name for this mention, or "your office", and not a pronoun.
+pub spec fn is_noun(
+  sentence: [Word],
+  at: Size,
+  meant: Mention,
+  people: [Person],
+  reader: PersonId,
+) -> Bool {
+  if meant.person == reader { return is_office(sentence, at, meant) }
+  if sentence[at].kind is :name | :possible_name { return true }
+  pronoun = own_pronoun(people[meant.person], meant.form, sentence[at].key) else return true
+  meant.form is not :reflexive and could_mean_another(sentence, at, pronoun, meant, people, reader)
+}
+
+// Whether what the letter has for this mention goes with "are", and not with "is".
+pub spec fn takes_plural(
+  sentence: [Word],
+  at: Size,
+  meant: Mention,
+  people: [Person],
+  reader: PersonId,
+) -> Bool {
+  if meant.person == reader { return not is_office(sentence, at, meant) }
+  person = people[meant.person]
+  if is_noun(sentence, at, meant, people, reader) { return person.is_plural }
+  own_pronoun(person, meant.form, sentence[at].key) is some("they" | "them")
+}
+
+// Whether this is what the letter has to show for an ending, typed as `typed`, after the mention at
+// `at`.
+pub spec fn is_right_ending(
+  shown: Str,
+  typed: Str,
+  ending: Ending,
+  sentence: [Word],
+  at: Size,
+  meant: Mention,
+  people: [Person],
+  reader: PersonId,
+) -> Bool {
+  has_noun = is_noun(sentence, at, meant, people, reader)
+  if has_noun and sentence[at].kind is :name | :possible_name { return shown == typed }
+
+  // After "a friend of yours" it's the friend's.
+  is_friends = syntax.is_after_a_friend_of(sentence, at)
+  is_plural = not is_friends and takes_plural(sentence, at, meant, people, reader)
+  (short, long) = match ending {
+    :be => if is_plural { ("'re", " are") } else { ("'s", " is") }
+    :have => if is_plural { ("'ve", " have") } else { ("'s", " has") }
+    :will => ("'ll", " will")
+    :would => ("'d", " would")
+    :had => ("'d", " had")
+    :ownership => ("", "")
+  }
+
+  reads_as(shown, if has_noun or is_friends { long } else { short })
+}
+
+// Whether a subject and a verb go together, as they stand in a letter.
+pub spec fn agree(
+  subject: Str,
+  verb: Str,
+  forms: Inflection,
+  typed: Word,
+  meant: Mention,
+  person: Person,
+  reader: PersonId,
+) -> Bool {
+  (is_singular, is_plural) = (reads_as(verb, forms.singular), reads_as(verb, forms.plural))
+  if meant.person == reader {
+    return (subject == "your office" and is_singular)
+      or ((reads_as(subject, "you") or reads_as(subject, "yours")) and is_plural)
+  }
+
+  is_name = (typed.kind is :name | :possible_name and subject == typed.text)
+    or names(subject, person, meant.form)
+  (is_name and if person.is_plural { is_plural } else { is_singular })
+    or any set in person.pronouns {
+      pronoun = set.word(meant.form)
+      reads_as(subject, pronoun)
+        and if pronoun is "they" | "them" { is_plural } else { is_singular }
+    }
 }
