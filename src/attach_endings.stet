@@ -9,8 +9,15 @@ import ./words { Sentence, Word }
 
 pub fn attach(edit sentence: Sentence) {
   claim words.are_same(sentence, old sentence)
+  claim if words.has_no_ties(old sentence) { words.is_tied_together(sentence) }
 
   for at in 1..sentence.size {
+    invariant if words.has_no_ties(old sentence) {
+      every i, word in sentence {
+        word.role is not :verb(..) and (i < at or word.role is not :ending(..))
+      }
+    }
+
     if sentence[at].kind is not :ending { continue }
     :mention(Mention { person, .. }) = sentence[at - 1].role else continue
     endings = possible(sentence, at)

@@ -10,6 +10,7 @@ import ./words { Sentence, Word }
 
 pub fn attach(edit sentence: Sentence, people: [Person]) {
   claim words.are_same(sentence, old sentence)
+  claim if words.has_no_ties(old sentence) { words.has_no_ties(sentence) }
 
   for at in 0..sentence.size {
     if not sentence[at].is_name() { continue }

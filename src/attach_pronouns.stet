@@ -23,6 +23,7 @@ pub fn Context.new() -> Context { Context {} }
 
 pub fn Context.attach(edit self, edit sentence: Sentence, everyone: [Person]) {
   claim words.are_same(sentence, old sentence)
+  claim if words.has_no_ties(old sentence) { words.has_no_ties(sentence) }
 
   is_new_paragraph = @sentence_number == 0 or sentence.any(word => word.starts_paragraph())
   @sentence_number += 1
@@ -69,6 +70,7 @@ type Verdict = person(PersonId) | nobody_listed | unsure(likeliest: List<PersonI
 fn Context.pronoun_role(self, sentence: [Word], at: Size, everyone: [Person]) -> Role? {
   word = sentence[at]
   if word.answer is some(:person_as(person, form)) { return :mention(Mention { person, form }) }
+  if word.answer is some(:verb_of(_)) { return none }
   forms = pronoun_forms.possible(sentence, at, everyone)
   if forms.is_empty() { return none }
 

@@ -18,6 +18,7 @@ data Subject { at: Size, person: PersonId, is_plural: Bool, is_sure: Bool = true
 
 pub fn attach(edit sentence: Sentence, people: [Person]) {
   claim words.are_same(sentence, old sentence)
+  claim if words.is_tied_together(old sentence) { words.is_tied_together(sentence) }
 
   var subjects = List<Subject>()
   phrase_joints = phrases.joints(sentence)
@@ -126,6 +127,10 @@ fn inflect(word: Str, may_be_plural: Bool) -> Inflection? {
 // Attaches a verb to the first of these subjects, or asks whose it is. A word that's the same for
 // every reader, such as "sent", needs neither.
 fn link(edit sentence: Sentence, at: Int, subjects: [Subject], is_sure: Bool) {
+  require can_be_subject(sentence[subjects[0].at], subjects[0].person)
+
+  claim if words.is_tied_together(old sentence) { words.is_tied_together(sentence) }
+
   word = sentence.get(at) else return
   if word.role is not :literal or not is_open(word) { return }
   forms = inflect(word.key, subjects[0].is_plural) else return
@@ -156,6 +161,8 @@ fn ask_whose(edit word: Word, subjects: [Subject]) {
 
 // Asks whose a verb is, unless it's the same in every letter. The subjects are in their order.
 fn ask_if_changed(edit sentence: Sentence, at: Int, subjects: [Subject], people: [Person]) {
+  claim if words.is_tied_together(old sentence) { words.is_tied_together(sentence) }
+
   if sentence[at].role is :literal | :in_doubt(Question { topic: :whose_verb, .. })
       and is_open(sentence[at])
       and may_change(sentence, at, subjects, people) {
@@ -166,6 +173,11 @@ fn ask_if_changed(edit sentence: Sentence, at: Int, subjects: [Subject], people:
 // A joined verb goes with `own`, the person's last appearance as a subject, and not with the nearer
 // mention in "you say I was at your office and have proof".
 fn attach_as_answered(edit sentence: Sentence, at: Size, person: PersonId, own: Subject?) {
+  require sentence[at].kind is not :plain or sentence[at].role is not :mention(_)
+  require own is not some(earlier) or can_be_subject(sentence[earlier.at], person)
+
+  claim if words.is_tied_together(old sentence) { words.is_tied_together(sentence) }
+
   forms = inflect(sentence[at].key, may_be_plural: true) else return
   subject = if own is some(earlier) {
     some(earlier.at)
@@ -333,6 +345,8 @@ fn attach_verb_after_phrase(
   described: Subject?,
   people: [Person],
 ) {
+  claim if words.is_tied_together(old sentence) { words.is_tied_together(sentence) }
+
   var owners = subjects.filter(subject => subject.at < joint)
 
   // The phrase is an aside in "Ms. Vale, after the claim was denied, called".

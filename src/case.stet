@@ -38,6 +38,9 @@ pub fn Case.read(self) -> List<Sentence> {
     every word in sentence { words.is_word_of(word, @account.text) }
   }
 
+  // So what retell.stet proves of a verb's two forms is about the verb that was typed.
+  claim every sentence in result { words.is_tied_together(sentence) }
+
   var sentences = words.split(@account, @people)
   var context = attach_pronouns.Context.new()
   spec typed = sentences

@@ -24,6 +24,18 @@ test "a wrong guess can be corrected" {
   expect editor.shown() == "Ms. Vale read your speech."
 }
 
+test "a word that was called a verb stays one when it becomes somebody's pronoun" {
+  text = each("Then fae said Ms. Vale left.", "Then fae's sure Ms. Vale left.")
+  var editor = Editor.new(case_of("Ms. Vale called. {text}"))
+  editor.move_to(22)
+  asking = editor.question_at_cursor() else panic("the cursor is on a word")
+  expect asking.word.text == "fae" and asking.question.choices.has(:verb_of(vale))
+  editor.answer(asking.word, :verb_of(vale))
+  before = editor.shown()
+  editor.put_person(vale, person("Ms. Vale", "fae/faer/faer/faers/faerself"))
+  expect editor.shown() == before
+}
+
 type Step =
   | insert(Text)
   | phrase

@@ -8,6 +8,7 @@ import ./words { Sentence, Word }
 
 pub fn attach(edit sentence: Sentence) {
   claim words.are_same(sentence, old sentence)
+  claim if words.has_no_ties(old sentence) { words.has_no_ties(sentence) }
 
   for at in 0..sentence.size {
     if sentence[at].role is :literal

@@ -7,6 +7,7 @@ import ./names { Spelling }
 import ./people { Person, PersonId }
 import ./quotes
 import ./roles { Role }
+import ./verbs
 
 // A whole name is one word, and so is a whole quotation. An ending is the 's or 'll of the word
 // before it.
@@ -61,6 +62,28 @@ pub spec fn is_all_of(sentences: [Sentence], text: Str) -> Bool {
   }
 }
 
+// Whether no word is a verb or an ending yet.
+pub spec fn has_no_ties(words: [Word]) -> Bool {
+  every word in words { word.role is not :verb(..) | :ending(..) }
+}
+
+// Whether each verb is in one of its own two forms, and it and each ending go with a mention.
+pub spec fn is_tied_together(words: [Word]) -> Bool {
+  every at, word in words {
+    match word.role {
+      :verb(subject, forms) => word.kind is :plain
+        and verbs.is_pair(forms)
+        and (word.key == forms.singular or word.key == forms.plural)
+        and subject < words.size
+        and words[subject].role is :mention(mention)
+        and mention.form is :subject | :object
+      :ending(subject, _) =>
+        word.kind is :ending and subject == at - 1 and words[subject].role is :mention(_)
+      else => true
+    }
+  }
+}
+
 // Whether these are the same words, apart from what they're taken to mean.
 pub spec fn are_same(words: [Word], others: [Word]) -> Bool {
   words.size == others.size and every at, word in words {
@@ -79,6 +102,10 @@ pub proof fn same_words_make_same_text(sentences: [Sentence], others: [Sentence]
 pub fn split(account: Account, people: [Person]) -> List<Sentence> {
   claim is_all_of(result, account.text)
   claim every sentence in result {
+    every word in sentence { word.role is :literal }
+  }
+
+  claim every sentence in result {
     every word in sentence { is_word_of(word, account.text) }
   }
 
@@ -89,7 +116,7 @@ pub fn split(account: Account, people: [Person]) -> List<Sentence> {
   loop {
     invariant sentences.flat_map(done => typed_text(done)) + typed_text(sentence)
       == text.bytes[..at]
-    invariant every word in sentence { is_word_of(word, text) }
+    invariant every word in sentence { is_word_of(word, text) and word.role is :literal }
 
     gap = leading_space(text[at..])
     start = at + gap.size
