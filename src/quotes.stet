@@ -1,5 +1,6 @@
 // Finds direct quotations. Wherever the marks could be read in two ways, the quotation is taken to
 // be the longer one, since changing somebody's words is worse than leaving the writer's alone.
+import unicode
 import ./chars
 
 // One that isn't closed runs to the end of the text.
@@ -8,9 +9,13 @@ pub data Quotation { end: Size, is_closed: Bool }
 // Returns the quotation that opens at this offset, if one does.
 pub fn quotation_at(text: Str, start: Size) -> Quotation? {
   end = match chars.after(text, start) {
-    '>' if chars.before(text, start) == '\n' => some(start + text[start..].find_or_end('\n'))
+    '>' if start == 0 or text[start - 1] == '\n' => some(start + text[start..].find_or_end('\n'))
     '"' | '“' | '„' | '«' | '”' if not is_inch_mark(text, start) => double_end(text, start)
     '\'' | '‘' if opens_single(text, start) => single_end(text, start)
+    '‹' => end_after(text, start, "›")
+    '›' if leads_word(text, start) => end_after(text, start, "‹")
+    '»' if leads_word(text, start) => end_after(text, start, "«")
+    '‚' if leads_word(text, start) => end_after(text, start, "‘")
     else => return none
   }
 
@@ -18,6 +23,17 @@ pub fn quotation_at(text: Str, start: Size) -> Quotation? {
 }
 
 fn past_char(text: Str, at: Size) -> Size { at + chars.after(text, at).utf8_size() }
+
+// Whether the mark here is attached to what follows it, as it isn't in "Home » Forms".
+fn leads_word(text: Str, at: Size) -> Bool {
+  not chars.is_in_word(chars.before(text, at))
+    and not chars.after(text, past_char(text, at)).is_space()
+}
+
+fn end_after(text: Str, start: Size, closer: Str) -> Size? {
+  inside = past_char(text, start)
+  inside + (try text[inside..].find_bytes(closer)) + closer.size
+}
 
 fn is_inch_mark(text: Str, at: Size) -> Bool {
   chars.after(text, at) is '"' | '”'
@@ -73,9 +89,12 @@ fn opens_single(text: Str, at: Size) -> Bool {
   is_elision = rest.bytes is ['0'..='9', '0', 's', ..]
     or ["til ", "em ", "em.", "em,", "cause "].any(word => rest.starts_with(word))
   before = chars.before(text, at)
-  (before.is_space() or before is '(' | '[' | '—' | '–' | '-' | ':')
-    and not chars.after(rest, 0).is_space()
-    and not is_elision
+  if is_elision or not leads_word(text, at) { return false }
+  if before.is_space() or before is '(' | '[' | '—' | '–' | '-' | ':' { return true }
+
+  // After other punctuation it may close a quotation, or be the apostrophe of "Jr.'s".
+  (letters, _) = unicode.split_prefix_where(rest, chars.is_in_word)
+  letters.lower_ascii() is not "" | "s" | "re" | "ve" | "ll" | "d"
 }
 
 // A mark after a letter may be an apostrophe, as in "the kids' school". So it ends the quotation

@@ -45,3 +45,17 @@ test "a quotation may run over paragraphs" {
 }
 
 test "one that isn't closed runs to the end" { check("She said [\"he left.\n\nHe did.") }
+
+test "a single mark opens a quotation after any punctuation, unless it's an apostrophe" {
+  check(`She said,['she is late'] and wrote *['so is he']* and _['hers']_/['his'].`)
+  check(`Jo Fox Jr.'s form, the (late) clerk)'s and ["Al"]'s are here, as are the Foxes Jr.' too.`)
+}
+
+test "single angled marks, and those that point the other way" {
+  check(`She said [‹she is late›] and [»she is late«] and [‚she is late‘] too.`)
+  check(`[»He said ›she lied‹ to her«] she says, at Home » Forms › Rent.`)
+}
+
+test "a quoted line is found after a carriage return too" {
+  check("It says:\r\n[> She is late.\r]\nShe isn't.")
+}
