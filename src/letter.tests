@@ -122,3 +122,32 @@ test "a sentence about others reads the same to a reader who isn't in it" {
   )
   expect samples.told(each(Reader.all), text) == text
 }
+
+// Things that are said inside quotations, with marks that could be taken for the closing one.
+const quoted_asides = [
+  " the kids' school",
+  " Mr. Ruiz' dog",
+  " THE PARKS' HOME",
+  " o' the year",
+  " the '90s",
+  " a 30\" door",
+  " didn't",
+  "\nshe has",
+  " Ms. Vale",
+]
+
+test "a quotation is kept whatever is before it or inside it, and the rest is still retold" (
+  picks: [u8; 4],
+) {
+  (open, close) =
+    sim.one_of([("\"", "\""), ("“", "”"), ("«", "»"), ("‹", "›"), ("'", "'"), ("‘", "’")])
+  (inner_open, inner_close) = sim.one_of([("\"", "\""), ("“", "”"), ("'", "'"), ("‘", "’")])
+  inner = "{sim.one_of([" ", " (", ":", "—"])}{inner_open}she is late{inner_close}"
+  asides = picks.map(pick => quoted_asides[Int(pick) % quoted_asides.size]).join("")
+  said = sim.one_of([asides, inner, inner + asides, inner + inner])
+  quotation =
+    "{sim.one_of([" ", ",", ":", "—", " (", " *", "\n"])}{open}So{said} and she has hers too{close}"
+
+  expect samples.to_vale("Ms. Vale wrote{quotation} and Ms. Vale is upset.")
+    == "You wrote{quotation} and you are upset."
+}

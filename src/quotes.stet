@@ -45,8 +45,9 @@ fn is_inch_mark(text: Str, at: Size) -> Bool {
 fn opens_double(text: Str, at: Size) -> Bool {
   match chars.after(text, at) {
     '„' | '«' => true
-    '“' => follows_gap(text, at)
-    '"' => follows_gap(text, at) and not chars.after(text, at + 1).is_space()
+    '“' => follows_gap(text, at) or follows_lead_in(text, at)
+    '"' => (follows_gap(text, at) and not chars.after(text, at + 1).is_space())
+      or follows_lead_in(text, at)
     else => false
   }
 }
@@ -54,6 +55,12 @@ fn opens_double(text: Str, at: Size) -> Bool {
 fn follows_gap(text: Str, at: Size) -> Bool {
   before = chars.before(text, at)
   before.is_space() or before is '(' | '['
+}
+
+// A closing mark can follow these too, but then no word comes straight after it.
+fn follows_lead_in(text: Str, at: Size) -> Bool {
+  chars.before(text, at) is '—' | '–' | '-' | ':' | '\'' | '‘'
+    and chars.is_in_word(chars.after(text, past_char(text, at)))
 }
 
 fn double_end(text: Str, start: Size) -> Size? {
@@ -87,7 +94,7 @@ fn double_end(text: Str, start: Size) -> Size? {
 fn opens_single(text: Str, at: Size) -> Bool {
   rest = text[past_char(text, at)..]
   is_elision = rest.bytes is ['0'..='9', '0', 's', ..]
-    or ["til ", "em ", "em.", "em,", "cause "].any(word => rest.starts_with(word))
+    or ["til ", "em ", "em.", "em,", "em'", "em’", "cause "].any(word => rest.starts_with(word))
   before = chars.before(text, at)
   if is_elision or not leads_word(text, at) { return false }
   if before.is_space() or before is '(' | '[' | '—' | '–' | '-' | ':' { return true }
@@ -97,23 +104,37 @@ fn opens_single(text: Str, at: Size) -> Bool {
   letters.lower_ascii() is not "" | "s" | "re" | "ve" | "ll" | "d"
 }
 
-// A mark after a letter may be an apostrophe, as in "the kids' school". So it ends the quotation
-// only if no later mark does.
+// Any closing mark may only be an apostrophe, as in "o' the year". So the quotation ends at the
+// last one before another quotation or paragraph begins. Once it has had a likely end, a likely
+// apostrophe doesn't count.
 fn single_end(text: Str, start: Size) -> Size? {
-  var at = past_char(text, start)
+  var at = past_char(text, start), depth = 1, has_likely_end = false
   var possible_end: Size? = none
   while at < text.size {
     c = chars.after(text, at)
     next = past_char(text, at)
-    is_over = (c is '\'' | '‘' and opens_single(text, at)) or text[at..].starts_with("\n\n")
-    if is_over and possible_end is not none { break }
-    if c is '\'' | '’' and not chars.is_in_word(chars.after(text, next)) {
-      if chars.before(text, at) is not 's' | 'n' { return next }
-      possible_end = next
+    if text[at..].starts_with("\n\n") and possible_end is not none { break }
+    if c is '\'' | '‘' and opens_single(text, at) {
+      if depth == 0 { break }
+
+      // A year such as '26 opens nothing, and nor does the mark that's repeated at each paragraph.
+      if not chars.after(text, next).is_digit() and not text[..at].ends_with("\n\n") { depth += 1 }
+    } else if c is '\'' | '’' and not chars.is_in_word(chars.after(text, next)) {
+      depth = max(depth - 1, 0)
+      is_likely_end = not is_likely_apostrophe(text, at)
+      if depth == 0 and (is_likely_end or not has_likely_end) {
+        possible_end = next
+        has_likely_end = is_likely_end
+      }
     }
 
     at = next
   }
 
   possible_end
+}
+
+// As in "the kids' school", "Mr. Ruiz' dog", "callin'" and "a 6' fence".
+fn is_likely_apostrophe(text: Str, at: Size) -> Bool {
+  chars.before(text, at).lower_ascii() is 's' | 'x' | 'z' | 'n' | '0'..='9'
 }

@@ -41,10 +41,14 @@ test "apostrophes and inches aren't quotations" {
 
 test "a quotation may run over paragraphs" {
   check("[\"She left.\n\n\"She came back.\"] She")
+  check("['She said 'no' to him.\n\n'She came back.'] She says ['so']")
   check("[“She left.\n\nShe came back.”] She")
 }
 
-test "one that isn't closed runs to the end" { check("She said [\"he left.\n\nHe did.") }
+test "one that isn't closed runs to the end" {
+  check("She said [\"he left.\n\nHe did.")
+  check("She said ['he said 'no' to her.\n\nHe did.")
+}
 
 test "a single mark opens a quotation after any punctuation, unless it's an apostrophe" {
   check(`She said,['she is late'] and wrote *['so is he']* and _['hers']_/['his'].`)
@@ -58,4 +62,25 @@ test "single angled marks, and those that point the other way" {
 
 test "a quoted line is found after a carriage return too" {
   check("It says:\r\n[> She is late.\r]\nShe isn't.")
+}
+
+test "a quotation inside another may follow a colon, a dash or a mark" {
+  check(`["He said:"she lied" to her"] she says`)
+  check(`[“He said—“she lied”—to her”] she says`)
+  check(`["He said '"she lied" is hers' to her"] she says`)
+  check(`["It says:"] she says, ["and—"] she stops`)
+}
+
+test "a single quotation goes on to a closing mark that nothing else opened" {
+  check(`['He said 'no' and 'yes' to her'] she says`)
+  check(`['He said 'the kids' school' to her'] she says`)
+  check(`['Mr. Ruiz' dog bit her'] she says`)
+  check(`['THE KIDS' SCHOOL CALLED HER'] she says`)
+  check(`['The 6' fence is hers'] she says`)
+  check(`['I moved in '26'] she says, ['so get 'em'] and ['rock 'n' roll'] too`)
+}
+
+test "but not on to an apostrophe, or into the next paragraph" {
+  check(`['No'] she says to the kids' teacher and Mr. Ruiz' son, by the 6' fence`)
+  check("['No'] she says\n\nHe said so'")
 }
