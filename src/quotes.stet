@@ -8,18 +8,48 @@ pub data Quotation { end: Size, is_closed: Bool }
 
 // Returns the quotation that opens at this offset, if one does.
 pub fn quotation_at(text: Str, start: Size) -> Quotation? {
+  // These always open one, and so does a straight double mark that doesn't follow a digit.
+  claim if chars.after(text, start) is '“' | '„' | '«' | '‹' { result is not none }
+  claim if chars.after(text, start) == '"' and not chars.before(text, start).is_digit() {
+    result is not none
+  }
+
+  // A line that begins with > is one, to its end.
+  claim if chars.after(text, start) == '>' and (start == 0 or text[start - 1] == '\n') {
+    result is some(line) and (line.end == text.size or text[line.end] == '\n')
+  }
+
+  // Any other counts as closed only if it ends with a mark of its own. If not, it takes all the
+  // rest.
+  claim if result is some(quotation) and chars.after(text, start) != '>' {
+    if quotation.is_closed {
+      ends_with_mark(text, start, quotation.end)
+    } else {
+      quotation.end == text.size
+    }
+  }
+
   end = match chars.after(text, start) {
     '>' if start == 0 or text[start - 1] == '\n' => some(start + text[start..].find_or_end('\n'))
     '"' | '“' | '„' | '«' | '”' if not is_inch_mark(text, start) => double_end(text, start)
     '\'' | '‘' if opens_single(text, start) => single_end(text, start)
-    '‹' => end_after(text, start, "›")
-    '›' if leads_word(text, start) => end_after(text, start, "‹")
-    '»' if leads_word(text, start) => end_after(text, start, "«")
-    '‚' if leads_word(text, start) => end_after(text, start, "‘")
+    '‹' => end_after(text, start, '›')
+    '›' if leads_word(text, start) => end_after(text, start, '‹')
+    '»' if leads_word(text, start) => end_after(text, start, '«')
+    '‚' if leads_word(text, start) => end_after(text, start, '‘')
     else => return none
   }
 
   Quotation { end: end else text.size, is_closed: end is not none }
+}
+
+// Whether a quotation mark ends at `end`, other than the one at `start`.
+spec fn ends_with_mark(text: Str, start: Size, end: Int) -> Bool {
+  any last in start + 1..text.size {
+    mark = chars.after(text, last)
+    mark is '"' | '“' | '”' | '«' | '»' | '\'' | '‘' | '’' | '‹' | '›'
+      and last + mark.utf8_size() == end
+  }
 }
 
 fn past_char(text: Str, at: Size) -> Size { at + chars.after(text, at).utf8_size() }
@@ -30,9 +60,14 @@ fn leads_word(text: Str, at: Size) -> Bool {
     and not chars.after(text, past_char(text, at)).is_space()
 }
 
-fn end_after(text: Str, start: Size, closer: Str) -> Size? {
-  inside = past_char(text, start)
-  inside + (try text[inside..].find_bytes(closer)) + closer.size
+fn end_after(text: Str, start: Size, closer: Char) -> Size? {
+  var at = past_char(text, start)
+  while at < text.size {
+    if chars.after(text, at) == closer { return past_char(text, at) }
+    at = past_char(text, at)
+  }
+
+  none
 }
 
 fn is_inch_mark(text: Str, at: Size) -> Bool {
@@ -64,6 +99,8 @@ fn follows_lead_in(text: Str, at: Size) -> Bool {
 }
 
 fn double_end(text: Str, start: Size) -> Size? {
+  claim if result is some(end) { ends_with_mark(text, start, end) }
+
   var at = past_char(text, start), depth = 1
   var possible_end: Size? = none
   while at < text.size {
@@ -108,6 +145,8 @@ fn opens_single(text: Str, at: Size) -> Bool {
 // last one before another quotation or paragraph begins. Once it has had a likely end, a likely
 // apostrophe doesn't count.
 fn single_end(text: Str, start: Size) -> Size? {
+  claim if result is some(end) { ends_with_mark(text, start, end) }
+
   var at = past_char(text, start), depth = 1, has_likely_end = false
   var possible_end: Size? = none
   while at < text.size {
