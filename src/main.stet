@@ -24,6 +24,9 @@ const time_to_stop = 5s
 
 type Failure { message: LogLine }
 
+// No file is written except by the one function whose claims say what goes in it.
+claim never uses files except [files.read, claim_folder, case_folder.save]
+
 // The folder is private because a case holds someone's personal affairs.
 fn claim_folder(folder: Path) -> io.Lock {
   io.make_private_folders(folder)
