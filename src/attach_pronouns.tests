@@ -44,6 +44,31 @@ test "someone who isn't tagged could be meant too" {
   expect asked(each("Ms. Vale, a veteran, lost her card.", "Ms. Vale is a nurse. She left.")) == ""
 }
 
+test "so could someone who only shares part of a listed name" {
+  text = "Ms. Vale called {each("Sam", "Kai", "Sam Hill", "Ortiz")} and she left."
+  expect asked(text, [:as_typed]) == "she"
+  expect told(:agency, text, [:as_typed, :person(vale)]) == text.replace(" she ", " Ms. Vale ")
+  expect asked("The Office called Ms. Vale and she left.", [:as_typed]) == ""
+}
+
+test "a name is used after anyone unlisted whom the pronoun fits, and only then" {
+  (other, fits) = each(
+    ("the daughter", ["she"]),
+    ("Mrs. Fox", ["she"]),
+    ("an ex-husband", ["he"]),
+    ("the children", ["they"]),
+    ("a clerk", ["she", "he", "they"]),
+    ("Dana", ["she", "he", "they"]),
+    ("the bank", []),
+  )
+  pronoun = each("she", "he", "they", "xe")
+  var sample = case_of("Jo Hill told {other} that {pronoun} won.")
+  sample.people[vale] = person("Jo Hill", pronoun)
+  for word in samples.doubts(sample) { sample.account.mark(word.marked(:person(vale))) }
+  shown = if fits.has(pronoun) { "Jo Hill" } else { pronoun }
+  expect letter.write(sample, :agency).contains("\nJo Hill told {other} that {shown} won.\n")
+}
+
 test "a pronoun that fits nobody is asked about, and put right" {
   expect to_vale("Sam Jones called. She left.", [:person(sam)]) == "Sam Jones called. They left."
   expect to_vale("Kai lost his card.", [:person(kai), :person(kai)]) == "Kai lost Kai's card."

@@ -52,7 +52,10 @@ fn is_name_at(sentence: [Word], at: Int) -> Bool {
 // Most capitalized words are places and programs, so one counts only if it acts as a person would.
 fn looks_like_name(sentence: [Word], at: Size) -> Bool {
   word = sentence[at]
-  is_proper = word.kind is :plain
+
+  // Part of a listed name gets here once the writer has said that it's somebody else.
+  is_proper = word.kind is :plain | :possible_name
+    and not word.key.starts_with("the ")
     and chars.is_capitalized(word.text)
     and word.text != word.text.upper_ascii()
     and not lexicon.is_function_word(word.key)
