@@ -71,6 +71,9 @@ fn Case.pin_pronouns(edit self, id: PersonId) {
     for word in sentence {
       if not word.is_name() and word.role is :mention(mention) and mention.person == id {
         @account.mark(word.marked(:person_as(id, mention.form)))
+      } else if word.kind is :plain and word.named == [id] {
+        // It has no role while its ending is in question, as in "she's gone".
+        @account.mark(word.marked(:person_as(id, :subject)))
       }
     }
   }

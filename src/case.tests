@@ -19,6 +19,13 @@ test "new pronouns apply to what's already typed" {
     == "Senator Ortiz wrote.\n\nMx. Vale called. They have lost their card and need it."
 }
 
+test "a pronoun whose ending is in question doesn't pass to someone else" {
+  var sample = case_of("Senator Ortiz wrote.\n\nMs. Vale called. She's gone.")
+  sample.update_person(vale, person("Mx. Vale", "they"))
+  sample.account.mark(samples.doubts(sample)[0].marked(:short_for_has))
+  expect sample.told(:legislator) == "You wrote.\n\nMx. Vale called. They've gone."
+}
+
 test "removing someone keeps the answers about everyone else" {
   var sample = case_of("Mr. Lee lost his card.\n\nShe has it.", [:person(sam)])
   sample.remove_person(lee)

@@ -114,6 +114,27 @@ test "no letter says she in a sentence with two women" (
   }
 }
 
+test "editing or removing someone changes no quotation" (picks: [u8; 6], quoted: [u8; 6]) {
+  quotation = "“So{babble(quoted)} Ms. Vale met Mr. Lee.”"
+  var sample = answered("Ms. Vale{babble(picks)} Mr. Lee {quotation} Ms. Vale{babble(picks)}")
+  for id in 0..sample.people.size {
+    sample.update_person(id, samples.person("Jo Ünal {id}", "ze"))
+  }
+
+  sample.remove_person(samples.lee)
+  for reader in Reader.all { expect write(sample, reader).contains(quotation) }
+}
+
+test "a word that the writer leaves as typed is the same in every letter" (picks: [u8; 12]) {
+  var sample = answered("Ms. Vale{babble(picks)}")
+  word = sim.one_of(sample.read().flat_map(sentence => copy sentence))
+  sample.account.mark(word.marked(:as_typed))
+  for reader in Reader.all {
+    pieces = body(sample.read(), sample.people, reader)
+    expect pieces.any(piece => piece.source == word.start and piece.text == word.text)
+  }
+}
+
 test "a sentence about others reads the same to a reader who isn't in it" {
   text = each(
     "Mr. Lee has sent his form.",
