@@ -185,7 +185,9 @@ fn read_word(text: Str, start: Size, spellings: [Spelling]) -> (Kind, Size, List
 fn is_word_end(text: Str, at: Size) -> Bool {
   c = chars.after(text, at)
   if c is not '\'' | '’' | '-' | '.' | '/' | '@' | '_' { return not chars.is_in_word(c) }
-  ending_size(text, at) is not none or not chars.is_in_word(chars.after(text, at + c.utf8_size()))
+  ending_size(text, at) is not none
+    or not chars.is_in_word(chars.after(text, at + c.utf8_size()))
+    or quotes.quotation_at(text, at) is not none
 }
 
 fn ending_size(text: Str, at: Size) -> Size? {

@@ -17,6 +17,7 @@ expect shown("Dr. Fox came at 5 p.m. Monday, or 6 p.m. He left")
 
 expect shown(`She said "No. Never." He left.`) == `She|said|"No. Never." // He|left|.`
 expect shown("her@example.org she/her Vale-Smith") == "her@example.org|she/her|Vale-Smith"
+expect shown("⚠\u{fe0f}'she is late'") == "⚠|\u{fe0f}|'she is late'"
 expect shown("Facts\n\nShe\nleft\n- one") == "Facts // She|left // -|one"
 
 test "part of a name, or a name of one word, is only possibly that person" {
@@ -51,4 +52,15 @@ test "splitting loses nothing but the white space at the end" (picks: List<u8>, 
   text = picks.map(pick => pieces[Int(pick) % pieces.size]).join("") + extra
   joined = sentences(text).flat_map(sentence => sentence.map(word => word.gap + word.text)).join("")
   expect text.starts_with(joined) and unicode.trim(text[joined.size..]).is_empty()
+}
+
+// The claims are about a quotation that opens where a word starts.
+test "no word hides the mark that opens a quotation" (picks: List<u8>, extra: Text) {
+  text = picks.map(pick => pieces[Int(pick) % pieces.size]).join("") + extra
+  for word in sentences(text).flat_map(sentence => copy sentence) {
+    if word.kind is :quotation(_) { continue }
+    for (at, _) in unicode.char_indices(word.text) {
+      expect quotes.quotation_at(text, word.start + at) is none
+    }
+  }
 }
