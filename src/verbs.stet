@@ -144,19 +144,23 @@ pub fn base_of(word: Str) -> Text {
   without_s
 }
 
-// Whether these could be one verb's forms, the right way round.
-pub spec fn is_pair(verb: Inflection) -> Bool {
+// Whether these could be the forms of this word, the right way round.
+pub spec fn are_forms_of(verb: Inflection, word: Str) -> Bool {
   (singular, plural) = (verb.singular.bytes, verb.plural.bytes)
-  (verb.singular, verb.plural) is ("is", "are")
-      | ("isn't", "aren't")
-      | ("was", "were")
-      | ("wasn't", "weren't")
-      | ("has", "have")
-      | ("hasn't", "haven't")
-      | ("doesn't", "don't")
-    or singular == plural + "s"
-    or singular == plural + "es"
-    or (plural.ends_with("y") and singular == plural[..plural.size - 1] + "ies")
+  match word {
+    "is" | "are" => singular == "is" and plural == "are"
+    "isn't" | "aren't" => singular == "isn't" and plural == "aren't"
+    "was" | "were" => singular == "was" and plural == "were"
+    "wasn't" | "weren't" => singular == "wasn't" and plural == "weren't"
+    "has" | "have" => singular == "has" and plural == "have"
+    "hasn't" | "haven't" => singular == "hasn't" and plural == "haven't"
+    "does" | "do" => singular == "does" and plural == "do"
+    "doesn't" | "don't" => singular == "doesn't" and plural == "don't"
+    else => (word == verb.singular or word == verb.plural)
+      and (singular == plural + "s"
+        or singular == plural + "es"
+        or (plural.ends_with("y") and singular == plural[..plural.size - 1] + "ies"))
+  }
 }
 
 // Returns both forms of a verb that follows a singular or a plural subject. It's none if the word
@@ -166,7 +170,7 @@ pub fn inflect(word: Str, is_plural: Bool) -> Inflection? {
     word == if is_plural { verb.plural } else { verb.singular }
   }
 
-  claim if result is some(verb) { is_pair(verb) }
+  claim if result is some(verb) { are_forms_of(verb, word) }
 
   if is_auxiliary(word) {
     return auxiliaries.first_where(

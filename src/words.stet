@@ -72,8 +72,7 @@ pub spec fn is_tied_together(words: [Word]) -> Bool {
   every at, word in words {
     match word.role {
       :verb(subject, forms) => word.kind is :plain
-        and verbs.is_pair(forms)
-        and (word.key == forms.singular or word.key == forms.plural)
+        and verbs.are_forms_of(forms, word.key)
         and subject < words.size
         and words[subject].role is :mention(mention)
         and mention.form is :subject | :object
