@@ -18,21 +18,25 @@ None.
    before a name that has a verb straight after it, unless that's a preposition. So does one after a
    phrase that begins with a preposition or "as", ends in "later" or "ago", or is "so far". README.md
    has the limits.
+10. A letter with an open question, or with a quotation that isn't closed, begins with DRAFT.
 
 ## Other rules
 - A quotation is text in double, single or angled marks, or a line that begins with `>`. One that
-  isn't closed runs to the end of the account.
+  isn't closed runs to the end of the account. A mark inside a listed name is part of that name.
 - A pronoun is attached without asking if just one person who goes by it was mentioned in its own
   sentence or the one before, or else if just one was mentioned last. "It" is asked about only near
   an agency, and never as an object.
 - Part of a name, or a name of one word, is asked about unless it was tagged.
 - A word that the writer leaves as typed is the same in every letter, whatever rules 2, 3 and 5 say.
+  If it's an ending such as 's, so is the name or pronoun before it.
+- A word that the writer has called a verb stays one, even if someone later states it as a pronoun.
 - "I", "we" and "you" in the account are never changed.
 - "They" can mean a reader together with others, and is then "you" in that reader's letter.
 - The reader is "you", and so never forces a name on someone who shares their pronouns.
 - Where a reflexive follows two people that it could mean, the name is added: "herself (Ms. Vale)".
 - Someone who isn't listed, such as "her daughter", counts as a second person only for the pronouns
-  that come after them in the sentence. A pronoun that means them stays as typed.
+  that come after them in the sentence. A pronoun that means them stays as typed. Part of a listed
+  name can be such a person, once the writer has said that it isn't the listed one.
 - Someone with several sets of pronouns keeps the one that was typed, and otherwise gets their first.
 - A "which" straight after a subject counts as that person, as a "who" does.
 - In "a friend of Ms. Vale who lives nearby", the verb is the friend's. With a comma before "who", the
@@ -45,8 +49,7 @@ None.
   leaves their words as typed. The three readers can't be removed, and no two people share a name.
 - A letter has a greeting and a signature. The agency's and the legislator's begin with "Re:" and
   the constituent's name.
-- A letter with open questions is saved, with the doubtful words as typed, and its first line says
-  DRAFT. So is one with a quotation that isn't closed.
+- A draft is saved like any other letter, with the doubtful words as typed.
 - An @ after a letter or a digit is just an @, and so is @@.
 - Changes are also saved at Ctrl-C or a signal. If that fails, case.json is printed instead. If a
   save fails at Ctrl-S or Ctrl-Q, the editor stays open.

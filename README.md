@@ -92,26 +92,78 @@ still "your", as in "at your request", and the other two readers are "you" after
 - It's "office" whatever the agency is, and whatever "at" means: "angry at your office".
 - A pronoun for the agency is "you", and so is its name after any other word, such as "in".
 
-## What's proved
-- Whatever was found to be a quotation is worded exactly as typed, for every reader, and so is a word
-  that the editor is asking about. Finding quotations, and joining the words into a letter, are only
-  tested.
-- For a word that's attached to one person, the choice between a form of "you", "your office", a
-  pronoun and a name:
-  - It's a form of "you", such as "yours", or it's "your office", for the reader and for nobody else.
-  - It's "your office" only for the agency, and only for a name straight after "at".
-  - A pronoun is one that the person has stated.
-  - A pronoun never stands alone if another listed person in the sentence, other than the reader, goes
-    by it too. For a reflexive such as "herself", only those who come before it count.
+## Where a quotation ends
+Where its marks can be read in two ways, a quotation is taken to be the longer one. Single marks are
+also apostrophes, so double ones are safer.
+- One that ends in s, x, z, n or a digit runs on to a later apostrophe in its paragraph, as in `'Yes'
+  she told the kids' teacher`. The words between then stay as typed.
+- Such an apostrophe can also pass for a missing closing mark, as in `'the kids' school called her`, or
+  end a quotation that has another inside it. The rest is then retold, and the letter isn't a draft.
+- A single mark opens nothing before a space or an elision such as `'90s`, and ’ never opens one.
+- A straight `"` after a comma closes, even if a word follows with no space.
 
-  Attaching words to people, and spelling out that choice, are only tested. So are where "yours" is
-  used, and that "your office" is used wherever it should be.
+## What's proved
+The editor first finds the quotations and decides what each word means. The proofs are about what it
+does from there, for every account and every reader. They cover calls that return, and so don't rule
+out a crash. src/wording_rules.stet states what a letter has to say for each word.
+
+**Quotations, and the rest of the text**
+- The words, with the white space between them, are the whole account, once and in order. Only white
+  space at its very end is dropped. Deciding what they mean changes none of them.
+- A quotation that opens where a word starts is kept as one word. It reaches every letter exactly as
+  typed, and in its place.
+- Between its greeting and its signature, a letter has one piece for each word, with the same white
+  space, and nothing else. Only the reader's name and the word before it can trade places.
+- A word that's in question, or attached to nobody, is worded as typed.
+- At the start of a word, “, „, « and ‹ always open a quotation, and so does `"` unless it follows a
+  digit. A line that begins with `>` is one. Any other quotation ends with a mark, or else takes the rest
+  of the account and counts as not closed. Which mark ends it, and when the other marks open one, are
+  only tested.
+
+**Pronouns,** for a word that's attached to someone other than the reader
+- A name stays as typed.
+- A pronoun becomes one that the person stated, wherever that's clear: the typed one if it's theirs,
+  and otherwise their first. It becomes their name if it isn't clear, or if they stated none. An unclear
+  reflexive is followed by the name.
+- It's unclear just when another listed person in the sentence, other than the reader, goes by it too,
+  or when it fits an unlisted person or a group, such as "her daughter", found earlier in the sentence.
+  For a reflexive, only those who come before it count. Finding unlisted people is only tested.
+
+**The reader**
+- A word that's attached to the reader is "your office" just when it's the agency's name straight after
+  "at", and not a possessive. Otherwise it's the form of "you" that suits it.
+- It's "yours" just when it stands for a possessive such as "hers", or for a plain name or pronoun after
+  "a friend of" or the like. Which words count as a person, or as describing one, is only tested.
+
+**Verbs,** once they're attached
+- A verb takes the form for "you" if the letter has "you" or "yours" for its subject, and the singular
+  after "your office". For anyone else, it agrees with the name or the pronoun that the letter shows.
+  The same goes for an ending such as 's, except that it stays as typed after a name that does, and is
+  singular after "a friend of yours".
+- Its two forms are those of the word that was typed. They're exact for "is", "was", "has" and "does".
+  For any other verb they differ by "s", "es" or "ies", and which of those is only tested.
+
+**Drafts and saving**
+- A letter begins with DRAFT just when a question is open or a quotation isn't closed.
+- A save writes case.json first, and gives each reader's file that reader's letter and nothing else. If
+  it succeeds, it has written all three. No other code changes a case's files.
+
+**Switching readers**
 - Switching to another reader and back gives the same retold text, and changes nothing else in the
   editor. The text is always retold from the account as it is now.
 
 ## What's only tested
-Verbs and their agreement, when a question is asked, people who aren't listed, the screen and its
-keys, and saving, which is tried with power cuts, a full disk and two copies at once. test/run.stet
-pastes about a hundred pages into the built program and compares the saved letter.
+- Where words and sentences end, and that no opening mark is hidden inside a word.
+- Who a word means and in which form, which verbs are attached and to whom, and when a question is
+  asked. So a verb that the editor misses stays as typed, whatever is proved above.
+- Which capitals and which kind of apostrophe a new word gets, and the greeting and the signature.
+- Renaming or removing someone, and changing their pronouns.
+- The screen, including its DRAFT line, and the keys.
+- That saving loses nothing, which is tried with power cuts, a full disk and two copies at once. A save
+  that's cut short can leave an earlier letter in a file, and opening the case reports that.
 
-That a case's answers are all about its own people is checked when it's read, and at each change.
+test/run.stet pastes about a hundred pages into the built program and compares the saved letter.
+
+## What's checked as it runs
+That a case's answers are all about its own people is checked when it's read, and at each change. That
+a verb is given to a name or a pronoun is checked each time one is attached.
