@@ -163,7 +163,7 @@ test "a quotation is kept whatever is before it or inside it, and the rest is st
   (open, close) =
     sim.one_of([("\"", "\""), ("“", "”"), ("«", "»"), ("‹", "›"), ("'", "'"), ("‘", "’")])
   (inner_open, inner_close) = sim.one_of([("\"", "\""), ("“", "”"), ("'", "'"), ("‘", "’")])
-  inner = "{sim.one_of([" ", " (", ":", "—"])}{inner_open}she is late{inner_close}"
+  inner = "{sim.one_of([" ", " (", ":", ",", "—"])}{inner_open}she is late{inner_close}"
   asides = picks.map(pick => quoted_asides[Int(pick) % quoted_asides.size]).join("")
   said = sim.one_of([asides, inner, inner + asides, inner + inner])
   quotation =

@@ -94,7 +94,7 @@ fn follows_gap(text: Str, at: Size) -> Bool {
 
 // A closing mark can follow these too, but then no word comes straight after it.
 fn follows_lead_in(text: Str, at: Size) -> Bool {
-  chars.before(text, at) is '—' | '–' | '-' | ':' | '\'' | '‘'
+  chars.before(text, at) is '—' | '–' | '-' | ':' | ',' | '\'' | '‘'
     and chars.is_in_word(chars.after(text, past_char(text, at)))
 }
 

@@ -64,7 +64,8 @@ test "a quoted line is found after a carriage return too" {
   check("It says:\r\n[> She is late.\r]\nShe isn't.")
 }
 
-test "a quotation inside another may follow a colon, a dash or a mark" {
+test "a quotation inside another may follow a colon, a comma, a dash or a mark" {
+  check(`["He said,"she lied" to her"] she says, ["No,"] she adds`)
   check(`["He said:"she lied" to her"] she says`)
   check(`[“He said—“she lied”—to her”] she says`)
   check(`["He said '"she lied" is hers' to her"] she says`)
