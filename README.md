@@ -145,15 +145,16 @@ out a crash. src/wording_rules.stet states what a letter has to say for each wor
 
 **Drafts and saving**
 - A letter begins with DRAFT just when a question is open or a quotation isn't closed.
-- A save writes case.json first, and gives each reader's file that reader's letter and nothing else. If
-  it succeeds, it has written all three. No other code changes a case's files.
+- A save writes the case first, and only ever replaces a reader's file with that reader's letter. If it
+  succeeds, it has written all three. No other code writes files, apart from making and locking the
+  folder. The files' names, and the copies of edited letters, are only tested.
 
 **Switching readers**
 - Switching to another reader and back gives the same retold text, and changes nothing else in the
   editor. The text is always retold from the account as it is now.
 
 ## What's only tested
-- Where words and sentences end, and that no opening mark is hidden inside a word.
+- Where words and sentences end, whose name a word may be, and that no opening mark is hidden inside a word.
 - Who a word means and in which form, which verbs are attached and to whom, and when a question is
   asked. So a verb that the editor misses stays as typed, whatever is proved above.
 - Which capitals and which kind of apostrophe a new word gets, and the greeting and the signature.

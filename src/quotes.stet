@@ -14,9 +14,16 @@ pub fn quotation_at(text: Str, start: Size) -> Quotation? {
     result is not none
   }
 
-  // A line that begins with > is one, to its end.
-  claim if chars.after(text, start) == '>' and (start == 0 or text[start - 1] == '\n') {
-    result is some(line) and (line.end == text.size or text[line.end] == '\n')
+  // A line that begins with > is one, to its end, and a > anywhere else opens nothing.
+  claim if chars.after(text, start) == '>' {
+    if start == 0 or text[start - 1] == '\n' {
+      result is some(line)
+        and line.is_closed
+        and (line.end == text.size or text[line.end] == '\n')
+        and not text.bytes[start..line.end].has('\n')
+    } else {
+      result is none
+    }
   }
 
   // Any other counts as closed only if it ends with a mark of its own. If not, it takes all the

@@ -48,6 +48,7 @@ pub spec fn is_word_of(word: Word, text: Str) -> Bool {
   is_white_space(word.gap)
     and end <= text.size
     and text.bytes[word.start..end] == word.text.bytes
+    and word.key == unicode.lower(word.text).replace("’", "'")
     and match quotes.quotation_at(text, word.start) {
       some(quotation) => word.kind == :quotation(quotation.is_closed) and end == quotation.end
       none => word.kind is not :quotation(_)
