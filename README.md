@@ -157,6 +157,7 @@ out a crash. src/wording_rules.stet states what a letter has to say for each wor
 - Where words and sentences end, whose name a word may be, and that no opening mark is hidden inside a word.
 - Who a word means and in which form, which verbs are attached and to whom, and when a question is
   asked. So a verb that the editor misses stays as typed, whatever is proved above.
+- Looking up each form in a set of pronouns, which the claims and the code share.
 - Which capitals and which kind of apostrophe a new word gets, and the greeting and the signature.
 - Renaming or removing someone, and changing their pronouns.
 - The screen, including its DRAFT line, and the keys.

@@ -64,3 +64,25 @@ test "a contraction is spelled out after a name" {
   expect retold("She’s late.", [(0, means(vale, :subject)), (1, :ending(0, :be))], vale)
     == "You’re late."
 }
+
+// The claims look a form up just as the code does, so this spells each one out.
+test "each of the five forms is the one that was stated" {
+  (stated, forms) = each(
+    ("she", "she her her hers herself"),
+    ("he", "he him his his himself"),
+    ("they", "they them their theirs themselves"),
+    ("it", "it it its its itself"),
+    ("xe", "xe xem xyr xyrs xemself"),
+    ("ze", "ze hir hir hirs hirself"),
+    ("ey/em/eir/eirs/emself", "ey em eir eirs emself"),
+  )
+  var listed = everyone()
+  listed[kai] = samples.person("Kai", stated)
+  var sentence = copy words.split(Account { text: "he him his his himself" }, listed)[0]
+  for at, form in [Form.subject, :object, :determiner, :possessive, :reflexive] {
+    sentence[at].role = means(kai, form)
+  }
+
+  shown = List.filled_by(5, at => wording(sentence, at, listed, vale))
+  expect shown.join(" ") == forms
+}
