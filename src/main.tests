@@ -3,7 +3,7 @@ import extra/tui
 import server/scenarios {
   HostProcess, becomes_true, read_file, run_command, set_disk_fault, start_command, write_file,
 }
-import ./driver { ctrl }
+import ./driver { backspace, ctrl }
 import ./samples { case_of }
 
 fn screen(program: HostProcess) -> Text {
@@ -129,5 +129,18 @@ test "the screen and all three files say DRAFT until the letter is ready" with s
     press(program, "{cure}{ctrl('s')}", "Saved three letters.")
     expect not screen(program).contains("DRAFT")
     for name in names { expect holds(name, "Dear ") and not holds(name, "DRAFT") }
+  })
+}
+
+test "a change that's undone after a failed save doesn't stay in the folder" with scenarios {
+  scenarios.run(main, autostart: false, () => {
+    write_file("vale/case.json", json.encode(case_of("Ms. Vale called.")))
+    program = start()
+    write_file("vale/agency.txt/in-the-way", "")
+    press(program, "{backspace}{ctrl('s')}", "Not saved:")
+    press(program, ctrl('z'), "You called.")
+    program.type_text(ctrl('c'))
+    _ = program.wait_for_exit(5s)
+    expect holds("case.json", `"text":"Ms. Vale called."`)
   })
 }
