@@ -144,3 +144,31 @@ test "a change that's undone after a failed save doesn't stay in the folder" wit
     expect holds("case.json", `"text":"Ms. Vale called."`)
   })
 }
+
+test "wherever a save fails, quitting leaves the folder with what the screen showed"
+    with scenarios {
+  changes_that_work = 3 * each(0..8)
+  (keys, text, retold) = each(
+    ("", "Ms. Vale called", "You called"),
+    (ctrl('z'), "Ms. Vale called.", "You called."),
+    ("!", "Ms. Vale called!", "You called!"),
+  )
+  scenarios.run(main, autostart: false, () => {
+    write_file("vale/case.json", json.encode(case_of("Ms. Vale called.")))
+    program = start()
+    press(program, ctrl('s'), "Saved")
+    press(program, backspace, "not saved")
+    scenarios.main_host().edit_disk(disk => disk.failing_changes = [changes_that_work])
+    program.type_text(ctrl('s'))
+    expect becomes_true(
+      5s,
+      () => ["Saved", "Not saved:"].any(word => screen(program).contains(word)),
+    )
+    scenarios.main_host().edit_disk(disk => disk.failing_changes = [])
+    program.type_text("{keys}{ctrl('q')}")
+    expect program.wait_for_exit(5s) == 0
+    expect holds("case.json", "\"text\":\"{text}\"")
+    expect holds("constituent.txt", "\n{retold}\n")
+    expect holds("agency.txt", "\n{text}\n") and holds("legislator.txt", "\n{text}\n")
+  })
+}
