@@ -20,6 +20,7 @@ pub type Mode =
 pub data App {
   editor: Editor,
   saved: Case? = none,
+  is_half_saved: Bool = false,  // A save has failed since then, and may have replaced some files.
   mode: Mode = :typing,
   selected: Size = 0,  // a row in the mode's list
   notice: Text = "",   // shown until the next key
@@ -34,6 +35,7 @@ pub fn App.new(take case: Case) -> App {
 }
 
 pub fn App.has_changes(self) -> Bool {
+  if @is_half_saved { return true }
   if @saved is some(saved) { @editor.case != saved } else { @editor.case != Case.blank() }
 }
 

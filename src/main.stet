@@ -52,7 +52,9 @@ fn open(folder: Path) -> App {
 }
 
 fn save(folder: Path, edit app: App) {
+  app.is_half_saved = true
   copies = case_folder.save(folder, app.editor.case, app.saved)
+  app.is_half_saved = false
   app.saved = app.editor.case
   app.notice = match letter.unfinished(app.editor.sentences) {
     some(reason) => "Saved three drafts: {reason}."
