@@ -85,3 +85,15 @@ test "but not on to an apostrophe, or into the next paragraph" {
   check(`['No'] she says to the kids' teacher and Mr. Ruiz' son, by the 6' fence`)
   check("['No'] she says\n\nHe said so'")
 }
+
+test "a quotation inside another may come first, or follow any punctuation" {
+  check(`[""She lied" is what he told her"] she says`)
+  check(`[““She lied” is what he told her”] she says`)
+  check(`["He put *"she lied"* in her file"] she says`)
+  check(`["He said..."she lied" to her"] she says`)
+  check(`["He said:"$5 is hers" to me"] she says`)
+}
+
+test "but a mark with no word after it still closes one" {
+  check(`[""] is what she wrote, then ["Why?"], ["No."]—she says—and ["(no)"]'s twin`)
+}
