@@ -172,3 +172,17 @@ test "a quotation is kept whatever is before it or inside it, and the rest is st
   expect samples.to_vale("Ms. Vale wrote{quotation} and Ms. Vale is upset.")
     == "You wrote{quotation} and you are upset."
 }
+
+test "an inner quotation never ends the outer one, whatever punctuation leads to it" {
+  (open, close) = each(("\"", "\""), ("“", "”"))
+  (inner_open, inner_close) = each(("\"", "\""), ("“", "”"))
+  first = each("she", "5", "$5", "#5")
+  for c in " !#$%&()*+,-./:;<=>?@[]^_|~—–…•".chars {
+    for lead_in in ["", "{c}", "So{c}"] {
+      quotation =
+        "{open}{lead_in}{inner_open}{first} is hers{inner_close} and she has hers too{close}"
+      expect samples.to_vale("Ms. Vale wrote {quotation} and Ms. Vale is upset.")
+        == "You wrote {quotation} and you are upset."
+    }
+  }
+}
