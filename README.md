@@ -100,7 +100,8 @@ also apostrophes, so double ones are safer.
 - Such an apostrophe can also pass for a missing closing mark, as in `'the kids' school called her`, or
   end a quotation that has another inside it. The rest is then retold, and the letter isn't a draft.
 - A single mark opens nothing before a space or an elision such as `'90s`, and ’ never opens one.
-- A double mark between a comma and a word opens an inner quotation, so `"No,"she said` isn't closed.
+- A double mark between punctuation and a word opens an inner quotation, so `"No,"she said` isn't
+  closed.
 
 ## What's proved
 The editor first finds the quotations and decides what each word means. The proofs are about what it

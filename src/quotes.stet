@@ -99,10 +99,11 @@ fn follows_gap(text: Str, at: Size) -> Bool {
   before.is_space() or before is '(' | '['
 }
 
-// A closing mark can follow these too, but then no word comes straight after it.
+// A closing mark can follow punctuation too, but then no word or amount comes straight after it.
 fn follows_lead_in(text: Str, at: Size) -> Bool {
-  chars.before(text, at) is '—' | '–' | '-' | ':' | ',' | '\'' | '‘'
-    and chars.is_in_word(chars.after(text, past_char(text, at)))
+  next = chars.after(text, past_char(text, at))
+  not chars.is_in_word(chars.before(text, at))
+    and (chars.is_in_word(next) or next is '$' | '£' | '€' | '#')
 }
 
 fn double_end(text: Str, start: Size) -> Size? {
