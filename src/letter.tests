@@ -186,3 +186,15 @@ test "an inner quotation never ends the outer one, whatever punctuation leads to
     }
   }
 }
+
+test "a letter is a draft if a quotation may end somewhere else" {
+  said = each(
+    "'The kids' school called her.\n\n'She left.'",
+    "'the kids' school called her",
+    `"He said " she lied " to me"`,
+    `"He said"she lied"to me"`,
+    "'Yes' and she told the kids' teacher.",
+    `"I paid 300" and she has a 30" door.`,
+  )
+  expect write(case_of("Ms. Vale wrote {said}"), :constituent).starts_with("DRAFT")
+}
