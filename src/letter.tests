@@ -198,3 +198,24 @@ test "a letter is a draft if a quotation may end somewhere else" {
   )
   expect write(case_of("Ms. Vale wrote {said}"), :constituent).starts_with("DRAFT")
 }
+
+test "a finished letter has the quoted words as typed, and the rest retold" (picks: [u8; 4]) {
+  (open, close) = sim.one_of([("\"", "\""), ("“", "”"), ("'", "'"), ("‘", "’")])
+  parts: List<Text> = [
+    " the kids' school",
+    " Mr. Ruiz’ dog",
+    " callin'",
+    " a 6' fence",
+    " said 'no'",
+    " said \" Ms. Vale lied \"",
+    ".\n\n{open}So",
+    ".\n\nSo",
+  ]
+  said = picks.map(pick => "{parts[Int(pick) % parts.size]} to Ms. Vale").join("")
+  quotation = "{open}So{said} {sim.one_of(["too", "again", "on May 5", "yes."])}{close}"
+  rest = sim.one_of(["", " at the kids' school", " about a 30\" door"])
+  written = write(case_of("I wrote {quotation} and Ms. Vale is upset{rest}."), :constituent)
+
+  expect written.starts_with("DRAFT")
+    or written.contains("\nI wrote {quotation} and you are upset{rest}.\n")
+}
