@@ -95,10 +95,11 @@ still "your", as in "at your request", and the other two readers are "you" after
 ## Where a quotation ends
 Where its marks can be read in two ways, a quotation is taken to be the longer one. Single marks are
 also apostrophes, so double ones are safer.
-- One that ends in s, x, z, n or a digit runs on to a later apostrophe in its paragraph, as in `'Yes'
-  she told the kids' teacher`. The words between then stay as typed.
-- Such an apostrophe can also pass for a missing closing mark, as in `'the kids' school called her`, or
-  end a quotation that has another inside it. The rest is then retold, and the letter isn't a draft.
+- The editor asks whether a quotation ends where it seems to if its last mark is a single one after s,
+  x, z, n or a digit, as in `'the kids' school`. It also asks about a `"` that has a space before it or
+  a word straight after it, and about the last of two inch marks. If the guess is wrong, mend the marks.
+- If a closing mark is missing, an apostrophe after another letter, as in `o' the year`, or a lone inch
+  mark can pass for it. The rest is then retold, and the letter isn't a draft.
 - A single mark opens nothing before a space or an elision such as `'90s`, and ’ never opens one.
 - A double mark between punctuation and a word opens an inner quotation, so `"No,"she said` isn't
   closed.

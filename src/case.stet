@@ -9,6 +9,7 @@ import ./attach_verbs
 import ./chars
 import ./names
 import ./people { Person, PersonId, Reader }
+import ./quote_questions
 import ./strangers
 import ./words { Sentence }
 
@@ -50,6 +51,7 @@ pub fn Case.read(self) -> List<Sentence> {
     context.attach(edit sentence, @people)
     attach_endings.attach(edit sentence)
     attach_verbs.attach(edit sentence, @people)
+    quote_questions.attach(edit sentence, @account.text)
   }
 
   proof words.same_words_make_same_text(sentences, typed)

@@ -75,11 +75,11 @@ fn destination(editor: Editor, key: tui.Key, mods: tui.Mods, columns: Size, rows
 
 // A verb or an ending takes the color of the person that it's attached to.
 fn style_of(word: Word, sentence: [Word]) -> Style? {
-  if word.kind is :quotation(_) { return quotation_style }
   match word.role {
     :mention(mention) | :group(mention) => person_style(mention.person)
     :verb(subject, _) | :ending(subject, _) => style_of(sentence[subject], sentence)
     :in_doubt(_) => doubt_style
+    _ if word.kind is :quotation(_) => quotation_style
     :literal | :stranger(_) => none
   }
 }

@@ -1,9 +1,11 @@
 // Puts the editor's questions to the writer.
+import unicode
 import extra/term_ui as ui
 import ./account { Answer }
 import ./app { App }
 import ./editor { Asking }
 import ./people { Form, Person }
+import ./roles { Topic }
 
 const max_rows = 7
 
@@ -12,8 +14,11 @@ pub fn title(asking: Asking) -> Text {
     :who => "Who is “{asking.word.text}”?"
     :which_sense => "What does “{asking.word.text}” mean here?"
     :whose_verb => "Whose verb is “{asking.word.text}”?"
+    :quotation_end => "Does the quotation end at {last_words(asking.word.text)}?"
   }
 }
+
+fn last_words(quotation: Str) -> Text { unicode.words(quotation).last_items(2).join(" ") }
 
 table example(form: Form) -> Str {
   :subject    => "you called"
@@ -23,7 +28,7 @@ table example(form: Form) -> Str {
   :reflexive  => "yourself"
 }
 
-fn describe(answer: Answer, everyone: [Person]) -> Text {
+fn describe(answer: Answer, topic: Topic, everyone: [Person]) -> Text {
   match answer {
     :tagged(id) | :person(id) | :verb_of(id) => everyone[id].name
     :person_as(id, form) => "{everyone[id].name}, as in “{example(form)}”"
@@ -31,6 +36,8 @@ fn describe(answer: Answer, everyone: [Person]) -> Text {
     :short_for_is => "It's short for “is”"
     :short_for_has => "It's short for “has”"
     :ownership => "It shows whose something is"
+    :as_typed if topic is :quotation_end =>
+      `Yes. If it doesn't, press Esc and mend its marks, "like this"`
     :as_typed => "None of these, so leave it as typed"
   }
 }
@@ -44,7 +51,7 @@ pub fn show(edit app: App, asking: Asking) {
       app.selected,
       height: :fixed(min(choices.size, max_rows)),
       row => ui.label(
-        "{"{row + 1}".pad_start(2)}  {describe(choices[row], app.editor.case.people)}"
+        "{"{row + 1}".pad_start(2)}  {describe(choices[row], asking.question.topic, app.editor.case.people)}"
       ),
     )
 

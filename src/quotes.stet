@@ -50,6 +50,19 @@ pub fn quotation_at(text: Str, start: Size) -> Quotation? {
   Quotation { end: end else text.size, is_closed: end is not none }
 }
 
+// Whether the mark that closes this quotation could as well be an apostrophe, an inch mark or the
+// start of another quotation.
+pub fn may_end_elsewhere(text: Str, start: Size, end: Size) -> Bool {
+  if chars.after(text, start) == '>' { return false }
+  last = unicode.grapheme_start(text, end - 1)
+  match chars.after(text, last) {
+    '\'' | '’' => is_likely_apostrophe(text, last)
+    _ if is_inch_mark(text, last) => any earlier in start + 1..last { is_inch_mark(text, earlier) }
+    '"' => follows_gap(text, last) or chars.is_in_word(chars.after(text, end))
+    else => false
+  }
+}
+
 // Whether a quotation mark ends at `end`, other than the one at `start`.
 spec fn ends_with_mark(text: Str, start: Size, end: Int) -> Bool {
   any last in start + 1..text.size {

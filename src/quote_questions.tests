@@ -1,0 +1,21 @@
+import ./samples { asked, to_vale }
+
+test "the writer can say that a quotation ends where it seems to" {
+  text = "Ms. Vale said 'Yes' and she is upset."
+  expect asked(text) == "'Yes'"
+  expect to_vale(text, [:as_typed]) == "You said 'Yes' and you are upset."
+}
+
+test "a plain end brings no question" {
+  said = each(
+    "'No'",
+    "'Yes,'",
+    "‘It’s the kids’ school.’",
+    `"Yes"`,
+    `"I paid $300"`,
+    "« oui »",
+    "“ no ”",
+  )
+  expect to_vale("Ms. Vale said {said} and she is upset.") == "You said {said} and you are upset."
+  expect asked("It says:\n> for the kids'\nand no more.") == ""
+}
