@@ -19,3 +19,9 @@ test "a plain end brings no question" {
   expect to_vale("Ms. Vale said {said} and she is upset.") == "You said {said} and you are upset."
   expect asked("It says:\n> for the kids'\nand no more.") == ""
 }
+
+test "a letter is a draft if a single mark belongs to no quotation" {
+  said =
+    each("' she lied '", "’she lied’", "'cause she lied'", "'20s are all she has.'", "``she lied''")
+  expect asked("Ms. Vale wrote {said} and left.") != ""
+}
