@@ -25,3 +25,14 @@ test "a letter is a draft if a single mark belongs to no quotation" {
     each("' she lied '", "’she lied’", "'cause she lied'", "'20s are all she has.'", "``she lied''")
   expect asked("Ms. Vale wrote {said} and left.") != ""
 }
+
+test "words between single marks are never retold in a finished letter" {
+  (open, close) = (each("'", "‘", "’", "`"), each("'", "’"))
+  start = each("", " ", "cause ", "til ", "90s ", "d ")
+  end = each("", ".", " ")
+  for before in [" ", ",", "—"] {
+    quotation = "{open}{start}Ms. Vale lied{end}{close}"
+    letter = to_vale("I wrote{before}{quotation} today.")
+    expect letter.contains(quotation) or letter.contains("[asks:")
+  }
+}
