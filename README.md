@@ -101,6 +101,8 @@ also apostrophes, so double ones are safer.
 - If a closing mark is missing, an apostrophe after another letter, as in `o' the year`, or a lone inch
   mark can pass for it. The rest is then retold, and the letter isn't a draft.
 - A single mark opens nothing before a space or an elision such as `'90s`, and ’ never opens one.
+  The editor asks about any single mark that's left over, unless it's in a word or an elision, or follows
+  s, x, z, n, a digit or a listed name. So `'cause she lies'` is retold with no question.
 - A double mark between punctuation and a word opens an inner quotation, so `"No,"she said` isn't
   closed.
 

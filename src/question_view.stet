@@ -15,6 +15,7 @@ pub fn title(asking: Asking) -> Text {
     :which_sense => "What does “{asking.word.text}” mean here?"
     :whose_verb => "Whose verb is “{asking.word.text}”?"
     :quotation_end => "Does the quotation end at {last_words(asking.word.text)}?"
+    :stray_mark => "Is this {asking.word.text} just an apostrophe?"
   }
 }
 
@@ -36,8 +37,8 @@ fn describe(answer: Answer, topic: Topic, everyone: [Person]) -> Text {
     :short_for_is => "It's short for “is”"
     :short_for_has => "It's short for “has”"
     :ownership => "It shows whose something is"
-    :as_typed if topic is :quotation_end =>
-      `Yes. If it doesn't, press Esc and mend its marks, "like this"`
+    :as_typed if topic is :quotation_end | :stray_mark =>
+      `Yes. If not, press Esc and mark the quotation "like this"`
     :as_typed => "None of these, so leave it as typed"
   }
 }

@@ -45,7 +45,7 @@ test "a quotation's end is asked about on the screen" {
   var user = Driver.new("Ms. Vale wrote 'I went to the kids' school")
   expect user.shows("Does the quotation end at the kids'?") and user.shows("DRAFT")
   user.press(ctrl('a'))
-  expect user.shows("1  Yes. If it doesn't, press Esc")
+  expect user.shows("1  Yes. If not, press Esc")
   user.press("1")
   expect not user.shows("DRAFT")
 }

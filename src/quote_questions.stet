@@ -13,6 +13,8 @@ pub fn attach(edit sentence: Sentence, text: Str) {
     if word.role is not :literal or word.answer is not none { continue }
     if word.kind is :quotation(true) and quotes.may_end_elsewhere(text, word.start, word.end()) {
       word.role = ask(:quotation_end, [])
+    } else if word.text.char_count() == 1 and quotes.is_stray_mark(text, word.start) {
+      word.role = ask(:stray_mark, [])
     }
   }
 }

@@ -36,3 +36,8 @@ test "words between single marks are never retold in a finished letter" {
     expect letter.contains(quotation) or letter.contains("[asks:")
   }
 }
+
+test "an apostrophe that's plain brings no question, and any other can be left as it is" {
+  expect asked("In the '90s the kids' pal Jo Fox Jr.'s van wasn't callin' 'em.") == ""
+  expect to_vale("Ms. Vale is tenant o' the year.", [:as_typed]) == "You are tenant o' the year."
+}

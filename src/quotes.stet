@@ -149,16 +149,27 @@ fn double_end(text: Str, start: Size) -> Size? {
 }
 
 // An apostrophe at the start of a word may stand for missing letters, as in '90s.
-fn opens_single(text: Str, at: Size) -> Bool {
+fn is_elision(text: Str, at: Size) -> Bool {
   rest = text[past_char(text, at)..]
-  is_elision = rest.bytes is ['0'..='9', '0', 's', ..]
+  rest.bytes is ['0'..='9', '0', 's', ..]
     or ["til ", "em ", "em.", "em,", "em'", "em’", "cause "].any(word => rest.starts_with(word))
+}
+
+// Whether this is a single mark with no plain use as an apostrophe. Outside any quotation, that's a
+// sign that one was missed.
+pub fn is_stray_mark(text: Str, at: Size) -> Bool {
+  chars.after(text, at) is '\'' | '‘' | '’'
+    and not is_likely_apostrophe(text, at)
+    and not is_elision(text, at)
+}
+
+fn opens_single(text: Str, at: Size) -> Bool {
   before = chars.before(text, at)
-  if is_elision or not leads_word(text, at) { return false }
+  if is_elision(text, at) or not leads_word(text, at) { return false }
   if before.is_space() or before is '(' | '[' | '—' | '–' | '-' | ':' { return true }
 
   // After other punctuation it may close a quotation, or be the apostrophe of "Jr.'s".
-  (letters, _) = unicode.split_prefix_where(rest, chars.is_in_word)
+  (letters, _) = unicode.split_prefix_where(text[past_char(text, at)..], chars.is_in_word)
   letters.lower_ascii() is not "" | "s" | "re" | "ve" | "ll" | "d"
 }
 

@@ -39,7 +39,7 @@ pub fn Stranger.could_be(self, pronoun: Str) -> Bool {
   }
 }
 
-pub type Topic = who | which_sense | whose_verb | quotation_end
+pub type Topic = who | which_sense | whose_verb | quotation_end | stray_mark
 pub data Question { topic: Topic, choices: List<Answer> }
 
 // Leaving the word alone is always one of the choices.
