@@ -219,3 +219,12 @@ test "a finished letter has the quoted words as typed, and the rest retold" (pic
   expect written.starts_with("DRAFT")
     or written.contains("\nI wrote {quotation} and you are upset{rest}.\n")
 }
+
+test "a sentence goes on past an abbreviation that isn't listed" {
+  expect samples.to_vale("Ms. Vale, case no. 123, has no income.")
+    == "You, case no. 123, have no income."
+  expect samples.to_vale("Ms. Vale pays $800/mo. and has no heat.")
+    == "You pay $800/mo. and have no heat."
+  text = "Ms. Vale told Senator Ortiz that at 12 Oak Rd. she fell."
+  expect samples.told(:agency, text, [:person(samples.vale)]) == text.replace("she", "Ms. Vale")
+}
