@@ -1,4 +1,6 @@
 import sim
+import ./account { Answer }
+import ./chars
 import ./samples { case_of }
 
 test "a letter has a greeting and a signature" {
@@ -227,4 +229,33 @@ test "a sentence goes on past an abbreviation that isn't listed" {
     == "You pay $800/mo. and have no heat."
   text = "Ms. Vale told Senator Ortiz that at 12 Oak Rd. she fell."
   expect samples.told(:agency, text, [:person(samples.vale)]) == text.replace("she", "Ms. Vale")
+}
+
+test "no mark inside a sentence hides a verb or a second woman" (seed: u8) {
+  word = samples.invented_word(seed)
+  stop = each(
+    "{word}.",
+    "{chars.capitalize(word)}.",
+    "{word}. 12",
+    "{word}...",
+    "{word} (twice!)",
+    "{word} (why?)",
+  )
+  joined = "Ms. Vale went to {stop} and is upset."
+  answers: List<Answer> = if samples.asked(joined).is_empty() {
+    []
+  } else {
+    [:verb_of(samples.vale)]
+  }
+
+  expect samples.to_vale(joined, answers) == "You went to {stop} and are upset."
+
+  text = "Ms. Vale told Senator Ortiz that at {stop} she fell."
+  expect samples.told(:agency, text, [:person(samples.vale)]) == text.replace("she", "Ms. Vale")
+}
+
+test "a sentence that's typed with no capital keeps its own verbs" (seed: u8) {
+  subject = each("the roof", "water", "in June the roof", "3 Elm Street", "it")
+  rest = "{subject} {samples.invented_word(seed)}s and is brown."
+  expect samples.to_vale("Ms. Vale has a flat. {rest}").starts_with("You have a flat. {rest}")
 }
