@@ -24,6 +24,7 @@ None.
 - A quotation is text in double, single or angled marks, or a line that begins with `>`. One that
   isn't closed runs to the end of the account. A mark inside a listed name is part of that name.
 - Until a question about a quotation's marks is answered, the draft shows the editor's guess.
+- A sentence goes on past a period, ! or ? if a small letter or a number follows, as in "Oak Rd. and".
 - A pronoun is attached without asking if just one person who goes by it was mentioned in its own
   sentence or the one before, or else if just one was mentioned last. "It" is asked about only near
   an agency, and never as an object.

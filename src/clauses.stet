@@ -23,6 +23,15 @@ fn opens_clause(sentence: [Word], at: Int) -> Bool {
     or (lexicon.saying_verbs.has(key) and not may_be_noun(sentence, at))
     or (may_lead_to_subject(sentence, at) and looks_like_clause(sentence, next(sentence, at)))
     or phrases.leads_to_clause(sentence, at)
+    or may_end_sentence(sentence, at)
+}
+
+// The next one may have been typed with no capital.
+fn may_end_sentence(sentence: [Word], at: Int) -> Bool {
+  sentence[at].key is "." | "!" | "?"
+    and sentence.get(at + 1) is some(after)
+    and after.kind is not :punctuation
+    and not is_joint(sentence, at + 1)
 }
 
 // As in "filed a claim" and "has hearing loss", but not "will claim" or "has written".

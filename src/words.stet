@@ -250,7 +250,7 @@ fn starts_sentence(word: Word, so_far: [Word]) -> Bool {
   if word.starts_paragraph() or is_new_item { return true }
   is_capitalized = chars.is_capitalized(word.text)
   match last.kind {
-    :punctuation => last.key is "." | "!" | "?"
+    :punctuation => last.key is "." | "!" | "?" and not carries_on(word)
     :quotation(_) => is_capitalized and last.text.char_list() is [.., '.' | '!' | '?', _]
     // The period of "5 p.m." ends a sentence before "She", but not before "Monday".
     else => last.key.ends_with(".")
@@ -258,4 +258,10 @@ fn starts_sentence(word: Word, so_far: [Word]) -> Bool {
       and is_capitalized
       and (word.kind is :name or lexicon.is_function_word(word.key))
   }
+}
+
+// No list has every abbreviation, so what follows shows that "Oak Rd. and" and "no. 12" go on.
+fn carries_on(word: Word) -> Bool {
+  first = chars.after(word.text, 0)
+  unicode.is_lower(first) or (first.is_digit() and not word.gap.contains("\n"))
 }
