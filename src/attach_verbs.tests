@@ -470,3 +470,22 @@ test "whatever stands between a name's first verb and a joined one, it agrees or
     (singular, plural, "{rest} and gave up"),
   )
 }
+
+test "a verb agrees or is asked about when other words come between it and its subject" {
+  (typed, retold) = each(
+    ("very much wants an answer", "very much want an answer"),
+    ("last week was denied", "last week were denied"),
+    ("so far has no answer", "so far have no answer"),
+    ("nowadays lives alone", "nowadays live alone"),
+    ("who lives alone has no car", "who live alone have no car"),
+  )
+  text = "Ms. Vale {typed}."
+  expect to_vale(text, if asked(text).is_empty() { [] } else { [:verb_of(vale)] })
+    == "You {retold}."
+}
+
+test "a word that's no verb isn't given a verb's ending" {
+  rest = each("very rarely answer", "last wrote in May", "overspent")
+  expect to_vale("I called the Benefits Office. They {rest}.", [:person(office)])
+    .starts_with("I called the Benefits Office. It {rest}.")
+}
