@@ -1,5 +1,6 @@
 import sim
 import ./account { Answer }
+import ./letter
 import ./people { Reader }
 import ./samples { asked, everyone, invented_word, lee, office, ortiz, sam, to_vale, told, vale }
 
@@ -488,4 +489,57 @@ test "a word that's no verb isn't given a verb's ending" {
   rest = each("very rarely answer", "last wrote in May", "overspent")
   expect to_vale("I called the Benefits Office. They {rest}.", [:person(office)])
     .starts_with("I called the Benefits Office. It {rest}.")
+}
+
+const words_before_a_verb = [
+  "very much",
+  "quite often",
+  "right now",
+  "no doubt",
+  "last week",
+  "this month",
+  "the next day",
+  "every day",
+  "two weeks ago",
+  "more than once",
+  "so far",
+  "since May",
+  "when asked",
+  "as a veteran",
+  "these days",
+  "nowadays",
+  "afterwards",
+  "likewise",
+  "most days",
+]
+
+// Gives every question about one of these words to the person, and leaves the rest as typed.
+fn settled(text: Str, own: [Str], person: PersonId, reader: Reader) -> Text {
+  var sample = samples.case_of(text)
+  loop {
+    open = samples.doubts(sample)
+    word = open.first() else break
+    :in_doubt(question) = word.role else panic("it's in doubt")
+    answer = question.choices.first_where(each => each.who() == person and own.has(word.text))
+    sample.account.mark(word.marked(answer else :as_typed))
+  }
+
+  letter.join(letter.body(sample.read(), sample.people, reader))
+}
+
+test "whatever comes between a subject and its verb stays, and the verb agrees" (seed: u8) {
+  between = words_before_a_verb.get(seed % 32) else invented_word(seed)
+  (one, many, rest) = each(
+    ("is", "are", "late"),
+    ("has", "have", "no staff"),
+    ("wants", "want", "proof"),
+    ("calls", "call", "me"),
+    ("sent", "sent", "forms"),
+  )
+  expect settled("Ms. Vale {between} {one} {rest}.", [one], vale, :constituent)
+    == "You {between} {many} {rest}."
+
+  start = "I called the Benefits Office."
+  expect settled("{start} They {between} {many} {rest}.", ["They", many], office, :constituent)
+    == "{start} It {between} {one} {rest}."
 }
