@@ -35,7 +35,12 @@ the words that changed are green. Pronouns can be she, he, they, it, xe or ze, a
 The editor reads English by rules of thumb and a table of irregular verbs, so read a letter before
 you send it. NOTES.md has the smaller rules.
 
-## Five rules, and their limits
+## Six rules, and their limits
+**Words after a subject.** If anything but an adverb or an aside comes between a subject and its verb,
+the editor asks whose the verb is, as in "Ms. Vale last week was denied". It also asks before it adds
+an "s" to a word that it doesn't know as a verb, as when "they certify" becomes "it certifies".
+- The search stops at a comma or an "and", and a rare verb can be taken for a noun on the way.
+
 **Whose verb?** Take a verb that's joined on by "and", "but", "or", "nor", "yet" or a comma in a
 list, and that some letter would change. If a word that can open another clause stands between it
 and the person's last appearance as a subject, the editor asks whose it is, as it does for "needs" in

@@ -132,11 +132,11 @@ fn link(edit sentence: Sentence, at: Int, subjects: [Subject], is_sure: Bool) {
   claim if words.is_tied_together(old sentence) { words.is_tied_together(sentence) }
 
   word = sentence.get(at) else return
-  if word.role is not :literal or not is_open(word) { return }
+  if not is_open(word) { return }
   forms = inflect(word.key, subjects[0].is_plural) else return
 
   // "They put" may be in the past, and then mustn't become "Sam puts".
-  if is_sure and not verbs.is_past(word.key) {
+  if is_sure and word.role is :literal and not verbs.is_past(word.key) {
     sentence[at].role = :verb(subjects[0].at, forms)
   } else {
     ask_whose(edit sentence[at], subjects)
@@ -145,7 +145,10 @@ fn link(edit sentence: Sentence, at: Int, subjects: [Subject], is_sure: Bool) {
 
 // Whether the word could be made a verb, without going against the writer.
 fn is_open(word: Word) -> Bool {
-  word.kind is :plain and word.answer is none and not lexicon.is_function_word(word.key)
+  word.kind is :plain
+    and word.role is :literal | :in_doubt(Question { topic: :whose_verb, .. })
+    and word.answer is none
+    and not lexicon.is_function_word(word.key)
 }
 
 // Adds to the choices, if this is already being asked.
@@ -163,9 +166,7 @@ fn ask_whose(edit word: Word, subjects: [Subject]) {
 fn ask_if_changed(edit sentence: Sentence, at: Int, subjects: [Subject], people: [Person]) {
   claim if words.is_tied_together(old sentence) { words.is_tied_together(sentence) }
 
-  if sentence[at].role is :literal | :in_doubt(Question { topic: :whose_verb, .. })
-      and is_open(sentence[at])
-      and may_change(sentence, at, subjects, people) {
+  if is_open(sentence[at]) and may_change(sentence, at, subjects, people) {
     ask_whose(edit sentence[at], subjects.reversed())
   }
 }
@@ -252,11 +253,33 @@ fn attach_main_verb(edit sentence: Sentence, subject: Subject, people: [Person])
         )
       }
     }
-  } else if key.bytes is ['a'..='z', ..] {
+  } else if verbs.is_finite(key) or ends_as_verb(key) {
     is_sure = verbs.is_finite(key)
       or not sentence[subject.at].is_name()
       or not follows_noun(sentence, subject.at)
     link(edit sentence, at, [subject], is_sure)
+  } else if not verbs.rare_pasts.has(key) {
+    ask_about_unclear_verb(edit sentence, at, subject, people)
+  }
+}
+
+fn ends_as_verb(key: Str) -> Bool {
+  key.bytes is ['a'..='z', ..]
+    and verbs.has_s_ending(key)
+    and not lexicon.adverbs_in_s.has(key)
+    and not lexicon.spans_of_time.has(key)
+}
+
+// The word at `start` may be a verb that isn't listed, as in "they certify", or may only lead to
+// one, as in "they very rarely answer".
+fn ask_about_unclear_verb(edit sentence: Sentence, start: Int, subject: Subject, people: [Person]) {
+  claim if words.is_tied_together(old sentence) { words.is_tied_together(sentence) }
+
+  first = sentence.get(start) else return
+  if first.kind is :ending or first.key is ")" | ":" { return }
+  if first.key.bytes is ['a'..='z', ..] { ask_if_changed(edit sentence, start, [subject], people) }
+  for verb in phrases.delayed_verbs(sentence, subject.at, start) {
+    ask_if_changed(edit sentence, verb, [subject], people)
   }
 }
 

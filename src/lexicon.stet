@@ -61,9 +61,10 @@ pub fn is_function_word(word: Str) -> Bool {
 }
 
 const plain_adverbs = word_set("""
-  again almost alone already also always anymore anyway away earlier either even ever first further here
-  however indeed instead just later maybe meanwhile neither nevertheless never nonetheless not now often once
-  perhaps please rather seldom sometimes soon still then therefore thus today tomorrow tonight too twice yesterday
+  afterward afterwards again almost alone already also always anymore anyway anyways away earlier either even
+  ever first further here however indeed instead just later maybe meanwhile neither nevertheless never
+  nonetheless not now nowadays often oftentimes once perhaps please rather seldom sometimes soon still then
+  therefore thus today tomorrow tonight too twice yesterday
   """)
 
 const not_adverbs = word_set(
@@ -76,7 +77,7 @@ pub fn is_adverb(word: Str) -> Bool {
 
 // These say when or where, though they end as a verb would.
 pub const adverbs_in_s = word_set("""
-  afternoons afterwards downstairs evenings fridays indoors mondays mornings outdoors overseas
+  afternoons downstairs evenings fridays indoors mondays mornings outdoors overseas
   saturdays sundays thursdays tuesdays upstairs wednesdays weekdays weekends
   """)
 

@@ -20,6 +20,14 @@ pub fn joints(sentence: [Word]) -> Map<Int, Int> {
   found
 }
 
+// The words that could be a subject's first verb, where a phrase at `start` comes before it, as in
+// "Ms. Vale last week was denied".
+pub fn delayed_verbs(sentence: [Word], subject: Size, start: Size) -> List<Int> {
+  var end = start
+  while end < sentence.size and not is_joint(sentence, end) { end += 1 }
+  verbs_in_phrase(sentence[..end], subject, start)
+}
+
 // Whether just a phrase such as "in June" stands between this joint and a form of "be", "have" or
 // "do", so that the verb has no subject of its own.
 pub fn is_plainly_joined(sentence: [Word], joint: Int, verb: Int) -> Bool {
