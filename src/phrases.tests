@@ -214,3 +214,15 @@ test "each person whose verb it may be is offered" {
 }
 
 expect finished("Ms. Vale is 80 and no longer drives.") == "You are 80 and no longer drive."
+
+test "a verb is still joined after a time with no preposition, or after so" {
+  (typed, retold) = each(
+    ("last week was denied", "last week were denied"),
+    ("the next day was denied", "the next day were denied"),
+    ("so is in debt", "so are in debt"),
+  )
+  expect finished("Ms. Vale called and {typed}.") == "You called and {retold}."
+}
+
+expect finished("This morning Ms. Vale, a veteran, called and is upset.")
+  == "This morning you, a veteran, called and are upset."
