@@ -226,3 +226,22 @@ test "a verb is still joined after a time with no preposition, or after so" {
 
 expect finished("This morning Ms. Vale, a veteran, called and is upset.")
   == "This morning you, a veteran, called and are upset."
+
+test "after any such time, a verb agrees or is asked about, and never changes unasked" {
+  lead = each("last", "next", "this", "that", "every", "the next", "the following", "the same")
+  time = each("week", "morning", "Monday", "June")
+  start = "called {sim.one_of(["and", "but", "and then"])} {lead} {time}"
+  expect finished("Ms. Vale {start} was denied.") == "You {start} were denied."
+  expect to_vale("Ms. Vale {start} was hard.").starts_with("You {start} was hard.")
+  expect to_vale("Ms. Vale {start} the claim was denied.") == "You {start} the claim was denied."
+}
+
+test "an aside never hides a verb from a name that may be its subject" {
+  start = each("This morning", "Records show", "When the check stopped")
+  aside = each(", a veteran,", " (case 12)", " - my client -", ", 82,")
+  (typed, retold) = each(("is upset", "are upset"), ("called and is upset", "called and are upset"))
+  expect finished("{start} Ms. Vale{aside} {typed}.") == "{start} you{aside} {retold}."
+  expect asked("The landlord evicted Ms. Vale{aside} and has left.") == ""
+}
+
+expect to_vale("Ms. Vale is ill and so is Mr. Lee.") == "You are ill and so is Mr. Lee."
