@@ -16,8 +16,8 @@ None.
    the roof leaks and needs repair", since a question at every "and the" would be too many.
 9. A joined verb agrees with "you", or is asked about and leaves the letter a draft, whatever comes
    before a name that has a verb straight after it, unless that's a preposition. So does one after a
-   phrase that begins with a preposition or "as", ends in "later" or "ago", or is "so far". README.md
-   has the limits.
+   phrase that begins with a preposition or "as", ends in "later" or "ago", or is "so", "so far" or a
+   time such as "last week". README.md has the limits.
 10. A letter with an open question, or with a quotation that isn't closed, begins with DRAFT.
 
 ## Other rules

@@ -63,8 +63,7 @@ upset", and the editor asks in "This morning Ms. Vale called and wants an update
 - It also asks where you'd have no doubt: "Evicting Ms. Vale violated the lease and was illegal".
 - A name straight after a preposition is no subject: "The check for Ms. Vale bounced and was
   returned". The "like" of "It looks like Ms. Vale paid" isn't a preposition.
-- Adverbs may come between the name and its verb, but an aside may not. So "This morning Ms. Vale, a
-  veteran, called and is upset" stays as typed, with no question. Put a comma after "morning".
+- Adverbs or an aside may come between the name and its verb: "This morning Ms. Vale, a veteran, called".
 - A verb with no tense doesn't count: "helped Ms. Vale apply and was kind". Nor does a rare verb that
   could be a thing that's given, as "letters" is in "sent Ms. Vale letters".
 - Someone who begins a new clause takes the verbs that follow: "called and Mr. Lee answered and is
@@ -72,15 +71,16 @@ upset", and the editor asks in "This morning Ms. Vale called and wants an update
 
 **A phrase before a joined verb.** A verb is still joined when a phrase stands between it and the
 "and", "but" or the like, if that phrase begins with a preposition or "as", ends in "later" or "ago",
-or is "so far" or "no longer". The verb agrees, or is asked about. If the phrase may hold a subject of
+or is "so", "so far", "no longer" or a time such as "last week" or "the next day".
+The verb agrees, or is asked about. If the phrase may hold a subject of
 its own, the verb is never changed without a question.
 - Only "is", "was", "has", "does" and their other forms agree unasked, and only after a plain phrase
   such as "in June", "two weeks later" or "as a result". The editor asks about the rest. A verb
   straight after a comma, as in "and, despite the delay, was approved", goes by the first rule.
 - Where a subject plainly follows, as in "and in June the claim was denied", the verb stays as typed
   with no question. Where that's less plain it asks: "and at the hearing the judge was rude".
-- After any other phrase the verb stays as typed, with no question: "and last week was denied", "and
-  the next day was denied", "and so is in debt". Name the person again, or use Ctrl-F.
+- After any other phrase the verb stays as typed, with no question: "and very much wants a
+  reply", "and three times was turned away". Name the person again, or use Ctrl-F.
 - A rare verb can be taken for a noun here too, mostly at the end of a clause: "and after the hearing
   shivers".
 

@@ -78,10 +78,10 @@ pub fn attach(edit sentence: Sentence, people: [Person]) {
         link(edit sentence, next(sentence, at), [subject], is_sure: false)
       }
 
-      if not possible_subjects.includes(sentence, at) { continue }
+      verb = possible_subjects.verb_of(sentence, at) else continue
       subjects.push(Subject { ..subject, is_sure: false })
       if not possible_subjects.ends_longer_subject(sentence, at) {
-        ask_if_changed(edit sentence, verb_position(sentence, at), [subject], people)
+        ask_if_changed(edit sentence, verb, [subject], people)
       }
     }
   }
@@ -98,7 +98,7 @@ fn is_named_in_passing(sentence: [Word], subject: Subject) -> Bool {
   at = verb_position(sentence, subject.at)
   key = key_at(sentence, at)
   if is_aside_mark(key) {
-    return before == "," or verb_after_aside(sentence, at) is none
+    return before == "," or clauses.verb_after_aside(sentence, at) is none
   }
 
   if lexicon.prepositions.has(key) {
@@ -235,7 +235,7 @@ fn attach_main_verb(edit sentence: Sentence, subject: Subject, people: [Person])
   at = verb_position(sentence, subject.at)
   key = key_at(sentence, at)
   if is_aside_mark(key) and key != ")" {
-    if verb_after_aside(sentence, at) is some(verb) {
+    if clauses.verb_after_aside(sentence, at) is some(verb) {
       is_sure = key_at(sentence, subject.at - 1) != ","
         and not (aside_may_go_on(sentence, verb)
           and may_be_anothers_verb(sentence, verb, [subject], people))
@@ -287,26 +287,11 @@ fn follows_noun(sentence: [Word], at: Size) -> Bool {
   syntax.could_start_noun(sentence, previous(sentence, at))
 }
 
-// As in "Ms. Vale, a veteran, has". There's no aside in "her landlord, Mr. Lee, has".
-fn verb_after_aside(sentence: [Word], opener: Int) -> Int? {
-  if verbs.is_auxiliary(key_at(sentence, next(sentence, opener))) { return none }
-  for closer in opener + 1..sentence.size {
-    if ends_aside(sentence, closer) { return next(sentence, closer) }
-  }
-
-  none
-}
-
 // As it does past "needs" in "Ms. Vale, whose car stalls, needs oil and is old, has called".
 fn aside_may_go_on(sentence: [Word], verb: Size) -> Bool {
   rest = sentence[verb..]
   list_end = rest.find_where(word => lexicon.conjunctions.has(word.key)) else return false
-  any closer in list_end..rest.size { ends_aside(rest, closer) }
-}
-
-fn ends_aside(sentence: [Word], closer: Int) -> Bool {
-  sentence[closer].key is "," | ")" | "—" | "–" | "-"
-    and is_known_verb(sentence, next(sentence, closer))
+  any closer in list_end..rest.size { clauses.ends_aside(rest, closer) }
 }
 
 fn attach_joined_verb(edit sentence: Sentence, at: Size, subjects: [Subject], people: [Person]) {
@@ -473,15 +458,11 @@ fn last_appearance(sentence: [Word], subject: Subject) -> Int {
   own_relative(sentence, subject) else subject.at
 }
 
-fn is_known_verb(sentence: [Word], at: Int) -> Bool {
-  is_verb_at(sentence, at) or takes_object(sentence, at)
-}
-
 // Judges the word after a joint. One such as "certifies" isn't a listed verb, but "forms and
 // letters" is just two nouns.
 fn reads_as_verb(sentence: [Word], at: Size) -> Bool {
   joint = previous(sentence, at)
-  is_known_verb(sentence, at)
+  clauses.is_known_verb(sentence, at)
     or (verbs.has_s_ending(sentence[at].key)
       and key_at(sentence, joint) != ","
       and key_at(sentence, joint - 1) != ","
@@ -523,7 +504,8 @@ fn attach_further_verb(edit sentence: Sentence, at: Size, subjects: [Subject], p
   }
 
   // A noun can only be joined to another noun, so "works" is a verb after "lives alone and".
-  may_be_noun = (not is_known_verb(sentence, at) or lexicon.also_nouns.has(verbs.base_of(key)))
+  may_be_noun = (not clauses.is_known_verb(sentence, at)
+      or lexicon.also_nouns.has(verbs.base_of(key)))
     and not takes_object(sentence, at)
     and sentence[previous(sentence, joint)].role is not :verb(..)
   has_rival = is_nested or has_another_clause(sentence, last_appearance(sentence, nearest), at)

@@ -132,3 +132,22 @@ pub fn is_joined_to_verb(sentence: [Word], opener: Int, at: Int) -> Bool {
 
   verb < at and has_subject and is_list_of_words and not is_verb_at(sentence, next(sentence, at))
 }
+
+// As in "Ms. Vale, a veteran, has". There's no aside in "her landlord, Mr. Lee, has".
+pub fn verb_after_aside(sentence: [Word], opener: Int) -> Int? {
+  if verbs.is_auxiliary(key_at(sentence, next(sentence, opener))) { return none }
+  for closer in opener + 1..sentence.size {
+    if ends_aside(sentence, closer) { return next(sentence, closer) }
+  }
+
+  none
+}
+
+pub fn ends_aside(sentence: [Word], closer: Int) -> Bool {
+  sentence[closer].key is "," | ")" | "—" | "–" | "-"
+    and is_known_verb(sentence, next(sentence, closer))
+}
+
+pub fn is_known_verb(sentence: [Word], at: Int) -> Bool {
+  is_verb_at(sentence, at) or takes_object(sentence, at)
+}

@@ -118,13 +118,21 @@ fn phrase_after(sentence: [Word], joint: Int) -> Int? {
   if time_phrases.end(sentence, start) is not none { return start }
 
   // There's no list in "called, as the rent is late".
-  is_phrase = is_preposition(key_at(sentence, start)) or end_of_later(sentence, start) is not none
+  is_phrase =
+    is_preposition(key_at(sentence, start)) or end_of_bare_phrase(sentence, start) is not none
   if is_phrase and not (is_comma and is_lone_comma(sentence, joint)) { start } else { none }
 }
 
-// The position just past "three visits later" or "not long ago".
-fn end_of_later(sentence: [Word], start: Int) -> Int? {
+// The position just past a phrase with no preposition, such as "three visits later" or "last week".
+fn end_of_bare_phrase(sentence: [Word], start: Int) -> Int? {
   if is_verb_at(sentence, start) { return none }
+  if time_phrases.bare_end(sentence, start) is some(end) { return end }
+
+  // The subject comes last in "and so is Mr. Lee".
+  if key_at(sentence, start) == "so" and is_verb_at(sentence, next(sentence, start)) {
+    return if sentence.get(start + 2)?.role is some(:mention(_)) { none } else { start + 1 }
+  }
+
   for at in start..sentence.size {
     if sentence[at].key is "later" | "ago" { return at + 1 }
     if is_joint(sentence, at) or is_auxiliary_at(sentence, at) { break }
@@ -134,14 +142,14 @@ fn end_of_later(sentence: [Word], start: Int) -> Int? {
 }
 
 fn possible_verbs(sentence: [Word], joint: Int, start: Int) -> List<Int> {
-  if time_phrases.end(sentence, start) is some(end) {
+  if (time_phrases.end(sentence, start) else time_phrases.bare_end(sentence, start)) is some(end) {
     after = word_after(sentence, end - 1)
     if is_verb_after_time(sentence, after) { return [after] }
 
     // The phrase goes on in "on the day she called".
     if starts_subject(sentence, after) and key_at(sentence, start + 1) != "the" { return [] }
   } else if not is_preposition(sentence[start].key) {
-    after = word_after(sentence, (end_of_later(sentence, start) else return []) - 1)
+    after = word_after(sentence, (end_of_bare_phrase(sentence, start) else return []) - 1)
     return if may_be_verb(sentence, joint, after) { [after] } else { [] }
   }
 

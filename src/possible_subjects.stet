@@ -7,8 +7,17 @@ import ./syntax { is_verb_at, key_at, previous }
 import ./verbs
 import ./words { Word }
 
-pub fn includes(sentence: [Word], name: Size) -> Bool {
-  not follows_preposition(sentence, name) and has_verb_after(sentence, name)
+// The position of the verb whose subject it may be.
+pub fn verb_of(sentence: [Word], name: Size) -> Int? {
+  if follows_preposition(sentence, name) { return none }
+  at = syntax.verb_position(sentence, name)
+  if has_verb_after(sentence, name) { return at }
+
+  // There's no aside in "evicted Ms. Vale, changed the locks, sold the car".
+  is_aside = syntax.is_aside_mark(key_at(sentence, at))
+    and not clauses.is_joint(sentence, at + 1)
+    and not clauses.could_be_verb(sentence, syntax.next(sentence, at))
+  if is_aside { clauses.verb_after_aside(sentence, at) } else { none }
 }
 
 // "Like" isn't a preposition in "It looks like Ms. Vale paid".

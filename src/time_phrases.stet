@@ -49,3 +49,11 @@ pub fn end(sentence: [Word], start: Int) -> Int? {
   if not has_preposition { return none }
   if is_number(key_at(sentence, at + 1)) { at + 2 } else { at + 1 }
 }
+
+// The position just past "last week" or "the next day". That may be a subject, unlike those above.
+pub fn bare_end(sentence: [Word], start: Int) -> Int? {
+  at = if key_at(sentence, start) == "the" { start + 1 } else { start }
+  is_lead = key_at(sentence, at) is "last" | "next" | "this" | "that" | "each" | "every"
+    | "following" | "same"
+  if is_lead and is_time(key_at(sentence, at + 1)) { at + 2 } else { none }
+}
