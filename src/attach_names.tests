@@ -153,3 +153,29 @@ test "a verb agrees with your office, or with you, whichever it goes with" {
   expect letter.write(sample, :agency).contains(retold)
   expect letter.write(sample, :legislator).contains(text)
 }
+
+// The letter to someone with this name, once each question is answered with its first choice.
+fn told_as(name: Str, pronouns: Str, reader: Reader, text: Str) -> Text {
+  var sample = case_of(text)
+  sample.people[reader.id] = person(name, pronouns)
+  loop {
+    open = samples.doubts(sample)
+    word = open.first() else break
+    :in_doubt(question) = word.role else panic("it's in doubt")
+    sample.account.mark(word.marked(question.choices[0]))
+  }
+
+  letter.join(letter.body(sample.read(), sample.people, reader))
+}
+
+test "a title or a first name goes with the rest of the name" {
+  (listed, typed) = each(
+    ("Maria Ortiz", "Sen. Maria Ortiz"),
+    ("Maria Ortiz", "Congresswoman Maria Ortiz"),
+    ("Maria Ortiz", "Maria L. Ortiz"),
+    ("Senator Ortiz", "State Senator Ortiz"),
+    ("Senator Ortiz", "U.S. Senator Ortiz"),
+    ("Senator Ortiz", "Maria Ortiz"),
+  )
+  expect told_as(listed, "she", :legislator, "{typed} has written.") == "You have written."
+}
