@@ -1,4 +1,5 @@
 import sim
+import ./chars
 import ./letter
 import ./people { Person, Reader }
 import ./samples { asked, case_of, everyone, invented_word, office, person, to_vale, told, vale }
@@ -178,4 +179,31 @@ test "a title or a first name goes with the rest of the name" {
     ("Senator Ortiz", "Maria Ortiz"),
   )
   expect told_as(listed, "she", :legislator, "{typed} has written.") == "You have written."
+}
+
+test "no part of a longer name is left beside you" (seed: u8) {
+  given = chars.capitalize(invented_word(seed))
+  title = each("", "Ms. ", "Mx ", "Dr. ", "Miss ", "Rep. ", "State Senator ", "Councilwoman ")
+  (listed, typed) = each(
+    ("{given} Hill", "{given} Hill"),
+    ("{given} Hill", "{given} Q. Hill"),
+    ("{given} Hill", "{given} Ann Hill"),
+    ("Ms. Hill", "{given} Hill"),
+  )
+  (before, you) =
+    sim.one_of([("", "You"), ("Today ", "you"), ("On Monday ", "you"), ("I hear ", "you")])
+  expect told_as(listed, "she", :constituent, "{before}{title}{typed} has left.")
+    == "{before}{you} have left."
+}
+
+test "an unknown title is asked about, and no other word is taken into a name" (seed: u8) {
+  other = chars.capitalize(invented_word(seed))
+  var sample = case_of("I wrote to {other} Jo Hill.")
+  sample.people[vale] = person("Jo Hill", "she")
+  expect letter.write(sample, :constituent).starts_with("DRAFT")
+
+  before = each("Call", "Evicting", "Thankfully", "In May", "With", "I told Mr. Lee")
+  name = each("Hill", "Jo Hill")
+  expect told_as("Jo Hill", "she", :constituent, "{before} {name}.") == "{before} you."
+  expect to_vale("In {other} Ms. Vale has a flat.") == "In {other} you have a flat."
 }
