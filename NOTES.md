@@ -29,6 +29,8 @@ None.
   sentence or the one before, or else if just one was mentioned last. "It" is asked about only near
   an agency, and never as an object.
 - Part of a name, or a name of one word, is asked about unless it was tagged.
+- So is a name with more before it than is listed, such as "Sen. Maria Ortiz" or "Dana M. Vale", even if
+  it was tagged. All of it then becomes "you".
 - A word that the writer leaves as typed is the same in every letter, whatever rules 2, 3 and 5 say.
   If it's an ending such as 's, so is the name or pronoun before it.
 - A word that the writer has called a verb stays one, even if someone later states it as a pronoun.

@@ -2,6 +2,7 @@
 import ./account { Answer }
 import ./chars
 import ./lexicon
+import ./names
 import ./people { Form, Person, PersonId, Reader }
 import ./roles { Mention, Role, ask }
 import ./syntax { key_at }
@@ -49,6 +50,7 @@ fn form_of(sentence: [Word], at: Size) -> Form {
 fn is_in_longer_phrase(sentence: [Word], at: Size, person: Person) -> Bool {
   before = key_at(sentence, at - 1)
   if lexicon.determiners.has(before) or lexicon.person_noun(before) is not none { return true }
+  if follows_unknown_title(sentence, at) { return true }
 
   after = sentence.get(at + 1) else return false
   is_noun = after.kind is :plain
@@ -58,4 +60,13 @@ fn is_in_longer_phrase(sentence: [Word], at: Size, person: Person) -> Bool {
   if not is_noun { return false }
   if not person.goes_by("it") { return chars.is_capitalized(after.text) }
   not verbs.is_finite(after.key) or verbs.is_auxiliary(key_at(sentence, at + 2))
+}
+
+// As in "Selectman Jo Hill", which can't be told from "In Salem Jo Hill".
+fn follows_unknown_title(sentence: [Word], at: Size) -> Bool {
+  sentence.get(at - 1) is some(before)
+    and before.kind is :plain | :possible_name
+    and names.could_lead(before.text)
+    and names.could_be_led(sentence[at].text)
+    and not sentence[at].gap.contains("\n")
 }

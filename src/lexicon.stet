@@ -7,6 +7,15 @@ pub const titles = word_set(
   "mr ms mrs mx miss dr prof rev sen rep hon gov sgt lt senator representative judge officer"
 )
 
+// Nothing that comes before one of these is part of the name.
+pub const first_titles = word_set("mr ms mrs mx miss")
+
+// More words that stand before a name as a title does, or before a title.
+pub const offices = word_set("""
+  alderman alderwoman assemblyman assemblymember assemblywoman congressman congresswoman councillor
+  councilman councilmember councilor councilwoman delegate doctor honorable mayor state u.s
+  """)
+
 pub const abbreviations =
   word_set("approx apt aug ave co dec dept etc feb inc jan jr nov oct sept sr st vs")
 
@@ -74,6 +83,8 @@ const not_adverbs = word_set(
 pub fn is_adverb(word: Str) -> Bool {
   plain_adverbs.has(word) or (word.ends_with("ly") and not not_adverbs.has(word))
 }
+
+pub const names_in_ly = word_set("beverly billy carly emily holly kelly kimberly lily molly sally")
 
 // These say when or where, though they end as a verb would.
 pub const adverbs_in_s = word_set("""

@@ -3,10 +3,11 @@ import unicode
 import ./chars
 import ./lexicon
 import ./people { Person, PersonId }
+import ./verbs
 
 // One way in which a name may be written. "Ms. Vale" is certain, but "Vale", "Mr. Vale" and a name
 // of one word, such as "May", could be someone or something else.
-pub data Spelling { text: Text, person: PersonId, is_certain: Bool }
+pub data Spelling { text: Text, person: PersonId, is_certain: Bool, is_part: Bool = false }
 
 // Returns how many bytes this takes at the start of the text, if it's there. In pasted text, a line
 // may break in the middle of a name.
@@ -27,6 +28,29 @@ pub fn Spelling.size_in(self, text: Str) -> Size? {
 
 pub fn without_article(name: Str) -> Str { name.trim_prefix("the ").trim_prefix("The ") }
 
+pub fn is_title(word: Str) -> Bool {
+  key = word.lower_ascii().trim_suffix(".")
+  chars.is_capitalized(word) and (lexicon.titles.has(key) or lexicon.offices.has(key))
+}
+
+// Whether this word could be a title or a first name, if a name came next.
+pub fn could_lead(word: Str) -> Bool {
+  key = unicode.lower(word)
+  is_ordinary = lexicon.is_function_word(key)
+    or lexicon.dates.has(key)
+    or (lexicon.is_adverb(key) and not lexicon.names_in_ly.has(key))
+    or verbs.is_finite(key)
+    or verbs.is_gerund(key)
+    or key == "dear"
+  is_title(word) or (chars.is_capitalized(word) and not is_ordinary)
+}
+
+// Whether the word before this name could be part of it, as it can't before "Ms. Vale".
+pub fn could_be_led(name: Str) -> Bool {
+  (first, _) = unicode.split_prefix_where(name, chars.is_in_word)
+  first.lower_ascii() != "the" and not lexicon.first_titles.has(first.lower_ascii())
+}
+
 // Lists the longest spellings first, and of two that are alike, the certain one.
 pub fn spellings(people: [Person]) -> List<Spelling> {
   var all = List<Spelling>()
@@ -45,7 +69,7 @@ pub fn spellings(people: [Person]) -> List<Spelling> {
     }
 
     for text in shortenings(parts, is_organization: person.goes_by("it") or full != person.name) {
-      all.push(Spelling { text, person: id, is_certain: false })
+      all.push(Spelling { text, person: id, is_certain: false, is_part: true })
     }
   }
 

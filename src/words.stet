@@ -26,6 +26,8 @@ pub data Word {
 
 pub type Sentence = List<Word>
 
+const max_leading_words = 4  // as in "State Senator Maria L. Ortiz"
+
 pub fn Word.end(self) -> Size { @start + @text.size }
 pub fn Word.is_name(self) -> Bool { @kind is :name | :possible_name }
 
@@ -171,14 +173,16 @@ fn read_word(text: Str, start: Size, spellings: [Spelling]) -> (Kind, Size, List
   }
 
   if ending_size(text, start) is some(size) { return (:ending, start + size, []) }
-  if name_at(text, start, spellings) is some(name) { return name }
+  if longest_name_at(text, start, spellings) is some(name) { return name }
   first = chars.after(text, start)
   if not chars.is_in_word(first) { return (:punctuation, start + first.utf8_size(), []) }
+  (:plain, plain_end(text, start), [])
+}
 
-  var end = start + first.utf8_size()
+fn plain_end(text: Str, start: Size) -> Size {
+  var end = start + chars.after(text, start).utf8_size()
   while not is_word_end(text, end) { end += chars.after(text, end).utf8_size() }
-  if chars.after(text, end) == '.' and is_abbreviation(text[start..end]) { end += 1 }
-  (:plain, end, [])
+  if chars.after(text, end) == '.' and is_abbreviation(text[start..end]) { end + 1 } else { end }
 }
 
 // A hyphenated word, an address such as her@example.org, and "she/her" are each one word.
@@ -217,6 +221,37 @@ fn name_at(text: Str, start: Size, spellings: [Spelling]) -> (Kind, Size, List<P
     start + (try best.size_in(rest)),
     named,
   )
+}
+
+// A name can be longer than it's listed, as in "Sen. Maria Ortiz", "Dana M. Vale" and "the County
+// Benefits Office". It may then be somebody else's.
+fn longest_name_at(text: Str, start: Size, spellings: [Spelling]) -> (Kind, Size, List<PersonId>)? {
+  claim result is not some((:quotation(_), _, _))
+
+  var longest = name_at(text, start, spellings)
+  if longest is some((:name, _, _)) { return longest }
+
+  has_article = text[start..].starts_with("the ") or text[start..].starts_with("The ")
+  var at = if has_article { start + 4 } else { start }
+  var are_titles = true
+  for _ in 0..max_leading_words {
+    if not unicode.is_upper(chars.after(text, at)) { break }
+    lead = text[at..plain_end(text, at)]
+    gap = leading_space(text[at + lead.size..])
+    are_titles = are_titles and names.is_title(lead)
+    at += lead.size + gap.size
+    is_new_line = gap.contains("\n") and not (are_titles and gap.count("\n") == 1)
+    if gap.is_empty() or is_new_line or not names.could_lead(lead) { break }
+    if not names.could_be_led(text[at..]) { break }
+
+    (_, end, named) = name_at(text, at, spellings) else continue
+    is_part = spellings.any(each => each.is_part and each.text == text[at..end])
+    if (has_article or are_titles or is_part) and end > (longest?.1 else start) {
+      longest = (:possible_name, end, named)
+    }
+  }
+
+  longest
 }
 
 fn named_in(quotation: Str, spellings: [Spelling]) -> List<PersonId> {
