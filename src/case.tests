@@ -37,3 +37,10 @@ test "a name that's broken across lines is renamed too" {
   sample.update_person(vale, person("Ms. Hill", "she"))
   expect sample.account.text == "I met Ms. Hill."
 }
+
+test "a short name that was said to be theirs still is after a rename" {
+  var sample = case_of("Senator Ortiz wrote.\n\nVale has sent her form.", [:person(vale)])
+  sample.update_person(vale, person("Ms. Hill", "she"))
+  expect sample.told(:constituent) == "Senator Ortiz wrote.\n\nYou have sent your form."
+  expect sample.told(:legislator) == "You wrote.\n\nMs. Hill has sent her form."
+}
