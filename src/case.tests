@@ -44,3 +44,35 @@ test "a short name that was said to be theirs still is after a rename" {
   expect sample.told(:constituent) == "Senator Ortiz wrote.\n\nYou have sent your form."
   expect sample.told(:legislator) == "You wrote.\n\nMs. Hill has sent her form."
 }
+
+test "renaming someone changes nothing that they're told, and leaves no old name" {
+  typed = each("Dana Vale", "DANA VALE", "dana vale", "Dana", "Vale", "Ms. Vale", "Dr. Dana Vale")
+  name = each("Dana Hill", "Jo Vale", "Ms. Hill", "Jo")
+  var sample = case_of("Senator Ortiz wrote.\n\nToday {typed} has sent her form.")
+  sample.people[vale] = person("Dana Vale", "she")
+  if samples.doubts(sample).first() is some(word) {
+    sample.account.mark(word.marked(:person(vale)))
+  }
+
+  sample.update_person(vale, person(name, "she"))
+
+  expect sample.told(:constituent) == "Senator Ortiz wrote.\n\nToday you have sent your form."
+  expect samples.doubts(sample).is_empty()
+  for part in ["dana", "vale"] {
+    is_kept = name.lower_ascii().contains(part)
+    expect is_kept or not sample.told(:agency).lower_ascii().contains(part)
+  }
+}
+
+test "renaming someone leaves a name that was said to be somebody else's" {
+  var sample = case_of("I met Ms. Vale.")
+  sample.account.mark(sample.read()[0][2].marked(each(:person(lee), :person(sam))))
+  sample.update_person(vale, person("Ms. Hill", "she"))
+  expect sample.account.text == "I met Ms. Vale."
+}
+
+test "a whole name after a title is renamed before it's been asked about" {
+  var sample = case_of("I met Dr. Sam Jones.")
+  sample.update_person(sam, person("Sam Hill", "they"))
+  expect sample.account.text == "I met Sam Hill."
+}
