@@ -49,8 +49,9 @@ None.
   subject. The editor asks in "Ms. Vale called the bank and Mr. Lee and is upset".
 - In "a friend of her called", the editor asks which kind of "her" it is.
 - Words keep their order, except that `"No," says Ms. Vale` becomes `"No," you say`.
-- Renaming someone rewrites their whole name in the account, outside quotations. Removing someone
-  leaves their words as typed. The three readers can't be removed, and no two people share a name.
+- Renaming someone rewrites their whole name in the account, with any title before it, outside
+  quotations. So it does a short name that was said to be theirs, if the new name doesn't cover it.
+- Removing someone leaves their words as typed. The three readers can't be removed, and no two people share a name.
 - A letter has a greeting and a signature. The agency's and the legislator's begin with "Re:" and
   the constituent's name.
 - A draft is saved like any other letter, with the doubtful words as typed.

@@ -1,6 +1,5 @@
 // A case is one account and the people in it. Its letters are worked out from those alone.
 import json { Json }
-import unicode
 import ./account { Account, Answer, Mark }
 import ./attach_endings
 import ./attach_names
@@ -81,18 +80,26 @@ fn Case.pin_pronouns(edit self, id: PersonId) {
   }
 }
 
-// Rewrites each use of the whole name. A quotation isn't a name, so it keeps the old one.
+// Rewrites each use of the whole name, and any other name for them that the new one doesn't cover.
+// A quotation isn't a name, so it keeps the old one.
 fn Case.rename(edit self, id: PersonId, name: Str) {
   sentences = @read()
-  old_name = unicode.lower(names.without_article(@people[id].name))
+  old_name = @people[id].name
+  var renamed = copy @people
+  renamed[id].name = name
+  covered = name_spans(words.split(@account, renamed))
   for sentence in reverse sentences {
     for at, word in reverse sentence {
-      is_theirs =
-        word.named == [id] and (word.kind is :name or (word.is_name() and word.answer is not none))
-      if not is_theirs
-          or not unicode.lower(unicode.words(word.text).join(" ")).ends_with(old_name) {
-        continue
+      if not word.is_name() { continue }
+      said = word.answer?.who()
+      is_whole = word.named == [id] and names.ends_with_name(word.text, old_name)
+      is_rewritten = match said {
+        some(person) => person == id and (is_whole or not covered.has((word.start, word.end())))
+        // A name of one word, such as "May", may not be a name at all.
+        none => is_whole and (word.kind is :name or names.without_article(old_name).contains(" "))
       }
+
+      if not is_rewritten { continue }
 
       text: Text = if at == 0 { chars.capitalize(name) } else { name }
       @account.replace(word.start, word.end(), text)
@@ -103,6 +110,17 @@ fn Case.rename(edit self, id: PersonId, name: Str) {
       })
     }
   }
+}
+
+fn name_spans(sentences: [Sentence]) -> Set<(Size, Size)> {
+  var spans = Set<(Size, Size)>()
+  for sentence in sentences {
+    for word in sentence {
+      if word.is_name() { spans.add((word.start, word.end())) }
+    }
+  }
+
+  spans
 }
 
 // Their name stays in the text, and their pronouns are left as typed, so as not to pass to others.

@@ -28,6 +28,13 @@ pub fn Spelling.size_in(self, text: Str) -> Size? {
 
 pub fn without_article(name: Str) -> Str { name.trim_prefix("the ").trim_prefix("The ") }
 
+// Whether what was typed ends with all of this name, however it's written.
+pub fn ends_with_name(typed: Str, name: Str) -> Bool {
+  " {plainly(typed)}".ends_with(" {plainly(without_article(name))}")
+}
+
+fn plainly(name: Str) -> Text { unicode.name_key(unicode.words(name).join(" ")) }
+
 pub fn is_title(word: Str) -> Bool {
   key = word.lower_ascii().trim_suffix(".")
   chars.is_capitalized(word) and (lexicon.titles.has(key) or lexicon.offices.has(key))
