@@ -207,3 +207,12 @@ test "an unknown title is asked about, and no other word is taken into a name" (
   expect told_as("Jo Hill", "she", :constituent, "{before} {name}.") == "{before} you."
   expect to_vale("In {other} Ms. Vale has a flat.") == "In {other} you have a flat."
 }
+
+test "a pasted name is known with the other kind of apostrophe or accent" {
+  (listed, typed) = each(
+    ("Ms. O'Brien", "Ms. O’Brien"),
+    ("Ms. Núñez", "Ms. Nu\u{301}n\u{303}ez"),
+    ("Ms. Vale", "Ms. VALE"),
+  )
+  expect told_as(listed, "she", :constituent, "{typed} has left.") == "You have left."
+}
