@@ -1,4 +1,5 @@
 import sim
+import unicode
 import ./chars
 import ./letter
 import ./people { Person, Reader }
@@ -215,4 +216,27 @@ test "a pasted name is known with the other kind of apostrophe or accent" {
     ("Ms. Vale", "Ms. VALE"),
   )
   expect told_as(listed, "she", :constituent, "{typed} has left.") == "You have left."
+}
+
+fn written_as(name: Str, way: Int) -> Text {
+  match way {
+    0 => name
+    1 => name.replace("'", "’")
+    2 => unicode.nfd(name)
+    else => unicode.nfd(name).replace("'", "’")
+  }
+}
+
+test "however a name is listed, it's known however it's written, and renamed" {
+  listed = written_as("Zoé O'Núñez", each(0..4))
+  typed = written_as(
+    each("Zoé O'Núñez", "ZOÉ O'NÚÑEZ", "Ms. O'Núñez", "Zoé O'NÚÑEZ", "O'NÚÑEZ"),
+    each(0..4),
+  )
+  expect told_as(listed, "she", :constituent, "{typed} has left.") == "You have left."
+
+  var sample = case_of("{written_as("Zoé O'Núñez", Sim.below(4))} has left.")
+  sample.people[vale] = person(listed, "she")
+  sample.update_person(vale, person("Jo Hill", "she"))
+  expect sample.account.text == "Jo Hill has left."
 }
