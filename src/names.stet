@@ -33,7 +33,9 @@ pub fn ends_with_name(typed: Str, name: Str) -> Bool {
   " {plainly(typed)}".ends_with(" {plainly(without_article(name))}")
 }
 
-fn plainly(name: Str) -> Text { unicode.name_key(unicode.words(name).join(" ")) }
+fn plainly(name: Str) -> Text {
+  unicode.name_key(unicode.words(name).join(" ")).replace("’", "'")
+}
 
 pub fn is_title(word: Str) -> Bool {
   key = word.lower_ascii().trim_suffix(".")
@@ -80,7 +82,20 @@ pub fn spellings(people: [Person]) -> List<Spelling> {
     }
   }
 
-  all.sorted_by(spelling => (-spelling.text.size, not spelling.is_certain))
+  all
+    .flat_map(spelling => look_alikes(spelling.text).map(text => Spelling { ..spelling, text }))
+    .sorted_by(spelling => (-spelling.text.size, not spelling.is_certain))
+}
+
+// Pasted text may have the other kind of apostrophe, or accents that are apart from their letters.
+fn look_alikes(text: Str) -> List<Text> {
+  var all: List<Text> = [text]
+  for form in [unicode.nfc(text), unicode.nfd(text)] {
+    all.push_unique(form.replace("’", "'"))
+    all.push_unique(form.replace("'", "’"))
+  }
+
+  all
 }
 
 fn shortenings(parts: [Str], is_organization: Bool) -> List<Text> {
@@ -90,6 +105,7 @@ fn shortenings(parts: [Str], is_organization: Bool) -> List<Text> {
   }
 
   var short: List<Text> = [last]
+  short.push_unique(unicode.upper(last))
   if not lexicon.titles.has(first.lower_ascii().trim_suffix(".")) { short.push(first) }
   for title in lexicon.titles {
     short.push("{chars.capitalize(title)} {last}")
