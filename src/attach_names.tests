@@ -240,3 +240,17 @@ test "however a name is listed, it's known however it's written, and renamed" {
   sample.update_person(vale, person("Jo Hill", "she"))
   expect sample.account.text == "Jo Hill has left."
 }
+
+test "a name that describes a thing is asked about, whatever its pronouns" {
+  var sample = case_of("I called the Benefits Office hotline.")
+  sample.people[office] = person("the Benefits Office", "they")
+  expect letter.write(sample, :agency).starts_with("DRAFT")
+  expect to_vale("I opened the Ms. Vale case.", [:person_as(vale, :determiner)])
+    == "I opened your case."
+}
+
+test "it may mean the agency, whatever its pronouns" {
+  var sample = case_of("I called the Benefits Office. It has not replied.")
+  sample.people[office] = person("the Benefits Office", "they")
+  expect letter.write(sample, :agency).starts_with("DRAFT")
+}
