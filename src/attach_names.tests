@@ -1,5 +1,6 @@
 import sim
 import unicode
+import ./account { Answer }
 import ./chars
 import ./letter
 import ./people { Person, Reader }
@@ -253,4 +254,43 @@ test "it may mean the agency, whatever its pronouns" {
   var sample = case_of("I called the Benefits Office. It has not replied.")
   sample.people[office] = person("the Benefits Office", "they")
   expect letter.write(sample, :agency).starts_with("DRAFT")
+}
+
+test "an agency is asked about in the same places, whichever pronouns it has" (seed: u8) {
+  noun = invented_word(seed)
+  (text, word, answer, retold) = each(
+    (
+      "I tried the Benefits Office {noun}.",
+      "the Benefits Office",
+      Answer.person_as(office, :determiner),
+      "I tried your {noun}.",
+    ),
+    (
+      "I tried the Office {noun}.",
+      "the Office",
+      Answer.person_as(office, :determiner),
+      "I tried your {noun}.",
+    ),
+    (
+      "The Benefits Office wrote. It is slow.",
+      "It",
+      Answer.person(office),
+      "You wrote. You are slow.",
+    ),
+    (
+      "The Benefits Office wrote. They are slow.",
+      "They",
+      Answer.person(office),
+      "You wrote. You are slow.",
+    ),
+  )
+  var sample = case_of(text)
+  sample.people[office] = person("the Benefits Office", each("it", "they", "it/they", "name"))
+  if samples.doubts(sample).first() is some(doubt) {
+    expect doubt.text == word and doubt.role is :in_doubt(question) and question.choices.has(answer)
+    sample.account.mark(doubt.marked(answer))
+  }
+
+  expect letter.write(sample, :agency)
+    .starts_with("Re: Ms. Vale\n\nDear Benefits Office,\n\n{retold}\n")
 }
