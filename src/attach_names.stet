@@ -3,7 +3,7 @@ import ./account { Answer }
 import ./chars
 import ./lexicon
 import ./names
-import ./people { Form, Person, PersonId, Reader }
+import ./people { Form, Person, PersonId, Reader, is_organization }
 import ./roles { Mention, Role, ask }
 import ./syntax { key_at }
 import ./verbs
@@ -31,11 +31,19 @@ fn role_of(sentence: [Word], at: Size, people: [Person]) -> Role {
     some(:person(id)) => return :mention(Mention { person: id, form: form_of(sentence, at) })
     some(:tagged(id)) => id
     _ if word.kind is :name => word.named[0]
-    else => return ask(:who, word.named.map(id => Answer.person(id)))
+    else => {
+      owners =
+        word.named.filter(id => id < Reader.all.size and describes_noun(sentence, at, people, id))
+      return ask(
+        :who,
+        word.named.map(id => Answer.person(id))
+          + owners.map(id => Answer.person_as(id, :determiner)),
+      )
+    }
   }
 
   // Only a reader's name ever changes, so there's nothing to ask about anyone else's.
-  if person < Reader.all.size and is_in_longer_phrase(sentence, at, people[person]) {
+  if person < Reader.all.size and is_in_longer_phrase(sentence, at, people, person) {
     return ask(:which_sense, [:person(person), :person_as(person, :determiner)])
   }
 
@@ -47,18 +55,26 @@ fn form_of(sentence: [Word], at: Size) -> Form {
 }
 
 // "You" can't simply replace the name in "our client Ms. Vale" or "the Benefits Office hotline".
-fn is_in_longer_phrase(sentence: [Word], at: Size, person: Person) -> Bool {
+fn is_in_longer_phrase(sentence: [Word], at: Size, people: [Person], id: PersonId) -> Bool {
   before = key_at(sentence, at - 1)
   if lexicon.determiners.has(before) or lexicon.person_noun(before) is not none { return true }
-  if follows_unknown_title(sentence, at) { return true }
+  follows_unknown_title(sentence, at) or describes_noun(sentence, at, people, id)
+}
 
+fn describes_noun(sentence: [Word], at: Size, people: [Person], id: PersonId) -> Bool {
   after = sentence.get(at + 1) else return false
   is_noun = after.kind is :plain
     and syntax.could_start_noun(sentence, at + 1)
     and not lexicon.is_adverb(after.key)
     and not lexicon.dates.has(after.key)
   if not is_noun { return false }
-  if not person.goes_by("it") { return chars.is_capitalized(after.text) }
+
+  // A person's name only does so after "the", as in "the Ms. Vale case", or as part of a longer
+  // name.
+  if not is_organization(people, id) and not sentence[at].key.starts_with("the ") {
+    return chars.is_capitalized(after.text)
+  }
+
   not verbs.is_finite(after.key) or verbs.is_auxiliary(key_at(sentence, at + 2))
 }
 

@@ -161,7 +161,8 @@ fn Context.who(self, sentence: [Word], at: Size, forms: [Form], everyone: [Perso
 
   // An agency stays in mind for the rest of its paragraph, and for the sentence after its own.
   in_mind = min(@first_in_paragraph, @sentence_number - 1)
-  organizations = possible.filter(id => everyone[id].goes_by("it") and @was_seen_since(id, in_mind))
+  organizations =
+    possible.filter(id => people.is_organization(everyone, id) and @was_seen_since(id, in_mind))
 
   // "It" is usually a thing, so it's never taken for granted, and isn't asked about as an object.
   if key is "it" | "its" | "itself" {

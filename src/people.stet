@@ -78,6 +78,11 @@ pub fn Person.goes_by(self, word: Str) -> Bool {
   @pronouns.any(set => set.has(word))
 }
 
+// The agency is one, whatever pronouns it has.
+pub fn is_organization(everyone: [Person], id: PersonId) -> Bool {
+  id == Reader.agency.id or everyone[id].goes_by("it")
+}
+
 // Reads "she", "she/her", "she/they", all five forms of any other set, or "name" for no pronouns.
 pub fn parse_pronouns(typed: Str) -> List<Pronouns>? {
   lower = unicode.lower(typed)
