@@ -131,3 +131,12 @@ test "her and them are yours after a word for a person, once they're known to me
   expect to_vale("Ms. Vale and Mr. Lee left. I am a friend of them.", [:group_with(vale)])
     == "You and Mr. Lee left. I am a friend of yours."
 }
+
+test "she may be someone whose pronouns aren't stated yet" {
+  var sample = case_of("Ms. Vale called. Senator Ortiz said she will help.")
+  sample.people[ortiz] = person("Senator Ortiz", "name")
+  expect samples.doubts(sample).map(word => word.text) == ["she"]
+}
+
+expect asked("Ms. Vale met the {each("secretary", "congresswoman", "therapist")}. She was rude.")
+  == "She"
