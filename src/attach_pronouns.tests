@@ -140,3 +140,38 @@ test "she may be someone whose pronouns aren't stated yet" {
 
 expect asked("Ms. Vale met the {each("secretary", "congresswoman", "therapist")}. She was rude.")
   == "She"
+
+test "a pronoun is never taken for the reader's when it may be the other person's" {
+  (pronoun, kind) = each(("she", "woman"), ("he", "man"))
+  other: Text = each(
+    "Kai Roe",
+    "the secretary",
+    "her therapist",
+    "Mr. Lee's new assistant",
+    "a co-worker",
+    "the grandchild",
+    "the chairperson",
+    "the pharmacist",
+    "the congress{kind}",
+    "a police{kind}",
+  )
+  met = "Jo Hill met {other}"
+  var sample = case_of(each("{met}. Then {pronoun} left.", "{met} and {pronoun} left."))
+  sample.people[vale] = person("Jo Hill", pronoun)
+  sample.people[kai] = person("Kai Roe", "name")
+  expect samples.doubts(sample).any(word => word.text == pronoun)
+}
+
+test "but a word that only looks like one for a person brings no question" {
+  rest = each(
+    "lost contact",
+    "will volunteer",
+    "speaks German",
+    "is a resident",
+    "wrote to the Benefits Office",
+  )
+  var sample = case_of("Jo Hill {rest}. Then he left.")
+  sample.people[vale] = person("Jo Hill", "he")
+  sample.people[office] = person("the Benefits Office", "name")
+  expect letter.write(sample, :constituent).contains("Then you left.")
+}
