@@ -26,8 +26,9 @@ None.
 - Until a question about a quotation's marks is answered, the draft shows the editor's guess.
 - A sentence goes on past a period, ! or ? if a small letter or a number follows, as in "Oak Rd. and".
 - A pronoun is attached without asking if just one person who goes by it was mentioned in its own
-  sentence or the one before, or else if just one was mentioned last. "It" is asked about only near
-  an agency, and never as an object.
+  sentence or the one before, or else if just one was mentioned last. It's asked about if someone
+  unlisted, or someone who has stated no pronouns, is as near. "It" is asked about only near an
+  agency, whatever that agency's pronouns, and never as an object.
 - Part of a name, or a name of one word, is asked about unless it was tagged.
 - So is a name with more before it than is listed, such as "Sen. Maria Ortiz" or "Dana M. Vale", even if
   it was tagged. All of it then becomes "you".

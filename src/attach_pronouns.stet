@@ -185,11 +185,22 @@ fn Context.who(self, sentence: [Word], at: Size, forms: [Form], everyone: [Perso
     if has_rival and not is_own { return :unsure(organizations + seen) }
   }
 
-  @nearest(sentence, at, fitting)
+  unstated = possible.filter(
+    id => everyone[id].pronouns.is_empty() and not people.is_organization(everyone, id)
+  )
+  @nearest(sentence, at, fitting, unstated)
 }
 
 // Chooses among the people who go by this pronoun, if just one of them is close enough to be meant.
-fn Context.nearest(self, sentence: [Word], at: Size, fitting: [PersonId]) -> Verdict {
+// Those who have stated no pronouns are never chosen, but could be meant as much as a stranger
+// could.
+fn Context.nearest(
+  self,
+  sentence: [Word],
+  at: Size,
+  fitting: [PersonId],
+  unstated: [PersonId],
+) -> Verdict {
   key = sentence[at].key
   here = fitting.filter(id => @was_seen_since(id, @sentence_number))
 
@@ -205,11 +216,14 @@ fn Context.nearest(self, sentence: [Word], at: Size, fitting: [PersonId]) -> Ver
     id => @was_seen_since(id, first)
       or (here.is_empty() and sentence[at..].any(word => word.named.has(id)))
   )
-  strangers = @strangers_since(if here.is_empty() { first } else { @sentence_number }, key)
+  rivals_from = if here.is_empty() { first } else { @sentence_number }
+  strangers = @strangers_since(rivals_from, key)
+  rivals = unstated.filter(id => @was_seen_since(id, rivals_from))
   match candidates {
     // A stated pronoun such as "per" may be an ordinary word as well.
-    [id] if strangers.is_empty() and not lexicon.prepositions.has(key) => :person(id)
+    [id] if strangers.is_empty() and rivals.is_empty() and not lexicon.prepositions.has(key) =>
+      :person(id)
     [] if strangers.any(stranger => stranger is not :anyone) => :nobody_listed
-    else => :unsure(candidates)
+    else => :unsure(candidates + rivals)
   }
 }

@@ -205,3 +205,12 @@ pub fn is_one_person(word: Str) -> Bool {
     noun => relations.has(noun) or person_noun(noun) is some(:woman | :man | :anyone)
   )
 }
+
+const not_people = word_set("checklist german human ottoman roman waitlist")
+
+// The same as `person_noun` for the rarer words, which may also be a verb or describe a thing.
+pub fn rarer_person_noun(word: Str) -> Stranger? {
+  if word.ends_with("woman") { return :woman }
+  has_ending = word.size > 5 and ["man", "person", "ist", "cian"].any(end => word.ends_with(end))
+  if is_one_person(word) or (has_ending and not not_people.has(word)) { :anyone } else { none }
+}

@@ -21,11 +21,24 @@ pub fn attach(edit sentence: Sentence) {
 
 fn stranger_at(sentence: [Word], at: Size) -> Stranger? {
   (first_word, _) = sentence[at].key.cut(' ')
-  if lexicon.person_noun(first_word) is some(stranger) {
+  noun = lexicon.person_noun(first_word)
+    else if has_determiner(sentence, at) { lexicon.rarer_person_noun(first_word) } else { none }
+  if noun is some(stranger) {
     return if describes_known_person(sentence, at) { none } else { stranger }
   }
 
   if looks_like_name(sentence, at) { :anyone } else { none }
+}
+
+// As "contact" has in "her new contact", but not in "lost contact".
+fn has_determiner(sentence: [Word], at: Size) -> Bool {
+  for before in reverse at - 3..at {
+    key = key_at(sentence, before)
+    if lexicon.determiners.has(key) or key is "her" | "'s" | "'" { return true }
+    if not syntax.could_start_noun(sentence, before) { break }
+  }
+
+  false
 }
 
 // The noun brings in nobody new in "landlord Mr. Lee", "Ms. Vale, a veteran," or "she is a nurse".
