@@ -21,3 +21,8 @@ test "it asks what 's stands for, and changes neither half until it knows" {
   expect to_vale(text, [:short_for_is]) == "You called. You're paid."
   expect asked("Ms. Vale's sent the form.") == "'s"
 }
+
+test "a possessive is still one before a word such as US or several" {
+  thing = each("US passport", "several appeals")
+  expect to_vale("Ms. Vale's {thing} came.") == "Your {thing} came."
+}
