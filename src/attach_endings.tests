@@ -1,3 +1,4 @@
+import ./letter
 import ./samples { asked, kai, to_vale, told }
 
 expect to_vale("Ms. Vale's form and Mr. Lee's came.") == "Your form and Mr. Lee's came."
@@ -25,4 +26,27 @@ test "it asks what 's stands for, and changes neither half until it knows" {
 test "a possessive is still one before a word such as US or several" {
   thing = each("US passport", "several appeals")
   expect to_vale("Ms. Vale's {thing} came.") == "Your {thing} came."
+}
+
+test "every kind of possessive is your, or is asked about, however the thing begins" {
+  thing =
+    each("US passport", "IT job", "several appeals", "every request", "(late) husband", "will")
+  (owner, pronouns) = each(("Jo Hill's", "she"), ("her", "she"), ("his", "he"), ("its", "it"))
+  var sample = samples.case_of("Jo Hill wrote. I asked about {owner} {thing}.")
+  sample.people[samples.vale] = samples.person("Jo Hill", pronouns)
+  if samples.doubts(sample).first() is some(word) {
+    :in_doubt(question) = word.role else panic("it's in doubt")
+    owned = Answer.person_as(samples.vale, :determiner)
+    sample.account.mark(
+      word.marked(if question.choices.has(owned) { owned } else { question.choices[0] })
+    )
+  }
+
+  expect letter.write(sample, :constituent)
+    .starts_with("Dear Jo Hill,\n\nYou wrote. I asked about your {thing}.")
+}
+
+test "but her is an object before a time or an aside" {
+  rest = each("several times", "every day", "(twice)", "(twice) in May")
+  expect to_vale("Ms. Vale wrote. I called her {rest}.") == "You wrote. I called you {rest}."
 }
