@@ -3,7 +3,7 @@ import ./account { Answer }
 import ./lexicon
 import ./people { Form }
 import ./roles { Ending, Mention, ask }
-import ./syntax { could_start_noun, key_at }
+import ./syntax { could_start_owned, key_at }
 import ./verbs
 import ./words { Sentence, Word }
 
@@ -44,7 +44,7 @@ table answer_for(ending: Ending) -> Answer? {
 
 fn form_before(ending: Ending, sentence: [Word], at: Size) -> Form {
   if ending is not :ownership { return :subject }
-  if could_start_noun(sentence, at + 1) or key_at(sentence, at + 1) == "will" {
+  if could_start_owned(sentence, at + 1) or key_at(sentence, at + 1) == "will" {
     :determiner
   } else {
     :possessive
@@ -78,7 +78,10 @@ fn possible_after_name(sentence: [Word], at: Size) -> List<Ending> {
   if syntax.standing(sentence, at - 1) is not :subject { return [:ownership] }
   position = syntax.next(sentence, at)
   after = key_at(sentence, position)
-  if lexicon.determiners.has(after) or lexicon.prepositions.has(after) { return [:be] }
+  if (lexicon.determiners.has(after) or lexicon.prepositions.has(after))
+      and not could_start_owned(sentence, position) {
+    return [:be]
+  }
 
   is_predicate = verbs.is_participle(after) or verbs.is_gerund(after) or lexicon.states.has(after)
   has_own_verb = any later in position + 1..=position + 2 { syntax.is_verb_at(sentence, later) }

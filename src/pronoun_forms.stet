@@ -24,8 +24,9 @@ const mass_nouns = word_set("""
   medicaid medicare money notice paperwork payment permission proof rent support time treatment
   """)
 
-const amounts =
-  word_set("$ £ € one two three four five six seven eight nine ten many more less enough")
+const amounts = word_set(
+  "$ £ € one two three four five six seven eight nine ten many more less enough several every"
+)
 
 // Returns the forms that are spelled this way, in anyone's pronouns.
 pub fn spelled(key: Str, everyone: [Person]) -> List<Form> {
@@ -38,6 +39,7 @@ pub fn spelled(key: Str, everyone: [Person]) -> List<Form> {
 // Returns the forms that this word could be here. With none it isn't a pronoun, and with more than
 // one the editor can't tell.
 pub fn possible(sentence: [Word], at: Size, everyone: [Person]) -> List<Form> {
+  if is_initials(sentence, at) { return [] }
   forms = spelled(sentence[at].key, everyone)
   match forms {
     [:object, :determiner] => object_or_determiner(sentence, at)
@@ -55,8 +57,16 @@ pub fn possible(sentence: [Word], at: Size, everyone: [Person]) -> List<Form> {
   }
 }
 
+// As in "her IT job", but not in a sentence that's all in capitals.
+fn is_initials(sentence: [Word], at: Size) -> Bool {
+  sentence[at].text == "IT"
+    and sentence.get(at + 1) is some(after)
+    and after.text != after.text.upper_ascii()
+}
+
 fn is_before_noun(sentence: [Word], at: Size) -> Bool {
-  could_start_noun(sentence, syntax.next(sentence, at)) or key_at(sentence, at + 1) == "will"
+  syntax.could_start_owned(sentence, syntax.next(sentence, at))
+    or key_at(sentence, at + 1) == "will"
 }
 
 fn object_or_determiner(sentence: [Word], at: Size) -> List<Form> {
@@ -96,6 +106,7 @@ fn object_or_determiner(sentence: [Word], at: Size) -> List<Form> {
       or is_caused
       or is_circumstance
       or is_speech
+      or after == "("
       or sentence[at + 1].is_name() {
     [:object, :determiner]
   } else {

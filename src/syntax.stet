@@ -1,6 +1,7 @@
 // Questions about a word's neighbors. A position may be outside the sentence, where there's no
 // word.
 import ./lexicon
+import ./time_phrases
 import ./verbs
 import ./words { Word }
 
@@ -52,6 +53,18 @@ pub fn could_start_noun(sentence: [Word], at: Int) -> Bool {
     :name | :possible_name | :quotation(_) => true
     :punctuation => word.key is "$" | "£" | "€" | "#"
     :ending => false
+  }
+}
+
+// The same, or a word that usually begins something else, as in "her US passport", "her several
+// appeals" and "her (late) husband".
+pub fn could_start_owned(sentence: [Word], at: Int) -> Bool {
+  match key_at(sentence, at) {
+    "us" | "it" => sentence[at].text is "US" | "IT" and could_start_noun(sentence, at + 1)
+    "several" | "every" =>
+      could_start_noun(sentence, at + 1) and not time_phrases.is_time(key_at(sentence, at + 1))
+    "(" => key_at(sentence, at + 2) == ")" and could_start_noun(sentence, next(sentence, at + 2))
+    else => could_start_noun(sentence, at)
   }
 }
 
