@@ -33,3 +33,9 @@ expect every_form("say reply agree hope wish") == word_set("""
   say says saying said reply replies replying replied agree agrees agreeing agreed
   hope hopes hoping hoped wish wishes wishing wished
   """)
+
+test "a verb whose spelling misleads keeps its stem" {
+  base = each("belie", "bias", "cache", "canoe", "refocus", "retie", "tiptoe", "underlie", "vie")
+  singular = if base.ends_with("s") { "{base}es" } else { "{base}s" }
+  expect inflect(singular, is_plural: false) == Inflection { singular, plural: base }
+}
