@@ -49,18 +49,18 @@ const unchanging_auxiliaries = word_set("""
 // whose spelling misleads, such as "unties" and "focuses".
 const regular_bases = word_set("""
   accept ache acknowledge act add admit advise agree allege allow answer appeal appear apply
-  appreciate approve argue arrive ask assist assume attend await believe belong blame call cancel
-  care carry chair change charge check claim close collect complain complete confirm consider
-  contact contend continue cook cover cry decide decline delay demand deny depend describe deserve
-  die disagree dispute doubt earn echo email enclose exceed expect explain face fail fax fear file
-  fill finish fix focus follow handle help hope ignore include inform insist intend intervene issue
-  lack learn lie like list live look love mail maintain manage miss move need note notify object
-  offer open oppose owe own phone plan prefer proceed process promise provide qualify reach reapply
-  recall receive recommend refer refuse reject rely remain remember renew rent reply report
-  represent request require reside respond retire return review seem serve sign sponsor start state
-  stay stop struggle study submit succeed suffer suggest support suppose suspect talk thank tie
-  travel treat trust try untie urge use verify visit vote wait walk want watch wish wonder work
-  worry
+  appreciate approve argue arrive ask assist assume attend await belie believe belong bias blame
+  cache call cancel canoe care carry chair change charge check claim close collect complain complete
+  confirm consider contact contend continue cook cover cry decide decline delay demand deny depend
+  describe deserve die disagree dispute doubt earn echo email enclose exceed expect explain face
+  fail fax fear file fill finish fix focus follow handle help hope ignore include inform insist
+  intend intervene issue lack learn lie like list live look love mail maintain manage miss move need
+  note notify object offer open oppose owe own phone plan prefer proceed process promise provide
+  qualify reach reapply recall receive recommend refer refocus refuse reject rely remain remember
+  renew rent reply report represent request require reside respond retie retire return review seem
+  serve sign sponsor start state stay stop struggle study submit succeed suffer suggest support
+  suppose suspect talk thank tie tiptoe travel treat trust try underlie untie urge use verify vie
+  visit vote wait walk want watch wish wonder work worry
   """)
 
 pub fn is_base(word: Str) -> Bool { irregular_bases.has(word) or regular_bases.has(word) }
@@ -90,7 +90,7 @@ pub fn is_gerund(word: Str) -> Bool {
 pub fn has_s_ending(word: Str) -> Bool {
   word.size > 3
     and word.ends_with("s")
-    and not ["ss", "us", "is", "'s"].any(end => word.ends_with(end))
+    and not ["ss", "us", "is", "ias", "'s"].any(end => word.ends_with(end))
 }
 
 // Whether this is a known verb, in a form that can follow a subject.
