@@ -294,3 +294,9 @@ test "an agency is asked about in the same places, whichever pronouns it has" (s
   expect letter.write(sample, :agency)
     .starts_with("Re: Ms. Vale\n\nDear Benefits Office,\n\n{retold}\n")
 }
+
+expect to_vale("Update:\nMs. Vale has left.\n1) Ms. Vale is ill.")
+  == "Update:\nYou have left.\n1) You are ill."
+
+expect told_as("Jo Hill", "e/em/eir/eirs/emself", :constituent, "Jo Hill called. E has left.")
+  == "You called. You have left."
