@@ -300,3 +300,28 @@ expect to_vale("Update:\nMs. Vale has left.\n1) Ms. Vale is ill.")
 
 expect told_as("Jo Hill", "e/em/eir/eirs/emself", :constituent, "Jo Hill called. E has left.")
   == "You called. You have left."
+
+test "you has a capital just where it begins a sentence or an item" {
+  (before, you) = each(
+    ("", "You"),
+    ("I called. ", "You"),
+    ("I called.\n", "You"),
+    ("Facts\n\n", "You"),
+    ("Facts:\n", "You"),
+    ("Facts\n- ", "You"),
+    ("I called.\n2) ", "You"),
+    ("I called.\n2. ", "You"),
+    ("Facts:\n1) ", "You"),
+    ("I called. (", "You"),
+    ("One fact: ", "you"),
+    ("I think\n", "you"),
+    ("Later (May 2) ", "you"),
+  )
+  expect to_vale("{before}Ms. Vale has left.") == "{before}{you} have left."
+}
+
+test "a pronoun of any length passes on just its own capital" {
+  (set, subject) = each(("e/em/eir/eirs/emself", "E"), ("he", "He"), ("she", "She"))
+  expect told_as("Jo Hill", set, :constituent, "Jo Hill called. {subject} has left.")
+    == "You called. You have left."
+}
