@@ -145,7 +145,7 @@ fn in_style_of(typed: Str, word: Str) -> Text {
   claim rules.reads_as(result, word)
 
   styled: Text = if typed.contains("’") { word.replace("'", "’") } else { word }
-  if typed == unicode.upper(typed) { return unicode.upper(styled) }
+  if typed.char_count() > 1 and typed == unicode.upper(typed) { return unicode.upper(styled) }
   if chars.is_capitalized(typed) { chars.capitalize(styled) } else { styled }
 }
 
@@ -155,11 +155,7 @@ fn mention_text(sentence: [Word], at: Size, form: Form, person: Person, voiced: 
     :you => {
       you = second_person(readers_form(sentence, at, form), person.is_plural)
       if not word.is_name() { return in_style_of(word.text, you) }
-      if sentence[..at].all(earlier => earlier.kind is :punctuation) {
-        chars.capitalize(you)
-      } else {
-        you
-      }
+      if syntax.is_first(sentence, at) { chars.capitalize(you) } else { you }
     }
     :your_office => "your office"
     :name if word.is_name() => word.text

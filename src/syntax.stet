@@ -80,6 +80,14 @@ pub fn is_verb_at(sentence: [Word], at: Int) -> Bool {
   verbs.is_auxiliary(word.key) or (verbs.is_finite(word.key) and not is_owned)
 }
 
+// Whether nothing but punctuation, or an item's number such as "2)", comes before this word.
+pub fn is_first(sentence: [Word], at: Size) -> Bool {
+  is_numbered = key_at(sentence, 1) == ")" and key_at(sentence, 0).to_int() is not none
+  every earlier in 0..at {
+    sentence[earlier].kind is :punctuation or (earlier == 0 and is_numbered)
+  }
+}
+
 pub fn starts_clause(sentence: [Word], at: Int) -> Bool {
   before = sentence.get(previous(sentence, at)) else return true
   before.kind is :punctuation | :quotation(_) or lexicon.conjunctions.has(before.key)

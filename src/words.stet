@@ -285,6 +285,7 @@ fn starts_sentence(word: Word, so_far: [Word]) -> Bool {
   if word.starts_paragraph() or is_new_item { return true }
   is_capitalized = chars.is_capitalized(word.text)
   match last.kind {
+    :punctuation if last.key == ":" => word.gap.contains("\n") and not carries_on(word)
     :punctuation => last.key is "." | "!" | "?" and not carries_on(word)
     :quotation(_) => is_capitalized and last.text.char_list() is [.., '.' | '!' | '?', _]
     // The period of "5 p.m." ends a sentence before "She", but not before "Monday".
