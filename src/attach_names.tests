@@ -325,3 +325,15 @@ test "a pronoun of any length passes on just its own capital" {
   expect told_as("Jo Hill", set, :constituent, "Jo Hill called. {subject} has left.")
     == "You called. You have left."
 }
+
+test "a word before a whole name, or before a title, is never lost with it" (seed: u8) {
+  place = chars.capitalize(invented_word(seed))
+  (listed, typed) = each(
+    ("Senator Ortiz", "Senator Ortiz"),
+    ("Maria Ortiz", "Maria Ortiz"),
+    ("Maria Ortiz", "Senator Ortiz"),
+    ("Maria Ortiz", "Sen. Maria Ortiz"),
+  )
+  expect told_as(listed, "she", :legislator, "In {place} {typed} has an aide.")
+    == "In {place} you have an aide."
+}
