@@ -238,6 +238,9 @@ fn longest_name_at(text: Str, start: Size, spellings: [Spelling]) -> (Kind, Size
     if not unicode.is_upper(chars.after(text, at)) { break }
     lead = text[at..plain_end(text, at)]
     gap = leading_space(text[at + lead.size..])
+
+    // A title comes first, so the name begins later in "In Salem Senator Ortiz".
+    if names.is_title(lead) and not are_titles and not has_article { break }
     are_titles = are_titles and names.is_title(lead)
     at += lead.size + gap.size
     is_new_line = gap.contains("\n") and not (are_titles and gap.count("\n") == 1)
@@ -245,10 +248,13 @@ fn longest_name_at(text: Str, start: Size, spellings: [Spelling]) -> (Kind, Size
     if not names.could_be_led(text[at..]) { break }
 
     (_, end, named) = name_at(text, at, spellings) else continue
-    is_part = spellings.any(each => each.is_part and each.text == text[at..end])
+    found = text[at..end]
+    is_part = spellings.any(each => each.is_part and each.text == found) and not found.contains(" ")
     if (has_article or are_titles or is_part) and end > (longest?.1 else start) {
       longest = (:possible_name, end, named)
     }
+
+    if not is_part { break }
   }
 
   longest
