@@ -41,3 +41,7 @@ test "an apostrophe that's plain brings no question, and any other can be left a
   expect asked("In the '90s the kids' pal Jo Fox Jr.'s van wasn't callin' 'em.") == ""
   expect to_vale("Ms. Vale is tenant o' the year.", [:as_typed]) == "You are tenant o' the year."
 }
+
+test "a quotation that begins like a word for a person is still asked about" {
+  expect asked("Ms. Vale read the 'co-worker rules' and she left.") == "'co-worker rules'"
+}
