@@ -10,6 +10,11 @@ pub fn attach(edit sentence: Sentence) {
   claim words.are_same(sentence, old sentence)
   claim if words.has_no_ties(old sentence) { words.has_no_ties(sentence) }
 
+  // A quotation is never taken for a person.
+  claim every at, word in sentence {
+    if word.kind is :quotation(_) { word.role == (old sentence)[at].role }
+  }
+
   for at in 0..sentence.size {
     if sentence[at].role is :literal
         and sentence[at].named.is_empty()
