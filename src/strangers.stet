@@ -17,6 +17,7 @@ pub fn attach(edit sentence: Sentence) {
 
   for at in 0..sentence.size {
     if sentence[at].role is :literal
+        and sentence[at].kind is not :quotation(_)
         and sentence[at].named.is_empty()
         and stranger_at(sentence, at) is some(stranger) {
       sentence[at].role = :stranger(stranger)
