@@ -1,7 +1,20 @@
 # Notes
 
 ## Open questions
-None.
+Each of these can give a wrong letter with no DRAFT. README.md has the smaller limits.
+1. Should a bare first name count as a person? "Ms. Vale lives with Anna. She is five" gives "You are
+   five". Today one counts only beside a verb such as "called" or "met". Counting them all would also
+   ask after every place or program, such as "Medicaid".
+2. Should a verb after "and" and any other words be asked about? "You called and very much wants a reply"
+   is left today. Asking would bring back some of the questions at "and the" that you turned down.
+3. Should "our client Ms. Vale" become just "you"? Today the editor asks, and the choices give "our client
+   you", "our client your" or her name. Dropping words would end the rule that a letter has each word once.
+4. Should someone with no stated pronouns force a name on others? In "Ms. Vale met Kai and she left", the
+   editor asks who "she" is, but the agency's letter then keeps "she", since Kai doesn't go by it.
+5. Should an indented `>` line, or text in 「」 or backticks, be a quotation? Today it's retold.
+6. Should the editor ask about more of a name's 's? "Ms. Vale's very upset" gives "Your very upset", and
+   "A friend of Ms. Vale's called" gives "A friend of your called". Asking would also catch many plain
+   possessives.
 
 ## What must always hold
 1. Words inside a direct quotation never change.
@@ -25,13 +38,16 @@ None.
   isn't closed runs to the end of the account. A mark inside a listed name is part of that name.
 - Until a question about a quotation's marks is answered, the draft shows the editor's guess.
 - A sentence goes on past a period, ! or ? if a small letter or a number follows, as in "Oak Rd. and".
+  A line after a colon begins a new one, unless it begins with a small letter.
 - A pronoun is attached without asking if just one person who goes by it was mentioned in its own
   sentence or the one before, or else if just one was mentioned last. It's asked about if someone
   unlisted, or someone who has stated no pronouns, is as near. "It" is asked about only near an
   agency, whatever that agency's pronouns, and never as an object.
 - Part of a name, or a name of one word, is asked about unless it was tagged.
 - So is a name with more before it than is listed, such as "Sen. Maria Ortiz" or "Dana M. Vale", even if
-  it was tagged. All of it then becomes "you".
+  it was tagged. All of it then becomes "you". A reader's name after any other unknown word with a
+  capital is asked about too, and that word stays.
+- A name is the same with either kind of apostrophe, and however its accents are stored.
 - A word that the writer leaves as typed is the same in every letter, whatever rules 2, 3 and 5 say.
   If it's an ending such as 's, so is the name or pronoun before it.
 - A word that the writer has called a verb stays one, even if someone later states it as a pronoun.
@@ -52,13 +68,15 @@ None.
 - Words keep their order, except that `"No," says Ms. Vale` becomes `"No," you say`.
 - Renaming someone rewrites their whole name in the account, with any title before it, outside
   quotations. So it does a short name that was said to be theirs, if the new name doesn't cover it.
-- Removing someone leaves their words as typed. The three readers can't be removed, and no two people share a name.
+- Removing someone leaves their words as typed. The three readers can't be removed, and no two people
+  share a name.
 - A letter has a greeting and a signature. The agency's and the legislator's begin with "Re:" and
   the constituent's name.
 - A draft is saved like any other letter, with the doubtful words as typed.
 - An @ after a letter or a digit is just an @, and so is @@.
 - Changes are also saved at Ctrl-C or a signal. If that fails, case.json is printed instead. If a
-  save fails at Ctrl-S or Ctrl-Q, the editor stays open.
+  save fails at Ctrl-S or Ctrl-Q, the editor stays open, and the case counts as not saved until a save
+  succeeds, even if the change is undone.
 - A letter's file that isn't what the last saved case gives, such as one edited by hand or worded by
   an earlier version, is kept as agency-old-1.txt or the like before it's replaced. Opening a case
   reports such files.

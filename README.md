@@ -40,6 +40,8 @@ you send it. NOTES.md has the smaller rules.
 the editor asks whose the verb is, as in "Ms. Vale last week was denied". It also asks before it adds
 an "s" to a word that it doesn't know as a verb, as when "they certify" becomes "it certifies".
 - The search stops at a comma or an "and", and a rare verb can be taken for a noun on the way.
+- These stay as typed, with no question: the "like" of "they like it", the "lives" of "Ms. Vale, 82, who
+  lives alone", and a verb such as "skis". "Quizzes" comes out as "quizz".
 
 **Whose verb?** Take a verb that's joined on by "and", "but", "or", "nor", "yet" or a comma in a
 list, and that some letter would change. If a word that can open another clause stands between it
@@ -71,9 +73,9 @@ upset", and the editor asks in "This morning Ms. Vale called and wants an update
 
 **A phrase before a joined verb.** A verb is still joined when a phrase stands between it and the
 "and", "but" or the like, if that phrase begins with a preposition or "as", ends in "later" or "ago",
-or is "so", "so far", "no longer" or a time such as "last week" or "the next day".
-The verb agrees, or is asked about. If the phrase may hold a subject of
-its own, the verb is never changed without a question.
+or is "so", "so far", "no longer" or a time such as "last week" or "the next day". The verb agrees, or
+is asked about. If the phrase may hold a subject of its own, the verb is never changed without a
+question.
 - Only "is", "was", "has", "does" and their other forms agree unasked, and only after a plain phrase
   such as "in June", "two weeks later" or "as a result". The editor asks about the rest. A verb
   straight after a comma, as in "and, despite the delay, was approved", goes by the first rule.
@@ -96,6 +98,13 @@ office", and a verb that goes with it agrees: "at your office, which has moved".
 still "your", as in "at your request", and the other two readers are "you" after "at".
 - It's "office" whatever the agency is, and whatever "at" means: "angry at your office".
 - A pronoun for the agency is "you", and so is its name after any other word, such as "in".
+
+## Where a name begins
+A title, a first name or an initial before a listed name is part of it, and the editor asks who it is.
+- Any unknown word with a capital can pass for a first name before a bare surname. The question then
+  shows it, as "Salem Vale" in "In Salem Vale has a flat". Put a comma between them.
+- A first name that's also a month or a verb is left behind: "June Vale" gives "June you".
+- A name in mixed capitals, such as "Ms. vale", isn't recognized.
 
 ## Where a quotation ends
 Where its marks can be read in two ways, a quotation is taken to be the longer one. Single marks are
@@ -126,8 +135,8 @@ out a crash. src/wording_rules.stet states what a letter has to say for each wor
 - A word that's in question, or attached to nobody, is worded as typed.
 - At the start of a word, “, „, « and ‹ always open a quotation, and so does `"` unless it follows a
   digit. A line that begins with `>` is one. Any other quotation ends with a mark, or else takes the rest
-  of the account and counts as not closed. Which mark ends it, and when the other marks open one, are
-  only tested.
+  of the account and counts as not closed. Which mark ends it, when the other marks open one, and
+  when the editor asks about a mark, are only tested.
 
 **Pronouns,** for a word that's attached to someone other than the reader
 - A name stays as typed.
