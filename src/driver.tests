@@ -3,6 +3,7 @@ import extra/term_ui as ui
 import extra/tui { Frame }
 import ./app { App }
 import ./letter
+import ./people { Person }
 import ./samples { case_of }
 import ./view
 
@@ -17,8 +18,8 @@ pub fn ctrl(key: u8) -> Text { "{Char(key - 'a' + 1)}" }
 
 pub data Driver { app: App, session: ui.Session }
 
-pub fn Driver.new(text: Str) -> Driver {
-  Driver { app: App.new(case_of(text)), session: ui.Session.new((100, 24)) }
+pub fn Driver.new(text: Str, listed: [Person] = samples.everyone()) -> Driver {
+  Driver { app: App.new(case_of(text, [], listed)), session: ui.Session.new((100, 24)) }
 }
 
 pub fn Driver.frame(edit self) -> Frame {

@@ -172,3 +172,23 @@ test "wherever a save fails, quitting leaves the folder with what the screen sho
     expect holds("agency.txt", "\n{text}\n") and holds("legislator.txt", "\n{text}\n")
   })
 }
+
+test "a name is asked about once, and the answer is saved with the case" with scenarios {
+  text = "Ms. Vale moved to Dayton with her son. Ms. Vale likes Dayton, and she has a job there."
+  scenarios.run(main, autostart: false, () => {
+    write_file("vale/case.json", json.encode(case_of(text, [], samples.housing_people())))
+    program = start()
+    press(program, "", "DRAFT: 1 question to answer")
+    press(program, ctrl('a'), "Is “Dayton” a person?")
+    press(program, "2", "no questions left")
+    press(program, ctrl('s'), "Saved three letters.")
+    program.type_text(ctrl('q'))
+    expect program.wait_for_exit(5s) == 0
+    expect holds(
+      "constituent.txt",
+      "\nYou moved to Dayton with your son. You like Dayton, and you have a job there.\n",
+    )
+    expect holds("agency.txt", "\n{text}\n") and holds("legislator.txt", "\n{text}\n")
+    press(start(), ctrl('a'), "no questions left")
+  })
+}

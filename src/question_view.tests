@@ -1,4 +1,5 @@
 import ./driver { Driver, ctrl, down, escape, left }
+import ./samples
 
 test "a question is shown, but typing never answers it" {
   var user = Driver.new("Senator Ortiz met Ms. Vale. She has ")
@@ -47,5 +48,19 @@ test "a quotation's end is asked about on the screen" {
   user.press(ctrl('a'))
   expect user.shows("1  Yes. If not, press Esc")
   user.press("1")
+  expect not user.shows("DRAFT")
+}
+
+test "it asks whether an unlisted name is a person, and then who the pronoun is" {
+  text = "Ms. Vale rents from Joan Baker. She has not returned the deposit."
+  var user = Driver.new(text, samples.housing_people())
+  expect user.letter() == "You rent from Joan Baker. She has not returned the deposit."
+  expect user.shows("DRAFT: 1 question to answer") and user.shows("Is “Joan Baker” a person?")
+  user.press(ctrl('a'))
+  expect ui.highlighted_text(user.frame()).starts_with("Constituent\nJoan Baker\n1  Yes")
+  user.press("1")
+  expect user.shows("Who is “She”?") and user.shows("6  None of these")
+  user.press("6")
+  expect user.letter() == "You rent from Joan Baker. She has not returned the deposit."
   expect not user.shows("DRAFT")
 }

@@ -31,13 +31,24 @@ pub fn everyone() -> List<Person> {
   ]
 }
 
+// The people of another case, whose first four have the same ids.
+pub fn housing_people() -> List<Person> {
+  [
+    person("Ms. Vale", "she"),
+    person("the Housing Office", "it"),
+    person("Senator Ortiz", "she"),
+    person("Mr. Lee", "he"),
+    person("Kai Moss", "name"),
+  ]
+}
+
 pub fn doubts(of: Case) -> List<Word> {
   of.read().flat_map(sentence => sentence.filter(word => word.role is :in_doubt(_)))
 }
 
 // Answers the editor's questions in order. Each answer has to be one that it offers.
-pub fn case_of(text: Str, answers: [Answer] = []) -> Case {
-  var sample = Case { people: everyone(), account: Account { text } }
+pub fn case_of(text: Str, answers: [Answer] = [], listed: [Person] = everyone()) -> Case {
+  var sample = Case { people: copy listed, account: Account { text } }
   for answer in answers {
     open = doubts(sample)
     word = open.first() else panic("nothing more is asked about: {text}")
@@ -56,12 +67,16 @@ pub fn asked(text: Str, answers: [Answer] = []) -> Text {
 // What a reader is told. Any question that's left open shows at the end.
 pub fn told(reader: Reader, text: Str, answers: [Answer] = []) -> Text {
   open = asked(text, answers)
-  sample = case_of(text, answers)
-  retold = letter.join(letter.body(sample.read(), sample.people, reader))
+  retold = body_of(case_of(text, answers), reader)
   if open.is_empty() { retold } else { "{retold} [asks: {open}]" }
 }
 
 pub fn to_vale(text: Str, answers: [Answer] = []) -> Text { told(:constituent, text, answers) }
+
+// What a reader's letter has between its greeting and its signature.
+pub fn body_of(sample: Case, reader: Reader) -> Text {
+  letter.join(letter.body(sample.read(), sample.people, reader))
+}
 
 // A word that's in none of the editor's lists.
 pub fn invented_word(seed: u8) -> Text {
