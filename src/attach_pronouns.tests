@@ -1,4 +1,7 @@
+import sim
 import ./account { Answer }
+import ./case { Case }
+import ./chars
 import ./letter
 import ./samples { asked, case_of, kai, office, ortiz, person, sam, to_vale, told, vale }
 
@@ -178,3 +181,101 @@ test "but a word that only looks like one for a person brings no question" {
 
 expect to_vale("Ms. Vale lives in Dayton. She gets SSI. Ms. Vale applied for Medicaid.")
   == "You live in Dayton. You get SSI. You applied for Medicaid."
+
+// Jo Hill is the constituent, and nobody else who is listed has any pronouns.
+fn hills_case(text: Str, pronouns: Str) -> Case {
+  case_of(
+    text,
+    [],
+    [person("Jo Hill", pronouns), person("the Office", "name"), person("Al Ortiz", "name")],
+  )
+}
+
+fn Case.choose(edit self, row: Size) {
+  word = samples.doubts(self).first() else panic("nothing is asked about: {@account.text}")
+  :in_doubt(question) = word.role else panic("it's in doubt")
+  @account.mark(word.marked(question.choices[row]))
+}
+
+// Some of these end as a verb or an adverb does.
+fn some_name(seed: u8) -> Text {
+  word = chars.capitalize(samples.invented_word(seed))
+  sim.one_of([
+    word,
+    "{word}ed",
+    "{word}ly",
+    "{word}s",
+    "Hope",
+    "Émile {word}",
+    "{word} O’Neil-Fox",
+    "Mary Ann {word}",
+    "Will\n{word}",
+  ])
+}
+
+const before_names = [
+  "rents from",
+  "lives with",
+  "owes",
+  "is upset, as is",
+  "saw a nurse's dog and",
+]
+
+test "no pronoun near an unlisted name is you until the writer has been asked" (seed: u8) {
+  name = some_name(seed)
+  (pronoun, owner) = sim.one_of([("she", "her"), ("he", "his"), ("they", "their")])
+  start = "{sim.one_of(before_names)} {name}{sim.one_of(["", "'s firm", " of late", " (twice)"])}"
+  rest = sim.one_of([
+    " and {pronoun} left.",
+    ". Then {pronoun} left.",
+    ". It rained. It got dark. Then {pronoun} left, and {pronoun}'ll stay away.",
+    ", but {owner} car broke.",
+    ". I lost {owner} card.\n\nThen {pronoun} left.",
+  ])
+  sample = hills_case("Jo Hill {start}{rest}", pronoun)
+
+  expect samples.body_of(sample, :constituent).ends_with(rest)
+  expect letter.write(sample, :constituent).starts_with("DRAFT")
+}
+
+test "after yes a name counts as one that was called does, and after no as a thing does" (
+  seed: u8,
+  is_person: Bool,
+) {
+  name = some_name(seed)
+  pronoun = sim.one_of(["she", "he"])
+  typed = "Jo Hill @ and {pronoun} left. Jo Hill @ again. Then {pronoun} left."
+  (words, like) = ("relied on {name}", if is_person { "called Joan Baker" } else { "bought food" })
+  var sample = hills_case(typed.replace("@", words), pronoun)
+  var model = hills_case(typed.replace("@", like), pronoun)
+
+  sample.choose(if is_person { 0 } else { 1 })
+  while not samples.doubts(model).is_empty() {
+    row = Sim.below(4)
+    model.choose(row)
+    sample.choose(row)
+  }
+
+  expect samples.doubts(sample).is_empty()
+  for reader in people.Reader.all {
+    expect samples.body_of(sample, reader) == samples.body_of(model, reader).replace(like, words)
+  }
+}
+
+test "a month, a weekday, capitals, and a name after in or an article bring no question" {
+  words = each(
+    "on May 5",
+    "on Sept. 5",
+    "on Friday",
+    "on Fridays",
+    "for SSI",
+    "while I'm away",
+    "in New York City",
+    "at the Elm Street Clinic",
+    "at The Elm Clinic",
+    "for a Medicaid card",
+    "for an Access Card",
+    "to Mr. Fox",
+  )
+  expect to_vale("Ms. Vale applied {words} and she won.") == "You applied {words} and you won."
+}
