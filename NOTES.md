@@ -1,21 +1,5 @@
 # Notes
 
-## Open questions
-Each of these can give a wrong letter with no DRAFT. README.md has the smaller limits.
-1. Should a bare first name count as a person? "Ms. Vale lives with Anna. She is five" gives "You are
-   five". Today one counts only beside a verb such as "called" or "met". Counting them all would also
-   ask after every place or program, such as "Medicaid".
-2. Should a verb after "and" and any other words be asked about? "You called and very much wants a reply"
-   is left today. Asking would bring back some of the questions at "and the" that you turned down.
-3. Should "our client Ms. Vale" become just "you"? Today the editor asks, and the choices give "our client
-   you", "our client your" or her name. Dropping words would end the rule that a letter has each word once.
-4. Should someone with no stated pronouns force a name on others? In "Ms. Vale met Kai and she left", the
-   editor asks who "she" is, but the agency's letter then keeps "she", since Kai doesn't go by it.
-5. Should an indented `>` line, or text in 「」 or backticks, be a quotation? Today it's retold.
-6. Should the editor ask about more of a name's 's? "Ms. Vale's very upset" gives "Your very upset", and
-   "A friend of Ms. Vale's called" gives "A friend of your called". Asking would also catch many plain
-   possessives.
-
 ## What must always hold
 1. Words inside a direct quotation never change.
 2. A name is used whenever a pronoun could mean two people in the same sentence.
@@ -32,6 +16,8 @@ Each of these can give a wrong letter with no DRAFT. README.md has the smaller l
    phrase that begins with a preposition or "as", ends in "later" or "ago", or is "so", "so far" or a
    time such as "last week". README.md has the limits.
 10. A letter with an open question, or with a quotation that isn't closed, begins with DRAFT.
+11. A pronoun that may mean an unlisted name, such as "Joan Baker", never becomes "you" until I've been
+    asked. README.md says which words may be such a name.
 
 ## Other rules
 - A quotation is text in double, single or angled marks, or a line that begins with `>`. One that
@@ -43,6 +29,10 @@ Each of these can give a wrong letter with no DRAFT. README.md has the smaller l
   sentence or the one before, or else if just one was mentioned last. It's asked about if someone
   unlisted, or someone who has stated no pronouns, is as near. "It" is asked about only near an
   agency, whatever that agency's pronouns, and never as an object.
+- An unlisted name that begins with a word such as "Mr." or "Judge", or has a verb such as "called"
+  beside it, counts as a person without my being asked.
+- An answer about an unlisted name also holds where that name begins a sentence, or follows "in" or an
+  article. It stays in the case if the name is erased.
 - Part of a name, or a name of one word, is asked about unless it was tagged.
 - So is a name with more before it than is listed, such as "Sen. Maria Ortiz" or "Dana M. Vale", even if
   it was tagged. All of it then becomes "you". A reader's name after any other unknown word with a

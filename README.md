@@ -35,7 +35,19 @@ the words that changed are green. Pronouns can be she, he, they, it, xe or ze, a
 The editor reads English by rules of thumb and a table of irregular verbs, so read a letter before
 you send it. NOTES.md has the smaller rules.
 
-## Six rules, and their limits
+## The rules of thumb, and their limits
+**Is it a person?** An unlisted word with a capital, inside a sentence, may be a person, and such words
+side by side are one name. If that would put a pronoun in doubt, as in "Ms. Vale rents from Joan Baker.
+She has not paid", the editor first asks whether it's a person, and the pronoun stays as typed
+meanwhile. One answer holds for that name throughout the account.
+- It goes by the capital, so it also asks about "Dayton", "Medicaid" and "German".
+- Months, weekdays, words all in capitals and small words such as "When" don't count. Nor does a name
+  straight after "in", "the", "a" or "an", one word that begins a sentence, or a name inside a
+  quotation. So "Anna lives with Ms. Vale. She is five" gives "You are five", as do "lives with June"
+  and "confides in Anna". List such a person.
+- "Joan" and "Joan Baker" are two names, and so are the two ends of "Joan Q. Baker".
+- An unlisted person can be "she", "he" or "they", but not "xe" or the like.
+
 **Words after a subject.** If anything but an adverb or an aside comes between a subject and its verb,
 the editor asks whose the verb is, as in "Ms. Vale last week was denied". It also asks before it adds
 an "s" to a word that it doesn't know as a verb, as when "they certify" becomes "it certifies".

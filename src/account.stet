@@ -14,13 +14,14 @@ pub type Answer =
   | short_for_has
   | ownership  // The 's of "Ms. Vale's form".
   | as_typed
+  | about_name(key: Text, is_person: Bool)  // An unlisted name is a person's, or isn't.
 
 pub Answer is Json
 
 pub fn Answer.who(self) -> PersonId? {
   match self {
     :tagged(id) | :person(id) | :person_as(id, _) | :group_with(id) | :verb_of(id) => id
-    :short_for_is | :short_for_has | :ownership | :as_typed => none
+    :short_for_is | :short_for_has | :ownership | :as_typed | :about_name(..) => none
   }
 }
 
@@ -42,7 +43,12 @@ pub fn Answer.without(self, removed: PersonId) -> Answer {
 pub data Mark { start: Size, end: Size, answer: Answer } where start < end
 pub Mark is Json
 
-pub data Account { text: Text = "", marks: List<Mark> = [] }
+pub data Account {
+  text: Text = "",
+  marks: List<Mark> = [],
+  unlisted_names: Map<Text, Bool> = Map(),  // whether each is a person, by its key
+}
+
 pub Account is Json
 
 // The marks on either side stay with their words, and any that the change cuts into are dropped.
@@ -59,9 +65,15 @@ pub fn Account.replace(edit self, start: Size, end: Size, replacement: Str) {
   }
 }
 
-// Records an answer, in place of any earlier one about the same words.
+// Records an answer, in place of any earlier one about the same words. One about an unlisted name
+// holds wherever that name is, and so isn't kept with any word.
 pub fn Account.mark(edit self, mark: Mark) {
   claim @text == old @text
+
+  if mark.answer is :about_name(key, is_person) {
+    @unlisted_names[key] = is_person
+    return
+  }
 
   @marks.retain(other => other.end <= mark.start or mark.end <= other.start)
   @marks.push(mark)

@@ -3,8 +3,9 @@ import ./account { Answer }
 import ./lexicon
 import ./people { Form, Person, PersonId, Reader }
 import ./pronoun_forms
-import ./roles { Mention, Role, Stranger, ask }
+import ./roles { Mention, Role, Stranger, UnlistedName, ask }
 import ./syntax
+import ./unlisted_names
 import ./verbs
 import ./words { Sentence, Word }
 
@@ -17,11 +18,20 @@ pub type Context {
   joined: Map<PersonId, Int> = Map(),  // as in "Ms. Vale and her husband"
   strangers: Map<Stranger, Int> = Map(),
   last_plural_noun: Int = -1,
+  open_names: List<OpenName> = [],  // in their order
 }
+
+// An unlisted name that may be a person, since the writer hasn't said.
+data OpenName { name: UnlistedName, sentence_number: Int }
 
 pub fn Context.new() -> Context { Context {} }
 
-pub fn Context.attach(edit self, edit sentence: Sentence, everyone: [Person]) {
+pub fn Context.attach(
+  edit self,
+  edit sentence: Sentence,
+  unlisted: [UnlistedName],
+  everyone: [Person],
+) {
   claim words.are_same(sentence, old sentence)
   claim if words.has_no_ties(old sentence) { words.has_no_ties(sentence) }
 
@@ -47,6 +57,13 @@ pub fn Context.attach(edit self, edit sentence: Sentence, everyone: [Person]) {
     }
 
     for id in sentence[at].named { @people[id] = @sentence_number }
+
+    // A name that begins as "Mr. Fox" does is plainly a person.
+    if unlisted.first_where(each => each.start == sentence[at].start) is some(name)
+        and name.is_person is none
+        and sentence[at].role is not :stranger(:woman | :man) {
+      @open_names.push(OpenName { name, sentence_number: @sentence_number })
+    }
   }
 }
 
@@ -64,7 +81,11 @@ fn Context.groups_for(self, pronoun: Str) -> List<Answer> {
     .map(reader => Answer.group_with(reader.id))
 }
 
-type Verdict = person(PersonId) | nobody_listed | unsure(likeliest: List<PersonId>)
+type Verdict =
+  | person(PersonId)
+  | nobody_listed
+  | unsure(likeliest: List<PersonId>)
+  | depends_on(UnlistedName)  // It's unsure if that's a person, and settled if not.
 
 // Returns none if the word isn't a pronoun.
 fn Context.pronoun_role(self, sentence: [Word], at: Size, everyone: [Person]) -> Role? {
@@ -105,6 +126,7 @@ fn Context.pronoun_role(self, sentence: [Word], at: Size, everyone: [Person]) ->
       for id in 0..everyone.size { choices.push_unique(:person(id)) }
       ask(:who, choices)
     }
+    :depends_on(name) => unlisted_names.ask_about(name)
   }
 }
 
@@ -131,6 +153,11 @@ fn Context.strangers_since(self, first: Int, pronoun: Str) -> List<Stranger> {
   } else {
     none
   })
+}
+
+fn Context.open_name_since(self, first: Int, pronoun: Str) -> UnlistedName? {
+  if not Stranger.anyone.could_be(pronoun) { return none }
+  @open_names.get(@open_names.partition_point(open => open.sentence_number < first))?.name
 }
 
 fn ids_where(everyone: [Person], test: fn(PersonId, Person) -> Bool) -> List<PersonId> {
@@ -221,8 +248,15 @@ fn Context.nearest(
   rivals = unstated.filter(id => @was_seen_since(id, rivals_from))
   match candidates {
     // A stated pronoun such as "per" may be an ordinary word as well.
-    [id] if strangers.is_empty() and rivals.is_empty() and not lexicon.prepositions.has(key) =>
-      :person(id)
+    [id]
+      if strangers.is_empty()
+        and rivals.is_empty()
+        and not lexicon.prepositions.has(key) => if @open_name_since(rivals_from, key)
+            is some(name) {
+              :depends_on(name)
+            } else {
+              :person(id)
+            }
     [] if strangers.any(stranger => stranger is not :anyone) => :nobody_listed
     else => :unsure(candidates + rivals)
   }

@@ -166,13 +166,7 @@ test "a pronoun is never taken for the reader's when it may be the other person'
 }
 
 test "but a word that only looks like one for a person brings no question" {
-  rest = each(
-    "lost contact",
-    "will volunteer",
-    "speaks German",
-    "is a resident",
-    "wrote to the Benefits Office",
-  )
+  rest = each("lost contact", "will volunteer", "is a resident", "wrote to the Benefits Office")
   var sample = case_of("Jo Hill {rest}. Then he left.")
   sample.people[vale] = person("Jo Hill", "he")
   sample.people[office] = person("the Benefits Office", "name")
@@ -181,6 +175,12 @@ test "but a word that only looks like one for a person brings no question" {
 
 expect to_vale("Ms. Vale lives in Dayton. She gets SSI. Ms. Vale applied for Medicaid.")
   == "You live in Dayton. You get SSI. You applied for Medicaid."
+
+test "and a capital brings only the question of whether it's a person" {
+  text = "Ms. Vale speaks German. Then she left."
+  expect asked(text) == "German?"
+  expect to_vale(text, [:about_name("german", false)]) == "You speak German. Then you left."
+}
 
 // Jo Hill is the constituent, and nobody else who is listed has any pronouns.
 fn hills_case(text: Str, pronouns: Str) -> Case {

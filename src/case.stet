@@ -10,6 +10,7 @@ import ./names
 import ./people { Person, PersonId, Reader }
 import ./quote_questions
 import ./strangers
+import ./unlisted_names
 import ./words { Sentence }
 
 pub data Case { people: List<Person>, account: Account = Account {}, signature: Text = "" }
@@ -46,8 +47,9 @@ pub fn Case.read(self) -> List<Sentence> {
   spec typed = sentences
   for edit sentence in sentences {
     attach_names.attach(edit sentence, @people)
-    strangers.attach(edit sentence)
-    context.attach(edit sentence, @people)
+    unlisted = unlisted_names.find(sentence, @account, @people)
+    strangers.attach(edit sentence, unlisted)
+    context.attach(edit sentence, unlisted, @people)
     attach_endings.attach(edit sentence)
     attach_verbs.attach(edit sentence, @people)
     quote_questions.attach(edit sentence, @account.text)

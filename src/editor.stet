@@ -27,6 +27,15 @@ pub type Editor {
 
 pub data Asking { word: Word, question: Question }
 
+// The offsets of the words that it's about.
+pub fn Asking.span(self) -> (Size, Size) {
+  if @question.topic is :is_person(name) {
+    (name.start, name.end)
+  } else {
+    (@word.start, @word.end())
+  }
+}
+
 pub fn Editor.new(take case: Case) -> Editor {
   Editor { sentences: Frozen.of(case.read()), cursor: case.account.text.size, case }
 }

@@ -112,8 +112,21 @@ pub fn unfinished(sentences: [Sentence]) -> Text? {
     return "a quotation isn't closed"
   }
 
-  questions = sentences.sum(sentence => sentence.count(word => word.role is :in_doubt(_)))
-  if questions == 0 { none } else { "{questions.with_noun("question", "questions")} to answer" }
+  if not sentences.any(sentence => sentence.any(word => word.role is :in_doubt(_))) { return none }
+  "{question_count(sentences).with_noun("question", "questions")} to answer"
+}
+
+// An unlisted name is one question, however many pronouns wait for its answer.
+fn question_count(sentences: [Sentence]) -> Int {
+  var asked_names = Set<Text>(), others = 0
+  for sentence in sentences {
+    for word in sentence {
+      :in_doubt(question) = word.role else continue
+      if question.topic is :is_person(name) { asked_names.add(name.key) } else { others += 1 }
+    }
+  }
+
+  asked_names.size + others
 }
 
 pub fn opening(of: Case, sentences: [Sentence], reader: Reader) -> Text {

@@ -97,6 +97,8 @@ pub const dates = word_set("""
   august september october november december last next
   """)
 
+pub const short_months = word_set("jan feb mar apr jun jul aug sep sept oct nov dec")
+
 pub const spans_of_time = word_set("days hours minutes months nights times weeks years")
 
 // These describe a person as often as a thing, as in "found her ineligible".

@@ -33,7 +33,8 @@ pub fn ends_with_name(typed: Str, name: Str) -> Bool {
   " {plainly(typed)}".ends_with(" {plainly(without_article(name))}")
 }
 
-fn plainly(name: Str) -> Text {
+// The same for every way of writing a name.
+pub fn plainly(name: Str) -> Text {
   unicode.name_key(unicode.words(name).join(" ")).replace("’", "'")
 }
 

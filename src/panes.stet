@@ -6,6 +6,7 @@ import ./editor { Editor }
 import ./letter
 import ./page { Page }
 import ./people { PersonId }
+import ./roles { Question }
 import ./words { Word }
 
 pub const doubt_style = Style { color: :black, background: :yellow }
@@ -33,7 +34,9 @@ pub fn show(edit app: App) {
 }
 
 // The offset in the account that both panes keep in view.
-fn focus_of(app: App) -> Size { app.asking()?.word.start else app.editor.cursor }
+fn focus_of(app: App) -> Size {
+  if app.asking() is some(asking) { asking.span().0 } else { app.editor.cursor }
+}
 
 // Returns false if the event isn't for typing or moving the cursor.
 fn handle(edit app: App, event: Event, columns: Size, rows: Size) -> Bool {
@@ -90,11 +93,15 @@ fn draw_account(edit frame: Frame, app: App) {
     for word in sentence {
       style = style_of(word, sentence) else continue
       styles.push(StyledRange { start: word.start, end: word.end(), style })
+      if word.role is :in_doubt(Question { topic: :is_person(name), .. }) {
+        styles.push(StyledRange { start: name.start, end: name.end, style })
+      }
     }
   }
 
-  if app.asking()?.word is some(word) {
-    styles.push(StyledRange { start: word.start, end: word.end(), style: asked_style })
+  if app.asking() is some(asking) {
+    (start, end) = asking.span()
+    styles.push(StyledRange { start, end, style: asked_style })
   }
 
   place = Page.new(app.editor.text(), frame.columns).draw(edit frame, styles, focus_of(app))

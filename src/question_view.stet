@@ -12,6 +12,7 @@ const max_rows = 7
 pub fn title(asking: Asking) -> Text {
   match asking.question.topic {
     :who => "Who is “{asking.word.text}”?"
+    :is_person(name) => "Is “{name.text}” a person?"
     :which_sense => "What does “{asking.word.text}” mean here?"
     :whose_verb => "Whose verb is “{asking.word.text}”?"
     :quotation_end => "Does the quotation end at {last_words(asking.word.text)}?"
@@ -37,6 +38,8 @@ fn describe(answer: Answer, topic: Topic, everyone: [Person]) -> Text {
     :short_for_is => "It's short for “is”"
     :short_for_has => "It's short for “has”"
     :ownership => "It shows whose something is"
+    :about_name(_, true) => "Yes, it's someone who isn't listed"
+    :about_name(_, false) => "No, it isn't a person"
     :as_typed if topic is :quotation_end | :stray_mark =>
       `Yes. If not, press Esc and mark the quotation "like this"`
     :as_typed => "None of these, so leave it as typed"

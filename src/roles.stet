@@ -39,7 +39,20 @@ pub fn Stranger.could_be(self, pronoun: Str) -> Bool {
   }
 }
 
-pub type Topic = who | which_sense | whose_verb | quotation_end | stray_mark
+// Words such as "Joan Baker" or "Dayton", between two offsets in the account. `is_person` is the
+// writer's answer.
+pub data UnlistedName { text: Text, key: Text, start: Size, end: Size, is_person: Bool? }
+
+pub fn UnlistedName.covers(self, offset: Size) -> Bool { @start <= offset < @end }
+
+pub type Topic =
+  | who
+  | is_person(UnlistedName)  // The word in doubt is a pronoun that could mean this name.
+  | which_sense
+  | whose_verb
+  | quotation_end
+  | stray_mark
+
 pub data Question { topic: Topic, choices: List<Answer> }
 
 // Leaving the word alone is always one of the choices.

@@ -3,6 +3,7 @@ import ./account { Account, Answer, Mark }
 import ./case { Case }
 import ./letter
 import ./people { Person, Reader }
+import ./roles { Question }
 import ./words { Word }
 
 pub fn person(name: Str, pronouns: Str) -> Person {
@@ -59,9 +60,14 @@ pub fn case_of(text: Str, answers: [Answer] = [], listed: [Person] = everyone())
   sample
 }
 
-// The words that the editor asks about.
+// The words that the editor asks about. An unlisted name stands in for the pronoun that waits.
 pub fn asked(text: Str, answers: [Answer] = []) -> Text {
-  doubts(case_of(text, answers)).map(word => word.text).join(", ")
+  doubts(case_of(text, answers))
+    .map(word => match word.role {
+      :in_doubt(Question { topic: :is_person(name), .. }) => "{name.text}?"
+      else => word.text
+    })
+    .join(", ")
 }
 
 // What a reader is told. Any question that's left open shows at the end.

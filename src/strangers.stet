@@ -1,12 +1,12 @@
 // Notices people who aren't on the case's list, such as "her daughter" or "Dr. Fox".
 import ./chars
 import ./lexicon
-import ./roles { Stranger }
+import ./roles { Stranger, UnlistedName }
 import ./syntax { key_at }
 import ./verbs
 import ./words { Sentence, Word }
 
-pub fn attach(edit sentence: Sentence) {
+pub fn attach(edit sentence: Sentence, unlisted: [UnlistedName]) {
   claim words.are_same(sentence, old sentence)
   claim if words.has_no_ties(old sentence) { words.has_no_ties(sentence) }
 
@@ -19,9 +19,20 @@ pub fn attach(edit sentence: Sentence) {
     if sentence[at].role is :literal
         and sentence[at].kind is not :quotation(_)
         and sentence[at].named.is_empty()
-        and stranger_at(sentence, at) is some(stranger) {
+        and stranger_as_answered(sentence, at, unlisted) is some(stranger) {
       sentence[at].role = :stranger(stranger)
     }
+  }
+}
+
+// The writer's answer about a name outranks any guess, but "Mr. Fox" is still a man.
+fn stranger_as_answered(sentence: [Word], at: Size, unlisted: [UnlistedName]) -> Stranger? {
+  guess = stranger_at(sentence, at)
+  name = unlisted.first_where(each => each.covers(sentence[at].start)) else return guess
+  match name.is_person {
+    some(false) => none
+    some(true) if name.start == sentence[at].start and guess is not some(:woman | :man) => :anyone
+    else => guess
   }
 }
 
