@@ -39,7 +39,7 @@ you send it. NOTES.md has the smaller rules.
 **Is it a person?** An unlisted word with a capital, inside a sentence, may be a person, and such words
 side by side are one name. If that would put a pronoun in doubt, as in "Ms. Vale rents from Joan Baker.
 She has not paid", the editor first asks whether it's a person, and the pronoun stays as typed
-meanwhile. One answer holds for that name throughout the account.
+meanwhile. One answer holds for that name throughout the account, and Ctrl-F on the name changes it.
 - It goes by the capital, so it also asks about "Dayton", "Medicaid" and "German".
 - Months, weekdays, words all in capitals and small words such as "When" don't count. Nor does a name
   straight after "in", "the", "a" or "an", one word that begins a sentence, or a name inside a

@@ -8,7 +8,8 @@ import ./chars
 import ./letter
 import ./people { Person, PersonId, Reader }
 import ./pronoun_forms
-import ./roles { Question, Role, Stranger, ask }
+import ./roles { Question, Role, Stranger, UnlistedName, ask }
+import ./unlisted_names
 import ./words { Sentence, Word }
 
 data Version { case: Case, cursor: Size }
@@ -186,21 +187,29 @@ pub fn Editor.question_at_cursor(self) -> Asking? {
     at = sentence.find_last_where(
       word => word.kind is not :punctuation and word.start <= @cursor <= word.end()
     ) else continue
-    :in_doubt(question) = any_meaning(sentence, at, @case.people) else return none
+    unlisted = unlisted_names.find(sentence, @case.account, @case.people)
+      .filter(name => name.covers(sentence[at].start))
+    :in_doubt(question) = any_meaning(sentence, at, unlisted.first(), @case.people) else return none
     return Asking { word: sentence[at], question }
   }
 
   none
 }
 
-fn any_meaning(sentence: [Word], at: Size, everyone: [Person]) -> Role {
+// `unlisted` is the unlisted name that the word is in, if any.
+fn any_meaning(sentence: [Word], at: Size, unlisted: UnlistedName?, everyone: [Person]) -> Role {
   ids: List<PersonId> = List.filled_by(everyone.size, id => id)
   match sentence[at].kind {
     :quotation(_) | :punctuation => :literal
-    :name | :possible_name => ask(:who, ids.map(id => Answer.person(id)))
+    :name | :possible_name =>
+      ask(:who, ids.map(id => Answer.person(id)) + (unlisted.map(unlisted_names.answers) else []))
     :ending if sentence[at].key != "'s" => :literal
     :ending => ask(:which_sense, [:ownership, :short_for_is, :short_for_has])
     :plain => {
+      if unlisted is some(name) and sentence[at].role is not :verb(..) {
+        return unlisted_names.ask_about(name)
+      }
+
       forms = pronoun_forms.spelled(sentence[at].key, everyone)
       if not forms.is_empty() {
         var choices = ids.flat_map(id => forms.map(form => Answer.person_as(id, form)))

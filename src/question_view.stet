@@ -38,6 +38,8 @@ fn describe(answer: Answer, topic: Topic, everyone: [Person]) -> Text {
     :short_for_is => "It's short for “is”"
     :short_for_has => "It's short for “has”"
     :ownership => "It shows whose something is"
+    :about_name(_, true) if topic is :who => "A person who isn't listed"
+    :about_name(_, false) if topic is :who => "Not a person"
     :about_name(_, true) => "Yes, it's someone who isn't listed"
     :about_name(_, false) => "No, it isn't a person"
     :as_typed if topic is :quotation_end | :stray_mark =>

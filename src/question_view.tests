@@ -64,3 +64,39 @@ test "it asks whether an unlisted name is a person, and then who the pronoun is"
   expect user.letter() == "You rent from Joan Baker. She has not returned the deposit."
   expect not user.shows("DRAFT")
 }
+
+test "the answer about a name can be undone, or changed from any of its words" {
+  var user = Driver.new("Ms. Vale rents from Joan Baker. She left.")
+  user.press("{ctrl('a')}2")
+  expect user.letter() == "You rent from Joan Baker. You left."
+  user.press(ctrl('z'))
+  expect user.letter() == "You rent from Joan Baker. She left." and user.shows("DRAFT")
+  user.press("{ctrl('y')}{left.repeat(each(12, 19))}{ctrl('f')}")
+  expect user.shows("Is “Joan Baker” a person?") and not user.shows("DRAFT")
+  user.press("1")
+  expect user.shows("Who is “She”?") and user.shows("DRAFT")
+  user.press("{ctrl('f')}2")
+  expect user.letter() == "You rent from Joan Baker. You left." and not user.shows("DRAFT")
+}
+
+test "a name that was taken for a person can be said not to be one" {
+  var user = Driver.new("Ms. Vale called Medicaid. She left.")
+  user.press("{left.repeat(12)}{ctrl('f')}2")
+  expect user.letter() == "You called Medicaid. You left." and not user.shows("DRAFT")
+}
+
+test "part of a listed name that's somebody else's keeps its other choices" {
+  var user = Driver.new("Ms. Vale rents from Joan Lee. She left.", samples.housing_people())
+  user.press("{ctrl('a')}22{left.repeat(12)}{ctrl('f')}")
+  expect user.letter() == "You rent from Joan Lee. You left."
+  expect user.shows("4  Mr. Lee") and user.shows("6  A person who isn't listed")
+  user.press("6")
+  expect user.shows("Who is “She”?")
+}
+
+test "a verb with a capital can still be corrected as a verb" {
+  var user = Driver.new("Ms. Vale Has")
+  expect user.letter() == "You Have"
+  user.press(ctrl('f'))
+  expect user.shows("Whose verb is “Has”?")
+}

@@ -47,7 +47,7 @@ pub fn UnlistedName.covers(self, offset: Size) -> Bool { @start <= offset < @end
 
 pub type Topic =
   | who
-  | is_person(UnlistedName)  // The word in doubt is a pronoun that could mean this name.
+  | is_person(UnlistedName)  // A pronoun that could mean this name is in doubt meanwhile.
   | which_sense
   | whose_verb
   | quotation_end

@@ -72,7 +72,10 @@ fn name_of(words: [Word], account: Account) -> UnlistedName {
   }
 }
 
+pub fn answers(name: UnlistedName) -> List<Answer> {
+  [:about_name(name.key, true), :about_name(name.key, false)]
+}
+
 pub fn ask_about(name: UnlistedName) -> Role {
-  choices = [true, false].map(is_person => Answer.about_name(name.key, is_person))
-  :in_doubt(Question { topic: :is_person(name), choices })
+  :in_doubt(Question { topic: :is_person(name), choices: answers(name) })
 }
