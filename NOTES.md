@@ -31,6 +31,8 @@
   agency, whatever that agency's pronouns, and never as an object.
 - An unlisted name that begins with a word such as "Mr." or "Judge", or has a verb such as "called"
   beside it, counts as a person without my being asked.
+- If a pronoun is in doubt anyway, or I've answered it, it brings no question about an unlisted name.
+  That name then forces a name on others as a person would, until I say by Ctrl-F that it isn't one.
 - An answer about an unlisted name also holds where that name begins a sentence, or follows "in" or an
   article. It stays in the case if the name is erased.
 - Part of a name, or a name of one word, is asked about unless it was tagged.

@@ -65,6 +65,25 @@ pub fn Context.attach(
       @open_names.push(OpenName { name, sentence_number: @sentence_number })
     }
   }
+
+  count_unasked_names(edit sentence, @open_names_since(@sentence_number))
+}
+
+// A pronoun that the writer has answered brings no question about the names before it. Any of them
+// may still be a person, and so has to force a name as one does.
+fn count_unasked_names(edit sentence: Sentence, open_names: [OpenName]) {
+  claim words.are_same(sentence, old sentence)
+  claim if words.has_no_ties(old sentence) { words.has_no_ties(sentence) }
+
+  last_answered = sentence.find_last_where(
+    word => word.kind is :plain and word.role is :mention(_) and word.answer is not none
+  ) else return
+  for at in 0..last_answered {
+    if sentence[at].role is :literal
+        and open_names.any(open => open.name.start == sentence[at].start) {
+      sentence[at].role = :stranger(:anyone)
+    }
+  }
 }
 
 fn is_joined(sentence: [Word], at: Size) -> Bool {
@@ -155,9 +174,8 @@ fn Context.strangers_since(self, first: Int, pronoun: Str) -> List<Stranger> {
   })
 }
 
-fn Context.open_name_since(self, first: Int, pronoun: Str) -> UnlistedName? {
-  if not Stranger.anyone.could_be(pronoun) { return none }
-  @open_names.get(@open_names.partition_point(open => open.sentence_number < first))?.name
+fn Context.open_names_since(self, first: Int) -> [OpenName] {
+  @open_names[@open_names.partition_point(open => open.sentence_number < first)..]
 }
 
 fn ids_where(everyone: [Person], test: fn(PersonId, Person) -> Bool) -> List<PersonId> {
@@ -246,17 +264,13 @@ fn Context.nearest(
   rivals_from = if here.is_empty() { first } else { @sentence_number }
   strangers = @strangers_since(rivals_from, key)
   rivals = unstated.filter(id => @was_seen_since(id, rivals_from))
+  open_names = @open_names_since(rivals_from)
   match candidates {
     // A stated pronoun such as "per" may be an ordinary word as well.
-    [id]
-      if strangers.is_empty()
-        and rivals.is_empty()
-        and not lexicon.prepositions.has(key) => if @open_name_since(rivals_from, key)
-            is some(name) {
-              :depends_on(name)
-            } else {
-              :person(id)
-            }
+    [id] if strangers.is_empty() and rivals.is_empty() and not lexicon.prepositions.has(key) => {
+      if open_names.is_empty() or not Stranger.anyone.could_be(key) { return :person(id) }
+      :depends_on(open_names[0].name)
+    }
     [] if strangers.any(stranger => stranger is not :anyone) => :nobody_listed
     else => :unsure(candidates + rivals)
   }

@@ -106,3 +106,20 @@ test "an earlier case keeps its answers where a name follows other words, or a v
     "You applied and so far have no answer. You called and in June was denied."
   )
 }
+
+test "an earlier case keeps its answers near an unlisted name, and gains the one about that" {
+  account = [
+    `"account":{"text":"Ms. Vale rents from Joan Baker. She is ill. Ms. Vale owes Joan Baker. She is rude.",`,
+    `"marks":[{"start":32,"end":35,"answer":{"person_as":[0,"subject"]}}]},"signature":""}`,
+  ].join("")
+  (people, _) = earlier_case.cut_text(`"account"`)
+  io.save("case.json", people + account)
+  var found = load(".") else panic("it's there")
+  expect samples.body_of(found, :constituent)
+    == "You rent from Joan Baker. You are ill. You owe Joan Baker. She is rude."
+  expect letter.write(found, :agency).starts_with("DRAFT: 1 question to answer\n")
+
+  found.account.unlisted_names["joan baker"] = true
+  _ = save(".", found, none)
+  expect load(".") == found
+}

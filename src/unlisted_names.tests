@@ -64,3 +64,18 @@ test "someone's pronoun isn't a name" {
   expect to_vale("Ms. Vale met Alex Roe: Xe said that she won.")
     == "You met Alex Roe: Xe said that you won."
 }
+
+test "a name that was never asked about forces a name, until it's said not to be a person" {
+  text = "Ms. Vale told Senator Ortiz about Joan Baker and she left."
+  var sample = case_of(text, [:person(vale)])
+  expect samples.doubts(sample).is_empty()
+  expect samples.body_of(sample, :legislator)
+    == "Ms. Vale told you about Joan Baker and Ms. Vale left."
+  sample.account.unlisted_names["joan baker"] = false
+  expect samples.body_of(sample, :legislator) == "Ms. Vale told you about Joan Baker and she left."
+}
+
+test "but not on a pronoun that can't mean it" {
+  text = each("At Walmart Ms. Vale hurt herself.", "Ms. Vale sent her form to Joan Baker.")
+  expect samples.told(:agency, text) == text
+}
