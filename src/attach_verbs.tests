@@ -543,3 +543,14 @@ test "whatever comes between a subject and its verb stays, and the verb agrees" 
   expect settled("{start} They {between} {many} {rest}.", ["They", many], office, :constituent)
     == "{start} It {between} {one} {rest}."
 }
+
+test "a who after an age is the person" {
+  expect to_vale("Ms. Vale, 82, who lives alone, has no heat.")
+    == "You, 82, who live alone, have no heat."
+}
+
+test "a who after any other aside is asked about" {
+  text = "Ms. Vale, a veteran, who lives alone, has no heat."
+  expect asked(text) == "lives"
+  expect to_vale(text, [:verb_of(vale)]) == "You, a veteran, who live alone, have no heat."
+}
