@@ -554,3 +554,87 @@ test "a who after any other aside is asked about" {
   expect asked(text) == "lives"
   expect to_vale(text, [:verb_of(vale)]) == "You, a veteran, who live alone, have no heat."
 }
+
+// The sentence has @ for a name with an aside and a "who", and a mark after each of that one's
+// verbs.
+const places_for_who = [
+  "@ lives# alone, has# no heat.",
+  "@ lives# alone and needs# a car, has# no heat.",
+  "@ lived alone and needs# a car, has# no heat.",
+  "@ still recertifies# on time, called.",
+  "I wrote to @ lives# alone.",
+  "I wrote to @ lives# alone and needs# a car.",
+  "I wrote to @ lived alone and needs# a car.",
+  "I called @ lives# alone and in June needs# a car.",
+  "The letter to @ lives# alone, is lost.",
+  "This morning @ lives# alone, has# no heat.",
+  "Records show @ lives# alone, called and needs# a car.",
+]
+
+fn with_who(place: Str, name: Str, marks: Str, aside: Str) -> Text {
+  place.replace("@", "{name}{marks.replace("_", aside)} who")
+}
+
+fn as_typed(place: Str) -> Text { place.replace("#", "") }
+
+fn for_you(place: Str) -> Text {
+  place.replace("has#", "have").replace("ies#", "y").replace("s#", "")
+}
+
+test "an age before a who changes nothing about which verbs agree" {
+  place = places_for_who[each(0..places_for_who.size)]
+  marks = each(", _,", " (_),", " (_)")
+  age = each("82", "age 82", "aged 101", "82 years old")
+  plain = as_typed(with_who(place, "Ms. Vale", ",", ""))
+  text = as_typed(with_who(place, "Ms. Vale", marks, age))
+  you = if place.starts_with("@") { "You" } else { "you" }
+
+  expect asked(text) == asked(plain)
+  expect to_vale(text, all_vales(text)) == for_you(with_who(place, you, marks, age))
+}
+
+// Says that each verb that's asked about is Ms. Vale's, apart from the letter's "is".
+fn all_vales(text: Str) -> List<Answer> {
+  samples.doubts(samples.case_of(text))
+    .map(word => if word.text == "is" { Answer.as_typed } else { :verb_of(vale) })
+}
+
+test "after any other aside, the verbs of a who change only when the writer says so" {
+  place = places_for_who[each(0..places_for_who.size)]
+  marks = each(", _,", " (_),", " (_)", " [_],")
+  aside = each(
+    "a veteran",
+    "the mother of a veteran",
+    "a tenant of Mr. Lee",
+    "case 82",
+    "82 and blind",
+    "40213",
+    "with a debt of $1,200",
+    "a veteran (army, 1970)",
+  )
+  text = as_typed(with_who(place, "Ms. Vale", marks, aside))
+  you = if place.starts_with("@") { "You" } else { "you" }
+  unanswered = samples.body_of(samples.case_of(text), :constituent)
+
+  expect not unanswered.contains(" live ") and not unanswered.contains(" need ")
+  expect to_vale(text, all_vales(text)) == for_you(with_who(place, you, marks, aside))
+}
+
+test "but there's no question if no letter would change, or if there's no aside" {
+  expect asked(
+    each(
+      "Mr. Lee, a veteran, who lives alone, has no heat.",
+      "Ms. Vale, a veteran, who lived alone, has no heat.",
+      "Ms. Vale, a veteran, who the clerk dislikes, has no heat.",
+      "I called Ms. Vale, and Mr. Lee, who lives nearby, came.",
+    )
+  ) == ""
+}
+
+expect to_vale("Ms. Vale, 82 (who lives alone), called.") == "You, 82 (who live alone), called."
+expect asked("I called Ms. Vale, who lives alone and has no car, told her so and left.") == ""
+expect asked("Ms. Vale (82) who lives alone has no heat.") == "has"
+
+test "a who after an age is still asked about if it may be somebody else" {
+  expect asked("I met a friend of Ms. Vale, 82, who lives nearby.") == "lives"
+}
