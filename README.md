@@ -52,8 +52,17 @@ meanwhile. One answer holds for that name throughout the account, and Ctrl-F on 
 the editor asks whose the verb is, as in "Ms. Vale last week was denied". It also asks before it adds
 an "s" to a word that it doesn't know as a verb, as when "they certify" becomes "it certifies".
 - The search stops at a comma or an "and", and a rare verb can be taken for a noun on the way.
-- These stay as typed, with no question: the "like" of "they like it", the "lives" of "Ms. Vale, 82, who
-  lives alone", and a verb such as "skis". "Quizzes" comes out as "quizz".
+- These stay as typed, with no question: the "like" of "they like it", and a verb such as "skis".
+  "Quizzes" comes out as "quizz".
+
+**"Who" after an aside.** A "who" may follow a name and one aside, in commas or brackets. If the aside is
+only an age, its verb agrees with the person: "You, 82, who live alone". After any other aside the editor
+asks whose the verb is, if some letter would change it.
+- An age is a number of up to three digits, alone or as in "age 82", "aged 82" or "82 years old".
+- It still asks after "a friend of Ms. Vale, 82,", since that may be the friend.
+- Any words between two commas pass for an aside, unless they begin with "and" or the like.
+- After two asides, or one with a comma of its own such as "of Dayton, Ohio", the verb stays as typed
+  with no question. So does the 's of any "who's".
 
 **Whose verb?** Take a verb that's joined on by "and", "but", "or", "nor", "yet" or a comma in a
 list, and that some letter would change. If a word that can open another clause stands between it

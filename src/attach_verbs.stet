@@ -65,24 +65,33 @@ pub fn attach(edit sentence: Sentence, people: [Person]) {
     is_plural = if is_name { people[mention.person].is_plural } else { sentence[at].key == "they" }
     subject = Subject { at, person: mention.person, is_plural }
     attach_relative_verb(edit sentence, subject, people)
+    doubtful_verb = verb_of_doubtful_who(sentence, at)
+    if doubtful_verb is some(verb) { ask_if_changed(edit sentence, verb, [subject], people) }
     if mention.form is :subject {
       attach_main_verb(edit sentence, subject, people)
       is_sure = subjects.is_empty() or not is_named_in_passing(sentence, subject)
       subjects.push(Subject { ..subject, is_sure })
       described = none
-    } else if own_relative(sentence, subject) is not none {
+      continue
+    }
+
+    if own_relative(sentence, subject) is not none {
       described = subject
       last_described = subject
-    } else if is_name {
-      if syntax.standing(sentence, at) is :unclear and is_verb_at(sentence, next(sentence, at)) {
-        link(edit sentence, next(sentence, at), [subject], is_sure: false)
-      }
+    }
 
-      verb = possible_subjects.verb_of(sentence, at) else continue
+    if not is_name { continue }
+    if syntax.standing(sentence, at) is :unclear and is_verb_at(sentence, next(sentence, at)) {
+      link(edit sentence, next(sentence, at), [subject], is_sure: false)
+    }
+
+    main_verb = possible_subjects.verb_of(sentence, at)
+    if main_verb is not none or doubtful_verb is not none {
       subjects.push(Subject { ..subject, is_sure: false })
-      if not possible_subjects.ends_longer_subject(sentence, at) {
-        ask_if_changed(edit sentence, verb, [subject], people)
-      }
+    }
+
+    if main_verb is some(verb) and not possible_subjects.ends_longer_subject(sentence, at) {
+      ask_if_changed(edit sentence, verb, [subject], people)
     }
   }
 }
@@ -202,8 +211,16 @@ fn relative_after(sentence: [Word], subject: Subject) -> Int? {
     // With no comma, it's the friend in "a friend of Ms. Vale who lives nearby".
     "who" if relative == subject.at + 1 and follows_another_person(sentence, subject.at) => none
     "who" | "which" => relative
+    _ if clauses.who_after_aside(sentence, subject.at) is some(who) and who.follows_age => who.at
     else => none
   }
+}
+
+// After any aside but an age, the "who" may be another's: "Ms. Vale, mother of a veteran, who is".
+fn verb_of_doubtful_who(sentence: [Word], name: Size) -> Int? {
+  who = try clauses.who_after_aside(sentence, name)
+  verb = verb_position(sentence, who.at)
+  if who.follows_age or verb >= sentence.size { none } else { verb }
 }
 
 fn follows_another_person(sentence: [Word], at: Size) -> Bool {
@@ -234,12 +251,16 @@ fn attach_main_verb(edit sentence: Sentence, subject: Subject, people: [Person])
 
   at = verb_position(sentence, subject.at)
   key = key_at(sentence, at)
-  if is_aside_mark(key) and key != ")" {
+  who = clauses.who_after_aside(sentence, subject.at)
+  if (is_aside_mark(key) and key != ")") or who is not none {
     if clauses.verb_after_aside(sentence, at) is some(verb) {
       is_sure = key_at(sentence, subject.at - 1) != ","
         and not (aside_may_go_on(sentence, verb)
           and may_be_anothers_verb(sentence, verb, [subject], people))
       link(edit sentence, verb, [subject], is_sure)
+    } else if who is some(late) {
+      // No comma leads to the verb in "Ms. Vale (82) who lives alone has called".
+      ask_about_unclear_verb(edit sentence, late.at, subject, people)
     }
   } else if lexicon.prepositions.has(key) {
     // "Ms. Vale of Elm Street has" is plain enough, but a longer phrase may hold another subject.
@@ -319,7 +340,7 @@ fn attach_verb_after_who(
   }
 
   // A "which" may not mean the object, so it only adds a choice to a question that's asked anyway.
-  has_rival = may_change(sentence, at, subjects, people)
+  has_rival = may_change(sentence, at, subjects.filter(other => other.at != object.at), people)
   if sentence[who].key == "which" and not has_rival { return }
 
   is_in_aside = is_in_aside_of(sentence, object, at)

@@ -148,6 +148,54 @@ pub fn ends_aside(sentence: [Word], closer: Int) -> Bool {
     and is_known_verb(sentence, next(sentence, closer))
 }
 
+pub data LateWho { at: Int, follows_age: Bool }
+
+// Finds a "who" that follows a name and one aside, as in "Ms. Vale, 82, who".
+pub fn who_after_aside(sentence: [Word], name: Size) -> LateWho? {
+  // There's no aside in "I called Ms. Vale, and Mr. Lee, who".
+  if not sentence[name].is_name() or is_joint(sentence, name + 2) { return none }
+  closer = try end_of_aside(sentence, name + 1)
+  at = closer + if key_at(sentence, closer + 1) is "," | "(" { 2 } else { 1 }
+  if key_at(sentence, at) != "who" { return none }
+  LateWho { at, follows_age: is_age(sentence[name + 2..closer]) }
+}
+
+// The mark that closes the comma or the bracket at `opener`, past any brackets inside.
+fn end_of_aside(sentence: [Word], opener: Int) -> Int? {
+  if key_at(sentence, opener) is not "," | "(" | "[" { return none }
+  is_in_commas = sentence[opener].key == ","
+  var depth = 0
+  for at in opener + 1..sentence.size {
+    is_outermost = is_in_commas and depth == 0
+    match sentence[at].key {
+      "," if is_outermost and not is_in_number(sentence, at) => return at
+      "(" if is_outermost and key_at(sentence, at + 1) == "who" => return at
+      "(" | "[" => depth += 1
+      ")" | "]" if depth > 0 => depth -= 1
+      ")" | "]" => return if is_in_commas { none } else { at }
+      else => {}
+    }
+  }
+
+  none
+}
+
+// As the comma of "1,200" is.
+fn is_in_number(sentence: [Word], comma: Int) -> Bool {
+  sentence.get(comma + 1) is some(after)
+    and after.gap.is_empty()
+    and after.key.bytes is ['0'..='9', ..]
+    and sentence[comma - 1].key.bytes is [.., '0'..='9']
+}
+
+fn is_age(aside: [Word]) -> Bool {
+  match aside.map(word => word.key[..]) {
+    [years] | ["age" | "aged", years] | [years, "years", "old"] =>
+      years.size <= 3 and years.parse_digits(10) is not none
+    else => false
+  }
+}
+
 pub fn is_known_verb(sentence: [Word], at: Int) -> Bool {
   is_verb_at(sentence, at) or takes_object(sentence, at)
 }

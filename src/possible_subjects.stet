@@ -17,7 +17,11 @@ pub fn verb_of(sentence: [Word], name: Size) -> Int? {
   is_aside = syntax.is_aside_mark(key_at(sentence, at))
     and not clauses.is_joint(sentence, at + 1)
     and not clauses.could_be_verb(sentence, syntax.next(sentence, at))
-  if is_aside { clauses.verb_after_aside(sentence, at) } else { none }
+  if is_aside or clauses.who_after_aside(sentence, name) is not none {
+    clauses.verb_after_aside(sentence, at)
+  } else {
+    none
+  }
 }
 
 // "Like" isn't a preposition in "It looks like Ms. Vale paid".
