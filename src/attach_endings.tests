@@ -50,3 +50,11 @@ test "but her is an object before a time or an aside" {
   rest = each("several times", "every day", "(twice)", "(twice) in May")
   expect to_vale("Ms. Vale wrote. I called her {rest}.") == "You wrote. I called you {rest}."
 }
+
+test "it asks about an 's that no verb follows, or that comes before so" {
+  text = "Ms. Vale's ill and needs help."
+  expect asked(text) == "'s"
+  expect to_vale(text, [:short_for_is]) == "You're ill and need help."
+  expect to_vale("Ms. Vale's so tired.", [:short_for_is]) == "You're so tired."
+  expect to_vale("Ms. Vale's check is late.") == "Your check is late."
+}
