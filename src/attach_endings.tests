@@ -1,3 +1,4 @@
+import sim
 import ./letter
 import ./samples { asked, kai, to_vale, told }
 
@@ -57,4 +58,56 @@ test "it asks about an 's that no verb follows, or that comes before so" {
   expect to_vale(text, [:short_for_is]) == "You're ill and need help."
   expect to_vale("Ms. Vale's so tired.", [:short_for_is]) == "You're so tired."
   expect to_vale("Ms. Vale's check is late.") == "Your check is late."
+}
+
+test "an 's for is never passes for a possessive, whatever describes the person" (seed: u8) {
+  word = samples.invented_word(seed)
+  state = sim.one_of([
+    word,
+    "{word}ish",
+    "overseas",
+    "lonely",
+    "tired",
+    "sick of calls",
+    "happy to help",
+    "two months behind",
+    "82",
+  ])
+  degree = sim.one_of(["", "really ", "not ", "very ", "so ", "quite ", "not very ", "still so "])
+  (end, retold) = sim.one_of([
+    ("", ""),
+    (".", "."),
+    (" and needs help.", " and need help."),
+    (" but has a car.", " but have a car."),
+  ])
+  (start, you) = sim.one_of([("", "You"), ("I think ", "I think you"), ("Now ", "Now you")])
+  text = "{start}Ms. Vale's {degree}{state}{end}"
+  var answers: List<Answer> = [:short_for_is]
+  if not asked(text, answers).is_empty() { answers.push(:verb_of(samples.vale)) }
+
+  expect to_vale(text).starts_with(text)
+  expect to_vale(text, answers) == "{you}'re {degree}{state}{retold}"
+}
+
+test "before very, so or quite it asks even if a verb follows, or a verb of saying leads" {
+  degree = each("very", "so", "quite")
+  expect asked("Ms. Vale's {degree} sure Mr. Lee lied.") == "'s"
+  start = each("I worry", "It looks like", "This morning", "I wrote to Mr. Lee and")
+  expect asked("{start} Ms. Vale's {degree} ill.") == "'s"
+  expect to_vale("Ms. Vale's very old car broke.", [:ownership]) == "Your very old car broke."
+}
+
+test "it doesn't ask where a verb follows, or where the name is no subject" {
+  expect asked(
+    each(
+      "Ms. Vale's roof leaks.",
+      "Ms. Vale's kids need help and have none.",
+      "Ms. Vale's son, a nurse, called.",
+      "Ms. Vale's is late.",
+      "Ms. Vale's a nurse.",
+      "I sent Ms. Vale's form.",
+      "I read Ms. Vale's very long letter.",
+      "I asked about Ms. Vale's very old car.",
+    )
+  ) == ""
 }
