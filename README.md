@@ -107,6 +107,14 @@ question.
 - A rare verb can be taken for a noun here too, mostly at the end of a clause: "and after the hearing
   shivers".
 
+**A name's 's.** It usually shows whose something is. Where the name could be a subject, the editor asks
+what it means before "very", "so" or "quite", and where no verb follows before the next "and", the next
+"but" or the sentence's end, as in "Ms. Vale's ill and needs help".
+- It also asks where you'd have no doubt: "Ms. Vale's son and daughter called".
+- A later word that looks like a verb hides the question: "Ms. Vale's sure Mr. Lee lied" gives "Your sure".
+- After a preposition or most verbs, the name is taken for no subject: "Records show Ms. Vale's ill". After
+  "I worry", "It looks like" or "This morning", only "very", "so" and "quite" bring the question.
+
 **"A constituent of yours."** The reader is "yours" after "a" or "an", any describing words, a word
 for a person, and "of". That goes for a name, and for a pronoun such as "him". After any other "of"
 the reader is "you", and a possessive is "your": "a photo of you", "a friend of your son".

@@ -1,9 +1,11 @@
 // Works out what an ending such as 's or 'd stands for, after a name or a pronoun.
 import ./account { Answer }
+import ./clauses
 import ./lexicon
 import ./people { Form }
 import ./roles { Ending, Mention, ask }
 import ./syntax { could_start_owned, key_at }
+import ./time_phrases
 import ./verbs
 import ./words { Sentence, Word }
 
@@ -75,9 +77,13 @@ fn possible(sentence: [Word], at: Size) -> List<Ending> {
 
 // It nearly always shows ownership, but not in "Ms. Vale's sent the form" or "Ms. Vale's waiting".
 fn possible_after_name(sentence: [Word], at: Size) -> List<Ending> {
-  if syntax.standing(sentence, at - 1) is not :subject { return [:ownership] }
   position = syntax.next(sentence, at)
   after = key_at(sentence, position)
+  if after is "very" | "so" | "quite" and may_begin_clause(sentence, at - 1) {
+    return [:ownership, :be, :have]
+  }
+
+  if syntax.standing(sentence, at - 1) is not :subject { return [:ownership] }
   if (lexicon.determiners.has(after) or lexicon.prepositions.has(after))
       and not could_start_owned(sentence, position) {
     return [:be]
@@ -85,5 +91,33 @@ fn possible_after_name(sentence: [Word], at: Size) -> List<Ending> {
 
   is_predicate = verbs.is_participle(after) or verbs.is_gerund(after) or lexicon.states.has(after)
   has_own_verb = any later in position + 1..=position + 2 { syntax.is_verb_at(sentence, later) }
-  if is_predicate and not has_own_verb { [:ownership, :be, :have] } else { [:ownership] }
+  if (is_predicate and not has_own_verb) or not has_verb_in_clause(sentence, position) {
+    [:ownership, :be, :have]
+  } else {
+    [:ownership]
+  }
+}
+
+// As the name may in "I worry Ms. Vale's very ill", but not in "I read Ms. Vale's very long
+// letter".
+fn may_begin_clause(sentence: [Word], name: Size) -> Bool {
+  before = key_at(sentence, syntax.previous(sentence, name))
+  match syntax.standing(sentence, name) {
+    :subject => true
+    :object => false
+    :unclear =>
+      before is "like" | "and" or lexicon.saying_verbs.has(before) or time_phrases.is_time(before)
+  }
+}
+
+// Whether a verb comes before the next "and" or "but". The first word is the thing that's owned, or
+// else describes the person, so it's no verb in "Ms. Vale's tired and needs help".
+fn has_verb_in_clause(sentence: [Word], first: Int) -> Bool {
+  if verbs.is_auxiliary(key_at(sentence, first)) { return true }
+  for at in first..sentence.size {
+    if sentence[at].key is "and" | "but" { break }
+    if at > first and clauses.could_be_verb(sentence, at) { return true }
+  }
+
+  false
 }

@@ -2,7 +2,9 @@ import sim
 import ./letter
 import ./samples { asked, kai, to_vale, told }
 
-expect to_vale("Ms. Vale's form and Mr. Lee's came.") == "Your form and Mr. Lee's came."
+expect to_vale("Ms. Vale's form and Mr. Lee's came.", [:ownership])
+  == "Your form and Mr. Lee's came."
+
 expect to_vale("The form is Ms. Vale’s.") == "The form is yours."
 
 expect to_vale("Ms. Vale's hearing is today. Ms. Vale's signed form came.")
