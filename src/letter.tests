@@ -259,3 +259,9 @@ test "a sentence that's typed with no capital keeps its own verbs" (seed: u8) {
   rest = "{subject} {samples.invented_word(seed)}s and is brown."
   expect samples.to_vale("Ms. Vale has a flat. {rest}").starts_with("You have a flat. {rest}")
 }
+
+test "an indented line that begins with > is kept, and so is its indent" {
+  kept = "Mr. Lee wrote:\n  > Ms. Vale has lied.\n"
+  expect write(case_of("{kept}Ms. Vale has not."), :constituent)
+    .starts_with("Dear Ms. Vale,\n\n{kept}You have not.\n")
+}
