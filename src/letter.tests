@@ -265,3 +265,19 @@ test "an indented line that begins with > is kept, and so is its indent" {
   expect write(case_of("{kept}Ms. Vale has not."), :constituent)
     .starts_with("Dear Ms. Vale,\n\n{kept}You have not.\n")
 }
+
+// What comes before the line may leave a quotation open, for a mark in the line to close.
+test "a line that begins with > reaches every letter as typed, whatever is around it" (
+  picks: [u8; 4],
+  indent_picks: List<u8>,
+  reader: Reader,
+) {
+  indent = indent_picks.map(pick => [" ", "\t", "\u{a0}"][pick % 3]).join("")
+  mark = sim.one_of(["", "\"", "”", "'", "’", "»"])
+  line = "{indent}>{babble(picks)} too{mark} and Ms. Vale has lied. "
+  before =
+    sim.one_of(["", "Ms.\n", "He wrote:\n\n", "> So\n", "I said 'no'\n", "I said \"no\n", "“So\n"])
+  after = sim.one_of(["", "\nMs. Vale has not.", "\n\n> So"])
+
+  expect write(answered("{before}{line}{after}"), reader).contains("\n{line}\n")
+}

@@ -14,9 +14,10 @@ pub fn quotation_at(text: Str, start: Size) -> Quotation? {
     result is not none
   }
 
-  // A line that begins with > is one, to its end, and a > anywhere else opens nothing.
+  // A line that begins with > is one, to its end, however it's indented. A > anywhere else opens
+  // nothing.
   claim if chars.after(text, start) == '>' {
-    if start == 0 or text[start - 1] == '\n' {
+    if has_only_indent_before(text, start) {
       result is some(line)
         and line.is_closed
         and (line.end == text.size or text[line.end] == '\n')
@@ -61,6 +62,12 @@ pub fn may_end_elsewhere(text: Str, start: Size, end: Size) -> Bool {
     '"' => follows_gap(text, last) or chars.is_in_word(chars.after(text, end))
     else => false
   }
+}
+
+// Whether there's nothing but white space between the start of its line and this offset.
+spec fn has_only_indent_before(text: Str, at: Size) -> Bool {
+  (before, after_break) = text[..at].cut_last('\n')
+  every c in (after_break else before).chars { c.is_space() }
 }
 
 // Whether a quotation mark ends at `end`, other than the one at `start`.

@@ -97,3 +97,7 @@ test "a quotation inside another may come first, or follow any punctuation" {
 test "but a mark with no word after it still closes one" {
   check(`[""] is what she wrote, then ["Why?"], ["No."]—she says—and ["(no)"]'s twin`)
 }
+
+test "only white space may come before the > of a quoted line" {
+  check(" \t[> She is late.]\n  [>> So is he.]\n  She is > 65.\n- > She")
+}
