@@ -18,10 +18,12 @@
 10. A letter with an open question, or with a quotation that isn't closed, begins with DRAFT.
 11. A pronoun that may mean an unlisted name, such as "Joan Baker", never becomes "you" until I've been
     asked. README.md says which words may be such a name.
+12. A `>` line reaches every letter exactly as typed, however it's indented.
 
 ## Other rules
-- A quotation is text in double, single or angled marks, or a line that begins with `>`. One that
-  isn't closed runs to the end of the account. A mark inside a listed name is part of that name.
+- A quotation is text in double, single or angled marks, or a line that begins with `>`, after any
+  white space. One that isn't closed runs to the end of the account. A mark inside a listed name is
+  part of that name.
 - Until a question about a quotation's marks is answered, the draft shows the editor's guess.
 - A sentence goes on past a period, ! or ? if a small letter or a number follows, as in "Oak Rd. and".
   A line after a colon begins a new one, unless it begins with a small letter.

@@ -148,6 +148,7 @@ also apostrophes, so double ones are safer.
   s, x, z, n, a digit or a listed name. So `'cause she lies'` is retold with no question.
 - A double mark between punctuation and a word opens an inner quotation, so `"No,"she said` isn't
   closed.
+- Backticks and 「」 make no quotation.
 
 ## What's proved
 The editor first finds the quotations and decides what each word means. The proofs are about what it
@@ -163,8 +164,8 @@ out a crash. src/wording_rules.stet states what a letter has to say for each wor
   space, and nothing else. Only the reader's name and the word before it can trade places.
 - A word that's in question, or attached to nobody, is worded as typed.
 - At the start of a word, “, „, « and ‹ always open a quotation, and so does `"` unless it follows a
-  digit. A line that begins with `>` is one. Any other quotation ends with a mark, or else takes the rest
-  of the account and counts as not closed. Which mark ends it, when the other marks open one, and
+  digit. So does a `>` with only white space before it in its line, and that takes the rest of the line.
+  Any other quotation ends with a mark, or else takes the rest of the account and counts as not closed. Which mark ends it, when the other marks open one, and
   when the editor asks about a mark, are only tested.
 
 **Pronouns,** for a word that's attached to someone other than the reader

@@ -38,7 +38,7 @@ pub fn quotation_at(text: Str, start: Size) -> Quotation? {
   }
 
   end = match chars.after(text, start) {
-    '>' if start == 0 or text[start - 1] == '\n' => some(start + text[start..].find_or_end('\n'))
+    '>' if is_indent(last_line(text[..start])) => some(start + text[start..].find_or_end('\n'))
     '"' | '“' | '„' | '«' | '”' if not is_inch_mark(text, start) => double_end(text, start)
     '\'' | '‘' if opens_single(text, start) => single_end(text, start)
     '‹' => end_after(text, start, '›')
@@ -50,6 +50,12 @@ pub fn quotation_at(text: Str, start: Size) -> Quotation? {
 
   Quotation { end: end else text.size, is_closed: end is not none }
 }
+
+fn last_line(text: Str) -> Str {
+  if text.bytes.find_last('\n') is some(at) { text[at + 1..] } else { text }
+}
+
+fn is_indent(text: Str) -> Bool { text.chars.all(c => c.is_space()) }
 
 // Whether the mark that closes this quotation could as well be an apostrophe, an inch mark or the
 // start of another quotation.
