@@ -141,6 +141,8 @@ also apostrophes, so double ones are safer.
 - The editor asks whether a quotation ends where it seems to if its last mark is a single one after s,
   x, z, n or a digit, as in `'the kids' school`. It also asks about a `"` that has a space before it or
   a word straight after it, and about the last of two inch marks. If the guess is wrong, mend the marks.
+- One that's closed partway through a `>` line takes the rest of that line too. The editor asks,
+  unless that line ends with a mark.
 - If a closing mark is missing, an apostrophe after another letter, as in `o' the year`, or a lone inch
   mark can pass for it. The rest is then retold, and the letter isn't a draft.
 - A single mark opens nothing before a space or an elision such as `'90s`, and ’ never opens one.
@@ -165,8 +167,10 @@ out a crash. src/wording_rules.stet states what a letter has to say for each wor
 - A word that's in question, or attached to nobody, is worded as typed.
 - At the start of a word, “, „, « and ‹ always open a quotation, and so does `"` unless it follows a
   digit. So does a `>` with only white space before it in its line, and that takes the rest of the line.
-  Any other quotation ends with a mark, or else takes the rest of the account and counts as not closed. Which mark ends it, when the other marks open one, and
-  when the editor asks about a mark, are only tested.
+  Any other quotation ends with a mark, or with the rest of a `>` line that has that mark, or else takes
+  the rest of the account and counts as not closed. Which mark ends it, when the other marks open one,
+  and when the editor asks about a mark, are only tested. So is the whole of a `>` line that an earlier
+  quotation runs into.
 
 **Pronouns,** for a word that's attached to someone other than the reader
 - A name stays as typed.

@@ -281,3 +281,11 @@ test "a line that begins with > reaches every letter as typed, whatever is aroun
 
   expect write(answered("{before}{line}{after}"), reader).contains("\n{line}\n")
 }
+
+test "a quotation that's closed inside a > line takes the rest of it, and is asked about" {
+  quoted = "\"no\n > so\" and Ms. Vale lied"
+  text = "I said {quoted}\nMs. Vale has not."
+  expect samples.asked(text) == quoted
+  expect samples.to_vale(text, [:as_typed]) == "I said {quoted}\nYou have not."
+  expect samples.to_vale("Ms. Vale wrote \"\n> I left.\"") == "You wrote \"\n> I left.\""
+}

@@ -27,18 +27,26 @@ pub fn quotation_at(text: Str, start: Size) -> Quotation? {
     }
   }
 
-  // Any other counts as closed only if it ends with a mark of its own. If not, it takes all the
-  // rest.
+  // Any other counts as closed only if it ends with a mark of its own, or with the rest of a > line
+  // that has that mark. If not, it takes all the rest.
   claim if result is some(quotation) and chars.after(text, start) != '>' {
     if quotation.is_closed {
-      ends_with_mark(text, start, quotation.end)
+      any mark_end in start..=quotation.end {
+        ends_with_mark(text, start, mark_end)
+          and quotation.end
+            == if ends_in_quoted_line(text[start..mark_end]) {
+              mark_end + text[mark_end..].find_or_end('\n')
+            } else {
+              mark_end
+            }
+      }
     } else {
       quotation.end == text.size
     }
   }
 
-  end = match chars.after(text, start) {
-    '>' if is_indent(last_line(text[..start])) => some(start + text[start..].find_or_end('\n'))
+  found = match chars.after(text, start) {
+    '>' if is_indent(last_line(text[..start])) => some(line_end(text, start))
     '"' | '“' | '„' | '«' | '”' if not is_inch_mark(text, start) => double_end(text, start)
     '\'' | '‘' if opens_single(text, start) => single_end(text, start)
     '‹' => end_after(text, start, '›')
@@ -48,8 +56,20 @@ pub fn quotation_at(text: Str, start: Size) -> Quotation? {
     else => return none
   }
 
-  Quotation { end: end else text.size, is_closed: end is not none }
+  end = found else return Quotation { end: text.size, is_closed: false }
+  Quotation {
+    end: if ends_in_quoted_line(text[start..end]) { line_end(text, end) } else { end },
+    is_closed: true,
+  }
 }
+
+// Whether the last line of these words begins with >.
+pub fn ends_in_quoted_line(words: Str) -> Bool {
+  (indent, rest) = last_line(words).cut('>')
+  rest is not none and is_indent(indent)
+}
+
+fn line_end(text: Str, at: Size) -> Size { at + text[at..].find_or_end('\n') }
 
 fn last_line(text: Str) -> Str {
   if text.bytes.find_last('\n') is some(at) { text[at + 1..] } else { text }
@@ -66,7 +86,8 @@ pub fn may_end_elsewhere(text: Str, start: Size, end: Size) -> Bool {
     '\'' | '’' => is_likely_apostrophe(text, last)
     _ if is_inch_mark(text, last) => any earlier in start + 1..last { is_inch_mark(text, earlier) }
     '"' => follows_gap(text, last) or chars.is_in_word(chars.after(text, end))
-    else => false
+    '“' | '”' | '«' | '»' | '‘' | '‹' | '›' => false
+    else => ends_in_quoted_line(text[start..end])  // Its mark is somewhere inside that line.
   }
 }
 

@@ -286,8 +286,8 @@ pub fn Word.starts_paragraph(self) -> Bool { @gap.count("\n") >= 2 }
 fn starts_sentence(word: Word, so_far: [Word]) -> Bool {
   last = so_far.last_where(each => each.key != ")") else return false
   if word.gap.is_empty() { return false }
-  is_new_item =
-    word.gap.contains("\n") and (word.key is "-" | "*" | "•" or last.key.starts_with(">"))
+  is_new_item = word.gap.contains("\n")
+    and (word.key is "-" | "*" | "•" or quotes.ends_in_quoted_line(last.text))
   if word.starts_paragraph() or is_new_item { return true }
   is_capitalized = chars.is_capitalized(word.text)
   match last.kind {
