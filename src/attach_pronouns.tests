@@ -279,3 +279,10 @@ test "a month, a weekday, capitals, and a name after in or an article bring no q
   )
   expect to_vale("Ms. Vale applied {words} and she won.") == "You applied {words} and you won."
 }
+
+test "someone with no stated pronouns forces a name on others" {
+  sample = case_of("Ms. Vale met Kai Moss and she left.", [:person(vale)], samples.housing_people())
+  expect samples.body_of(sample, :constituent) == "You met Kai Moss and you left."
+  expect samples.body_of(sample, each(:agency, :legislator))
+    == "Ms. Vale met Kai Moss and Ms. Vale left."
+}
