@@ -86,3 +86,25 @@ test "each of the five forms is the one that was stated" {
   shown = List.filled_by(5, at => wording(sentence, at, listed, vale))
   expect shown.join(" ") == forms
 }
+
+test "someone with no stated pronouns forces a name for every pronoun but it" {
+  (stated, owner) = each(
+    ("she", "her"),
+    ("he", "his"),
+    ("they", "their"),
+    ("xe", "xyr"),
+    ("ey/em/eir/eirs/emself", "eir"),
+    ("it", "its"),
+  )
+  other = each(vale, office, ortiz, kai)
+  reader = each(vale, office, ortiz)
+  var listed = everyone()
+  listed[sam] = samples.person("Sam Jones", stated)
+  listed[other] = samples.person("Jo Hill", "name")
+  var sentence =
+    copy words.split(Account { text: "Sam Jones sent {owner} form to Jo Hill" }, listed)[0]
+  sentence[2].role = means(sam, :determiner)
+
+  is_forced = stated != "it" and other != office and other != reader
+  expect wording(sentence, 2, listed, reader) == if is_forced { "Sam Jones's" } else { owner }
+}

@@ -53,8 +53,8 @@ pub spec fn could_mean_another(
     or has_unlisted_rival(sentence[..at], pronoun, reader)
 }
 
-// Whether anyone but the reader and the person who's meant is in these words and goes by the
-// pronoun.
+// Whether anyone but the reader and the person who's meant is in these words and could be called
+// by the pronoun.
 pub spec fn has_rival(
   words: [Word],
   pronoun: Str,
@@ -63,13 +63,22 @@ pub spec fn has_rival(
   reader: PersonId,
 ) -> Bool {
   any id in 0..people.size {
-    id != meant and id != reader and people[id].goes_by(pronoun) and any word in words {
+    id != meant and id != reader and could_be_called(people, id, pronoun) and any word in words {
       word.named.has(id) or (word.role is :mention(mention) and mention.person == id)
     }
   }
 }
 
-// The same for someone who isn't listed, such as "her daughter", or a group that the reader isn't
+// Someone who has stated no pronouns could be called by any but "it", unless they're the agency.
+spec fn could_be_called(people: [Person], id: PersonId, pronoun: Str) -> Bool {
+  if people[id].pronouns.is_empty() {
+    id != Reader.agency.id and pronoun is not "it" | "its" | "itself"
+  } else {
+    people[id].goes_by(pronoun)
+  }
+}
+
+// The same as `has_rival` for someone who isn't listed, such as "her daughter", or a group that the reader isn't
 // in.
 pub spec fn has_unlisted_rival(words: [Word], pronoun: Str, reader: PersonId) -> Bool {
   any word in words {
