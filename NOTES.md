@@ -2,7 +2,8 @@
 
 ## What must always hold
 1. Words inside a direct quotation never change.
-2. A name is used whenever a pronoun could mean two people in the same sentence.
+2. A name is used whenever a pronoun could mean two people in the same sentence, also when one of them
+   has stated no pronouns.
 3. Nobody is called by a pronoun that they didn't state.
 4. Switching readers and back restores the same text.
 5. The reader, and nobody else, becomes "you", "yours" or "your office", and the verbs agree.

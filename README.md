@@ -30,7 +30,8 @@ A new case opens on its list of people. To try it:
 
 In the account, each person's name, pronouns and verbs are underlined in one color. In the letter,
 the words that changed are green. Pronouns can be she, he, they, it, xe or ze, a mix such as
-`she/they`, or any five forms, such as `ey/em/eir/eirs/emself`. Someone with none goes by name.
+`she/they`, or any five forms, such as `ey/em/eir/eirs/emself`. Someone with none goes by name, and
+so do others in a sentence with them.
 
 The editor reads English by rules of thumb and a table of irregular verbs, so read a letter before
 you send it. NOTES.md has the smaller rules.
@@ -179,7 +180,8 @@ out a crash. src/wording_rules.stet states what a letter has to say for each wor
   reflexive is followed by the name.
 - It's unclear just when another listed person in the sentence, other than the reader, goes by it too,
   or when it fits an unlisted person or a group, such as "her daughter", found earlier in the sentence.
-  For a reflexive, only those who come before it count. Finding unlisted people is only tested.
+  Anyone but the agency who has stated no pronouns counts as going by all of them except "it". For a
+  reflexive, only those who come before it count. Finding unlisted people is only tested.
 
 **The reader**
 - A word that's attached to the reader is "your office" just when it's the agency's name straight after

@@ -37,7 +37,9 @@ fn is_ambiguous(
 
   reach = if meant.form is :reflexive { at } else { sentence.size }
   for id, other in people {
-    if id == meant.person or id == reader or not other.goes_by(pronoun) { continue }
+    is_unstated = other.pronouns.is_empty() and id != Reader.agency.id
+    fits = other.goes_by(pronoun) or (is_unstated and pronoun is not "it" | "its" | "itself")
+    if id == meant.person or id == reader or not fits { continue }
     if sentence[..reach].any(word => refers_to(word, id)) { return true }
   }
 

@@ -78,8 +78,8 @@ spec fn could_be_called(people: [Person], id: PersonId, pronoun: Str) -> Bool {
   }
 }
 
-// The same as `has_rival` for someone who isn't listed, such as "her daughter", or a group that the reader isn't
-// in.
+// The same as `has_rival` for someone who isn't listed, such as "her daughter", or a group that the
+// reader isn't in.
 pub spec fn has_unlisted_rival(words: [Word], pronoun: Str, reader: PersonId) -> Bool {
   any word in words {
     (word.role is :stranger(stranger) and fits(pronoun, stranger))
