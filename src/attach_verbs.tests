@@ -638,3 +638,12 @@ expect asked("Ms. Vale (82) who lives alone has no heat.") == "has"
 test "a who after an age is still asked about if it may be somebody else" {
   expect asked("I met a friend of Ms. Vale, 82, who lives nearby.") == "lives"
 }
+
+expect to_vale("Ms. Vale quizzes the clerk. Ms. Vale skis.") == "You quiz the clerk. You ski."
+
+test "like is a verb after they" {
+  text = "I called the Housing Office. They like the plan."
+  sample = samples.case_of(text, [:person(office)], samples.housing_people())
+  expect samples.body_of(sample, :constituent) == "I called the Housing Office. It likes the plan."
+  expect samples.doubts(sample).is_empty()
+}
