@@ -156,6 +156,7 @@ pub spec fn are_forms_of(verb: Inflection, word: Str) -> Bool {
     "hasn't" | "haven't" => singular == "hasn't" and plural == "haven't"
     "does" | "do" => singular == "does" and plural == "do"
     "doesn't" | "don't" => singular == "doesn't" and plural == "don't"
+    "quizzes" | "quiz" => singular == "quizzes" and plural == "quiz"
     else => (word == verb.singular or word == verb.plural)
       and (singular == plural + "s"
         or singular == plural + "es"
