@@ -53,8 +53,9 @@ meanwhile. One answer holds for that name throughout the account, and Ctrl-F on 
 the editor asks whose the verb is, as in "Ms. Vale last week was denied". It also asks before it adds
 an "s" to a word that it doesn't know as a verb, as when "they certify" becomes "it certifies".
 - The search stops at a comma or an "and", and a rare verb can be taken for a noun on the way.
-- These stay as typed, with no question: the "like" of "they like it", and a verb such as "skis".
-  "Quizzes" comes out as "quizz".
+- "Like" is a verb after "they", but one that's joined on stays as typed: "It called and like the plan".
+- Verbs that are spelled oddly, such as "quizzes" and "skis", come from a list. One that's missing from it
+  can stay as typed or be misspelled, as "gasses" is.
 
 **"Who" after an aside.** A "who" may follow a name and one aside, in commas or brackets. If the aside is
 only an age, its verb agrees with the person: "You, 82, who live alone". After any other aside the editor
@@ -194,8 +195,8 @@ out a crash. src/wording_rules.stet states what a letter has to say for each wor
   after "your office". For anyone else, it agrees with the name or the pronoun that the letter shows.
   The same goes for an ending such as 's, except that it stays as typed after a name that does, and is
   singular after "a friend of yours".
-- Its two forms are those of the word that was typed. They're exact for "is", "was", "has" and "does".
-  For any other verb they differ by "s", "es" or "ies", and which of those is only tested.
+- Its two forms are those of the word that was typed. They're exact for "is", "was", "has", "does"
+  and "quizzes". For any other verb they differ by "s", "es" or "ies", and which of those is only tested.
 
 **Drafts and saving**
 - A letter begins with DRAFT just when a question is open or a quotation isn't closed.

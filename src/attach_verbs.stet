@@ -258,10 +258,13 @@ fn attach_main_verb(edit sentence: Sentence, subject: Subject, people: [Person])
         and not (aside_may_go_on(sentence, verb)
           and may_be_anothers_verb(sentence, verb, [subject], people))
       link(edit sentence, verb, [subject], is_sure)
+      attach_like(edit sentence, verb, subject, people, is_sure: false)
     } else if who is some(late) {
       // No comma leads to the verb in "Ms. Vale (82) who lives alone has called".
       ask_about_unclear_verb(edit sentence, late.at, subject, people)
     }
+  } else if key == "like" and sentence[subject.at].key == "they" {
+    attach_like(edit sentence, at, subject, people, is_sure: true)
   } else if lexicon.prepositions.has(key) {
     // "Ms. Vale of Elm Street has" is plain enough, but a longer phrase may hold another subject.
     for verb in at + 1..sentence.size {
@@ -281,6 +284,30 @@ fn attach_main_verb(edit sentence: Sentence, subject: Subject, people: [Person])
     link(edit sentence, at, [subject], is_sure)
   } else if not verbs.rare_pasts.has(key) {
     ask_about_unclear_verb(edit sentence, at, subject, people)
+  }
+}
+
+// "Like" is a preposition too, so `link` passes it over. It's a verb in "they like the plan", and
+// may be one in "they, however, like the plan".
+fn attach_like(
+  edit sentence: Sentence,
+  at: Size,
+  subject: Subject,
+  people: [Person],
+  is_sure: Bool,
+) {
+  require can_be_subject(sentence[subject.at], subject.person)
+
+  claim if words.is_tied_together(old sentence) { words.is_tied_together(sentence) }
+
+  word = sentence[at]
+  is_unclaimed = word.kind is :plain and word.role is :literal and word.answer is none
+  if word.key != "like" or not is_unclaimed { return }
+  forms = inflect(word.key, subject.is_plural) else return
+  if is_sure {
+    sentence[at].role = :verb(subject.at, forms)
+  } else if would_change(sentence, at, subject, people) {
+    ask_whose(edit sentence[at], [subject])
   }
 }
 

@@ -647,3 +647,17 @@ test "like is a verb after they" {
   expect samples.body_of(sample, :constituent) == "I called the Housing Office. It likes the plan."
   expect samples.doubts(sample).is_empty()
 }
+
+test "like is asked about after an aside, and is no verb after a name" {
+  called = "I called the Benefits Office."
+  text = "{called} They, however, like the plan."
+  expect to_vale(text, [:person(office), :verb_of(office)])
+    == "{called} It, however, likes the plan."
+  expect to_vale("Ms. Vale, like Mr. Lee, has a plan.") == "You, like Mr. Lee, have a plan."
+  expect to_vale("Ms. Vale like Mr. Lee has a plan.").starts_with("You like Mr. Lee ")
+}
+
+test "a verb that's spelled oddly is still a noun in a list" {
+  text = "Ms. Vale pays for boots and {each("skis", "taxis", "quizzes", "buses")}."
+  expect to_vale(text) == text.replace("Ms. Vale pays", "You pay")
+}

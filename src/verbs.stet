@@ -90,7 +90,8 @@ pub fn is_gerund(word: Str) -> Bool {
 pub fn has_s_ending(word: Str) -> Bool {
   word.size > 3
     and word.ends_with("s")
-    and not ["ss", "us", "is", "ias", "'s"].any(end => word.ends_with(end))
+    and (not ["ss", "us", "is", "ias", "'s"].any(end => word.ends_with(end))
+      or ["skis", "taxis", "eaus"].any(end => word.ends_with(end)))
 }
 
 // Whether this is a known verb, in a form that can follow a subject.
@@ -103,6 +104,7 @@ fn takes_es(base: Str) -> Bool {
 }
 
 fn singular_of(base: Str) -> Text {
+  if base == "quiz" { return "quizzes" }
   if base.strip_suffix("y") is some(stem)
       and stem.bytes.last() is some(last)
       and not "aeiou".has(last) {
@@ -132,13 +134,14 @@ pub fn every_form(bases: Str) -> Set<Text> {
 // Takes the ending off a word such as "sends", and returns any other word as it is.
 pub fn base_of(word: Str) -> Text {
   if not has_s_ending(word) { return word }
+  if word == "quizzes" { return "quiz" }
   without_s = word.trim_suffix("s")
   if is_base(without_s) { return without_s }
   if word.strip_suffix("ies") is some(stem) { return "{stem}y" }
   if word.strip_suffix("es") is some(stem) and takes_es(stem) {
     // Few verbs end in a single s or z, and many end as "refuse" and "authorize" do.
     has_silent_e = stem.bytes is [.., before, last] and last is 's' | 'z' and before != last
-    if is_base(stem) or not has_silent_e { return stem }
+    if is_base(stem) or stem is "bus" | "gas" or not has_silent_e { return stem }
   }
 
   without_s
