@@ -75,7 +75,8 @@ pub fn attach(edit sentence: Sentence, people: [Person]) {
       continue
     }
 
-    if own_relative(sentence, subject) is not none {
+    has_relative = own_relative(sentence, subject) is not none
+    if has_relative {
       described = subject
       last_described = subject
     }
@@ -85,8 +86,10 @@ pub fn attach(edit sentence: Sentence, people: [Person]) {
       link(edit sentence, next(sentence, at), [subject], is_sure: false)
     }
 
+    // Later verbs may be a doubtful "who"'s too, which only matters if it's a reader.
     main_verb = possible_subjects.verb_of(sentence, at)
-    if main_verb is not none or doubtful_verb is not none {
+    has_doubtful_who = doubtful_verb is not none and mention.person < Reader.all.size
+    if not has_relative and (main_verb is not none or has_doubtful_who) {
       subjects.push(Subject { ..subject, is_sure: false })
     }
 
@@ -367,7 +370,7 @@ fn attach_verb_after_who(
   }
 
   // A "which" may not mean the object, so it only adds a choice to a question that's asked anyway.
-  has_rival = may_change(sentence, at, subjects.filter(other => other.at != object.at), people)
+  has_rival = may_change(sentence, at, subjects, people)
   if sentence[who].key == "which" and not has_rival { return }
 
   is_in_aside = is_in_aside_of(sentence, object, at)
@@ -375,7 +378,7 @@ fn attach_verb_after_who(
     return attach_joined_verb(edit sentence, at, [object], people)
   }
 
-  if (is_in_aside or follows_main_verb(sentence, object))
+  if (is_in_aside or may_have_later_verbs(sentence, object))
       and reads_as_verb(sentence, at)
       and not is_lone_comma(sentence, joint) {
     link(edit sentence, at, [object] + subjects.reversed(), is_sure: false)
@@ -387,9 +390,11 @@ fn is_in_aside_of(sentence: [Word], object: Subject, at: Int) -> Bool {
   who > object.at + 1 and not sentence[who..at].any(word => word.key is "," | ")")
 }
 
-// The main verb is still to come after "The letter to Ms. Vale, who is 80,".
-fn follows_main_verb(sentence: [Word], object: Subject) -> Bool {
-  any earlier in 0..object.at { clauses.could_be_verb(sentence, earlier) }
+// The main verb is still to come after "The letter to Ms. Vale, who is 80,", and is the letter's.
+// It may be hers after "This morning Ms. Vale, who is 80,".
+fn may_have_later_verbs(sentence: [Word], object: Subject) -> Bool {
+  possible_subjects.verb_of(sentence, object.at) is not none
+    or any earlier in 0..object.at { clauses.could_be_verb(sentence, earlier) }
 }
 
 // As in "Ms. Vale applied in May and after a long wait was denied".
@@ -415,7 +420,7 @@ fn attach_verb_after_phrase(
       and not owners.any(owner => owner.at > object.at and leads_main_clause(sentence, owner))
       and (sentence[last_appearance(sentence, object)].key == "who"
         or may_change(sentence, at, owners, people))
-      and (is_in_aside_of(sentence, object, joint) or follows_main_verb(sentence, object)) {
+      and (is_in_aside_of(sentence, object, joint) or may_have_later_verbs(sentence, object)) {
     owners.push(Subject { ..object, is_sure: false })
   }
 

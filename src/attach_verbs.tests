@@ -568,6 +568,7 @@ const places_for_who = [
   "I called @ lives# alone and in June needs# a car.",
   "The letter to @ lives# alone, is lost.",
   "This morning @ lives# alone, has# no heat.",
+  "This morning @ lives# alone, called and needs# a car.",
   "Records show @ lives# alone, called and needs# a car.",
 ]
 
@@ -660,4 +661,9 @@ test "like is asked about after an aside, and is no verb after a name" {
 test "a verb that's spelled oddly is still a noun in a list" {
   text = "Ms. Vale pays for boots and {each("skis", "taxis", "quizzes", "buses")}."
   expect to_vale(text) == text.replace("Ms. Vale pays", "You pay")
+}
+
+test "an object with a who doesn't hide a verb from the subject before it" {
+  expect asked("Ms. Vale called Mr. Lee, {each("", "82, ")}who fails, is late.") == "is"
+  expect asked("Ms. Vale called Mr. Lee, a clerk, who fails and shivers.") == "shivers"
 }
