@@ -65,6 +65,10 @@ const vocabulary = [
   " after",
   " so far",
   " weeks later",
+  " Joan Baker",
+  " 82",
+  " very",
+  " like",
   ",",
   ";",
   " (",
