@@ -219,7 +219,7 @@ out a crash. src/wording_rules.stet states what a letter has to say for each wor
 - That saving loses nothing, which is tried with power cuts, a full disk and two copies at once. A save
   that's cut short can leave an earlier letter in a file, and opening the case reports that.
 
-test/run.stet pastes about a hundred pages into the built program and compares the saved letter.
+test/run.stet pastes over a hundred pages into the built program and compares the saved letter.
 
 ## What's checked as it runs
 That a case's answers are all about its own people is checked when it's read, and at each change. That

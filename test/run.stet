@@ -1,6 +1,7 @@
 // Types into the built program, PROGRAM, on a terminal of its own, and checks what it draws.
 //
-// It fills in a person, types a sentence, pastes about a hundred pages and reads the saved letter.
+// It fills in a person, types a sentence, pastes over a hundred pages, answers their one question
+// and reads the saved letter.
 import exec
 import io
 import net
@@ -9,6 +10,8 @@ import tasks
 import extra/tui
 
 const paragraph = "\r\rMs. Vale says, \"I told her twice.\" She lives alone and has no car."
+  + "\r \t> Ms. Vale lied.\rMs. Vale likes Dayton, and she stays."
+
 const paragraphs = 5000
 
 // Plays the program's output on `screen`, which is a terminal emulator, until that shows `text`.
@@ -41,6 +44,8 @@ fn write_a_case(folder: Path) {
   terminal.add("Ms. Vale has sent her form.".bytes)
   wait_for(terminal, edit screen, "You have sent your form.")
   terminal.add("\x1b[200~{paragraph.repeat(paragraphs)}\r\rShe is done.\x1b[201~".bytes)
+  wait_for(terminal, edit screen, "Is “Dayton” a person?")
+  terminal.add("\x012".bytes)
   wait_for(terminal, edit screen, "You are done.")
   terminal.add("\x11".bytes)
 
@@ -48,7 +53,10 @@ fn write_a_case(folder: Path) {
   while tasks.limit_waits(10s, () => terminal.next()) is not none {}
   if not exec.wait_for_end(child) is :exited(0) { panic("it didn't end cleanly") }
   letter = io.read_text("{folder}/constituent.txt")
-  retold = "\n\nYou say, \"I told her twice.\" You live alone and have no car.".repeat(paragraphs)
+  retold = (
+    "\n\nYou say, \"I told her twice.\" You live alone and have no car."
+      + "\n \t> Ms. Vale lied.\nYou like Dayton, and you stay."
+  ).repeat(paragraphs)
   if letter
       != "Dear Ms. Vale,\n\nYou have sent your form.{retold}\n\nYou are done.\n\nSincerely,\n\n" {
     panic("it saved {letter.first_bytes(300)}")
