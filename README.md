@@ -31,7 +31,7 @@ A new case opens on its list of people. To try it:
 In the account, each person's name, pronouns and verbs are underlined in one color. In the letter,
 the words that changed are green. Pronouns can be she, he, they, it, xe or ze, a mix such as
 `she/they`, or any five forms, such as `ey/em/eir/eirs/emself`. Someone with none goes by name, and
-so do others in a sentence with them.
+can force a name on others in the same sentence.
 
 The editor reads English by rules of thumb and a table of irregular verbs, so read a letter before
 you send it. NOTES.md has the smaller rules.
@@ -113,6 +113,7 @@ question.
 what it means before "very", "so" or "quite", and where no verb follows before the next "and", the next
 "but" or the sentence's end, as in "Ms. Vale's ill and needs help".
 - It also asks where you'd have no doubt: "Ms. Vale's son and daughter called".
+- Before an article or a preposition it's "is", with no question: "Ms. Vale's a nurse".
 - A later word that looks like a verb hides the question: "Ms. Vale's sure Mr. Lee lied" gives "Your sure".
 - After a preposition or most verbs, the name is taken for no subject: "Records show Ms. Vale's ill". After
   "I worry", "It looks like" or "This morning", only "very", "so" and "quite" bring the question.
@@ -136,6 +137,8 @@ A title, a first name or an initial before a listed name is part of it, and the 
   shows it, as "Salem Vale" in "In Salem Vale has a flat". Put a comma between them.
 - A first name that's also a month or a verb is left behind: "June Vale" gives "June you".
 - A name in mixed capitals, such as "Ms. vale", isn't recognized.
+- No word is dropped, so "our client Ms. Vale" can only be "our client you", "our client your" or her
+  name. The editor asks which.
 
 ## Where a quotation ends
 Where its marks can be read in two ways, a quotation is taken to be the longer one. Single marks are
@@ -212,6 +215,8 @@ out a crash. src/wording_rules.stet states what a letter has to say for each wor
 - Where words and sentences end, whose name a word may be, and that no opening mark is hidden inside a word.
 - Who a word means and in which form, which verbs are attached and to whom, and when a question is
   asked. So a verb that the editor misses stays as typed, whatever is proved above.
+- That a pronoun waits for the answer about an unlisted name, which words are such a name, and how many
+  questions a draft says that it has.
 - Looking up each form in a set of pronouns, which the claims and the code share.
 - Which capitals and which kind of apostrophe a new word gets, and the greeting and the signature.
 - Renaming or removing someone, and changing their pronouns.
