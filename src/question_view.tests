@@ -1,4 +1,5 @@
 import ./driver { Driver, ctrl, down, escape, left }
+import ./panes
 import ./samples
 
 test "a question is shown, but typing never answers it" {
@@ -99,4 +100,10 @@ test "a verb with a capital can still be corrected as a verb" {
   expect user.letter() == "You Have"
   user.press(ctrl('f'))
   expect user.shows("Whose verb is “Has”?")
+}
+
+test "an unlisted name is on yellow, along with the pronoun that waits" {
+  var user = Driver.new("Ms. Vale rents from Joan Baker. She left.")
+  runs = user.frame().runs()[2].filter(run => run.style.background == panes.doubt_style.background)
+  expect runs.map(run => run.text) == ["Joan Baker", "She"]
 }
