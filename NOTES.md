@@ -1,5 +1,12 @@
 # Notes
 
+## Open questions
+- In a passage inside another, should Ctrl-R tick the readers that it names, or only those who get it?
+  It ticks those that it names, and says which of them the outer passage keeps out.
+- Does "attach it to someone else" take in someone unlisted? It does here, so the editor asks about
+  "She" in `Her daughter called. [[agency: Ms. Vale wrote.]] She is upset.` It doesn't ask where the
+  text that's left would only be in doubt.
+
 ## What must always hold
 1. Words inside a direct quotation never change.
 2. A name is used whenever a pronoun could mean two people in the same sentence, also when one of them
@@ -16,10 +23,17 @@
    before a name that has a verb straight after it, unless that's a preposition. So does one after a
    phrase that begins with a preposition or "as", ends in "later" or "ago", or is "so", "so far" or a
    time such as "last week". README.md has the limits.
-10. A letter with an open question, or with a quotation that isn't closed, begins with DRAFT.
+10. A letter with an open question or an unclosed quotation in its own text begins with DRAFT, and so
+    do all three if a passage needs mending.
 11. A pronoun that may mean an unlisted name, such as "Joan Baker", never becomes "you" until I've been
     asked. README.md says which words may be such a name.
-12. A `>` line reaches every letter exactly as typed, however it's indented.
+12. A quotation or a `>` line is exactly as typed in every letter that has it, however it's indented.
+13. No text of a passage reaches the letter of a reader whom it doesn't name, on the screen or in the
+    file, even in a draft.
+14. Unless a passage needs mending, each reader gets everything else, once and in order.
+15. If a letter leaves out the last mention of a listed person before their pronoun, that pronoun is
+    unclear there. The editor asks who a pronoun is if the text that's left in some letter would
+    attach it to someone else.
 
 ## Other rules
 - A quotation is text in double, single or angled marks, or a line that begins with `>`, after any
@@ -65,6 +79,18 @@
   quotations. So it does a short name that was said to be theirs, if the new name doesn't cover it.
 - Removing someone leaves their words as typed. The three readers can't be removed, and no two people
   share a name.
+- A passage's list may have white space around its words. `nobody` beside a reader isn't a proper list.
+- Of an odd number of `]` in a row, the first is text, so a passage can end with "[sic]".
+- A `>` with only marks and white space before it begins a `>` line, so a `]]` later in that line closes
+  nothing and is just its words.
+- Where the gaps on both sides of what's left out have a line break, the next line keeps its own indent.
+  A `>` line keeps its indent and a line of its own even at the body's start, or after a mere space.
+- A name in a quotation counts as a mention of that person, and so does a pronoun.
+- A sentence in a passage brings the same questions as it would for all three readers.
+- In white space outside any passage, Ctrl-R takes what's just before the cursor, or in an indent what's
+  after it. It takes all of any passage that the sentence or paragraph overlaps.
+- Ctrl-R puts the marks around a `>` line on lines of their own, and closes a passage that wasn't closed.
+  It writes nothing around an unclosed quotation or a `]]` that closes nothing, and says so.
 - A letter has a greeting and a signature. The agency's and the legislator's begin with "Re:" and
   the constituent's name.
 - A draft is saved like any other letter, with the doubtful words as typed.
