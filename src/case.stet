@@ -11,7 +11,7 @@ import ./people { Person, PersonId, Reader }
 import ./quote_questions
 import ./strangers
 import ./unlisted_names
-import ./words { Sentence }
+import ./words { Sentence, Word }
 
 pub data Case { people: List<Person>, account: Account = Account {}, signature: Text = "" }
   where people.size >= Reader.all.size, "needs a constituent, an agency and a legislator",
@@ -34,7 +34,7 @@ pub fn Case.blank() -> Case {
 // Splits the account into sentences, and gives each word its role.
 pub fn Case.read(self) -> List<Sentence> {
   // No word is dropped, doubled or changed on the way, and each quotation is still one word.
-  claim words.is_all_of(result, @account.text)
+  claim words.is_all_of(words.all_words(result), @account.text)
   claim every sentence in result {
     every word in sentence { words.is_word_of(word, @account.text) }
   }
@@ -42,7 +42,7 @@ pub fn Case.read(self) -> List<Sentence> {
   // So what retell.stet proves of a verb's two forms is about the verb that was typed.
   claim every sentence in result { words.is_tied_together(sentence) }
 
-  var sentences = words.split(@account, @people)
+  var sentences = words.into_sentences(words.split(@account, @people))
   var context = attach_pronouns.Context.new()
   spec typed = sentences
   for edit sentence in sentences {
@@ -114,15 +114,8 @@ fn Case.rename(edit self, id: PersonId, name: Str) {
   }
 }
 
-fn name_spans(sentences: [Sentence]) -> Set<(Size, Size)> {
-  var spans = Set<(Size, Size)>()
-  for sentence in sentences {
-    for word in sentence {
-      if word.is_name() { spans.add((word.start, word.end())) }
-    }
-  }
-
-  spans
+fn name_spans(all: [Word]) -> Set<(Size, Size)> {
+  Set.of(all.filter(word => word.is_name()).map(word => (word.start, word.end())))
 }
 
 // Their name stays in the text, and their pronouns are left as typed, so as not to pass to others.

@@ -3,7 +3,7 @@ import ./samples { everyone }
 
 // The forms that the first pronoun could be.
 fn forms_in(text: Str) -> List<Form> {
-  sentence = words.split(Account { text }, everyone()).pop() else panic("there's a sentence")
+  sentence = words.split(Account { text }, everyone())
   for at in 0..sentence.size {
     forms = possible(sentence, at, everyone())
     if not forms.is_empty() { return forms }

@@ -58,12 +58,13 @@ pub spec fn is_word_of(word: Word, text: Str) -> Bool {
 }
 
 // Whether these words make the whole text, once and in order, less any white space at its end.
-pub spec fn is_all_of(sentences: [Sentence], text: Str) -> Bool {
+pub spec fn is_all_of(words: [Word], text: Str) -> Bool {
   any rest: Text {
-    sentences.flat_map(sentence => typed_text(sentence)) + rest.bytes == text.bytes
-      and is_white_space(rest)
+    typed_text(words) + rest.bytes == text.bytes and is_white_space(rest)
   }
 }
+
+pub spec fn all_words(sentences: [Sentence]) -> [Word] { sentences.flat_map(sentence => sentence) }
 
 // Whether no word is a verb or an ending yet.
 pub spec fn has_no_ties(words: [Word]) -> Bool {
@@ -97,35 +98,27 @@ pub proof fn same_words_make_same_text(sentences: [Sentence], others: [Sentence]
   require sentences.size == others.size
   require every at in 0..others.size { are_same(sentences[at], others[at]) }
 
-  claim sentences.flat_map(sentence => typed_text(sentence))
-    == others.flat_map(sentence => typed_text(sentence))
+  claim typed_text(all_words(sentences)) == typed_text(all_words(others))
 }
 
-pub fn split(account: Account, people: [Person]) -> List<Sentence> {
+pub fn split(account: Account, people: [Person]) -> List<Word> {
   claim is_all_of(result, account.text)
-  claim every sentence in result {
-    every word in sentence { word.role is :literal }
-  }
-
-  claim every sentence in result {
-    every word in sentence { is_word_of(word, account.text) }
-  }
+  claim every word in result { is_word_of(word, account.text) and word.role is :literal }
 
   text = account.text
   spellings = names.spellings(people)
   answers = Map.of(account.marks, mark => ((mark.start, mark.end), mark.answer))
-  var sentences = List<Sentence>(), sentence = List<Word>(), at: Size = 0
+  var words = List<Word>(), at: Size = 0
   loop {
-    invariant sentences.flat_map(done => typed_text(done)) + typed_text(sentence)
-      == text.bytes[..at]
-    invariant every word in sentence { is_word_of(word, text) and word.role is :literal }
+    invariant typed_text(words) == text.bytes[..at]
+    invariant every word in words { is_word_of(word, text) and word.role is :literal }
 
     gap = leading_space(text[at..])
     start = at + gap.size
     if start == text.size { break }
     (kind, end, named) = read_word(text, start, spellings)
     key = unicode.lower(text[start..end]).replace("’", "'")
-    word = Word {
+    words.push(Word {
       gap,
       text: text[start..end],
       key,
@@ -133,11 +126,21 @@ pub fn split(account: Account, people: [Person]) -> List<Sentence> {
       kind,
       named,
       answer: answers.get((start, end)),
-    }
+    })
 
+    at = end
+  }
+
+  words
+}
+
+pub fn into_sentences(take words: List<Word>) -> List<Sentence> {
+  claim all_words(result) == old words
+
+  var sentences = List<Sentence>(), sentence = List<Word>()
+  for word in take words {
     if starts_sentence(word, sentence) { sentences.push(replace(edit sentence, [])) }
     sentence.push(word)
-    at = end
   }
 
   if not sentence.is_empty() { sentences.push(sentence) }

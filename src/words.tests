@@ -1,6 +1,6 @@
 import ./samples { everyone, lee, vale }
 
-fn sentences(text: Str) -> List<Sentence> { split(Account { text }, everyone()) }
+fn sentences(text: Str) -> List<Sentence> { into_sentences(split(Account { text }, everyone())) }
 
 fn shown(text: Str) -> Text {
   sentences(text).map(sentence => sentence.map(word => word.text).join("|")).join(" // ")
