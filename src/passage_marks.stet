@@ -1,0 +1,50 @@
+// Reads the marks around a passage that's for some readers only: [[agency, legislator: and ]].
+import unicode
+import ./people { Reader }
+
+// Some of the three readers.
+pub data Audience { constituent: Bool = false, agency: Bool = false, legislator: Bool = false }
+
+pub const nobody = Audience {}
+pub const all_readers = Audience { constituent: true, agency: true, legislator: true }
+
+pub fn Audience.has(self, reader: Reader) -> Bool {
+  match reader {
+    :constituent => @constituent
+    :agency => @agency
+    :legislator => @legislator
+  }
+}
+
+pub fn audience_where(test: fn(Reader) -> Bool) -> Audience {
+  Audience { constituent: test(:constituent), agency: test(:agency), legislator: test(:legislator) }
+}
+
+// `listed` is none if there's no proper list and colon.
+pub data Opening { size: Size, listed: Audience? }
+
+// Returns the opening mark that the text begins with. A misspelled list is part of its mark, but
+// the words of "[[He said this:" aren't.
+pub fn opening(text: Str) -> Opening? {
+  rest = try text.strip_prefix("[[")
+  (list, after) =
+    unicode.split_prefix_where(rest, c => unicode.is_letter(c) or c.is_space() or c == ',')
+  entries = list.split(',').map(entry => unicode.trim(entry).lower_ascii())
+  if after.starts_with(":") and entries.all(entry => entry.chars.all(unicode.is_letter)) {
+    Opening { size: list.size + 3, listed: audience_of(entries) }
+  } else {
+    Opening { size: 2, listed: none }
+  }
+}
+
+fn audience_of(entries: [Text]) -> Audience? {
+  if entries is ["nobody"] { return nobody }
+  if entries.any(entry => Reader.from_name(entry) is none) { return none }
+  audience_where(reader => entries.has(reader.name))
+}
+
+// The first of an odd number of brackets is text, so that a passage can end with "[sic]".
+pub fn is_closing_at(text: Str, at: Size) -> Bool {
+  text[at..].starts_with("]]")
+    and (text[..at].ends_with("]") or (text.bytes.skip(at, "]") - at) % 2 == 0)
+}
