@@ -7,6 +7,7 @@ import ./attach_pronouns
 import ./attach_verbs
 import ./chars
 import ./names
+import ./passages
 import ./people { Person, PersonId, Reader }
 import ./quote_questions
 import ./strangers
@@ -34,7 +35,10 @@ pub fn Case.blank() -> Case {
 // Splits the account into sentences, and gives each word its role.
 pub fn Case.read(self) -> List<Sentence> {
   // No word is dropped, doubled or changed on the way, and each quotation is still one word.
-  claim words.is_all_of(words.all_words(result), @account.text)
+  claim if not words.split(@account, @people).any(word => word.is_mark()) {
+    words.is_all_of(words.all_words(result), @account.text)
+  }
+
   claim every sentence in result {
     every word in sentence { words.is_word_of(word, @account.text) }
   }
@@ -42,7 +46,7 @@ pub fn Case.read(self) -> List<Sentence> {
   // So what retell.stet proves of a verb's two forms is about the verb that was typed.
   claim every sentence in result { words.is_tied_together(sentence) }
 
-  var sentences = words.into_sentences(words.split(@account, @people))
+  var sentences = words.into_sentences(passages.share_out(words.split(@account, @people)))
   var context = attach_pronouns.Context.new()
   spec typed = sentences
   for edit sentence in sentences {

@@ -200,7 +200,7 @@ pub fn Editor.question_at_cursor(self) -> Asking? {
 fn any_meaning(sentence: [Word], at: Size, unlisted: UnlistedName?, everyone: [Person]) -> Role {
   ids: List<PersonId> = List.filled_by(everyone.size, id => id)
   match sentence[at].kind {
-    :quotation(_) | :punctuation => :literal
+    :quotation(_) | :punctuation | :opening_mark(_) | :closing_mark => :literal
     :name | :possible_name =>
       ask(:who, ids.map(id => Answer.person(id)) + (unlisted.map(unlisted_names.answers) else []))
     :ending if sentence[at].key != "'s" => :literal

@@ -10,7 +10,7 @@ import ./syntax
 import ./words { Sentence, Word }
 
 // What a letter has in place of one word of the account, which starts at the offset `source`.
-pub data Piece { gap: Text, text: Text, source: Size, is_changed: Bool }
+pub data Piece { gap: Text, text: Text, source: Size, is_changed: Bool, is_left_out: Bool }
 
 // Returns which word goes at this position. They keep their order, except that "says Ms. Vale"
 // becomes "you say".
@@ -52,9 +52,10 @@ fn is_late_speaker(sentence: [Word], at: Size, reader: Reader) -> Bool {
 }
 
 fn pieces_of(sentence: [Word], people: [Person], reader: Reader) -> List<Piece> {
-  // Each word has one piece, with the same white space before it.
+  // Each word has one piece, with the white space that it has for this reader.
   claim result.size == sentence.size and every at, piece in result {
-    piece.gap == sentence[at].gap
+    piece.gap == sentence[at].gap_for(reader)
+      and piece.is_left_out == not sentence[at].goes_to(reader)
       and piece.text == retell.wording(sentence, word_for(sentence, at, reader), people, reader.id)
   }
 
@@ -66,7 +67,13 @@ fn pieces_of(sentence: [Word], people: [Person], reader: Reader) -> List<Piece> 
   var pieces = List<Piece>()
   for at, word in sentence {
     text = retell.wording(sentence, word_for(sentence, at, reader), people, reader.id)
-    pieces.push(Piece { gap: word.gap, is_changed: text != word.text, text, source: word.start })
+    pieces.push(Piece {
+      gap: word.gap_for(reader),
+      is_changed: text != word.text,
+      text,
+      source: word.start,
+      is_left_out: not word.goes_to(reader),
+    })
   }
 
   pieces
@@ -75,13 +82,15 @@ fn pieces_of(sentence: [Word], people: [Person], reader: Reader) -> List<Piece> 
 pub fn body(sentences: [Sentence], people: [Person], reader: Reader) -> List<Piece> {
   claim every sentence in sentences {
     every word in sentence {
-      if word.kind is :quotation(_) {
+      if word.kind is :quotation(_) and word.goes_to(reader) {
         any piece in result { piece.text == word.text }
       }
     }
   }
 
-  sentences.flat_map(sentence => pieces_of(sentence, people, reader))
+  var pieces = sentences.flat_map(sentence => pieces_of(sentence, people, reader))
+  pieces.retain(piece => not piece.is_left_out)
+  pieces
 }
 
 spec fn text_of(pieces: [Piece]) -> [u8] {
@@ -144,16 +153,21 @@ pub fn write(of: Case, reader: Reader) -> Text {
   // A letter that isn't ready begins with DRAFT, and one that's ready doesn't.
   claim result.starts_with("DRAFT") == is_draft(of.read())
 
-  // Between the greeting and the signature, it has each sentence's pieces, in order, and no more.
+  // Between the greeting and the signature, it has the reader's pieces, in order, and no more.
   claim result.bytes
     == opening(of, of.read(), reader).bytes
-      + text_of(of.read().flat_map(sentence => pieces_of(sentence, of.people, reader)))
+      + text_of(
+        of.read()
+          .flat_map(sentence => pieces_of(sentence, of.people, reader))
+          .filter(piece => not piece.is_left_out)
+      )
       + closing(of).bytes
 
-  // Every quotation reaches it whole.
+  // Every quotation that the reader gets reaches it whole.
   claim every sentence in of.read() {
     every word in sentence {
-      if quotes.quotation_at(of.account.text, word.start) is some(quotation) {
+      if word.goes_to(reader)
+          and quotes.quotation_at(of.account.text, word.start) is some(quotation) {
         result.bytes.contains(of.account.text.bytes[word.start..quotation.end])
       }
     }

@@ -43,6 +43,9 @@ pub fn housing_people() -> List<Person> {
   ]
 }
 
+// The people of the cases that have passages.
+pub fn passage_people() -> List<Person> { housing_people()[..sam] + [person("Sam Reed", "they")] }
+
 pub fn doubts(of: Case) -> List<Word> {
   of.read().flat_map(sentence => sentence.filter(word => word.role is :in_doubt(_)))
 }
@@ -82,6 +85,16 @@ pub fn to_vale(text: Str, answers: [Answer] = []) -> Text { told(:constituent, t
 // What a reader's letter has between its greeting and its signature.
 pub fn body_of(sample: Case, reader: Reader) -> Text {
   letter.join(letter.body(sample.read(), sample.people, reader))
+}
+
+// The bodies of the three letters, after any DRAFT line. ¶ stands for a blank line.
+pub fn bodies(text: Str, answers: [Answer] = []) -> List<Text> {
+  sample = case_of(text.replace("¶", "\n\n"), answers, passage_people())
+  Reader.all.map(reader => {
+    (first_line, _) = letter.write(sample, reader).cut('\n')
+    body = body_of(sample, reader).replace("\n\n", "¶")
+    if first_line.starts_with("DRAFT") { "{first_line} | {body}" } else { body }
+  })
 }
 
 // A word that's in none of the editor's lists.

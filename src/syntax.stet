@@ -52,7 +52,7 @@ pub fn could_start_noun(sentence: [Word], at: Int) -> Bool {
       and (not verbs.is_auxiliary(word.key) or word.text == "May")
     :name | :possible_name | :quotation(_) => true
     :punctuation => word.key is "$" | "£" | "€" | "#"
-    :ending => false
+    :ending | :opening_mark(_) | :closing_mark => false
   }
 }
 

@@ -4,14 +4,23 @@ import ./account { Account, Answer, Mark }
 import ./chars
 import ./lexicon
 import ./names { Spelling }
-import ./people { Person, PersonId }
+import ./passage_marks { Audience, all_readers }
+import ./people { Person, PersonId, Reader }
 import ./quotes
 import ./roles { Role }
 import ./verbs
 
 // A whole name is one word, and so is a whole quotation. An ending is the 's or 'll of the word
-// before it.
-pub type Kind = plain | name | possible_name | ending | punctuation | quotation(is_closed: Bool)
+// before it. The marks of a passage are words only until the sentences are found.
+pub type Kind =
+  | plain
+  | name
+  | possible_name
+  | ending
+  | punctuation
+  | quotation(is_closed: Bool)
+  | opening_mark(listed: Audience?)
+  | closing_mark
 
 pub data Word {
   gap: Text,  // the white space before it
@@ -22,6 +31,8 @@ pub data Word {
   named: List<PersonId>,  // whose name it may be, or who is named inside the quotation
   answer: Answer?,
   role: Role = :literal,
+  readers: Audience = all_readers,
+  gaps_left: List<(Reader, Text)> = [],  // its gap in each letter, if a mark was before it
 }
 
 pub type Sentence = List<Word>
@@ -30,6 +41,12 @@ const max_leading_words = 4  // as in "State Senator Maria L. Ortiz"
 
 pub fn Word.end(self) -> Size { @start + @text.size }
 pub fn Word.is_name(self) -> Bool { @kind is :name | :possible_name }
+pub fn Word.is_mark(self) -> Bool { @kind is :opening_mark(_) | :closing_mark }
+pub fn Word.goes_to(self, reader: Reader) -> Bool { @readers.has(reader) }
+
+pub fn Word.gap_for(self, reader: Reader) -> Str {
+  if @gaps_left.find_where(left => left.0 == reader) is some(at) { @gaps_left[at].1 } else { @gap }
+}
 
 pub fn Word.marked(self, answer: Answer) -> Mark { Mark { start: @start, end: @end(), answer } }
 
@@ -108,7 +125,7 @@ pub fn split(account: Account, people: [Person]) -> List<Word> {
   text = account.text
   spellings = names.spellings(people)
   answers = Map.of(account.marks, mark => ((mark.start, mark.end), mark.answer))
-  var words = List<Word>(), at: Size = 0
+  var words = List<Word>(), at: Size = 0, open_passages = 0
   loop {
     invariant typed_text(words) == text.bytes[..at]
     invariant every word in words { is_word_of(word, text) and word.role is :literal }
@@ -116,7 +133,9 @@ pub fn split(account: Account, people: [Person]) -> List<Word> {
     gap = leading_space(text[at..])
     start = at + gap.size
     if start == text.size { break }
-    (kind, end, named) = read_word(text, start, spellings)
+    (kind, end, named) = read_word(text, start, spellings, is_in_passage: open_passages > 0)
+    if kind is :opening_mark(_) { open_passages += 1 }
+    if kind is :closing_mark { open_passages -= 1 }
     key = unicode.lower(text[start..end]).replace("’", "'")
     words.push(Word {
       gap,
@@ -161,7 +180,12 @@ fn leading_space(text: Str) -> Text {
   space
 }
 
-fn read_word(text: Str, start: Size, spellings: [Spelling]) -> (Kind, Size, List<PersonId>) {
+fn read_word(
+  text: Str,
+  start: Size,
+  spellings: [Spelling],
+  is_in_passage: Bool,
+) -> (Kind, Size, List<PersonId>) {
   claim match quotes.quotation_at(text, start) {
     some(quotation) => result.0 == :quotation(quotation.is_closed) and result.1 == quotation.end
     none => result.0 is not :quotation(_)
@@ -173,6 +197,14 @@ fn read_word(text: Str, start: Size, spellings: [Spelling]) -> (Kind, Size, List
       quotation.end,
       named_in(text[start..quotation.end], spellings),
     )
+  }
+
+  if passage_marks.opening(text[start..]) is some(mark) {
+    return (:opening_mark(mark.listed), start + mark.size, [])
+  }
+
+  if passage_marks.is_closing_at(text, start) {
+    return (if is_in_passage { :closing_mark } else { :punctuation }, start + 2, [])
   }
 
   if ending_size(text, start) is some(size) { return (:ending, start + size, []) }
