@@ -46,7 +46,8 @@ pub fn Case.read(self) -> List<Sentence> {
   // So what retell.stet proves of a verb's two forms is about the verb that was typed.
   claim every sentence in result { words.is_tied_together(sentence) }
 
-  var sentences = words.into_sentences(passages.share_out(words.split(@account, @people)))
+  typed_words = words.split(@account, @people)
+  var sentences = words.into_sentences(passages.share_out(typed_words, @account.text))
   var context = attach_pronouns.Context.new()
   spec typed = sentences
   for edit sentence in sentences {

@@ -1,5 +1,6 @@
 // The white space that's left where a mark or a passage is taken out.
 import ./people { Reader }
+import ./quotes
 import ./words { Word }
 
 // Makes one gap of two. If both end a line, the lines on either side keep their own ends.
@@ -19,9 +20,14 @@ fn around_breaks(gap: Str) -> (Str, Str, Str)? {
   (gap[..first], gap[first..last + 1], gap[last + 1..])
 }
 
+// A gap up to the start of its last line, which is a new one even if the gap had no break.
+fn line_breaks(gap: Str) -> Str {
+  if gap.bytes.find_last('\n') is some(last) { gap[..last + 1] } else { "\n" }
+}
+
 // Gives each word after a mark the gap that it has in this reader's letter. The white space inside
-// a passage that's left out goes with it.
-pub fn close_for(edit all: List<Word>, reader: Reader) {
+// a passage that's left out goes with it. `text` is the whole account.
+pub fn close_for(edit all: List<Word>, reader: Reader, text: Str) {
   var before_marks: Text? = none, has_begun = false
   for edit word in all {
     if not word.goes_to(reader) { continue }
@@ -31,7 +37,12 @@ pub fn close_for(edit all: List<Word>, reader: Reader) {
     }
 
     if before_marks.take() is some(before) {
-      word.gaps_left.push((reader, if has_begun { larger(before, word.gap) } else { "" }))
+      var gap: Text = if has_begun { larger(before, word.gap) } else { "" }
+      if word.is_quoted_line() {
+        gap = "{if has_begun { line_breaks(gap) } else { "" }}{quotes.indent_at(text, word.start)}"
+      }
+
+      word.gaps_left.push((reader, gap))
     }
 
     has_begun = true

@@ -28,3 +28,12 @@ test "no gap is left at the body's start or end" {
 test "a line keeps its own indent, and doesn't take that of a passage before it" {
   expect bodies("I came.¶    [[agency: I saw.]] \n  I left.")[0] == "I came.¶  I left."
 }
+
+test "a > line keeps its own line and its indent, whatever is left out around it" {
+  line = "{each("", "  ", "\t\u{a0}")}> Ms. Vale has lied. "
+  expect bodies("[[agency: I came.]]\n{line}")[0] == line
+  expect bodies("[[constituent:\n{line}\n]]")[0] == line
+  expect bodies("I came.¶    [[agency: I saw.]]\n{line}")[0] == "I came.¶{line}"
+  expect bodies("{line}\n[[agency: I saw.]] ¶I left.")[0] == "{line}¶I left."
+  expect bodies("I came. [[agency: I saw.\n{line.replace(">", "]] >")}")[0] == "I came.\n{line}"
+}

@@ -48,3 +48,19 @@ pub fn is_closing_at(text: Str, at: Size) -> Bool {
   text[at..].starts_with("]]")
     and (text[..at].ends_with("]") or (text.bytes.skip(at, "]") - at) % 2 == 0)
 }
+
+// Whether this is one or more marks, with nothing but white space around them.
+pub fn are_marks(text: Str) -> Bool {
+  claim if result { text.contains("[[") or text.contains("]]") }
+
+  var rest = without_indent(text)
+  if mark_size(rest) is none { return false }
+  while mark_size(rest) is some(size) { rest = without_indent(rest[size..]) }
+  rest.is_empty()
+}
+
+fn mark_size(text: Str) -> Size? {
+  if text.starts_with("]]") { 2 } else { opening(text)?.size }
+}
+
+fn without_indent(text: Str) -> Str { unicode.split_prefix_where(text, c => c.is_space()).1 }

@@ -5,9 +5,9 @@ import ./people { Reader }
 import ./words { Word }
 
 // Takes the marks out of an account's words, and leaves each word with its readers.
-pub fn share_out(take all: List<Word>) -> List<Word> {
+pub fn share_out(take all: List<Word>, text: Str) -> List<Word> {
   address(edit all)
-  for reader in Reader.all { gaps.close_for(edit all, reader) }
+  for reader in Reader.all { gaps.close_for(edit all, reader, text) }
   gaps.without_marks(all)
 }
 

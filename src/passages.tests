@@ -44,3 +44,17 @@ test "a reader's name in a mark is nobody's name" {
   sample.update_person(samples.office, samples.person("the Board", "it"))
   expect sample.account.text == "[[agency: The Board is slow.]]"
 }
+
+test "a mark before a > doesn't stop its line from being a quotation" {
+  line = "> Ms. Vale has lied."
+  expect bodies("I read:\n[[constituent, agency: [[constituent: {line}\n]]]]")
+    == ["I read:\n{line}", "I read:", "I read:"]
+  expect bodies("[[agency: I read.\n]] {line}") == [line, "I read.\n{line}", line]
+  expect bodies("I read. [[constituent: {line}]]")[0] == "I read. > You have lied."
+}
+
+test "a quotation mark before ]] is read as it is before a space" {
+  said = each(`Mr. Lee said " no "`, "Mr. Lee clicked on »")
+  expect samples.body_of(samples.case_of("[[agency: {said}]]\n\nMs. Vale left."), :constituent)
+    == "You left."
+}

@@ -2,6 +2,7 @@
 // be the longer one, since changing somebody's words is worse than leaving the writer's alone.
 import unicode
 import ./chars
+import ./passage_marks
 
 // One that isn't closed runs to the end of the text.
 pub data Quotation { end: Size, is_closed: Bool }
@@ -14,10 +15,10 @@ pub fn quotation_at(text: Str, start: Size) -> Quotation? {
     result is not none
   }
 
-  // A line that begins with > is one, to its end, however it's indented. A > anywhere else opens
-  // nothing.
+  // A line that begins with > is one, to its end, however it's indented, and after any marks of
+  // passages. A > anywhere else opens nothing.
   claim if chars.after(text, start) == '>' {
-    if has_only_indent_before(text, start) {
+    if has_only_indent_before(text, start) or passage_marks.are_marks(last_line(text[..start])) {
       result is some(line)
         and line.is_closed
         and (line.end == text.size or text[line.end] == '\n')
@@ -46,7 +47,7 @@ pub fn quotation_at(text: Str, start: Size) -> Quotation? {
   }
 
   found = match chars.after(text, start) {
-    '>' if is_indent(last_line(text[..start])) => some(line_end(text, start))
+    '>' if begins_line(text, start) => some(line_end(text, start))
     '"' | '“' | '„' | '«' | '”' if not is_inch_mark(text, start) => double_end(text, start)
     '\'' | '‘' if opens_single(text, start) => single_end(text, start)
     '‹' => end_after(text, start, '›')
@@ -67,6 +68,16 @@ pub fn quotation_at(text: Str, start: Size) -> Quotation? {
 pub fn ends_in_quoted_line(words: Str) -> Bool {
   (indent, rest) = last_line(words).cut('>')
   rest is not none and is_indent(indent)
+}
+
+// The white space that begins this offset's line.
+pub fn indent_at(text: Str, at: Size) -> Str {
+  unicode.split_prefix_where(last_line(text[..at]), c => c.is_space()).0
+}
+
+fn begins_line(text: Str, at: Size) -> Bool {
+  before = last_line(text[..at])
+  is_indent(before) or passage_marks.are_marks(before)
 }
 
 fn line_end(text: Str, at: Size) -> Size { at + text[at..].find_or_end('\n') }
@@ -110,8 +121,13 @@ fn past_char(text: Str, at: Size) -> Size { at + chars.after(text, at).utf8_size
 
 // Whether the mark here is attached to what follows it, as it isn't in "Home » Forms".
 fn leads_word(text: Str, at: Size) -> Bool {
-  not chars.is_in_word(chars.before(text, at))
-    and not chars.after(text, past_char(text, at)).is_space()
+  not chars.is_in_word(chars.before(text, at)) and not precedes_gap(text, at)
+}
+
+// The end of a passage stands where a gap would.
+fn precedes_gap(text: Str, at: Size) -> Bool {
+  next = past_char(text, at)
+  chars.after(text, next).is_space() or text[next..].starts_with("]]")
 }
 
 fn end_after(text: Str, start: Size, closer: Char) -> Size? {
@@ -135,8 +151,7 @@ fn opens_double(text: Str, at: Size) -> Bool {
   match chars.after(text, at) {
     '„' | '«' => true
     '“' => follows_gap(text, at) or follows_lead_in(text, at)
-    '"' => (follows_gap(text, at) and not chars.after(text, at + 1).is_space())
-      or follows_lead_in(text, at)
+    '"' => (follows_gap(text, at) and not precedes_gap(text, at)) or follows_lead_in(text, at)
     else => false
   }
 }

@@ -42,6 +42,7 @@ const max_leading_words = 4  // as in "State Senator Maria L. Ortiz"
 pub fn Word.end(self) -> Size { @start + @text.size }
 pub fn Word.is_name(self) -> Bool { @kind is :name | :possible_name }
 pub fn Word.is_mark(self) -> Bool { @kind is :opening_mark(_) | :closing_mark }
+pub fn Word.is_quoted_line(self) -> Bool { @kind is :quotation(_) and @text.starts_with(">") }
 pub fn Word.goes_to(self, reader: Reader) -> Bool { @readers.has(reader) }
 
 pub fn Word.gap_for(self, reader: Reader) -> Str {
