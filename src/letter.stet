@@ -106,43 +106,46 @@ pub fn join(pieces: [Piece]) -> Text {
   pieces.map(piece => piece.gap + piece.text).join("")
 }
 
-// Whether a question is open, or a quotation isn't closed.
-pub spec fn is_draft(sentences: [Sentence]) -> Bool {
+// Whether a question is open, or a quotation isn't closed, in what this reader gets.
+pub spec fn is_draft(sentences: [Sentence], reader: Reader) -> Bool {
   any sentence in sentences {
-    any word in sentence { word.role is :in_doubt(_) or word.kind is :quotation(false) }
+    any word in sentence {
+      word.goes_to(reader) and (word.role is :in_doubt(_) or word.kind is :quotation(false))
+    }
   }
 }
 
-// Says why the letters aren't ready to send, if they aren't.
-pub fn unfinished(sentences: [Sentence]) -> Text? {
-  claim (result is not none) == is_draft(sentences)
+// Says why these readers' letters aren't all ready to send, if they aren't.
+pub fn unfinished(sentences: [Sentence], readers: [Reader]) -> Text? {
+  claim (result is not none) == any reader in readers { is_draft(sentences, reader) }
 
-  if sentences.any(sentence => sentence.any(word => word.kind is :quotation(false))) {
-    return "a quotation isn't closed"
-  }
-
-  if not sentences.any(sentence => sentence.any(word => word.role is :in_doubt(_))) { return none }
-  "{question_count(sentences).with_noun("question", "questions")} to answer"
+  open = sentences.flat_map(
+    sentence => sentence.filter(
+      word => (word.role is :in_doubt(_) or word.kind is :quotation(false))
+        and readers.any(reader => word.goes_to(reader))
+    )
+  )
+  if open.is_empty() { return none }
+  if open.any(word => word.kind is :quotation(false)) { return "a quotation isn't closed" }
+  "{question_count(open).with_noun("question", "questions")} to answer"
 }
 
 // An unlisted name is one question, however many pronouns wait for its answer.
-fn question_count(sentences: [Sentence]) -> Int {
+fn question_count(open: [Word]) -> Int {
   var asked_names = Set<Text>(), others = 0
-  for sentence in sentences {
-    for word in sentence {
-      :in_doubt(question) = word.role else continue
-      if question.topic is :is_person(name) { asked_names.add(name.key) } else { others += 1 }
-    }
+  for word in open {
+    :in_doubt(question) = word.role else continue
+    if question.topic is :is_person(name) { asked_names.add(name.key) } else { others += 1 }
   }
 
   asked_names.size + others
 }
 
 pub fn opening(of: Case, sentences: [Sentence], reader: Reader) -> Text {
-  claim result.starts_with("DRAFT") == is_draft(sentences)
+  claim result.starts_with("DRAFT") == is_draft(sentences, reader)
 
   var text = ""
-  if unfinished(sentences) is some(reason) { text.add("DRAFT: {reason}\n\n") }
+  if unfinished(sentences, [reader]) is some(reason) { text.add("DRAFT: {reason}\n\n") }
   if reader is not :constituent { text.add("Re: {of.people[Reader.constituent.id].name}\n\n") }
   "{text}Dear {names.without_article(of.people[reader.id].name)},\n\n"
 }
@@ -151,7 +154,7 @@ pub fn closing(of: Case) -> Text { "\n\nSincerely,\n{of.signature}\n" }
 
 pub fn write(of: Case, reader: Reader) -> Text {
   // A letter that isn't ready begins with DRAFT, and one that's ready doesn't.
-  claim result.starts_with("DRAFT") == is_draft(of.read())
+  claim result.starts_with("DRAFT") == is_draft(of.read(), reader)
 
   // Between the greeting and the signature, it has the reader's pieces, in order, and no more.
   claim result.bytes

@@ -293,3 +293,19 @@ test "a quotation that's closed inside a > line takes the rest of it, and is ask
   expect samples.to_vale(text, [:as_typed]) == "I said {quoted}\nYou have not."
   expect samples.to_vale("Ms. Vale wrote \"\n> I left.\"") == "You wrote \"\n> I left.\""
 }
+
+test "a letter is a draft only for the questions in its own text, and counts only those" {
+  doubtful = "Ms. Vale met Senator Ortiz and she left."
+  expect samples.bodies("Ms. Vale called. [[agency: {doubtful}]]") == [
+    "You called.",
+    "DRAFT: 1 question to answer | Ms. Vale called. {doubtful}",
+    "Ms. Vale called.",
+  ]
+
+  text = "[[agency: {doubtful}]]¶[[agency, legislator: {doubtful}]]¶[[nobody: {doubtful}]]"
+  expect samples.bodies(text) == [
+    "",
+    "DRAFT: 2 questions to answer | {doubtful}¶{doubtful}",
+    "DRAFT: 1 question to answer | Ms. Vale met you and she left.",
+  ]
+}

@@ -11,7 +11,9 @@ import ./app { App }
 import ./case { Case }
 import ./case_folder
 import ./letter
+import ./people { Reader }
 import ./view
+import ./words { Sentence }
 
 // Retells one account for three readers. The case and its letters are kept in FOLDER, which is made
 // if it's missing.
@@ -51,16 +53,23 @@ fn open(folder: Path) -> App {
   app
 }
 
+fn saved_notice(sentences: [Sentence]) -> Text {
+  reason = letter.unfinished(sentences, Reader.all) else return "Saved three letters."
+  saved = match Reader.all.count(reader => letter.unfinished(sentences, [reader]) is not none) {
+    1 => "two letters and one draft"
+    2 => "one letter and two drafts"
+    else => "three drafts"
+  }
+
+  "Saved {saved}: {reason}."
+}
+
 fn save(folder: Path, edit app: App) {
   app.is_half_saved = true
   copies = case_folder.save(folder, app.editor.case, app.saved)
   app.is_half_saved = false
   app.saved = app.editor.case
-  app.notice = match letter.unfinished(app.editor.sentences) {
-    some(reason) => "Saved three drafts: {reason}."
-    none => "Saved three letters."
-  }
-
+  app.notice = saved_notice(app.editor.sentences)
   if not copies.is_empty() {
     app.notice.add(" What was there is kept as {copies.join(", ")}.")
   }

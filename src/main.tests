@@ -192,3 +192,21 @@ test "a name is asked about once, and the answer is saved with the case" with sc
     press(start(), ctrl('a'), "no questions left")
   })
 }
+
+test "each file has only its reader's passages, and only the unfinished ones are drafts"
+    with scenarios {
+  (listed, saved) = each(
+    ("agency", "two letters and one draft"),
+    ("agency, legislator", "one letter and two drafts"),
+  )
+  text = "Ms. Vale called. [[{listed}: Ms. Vale met Senator Ortiz and she left.]]"
+  scenarios.run(main, autostart: false, () => {
+    write_file("vale/case.json", json.encode(case_of(text)))
+    press(start(), ctrl('s'), "Saved {saved}: 1 question to answer.")
+    expect read_file("vale/constituent.txt") == "Dear Ms. Vale,\n\nYou called.\n\nSincerely,\n\n"
+    for name in ["agency", "legislator"] {
+      expect holds("{name}.txt", "DRAFT") == listed.contains(name)
+      expect holds("{name}.txt", "she left") == listed.contains(name)
+    }
+  })
+}

@@ -107,3 +107,12 @@ test "an unlisted name is on yellow, along with the pronoun that waits" {
   runs = user.frame().runs()[2].filter(run => run.style.background == panes.doubt_style.background)
   expect runs.map(run => run.text) == ["Joan Baker", "She"]
 }
+
+test "a question in a passage is asked whichever letter is showing" {
+  var user = Driver.new("Ms. Vale called. [[agency: Ms. Vale met Senator Ortiz and she left.]]")
+  tabs = each(0..3)
+  user.press("\t".repeat(tabs))
+  expect user.shows("DRAFT: 1 question to answer") == (tabs == 1)
+  user.press(ctrl('a'))
+  expect user.shows("Who is “she”?") and user.shows("1  Ms. Vale")
+}
