@@ -6,8 +6,9 @@ import ./attach_names
 import ./attach_pronouns
 import ./attach_verbs
 import ./chars
+import ./mistakes { Mistake }
 import ./names
-import ./passages
+import ./passages { Passage }
 import ./people { Person, PersonId, Reader }
 import ./quote_questions
 import ./strangers
@@ -32,21 +33,25 @@ pub fn Case.blank() -> Case {
   }
 }
 
-// Splits the account into sentences, and gives each word its role.
-pub fn Case.read(self) -> List<Sentence> {
+// What the editor makes of an account. The marks of its passages are in no sentence.
+pub data Reading { sentences: List<Sentence>, passages: List<Passage>, mistakes: List<Mistake> }
+
+// Splits the account into sentences, and gives each word its readers and its role.
+pub fn Case.read(self) -> Reading {
   // No word is dropped, doubled or changed on the way, and each quotation is still one word.
   claim if not words.split(@account, @people).any(word => word.is_mark()) {
-    words.is_all_of(words.all_words(result), @account.text)
+    words.is_all_of(words.all_words(result.sentences), @account.text)
   }
 
-  claim every sentence in result {
+  claim every sentence in result.sentences {
     every word in sentence { words.is_word_of(word, @account.text) }
   }
 
   // So what retell.stet proves of a verb's two forms is about the verb that was typed.
-  claim every sentence in result { words.is_tied_together(sentence) }
+  claim every sentence in result.sentences { words.is_tied_together(sentence) }
 
   typed_words = words.split(@account, @people)
+  found = passages.find(typed_words)
   var sentences = words.into_sentences(passages.share_out(typed_words, @account.text))
   var context = attach_pronouns.Context.new()
   spec typed = sentences
@@ -61,7 +66,7 @@ pub fn Case.read(self) -> List<Sentence> {
   }
 
   proof words.same_words_make_same_text(sentences, typed)
-  sentences
+  Reading { mistakes: mistakes.find(found, sentences), passages: found, sentences }
 }
 
 pub fn Case.update_person(edit self, id: PersonId, take person: Person) {
@@ -74,7 +79,7 @@ pub fn Case.update_person(edit self, id: PersonId, take person: Person) {
 
 // Without this, a "she" that no longer fits its person would pass to the next nearest woman.
 fn Case.pin_pronouns(edit self, id: PersonId) {
-  sentences = @read()
+  sentences = @read().sentences
   for sentence in sentences {
     for word in sentence {
       if not word.is_name() and word.role is :mention(mention) and mention.person == id {
@@ -90,7 +95,7 @@ fn Case.pin_pronouns(edit self, id: PersonId) {
 // Rewrites each use of the whole name, and any other name for them that the new one doesn't cover.
 // A quotation isn't a name, so it keeps the old one.
 fn Case.rename(edit self, id: PersonId, name: Str) {
-  sentences = @read()
+  sentences = @read().sentences
   old_name = @people[id].name
   var renamed = copy @people
   renamed[id].name = name

@@ -66,7 +66,7 @@ test "renaming someone changes nothing that they're told, and leaves no old name
 
 test "renaming someone leaves a name that was said to be somebody else's" {
   var sample = case_of("I met Ms. Vale.")
-  sample.account.mark(sample.read()[0][2].marked(each(:person(lee), :person(sam))))
+  sample.account.mark(sample.read().sentences[0][2].marked(each(:person(lee), :person(sam))))
   sample.update_person(vale, person("Ms. Hill", "she"))
   expect sample.account.text == "I met Ms. Vale."
 }

@@ -3,20 +3,20 @@
 import unicode
 import ./account { Answer, Mark }
 import ./attach_verbs
-import ./case { Case }
+import ./case { Case, Reading }
 import ./chars
 import ./letter
 import ./people { Person, PersonId, Reader }
 import ./pronoun_forms
 import ./roles { Question, Role, Stranger, UnlistedName, ask }
 import ./unlisted_names
-import ./words { Sentence, Word }
+import ./words { Word }
 
 data Version { case: Case, cursor: Size }
 
 pub type Editor {
   pub readonly case: Case,
-  pub readonly sentences: Frozen<List<Sentence>>,
+  pub readonly reading: Frozen<Reading>,
   pub readonly cursor: Size,
   pub readonly reader: Reader = :constituent,
   past: List<Frozen<Version>> = [],
@@ -24,7 +24,7 @@ pub type Editor {
   is_mid_word: Bool = false,  // The letters of one word are undone together.
 }
   // The letters always come from the account as it is now.
-  claim @sentences == @case.read()
+  claim @reading == @case.read()
 
 pub data Asking { word: Word, question: Question }
 
@@ -38,13 +38,13 @@ pub fn Asking.span(self) -> (Size, Size) {
 }
 
 pub fn Editor.new(take case: Case) -> Editor {
-  Editor { sentences: Frozen.of(case.read()), cursor: case.account.text.size, case }
+  Editor { reading: Frozen.of(case.read()), cursor: case.account.text.size, case }
 }
 
 pub fn Editor.text(self) -> Str { @case.account.text }
 
 pub fn Editor.letter_body(self) -> List<letter.Piece> {
-  letter.body(@sentences, @case.people, @reader)
+  letter.body(@reading, @case.people, @reader)
 }
 
 pub fn Editor.switch_reader(edit self, reader: Reader) {
@@ -81,14 +81,14 @@ fn Editor.change(edit self, continues_word: Bool = false, action: fn(edit Case))
   if not (continues_word and @is_mid_word) { @past.push(@version()) }
   @future.clear()
   action(edit @case)
-  @sentences = Frozen.of(@case.read())
+  @reading = Frozen.of(@case.read())
   @move_to(@cursor)
   @is_mid_word = continues_word
 }
 
 fn Editor.restore(edit self, version: Version) {
   @case = version.case
-  @sentences = Frozen.of(@case.read())
+  @reading = Frozen.of(@case.read())
   @move_to(version.cursor)
 }
 
@@ -167,11 +167,11 @@ pub fn Editor.sign(edit self, signature: Str) {
 
 pub fn Editor.first_question(self) -> Asking? {
   // The editor has something to ask for as long as any word is in doubt.
-  claim (result is not none) == any sentence in @sentences {
+  claim (result is not none) == any sentence in @reading.sentences {
     any word in sentence { word.role is :in_doubt(_) }
   }
 
-  for sentence in @sentences {
+  for sentence in @reading.sentences {
     for word in sentence {
       if word.role is :in_doubt(question) { return Asking { word, question } }
     }
@@ -183,7 +183,7 @@ pub fn Editor.first_question(self) -> Asking? {
 // Offers every meaning that the word at the cursor could have, so that a wrong guess can be put
 // right.
 pub fn Editor.question_at_cursor(self) -> Asking? {
-  for sentence in @sentences {
+  for sentence in @reading.sentences {
     at = sentence.find_last_where(
       word => word.kind is not :punctuation and word.start <= @cursor <= word.end()
     ) else continue

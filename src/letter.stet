@@ -1,13 +1,13 @@
 // Puts together the whole letter for one reader.
 part proofs/letter
 
-import ./case { Case }
+import ./case { Case, Reading }
 import ./names
 import ./people { Person, Reader }
 import ./quotes
 import ./retell
 import ./syntax
-import ./words { Sentence, Word }
+import ./words { Word }
 
 // What a letter has in place of one word of the account, which starts at the offset `source`.
 pub data Piece { gap: Text, text: Text, source: Size, is_changed: Bool, is_left_out: Bool }
@@ -24,6 +24,9 @@ fn word_for(sentence: [Word], at: Size, reader: Reader) -> Size {
   claim result == at
     or (result < sentence.size and result == at + 1 and is_readers_name(sentence[result], reader))
     or (result == at - 1 and is_readers_name(sentence[at], reader))
+
+  // No word moves into a passage or out of one.
+  claim sentence[result].readers == sentence[at].readers
 
   if is_late_speaker(sentence, at, reader) { return at - 1 }
   if is_late_speaker(sentence, at + 1, reader) { at + 1 } else { at }
@@ -48,6 +51,7 @@ fn is_late_speaker(sentence: [Word], at: Size, reader: Reader) -> Bool {
     and sentence[at].role is :mention(mention)
     and mention.person == reader.id
     and sentence[at - 1].kind is :plain
+    and sentence[at - 1].readers == sentence[at].readers
     and syntax.is_speaker_after_verb(sentence, at)
 }
 
@@ -79,8 +83,8 @@ fn pieces_of(sentence: [Word], people: [Person], reader: Reader) -> List<Piece> 
   pieces
 }
 
-pub fn body(sentences: [Sentence], people: [Person], reader: Reader) -> List<Piece> {
-  claim every sentence in sentences {
+pub fn body(reading: Reading, people: [Person], reader: Reader) -> List<Piece> {
+  claim every sentence in reading.sentences {
     every word in sentence {
       if word.kind is :quotation(_) and word.goes_to(reader) {
         any piece in result { piece.text == word.text }
@@ -88,7 +92,7 @@ pub fn body(sentences: [Sentence], people: [Person], reader: Reader) -> List<Pie
     }
   }
 
-  var pieces = sentences.flat_map(sentence => pieces_of(sentence, people, reader))
+  var pieces = reading.sentences.flat_map(sentence => pieces_of(sentence, people, reader))
   pieces.retain(piece => not piece.is_left_out)
   pieces
 }
@@ -106,9 +110,10 @@ pub fn join(pieces: [Piece]) -> Text {
   pieces.map(piece => piece.gap + piece.text).join("")
 }
 
-// Whether a question is open, or a quotation isn't closed, in what this reader gets.
-pub spec fn is_draft(sentences: [Sentence], reader: Reader) -> Bool {
-  any sentence in sentences {
+// Whether a passage needs mending, or what this reader gets has an open question or a quotation
+// that isn't closed.
+pub spec fn is_draft(reading: Reading, reader: Reader) -> Bool {
+  not reading.mistakes.is_empty() or any sentence in reading.sentences {
     any word in sentence {
       word.goes_to(reader) and (word.role is :in_doubt(_) or word.kind is :quotation(false))
     }
@@ -116,10 +121,13 @@ pub spec fn is_draft(sentences: [Sentence], reader: Reader) -> Bool {
 }
 
 // Says why these readers' letters aren't all ready to send, if they aren't.
-pub fn unfinished(sentences: [Sentence], readers: [Reader]) -> Text? {
-  claim (result is not none) == any reader in readers { is_draft(sentences, reader) }
+pub fn unfinished(reading: Reading, readers: [Reader]) -> Text? {
+  claim if not readers.is_empty() {
+    (result is not none) == any reader in readers { is_draft(reading, reader) }
+  }
 
-  open = sentences.flat_map(
+  if not reading.mistakes.is_empty() { return "a passage needs mending" }
+  open = reading.sentences.flat_map(
     sentence => sentence.filter(
       word => (word.role is :in_doubt(_) or word.kind is :quotation(false))
         and readers.any(reader => word.goes_to(reader))
@@ -141,11 +149,11 @@ fn question_count(open: [Word]) -> Int {
   asked_names.size + others
 }
 
-pub fn opening(of: Case, sentences: [Sentence], reader: Reader) -> Text {
-  claim result.starts_with("DRAFT") == is_draft(sentences, reader)
+pub fn opening(of: Case, reading: Reading, reader: Reader) -> Text {
+  claim result.starts_with("DRAFT") == is_draft(reading, reader)
 
   var text = ""
-  if unfinished(sentences, [reader]) is some(reason) { text.add("DRAFT: {reason}\n\n") }
+  if unfinished(reading, [reader]) is some(reason) { text.add("DRAFT: {reason}\n\n") }
   if reader is not :constituent { text.add("Re: {of.people[Reader.constituent.id].name}\n\n") }
   "{text}Dear {names.without_article(of.people[reader.id].name)},\n\n"
 }
@@ -160,14 +168,14 @@ pub fn write(of: Case, reader: Reader) -> Text {
   claim result.bytes
     == opening(of, of.read(), reader).bytes
       + text_of(
-        of.read()
+        of.read().sentences
           .flat_map(sentence => pieces_of(sentence, of.people, reader))
           .filter(piece => not piece.is_left_out)
       )
       + closing(of).bytes
 
   // Every quotation that the reader gets reaches it whole.
-  claim every sentence in of.read() {
+  claim every sentence in of.read().sentences {
     every word in sentence {
       if word.goes_to(reader)
           and quotes.quotation_at(of.account.text, word.start) is some(quotation) {
@@ -176,6 +184,6 @@ pub fn write(of: Case, reader: Reader) -> Text {
     }
   }
 
-  sentences = of.read()
-  opening(of, sentences, reader) + join(body(sentences, of.people, reader)) + closing(of)
+  reading = of.read()
+  opening(of, reading, reader) + join(body(reading, of.people, reader)) + closing(of)
 }

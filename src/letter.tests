@@ -110,8 +110,7 @@ test "no letter says she in a sentence with two women" (
   end: [u8; 5],
 ) {
   sample = answered("So{babble(start)} Ms. Vale{babble(middle)} Senator Ortiz{babble(end)}")
-  sentences = sample.read()
-  for piece in body(sentences, sample.people, :agency) {
+  for piece in body(sample.read(), sample.people, :agency) {
     // A word is left alone only if the writer asked for that, of it or of its ending, or if it
     // means a third woman.
     is_left_alone =
@@ -133,7 +132,7 @@ test "editing or removing someone changes no quotation" (picks: [u8; 6], quoted:
 
 test "a word that the writer leaves as typed is the same in every letter" (picks: [u8; 12]) {
   var sample = answered("Ms. Vale{babble(picks)}")
-  word = sim.one_of(sample.read().flat_map(sentence => copy sentence))
+  word = sim.one_of(sample.read().sentences.flat_map(sentence => copy sentence))
   sample.account.mark(word.marked(:as_typed))
   for reader in Reader.all {
     pieces = body(sample.read(), sample.people, reader)

@@ -8,12 +8,11 @@ import screen_io { ScreenIo }
 import terminal
 import extra/term_ui as ui
 import ./app { App }
-import ./case { Case }
+import ./case { Case, Reading }
 import ./case_folder
 import ./letter
 import ./people { Reader }
 import ./view
-import ./words { Sentence }
 
 // Retells one account for three readers. The case and its letters are kept in FOLDER, which is made
 // if it's missing.
@@ -53,9 +52,9 @@ fn open(folder: Path) -> App {
   app
 }
 
-fn saved_notice(sentences: [Sentence]) -> Text {
-  reason = letter.unfinished(sentences, Reader.all) else return "Saved three letters."
-  saved = match Reader.all.count(reader => letter.unfinished(sentences, [reader]) is not none) {
+fn saved_notice(reading: Reading) -> Text {
+  reason = letter.unfinished(reading, Reader.all) else return "Saved three letters."
+  saved = match Reader.all.count(reader => letter.unfinished(reading, [reader]) is not none) {
     1 => "two letters and one draft"
     2 => "one letter and two drafts"
     else => "three drafts"
@@ -69,7 +68,7 @@ fn save(folder: Path, edit app: App) {
   copies = case_folder.save(folder, app.editor.case, app.saved)
   app.is_half_saved = false
   app.saved = app.editor.case
-  app.notice = saved_notice(app.editor.sentences)
+  app.notice = saved_notice(app.editor.reading)
   if not copies.is_empty() {
     app.notice.add(" What was there is kept as {copies.join(", ")}.")
   }

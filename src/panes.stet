@@ -89,7 +89,7 @@ fn style_of(word: Word, sentence: [Word]) -> Style? {
 
 fn draw_account(edit frame: Frame, app: App) {
   var styles = List<StyledRange>()
-  for sentence in app.editor.sentences {
+  for sentence in app.editor.reading.sentences {
     for word in sentence {
       style = style_of(word, sentence) else continue
       styles.push(StyledRange { start: word.start, end: word.end(), style })
@@ -109,7 +109,7 @@ fn draw_account(edit frame: Frame, app: App) {
 }
 
 fn draw_letter(edit frame: Frame, editor: Editor, account_focus: Size) {
-  var text = letter.opening(editor.case, editor.sentences, editor.reader)
+  var text = letter.opening(editor.case, editor.reading, editor.reader)
   var styles = List<StyledRange>(), focus = text.size
   for piece in editor.letter_body() {
     text.add(piece.gap)

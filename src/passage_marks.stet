@@ -20,6 +20,9 @@ pub fn audience_where(test: fn(Reader) -> Bool) -> Audience {
   Audience { constituent: test(:constituent), agency: test(:agency), legislator: test(:legislator) }
 }
 
+// The text between two offsets.
+pub data Span { start: Size, end: Size }
+
 // `listed` is none if there's no proper list and colon.
 pub data Opening { size: Size, listed: Audience? }
 
@@ -41,6 +44,23 @@ fn audience_of(entries: [Text]) -> Audience? {
   if entries is ["nobody"] { return nobody }
   if entries.any(entry => Reader.from_name(entry) is none) { return none }
   audience_where(reader => entries.has(reader.name))
+}
+
+// Finds each [[ that has a reader or "nobody" after it, whether or not it makes a proper mark.
+pub fn readers_marks_in(text: Str) -> List<Span> {
+  var found = List<Span>(), from: Size = 0
+  while text[from..].find_bytes("[[") is some(offset) {
+    start = from + offset
+    (name, rest) = unicode.split_prefix_where(without_indent(text[start + 2..]), unicode.is_letter)
+    if audience_of([name.lower_ascii()]) is not none {
+      mark = opening(text[start..]) else panic("it begins with [[")
+      found.push(Span { start, end: max(start + mark.size, text.size - rest.size) })
+    }
+
+    from = start + 1
+  }
+
+  found
 }
 
 // The first of an odd number of brackets is text, so that a passage can end with "[sic]".

@@ -1,8 +1,26 @@
 // Works out which readers get each word of an account.
 import ./gaps
-import ./passage_marks { Audience, all_readers, audience_where, nobody }
+import ./passage_marks { Audience, Span, all_readers, audience_where, nobody }
 import ./people { Reader }
 import ./words { Word }
+
+// One that isn't closed runs to the account's end. `listed` is none if it has no proper list.
+pub data Passage { opening: Span, closing: Span? = none, listed: Audience? }
+
+// Returns the passages in the order that they open.
+pub fn find(all: [Word]) -> List<Passage> {
+  var found = List<Passage>(), open = List<Size>()
+  for word in all {
+    if word.kind is :opening_mark(listed) {
+      open.push(found.size)
+      found.push(Passage { opening: word.span(), listed })
+    } else if word.kind is :closing_mark and open.pop() is some(innermost) {
+      found[innermost].closing = word.span()
+    }
+  }
+
+  found
+}
 
 // Takes the marks out of an account's words, and leaves each word with its readers.
 pub fn share_out(take all: List<Word>, text: Str) -> List<Word> {
@@ -13,14 +31,20 @@ pub fn share_out(take all: List<Word>, text: Str) -> List<Word> {
 
 // A mark is given the readers of the white space before it.
 fn address(edit all: List<Word>) {
-  var readers = all_readers, outside = List<Audience>()
+  var readers = all_readers, outside = List<Audience>(), has_stopped = false
   for edit word in all {
-    word.readers = readers
+    has_stopped = has_stopped or stops_letters(word)
+    word.readers = if has_stopped { nobody } else { readers }
     if word.kind is :opening_mark(listed) {
       outside.push(readers)
-      readers = audience_where(reader => word.goes_to(reader) and (listed else nobody).has(reader))
-    } else if word.kind is :closing_mark {
-      readers = outside.pop() else panic("a ]] is only a mark if it closes something")
+      readers = audience_where(reader => readers.has(reader) and (listed else nobody).has(reader))
+    } else if word.kind is :closing_mark and outside.pop() is some(earlier) {
+      readers = earlier
     }
   }
+}
+
+// A quotation can't be cut, and there's no telling where a passage that begins inside one ends.
+fn stops_letters(word: Word) -> Bool {
+  word.kind is :quotation(_) and not passage_marks.readers_marks_in(word.text).is_empty()
 }

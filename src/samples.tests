@@ -47,7 +47,7 @@ pub fn housing_people() -> List<Person> {
 pub fn passage_people() -> List<Person> { housing_people()[..sam] + [person("Sam Reed", "they")] }
 
 pub fn doubts(of: Case) -> List<Word> {
-  of.read().flat_map(sentence => sentence.filter(word => word.role is :in_doubt(_)))
+  of.read().sentences.flat_map(sentence => sentence.filter(word => word.role is :in_doubt(_)))
 }
 
 // Answers the editor's questions in order. Each answer has to be one that it offers.

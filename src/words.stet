@@ -4,7 +4,7 @@ import ./account { Account, Answer, Mark }
 import ./chars
 import ./lexicon
 import ./names { Spelling }
-import ./passage_marks { Audience, all_readers }
+import ./passage_marks { Audience, Span, all_readers }
 import ./people { Person, PersonId, Reader }
 import ./quotes
 import ./roles { Role }
@@ -40,6 +40,7 @@ pub type Sentence = List<Word>
 const max_leading_words = 4  // as in "State Senator Maria L. Ortiz"
 
 pub fn Word.end(self) -> Size { @start + @text.size }
+pub fn Word.span(self) -> Span { Span { start: @start, end: @end() } }
 pub fn Word.is_name(self) -> Bool { @kind is :name | :possible_name }
 pub fn Word.is_mark(self) -> Bool { @kind is :opening_mark(_) | :closing_mark }
 pub fn Word.is_quoted_line(self) -> Bool { @kind is :quotation(_) and @text.starts_with(">") }
@@ -50,6 +51,15 @@ pub fn Word.gap_for(self, reader: Reader) -> Str {
 }
 
 pub fn Word.marked(self, answer: Answer) -> Mark { Mark { start: @start, end: @end(), answer } }
+
+pub fn span_of(sentence: [Word]) -> Span {
+  Span { start: sentence[0].start, end: sentence[sentence.size - 1].end() }
+}
+
+// The position of the last sentence that begins at this offset or before it.
+pub fn last_begun(sentences: [Sentence], offset: Size) -> Size? {
+  Size.of(sentences.partition_point(sentence => sentence[0].start <= offset) - 1)
+}
 
 // The text that these words make, each after its gap.
 pub spec fn typed_text(words: [Word]) -> [u8] {
