@@ -101,13 +101,18 @@ fn voice(sentence: [Word], at: Size, meant: Mention, people: [Person], reader: P
     )
   }
 
+  // Nor does it if the letter leaves out that person's last mention.
+  claim if result is :pronoun(_) { not sentence[at].stranded_for.has(reader) }
+
   if meant.person == reader {
     return if is_place(sentence, at, meant) { :your_office } else { :you }
   }
 
   if sentence[at].is_name() { return :name }
   pronoun = stated_pronoun(people[meant.person], meant.form, sentence[at].key) else return :name
-  if not is_ambiguous(sentence, at, pronoun, meant, people, reader) { return :pronoun(pronoun) }
+  is_unclear = sentence[at].stranded_for.has(reader)
+    or is_ambiguous(sentence, at, pronoun, meant, people, reader)
+  if not is_unclear { return :pronoun(pronoun) }
   if meant.form is :reflexive { :pronoun_and_name(pronoun) } else { :name }
 }
 

@@ -39,6 +39,20 @@ pub spec fn own_pronoun(person: Person, form: Form, typed: Str) -> Text? {
   if is_own { typed } else { person.pronouns[0].word(form) }
 }
 
+// Whether the pronoun could mean someone else, or points back to something that the letter leaves
+// out.
+spec fn is_unclear(
+  sentence: [Word],
+  at: Size,
+  pronoun: Str,
+  meant: Mention,
+  people: [Person],
+  reader: PersonId,
+) -> Bool {
+  could_mean_another(sentence, at, pronoun, meant, people, reader)
+    or sentence[at].stranded_for.has(reader)
+}
+
 // Whether the pronoun, put at `at`, could mean someone else in the sentence.
 pub spec fn could_mean_another(
   sentence: [Word],
@@ -112,7 +126,7 @@ pub spec fn is_right_for_another(
   if sentence[at].kind is :name | :possible_name { return shown == sentence[at].text }
   pronoun =
     own_pronoun(person, meant.form, sentence[at].key) else return names(shown, person, meant.form)
-  if not could_mean_another(sentence, at, pronoun, meant, people, reader) {
+  if not is_unclear(sentence, at, pronoun, meant, people, reader) {
     return reads_as(shown, pronoun)
   }
 
@@ -166,7 +180,7 @@ pub spec fn is_noun(
   if meant.person == reader { return is_office(sentence, at, meant) }
   if sentence[at].kind is :name | :possible_name { return true }
   pronoun = own_pronoun(people[meant.person], meant.form, sentence[at].key) else return true
-  meant.form is not :reflexive and could_mean_another(sentence, at, pronoun, meant, people, reader)
+  meant.form is not :reflexive and is_unclear(sentence, at, pronoun, meant, people, reader)
 }
 
 // Whether what the letter has for this mention goes with "are", and not with "is".

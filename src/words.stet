@@ -33,6 +33,7 @@ pub data Word {
   role: Role = :literal,
   readers: Audience = all_readers,
   gaps_left: List<(Reader, Text)> = [],  // its gap in each letter, if a mark was before it
+  stranded_for: List<PersonId> = [],     // the readers who don't get its person's last mention
 }
 
 pub type Sentence = List<Word>
@@ -118,7 +119,8 @@ pub spec fn is_tied_together(words: [Word]) -> Bool {
 // Whether these are the same words, apart from what they're taken to mean.
 pub spec fn are_same(words: [Word], others: [Word]) -> Bool {
   words.size == others.size and every at, word in words {
-    word == Word { ..others[at], role: word.role, named: word.named }
+    word
+      == Word { ..others[at], role: word.role, named: word.named, stranded_for: word.stranded_for }
   }
 }
 
