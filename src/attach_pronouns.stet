@@ -10,7 +10,7 @@ import ./verbs
 import ./words { Sentence, Word }
 
 // What has been read so far. Each map holds the number of the last sentence that had its key.
-pub type Context {
+type Context {
   sentence_number: Int = 0,
   first_nearby: Int = 0,  // the sentence before this one, unless that's in another paragraph
   first_in_paragraph: Int = 0,
@@ -24,9 +24,17 @@ pub type Context {
 // An unlisted name that may be a person, since the writer hasn't said.
 data OpenName { name: UnlistedName, sentence_number: Int }
 
-pub fn Context.new() -> Context { Context {} }
+// The whole account so far, and what's left of it in each letter.
+pub type Contexts { whole: Context = Context {}, letters: List<Letter> }
 
-pub fn Context.attach(
+data Letter { reader: Reader, context: Context = Context {} }
+
+// With no passages, every letter is the whole account.
+pub fn Contexts.new(has_passages: Bool) -> Contexts {
+  Contexts { letters: if has_passages { Reader.all.map(reader => Letter { reader }) } else { [] } }
+}
+
+pub fn Contexts.attach(
   edit self,
   edit sentence: Sentence,
   unlisted: [UnlistedName],
@@ -35,38 +43,56 @@ pub fn Context.attach(
   claim words.are_same(sentence, old sentence)
   claim if words.has_no_ties(old sentence) { words.has_no_ties(sentence) }
 
-  is_new_paragraph = @sentence_number == 0 or sentence.any(word => word.starts_paragraph())
-  @sentence_number += 1
-  @first_nearby = if is_new_paragraph { @sentence_number } else { @sentence_number - 1 }
-  if is_new_paragraph { @first_in_paragraph = @sentence_number }
+  @whole.begin_sentence(sentence.any(word => word.starts_paragraph()))
+  for edit letter in @letters {
+    reader = letter.reader
+    first = sentence.first_where(word => word.goes_to(reader)) else continue
+    letter.context.begin_sentence(words.is_blank_line(first.gap_for(reader)))
+  }
+
   for at in 0..sentence.size {
     if sentence[at].kind is :plain and @pronoun_role(sentence, at, everyone) is some(role) {
       sentence[at].role = role
     }
 
-    match sentence[at].role {
-      :mention(mention) => @people[mention.person] = @sentence_number
-      :stranger(stranger) => @strangers[stranger] = @sentence_number
-      else => if verbs.has_s_ending(sentence[at].key) and not syntax.is_verb_at(sentence, at) {
-        @last_plural_noun = @sentence_number
-      }
-    }
-
-    if sentence[at].role is :mention(mention) and is_joined(sentence, at) {
-      @joined[mention.person] = @sentence_number
-    }
-
-    for id in sentence[at].named { @people[id] = @sentence_number }
-
-    // A name that begins as "Mr. Fox" does is plainly a person.
-    if unlisted.first_where(each => each.start == sentence[at].start) is some(name)
-        and name.is_person is none
-        and sentence[at].role is not :stranger(:woman | :man) {
-      @open_names.push(OpenName { name, sentence_number: @sentence_number })
+    @whole.note(sentence, at, unlisted)
+    for edit letter in @letters {
+      if sentence[at].goes_to(letter.reader) { letter.context.note(sentence, at, unlisted) }
     }
   }
 
-  count_unasked_names(edit sentence, @open_names_since(@sentence_number))
+  count_unasked_names(edit sentence, @whole.open_names_since(@whole.sentence_number))
+}
+
+fn Context.begin_sentence(edit self, follows_blank_line: Bool) {
+  is_new_paragraph = @sentence_number == 0 or follows_blank_line
+  @sentence_number += 1
+  @first_nearby = if is_new_paragraph { @sentence_number } else { @sentence_number - 1 }
+  if is_new_paragraph { @first_in_paragraph = @sentence_number }
+}
+
+// Remembers whoever this word brings in.
+fn Context.note(edit self, sentence: [Word], at: Size, unlisted: [UnlistedName]) {
+  match sentence[at].role {
+    :mention(mention) => @people[mention.person] = @sentence_number
+    :stranger(stranger) => @strangers[stranger] = @sentence_number
+    else => if verbs.has_s_ending(sentence[at].key) and not syntax.is_verb_at(sentence, at) {
+      @last_plural_noun = @sentence_number
+    }
+  }
+
+  if sentence[at].role is :mention(mention) and is_joined(sentence, at) {
+    @joined[mention.person] = @sentence_number
+  }
+
+  for id in sentence[at].named { @people[id] = @sentence_number }
+
+  // A name that begins as "Mr. Fox" does is plainly a person.
+  if unlisted.first_where(each => each.start == sentence[at].start) is some(name)
+      and name.is_person is none
+      and sentence[at].role is not :stranger(:woman | :man) {
+    @open_names.push(OpenName { name, sentence_number: @sentence_number })
+  }
 }
 
 // A pronoun that the writer has answered brings no question about the names before it. Any of them
@@ -104,17 +130,17 @@ type Verdict =
   | person(PersonId)
   | nobody_listed
   | unsure(likeliest: List<PersonId>)
-  | depends_on(UnlistedName)  // It's unsure if that's a person, and settled if not.
+  | depends_on(UnlistedName, if_not: PersonId)  // It's unsure if that name is a person.
 
 // Returns none if the word isn't a pronoun.
-fn Context.pronoun_role(self, sentence: [Word], at: Size, everyone: [Person]) -> Role? {
+fn Contexts.pronoun_role(self, sentence: [Word], at: Size, everyone: [Person]) -> Role? {
   word = sentence[at]
   if word.answer is some(:person_as(person, form)) { return :mention(Mention { person, form }) }
   if word.answer is some(:verb_of(_)) { return none }
   forms = pronoun_forms.possible(sentence, at, everyone)
   if forms.is_empty() { return none }
 
-  groups = @groups_for(word.key)
+  groups = @whole.groups_for(word.key)
   verdict: Verdict = match word.answer {
     some(:group_with(person)) => return :group(Mention { person, form: forms[0] })
     some(:person(id)) => :person(id)
@@ -145,8 +171,29 @@ fn Context.pronoun_role(self, sentence: [Word], at: Size, everyone: [Person]) ->
       for id in 0..everyone.size { choices.push_unique(:person(id)) }
       ask(:who, choices)
     }
-    :depends_on(name) => unlisted_names.ask_about(name)
+    :depends_on(name, _) => unlisted_names.ask_about(name)
   }
+}
+
+// The whole account decides, unless what's left in a letter would give the pronoun to someone else.
+fn Contexts.who(self, sentence: [Word], at: Size, forms: [Form], everyone: [Person]) -> Verdict {
+  verdict = @whole.who(sentence, at, forms, everyone)
+  :person(meant) = verdict else return verdict
+  var listed: List<PersonId> = [meant], may_be_unlisted = false
+  for letter in @letters {
+    if not sentence[at].goes_to(letter.reader) { continue }
+    left = letter.context
+    match left.who(sentence, at, forms, everyone) {
+      :person(id) | :depends_on(_, id) => listed.push_unique(id)
+      :nobody_listed => if not left.strangers_since(left.first_nearby, sentence[at].key)
+          .is_empty() {
+        may_be_unlisted = true
+      }
+      :unsure(_) => {}
+    }
+  }
+
+  if listed.size > 1 or may_be_unlisted { :unsure(listed.sorted()) } else { verdict }
 }
 
 // The subject of the verb that comes just before this word, as in "Ms. Vale has thanked her".
@@ -269,7 +316,7 @@ fn Context.nearest(
     // A stated pronoun such as "per" may be an ordinary word as well.
     [id] if strangers.is_empty() and rivals.is_empty() and not lexicon.prepositions.has(key) => {
       if open_names.is_empty() or not Stranger.anyone.could_be(key) { return :person(id) }
-      :depends_on(open_names[0].name)
+      :depends_on(open_names[0].name, id)
     }
     [] if strangers.any(stranger => stranger is not :anyone) => :nobody_listed
     else => :unsure(candidates + rivals)

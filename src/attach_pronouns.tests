@@ -286,3 +286,43 @@ test "someone with no stated pronouns forces a name on others" {
   expect samples.body_of(sample, each(:agency, :legislator))
     == "Ms. Vale met Kai Moss and Ms. Vale left."
 }
+
+const two_readings = "Ms. Vale called. [[legislator: Senator Ortiz has the file.]] She is upset."
+
+test "it asks if what's left in a letter would attach a pronoun to someone else" {
+  expect asked(two_readings) == "She"
+  expect samples.bodies(two_readings)
+    == [
+      "You called. She is upset.",
+      "Ms. Vale called. She is upset.",
+      "Ms. Vale called. You have the file. She is upset.",
+    ].map(body => "DRAFT: 1 question to answer | {body}")
+}
+
+test "one answer holds for all three letters" {
+  expect samples.bodies(two_readings, [:person(vale)]) == [
+    "You called. You are upset.",
+    "Ms. Vale called. She is upset.",
+    "Ms. Vale called. You have the file. She is upset.",
+  ]
+  expect samples.bodies(two_readings, [:person(ortiz)]) == [
+    "You called. Senator Ortiz is upset.",
+    "Ms. Vale called. Senator Ortiz is upset.",
+    "Ms. Vale called. You have the file. You are upset.",
+  ]
+  expect asked("{two_readings} She wants a reply.", [:person(each(vale, ortiz))]) == ""
+}
+
+test "it asks who before it asks which form, and where someone unlisted may be meant" {
+  hidden = "[[legislator: Senator Ortiz has the file.]]"
+  expect asked("Ms. Vale called. {hidden} I sent her forms.", [:person(vale)]) == "her"
+  expect asked("{each("Mrs. Fox called.", "Ms. Vale likes Dayton.")} {hidden} She is upset.")
+    == "She"
+}
+
+test "it doesn't ask for a letter that hasn't the pronoun, or that would only be in doubt" {
+  expect asked("Ms. Vale called. [[legislator: Senator Ortiz has the file. She is upset.]]") == ""
+  text = "Ms. Vale met Senator Ortiz. [[legislator: Ms. Vale left.]] She is upset."
+  expect asked(text) == ""
+  expect samples.bodies(text)[1] == "Ms. Vale met Senator Ortiz. Ms. Vale is upset."
+}

@@ -54,13 +54,14 @@ pub fn Case.read(self) -> Reading {
   typed_words = words.split(@account, @people)
   found = passages.find(typed_words)
   var sentences = words.into_sentences(passages.share_out(typed_words, @account.text))
-  var context = attach_pronouns.Context.new(), mentions = LastMentions.new()
+  var contexts = attach_pronouns.Contexts.new(has_passages: not found.is_empty())
+  var mentions = LastMentions.new()
   spec typed = sentences
   for edit sentence in sentences {
     attach_names.attach(edit sentence, @people)
     unlisted = unlisted_names.find(sentence, @account, @people)
     strangers.attach(edit sentence, unlisted)
-    context.attach(edit sentence, unlisted, @people)
+    contexts.attach(edit sentence, unlisted, @people)
     mentions.attach(edit sentence)
     attach_endings.attach(edit sentence)
     attach_verbs.attach(edit sentence, @people)

@@ -329,7 +329,8 @@ fn is_abbreviation(word: Str) -> Bool {
     or lexicon.abbreviations.has(key)
 }
 
-pub fn Word.starts_paragraph(self) -> Bool { @gap.count("\n") >= 2 }
+pub fn is_blank_line(gap: Str) -> Bool { gap.count("\n") >= 2 }
+pub fn Word.starts_paragraph(self) -> Bool { is_blank_line(@gap) }
 
 fn starts_sentence(word: Word, so_far: [Word]) -> Bool {
   last = so_far.last_where(each => each.key != ")") else return false
