@@ -1,6 +1,6 @@
 // Types into the view with no terminal, for the tests.
 import extra/term_ui as ui
-import extra/tui { Frame }
+import extra/tui { Frame, Style }
 import ./app { App }
 import ./letter
 import ./people { Person }
@@ -32,5 +32,17 @@ pub fn Driver.press(edit self, keys: Str) {
 }
 
 pub fn Driver.shows(edit self, text: Str) -> Bool { @frame().text().contains(text) }
+
+// The parts of the account's first row that are in such a style, with | between them.
+pub fn Driver.styled(edit self, test: fn(Style) -> Bool) -> Text {
+  var shown = ""
+  for run in @frame().runs()[2][1..] {
+    if run.text.contains("│") { break }
+    shown.add(if test(run.style) { run.text } else { "|" })
+  }
+
+  shown.split('|').map(part => part.trim()).filter(part => not part.is_empty()).join("|")
+}
+
 pub fn Driver.account(self) -> Str { @app.editor.text() }
 pub fn Driver.letter(self) -> Text { letter.join(@app.editor.letter_body()) }

@@ -5,6 +5,7 @@ import ./app { App }
 import ./editor { Editor }
 import ./letter
 import ./page { Page }
+import ./passage_marks { Span }
 import ./people { PersonId }
 import ./roles { Question }
 import ./words { Word }
@@ -12,6 +13,7 @@ import ./words { Word }
 pub const doubt_style = Style { color: :black, background: :yellow }
 const asked_style = Style { bold: true, reverse: true }
 const quotation_style = Style { italic: true }
+const left_out_style = Style { dim: true }
 const changed_style = Style { color: :green, bold: true }
 
 pub fn person_style(id: PersonId) -> Style {
@@ -87,17 +89,43 @@ fn style_of(word: Word, sentence: [Word]) -> Style? {
   }
 }
 
+fn styled(span: Span, style: Style) -> StyledRange {
+  StyledRange { start: span.start, end: span.end, style }
+}
+
+// Dims the marks and whatever else lies between the words that the reader gets.
+fn left_out_styles(editor: Editor) -> List<StyledRange> {
+  var styles = List<StyledRange>(), start: Size = 0
+  for sentence in editor.reading.sentences {
+    for word in sentence {
+      if not word.goes_to(editor.reader) { continue }
+      if not editor.text()[start..word.start].is_blank() {
+        styles.push(StyledRange { start, end: word.start, style: left_out_style })
+      }
+
+      start = word.end()
+    }
+  }
+
+  styles.push(StyledRange { start, end: editor.text().size, style: left_out_style })
+  styles
+}
+
 fn draw_account(edit frame: Frame, app: App) {
-  var styles = List<StyledRange>()
+  reader = app.editor.reader
+  var styles = left_out_styles(app.editor)
   for sentence in app.editor.reading.sentences {
     for word in sentence {
       style = style_of(word, sentence) else continue
-      styles.push(StyledRange { start: word.start, end: word.end(), style })
+      styles.push(styled(word.span(), Style { ..style, dim: not word.goes_to(reader) }))
       if word.role is :in_doubt(Question { topic: :is_person(name), .. }) {
-        styles.push(StyledRange { start: name.start, end: name.end, style })
+        span = Span { start: name.start, end: name.end }
+        styles.push(styled(span, Style { ..style, dim: not name.readers.has(reader) }))
       }
     }
   }
+
+  for mistake in app.editor.reading.mistakes { styles.push(styled(mistake.mark, doubt_style)) }
 
   if app.asking() is some(asking) {
     (start, end) = asking.span()

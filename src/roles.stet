@@ -1,5 +1,6 @@
 // What a word does in its sentence. Roles don't depend on who is reading.
 import ./account { Answer }
+import ./passage_marks { Audience }
 import ./people { Form, PersonId }
 import ./verbs { Inflection }
 
@@ -41,7 +42,14 @@ pub fn Stranger.could_be(self, pronoun: Str) -> Bool {
 
 // Words such as "Joan Baker" or "Dayton", between two offsets in the account. `is_person` is the
 // writer's answer.
-pub data UnlistedName { text: Text, key: Text, start: Size, end: Size, is_person: Bool? }
+pub data UnlistedName {
+  text: Text,
+  key: Text,
+  start: Size,
+  end: Size,
+  readers: Audience,
+  is_person: Bool?,
+}
 
 pub fn UnlistedName.covers(self, offset: Size) -> Bool { @start <= offset < @end }
 

@@ -68,6 +68,7 @@ fn name_of(words: [Word], account: Account) -> UnlistedName {
     key,
     start: words[0].start,
     end: words[words.size - 1].end(),
+    readers: words[0].readers,
     is_person: account.unlisted_names.get(key),
   }
 }

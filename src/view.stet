@@ -47,6 +47,8 @@ fn top_line(app: App) {
 fn status_line(app: App) {
   if not app.notice.is_empty() {
     ui.text(" {app.notice}", style: Style { bold: true })
+  } else if app.mode is :typing and app.editor.reading.mistakes.first() is some(mistake) {
+    ui.label(" {mistake.fault.message}", style: panes.doubt_style)
   } else if app.mode is :typing and app.editor.first_question() is some(asking) {
     ui.label(" {question_view.title(asking)}  Ctrl-A to answer.", style: panes.doubt_style)
   } else {

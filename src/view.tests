@@ -91,3 +91,40 @@ test "after any keys, on any screen, everything can be undone" (
   for _ in 0..picks.size * 5 { user.app.editor.undo() }
   expect user.app.mode is :typing and user.app.editor.case == before
 }
+
+test "the account dims what the reader doesn't get" {
+  var user = Driver.new("I came. [[agency: Mr. Lee left.]] I saw.")
+  expect user.styled(style => style.dim) == "[[agency: Mr. Lee left.]]"
+  expect user.shows("│I came. I saw.")
+  user.press("\t")
+  expect user.styled(style => style.dim) == "[[agency:|]]"
+  expect user.shows("│I came. Mr. Lee left. I saw.")
+}
+
+test "it dims everything from a quotation that stops the letters" {
+  var user = Driver.new(`I said "a [[agency: b]]" to Mr. Lee.`)
+  expect user.styled(style => style.dim) == `"a|b]]" to Mr. Lee.`
+}
+
+test "an unlisted name that's asked about is dimmed only with its own passage" {
+  var user = Driver.new("Ms. Vale likes Dayton. [[agency: She left.]]")
+  expect user.styled(style => style.dim) == "[[agency: She left.]]"
+  user = Driver.new("[[agency: Ms. Vale likes Dayton.]] She left.")
+  expect user.styled(style => style.dim) == "[[agency: Ms. Vale likes Dayton.]]"
+}
+
+test "a mark that needs mending is on yellow, and the status line says what's wrong" {
+  (text, marks, message) = each(
+    ("I came. [[agency: She left.", "[[agency:|She", "A passage isn't closed."),
+    ("I came. [[agancy: I saw.]]", "[[agancy:", "or nobody, and then a colon."),
+    ("I came [[agency: and saw.]]", "[[agency:", "begins inside a sentence"),
+    ("[[agency: I came]] and saw.", "]]", "ends inside a sentence"),
+    ("I came.]]", "]]", "A ]] closes nothing."),
+    (`I said "[[agency: no]]".`, "[[agency:", "A quotation holds a passage's mark"),
+  )
+  var user = Driver.new(text)
+  user.session.resize((80, 24))
+  user.press("\t".repeat(each(0..3)))
+  expect user.styled(style => style.background == panes.doubt_style.background) == marks
+  expect user.shows(message) and user.shows("DRAFT: a passage needs mending")
+}
