@@ -23,6 +23,10 @@ pub fn audience_where(test: fn(Reader) -> Bool) -> Audience {
 // The text between two offsets.
 pub data Span { start: Size, end: Size }
 
+pub fn Span.join(self, other: Span) -> Span {
+  Span { start: min(@start, other.start), end: max(@end, other.end) }
+}
+
 // `listed` is none if there's no proper list and colon.
 pub data Opening { size: Size, listed: Audience? }
 

@@ -7,6 +7,15 @@ import ./words { Word }
 // One that isn't closed runs to the account's end. `listed` is none if it has no proper list.
 pub data Passage { opening: Span, closing: Span? = none, listed: Audience? }
 
+// All of it, with its marks. `text` is the whole account.
+pub fn Passage.span(self, text: Str) -> Span {
+  Span { start: @opening.start, end: @closing?.end else text.size }
+}
+
+pub fn Passage.holds(self, offset: Size) -> Bool {
+  @opening.start <= offset and (@closing is not some(mark) or offset < mark.end)
+}
+
 // Returns the passages in the order that they open.
 pub fn find(all: [Word]) -> List<Passage> {
   var found = List<Passage>(), open = List<Size>()
