@@ -5,7 +5,9 @@ import ./account { Answer, Mark }
 import ./attach_verbs
 import ./case { Case, Reading }
 import ./chars
+import ./choices { Choice }
 import ./letter
+import ./marking
 import ./people { Person, PersonId, Reader }
 import ./pronoun_forms
 import ./roles { Question, Role, Stranger, UnlistedName, ask }
@@ -146,6 +148,17 @@ pub fn Editor.tag(edit self, id: PersonId) {
 // allow(slow-guard): each change reads every mark anyway.
 pub fn Editor.answer(edit self, word: Word, answer: Answer) {
   @change((edit draft) => draft.account.mark(word.marked(answer)))
+}
+
+// Returns false if the marks can't be written there.
+pub fn Editor.set_readers(edit self, choice: Choice) -> Bool {
+  marked = marking.write(@case, @reading, choice, @cursor) else return false
+  if marked.account.text != @text() {
+    @change((edit draft) => draft.account = marked.account)
+    @move_to(marked.cursor)
+  }
+
+  true
 }
 
 // Adds the person if `id` is just past the end of the list.

@@ -50,6 +50,11 @@ fn audience_of(entries: [Text]) -> Audience? {
   audience_where(reader => entries.has(reader.name))
 }
 
+pub fn opening_for(readers: Audience) -> Text {
+  names = Reader.all.filter(reader => readers.has(reader)).map(reader => reader.name)
+  if names.is_empty() { "[[nobody:" } else { "[[{names.join(", ")}:" }
+}
+
 // Finds each [[ that has a reader or "nobody" after it, whether or not it makes a proper mark.
 pub fn readers_marks_in(text: Str) -> List<Span> {
   var found = List<Span>(), from: Size = 0

@@ -31,3 +31,8 @@ test "closing brackets pair up from the last" {
   expect is_closing_at("a]]]]", 1) and is_closing_at("a]]]]", 3)
   expect not is_closing_at("a]]]", 1) and is_closing_at("a]]]", 2)
 }
+
+test "a mark that's written reads back as the same readers" (readers: Audience) {
+  mark = opening_for(readers)
+  expect opening("{mark} No") == Opening { size: mark.size, listed: readers }
+}
