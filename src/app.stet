@@ -2,6 +2,7 @@
 import ./account { Answer }
 import ./case { Case }
 import ./chars
+import ./choices { Choice }
 import ./editor { Asking, Editor }
 import ./people { PersonId, Reader }
 import ./person_form { PersonForm }
@@ -13,6 +14,7 @@ pub type Mode =
   | tagging(query: Text)
   | answering(Asking)   // one open question after another
   | correcting(Asking)  // just the word at the cursor
+  | choosing_readers(Choice)
   | listing_people
   | editing(PersonForm)
   | signing(Text)
@@ -61,7 +63,7 @@ pub fn App.undo(edit self) {
       @editor.undo()
       @enter(:typing)
     }
-    :tagging(_) | :editing(_) | :signing(_) => {}
+    :tagging(_) | :choosing_readers(_) | :editing(_) | :signing(_) => {}
   }
 }
 
@@ -88,6 +90,22 @@ pub fn App.ask_about_cursor(edit self) {
 pub fn App.answer(edit self, asking: Asking, answer: Answer) {
   @editor.answer(asking.word, answer)
   if @mode is :answering(_) { @ask_next_question() } else { @enter(:typing) }
+}
+
+pub fn App.choose_readers(edit self) {
+  if choices.at_cursor(@editor.reading, @editor.text(), @editor.cursor) is some(choice) {
+    return @enter(:choosing_readers(choice))
+  }
+
+  @notice = "Type a sentence first."
+}
+
+pub fn App.set_readers(edit self, choice: Choice) {
+  if not @editor.set_readers(choice) {
+    @notice = "Not marked. Close the quotation, or take out the ]] that closes nothing."
+  }
+
+  @enter(:typing)
 }
 
 pub fn App.accept(edit self, form: PersonForm) {

@@ -210,3 +210,9 @@ test "each file has only its reader's passages, and only the unfinished ones are
     }
   })
 }
+
+test "the key help has Ctrl-R, and still takes one row" with scenarios {
+  scenarios.run(main, autostart: false, () => {
+    expect screen(start_typing()).contains("ctrl+f fix word  ctrl+r who  ctrl+s save  ctrl+q quit")
+  })
+}

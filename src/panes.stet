@@ -132,6 +132,8 @@ fn draw_account(edit frame: Frame, app: App) {
     styles.push(StyledRange { start, end, style: asked_style })
   }
 
+  if app.mode is :choosing_readers(choice) { styles.push(styled(choice.span, asked_style)) }
+
   place = Page.new(app.editor.text(), frame.columns).draw(edit frame, styles, focus_of(app))
   if app.mode is :typing { frame.cursor = place }
 }

@@ -12,6 +12,8 @@ pub fn Passage.span(self, text: Str) -> Span {
   Span { start: @opening.start, end: @closing?.end else text.size }
 }
 
+pub fn Passage.names(self, reader: Reader) -> Bool { (@listed else nobody).has(reader) }
+
 pub fn Passage.holds(self, offset: Size) -> Bool {
   @opening.start <= offset and (@closing is not some(mark) or offset < mark.end)
 }

@@ -6,6 +6,7 @@ import ./panes
 import ./people { Reader }
 import ./people_view
 import ./question_view
+import ./readers_view
 import ./tag_view
 
 // This runs again after every key, so it changes the state only inside a handler.
@@ -21,6 +22,7 @@ pub fn show(edit app: App) {
   match app.mode {
     :typing => shortcuts(edit app)
     :tagging(query) => tag_view.show(edit app, query)
+    :choosing_readers(choice) => readers_view.show(edit app, choice)
     :listing_people => people_view.show_list(edit app)
     :editing(form) => people_view.show_form(edit app, form)
     :signing(signature) => people_view.show_signature(edit app, signature)
@@ -69,5 +71,6 @@ fn shortcuts(edit app: App) {
   if ui.is_pressed(:char('p'), mods: :ctrl, help: "people") { app.enter(:listing_people) }
   if ui.is_pressed(:char('a'), mods: :ctrl) { app.ask_next_question() }
   if ui.is_pressed(:char('f'), mods: :ctrl, help: "fix word") { app.ask_about_cursor() }
+  if ui.is_pressed(:char('r'), mods: :ctrl, help: "who") { app.choose_readers() }
   if ui.is_pressed(:char('y'), mods: :ctrl) { app.editor.redo() }
 }

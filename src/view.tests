@@ -56,6 +56,8 @@ const keys: List<Text> = [
   "1",
   "2",
   "é",
+  "[[agency:",
+  "]]",
   "\"",
   " she has ",
   ". They",
@@ -70,6 +72,7 @@ const keys: List<Text> = [
   ctrl('a'),
   ctrl('f'),
   ctrl('p'),
+  ctrl('r'),
   ctrl('u'),
   ctrl('y'),
   ctrl('z'),
