@@ -8,6 +8,7 @@ import ./chars
 import ./choices { Choice }
 import ./letter
 import ./marking
+import ./passages
 import ./people { Person, PersonId, Reader }
 import ./pronoun_forms
 import ./roles { Question, Role, Stranger, UnlistedName, ask }
@@ -126,11 +127,20 @@ pub fn Editor.erase_to(edit self, offset: Size) {
   @move_to(start)
 }
 
+// What comes before the cursor, past any spaces and any marks of passages.
+fn Editor.char_before_gap(self) -> Char {
+  var end = @cursor
+  loop {
+    end = @text()[..end].trim_end_chars(" ").size
+    mark = passages.mark_ending_at(@reading.passages, end) else return chars.before(@text(), end)
+    end = mark.start
+  }
+}
+
 // allow(slow-guard): each change reads every mark anyway.
 pub fn Editor.tag(edit self, id: PersonId) {
   at = @cursor
-  before = @text()[..at].trim_chars(" ")
-  starts_sentence = chars.before(before, before.size) is '.' | '!' | '?' | '\n'
+  starts_sentence = @char_before_gap() is '.' | '!' | '?' | '\n'
   name: Text = if starts_sentence {
     chars.capitalize(@case.people[id].name)
   } else {

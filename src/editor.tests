@@ -87,3 +87,15 @@ test "after any edits, switching readers and back restores the text" (
   editor.switch_reader(first)
   expect editor.shown() == before
 }
+
+test "a tag after a mark has the capital that it would have without it" {
+  (text, article) = each(
+    ("[[agency: ", "The"),
+    ("[[agency: I came.]] [[nobody: [[agency:", "The"),
+    ("I called [[agency: ", "the"),
+    ("I wrote: ", "the"),
+  )
+  var editor = Editor.new(case_of(text))
+  editor.tag(office)
+  expect editor.text() == "{text}{article} Benefits Office"
+}

@@ -18,6 +18,15 @@ pub fn Passage.holds(self, offset: Size) -> Bool {
   @opening.start <= offset and (@closing is not some(mark) or offset < mark.end)
 }
 
+pub fn mark_ending_at(all: [Passage], offset: Size) -> Span? {
+  for passage in all {
+    if passage.opening.end == offset { return passage.opening }
+    if passage.closing?.end == offset { return passage.closing }
+  }
+
+  none
+}
+
 // Returns the passages in the order that they open.
 pub fn find(all: [Word]) -> List<Passage> {
   var found = List<Passage>(), open = List<Size>()
