@@ -17,6 +17,8 @@ pub fn Choice.toggle(edit self, reader: Reader) {
 
 // The innermost passage at the cursor, or else its sentence. An empty account has neither.
 pub fn at_cursor(reading: Reading, text: Str, cursor: Size) -> Choice? {
+  require cursor <= text.size
+
   near = nearest_text(text, cursor)
   for offset in [cursor, near] {
     passage = reading.passages.last_where(passage => passage.holds(offset)) else continue

@@ -1,4 +1,7 @@
+import sim
 import ./editor { Editor }
+import ./letter
+import ./people { Reader }
 import ./passage_marks { Audience, nobody }
 import ./samples { case_of, lee, ortiz }
 
@@ -63,4 +66,66 @@ test "tags and answers are kept, and it's one step to undo" {
   expect editor.text() == "Senator Ortiz met Ms. Vale. [[agency: She thanked Mr. Lee]]"
   editor.undo()
   expect editor.case == before
+}
+
+const phrases = [
+  " Ms. Vale has a form.",
+  " She is upset.",
+  " Senator Ortiz wrote:",
+  " They are away",
+  " Sam Jones left at 5 p.m.",
+  " and he calls",
+  ` "She lied."`,
+  ` " No "`,
+  " 'the kids' school'",
+  " (see note [1])",
+  " [sic]",
+  " »",
+  "\n  > Ms. Vale lied. \n",
+  "\n- one",
+  "\n",
+  "\n\n",
+]
+
+fn drawn_editor(picks: [u8]) -> Editor {
+  Editor.new(case_of("So" + picks.map(pick => phrases[Int(pick) % phrases.size]).join("")))
+}
+
+// Chooses a sentence, a paragraph or a passage, anywhere.
+fn Editor.any_choice(edit self) -> Choice {
+  @move_to(Sim.below(@text().size + 1))
+  var choice = choices.at_cursor(@reading, @text(), @cursor) else panic("there's text")
+  if sim.one_of([false, true]) { choice.widen(@reading, @text(), @cursor) }
+  choice
+}
+
+test "marks that name everyone change no letter, and taking them away restores the account" (
+  picks: [u8; 10],
+) {
+  var editor = drawn_editor(picks)
+  before = editor.case
+  choice = editor.any_choice()
+  expect editor.set_readers(Choice { ..choice, ticked: agency })
+
+  for_all = case_of(editor.text().replace("[[agency:", "[[agency, legislator, constituent:"))
+  for reader in Reader.all {
+    expect letter.write(for_all, reader) == letter.write(before, reader)
+  }
+
+  editor.move_to(editor.reading.passages[0].opening.start)
+  expect editor.give_to(all_readers) and editor.case == before
+}
+
+test "however often readers are set, no word changes and nothing needs mending" (
+  picks: [u8; 10],
+  lists: [Audience; 6],
+) {
+  var editor = drawn_editor(picks)
+  typed = unmarked(editor.case.account, editor.case.people)
+  for ticked in lists {
+    choice = editor.any_choice()
+    _ = editor.set_readers(Choice { ..choice, ticked })
+    expect editor.reading.mistakes.is_empty()
+    expect unmarked(editor.case.account, editor.case.people) == typed
+  }
 }

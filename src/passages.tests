@@ -1,3 +1,5 @@
+import sim
+import ./letter
 import ./samples { bodies }
 
 test "each reader gets their own passages, and the text outside any" {
@@ -57,4 +59,129 @@ test "a quotation mark before ]] is read as it is before a space" {
   said = each(`Mr. Lee said " no "`, "Mr. Lee clicked on »")
   expect samples.body_of(samples.case_of("[[agency: {said}]]\n\nMs. Vale left."), :constituent)
     == "You left."
+}
+
+type Part = sentence | quotation | quoted_line | open(Audience) | close
+
+const gap_sizes = [" ", "\n", "\n\n"]
+
+// A slow model of the ticket's rules, which builds an account and one reader's letter side by side.
+data Model {
+  reader: Reader,
+  account: Text = "",
+  body: Text = "",
+  lists: List<Audience> = [],
+  largest_gap: Size = 0,
+}
+
+fn Model.is_for_reader(self) -> Bool { @lists.all(list => list.has(@reader)) }
+
+fn Model.add_gap(edit self, size: Size) {
+  @account.add(gap_sizes[size])
+  if @is_for_reader() { @largest_gap = max(@largest_gap, size) }
+}
+
+fn Model.add_text(edit self, typed: Str, retold: Str) {
+  @account.add(typed)
+  if not @is_for_reader() { return }
+  if not @body.is_empty() { @body.add(gap_sizes[@largest_gap]) }
+  @body.add(retold)
+  @largest_gap = 0
+}
+
+fn Model.add(edit self, part: Part) {
+  number = @account.size
+  match part {
+    :sentence => {
+      subject = if @reader is :constituent { "You have" } else { "Ms. Vale has" }
+      @add_text("Ms. Vale has form {number}.", "{subject} form {number}.")
+    }
+    :quotation => {
+      said = "Mr. Lee wrote, \"Ms. Vale has [[{number}]].\" I agree."
+      @add_text(said, said)
+    }
+    :quoted_line => {
+      said = "I read:\n \t> Ms. Vale has {number}]]. "
+      @add_text(said, said)
+      return @add_gap(1 + Sim.below(2))
+    }
+    :open(list) => {
+      @account.add(passage_marks.opening_for(list))
+      @lists.push(list)
+    }
+    :close => {
+      if @lists.pop() is none { return }
+      @account.add("]]")
+    }
+  }
+
+  @add_gap(Sim.below(3))
+}
+
+test "each reader gets all that's theirs, once and in order, and nothing else" (
+  parts: List<Part>,
+  reader: Reader,
+) {
+  var model = Model { reader }
+  for part in parts { model.add(part) }
+  while not model.lists.is_empty() { model.add(:close) }
+
+  expect bodies(model.account)[reader.id] == model.body.replace("\n\n", "¶")
+}
+
+const debris = [
+  " ",
+  "\n",
+  "\n\n",
+  ".",
+  ",",
+  "\"",
+  "“",
+  "”",
+  "'",
+  "»",
+  "\n> ",
+  ">",
+  "[",
+  "[[",
+  ":",
+  "[[agency:",
+  "[[constituent, legislator:",
+  "[[agancy:",
+  "Ms.",
+  " Vale",
+  " she",
+  " says",
+  "'s",
+  "5",
+  "x",
+]
+
+fn scatter(picks: [u8], others: [Str]) -> Text {
+  picks
+    .map(pick => if pick % 5 == 0 {
+      others[Int(pick) % others.size]
+    } else {
+      debris[Int(pick) % debris.size]
+    })
+    .join("")
+}
+
+test "whatever is broken around it, a passage's text reaches no reader that it doesn't name" (
+  before: List<u8>,
+  inside: List<u8>,
+  after: List<u8>,
+  listed: Audience,
+) {
+  opening =
+    sim.one_of([passage_marks.opening_for(listed), passage_marks.opening_for(listed).upper_ascii()])
+  text = scatter(before, ["]]", "]"])
+    + opening
+    + scatter(inside, ["] ", "[[agency: x]] "])
+    + "qqq"
+    + scatter(after, ["]]", "]"])
+  sample = samples.case_of(text)
+  for reader in Reader.all {
+    expect listed.has(reader) or not letter.write(sample, reader).contains("qqq")
+  }
 }
