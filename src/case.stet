@@ -39,11 +39,14 @@ pub data Reading { sentences: List<Sentence>, passages: List<Passage>, mistakes:
 
 // Splits the account into sentences, and gives each word its readers and its role.
 pub fn Case.read(self) -> Reading {
-  // No word is dropped, doubled or changed on the way, and each quotation is still one word.
-  claim if not words.split(@account, @people).any(word => word.is_mark()) {
-    words.is_all_of(words.all_words(result.sentences), @account.text)
-  }
+  // No word is dropped, doubled or changed on the way, and each keeps its readers.
+  claim words.are_same(
+    words.all_words(result.sentences),
+    passages.share_out(words.split(@account, @people), @account.text)
+      .filter(word => not word.is_mark()),
+  )
 
+  // Each quotation is still one word.
   claim every sentence in result.sentences {
     every word in sentence { words.is_word_of(word, @account.text) }
   }
@@ -53,7 +56,7 @@ pub fn Case.read(self) -> Reading {
 
   typed_words = words.split(@account, @people)
   found = passages.find(typed_words)
-  var sentences = words.into_sentences(passages.share_out(typed_words, @account.text))
+  var sentences = sentences_of(typed_words, @account.text)
   var contexts = attach_pronouns.Contexts.new(has_passages: not found.is_empty())
   var mentions = LastMentions.new()
   spec typed = sentences
@@ -68,8 +71,20 @@ pub fn Case.read(self) -> Reading {
     quote_questions.attach(edit sentence, @account.text)
   }
 
-  proof words.same_words_make_same_text(sentences, typed)
+  proof words.same_sentences_have_same_words(sentences, typed)
   Reading { mistakes: mistakes.find(found, sentences), passages: found, sentences }
+}
+
+fn sentences_of(take all: List<Word>, text: Str) -> List<Sentence> {
+  proved require every word in all { words.is_word_of(word, text) and word.role is :literal }
+
+  claim words.all_words(result)
+    == passages.share_out(old all, text).filter(word => not word.is_mark())
+  claim every sentence in result {
+    every word in sentence { words.is_word_of(word, text) and word.role is :literal }
+  }
+
+  words.into_sentences(passages.share_out(all, text))
 }
 
 pub fn Case.update_person(edit self, id: PersonId, take person: Person) {

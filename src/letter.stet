@@ -84,6 +84,15 @@ fn pieces_of(sentence: [Word], people: [Person], reader: Reader) -> List<Piece> 
 }
 
 pub fn body(reading: Reading, people: [Person], reader: Reader) -> List<Piece> {
+  // Every piece is the wording of a word that this reader gets.
+  claim every piece in result {
+    any sentence in reading.sentences {
+      any at, word in sentence {
+        word.goes_to(reader) and piece.text == retell.wording(sentence, at, people, reader.id)
+      }
+    }
+  }
+
   claim every sentence in reading.sentences {
     every word in sentence {
       if word.kind is :quotation(_) and word.goes_to(reader) {

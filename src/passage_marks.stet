@@ -72,6 +72,8 @@ pub fn readers_marks_in(text: Str) -> List<Span> {
   found
 }
 
+pub fn has_readers_mark(text: Str) -> Bool { not readers_marks_in(text).is_empty() }
+
 // The first of an odd number of brackets is text, so that a passage can end with "[sic]".
 pub fn is_closing_at(text: Str, at: Size) -> Bool {
   text[at..].starts_with("]]")
@@ -84,6 +86,8 @@ pub fn are_marks(text: Str) -> Bool {
 
   var rest = without_indent(text)
   if mark_size(rest) is none { return false }
+  prove rest.starts_with("[[") or rest.starts_with("]]")
+  prove text.contains("[[") or text.contains("]]")
   while mark_size(rest) is some(size) { rest = without_indent(rest[size..]) }
   rest.is_empty()
 }

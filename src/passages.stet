@@ -1,6 +1,7 @@
 // Works out which readers get each word of an account.
 import ./gaps
 import ./passage_marks { Audience, Span, all_readers, audience_where, nobody }
+import ./passage_rules as rules
 import ./people { Reader }
 import ./words { Word }
 
@@ -42,17 +43,44 @@ pub fn find(all: [Word]) -> List<Passage> {
   found
 }
 
-// Takes the marks out of an account's words, and leaves each word with its readers.
+// Gives each of an account's words its readers, and the gaps that are left beside the marks.
 pub fn share_out(take all: List<Word>, text: Str) -> List<Word> {
+  // A word goes to a reader just when every passage around it names them, unless a quotation has
+  // stopped the letters.
+  claim result.size == (old all).size and every at, word in result {
+    every reader: Reader { word.goes_to(reader) == rules.is_for(old all, at, reader) }
+  }
+
+  // Nothing else changes but white space.
+  claim every at, word in result {
+    word
+        == Word { ..(old all)[at], readers: word.readers, gap: word.gap, gaps_left: word.gaps_left }
+      and (word.gap == (old all)[at].gap or words.is_white_space(word.gap))
+  }
+
+  // With no marks, not even that does.
+  claim if not (old all).any(word => word.is_mark()) {
+    every at, word in result { word == Word { ..(old all)[at], readers: word.readers } }
+  }
+
   address(edit all)
   for reader in Reader.all { gaps.close_for(edit all, reader, text) }
-  gaps.without_marks(all)
+  gaps.close(edit all)
+  all
 }
 
 // A mark is given the readers of the white space before it.
 fn address(edit all: List<Word>) {
+  claim all.size == (old all).size and every at, word in all {
+    word == Word { ..(old all)[at], readers: word.readers }
+      and every reader: Reader { word.goes_to(reader) == rules.is_for(old all, at, reader) }
+  }
+
   var readers = all_readers, outside = List<Audience>(), has_stopped = false
-  for edit word in all {
+  for at, edit word in all {
+    invariant has_stopped == rules.has_quoted_mark((old all)[..at])
+    invariant are_nested(outside, readers, rules.open_lists((old all)[..at]))
+
     has_stopped = has_stopped or stops_letters(word)
     word.readers = if has_stopped { nobody } else { readers }
     if word.kind is :opening_mark(listed) {
@@ -64,7 +92,17 @@ fn address(edit all: List<Word>) {
   }
 }
 
+// Whether `inside` is who all of these lists name, and each of `outside` is who the lists before
+// that one do.
+spec fn are_nested(outside: [Audience], inside: Audience, lists: [Audience]) -> Bool {
+  outside.size == lists.size and every reader: Reader {
+    inside.has(reader) == rules.all_name(lists, reader) and every at, readers in outside {
+      readers.has(reader) == rules.all_name(lists[..at], reader)
+    }
+  }
+}
+
 // A quotation can't be cut, and there's no telling where a passage that begins inside one ends.
 fn stops_letters(word: Word) -> Bool {
-  word.kind is :quotation(_) and not passage_marks.readers_marks_in(word.text).is_empty()
+  word.kind is :quotation(_) and passage_marks.has_readers_mark(word.text)
 }

@@ -22,6 +22,8 @@ pub type Kind =
   | opening_mark(listed: Audience?)
   | closing_mark
 
+pub type Gap = Text where it.chars.all(c => c.is_space())
+
 pub data Word {
   gap: Text,  // the white space before it
   text: Text,
@@ -32,8 +34,8 @@ pub data Word {
   answer: Answer?,
   role: Role = :literal,
   readers: Audience = all_readers,
-  gaps_left: List<(Reader, Text)> = [],  // its gap in each letter, if a mark was before it
-  stranded_for: List<PersonId> = [],     // the readers who don't get its person's last mention
+  gaps_left: List<(Reader, Gap)> = [],  // its gap in each letter, if a mark was before it
+  stranded_for: List<PersonId> = [],    // the readers who don't get its person's last mention
 }
 
 pub type Sentence = List<Word>
@@ -67,7 +69,7 @@ pub spec fn typed_text(words: [Word]) -> [u8] {
   words.flat_map(word => word.gap.bytes + word.text.bytes)
 }
 
-spec fn is_white_space(text: Str) -> Bool {
+pub spec fn is_white_space(text: Str) -> Bool {
   every c in text.chars { c.is_space() }
 }
 
@@ -124,11 +126,15 @@ pub spec fn are_same(words: [Word], others: [Word]) -> Bool {
   }
 }
 
-pub proof fn same_words_make_same_text(sentences: [Sentence], others: [Sentence]) {
+pub proof fn same_sentences_have_same_words(sentences: [Sentence], others: [Sentence]) {
   require sentences.size == others.size
   require every at in 0..others.size { are_same(sentences[at], others[at]) }
 
-  claim typed_text(all_words(sentences)) == typed_text(all_words(others))
+  claim are_same(all_words(sentences), all_words(others))
+
+  if others.size > 0 {
+    same_sentences_have_same_words(sentences[..others.size - 1], others[..others.size - 1])
+  }
 }
 
 pub fn split(account: Account, people: [Person]) -> List<Word> {
@@ -166,11 +172,13 @@ pub fn split(account: Account, people: [Person]) -> List<Word> {
   words
 }
 
+// The marks of passages are in no sentence.
 pub fn into_sentences(take words: List<Word>) -> List<Sentence> {
-  claim all_words(result) == old words
+  claim all_words(result) == (old words).filter(word => not word.is_mark())
 
   var sentences = List<Sentence>(), sentence = List<Word>()
   for word in take words {
+    if word.is_mark() { continue }
     if starts_sentence(word, sentence) { sentences.push(replace(edit sentence, [])) }
     sentence.push(word)
   }
