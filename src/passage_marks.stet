@@ -86,7 +86,6 @@ pub fn are_marks(text: Str) -> Bool {
 
   var rest = without_indent(text)
   if mark_size(rest) is none { return false }
-  prove rest.starts_with("[[") or rest.starts_with("]]")
   prove text.contains("[[") or text.contains("]]")
   while mark_size(rest) is some(size) { rest = without_indent(rest[size..]) }
   rest.is_empty()

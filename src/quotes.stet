@@ -58,6 +58,7 @@ pub fn quotation_at(text: Str, start: Size) -> Quotation? {
   }
 
   end = found else return Quotation { end: text.size, is_closed: false }
+  prove chars.after(text, start) == '>' or ends_with_mark(text, start, end)
   Quotation {
     end: if ends_in_quoted_line(text[start..end]) { line_end(text, end) } else { end },
     is_closed: true,

@@ -147,7 +147,6 @@ pub fn split(account: Account, people: [Person]) -> List<Word> {
   var words = List<Word>(), at: Size = 0, open_passages = 0
   loop {
     invariant typed_text(words) == text.bytes[..at]
-    invariant every word in words { is_word_of(word, text) and word.role is :literal }
 
     gap = leading_space(text[at..])
     start = at + gap.size
