@@ -40,8 +40,6 @@ pub fn close_for(edit all: List<Word>, reader: Reader, text: Str) {
   claim all.size == (old all).size
     and every at, word in all { word == Word { ..(old all)[at], gaps_left: word.gaps_left } }
 
-  claim if not (old all).any(word => word.is_mark()) { all == old all }
-
   var before_marks: Text? = none, has_begun = false
   for edit word in all {
     if not word.goes_to(reader) { continue }
@@ -69,8 +67,6 @@ pub fn close(edit all: List<Word>) {
     word == Word { ..(old all)[at], gap: word.gap }
       and (word.gap == (old all)[at].gap or words.is_white_space(word.gap))
   }
-
-  claim if not (old all).any(word => word.is_mark()) { all == old all }
 
   var before_marks: Text? = none
   for edit word in all {

@@ -64,6 +64,7 @@ pub fn share_out(take all: List<Word>, text: Str) -> List<Word> {
   }
 
   address(edit all)
+  if not all.any(word => word.is_mark()) { return all }
   for reader in Reader.all { gaps.close_for(edit all, reader, text) }
   gaps.close(edit all)
   all
