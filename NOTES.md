@@ -81,6 +81,7 @@
   share a name.
 - A passage's list may have white space around its words. `nobody` beside a reader isn't a proper list.
 - Of an odd number of `]` in a row, the first is text, so a passage can end with "[sic]".
+- A quotation mark straight before `]]` is read as it is before a space.
 - A `>` with only marks and white space before it begins a `>` line, so a `]]` later in that line closes
   nothing and is just its words.
 - Where the gaps on both sides of what's left out have a line break, the next line keeps its own indent.
@@ -90,7 +91,8 @@
 - In white space outside any passage, Ctrl-R takes what's just before the cursor, or in an indent what's
   after it. It takes all of any passage that the sentence or paragraph overlaps.
 - Ctrl-R puts the marks around a `>` line on lines of their own, and closes a passage that wasn't closed.
-  It writes nothing around an unclosed quotation or a `]]` that closes nothing, and says so.
+  If its `]]` would fall in an unclosed quotation, or come after one that closes nothing, it writes
+  nothing and says so.
 - A letter has a greeting and a signature. The agency's and the legislator's begin with "Re:" and
   the constituent's name.
 - A draft is saved like any other letter, with the doubtful words as typed.

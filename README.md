@@ -22,6 +22,7 @@ A new case opens on its list of people. To try it:
 | Tab, Shift-Tab | Switch the reader |
 | Ctrl-A | Answer the questions, whose words are on yellow |
 | Ctrl-F | Say what the word at the cursor means, if the editor has it wrong |
+| Ctrl-R | Say who gets the passage or the sentence at the cursor. 1, 2 and 3 tick the readers, and Tab takes the paragraph |
 | Ctrl-P | Edit the people, their pronouns and your signature |
 | Ctrl-Z, Ctrl-Y | Undo, redo |
 | Arrows, Home, End, Page Up, Page Down | Move. Ctrl-Home and Ctrl-End go to the ends of the account |
@@ -35,6 +36,33 @@ can force a name on others in the same sentence.
 
 The editor reads English by rules of thumb and a table of irregular verbs, so read a letter before
 you send it. NOTES.md has the smaller rules.
+
+## Passages for some readers only
+`[[agency: Please call Ms. Vale.]]` goes to the agency alone. Before the colon come any of `constituent`,
+`agency` and `legislator`, with commas between, or `nobody` for a private note. Type the marks, or let
+Ctrl-R write them. A passage holds whole sentences, and one inside another goes only to the readers that
+both name. The account dims what the current reader doesn't get.
+
+If a letter leaves out someone's last mention, their next pronoun becomes their name there. If the text
+that's left would give a pronoun to someone else, the editor asks who it is. A letter is a draft only for
+the questions in its own text.
+
+All three letters begin "DRAFT: a passage needs mending", with the mark on yellow, if:
+- a passage isn't closed. It runs to the account's end.
+- a `[[` has no proper list and colon. Its passage goes to nobody.
+- a passage begins or ends inside a sentence. It's still kept from the other readers.
+- a `]]` closes nothing. It stays as typed.
+- a quotation holds `[[` and then a reader or `nobody`. Every letter stops before that quotation.
+
+These are the limits.
+- A pronoun for someone unlisted stays as typed, even if the letter leaves them out. Of
+  `[[agency: Mrs. Fox called.]] She is upset.` the others get "She is upset". List such a person. The same
+  goes for a "they" that means a group, and for words such as "the form" or "this".
+- The editor's own idea of a sentence decides where a passage may end. It sees no end in `at 5 p.m.]] Bring`
+  or `called.]] 3 people`, and takes a list's dash for part of its item. A blank line always ends one, and
+  Ctrl-R shows what it takes for the sentence.
+- A `]]` in a `>` line is just its words, so put it on the next line.
+- A mark in the middle of a word or a name cuts it in two.
 
 ## The rules of thumb, and their limits
 **Is it a person?** An unlisted word with a capital, inside a sentence, may be a person, and such words
@@ -163,19 +191,29 @@ does from there, for every account and every reader. They cover calls that retur
 out a crash. src/wording_rules.stet states what a letter has to say for each word.
 
 **Quotations, and the rest of the text**
-- The words, with the white space between them, are the whole account, once and in order. Only white
-  space at its very end is dropped. Deciding what they mean changes none of them.
-- A quotation that opens where a word starts is kept as one word. It reaches every letter exactly as
-  typed, and in its place.
-- Between its greeting and its signature, a letter has one piece for each word, with the same white
-  space, and nothing else. Only the reader's name and the word before it can trade places.
+- The words and the marks of passages, with the white space between them, are the whole account, once
+  and in order. Only white space at its very end is dropped. Deciding what they mean changes none of them.
+- A quotation that opens where a word starts is kept as one word. It reaches every letter that has it
+  exactly as typed, and in its place.
+- Between its greeting and its signature, a letter has one piece for each word that its reader gets, in
+  order, with white space between and nothing else. In an account with no marks, that's the white space
+  that was typed. Only the reader's name and the word before it can trade places.
 - A word that's in question, or attached to nobody, is worded as typed.
 - At the start of a word, “, „, « and ‹ always open a quotation, and so does `"` unless it follows a
   digit. So does a `>` with only white space before it in its line, and that takes the rest of the line.
   Any other quotation ends with a mark, or with the rest of a `>` line that has that mark, or else takes
   the rest of the account and counts as not closed. Which mark ends it, when the other marks open one,
   and when the editor asks about a mark, are only tested. So is the whole of a `>` line that an earlier
-  quotation runs into.
+  quotation runs into, or that follows a mark.
+
+**Passages,** once their marks are found and their lists are read
+- A word goes to a reader just when every passage around it names them, and neither it nor any
+  quotation before it holds a reader's mark. A passage with no proper list names nobody.
+- So no word of a passage reaches a reader whom it doesn't name, even in a draft, and whatever other
+  marks come before it or inside it. That's proved of the saved letter, and of the pieces that the
+  screen is given. No word trades places with one that has other readers.
+- Where two gaps are made one, it has as many line breaks as the larger had. Which two they are is only
+  tested.
 
 **Pronouns,** for a word that's attached to someone other than the reader
 - A name stays as typed.
@@ -185,7 +223,8 @@ out a crash. src/wording_rules.stet states what a letter has to say for each wor
 - It's unclear just when another listed person in the sentence, other than the reader, goes by it too,
   or when it fits an unlisted person or a group, such as "her daughter", found earlier in the sentence.
   Anyone but the agency who has stated no pronouns counts as going by all of them except "it". For a
-  reflexive, only those who come before it count. Finding unlisted people is only tested.
+  reflexive, only those who come before it count. It's also unclear where the letter leaves out that
+  person's last mention. Finding unlisted people and last mentions is only tested.
 
 **The reader**
 - A word that's attached to the reader is "your office" just when it's the agency's name straight after
@@ -202,7 +241,8 @@ out a crash. src/wording_rules.stet states what a letter has to say for each wor
   and "quizzes". For any other verb they differ by "s", "es" or "ies", and which of those is only tested.
 
 **Drafts and saving**
-- A letter begins with DRAFT just when a question is open or a quotation isn't closed.
+- A letter begins with DRAFT just when its own text has an open question or an unclosed quotation, or a
+  mistake was found in a passage. Finding those mistakes is only tested.
 - A save writes the case first, and only ever replaces a reader's file with that reader's letter. If it
   succeeds, it has written all three. No other code writes files, apart from making and locking the
   folder. The files' names, and the copies of edited letters, are only tested.
@@ -217,15 +257,19 @@ out a crash. src/wording_rules.stet states what a letter has to say for each wor
   asked. So a verb that the editor misses stays as typed, whatever is proved above.
 - That a pronoun waits for the answer about an unlisted name, which words are such a name, and how many
   questions a draft says that it has.
+- Which brackets are marks, which readers a list names, and whether a quotation holds a reader's mark.
+  The gaps beside marks, and the indent of a `>` line there. Drawn accounts are compared with a slow model.
 - Looking up each form in a set of pronouns, which the claims and the code share.
 - Which capitals and which kind of apostrophe a new word gets, and the greeting and the signature.
 - Renaming or removing someone, and changing their pronouns.
-- The screen, including its DRAFT line, and the keys.
+- The screen, including its DRAFT line and what it dims, and the keys, including what Ctrl-R writes.
 - That saving loses nothing, which is tried with power cuts, a full disk and two copies at once. A save
   that's cut short can leave an earlier letter in a file, and opening the case reports that.
 
-test/run.stet pastes over a hundred pages into the built program and compares the saved letter.
+test/run.stet pastes over a hundred pages into the built program and compares the saved letters.
 
 ## What's checked as it runs
 That a case's answers are all about its own people is checked when it's read, and at each change. That
-a verb is given to a name or a pronoun is checked each time one is attached.
+a verb is given to a name or a pronoun is checked each time one is attached. That a gap left by a mark
+is only white space is checked each time one is made. Before Ctrl-R adds a `]]`, it checks that every word
+and quotation would still read the same.
