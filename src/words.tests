@@ -20,6 +20,9 @@ expect shown("her@example.org she/her Vale-Smith") == "her@example.org|she/her|V
 expect shown("⚠\u{fe0f}'she is late'") == "⚠|\u{fe0f}|'she is late'"
 expect shown("Facts\n\nShe\nleft\n- one") == "Facts // She|left // -|one"
 
+// The marks of a passage are words, but are in no sentence.
+expect split(Account { text: "[[" }, everyone()).size == 1 and sentences("[[").is_empty()
+
 test "part of a name, or a name of one word, is only possibly that person" {
   expect sentences(each("Vale", "Mr. Vale", "Ms Vale", "Sam", "the Office", "Kai"))
       .flat_map(all => all.map(word => word.kind))
@@ -46,12 +49,18 @@ const pieces = [
   "\u{301}",
   "5",
   "Ms. Vale",
+  "[[",
+  "[[agency:",
+  "]]",
 ]
 
 test "splitting loses nothing but the white space at the end" (picks: List<u8>, extra: Text) {
   text = picks.map(pick => pieces[Int(pick) % pieces.size]).join("") + extra
-  joined = sentences(text).flat_map(sentence => sentence.map(word => word.gap + word.text)).join("")
+  all = split(Account { text }, everyone())
+  joined = all.map(word => word.gap + word.text).join("")
   expect text.starts_with(joined) and unicode.trim(text[joined.size..]).is_empty()
+  expect sentences(text).flat_map(sentence => copy sentence)
+    == all.filter(word => not word.is_mark())
 }
 
 // The claims are about a quotation that opens where a word starts.
