@@ -40,6 +40,8 @@ fn nearest_text(text: Str, cursor: Size) -> Size {
 
 // Takes the paragraph of the cursor's sentence.
 pub fn Choice.widen(edit self, reading: Reading, text: Str, cursor: Size) {
+  require cursor <= text.size
+
   if @passage is not none { return }
   sentences = reading.sentences
   at = words.last_begun(sentences, nearest_text(text, cursor)) else return

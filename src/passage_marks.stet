@@ -76,6 +76,8 @@ pub fn has_readers_mark(text: Str) -> Bool { not readers_marks_in(text).is_empty
 
 // The first of an odd number of brackets is text, so that a passage can end with "[sic]".
 pub fn is_closing_at(text: Str, at: Size) -> Bool {
+  require at <= text.size
+
   text[at..].starts_with("]]")
     and (text[..at].ends_with("]") or (text.bytes.skip(at, "]") - at) % 2 == 0)
 }

@@ -50,6 +50,12 @@ pub fn Word.is_quoted_line(self) -> Bool { @kind is :quotation(_) and @text.star
 pub fn Word.goes_to(self, reader: Reader) -> Bool { @readers.has(reader) }
 
 pub fn Word.gap_for(self, reader: Reader) -> Str {
+  claim if @gaps_left.is_empty() {
+    result == @gap
+  } else {
+    is_white_space(result) or result == @gap
+  }
+
   if @gaps_left.find_where(left => left.0 == reader) is some(at) { @gaps_left[at].1 } else { @gap }
 }
 
@@ -140,6 +146,7 @@ pub proof fn same_sentences_have_same_words(sentences: [Sentence], others: [Sent
 pub fn split(account: Account, people: [Person]) -> List<Word> {
   claim is_all_of(result, account.text)
   claim every word in result { is_word_of(word, account.text) and word.role is :literal }
+  claim every word in result { word.gaps_left.is_empty() }
 
   text = account.text
   spellings = names.spellings(people)
