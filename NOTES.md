@@ -1,11 +1,11 @@
 # Notes
 
 ## Open questions
-- In a passage inside another, should Ctrl-R tick the readers that it names, or only those who get it?
-  It ticks those that it names, and says which of them the outer passage keeps out.
-- Does "attach it to someone else" take in someone unlisted? It does here, so the editor asks about
-  "She" in `Her daughter called. [[agency: Ms. Vale wrote.]] She is upset.` It doesn't ask where the
-  text that's left would only be in doubt.
+- Should a comma, a dash or an underscore inside a number, as in `44,71`, make it no reference? Here it
+  ends the number, so the "Re:" line has 44. So does a line break before more digits.
+- Does "a reference never brings a question" take away one that the editor asks already? It doesn't
+  here. In "Ms. Vale has Claim Number 4471. She is upset." it still asks whether "Claim Number" is a
+  person, by rule 11, since nothing else in a letter may change.
 
 ## What must always hold
 1. Words inside a direct quotation never change.
@@ -34,6 +34,8 @@
 15. If a letter leaves out the last mention of a listed person before their pronoun, that pronoun is
     unclear there. The editor asks who a pronoun is if the text that's left in some letter would
     attach it to someone else.
+16. The number in a "Re:" line is whole, and exactly as typed in the account.
+17. A reference changes nothing in a letter but its "Re:" line, and never brings a question or a draft.
 
 ## Other rules
 - A quotation is text in double, single or angled marks, or a line that begins with `>`, after any
@@ -88,13 +90,26 @@
   A `>` line keeps its indent and a line of its own even at the body's start, or after a mere space.
 - A name in a quotation counts as a mention of that person, and so does a pronoun.
 - A sentence in a passage brings the same questions as it would for all three readers.
+- "Someone else" in rule 15 takes in someone unlisted, so the editor asks about "She" in
+  `Her daughter called. [[agency: Ms. Vale wrote.]] She is upset.` It doesn't ask where the text that's
+  left would only be in doubt.
+- In a passage inside another, Ctrl-R ticks the readers that it names, and says which of them the outer
+  passage keeps out.
 - In white space outside any passage, Ctrl-R takes what's just before the cursor, or in an indent what's
   after it. It takes all of any passage that the sentence or paragraph overlaps.
 - Ctrl-R puts the marks around a `>` line on lines of their own, and closes a passage that wasn't closed.
   If its `]]` would fall in an unclosed quotation, or come after one that closes nothing, it writes
   nothing and says so.
 - A letter has a greeting and a signature. The agency's and the legislator's begin with "Re:" and
-  the constituent's name.
+  the constituent's name, and then any reference. The constituent's has a "Re:" line only for a reference.
+- A reference is "claim", "case" or "file", then "number", then a colon or "is" or neither, and then the
+  number. By rule 13, each letter uses the first one that its reader gets all of.
+- A reference is read as if the marks of passages weren't there. It has to read the same in the whole
+  account and in what the reader gets, and no mark may cut its number.
+- Any white space with at most one line break separates the parts of a reference, and only a colon needs
+  none beside it. A hyphenated word, such as "cross-claim", isn't the whole word "claim".
+- Several spaces or a tab before another digit make no reference, as one space does. Nor does a number that
+  runs on into a letter outside A to Z, or past a typesetter's hyphen such as the non-breaking one.
 - A draft is saved like any other letter, with the doubtful words as typed.
 - An @ after a letter or a digit is just an @, and so is @@.
 - Changes are also saved at Ctrl-C or a signal. If that fails, case.json is printed instead. If a
