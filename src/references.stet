@@ -1,0 +1,85 @@
+// Finds the reference for a letter's "Re:" line, such as "claim number 4471".
+import unicode
+import ./chars
+
+pub type Kind = claim | case | file
+
+pub data Reference { kind: Kind, number: Text }
+
+// Returns the reference whose number begins at this offset.
+fn reference_at(text: Str, start: Size) -> Reference? {
+  number = try number_at(text, start)
+  Reference { kind: try kind_ending(text[..start]), number }
+}
+
+// Returns the number that begins at this offset, unless that may be only part of one.
+fn number_at(text: Str, start: Size) -> Str? {
+  if not is_letter_or_digit(text, start) or is_in_number(text, start - 1) { return none }
+  var end = start
+  while is_in_number(text, end) { end += 1 }
+  number = text[start..end]
+  if number.bytes.any(c => c.is_digit()) and not runs_on(text[end..]) { number } else { none }
+}
+
+fn is_letter_or_digit(text: Str, at: Int) -> Bool {
+  text.get(at) is some('a'..='z' | 'A'..='Z' | '0'..='9')
+}
+
+fn is_in_number(text: Str, at: Int) -> Bool {
+  if text.get(at) is some('-' | '/' | '.') {
+    is_letter_or_digit(text, at - 1) and is_letter_or_digit(text, at + 1)
+  } else {
+    is_letter_or_digit(text, at)
+  }
+}
+
+// Whether the text after a number may be more of it, as in "123 45" and "12-É4".
+fn runs_on(rest: Str) -> Bool {
+  next = chars.after(rest, 0)
+  (_, past_spaces) = unicode.split_prefix_where(rest, c => c.is_space() and c != '\n')
+  chars.after(past_spaces, 0).is_digit()
+    or chars.is_in_word(next)
+    or ((is_hyphen(next) or next is '/' | '.')
+      and chars.is_in_word(chars.after(rest, next.utf8_size())))
+}
+
+fn is_hyphen(c: Char) -> Bool { c is '-' | '\u{2010}' | '\u{2011}' }
+
+// Reads "claim number is " or the like, backward from the end of the text.
+fn kind_ending(text: Str) -> Kind? {
+  var rest = try before_gap(text)
+  if rest.strip_suffix(":") is some(before) {
+    rest = try before_gap(before)
+  } else if rest.size == text.size {
+    return none
+  } else if before_word(rest, "is") is some(before) {
+    rest = try before_gap(before)
+  }
+
+  rest = try before_gap(try before_word(rest, "number"))
+  Kind.all.first_where(kind => before_word(rest, kind.name) is not none)
+}
+
+// Takes any white space off the end. Returns none if that has more than one line break.
+fn before_gap(text: Str) -> Str? {
+  (before, gap) = unicode.split_suffix_where(text, c => c.is_space())
+  if gap.count("\n") > 1 { none } else { before }
+}
+
+// Takes this whole word off the end, whatever its capitals.
+fn before_word(text: Str, word: Str) -> Str? {
+  from text
+
+  last = text.last_bytes(word.size)
+  if not last.equals_no_case_ascii(word) { return none }
+  before = text[..text.size - last.size]
+  if ends_inside_word(before) { none } else { before }
+}
+
+// As "show" and "cross-" do.
+fn ends_inside_word(text: Str) -> Bool {
+  last = chars.before(text, text.size)
+  chars.is_in_word(
+    if is_hyphen(last) { chars.before(text, text.size - last.utf8_size()) } else { last }
+  )
+}

@@ -1,0 +1,75 @@
+// Every reference in the text, as in "claim 4471, file 88-A".
+fn all_in(text: Str) -> Text {
+  var found = List<Text>()
+  for at in 0..=text.size {
+    if reference_at(text, at) is some(each) { found.push("{each.kind.name} {each.number}") }
+  }
+
+  found.join(", ")
+}
+
+test "a reference has one of three words, in any capitals, and a colon or is or neither" {
+  (typed, kind) = each(("claim", "claim"), ("CASE", "case"), ("fIlE", "file"))
+  link = each(" ", ":", ": ", " : ", " is ", " IS ")
+  expect all_in("{typed} {each("number", "NUMBER")}{link}hX-20/117.b") == "{kind} hX-20/117.b"
+}
+
+test "spaces or one line break may separate its parts, but not a blank line" {
+  var gaps: List<Text> = [" ", " ", " "]
+  (gap, expected) = each(
+    ("   ", "file 7"),
+    ("\t\u{a0}", "file 7"),
+    ("\n", "file 7"),
+    (" \n  ", "file 7"),
+    ("\n\n", ""),
+    ("\n \n", ""),
+  )
+  gaps[each(0..3)] = gap
+  expect all_in("file{gaps[0]}number{gaps[1]}{each("is", ":")}{gaps[2]}7") == expected
+}
+
+test "its words are whole" {
+  expect all_in("{each("show", "é", "e\u{301}", "7", "cross-")}case number 9") == ""
+  expect all_in("{each("(", "“", "-", "so--", "so—", "claim/", "so.")}case number 9") == "case 9"
+}
+
+test "other words make no reference" {
+  text = each(
+    "",
+    "9",
+    "number 9",
+    "phone number 9",
+    "claims number 9",
+    "claim numbers 9",
+    "claimnumber 9",
+    "claim number9",
+    "claim numberis 9",
+    "claim number is: 9",
+    "claim number: is 9",
+    "claim number was 9",
+    "claim number. 9",
+    "claim number #9",
+    "claim number -9",
+    "claim number is missing",
+    "claim number is",
+  )
+  expect all_in(text) == ""
+}
+
+test "a number may begin with is" {
+  number = each("is9", "IS-9", "ISO9001")
+  expect all_in("claim number {each("", "is ")}{number}") == "claim {number}"
+}
+
+test "a hyphen, slash or period belongs to a number only between letters or digits" {
+  rest =
+    each("", ".", "-", "/", ". 3 came", "--5", "./5", ", 5", ")", "'s", "—so", " b", "\n3 came")
+  expect all_in("claim number A.1-b/2{rest}") == "claim A.1-b/2"
+}
+
+test "half a number is no reference" {
+  rest = each(" 45 6789", "  45", "\u{a0}45", "\t45", "é5", "e\u{301}", "-É5", "\u{2011}45")
+  expect all_in("claim number {each("123", "1-A")}{rest}") == ""
+}
+
+expect all_in("case number 1 2, file number 88-A, claim number 4471") == "file 88-A, claim 4471"
