@@ -1,10 +1,61 @@
 // Finds the reference for a letter's "Re:" line, such as "claim number 4471".
 import unicode
 import ./chars
+import ./people { Reader }
+import ./words { Sentence }
 
 pub type Kind = claim | case | file
 
 pub data Reference { kind: Kind, number: Text }
+
+// Returns the first reference that this reader gets all of. It has to read the same in the whole
+// account, so that leaving out a passage can't make one up, or leave half a number.
+pub fn first_for(sentences: [Sentence], account: Str, reader: Reader) -> Reference? {
+  (whole, own) = (without_marks(sentences), text_for(sentences, reader))
+  var in_whole: Size = 0, in_own: Size = 0
+  for sentence in sentences {
+    for word in sentence {
+      in_whole += word.gap.size + word.text.size
+      if not word.goes_to(reader) { continue }
+      in_own += word.gap_for(reader).size + word.text.size
+
+      // A quotation is one word, so a number can begin anywhere in it.
+      for left in reverse 1..=word.text.size {
+        found = reference_at(own, in_own - left) else continue
+        is_uncut = number_at(account, word.end() - left) == found.number
+        if is_uncut and reference_at(whole, in_whole - left) == found { return found }
+      }
+    }
+  }
+
+  none
+}
+
+fn without_marks(sentences: [Sentence]) -> Text {
+  var text = ""
+  for sentence in sentences {
+    for word in sentence {
+      text.add(word.gap)
+      text.add(word.text)
+    }
+  }
+
+  text
+}
+
+// The words that this reader gets, as they were typed.
+fn text_for(sentences: [Sentence], reader: Reader) -> Text {
+  var text = ""
+  for sentence in sentences {
+    for word in sentence {
+      if not word.goes_to(reader) { continue }
+      text.add(word.gap_for(reader))
+      text.add(word.text)
+    }
+  }
+
+  text
+}
 
 // Returns the reference whose number begins at this offset.
 fn reference_at(text: Str, start: Size) -> Reference? {

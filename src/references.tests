@@ -1,3 +1,5 @@
+import ./samples
+
 // Every reference in the text, as in "claim 4471, file 88-A".
 fn all_in(text: Str) -> Text {
   var found = List<Text>()
@@ -73,3 +75,58 @@ test "half a number is no reference" {
 }
 
 expect all_in("case number 1 2, file number 88-A, claim number 4471") == "file 88-A, claim 4471"
+
+// The reference that each of the three readers gets.
+fn firsts(text: Str) -> List<Text> {
+  sentences = samples.case_of(text).read().sentences
+  Reader.all.map(
+    reader => first_for(sentences, text, reader).map(found => "{found.kind.name} {found.number}")
+      else ""
+  )
+}
+
+test "each reader has the first reference that they get" {
+  expect firsts("[[agency: Claim number 4471.]] [[agency, legislator: File number 88-A.]]")
+    == ["", "claim 4471", "file 88-A"]
+  expect firsts("[[nobody: Case number 1.]] [[agency: Case number 2.]] Case number 3.")
+    == ["case 3", "case 2", "case 3"]
+  expect firsts("[[agency: I read:\n> Claim number 4471\n]]") == ["", "claim 4471", ""]
+}
+
+test "a passage that needs mending keeps its reference from the other readers" {
+  expect firsts("[[agency: Claim number 4471.") == ["", "claim 4471", ""]
+  expect firsts("[[agency: Claim number 4471]]. I came.") == ["", "claim 4471", ""]
+  expect firsts("[[agancy: Claim number 4471.]]") == ["", "", ""]
+  expect firsts(`I said "case number 1 [[agency: no]]". Case number 2.`) == ["", "", ""]
+}
+
+test "a reference with a mark between its parts goes only to a reader who gets them all" {
+  text = each(
+    "Claim number:\n[[agency: 4471]]",
+    "[[agency: Claim number:]]\n4471",
+    "Her [[agency: claim]] number is 4471.",
+  )
+  expect firsts(text) == ["", "claim 4471", ""]
+}
+
+test "leaving out a passage makes up no reference" {
+  text = each(
+    "Her claim [[nobody: is lost, and her phone]] number is 555-0142.",
+    "Claim number:\n[[nobody: 4471 is wrong.]]\n3 letters came.",
+    "The [[nobody: show]]case number is 9.",
+  )
+  expect firsts(text) == ["", "", ""]
+}
+
+test "no mark leaves half a number, or joins two" {
+  text = each(
+    "Claim number 44[[agency:71]].",
+    "Claim number 44-[[agency:71]].",
+    "Claim number 44[[nobody:x]]71.",
+    "Claim number 123 [[agency: 45 6789]].",
+    "[[agency: Claim number 123]] 45 6789.",
+    "[[agency: Claim number 44.]]Call me.",
+  )
+  expect firsts(text) == ["", "", ""]
+  expect firsts("Claim number 123 [[agency: or]] 45.") == ["", "claim 123", ""]
+}
