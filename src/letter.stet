@@ -5,6 +5,7 @@ import ./case { Case, Reading }
 import ./names
 import ./people { Person, Reader }
 import ./quotes
+import ./references
 import ./retell
 import ./syntax
 import ./words { Word }
@@ -158,12 +159,23 @@ fn question_count(open: [Word]) -> Int {
   asked_names.size + others
 }
 
+// What the "Re:" line says, if the letter has one.
+fn subject(of: Case, reading: Reading, reader: Reader) -> Text? {
+  name = of.people[Reader.constituent.id].name
+  found = references.first_for(reading.sentences, of.account.text, reader) else {
+    return if reader is :constituent { none } else { name }
+  }
+
+  lead = if reader is :constituent { found.kind.title } else { "{name}, {found.kind.name}" }
+  "{lead} number {found.number}"
+}
+
 pub fn opening(of: Case, reading: Reading, reader: Reader) -> Text {
   claim result.starts_with("DRAFT") == is_draft(reading, reader)
 
   var text = ""
   if unfinished(reading, [reader]) is some(reason) { text.add("DRAFT: {reason}\n\n") }
-  if reader is not :constituent { text.add("Re: {of.people[Reader.constituent.id].name}\n\n") }
+  if subject(of, reading, reader) is some(line) { text.add("Re: {line}\n\n") }
   "{text}Dear {names.without_article(of.people[reader.id].name)},\n\n"
 }
 

@@ -308,3 +308,63 @@ test "a letter is a draft only for the questions in its own text, and counts onl
     "DRAFT: 1 question to answer | Ms. Vale met you and she left.",
   ]
 }
+
+// The three whole letters. ¶ stands for a blank line.
+fn letters(text: Str) -> List<Text> {
+  sample = case_of(text.replace("¶", "\n\n"), [], samples.passage_people())
+  Reader.all.map(reader => write(sample, reader).replace("\n\n", "¶"))
+}
+
+// What each of them has before its greeting.
+fn headings(text: Str) -> List<Text> { letters(text).map(each => copy each.cut_text("Dear ").0) }
+
+test "the Re: line has the claim number" {
+  text = "Ms. Vale has no heat. Her claim number is 4471."
+  expect letters(text) == [
+    "Re: Claim number 4471¶Dear Ms. Vale,¶You have no heat. Your claim number is 4471.¶Sincerely,¶",
+    "Re: Ms. Vale, claim number 4471¶Dear Housing Office,¶{text}¶Sincerely,¶",
+    "Re: Ms. Vale, claim number 4471¶Dear Senator Ortiz,¶{text}¶Sincerely,¶",
+  ]
+}
+
+test "the Re: line sets the word's capitals, and keeps the number's" {
+  text = "CASE NUMBER: hx-20/117.b¶Ms. Vale has no heat."
+  expect headings(text)[..2]
+    == ["Re: Case number hx-20/117.b¶", "Re: Ms. Vale, case number hx-20/117.b¶"]
+  for body in samples.bodies(text) { expect body.starts_with("CASE NUMBER: hx-20/117.b¶") }
+}
+
+test "the first reference is used, across a line break or in a quotation too" {
+  (text, reference) = each(
+    (
+      "Ms. Vale wrote about file number 88-A, and then about claim number 4471.",
+      "File number 88-A",
+    ),
+    (
+      "Ms. Vale lost her claim number. 3 letters came. Her file number is\n7702.",
+      "File number 7702",
+    ),
+    (`Mr. Lee wrote, "Her claim number is 4471."`, "Claim number 4471"),
+    (`Mr. Lee wrote, "Case number 1 2, case number 3, case number 4."`, "Case number 3"),
+  )
+  with_name = "Re: Ms. Vale, {reference[..1].lower_ascii()}{reference[1..]}¶"
+  expect headings(text) == ["Re: {reference}¶", with_name, with_name]
+}
+
+test "with no reference, the Re: line has only the name, and the constituent has none" {
+  expect headings(
+    "Ms. Vale's claim number is missing. Her case number is 123 45 6789. Her phone number is 555-0142. The showcase number is 9."
+  ) == ["", "Re: Ms. Vale¶", "Re: Ms. Vale¶"]
+}
+
+test "a DRAFT line comes before the Re: line" {
+  expect headings("Ms. Vale met Senator Ortiz and she left. The case number is 52.")[..2] == [
+    "DRAFT: 1 question to answer¶Re: Case number 52¶",
+    "DRAFT: 1 question to answer¶Re: Ms. Vale, case number 52¶",
+  ]
+}
+
+test "a number in a passage is in the Re: line of that passage's readers alone" {
+  expect headings("Ms. Vale has no heat. [[agency: Her claim number is 4471.]]")
+    == ["", "Re: Ms. Vale, claim number 4471¶", "Re: Ms. Vale¶"]
+}

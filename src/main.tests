@@ -216,3 +216,15 @@ test "the key help has Ctrl-R, and still takes one row" with scenarios {
     expect screen(start_typing()).contains("ctrl+f fix word  ctrl+r who  ctrl+s save  ctrl+q quit")
   })
 }
+
+test "the Re: line follows the typing, and is saved as it's shown" with scenarios {
+  sample = case_of("Ms. Vale has claim number 44", [], samples.passage_people())
+  scenarios.run(main, autostart: false, () => {
+    write_file("vale/case.json", json.encode(sample))
+    program = start()
+    press(program, "\t", "Re: Ms. Vale, claim number 44 ")
+    press(program, "7", "Re: Ms. Vale, claim number 447 ")
+    press(program, ctrl('s'), "Saved three letters.")
+    expect holds("agency.txt", "Re: Ms. Vale, claim number 447\n\nDear Housing Office,")
+  })
+}

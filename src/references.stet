@@ -4,7 +4,11 @@ import ./chars
 import ./people { Reader }
 import ./words { Sentence }
 
-pub type Kind = claim | case | file
+pub table Kind | title: Str {
+  claim        | "Claim"
+  case         | "Case"
+  file         | "File"
+}
 
 pub data Reference { kind: Kind, number: Text }
 

@@ -131,3 +131,12 @@ test "a mark that needs mending is on yellow, and the status line says what's wr
   expect user.styled(style => style.background == panes.doubt_style.background) == marks
   expect user.shows(message) and user.shows("DRAFT: a passage needs mending")
 }
+
+test "the screen has a passage's number only in the Re: line of its reader" {
+  var user = Driver.new("I came. [[agency: File number 88-A.]]")
+  expect not user.shows("Re:")
+  user.press("\t")
+  expect user.shows("│Re: Ms. Vale, file number 88-A ")
+  user.press("\t")
+  expect user.shows("│Re: Ms. Vale  ")
+}
