@@ -61,7 +61,7 @@ test "a quotation mark before ]] is read as it is before a space" {
     == "You left."
 }
 
-type Part = sentence | quotation | quoted_line | open(Audience) | close
+type Part = sentence | reference | quotation | quoted_line | open(Audience) | close
 
 const gap_sizes = [" ", "\n", "\n\n"]
 
@@ -72,6 +72,7 @@ data Model {
   body: Text = "",
   lists: List<Audience> = [],
   largest_gap: Size = 0,
+  first_number: Size? = none,
 }
 
 fn Model.is_for_reader(self) -> Bool { @lists.all(list => list.has(@reader)) }
@@ -95,6 +96,11 @@ fn Model.add(edit self, part: Part) {
     :sentence => {
       subject = if @reader is :constituent { "You have" } else { "Ms. Vale has" }
       @add_text("Ms. Vale has form {number}.", "{subject} form {number}.")
+    }
+    :reference => {
+      said = "The file number is {number}."
+      @add_text(said, said)
+      if @is_for_reader() and @first_number is none { @first_number = number }
     }
     :quotation => {
       said = "Mr. Lee wrote, \"Ms. Vale has [[{number}]].\" I agree."
@@ -127,6 +133,9 @@ test "each reader gets all that's theirs, once and in order, and nothing else" (
   while not model.lists.is_empty() { model.add(:close) }
 
   expect bodies(model.account)[reader.id] == model.body.replace("\n\n", "¶")
+
+  (heading, _) = letter.write(samples.case_of(model.account), reader).cut_text("Dear ")
+  expect heading.cut_text(" number ").1 == model.first_number.map(number => "{number}\n\n")
 }
 
 const debris = [
@@ -155,6 +164,7 @@ const debris = [
   "'s",
   "5",
   "x",
+  " claim number ",
 ]
 
 fn scatter(picks: [u8], others: [Str]) -> Text {
@@ -178,7 +188,7 @@ test "whatever is broken around it, a passage's text reaches no reader that it d
   text = scatter(before, ["]]", "]"])
     + opening
     + scatter(inside, ["] ", "[[agency: x]] "])
-    + "qqq"
+    + sim.one_of(["qqq", " claim number qqq5 ", "qqq5"])
     + scatter(after, ["]]", "]"])
   sample = samples.case_of(text)
   for reader in Reader.all {

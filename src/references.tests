@@ -1,3 +1,4 @@
+import sim
 import ./samples
 
 // Every reference in the text, as in "claim 4471, file 88-A".
@@ -129,4 +130,75 @@ test "no mark leaves half a number, or joins two" {
   )
   expect firsts(text) == ["", "", ""]
   expect firsts("Claim number 123 [[agency: or]] 45.") == ["", "claim 123", ""]
+}
+
+// A slow model of the ticket's words, which reads forward and tries every way to divide the text.
+// It knows only ASCII, and no passages.
+fn model_first(text: Str) -> Text {
+  for start in 0..text.size {
+    if text.bytes[..start] is [.., 'a'..='z' | 'A'..='Z' | '0'..='9']
+        | [.., 'a'..='z' | 'A'..='Z' | '0'..='9', '-'] {
+      continue
+    }
+
+    for end in start..text.size {
+      words = model_words(text[start..end]) else continue
+      number = model_number(text[end..]) else continue
+      if words is [kind, "number"] | [kind, "number", ":" | "is"]
+          and kind is "claim" | "case" | "file" {
+        return "{kind} {number}"
+      }
+    }
+  }
+
+  ""
+}
+
+// The words before a number, if they're properly spaced. A colon is a word.
+fn model_words(text: Str) -> List<Text>? {
+  if text.replace(" ", "").contains("\n\n") { return none }
+  if text.bytes is not ['a'..='z' | 'A'..='Z', .., ' ' | '\n' | ':'] { return none }
+  text.lower_ascii().replace(":", " : ").words().map(word => copy word)
+}
+
+// The longest number that the text begins with.
+fn model_number(text: Str) -> Str? {
+  for end in reverse 1..=text.size {
+    groups = text[..end].split_in(ascii_set("-/."))
+    if groups.all(
+      group => not group.is_empty() and group.bytes.all(c => c.is_letter() or c.is_digit())
+    ) {
+      is_half = text.bytes[end..].starts_with(" ")
+        and text[end..].trim_start_chars(" ").bytes is ['0'..='9', ..]
+      return if is_half or not text[..end].bytes.any(c => c.is_digit()) {
+        none
+      } else {
+        text[..end]
+      }
+    }
+  }
+
+  none
+}
+
+// A reference in which any part may be replaced by something else.
+fn near_reference() -> Text {
+  parts: List<List<Text>> = [
+    [" ", "\n", "\n> ", " \"", " Ms. Vale's "],
+    ["claim", "CASE", "File"],
+    [" ", "  ", "\n"],
+    ["number", "Number"],
+    [" ", ":", ": ", " is ", " IS\n"],
+    ["4", "a4", "is", "Kai"],
+    ["", "-", "/", "."],
+    ["", "71", "B"],
+  ]
+  others: List<Text> = ["", " ", "\n\n", "s", "5", "-", ".", ":", ",", "\"", "'"]
+  parts.map(choices => sim.one_of(if Sim.below(8) == 0 { others } else { choices })).join("")
+}
+
+test "a drawn account has the reference that a slow model finds" (count: u8) {
+  text = List.filled_by(count % 3 + 1, _ => near_reference()).join("")
+  expected = model_first(text)
+  expect firsts(text) == [expected, expected, expected]
 }
