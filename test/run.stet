@@ -1,7 +1,7 @@
 // Types into the built program, PROGRAM, on a terminal of its own, and checks what it draws.
 //
 // It fills in a person, types a sentence, pastes over a hundred pages, answers their one question,
-// keeps a sentence from the constituent and reads the saved letters.
+// keeps a sentence with a claim number from the constituent and reads the saved letters.
 import exec
 import io
 import net
@@ -11,7 +11,7 @@ import extra/tui
 
 const paragraph = "\r\rMs. Vale says, \"I told her twice.\" She lives alone and has no car."
   + "\r \t> Ms. Vale lied.\rMs. Vale likes Dayton, and she stays."
-  + " [[agency: Ms. Vale is rude. [[nobody: I agree.]]]]"
+  + " [[agency: Ms. Vale is rude. [[nobody: See file number 9.]]]]"
 
 const paragraphs = 5000
 
@@ -48,7 +48,7 @@ fn write_a_case(folder: Path) {
   wait_for(terminal, edit screen, "Is “Dayton” a person?")
   terminal.add("\x012".bytes)
   wait_for(terminal, edit screen, "You are done.")
-  terminal.add("\x1b[200~ I doubt that.\x1b[201~\x12".bytes)
+  terminal.add("\x1b[200~ I doubt claim number 4471.\x1b[201~\x12".bytes)
   wait_for(terminal, edit screen, "Who gets this?")
   terminal.add("13\r".bytes)
   wait_for(terminal, edit screen, "[[agency: I doubt")
@@ -68,8 +68,9 @@ fn write_a_case(folder: Path) {
   }
 
   agencys = io.read_text("{folder}/agency.txt")
-  if agencys.count("and she stays. Ms. Vale is rude.\n\n") != paragraphs
-      or not agencys.contains("She is done. I doubt that.\n") {
+  if not agencys.starts_with("Re: Ms. Vale, claim number 4471\n\nDear agency,")
+      or agencys.count("and she stays. Ms. Vale is rude.\n\n") != paragraphs
+      or not agencys.contains("She is done. I doubt claim number 4471.\n") {
     panic("it saved {agencys.first_bytes(300)}")
   }
 }
