@@ -22,6 +22,7 @@ pub fn first_for(sentences: [Sentence], account: Str, reader: Reader) -> Referen
       in_whole += word.gap.size + word.text.size
       if not word.goes_to(reader) { continue }
       in_own += word.gap_for(reader).size + word.text.size
+      if not has_digit(word.text) { continue }
 
       // A quotation is one word, so a number can begin anywhere in it.
       for left in reverse 1..=word.text.size {
@@ -73,8 +74,10 @@ fn number_at(text: Str, start: Size) -> Str? {
   var end = start
   while is_in_number(text, end) { end += 1 }
   number = text[start..end]
-  if number.bytes.any(c => c.is_digit()) and not runs_on(text[end..]) { number } else { none }
+  if has_digit(number) and not runs_on(text[end..]) { number } else { none }
 }
+
+fn has_digit(text: Str) -> Bool { text.bytes.any(c => c.is_digit()) }
 
 fn is_letter_or_digit(text: Str, at: Int) -> Bool {
   text.get(at) is some('a'..='z' | 'A'..='Z' | '0'..='9')
