@@ -173,10 +173,21 @@ fn subject(of: Case, reading: Reading, reader: Reader) -> Text? {
 pub fn opening(of: Case, reading: Reading, reader: Reader) -> Text {
   claim result.starts_with("DRAFT") == is_draft(reading, reader)
 
+  // The "Re:" line comes just before the greeting, and ends with the number that was found.
+  claim if references.first_for(reading.sentences, of.account.text, reader) is some(found) {
+    result.bytes.ends_with(
+      " number ".bytes + found.number.bytes + "\n\n".bytes + greeting(of, reader).bytes
+    )
+  }
+
   var text = ""
   if unfinished(reading, [reader]) is some(reason) { text.add("DRAFT: {reason}\n\n") }
   if subject(of, reading, reader) is some(line) { text.add("Re: {line}\n\n") }
-  "{text}Dear {names.without_article(of.people[reader.id].name)},\n\n"
+  text + greeting(of, reader)
+}
+
+fn greeting(of: Case, reader: Reader) -> Text {
+  "Dear {names.without_article(of.people[reader.id].name)},\n\n"
 }
 
 pub fn closing(of: Case) -> Text { "\n\nSincerely,\n{of.signature}\n" }

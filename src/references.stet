@@ -2,6 +2,7 @@
 import unicode
 import ./chars
 import ./people { Reader }
+import ./reference_rules as rules
 import ./words { Sentence }
 
 pub table Kind | title: Str {
@@ -15,6 +16,25 @@ pub data Reference { kind: Kind, number: Text }
 // Returns the first reference that this reader gets all of. It has to read the same in the whole
 // account, so that leaving out a passage can't make one up, or leave half a number.
 pub fn first_for(sentences: [Sentence], account: Str, reader: Reader) -> Reference? {
+  // The number is whole, and exactly as typed in the account.
+  claim if result is some(found) {
+    any start in 0..account.size {
+      rules.has_whole_number(account.bytes, start, found.number.bytes)
+    }
+  }
+
+  // It's whole in this reader's own text too, so it tells them nothing from anyone else's passage.
+  claim if result is some(found) {
+    any start: Size {
+      rules.has_whole_number(rules.own_text(sentences, reader), start, found.number.bytes)
+    }
+  }
+
+  // All of the reference is read from that text, and not just its number.
+  claim if result is some(found) {
+    any start: Size { reference_at(text_for(sentences, reader), start) == found }
+  }
+
   (whole, own) = (without_marks(sentences), text_for(sentences, reader))
   var in_whole: Size = 0, in_own: Size = 0
   for sentence in sentences {
@@ -50,6 +70,8 @@ fn without_marks(sentences: [Sentence]) -> Text {
 
 // The words that this reader gets, as they were typed.
 fn text_for(sentences: [Sentence], reader: Reader) -> Text {
+  claim result.bytes == rules.own_text(sentences, reader)
+
   var text = ""
   for sentence in sentences {
     for word in sentence {
@@ -64,12 +86,18 @@ fn text_for(sentences: [Sentence], reader: Reader) -> Text {
 
 // Returns the reference whose number begins at this offset.
 fn reference_at(text: Str, start: Size) -> Reference? {
+  claim if result is some(found) {
+    rules.has_whole_number(text.bytes, start, found.number.bytes)
+  }
+
   number = try number_at(text, start)
   Reference { kind: try kind_ending(text[..start]), number }
 }
 
 // Returns the number that begins at this offset, unless that may be only part of one.
 fn number_at(text: Str, start: Size) -> Str? {
+  claim if result is some(number) { rules.has_whole_number(text.bytes, start, number.bytes) }
+
   if not is_letter_or_digit(text, start) or is_in_number(text, start - 1) { return none }
   var end = start
   while is_in_number(text, end) { end += 1 }
@@ -94,11 +122,25 @@ fn is_in_number(text: Str, at: Int) -> Bool {
 // Whether the text after a number may be more of it, as in "123 45" and "12-É4".
 fn runs_on(rest: Str) -> Bool {
   next = chars.after(rest, 0)
-  (_, past_spaces) = unicode.split_prefix_where(rest, c => c.is_space() and c != '\n')
-  chars.after(past_spaces, 0).is_digit()
+  is_digit_next(rest)
     or chars.is_in_word(next)
     or ((is_hyphen(next) or next is '/' | '.')
       and chars.is_in_word(chars.after(rest, next.utf8_size())))
+}
+
+// Whether a digit comes next in this line, past any spaces.
+fn is_digit_next(text: Str) -> Bool {
+  claim if text.bytes is [' ', '0'..='9', ..] { result }
+
+  for c in text.chars {
+    invariant if text.bytes is [' ', '0'..='9', ..] {
+      _rest == text or _rest.bytes == text.bytes[1..]
+    }
+
+    if c == '\n' or not c.is_space() { return c.is_digit() }
+  }
+
+  false
 }
 
 fn is_hyphen(c: Char) -> Bool { c is '-' | '\u{2010}' | '\u{2011}' }

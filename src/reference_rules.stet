@@ -1,0 +1,43 @@
+// What a number is, and what a reader may be told, for the claims in references.stet. This is kept
+// apart from that code on purpose, so that one slip can't change both.
+import ./people { Reader }
+import ./words { Sentence }
+
+spec fn is_plain(c: u8) -> Bool { c is 'A'..='Z' | 'a'..='z' | '0'..='9' }
+
+// Whether the bytes from `start` up to `end` are letters and digits, with at least one digit, and
+// with a hyphen, slash or period only between two of them.
+pub spec fn is_number(text: [u8], start: Int, end: Int) -> Bool {
+  0 <= start < end <= text.size
+    and any at in start..end { text[at] is '0'..='9' }
+    and every at in start..end {
+      is_plain(text[at])
+        or (text[at] is '-' | '/' | '.'
+          and start < at < end - 1
+          and is_plain(text[at - 1])
+          and is_plain(text[at + 1]))
+    }
+}
+
+// Whether the text has this number at `start`. It's not part of a longer one, and no space and
+// digit follow it.
+pub spec fn has_whole_number(text: [u8], start: Int, number: [u8]) -> Bool {
+  end = start + number.size
+  is_number(text, start, end)
+    and text[start..end] == number
+    and not (end + 1 < text.size and text[end] == ' ' and text[end + 1] is '0'..='9')
+    and every first in 0..=start {
+      every last in end..=text.size {
+        if is_number(text, first, last) { first == start and last == end }
+      }
+    }
+}
+
+// The words that this reader gets, as they were typed, with the gaps of that reader's letter.
+pub spec fn own_text(sentences: [Sentence], reader: Reader) -> [u8] {
+  sentences.flat_map(sentence => sentence.flat_map(word => if word.goes_to(reader) {
+    word.gap_for(reader).bytes + word.text.bytes
+  } else {
+    []
+  }))
+}
