@@ -37,6 +37,18 @@ can force a name on others in the same sentence.
 The editor reads English by rules of thumb and a table of irregular verbs, so read a letter before
 you send it. NOTES.md has the smaller rules.
 
+## The number in the "Re:" line
+Type "claim", "case" or "file", then "number", then a colon or "is" or neither, and then the number. From
+`Her claim number is 4471.` the agency and the legislator get "Re: Ms. Vale, claim number 4471", and the
+constituent gets "Re: Claim number 4471". A number has letters from A to Z and at least one digit, and may
+have a hyphen, slash or period between two of those. One in a quotation counts too.
+
+- Of several references, the first is used. The editor doesn't ask whose number it is.
+- A number can't have spaces. If a space and another digit follow, as in `123 45 6789`, that's no
+  reference, since half a number is worse than none. Nor is "claim number 4471 3 times".
+- A line break, a comma or any other mark ends the number, so `44,71` gives 44.
+- A reference in a passage counts only for that passage's readers, so the three letters can differ.
+
 ## Passages for some readers only
 `[[agency: Please call Ms. Vale.]]` goes to the agency alone. Before the colon come any of `constituent`,
 `agency` and `legislator`, with commas between, or `nobody` for a private note. Type the marks, or let
@@ -215,6 +227,12 @@ out a crash. src/wording_rules.stet states what a letter has to say for each wor
 - Where two gaps are made one, it has as many line breaks as the larger had. Which two they are is only
   tested.
 
+**The "Re:" line,** when a reference is found for a letter
+- The line before the greeting ends with "number" and a number that's exactly as typed in the account.
+  It's whole there: it isn't part of a longer number, and no space and digit follow it.
+- The reference is read from the words that this reader gets, and its number is whole there too. So it
+  tells them nothing from a passage that doesn't name them.
+
 **Pronouns,** for a word that's attached to someone other than the reader
 - A name stays as typed.
 - A pronoun becomes one that the person stated, wherever that's clear: the typed one if it's theirs,
@@ -259,6 +277,8 @@ out a crash. src/wording_rules.stet states what a letter has to say for each wor
   questions a draft says that it has.
 - Which brackets are marks, which readers a list names, and whether a quotation holds a reader's mark.
   The gaps beside marks, and the indent of a `>` line there. Drawn accounts are compared with a slow model.
+- Which words make a reference, that one is found when it's there, and that it's the first. Drawn accounts
+  are compared with a slow model. The rest of the "Re:" line, and that line when there's no reference.
 - Looking up each form in a set of pronouns, which the claims and the code share.
 - Which capitals and which kind of apostrophe a new word gets, and the greeting and the signature.
 - Renaming or removing someone, and changing their pronouns.
