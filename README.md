@@ -46,7 +46,7 @@ have a hyphen, slash or period between two of those. One in a quotation counts t
 - Of several references, the first is used. The editor doesn't ask whose number it is.
 - A number can't have spaces. If a space and another digit follow, as in `123 45 6789`, that's no
   reference, since half a number is worse than none. Nor is "claim number 4471 3 times".
-- A line break, a comma or any other mark ends the number, so `44,71` gives 44.
+- A line break, a comma or other punctuation ends the number, so `44,71` gives 44.
 - A reference in a passage counts only for that passage's readers, so the three letters can differ.
 
 ## Passages for some readers only
