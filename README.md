@@ -198,51 +198,57 @@ also apostrophes, so double ones are safer.
 - Backticks and 「」 make no quotation.
 
 ## What's proved
-The editor first finds the quotations and decides what each word means. The proofs are about what it
-does from there, for every account and every reader. They cover calls that return, and so don't rule
-out a crash. src/wording_rules.stet states what a letter has to say for each word.
+The editor first finds the quotations and the marks of passages, and decides what each word means. A word
+is "attached" when the editor takes it to mean a listed person, or to be their verb. The proofs are about
+what it does from there, for every account and every reader. They don't show that it decided rightly, so
+a letter with no DRAFT line can still be wrong, and REVIEWS.md has examples. Nor do they rule out a crash.
+src/wording_rules.stet states what a letter has to say for each word.
 
 **Quotations, and the rest of the text**
 - The words and the marks of passages, with the white space between them, are the whole account, once
   and in order. Only white space at its very end is dropped. Deciding what they mean changes none of them.
 - A quotation that opens where a word starts is kept as one word. It reaches every letter that has it
   exactly as typed, and in its place.
-- Between its greeting and its signature, a letter has one piece for each word that its reader gets, in
+- Between its greeting and its signature, a letter has the wording of each word that its reader gets, in
   order, with white space between and nothing else. In an account with no marks, that's the white space
-  that was typed. Only the reader's name and the word before it can trade places.
+  that was typed. Only the reader's name and the word before it can trade places, as when "says Ms. Vale"
+  becomes "you say".
 - A word that's in question, or attached to nobody, is worded as typed.
 - At the start of a word, “, „, « and ‹ always open a quotation, and so does `"` unless it follows a
   digit. So does a `>` with only white space before it in its line, and that takes the rest of the line.
-  Any other quotation ends with a mark, or with the rest of a `>` line that has that mark, or else takes
-  the rest of the account and counts as not closed. Which mark ends it, when the other marks open one,
-  and when the editor asks about a mark, are only tested. So is the whole of a `>` line that an earlier
-  quotation runs into, or that follows a mark.
+- Any other quotation ends at a quotation mark, or at the end of the line if that mark is in a `>` line.
+  Failing that, it takes the rest of the account and counts as not closed.
 
 **Passages,** once their marks are found and their lists are read
-- A word goes to a reader just when every passage around it names them, and neither it nor any
-  quotation before it holds a reader's mark. A passage with no proper list names nobody.
-- So no word of a passage reaches a reader whom it doesn't name, even in a draft, and whatever other
-  marks come before it or inside it. That's proved of the saved letter, and of the pieces that the
-  screen is given. No word trades places with one that has other readers.
-- Where two gaps are made one, it has as many line breaks as the larger had. Which two they are is only
-  tested.
+- A reader gets a word just when every passage around it names them. A passage with no proper list names
+  nobody. The one exception is that every letter stops before a quotation that holds a mark such as
+  `[[agency:`.
+- So a passage is left out of the body of any letter that it isn't for, even a draft. That's proved of the
+  saved letter, and of the text that the screen is given. A stray `]]` ends a passage early, and what
+  follows it isn't kept back. A later "he" or "she" can still become a name that only the passage had.
+- No word trades places with one that has other readers.
+- Where taking out a mark or a passage joins two stretches of white space, the result has as many line
+  breaks as the larger had.
 
 **The "Re:" line,** when a reference is found for a letter
 - The line before the greeting ends with "number" and a number that's exactly as typed in the account.
-  It's whole there: it isn't part of a longer number, and no space and digit follow it.
+- That number is whole: `20/117.b` is never cut to 20, and no space and digit follow it. But other
+  punctuation ends a number, and so does a space before a letter. So `1:24-cv-01234` gives 1, and
+  `24 CV 1234` gives 24.
 - The reference is read from the words that this reader gets, and its number is whole there too. So it
-  tells them nothing from a passage that doesn't name them.
+  never comes from a passage that doesn't name them.
 
 **Pronouns,** for a word that's attached to someone other than the reader
 - A name stays as typed.
 - A pronoun becomes one that the person stated, wherever that's clear: the typed one if it's theirs,
   and otherwise their first. It becomes their name if it isn't clear, or if they stated none. An unclear
-  reflexive is followed by the name.
-- It's unclear just when another listed person in the sentence, other than the reader, goes by it too,
-  or when it fits an unlisted person or a group, such as "her daughter", found earlier in the sentence.
-  Anyone but the agency who has stated no pronouns counts as going by all of them except "it". For a
-  reflexive, only those who come before it count. It's also unclear where the letter leaves out that
-  person's last mention. Finding unlisted people and last mentions is only tested.
+  "herself" or the like is followed by the name.
+- A pronoun is unclear in just three cases. Finding unlisted people and last mentions is only tested.
+  1. Another listed person in the sentence, other than the reader, goes by it too. Anyone but the agency
+     who has stated no pronouns counts as going by all of them except "it". For "herself" or the
+     like, only those who come before it count.
+  2. It fits an unlisted person or a group, such as "her daughter", found earlier in the sentence.
+  3. The letter leaves out that person's last mention.
 
 **The reader**
 - A word that's attached to the reader is "your office" just when it's the agency's name straight after
@@ -263,7 +269,8 @@ out a crash. src/wording_rules.stet states what a letter has to say for each wor
   mistake was found in a passage. Finding those mistakes is only tested.
 - A save writes the case first, and only ever replaces a reader's file with that reader's letter. If it
   succeeds, it has written all three. No other code writes files, apart from making and locking the
-  folder. The files' names, and the copies of edited letters, are only tested.
+  folder. The files' names, and the copies of edited letters, are only tested. A save replaces case.json
+  with no copy, even if something else has changed that file since the case was opened.
 
 **Switching readers**
 - Switching to another reader and back gives the same retold text, and changes nothing else in the
@@ -271,12 +278,15 @@ out a crash. src/wording_rules.stet states what a letter has to say for each wor
 
 ## What's only tested
 - Where words and sentences end, whose name a word may be, and that no opening mark is hidden inside a word.
+- Which mark ends a quotation, when the other marks open one, and when the editor asks about a mark. That a
+  `>` line is kept whole if an earlier quotation runs into it, or if it follows a passage's mark.
 - Who a word means and in which form, which verbs are attached and to whom, and when a question is
   asked. So a verb that the editor misses stays as typed, whatever is proved above.
 - That a pronoun waits for the answer about an unlisted name, which words are such a name, and how many
   questions a draft says that it has.
 - Which brackets are marks, which readers a list names, and whether a quotation holds a reader's mark.
-  The gaps beside marks, and the indent of a `>` line there. Drawn accounts are compared with a slow model.
+  Which white space is kept beside marks, and the indent of a `>` line there. Drawn accounts are compared
+  with a slow model.
 - Which words make a reference, that one is found when it's there, and that it's the first. Drawn accounts
   are compared with a slow model. The rest of the "Re:" line, and that line when there's no reference.
 - Looking up each form in a set of pronouns, which the claims and the code share.
