@@ -46,6 +46,11 @@ pub fn housing_people() -> List<Person> {
 // The people of the cases that have passages.
 pub fn passage_people() -> List<Person> { housing_people()[..sam] + [person("Sam Reed", "they")] }
 
+// The same first four, with Sam Reed for the constituent.
+pub fn reeds_people(pronouns: Str) -> List<Person> {
+  [person("Sam Reed", pronouns)] + housing_people()[office..=lee]
+}
+
 pub fn doubts(of: Case) -> List<Word> {
   of.read().sentences.flat_map(sentence => sentence.filter(word => word.role is :in_doubt(_)))
 }
