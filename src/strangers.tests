@@ -37,3 +37,81 @@ test "a form brings no question" {
   expect sample.asked().is_empty()
   expect body_of(sample, :constituent) == "You sent the form. You are upset."
 }
+
+// Who turns up in a caseworker's accounts. These are kept apart from the editor's lists on purpose.
+// An underscore stands for a space.
+const some_women = """
+  grandma granny nana mum mommy mama auntie stepmum great-grandma half-sister goddaughter fiancée
+  fiance\u{301}e waitress midwife nun congresswoman mother-in-law
+  """
+
+const some_men = """
+  grandpa granddad daddy papa stepdad step-father great-uncle godson fiancé waiter handyman guy
+  """
+
+const some_people = """
+  toddler infant newborn kid teen teenager preschooler twin grandkid stepchild youngest ex sibling
+  mayor governor sheriff commissioner prosecutor magistrate cop detective trooper bailiff assessor
+  ombudsman councilmember police_chief principal surgeon plumber mechanic cashier driver cook
+  coach tutor professor babysitter nanny pastor rabbi janitor super paramedic firefighter realtor
+  banker bank_teller paralegal interpreter engineer cleaner security_guard hairdresser carpenter
+  exterminator dentist social_worker vet
+  """
+
+const some_groups = """
+  police bank IRS DMV VA hospital clinic pharmacy gas_company utility insurer school
+  school_district college court city county city_council board committee union church shelter
+  charity nursing_home food_bank post_office department housing_authority government army team
+  crew couple jury store grandchildren policemen townspeople plumbers
+  """
+
+test "a pronoun that may be someone else's is never you, wherever they came in" {
+  (pronoun, others) = each(
+    ("she", "{some_women} {some_people}"),
+    ("he", "{some_men} {some_people}"),
+    ("they", "{some_groups} {some_people}"),
+  )
+  (before, after) = each(
+    ("Sam Reed wrote to the", ". Then"),
+    ("Sam Reed relies on a local", " and"),
+    ("Sam Reed went to my", "'s door. It rained. Then"),
+    ("Sam Reed waited. The", " came, but"),
+  )
+  var missed = List<Text>()
+  for word in others.words() {
+    other = word.replace("_", " ")
+    sample = case_of("{before} {other}{after} {pronoun} left.", [], reeds_people(pronoun))
+    if not body_of(sample, :constituent).ends_with(" {pronoun} left.") { missed.push(other) }
+  }
+
+  expect missed == []
+}
+
+test "a thing brings no question, even if it's named after a person or a group" {
+  pronoun = each("she", "he", "they")
+  thing = each(
+    "form",
+    "letter",
+    "heater",
+    "voucher",
+    "computer",
+    "bank account",
+    "police report",
+    "hospital bill",
+    "school bus",
+    "court date",
+    "driver's license",
+    "toddler bed",
+    "principal balance",
+  )
+  sample =
+    case_of("Sam Reed asked about the {thing}. Then {pronoun} left.", [], reeds_people(pronoun))
+  expect body_of(sample, :constituent) == "You asked about the {thing}. Then you left."
+}
+
+test "nor does a word for a job or a place that's used as a verb" {
+  pronoun = each("she", "they")
+  rest = each("can cook", "will coach", "had to bank online", "had to board a bus")
+  sample = case_of("Sam Reed {rest}. Then {pronoun} left.", [], reeds_people(pronoun))
+  expect body_of(sample, :constituent) == "You {rest}. Then you left."
+}
