@@ -48,6 +48,9 @@
   sentence or the one before, or else if just one was mentioned last. It's asked about if someone
   unlisted, or someone who has stated no pronouns, is as near. "It" is asked about only near an
   agency, whatever that agency's pronouns, and never as an object.
+- An everyday word for a relative, a child, an official or a job is someone unlisted. So is one for a group
+  or an organization, for "they" alone, even in a name that I've said isn't a person. Once I've answered,
+  such a word forces a name as "her daughter" does: "Sam Reed told the bank that Sam Reed won".
 - An unlisted name that begins with a word such as "Mr." or "Judge", or has a verb such as "called"
   beside it, counts as a person without my being asked.
 - If a pronoun is in doubt anyway, or I've answered it, it brings no question about an unlisted name.

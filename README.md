@@ -77,6 +77,15 @@ These are the limits.
 - A mark in the middle of a word or a name cuts it in two.
 
 ## The rules of thumb, and their limits
+**Someone else's "she" or "they".** The editor asks who a pronoun is after an everyday word for a relative, a
+child, an official or a job, as in "Ms. Vale cares for her grandma. She has dementia". It asks about "they"
+after a word for a group or an organization too, such as "the police" or "the IRS".
+- The words come from lists, and one that's missing from them can still give "you", with no question.
+- A word that's as often a verb, such as "cook" or "bank", counts only after "the", "her" or the like.
+- A thing brings no question, and nor does "the police report" or "her bank account". Those things come from
+  a list too, so it does ask after "the hospital elevator".
+- "Grandma" can only be "she", so "Sam Reed cares for their grandma. They are ill" gives "You are ill".
+
 **Is it a person?** An unlisted word with a capital, inside a sentence, may be a person, and such words
 side by side are one name. If that would put a pronoun in doubt, as in "Ms. Vale rents from Joan Baker.
 She has not paid", the editor first asks whether it's a person, and the pronoun stays as typed

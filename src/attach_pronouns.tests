@@ -62,7 +62,8 @@ test "a name is used after anyone unlisted whom the pronoun fits, and only then"
     ("the children", ["they"]),
     ("a clerk", ["she", "he", "they"]),
     ("Dana", ["she", "he", "they"]),
-    ("the bank", []),
+    ("the bank", ["they"]),
+    ("the machine", []),
   )
   pronoun = each("she", "he", "they", "xe")
   var sample = case_of("Jo Hill told {other} that {pronoun} won.")

@@ -1,5 +1,6 @@
 // Notices people who aren't on the case's list, such as "her daughter" or "Dr. Fox".
 import ./chars
+import ./everyday_nouns
 import ./lexicon
 import ./roles { Stranger, UnlistedName }
 import ./syntax { key_at }
@@ -28,12 +29,26 @@ pub fn attach(edit sentence: Sentence, unlisted: [UnlistedName]) {
 // The writer's answer about a name outranks any guess, but "Mr. Fox" is still a man.
 fn stranger_as_answered(sentence: [Word], at: Size, unlisted: [UnlistedName]) -> Stranger? {
   guess = stranger_at(sentence, at)
-  name = unlisted.first_where(each => each.covers(sentence[at].start)) else return guess
+  everyday = everyday_stranger(sentence, at)
+  name =
+    unlisted.first_where(each => each.covers(sentence[at].start)) else return guess else everyday
+
+  // "Joan Baker" is no baker, but "Mercy Hospital" is a hospital whatever the answer.
+  group = if everyday is some(:group) { everyday } else { none }
   match name.is_person {
-    some(false) => none
+    some(false) => group
     some(true) if name.start == sentence[at].start and guess is not some(:woman | :man) => :anyone
-    else => guess
+    else => guess else group
   }
+}
+
+fn everyday_stranger(sentence: [Word], at: Size) -> Stranger? {
+  is_noun = has_determiner(sentence, at) or sentence[at].key.starts_with("the ")
+  stranger = try everyday_nouns.stranger_at(sentence, at, is_noun)
+
+  // A group is no title for the name after it, as in "the bank Sam Reed uses".
+  if stranger is :group and is_name_at(sentence, at + 1) { return stranger }
+  if describes_known_person(sentence, at) { none } else { stranger }
 }
 
 fn stranger_at(sentence: [Word], at: Size) -> Stranger? {

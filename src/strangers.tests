@@ -115,3 +115,25 @@ test "nor does a word for a job or a place that's used as a verb" {
   sample = case_of("Sam Reed {rest}. Then {pronoun} left.", [], reeds_people(pronoun))
   expect body_of(sample, :constituent) == "You {rest}. Then you left."
 }
+
+test "a surname that's also a job is still asked about as a name" {
+  text = "Ms. Vale rents from Joan {each("Baker", "Cook", "Carpenter", "Church")}. She is ill."
+  expect samples.asked(text).starts_with("Joan ")
+}
+
+test "an organization with a name may be they, though it isn't a person or the agency" {
+  (name, answers) =
+    each(("Mercy Hospital", 0), ("Social Security", 0), ("the Dayton Housing Office", 1))
+  var sample = case_of(
+    "Sam Reed wrote to {name}. They were rude.",
+    List.filled(answers, :as_typed),
+    reeds_people("they"),
+  )
+  sample.account.unlisted_names[name.lower_ascii()] = false
+  expect sample.asked() == ["They"]
+}
+
+test "a group straight before a name is still a group" {
+  expect case_of("At the bank Sam Reed waited. They were rude.", [], reeds_people("they")).asked()
+    == ["They"]
+}
