@@ -327,3 +327,32 @@ test "it doesn't ask for a letter that hasn't the pronoun, or that would only be
   expect asked(text) == ""
   expect samples.bodies(text)[1] == "Ms. Vale met Senator Ortiz. Ms. Vale is upset."
 }
+
+// What Ms. Vale is told of this, and then any words that are asked about.
+fn of_mr_lee(rest: Str) -> Text {
+  to_vale("Ms. Vale called. Mr. Lee {rest}").trim_prefix("You called. Mr. Lee ")
+}
+
+test "her is asked about where it may own nothing" {
+  rest = each(
+    "turned her down.",
+    "locked her out.",
+    "signed her up for help.",
+    "cut her off.",
+    "met her prior to the hearing.",
+    "left her angry.",
+    "told her all about it.",
+    "saw her right away.",
+    "helped her very much.",
+    "wished her well.",
+  )
+  expect of_mr_lee(rest) == "{rest} [asks: her]"
+  expect to_vale("Ms. Vale called. Mr. Lee {rest}", [:person_as(vale, :object)])
+    == "You called. Mr. Lee {rest.replace(" her ", " you ")}"
+}
+
+expect of_mr_lee("kept her down payment.") == "kept her down payment. [asks: her]"
+expect of_mr_lee("denied her right to appeal.") == "denied her right to appeal. [asks: her]"
+expect of_mr_lee("has her prior address.") == "has your prior address."
+expect of_mr_lee("raised her rent.") == "raised your rent."
+expect of_mr_lee("denied her claim.") == "denied your claim."
