@@ -356,3 +356,68 @@ expect of_mr_lee("denied her right to appeal.") == "denied her right to appeal. 
 expect of_mr_lee("has her prior address.") == "has your prior address."
 expect of_mr_lee("raised her rent.") == "raised your rent."
 expect of_mr_lee("denied her claim.") == "denied your claim."
+
+// None of these has anything that she owns, however the sentence goes on.
+const done_to_her: List<Text> = [
+  "turned her down",
+  "threw her out",
+  "picked her up",
+  "laid her off",
+  "set her aside",
+  "tore her apart",
+  "moved her forward",
+  "took her inside",
+  "called her back",
+  "drove her home",
+  "sent her upstairs",
+  "saw her prior to it",
+  "called her ahead of time",
+  "paid her regardless",
+  "met her right after",
+  "kept her all day",
+  "thanked her very much",
+  "knew her quite well",
+  "treated her worse",
+  "left her cold and hungry",
+  "made her very nervous",
+  "left her penniless",
+  "got her evicted",
+  "proved her wrong",
+  "kept her safe",
+  "called her due to it",
+  "hurt her somehow",
+  "took her months",
+]
+
+const hers: List<Text> = [
+  "rent", "new lease", "sick son", "very old car", "angry letter", "cold flat", "pending claim",
+  "past due bill", "back pay", "home address", "signed form", "hours",
+]
+
+fn Case.tells_anyone(self, words: Str) -> Bool {
+  people.Reader.all.any(reader => samples.body_of(self, reader).contains(words))
+}
+
+test "no letter makes an owner of someone to whom a thing was done" {
+  subject = each("Mr. Lee", "I", "Senator Ortiz", "Ms. Vale")
+  rest = each(".", " yesterday.", " last week.", " for good.", ", and left.", " 3 times.")
+  var garbled = List<Text>()
+  for done in done_to_her {
+    // Someone may well hurt her own back, or sell her own home.
+    if subject is "Senator Ortiz" | "Ms. Vale"
+        and (done.ends_with("back") or done.ends_with("home")) {
+      continue
+    }
+
+    sample = case_of("Ms. Vale called. It rained. {subject} {done}{rest}")
+    if sample.tells_anyone(" your ") { garbled.push(done) }
+  }
+
+  expect garbled == []
+}
+
+test "and what she owns is still yours, with no question" {
+  (verb, thing) = (each("saw to", "ignored"), each(hers))
+  rest = each(".", " yesterday.", " for good.")
+  expect of_mr_lee("{verb} her {thing}{rest}") == "{verb} your {thing}{rest}"
+}
