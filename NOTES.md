@@ -78,6 +78,8 @@
   editor asks. The same goes for a person "at", "for" or "from" someone.
 - A name that only ends a list, or speaks in an aside, doesn't take the next verb from an earlier
   subject. The editor asks in "Ms. Vale called the bank and Mr. Lee and is upset".
+- In "Senator Ortiz turned her down", the editor asks who "her" is. If I say that it's the subject, it's
+  "your", as in "Ms. Vale paid her down payment".
 - In "a friend of her called", the editor asks which kind of "her" it is.
 - Words keep their order, except that `"No," says Ms. Vale` becomes `"No," you say`.
 - Renaming someone rewrites their whole name in the account, with any title before it, outside

@@ -98,6 +98,15 @@ meanwhile. One answer holds for that name throughout the account, and Ctrl-F on 
 - "Joan" and "Joan Baker" are two names, and so are the two ends of "Joan Q. Baker".
 - An unlisted person can be "she", "he" or "they", but not "xe" or the like.
 
+**"You" or "your"?** The editor asks which "her" is before "down", "out", "up", "off", "all" and the like. It
+also asks before a describing word with no thing after it, as in "left her angry" and "met her prior to the
+hearing". "Her angry letter" and "her prior address" get "your".
+- It also asks where you'd have no doubt: "her down payment", "her right to appeal".
+- The describing words come from a list, or end in "ed", "ful", "less" or "ous". Any other word is taken
+  for a thing, so "left her frantic" gives "left your frantic", with no question. Use Ctrl-F.
+- "Her back" or "her home" is the subject's own, if that fits, as in "Ms. Vale hurt her back". So name the
+  person in "Senator Ortiz called her back".
+
 **Words after a subject.** If anything but an adverb or an aside comes between a subject and its verb,
 the editor asks whose the verb is, as in "Ms. Vale last week was denied". It also asks before it adds
 an "s" to a word that it doesn't know as a verb, as when "they certify" becomes "it certifies".

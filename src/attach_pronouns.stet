@@ -179,6 +179,14 @@ fn Contexts.pronoun_role(self, sentence: [Word], at: Size, everyone: [Person]) -
 fn Contexts.who(self, sentence: [Word], at: Size, forms: [Form], everyone: [Person]) -> Verdict {
   verdict = @whole.who(sentence, at, forms, everyone)
   :person(meant) = verdict else return verdict
+
+  // It's someone else in "Senator Ortiz turned her down", but not in "paid her down payment".
+  if forms is [:object, :determiner]
+      and own_subject(sentence, at) == meant
+      and pronoun_forms.may_own_nothing(sentence, at) {
+    return :unsure([meant])
+  }
+
   var listed: List<PersonId> = [meant], may_be_unlisted = false
   for letter in @letters {
     if not sentence[at].goes_to(letter.reader) { continue }

@@ -2,6 +2,7 @@
 import ./lexicon
 import ./people { Form, Person }
 import ./syntax { could_start_noun, key_at }
+import ./time_phrases
 import ./verbs { word_set }
 import ./words { Word }
 
@@ -27,6 +28,22 @@ const mass_nouns = word_set("""
 const amounts = word_set(
   "$ £ € one two three four five six seven eight nine ten many more less enough several every"
 )
+
+// These say little about the next word, as in "turned her down Monday" and "her down payment".
+const particles = word_set("""
+  ahead all apart aside down forward off out up
+  """)
+
+// These may say how or where someone was left, as well as describe a thing of theirs.
+const describing_words = word_set("""
+  abroad alive alright angry anywhere asleep awake bad bankrupt better blind broke busy calm clean
+  cold comfortable crazy dead deaf dizzy downtown dry eager elsewhere empty-handed enough everywhere
+  fair far fast free glad good guilty happy hard healthy hot hungry innocent insane lazy long lucky
+  mad miserable much naked negligent nowhere ok okay overnight poor pregnant proud quick quiet quite
+  rich right rude sad safe short silent sober somehow somewhat somewhere sore sorry straight stuck
+  stupid sure thirsty together uncertain uncomfortable uneasy unhappy unsafe unsure unwell upset
+  very vulnerable warm weak well wet whole worse wrong
+  """)
 
 // Returns the forms that are spelled this way, in anyone's pronouns.
 pub fn spelled(key: Str, everyone: [Person]) -> List<Form> {
@@ -69,8 +86,43 @@ fn is_before_noun(sentence: [Word], at: Size) -> Bool {
     or key_at(sentence, at + 1) == "will"
 }
 
+// Whether what follows a word such as "her" may be no thing at all, as in "turned her down", "left
+// her angry" and "took her months".
+pub fn may_own_nothing(sentence: [Word], at: Size) -> Bool {
+  if syntax.is_first(sentence, at) { return false }
+  after = key_at(sentence, at + 1)
+  particles.has(after)
+    or (is_describing(after) and not leads_to_noun(sentence, at + 1))
+    or (lexicon.spans_of_time.has(after)
+      and key_at(sentence, at - 1) is "take" | "takes" | "took" | "taken" | "taking")
+}
+
+fn is_describing(key: Str) -> Bool {
+  describing_words.has(key)
+    or lexicon.other_prepositions.has(key)
+    or lexicon.rare_subordinators.has(key)
+    or lexicon.adverbs_in_s.has(key)
+    or (key.size > 4
+      and not key.ends_with("eed")
+      and ["ed", "ful", "less", "ous"].any(end => key.ends_with(end)))
+}
+
+// Whether a thing comes after any describing words here. A time or an amount is no thing.
+fn leads_to_noun(sentence: [Word], start: Int) -> Bool {
+  var at = start
+  while could_start_noun(sentence, at) {
+    key = sentence[at].key
+    if time_phrases.is_time(key) or amounts.has(key) { return false }
+    if not (is_describing(key) or lexicon.states.has(key) or lexicon.is_adverb(key)) { return true }
+    at += 1
+  }
+
+  false
+}
+
 fn object_or_determiner(sentence: [Word], at: Size) -> List<Form> {
   if not is_before_noun(sentence, at) { return [:object] }
+  if may_own_nothing(sentence, at) { return [:object, :determiner] }
   before = verbs.base_of(key_at(sentence, at - 1))
   after = sentence[at + 1].key
   if syntax.starts_clause(sentence, at) or lexicon.subordinators.has(before) or after == "own" {
@@ -96,8 +148,9 @@ fn object_or_determiner(sentence: [Word], at: Size) -> List<Form> {
     and (verbs.is_base(after) or verbs.is_gerund(after) or verbs.is_participle(after))
   is_circumstance = lexicon.is_adverb(after)
       and after is not "first" | "monthly" | "weekly" | "only" | "earlier"
-    or (lexicon.dates.has(after) or lexicon.states.has(after))
+    or lexicon.dates.has(after)
       and (ends_phrase or key_at(sentence, at + 2).bytes is ['0'..='9', ..])
+  is_state = lexicon.states.has(after) and not leads_to_noun(sentence, at + 1)
   is_speech = sentence[at + 1].kind is :quotation(_) or after is "asking" | "saying" | "stating"
   is_friends_verb = syntax.follows_a_friend_of(sentence, at) and verbs.is_finite(after)
   if is_amount
@@ -105,6 +158,7 @@ fn object_or_determiner(sentence: [Word], at: Size) -> List<Form> {
       or is_gift
       or is_caused
       or is_circumstance
+      or is_state
       or is_speech
       or after == "("
       or sentence[at + 1].is_name() {
