@@ -228,3 +228,31 @@ test "the Re: line follows the typing, and is saved as it's shown" with scenario
     expect holds("agency.txt", "Re: Ms. Vale, claim number 447\n\nDear Housing Office,")
   })
 }
+
+fn saved_text(text: Str) -> Text { json.encode(case_of(text)) }
+
+test "a case.json that was replaced meanwhile is kept, and the message names the copy"
+    with scenarios {
+  theirs = saved_text("Ms. Vale called. [[nobody: Check her rent.]]")
+  scenarios.run(main, autostart: false, () => {
+    write_file("vale/case.json", saved_text("Ms. Vale called."))
+    program = start()
+    press(program, ctrl('s'), "Saved three letters.")
+    write_file("vale/case.json", theirs)
+    press(program, " Hi.", "not saved")
+    press(program, ctrl('s'), "Saved three letters.")
+    expect read_file("vale/case-old-1.json") == theirs
+    expect screen(program).contains("What was there is kept as case-old-1.json.")
+    expect holds("case.json", `"text":"Ms. Vale called. Hi."`)
+
+    press(program, " Ho.", "not saved")
+    press(program, ctrl('s'), "Saved three letters.")
+    expect read_file("vale/case-old-2.json") is none and not screen(program).contains("kept")
+
+    write_file("vale/case.json", `{`)
+    program.type_text(" Bye.{ctrl('c')}")
+    expect program.wait_for_exit(5s) == 130
+    expect read_file("vale/case-old-2.json") == `{` and read_file("vale/case-old-1.json") == theirs
+    expect program.terminal_output().contains("kept as case-old-2.json")
+  })
+}
