@@ -256,3 +256,50 @@ test "a case.json that was replaced meanwhile is kept, and the message names the
     expect program.terminal_output().contains("kept as case-old-2.json")
   })
 }
+
+type Event = save | other_case | same_case_respaced | damage(List<u8>) | removal
+
+// The files case-old-1.json and on, up to the first that's missing.
+fn case_copies() -> List<List<u8>> {
+  var copies = List<List<u8>>()
+  while scenarios.read_file_bytes("vale/case-old-{copies.size + 1}.json") is some(found) {
+    copies.push(found)
+  }
+
+  copies
+}
+
+test "whatever happens to case.json, a save copies just what the window hasn't read" (
+  events: [Event; 4],
+  is_new: Bool,
+  quits: Bool,
+) with scenarios {
+  scenarios.run(main, autostart: false, () => {
+    if not is_new { write_file("vale/case.json", " {saved_text("Hi")}\n") }
+    var own = scenarios.read_file_bytes("vale/case.json"), expected = List<List<u8>>()
+    program = start()
+    if is_new { press(program, driver.escape, "fix word") }
+    for step in 0..=events.size {
+      found = scenarios.read_file_bytes("vale/case.json")
+      match events.get(step) else Event.save {
+        :other_case => write_file("vale/case.json", saved_text("Note {step}."))
+        :same_case_respaced => write_file("vale/case.json", concat([found else [], " "]))
+        :damage(bytes) => write_file("vale/case.json", bytes)
+        :removal => if found is not none { scenarios.remove_file("vale/case.json") }
+        :save => {
+          if found is some(bytes) and found != own { expected.push(bytes) }
+          press(program, "{step}", "not saved")
+          if step < events.size {
+            press(program, ctrl('s'), "Saved")
+          } else {
+            program.type_text(ctrl(if quits { 'q' } else { 'c' }))
+            expect program.wait_for_exit(5s) == if quits { 0 } else { 130 }
+          }
+
+          expect case_copies() == expected and holds("case.json", "{step}\"")
+          own = scenarios.read_file_bytes("vale/case.json")
+        }
+      }
+    }
+  })
+}
