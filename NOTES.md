@@ -36,6 +36,7 @@
     attach it to someone else.
 16. The number in a "Re:" line is whole, and exactly as typed in the account.
 17. A reference changes nothing in a letter but its "Re:" line, and never brings a question or a draft.
+18. A saved case that my window hasn't read is never replaced without a copy. README.md has the one limit.
 
 ## Other rules
 - A quotation is text in double, single or angled marks, or a line that begins with `>`, after any
@@ -123,4 +124,7 @@
 - A letter's file that isn't what the last saved case gives, such as one edited by hand or worded by
   an earlier version, is kept as agency-old-1.txt or the like before it's replaced. Opening a case
   reports such files.
+- Any change to case.json's bytes brings a copy, even of its spacing alone. If the copy can't be made, the
+  save fails and case.json is untouched. A missing case.json is just written again. A copy that a failed save
+  made is named in its message, and again when a save succeeds.
 - A new folder is private to its owner, and a case can be open in only one window at a time.

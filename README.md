@@ -8,7 +8,10 @@ form" in her own letter. When it can't tell what a word means, it asks.
     tmp/main vale
 
 The folder `vale` is made if it's missing. It holds the case in case.json, and the letters in
-constituent.txt, agency.txt and legislator.txt.
+constituent.txt, agency.txt and legislator.txt. If something else, such as a sync, changes case.json while
+the case is open, a save first keeps that file as case-old-1.json or the next free number, and says so. To
+open such a copy, put it in a folder of its own as case.json. A change that lands in the instant between the
+save's last look at the file and its replacing it can still be lost.
 
 A new case opens on its list of people. To try it:
 1. Press Enter to edit the constituent, and Ctrl-U to clear the name.
@@ -287,8 +290,10 @@ src/wording_rules.stet states what a letter has to say for each word.
   mistake was found in a passage. Finding those mistakes is only tested.
 - A save writes the case first, and only ever replaces a reader's file with that reader's letter. If it
   succeeds, it has written all three. No other code writes files, apart from making and locking the
-  folder. The files' names, and the copies of edited letters, are only tested. A save replaces case.json
-  with no copy, even if something else has changed that file since the case was opened.
+  folder. The files' names, and the copies of edited letters, are only tested.
+- Before a save replaces case.json, it has read that file, and has made a copy of what it found, byte for byte,
+  unless that's what the window has on record. A save that writes the file puts it on record. That opening a
+  case does too is only tested, and so is the message.
 
 **Switching readers**
 - Switching to another reader and back gives the same retold text, and changes nothing else in the

@@ -1,6 +1,7 @@
 // The state of the interface.
 import ./account { Answer }
 import ./case { Case }
+import ./case_folder { Visit }
 import ./chars
 import ./choices { Choice }
 import ./editor { Asking, Editor }
@@ -23,6 +24,7 @@ pub data App {
   editor: Editor,
   saved: Case? = none,
   is_half_saved: Bool = false,  // A save has failed since then, and may have replaced some files.
+  visit: Visit = Visit {},
   mode: Mode = :typing,
   selected: Size = 0,  // a row in the mode's list
   notice: Text = "",   // shown until the next key

@@ -9,25 +9,32 @@ fn first() -> Case {
 
 fn second() -> Case { case_of("Ms. Vale is better.") }
 
+fn opened() -> Case? {
+  var visit = Visit {}
+  load(".", edit visit)
+}
+
 test "each reader gets a file of their own, and the case is read back with its answers" {
-  expect load(".") is none
-  expect save(".", first(), none).is_empty()
+  var visit = Visit {}
+  expect opened() is none
+  expect save(".", first(), none, edit visit).is_empty()
   expect io.read_text("constituent.txt")
     == "Dear Ms. Vale,\n\nSenator Ortiz met you. You are ill.\n\nSincerely,\nJo\n"
   expect io.read_text("agency.txt")
     .contains("Dear Benefits Office,\n\nSenator Ortiz met Ms. Vale. She is ill.")
   expect io.read_text("legislator.txt")
     .contains("Dear Senator Ortiz,\n\nYou met Ms. Vale. She is ill.")
-  expect load(".") == first() and differing_letters(".", first()).is_empty()
-  expect save(".", second(), first()).is_empty()
+  expect opened() == first() and differing_letters(".", first()).is_empty()
+  expect save(".", second(), first(), edit visit).is_empty()
 }
 
 test "a letter that was edited by hand is never lost" {
-  _ = save(".", first(), none)
+  var visit = Visit {}
+  _ = save(".", first(), none, edit visit)
   for number in 1..=2 {
     io.save("agency.txt", "edit {number}")
     expect differing_letters(".", first()) == ["agency.txt"]
-    expect save(".", first(), first()) == ["agency-old-{number}.txt"]
+    expect save(".", first(), first(), edit visit) == ["agency-old-{number}.txt"]
   }
 
   expect io.read_text("agency-old-1.txt") == "edit 1"
@@ -35,11 +42,12 @@ test "a letter that was edited by hand is never lost" {
 }
 
 test "a power cut during a save loses nothing that was saved before" {
-  _ = save(".", first(), none)
+  var visit = Visit {}
+  _ = save(".", first(), none, edit visit)
   io.save("agency.txt", "edited")
   Disk.power_loss_after = each(0..30)
   is_saved = {
-    _ = save(".", second(), first())
+    _ = save(".", second(), first(), edit visit)
     true
   } catch _ {
     false
@@ -47,7 +55,7 @@ test "a power cut during a save loses nothing that was saved before" {
 
   Disk.restart(each(0..4))
 
-  found = load(".") else panic("the case is gone")
+  found = opened() else panic("the case is gone")
   expect found == second() or (found == first() and not is_saved)
   expect io.read_text("agency.txt") == "edited" or io.read_text("agency-old-1.txt") == "edited"
   expect [first(), second()].any(
@@ -59,7 +67,7 @@ test "a power cut during a save loses nothing that was saved before" {
 test "a damaged case is refused" {
   good = json.encode(first())
   io.save("case.json", each(good[..40], good.replace(`"person":0`, `"person":99`), `{"people":[]}`))
-  expect load(".") fails json.Error { .. }
+  expect opened() fails json.Error { .. }
 }
 
 // As the first version of the program wrote it.
@@ -77,7 +85,7 @@ const earlier_case = [
 
 test "an earlier case keeps its answers, and is a draft if it has a new question" {
   io.save("case.json", earlier_case)
-  found = load(".") else panic("it's there")
+  found = opened() else panic("it's there")
   for reader in Reader.all {
     expect letter.write(found, reader).starts_with("DRAFT: 1 question to answer\n")
   }
@@ -98,7 +106,7 @@ test "an earlier case keeps its answers where a name follows other words, or a v
   ].join("")
   (people, _) = earlier_case.cut_text(`"account"`)
   io.save("case.json", people + account)
-  written = letter.write(load(".") else panic("it's there"), :constituent)
+  written = letter.write(opened() else panic("it's there"), :constituent)
 
   expect written.starts_with("DRAFT: 1 question to answer\n")
   expect written.contains("Records show you are current and has proof.")
@@ -114,12 +122,37 @@ test "an earlier case keeps its answers near an unlisted name, and gains the one
   ].join("")
   (people, _) = earlier_case.cut_text(`"account"`)
   io.save("case.json", people + account)
-  var found = load(".") else panic("it's there")
+  var visit = Visit {}
+  var found = load(".", edit visit) else panic("it's there")
   expect samples.body_of(found, :constituent)
     == "You rent from Joan Baker. You are ill. You owe Joan Baker. She is rude."
   expect letter.write(found, :agency).starts_with("DRAFT: 1 question to answer\n")
 
   found.account.unlisted_names["joan baker"] = true
-  _ = save(".", found, none)
-  expect load(".") == found
+  _ = save(".", found, none, edit visit)
+  expect opened() == found
+}
+
+fn is_in_a_file(contents: Str) -> Bool {
+  ["case.json", "case-old-1.json"].any(name => Fs.files.get(name) == some(copy contents.bytes))
+}
+
+test "another copy's case outlasts a save that's cut short anywhere" {
+  var visit = Visit {}
+  _ = save(".", first(), none, edit visit)
+  io.save("case.json", "theirs")
+  has_power_cut = each(false, true)
+  changes = each(0..16)
+  if has_power_cut { Disk.power_loss_after = changes } else { Fs.failing_changes = [changes] }
+  _ = save(".", second(), first(), edit visit) catch _ { List<Text>() }
+  if has_power_cut { Disk.restart(each(0..4)) }
+  expect is_in_a_file("theirs")
+}
+
+test "if the copy can't be made, the save fails and case.json is untouched" {
+  var visit = Visit {}
+  io.save("case.json", "theirs")
+  Fs.denied = ["case-old-1.json"]
+  expect save(".", first(), none, edit visit) fails io.Error { .. }
+  expect io.read_text("case.json") == "theirs" and not io.exists("agency.txt")
 }

@@ -9,7 +9,7 @@ import terminal
 import extra/term_ui as ui
 import ./app { App }
 import ./case { Case, Reading }
-import ./case_folder
+import ./case_folder { Visit }
 import ./letter
 import ./people { Reader }
 import ./view
@@ -37,12 +37,13 @@ fn claim_folder(folder: Path) -> io.Lock {
 }
 
 fn open(folder: Path) -> App {
-  saved = case_folder.load(folder) catch json.Error(problem) {
+  var visit = Visit {}
+  saved = case_folder.load(folder, edit visit) catch json.Error(problem) {
     fail Failure { message: "case.json doesn't hold a valid case: {problem}" }
   }
 
   case = saved else return App.new(Case.blank())
-  var app = App { ..App.new(case), saved: case }
+  var app = App { ..App.new(case), saved: case, visit }
   differing = case_folder.differing_letters(folder, case)
   if not differing.is_empty() {
     app.notice =
@@ -63,21 +64,22 @@ fn saved_notice(reading: Reading) -> Text {
   "Saved {saved}: {reason}."
 }
 
+fn copies_notice(copies: [Text]) -> Text { "What was there is kept as {copies.join(", ")}." }
+
 fn save(folder: Path, edit app: App) {
   app.is_half_saved = true
-  copies = case_folder.save(folder, app.editor.case, app.saved)
+  copies = case_folder.save(folder, app.editor.case, app.saved, edit app.visit)
   app.is_half_saved = false
   app.saved = app.editor.case
   app.notice = saved_notice(app.editor.reading)
-  if not copies.is_empty() {
-    app.notice.add(" What was there is kept as {copies.join(", ")}.")
-  }
+  if not copies.is_empty() { app.notice.add(" {copies_notice(copies)}") }
 }
 
 // Returns false if it failed. The editor then stays open, so that nothing is lost.
 fn try_save(folder: Path, edit app: App) -> Bool {
   save(folder, edit app) catch e {
     app.notice = "Not saved: {e}"
+    if not app.visit.copies.is_empty() { app.notice.add(". {copies_notice(app.visit.copies)}") }
     return false
   }
 
@@ -110,6 +112,7 @@ fn run(folder: Path) -> ui.Ending {
 
   if app.has_changes() {
     save(folder, edit app) catch e {
+      if not app.visit.copies.is_empty() { Console.print(copies_notice(app.visit.copies)) }
       Console.print(json.encode(app.editor.case))
       fail Failure { message: "can't save, so case.json is printed above: {e}" }
     }

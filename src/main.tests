@@ -1,4 +1,5 @@
 // These tests run the real main on a simulated machine.
+import sim
 import extra/tui
 import server/scenarios {
   HostProcess, becomes_true, read_file, run_command, set_disk_fault, start_command, write_file,
@@ -301,5 +302,48 @@ test "whatever happens to case.json, a save copies just what the window hasn't r
         }
       }
     }
+  })
+}
+
+test "a save that fails after its copy names it, and the next makes no other" with scenarios {
+  scenarios.run(main, autostart: false, () => {
+    program = start_typing()
+    write_file("vale/case.json", "theirs")
+    scenarios.main_host().edit_disk(disk => disk.denied = ["vale/agency.txt"])
+    press(program, ctrl('s'), "Not saved:")
+    expect screen(program).contains("case-old-1.json")
+    scenarios.main_host().edit_disk(disk => disk.denied = [])
+    press(program, ctrl('s'), "Saved three letters. What was there is kept as case-old-1.json.")
+    expect case_copies() == [copy "theirs".bytes]
+  })
+}
+
+// No program can look at a file and replace it in one step, so a few operations are left open.
+test "a sync during a save is kept, unless it comes between the last look and the rename"
+    with scenarios {
+  scenarios.run(main, autostart: false, () => {
+    var lost = List<Int>(), operation = 1
+    program = start_typing()
+    loop {
+      for number in 1..=case_copies().size { scenarios.remove_file("vale/case-old-{number}.json") }
+      write_file("vale/case.json", "first")
+      press(program, "!", "not saved")
+      (_, is_before_rename) = sim.pause_at_file_operation(
+        operation,
+        1m,
+        () => press(program, ctrl('s'), "Saved"),
+        _ => {
+          is_unchanged = holds("case.json", "first")
+          write_file("vale/case.json", "second")
+          is_unchanged
+        },
+      )
+
+      if is_before_rename != true { break }
+      if not case_copies().has(copy "second".bytes) { lost.push(operation) }
+      operation += 1
+    }
+
+    expect operation > 10 and lost.all(each => each >= operation - 5)
   })
 }
