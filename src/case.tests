@@ -1,5 +1,5 @@
 import ./letter
-import ./samples { case_of, lee, office, person, sam, vale }
+import ./samples { case_of, lee, office, person, reeds_people, sam, vale }
 
 fn Case.told(self, reader: Reader) -> Text { letter.join(letter.body(@read(), @people, reader)) }
 
@@ -75,4 +75,31 @@ test "a whole name after a title is renamed before it's been asked about" {
   var sample = case_of("I met Dr. Sam Jones.")
   sample.update_person(sam, person("Sam Hill", "they"))
   expect sample.account.text == "I met Sam Hill."
+}
+
+fn Case.reopened(self) -> Case { json.decode_strict<Case>(json.encode(self)) }
+
+fn Case.restate(edit self, id: PersonId, pronouns: Str) {
+  @update_person(id, Person { ..@people[id], pronouns: person("Jo", pronouns).pronouns })
+}
+
+test "new pronouns don't take someone else's words" {
+  var sample = case_of("Sam Reed called Mr. Lee. She said he would come.", [], reeds_people("she"))
+  sample.restate(vale, "he")
+  if each(false, true) { sample = sample.reopened() }
+  expect samples.doubts(sample).is_empty()
+  expect sample.told(:constituent) == "You called Mr. Lee. You said he would come."
+  expect sample.told(:agency) == "Sam Reed called Mr. Lee. Sam Reed said Mr. Lee would come."
+}
+
+test "nor do they answer a question" {
+  var sample = case_of("Sam Reed met Senator Ortiz and she left.", [], reeds_people("she"))
+  sample.restate(vale, "they")
+  if each(false, true) { sample = sample.reopened() }
+  for reader in Reader.all {
+    expect letter.write(sample, reader).starts_with("DRAFT: 1 question to answer\n")
+  }
+
+  sample.account.mark(samples.doubts(sample)[0].marked(:person(vale)))
+  expect sample.told(:legislator) == "Sam Reed met you and they left."
 }
