@@ -1,4 +1,6 @@
+import sim
 import ./letter
+import ./roles { Question, Role }
 import ./samples { case_of, lee, office, person, reeds_people, sam, vale }
 
 fn Case.told(self, reader: Reader) -> Text { letter.join(letter.body(@read(), @people, reader)) }
@@ -102,4 +104,71 @@ test "nor do they answer a question" {
 
   sample.account.mark(samples.doubts(sample)[0].marked(:person(vale)))
   expect sample.told(:legislator) == "Sam Reed met you and they left."
+}
+
+// What each word is taken to mean, or what's asked about it. Verbs are left out, since which of
+// them are asked about depends on which would change.
+fn Case.meanings(self) -> List<(Text, List<PersonId>, Role)> {
+  @read().sentences.flat_map(sentence => sentence.map(word => {
+    is_verb = word.role is :verb(..) | :in_doubt(Question { topic: :whose_verb, .. })
+    (word.text, word.named, if is_verb { Role.literal } else { word.role })
+  }))
+}
+
+// One of the answers to one of the questions about who a word is, if there's any.
+fn Case.some_answer(self) -> Mark? {
+  open = samples.doubts(self)
+    .filter(word => word.role is not :in_doubt(Question { topic: :whose_verb, .. }))
+  if open.is_empty() { return none }
+  word = open[Sim.below(open.size)]
+  :in_doubt(question) = word.role else panic("it's in doubt")
+  word.marked(sim.one_of(question.choices))
+}
+
+const some_pronouns: List<Text> = [
+  "she", "he", "they", "it", "name", "xe/she", "ey/em/eir/eirs/emself", "per/per/per/pers/perself",
+]
+
+fn some_sentence() -> Text {
+  subject = sim.one_of([
+    "Sam Reed", "Mr. Lee", "Senator Ortiz", "Acme Homes", "Acme", "The Homes", "My daughter", "She",
+    "He", "They", "It", "Ey",
+  ])
+  object = sim.one_of([
+    "Sam Reed", "Mr. Lee", "Reed", "the Acme", "Joan Baker", "Em", "her", "him", "them", "em",
+    "her forms", "his son", "their rent", "eir rent", "Sam Reed forms", "$5 per day",
+  ])
+  rest = sim.one_of([
+    "", "", " and she's gone", " and he left", " and they left", " and ey left",
+    " and hurt herself",
+  ])
+  sentence = "{subject} {sim.one_of(["met", "sent", "relies on"])} {object}{rest}."
+  sim.one_of([
+    "{sentence} ",
+    "{sentence} ",
+    "{sentence}\n\n",
+    "[[agency: {sentence}]] ",
+    "\"{sentence}\" ",
+  ])
+}
+
+test "after any changes of pronouns, words mean what they did, and answers do what they would have" (
+  size: u8,
+  changes: [u8; 3],
+) {
+  listed = ["Sam Reed", "Acme Homes", "Senator Ortiz", "Mr. Lee"].map(
+    name => person(name, sim.one_of(some_pronouns))
+  )
+  var unchanged = case_of(List.filled_by(size % 4 + 1, _ => some_sentence()).join(""), [], listed)
+  var sample = copy unchanged
+  for change in changes {
+    sample.restate(change % listed.size, sim.one_of(some_pronouns))
+    sample = sample.reopened()
+    expect sample.meanings() == unchanged.meanings()
+    if unchanged.some_answer() is some(mark) {
+      unchanged.account.mark(mark)
+      sample.account.mark(mark)
+      expect sample.meanings() == unchanged.meanings()
+    }
+  }
 }
