@@ -37,6 +37,7 @@
 16. The number in a "Re:" line is whole, and exactly as typed in the account.
 17. A reference changes nothing in a letter but its "Re:" line, and never brings a question or a draft.
 18. A saved case that my window hasn't read is never replaced without a copy. README.md has the one limit.
+19. Changing someone's pronouns never changes who a word means, and never answers who it is for me.
 
 ## Other rules
 - A quotation is text in double, single or angled marks, or a line that begins with `>`, after any
@@ -85,6 +86,9 @@
 - Words keep their order, except that `"No," says Ms. Vale` becomes `"No," you say`.
 - Renaming someone rewrites their whole name in the account, with any title before it, outside
   quotations. So it does a short name that was said to be theirs, if the new name doesn't cover it.
+- A word goes on being read by the pronouns that everyone had when it was typed, until I change that word. So
+  stating pronouns for the first time answers no question either, and a "they" that meant nobody listed stays
+  as typed. case.json keeps the earlier pronouns for this. Which verbs are asked about follows the new ones.
 - Removing someone leaves their words as typed. The three readers can't be removed, and no two people
   share a name.
 - A passage's list may have white space around its words. `nobody` beside a reader isn't a proper list.

@@ -35,7 +35,9 @@ A new case opens on its list of people. To try it:
 In the account, each person's name, pronouns and verbs are underlined in one color. In the letter,
 the words that changed are green. Pronouns can be she, he, they, it, xe or ze, a mix such as
 `she/they`, or any five forms, such as `ey/em/eir/eirs/emself`. Someone with none goes by name, and
-can force a name on others in the same sentence.
+can force a name on others in the same sentence. If you change someone's pronouns, the letters use the new
+ones, but each word that's already typed goes on meaning whom it did, and an open question about who it is
+stays open. So state pronouns before you type.
 
 The editor reads English by rules of thumb and a table of irregular verbs, so read a letter before
 you send it. NOTES.md has the smaller rules.
@@ -314,7 +316,8 @@ src/wording_rules.stet states what a letter has to say for each word.
   are compared with a slow model. The rest of the "Re:" line, and that line when there's no reference.
 - Looking up each form in a set of pronouns, which the claims and the code share.
 - Which capitals and which kind of apostrophe a new word gets, and the greeting and the signature.
-- Renaming or removing someone, and changing their pronouns.
+- Renaming or removing someone, and changing their pronouns. Drawn accounts are compared, word by word, with
+  the same case before its pronouns were changed.
 - The screen, including its DRAFT line and what it dims, and the keys, including what Ctrl-R writes.
 - That saving loses nothing, which is tried with power cuts, a full disk and two copies at once. A save
   that's cut short can leave an earlier letter in a file, and opening the case reports that.
@@ -322,7 +325,7 @@ src/wording_rules.stet states what a letter has to say for each word.
 test/run.stet pastes over a hundred pages into the built program and compares the saved letters.
 
 ## What's checked as it runs
-That a case's answers are all about its own people is checked when it's read, and at each change. That
+That a case's answers and earlier pronouns are all its own people's is checked when it's read, and at each change. That
 a verb is given to a name or a pronoun is checked each time one is attached. That a gap left by a mark
 is only white space is checked each time one is made. Before Ctrl-R adds a `]]`, it checks that every word
 and quotation would still read the same.

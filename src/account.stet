@@ -1,7 +1,7 @@
 // The account as the caseworker typed it, with her tags and her answers. Every letter is worked
 // out afresh from this.
 import json { Json }
-import ./people { Form, PersonId }
+import ./people { Form, Person, PersonId, Pronouns }
 
 // What the writer has said that a word means.
 pub type Answer =
@@ -26,7 +26,7 @@ pub fn Answer.who(self) -> PersonId? {
 }
 
 // What this answer becomes when someone is removed, and everyone after them moves up.
-pub fn Answer.without(self, removed: PersonId) -> Answer {
+fn Answer.without(self, removed: PersonId) -> Answer {
   match self {
     _ if @who() == removed => :as_typed
     :tagged(id) if id > removed => :tagged(id - 1)
@@ -43,10 +43,20 @@ pub fn Answer.without(self, removed: PersonId) -> Answer {
 pub data Mark { start: Size, end: Size, answer: Answer } where start < end
 pub Mark is Json
 
+// Like a mark, this counts only while its bytes are exactly one word.
+pub data Place { start: Size, end: Size } where start < end
+pub Place is Json
+
+// A change of someone's pronouns. `words` were typed before it, and after any earlier change that
+// mattered to them. They're still read by the pronouns that everyone had then.
+pub data Restatement { person: PersonId, earlier: List<Pronouns>, words: List<Place> }
+pub Restatement is Json
+
 pub data Account {
   text: Text = "",
   marks: List<Mark> = [],
   unlisted_names: Map<Text, Bool> = Map(),  // whether each is a person, by its key
+  restatements: List<Restatement> = [],     // the oldest first
 }
 
 pub Account is Json
@@ -63,6 +73,15 @@ pub fn Account.replace(edit self, start: Size, end: Size, replacement: Str) {
       mark = Mark { ..mark, start: mark.start + growth, end: mark.end + growth }
     }
   }
+
+  for edit restatement in @restatements {
+    restatement.words.retain(word => word.end <= start or end <= word.start)
+    for edit word in restatement.words {
+      if word.start >= end {
+        word = Place { start: word.start + growth, end: word.end + growth }
+      }
+    }
+  }
 }
 
 // Records an answer, in place of any earlier one about the same words. One about an unlisted name
@@ -77,4 +96,26 @@ pub fn Account.mark(edit self, mark: Mark) {
 
   @marks.retain(other => other.end <= mark.start or mark.end <= other.start)
   @marks.push(mark)
+}
+
+// The people as they were before this restatement, and all those after it.
+pub fn Account.people_before(self, number: Size, now: [Person]) -> List<Person> {
+  var then = copy now
+  for restatement in reverse @restatements[number..] {
+    then[restatement.person].pronouns = restatement.earlier
+  }
+
+  then
+}
+
+// Everyone after this person moves up. The words of their restatements pass to the next one.
+pub fn Account.forget(edit self, removed: PersonId) {
+  @marks = @marks.map(mark => Mark { ..mark, answer: mark.answer.without(removed) })
+  var words = List<Place>()
+  for restatement in replace(edit @restatements, []) {
+    words += restatement.words
+    if restatement.person == removed { continue }
+    person = if restatement.person > removed { restatement.person - 1 } else { restatement.person }
+    @restatements.push(Restatement { ..restatement, person, words: replace(edit words, []) })
+  }
 }

@@ -19,7 +19,7 @@ pub fn attach(edit sentence: Sentence, people: [Person]) {
       sentence[at].named = if answer.who() is some(id) { [id] } else { [] }
     }
 
-    sentence[at].role = role_of(sentence, at, people)
+    sentence[at].role = role_of(sentence, at, sentence[at].people_then(people))
   }
 }
 

@@ -51,7 +51,8 @@ pub fn Contexts.attach(
   }
 
   for at in 0..sentence.size {
-    if sentence[at].kind is :plain and @pronoun_role(sentence, at, everyone) is some(role) {
+    if sentence[at].kind is :plain
+        and @pronoun_role(sentence, at, sentence[at].people_then(everyone)) is some(role) {
       sentence[at].role = role
     }
 

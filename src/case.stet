@@ -1,6 +1,6 @@
 // A case is one account and the people in it. Its letters are worked out from those alone.
 import json { Json }
-import ./account { Account, Answer, Mark }
+import ./account { Account, Answer, Mark, Place, Restatement }
 import ./attach_endings
 import ./attach_names
 import ./attach_pronouns
@@ -10,7 +10,8 @@ import ./last_mentions { LastMentions }
 import ./mistakes { Mistake }
 import ./names
 import ./passages { Passage }
-import ./people { Person, PersonId, Reader }
+import ./people { Person, PersonId, Pronouns, Reader }
+import ./pronoun_forms
 import ./quote_questions
 import ./strangers
 import ./unlisted_names
@@ -19,7 +20,9 @@ import ./words { Sentence, Word }
 pub data Case { people: List<Person>, account: Account = Account {}, signature: Text = "" }
   where people.size >= Reader.all.size, "needs a constituent, an agency and a legislator",
     account.marks.all(mark => mark.answer.who() is not some(id) or id < people.size),
-    "has an answer about someone who isn't in it"
+    "has an answer about someone who isn't in it",
+    account.restatements.all(each => each.person < people.size),
+    "has earlier pronouns of someone who isn't in it"
 
 pub Case is Json { is_saved = true }
 
@@ -90,12 +93,41 @@ fn sentences_of(take all: List<Word>, text: Str) -> List<Sentence> {
 pub fn Case.update_person(edit self, id: PersonId, take person: Person) {
   require id < @people.size
 
-  if person.pronouns != @people[id].pronouns { @pin_pronouns(id) }
-  if person.name != @people[id].name { @rename(id, person.name) }
+  is_renamed = person.name != @people[id].name
+  if person.pronouns != @people[id].pronouns {
+    // A quotation keeps the old name, and so will no longer show who "she" is.
+    if is_renamed { @pin_pronouns(id) }
+    @restate(id, person.pronouns)
+  }
+
+  if is_renamed { @rename(id, person.name) }
   @people[id] = person
 }
 
-// Without this, a "she" that no longer fits its person would pass to the next nearest woman.
+// Notes the words that the new pronouns could make the editor read in another way, so that they go
+// on being read by the old ones.
+fn Case.restate(edit self, id: PersonId, pronouns: [Pronouns]) {
+  (before, after) = (@people[id], Person { ..@people[id], pronouns: copy pronouns })
+  are_names_affected = before.goes_by("it") != after.goes_by("it")
+  either = @people + [after]
+  affected = words.split(@account, @people)
+    .filter(
+      word => word.earlier_people is none
+        and (are_names_affected or not pronoun_forms.spelled(word.key, either).is_empty())
+    )
+    .map(word => Place { start: word.start, end: word.end() })
+  if not affected.is_empty() or not @account.restatements.is_empty() {
+    @account.restatements.push(Restatement {
+      person: id,
+      earlier: before.pronouns,
+      words: affected,
+    })
+  }
+
+  @people[id] = after
+}
+
+// Without this, a "she" whose person is no longer named would pass to the next nearest woman.
 fn Case.pin_pronouns(edit self, id: PersonId) {
   sentences = @read().sentences
   for sentence in sentences {
@@ -147,10 +179,11 @@ fn name_spans(all: [Word]) -> Set<(Size, Size)> {
 }
 
 // Their name stays in the text, and their pronouns are left as typed, so as not to pass to others.
+// allow(slow-guard): this reads every mark anyway.
 pub fn Case.remove_person(edit self, id: PersonId) {
   require Reader.all.size <= id < @people.size
 
   @pin_pronouns(id)
-  @account.marks = @account.marks.map(mark => Mark { ..mark, answer: mark.answer.without(id) })
+  @account.forget(id)
   _ = @people.remove(id)
 }

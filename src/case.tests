@@ -81,13 +81,13 @@ test "a whole name after a title is renamed before it's been asked about" {
 
 fn Case.reopened(self) -> Case { json.decode_strict<Case>(json.encode(self)) }
 
-fn Case.restate(edit self, id: PersonId, pronouns: Str) {
+fn Case.give_pronouns(edit self, id: PersonId, pronouns: Str) {
   @update_person(id, Person { ..@people[id], pronouns: person("Jo", pronouns).pronouns })
 }
 
 test "new pronouns don't take someone else's words" {
   var sample = case_of("Sam Reed called Mr. Lee. She said he would come.", [], reeds_people("she"))
-  sample.restate(vale, "he")
+  sample.give_pronouns(vale, "he")
   if each(false, true) { sample = sample.reopened() }
   expect samples.doubts(sample).is_empty()
   expect sample.told(:constituent) == "You called Mr. Lee. You said he would come."
@@ -96,7 +96,7 @@ test "new pronouns don't take someone else's words" {
 
 test "nor do they answer a question" {
   var sample = case_of("Sam Reed met Senator Ortiz and she left.", [], reeds_people("she"))
-  sample.restate(vale, "they")
+  sample.give_pronouns(vale, "they")
   if each(false, true) { sample = sample.reopened() }
   for reader in Reader.all {
     expect letter.write(sample, reader).starts_with("DRAFT: 1 question to answer\n")
@@ -162,7 +162,7 @@ test "after any changes of pronouns, words mean what they did, and answers do wh
   var unchanged = case_of(List.filled_by(size % 4 + 1, _ => some_sentence()).join(""), [], listed)
   var sample = copy unchanged
   for change in changes {
-    sample.restate(change % listed.size, sim.one_of(some_pronouns))
+    sample.give_pronouns(change % listed.size, sim.one_of(some_pronouns))
     sample = sample.reopened()
     expect sample.meanings() == unchanged.meanings()
     if unchanged.some_answer() is some(mark) {
@@ -171,4 +171,42 @@ test "after any changes of pronouns, words mean what they did, and answers do wh
       expect sample.meanings() == unchanged.meanings()
     }
   }
+}
+
+test "a new name with the new pronouns doesn't hand on a pronoun that follows a quotation" {
+  text = "Ms. Vale called.\n\nI heard, \"Senator Ortiz lies.\" She denies it."
+  var sample = case_of(text)
+  sample.update_person(samples.ortiz, person("Senator Hill", "they"))
+  expect sample.told(:constituent).ends_with("lies.\" They deny it.")
+}
+
+fn Case.swap(edit self, typed: Str, replacement: Str) {
+  start = @account.text.bytes.find_bytes(typed) else panic("it isn't there")
+  @account.replace(start, start + typed.size, replacement)
+}
+
+test "a word that's typed or changed afterward goes by the new pronouns, and the rest by the old" {
+  var sample = case_of("Sam Reed called Mr. Lee. She said he would come.", [], reeds_people("she"))
+  sample.give_pronouns(vale, "he")
+  sample.swap("", "Hi. ")
+  expect sample.told(:constituent) == "Hi. You called Mr. Lee. You said he would come."
+  sample.swap("She", "He")
+  expect samples.doubts(sample).map(word => word.text) == ["He"]
+}
+
+test "an earlier her follows the words after it" {
+  var sample = case_of("Ms. Vale called. I thanked her.")
+  sample.give_pronouns(vale, "they")
+  sample.account.replace(30, 30, " son")
+  expect sample.told(:agency) == "Ms. Vale called. I thanked their son."
+}
+
+test "removing someone whose pronouns had changed leaves the other changes in force" {
+  var sample = case_of("Sam Jones called. They left.\n\nSenator Ortiz met Ms. Vale and she left.")
+  sample.give_pronouns(lee, "they")
+  sample.give_pronouns(sam, "he")
+  sample.give_pronouns(vale, "he")
+  sample.remove_person(lee)
+  expect sample.reopened().told(:agency).starts_with("Sam Jones called. He left.")
+  expect samples.doubts(sample).map(word => word.text) == ["she"]
 }

@@ -64,6 +64,12 @@ test "a power cut during a save loses nothing that was saved before" {
   if is_saved { expect differing_letters(".", found).is_empty() }
 }
 
+test "a case with the earlier pronouns of someone who isn't in it is refused" {
+  restated = `"restatements":[{"person":99,"earlier":[],"words":[]}]`
+  io.save("case.json", json.encode(first()).replace(`"restatements":[]`, restated))
+  expect opened() fails json.Error { .. }
+}
+
 test "a damaged case is refused" {
   good = json.encode(first())
   io.save("case.json", each(good[..40], good.replace(`"person":0`, `"person":99`), `{"people":[]}`))

@@ -233,7 +233,7 @@ fn any_meaning(sentence: [Word], at: Size, unlisted: UnlistedName?, everyone: [P
         return unlisted_names.ask_about(name)
       }
 
-      forms = pronoun_forms.spelled(sentence[at].key, everyone)
+      forms = pronoun_forms.spelled(sentence[at].key, everyone + sentence[at].people_then(everyone))
       if not forms.is_empty() {
         var choices = ids.flat_map(id => forms.map(form => Answer.person_as(id, form)))
         if Stranger.group.could_be(sentence[at].key) {

@@ -99,3 +99,12 @@ test "a tag after a mark has the capital that it would have without it" {
   editor.tag(office)
   expect editor.text() == "{text}{article} Benefits Office"
 }
+
+test "a word can be corrected to a pronoun that's new, or to one that's no longer anyone's" {
+  (before, after) = each(("she", "ey/em/eir/eirs/emself"), ("ey/em/eir/eirs/emself", "she"))
+  var editor = Editor.new(case_of("Sam Reed called. Ey left.", [], samples.reeds_people(before)))
+  editor.put_person(vale, person("Sam Reed", after))
+  editor.move_to(18)
+  asking = editor.question_at_cursor() else panic("the cursor is on a word")
+  expect asking.question.choices.has(:person_as(vale, :subject))
+}

@@ -33,7 +33,7 @@ fn could_be_in_name(sentence: [Word], at: Size, everyone: [Person]) -> Bool {
     and not word.key.starts_with("the ")
     and not lexicon.is_function_word(word.key.trim_suffix("'m"))
     and not is_date(sentence, at)
-    and pronoun_forms.spelled(word.key, everyone).is_empty()
+    and pronoun_forms.spelled(word.key, word.people_then(everyone)).is_empty()
     and word.answer is not some(:verb_of(_))
 }
 

@@ -32,6 +32,7 @@ pub data Word {
   kind: Kind,
   named: List<PersonId>,  // whose name it may be, or who is named inside the quotation
   answer: Answer?,
+  earlier_people: Frozen<List<Person>>? = none,  // if pronouns have changed since it was typed
   role: Role = :literal,
   readers: Audience = all_readers,
   gaps_left: List<(Reader, Gap)> = [],  // its gap in each letter, if a mark was before it
@@ -57,6 +58,11 @@ pub fn Word.gap_for(self, reader: Reader) -> Str {
   }
 
   if @gaps_left.find_where(left => left.0 == reader) is some(at) { @gaps_left[at].1 } else { @gap }
+}
+
+// The people with the pronouns that they had when this word was typed, which decide who it means.
+pub fn Word.people_then(self, now: [Person]) -> [Person] {
+  if @earlier_people is some(then) { then } else { now }
 }
 
 pub fn Word.marked(self, answer: Answer) -> Mark { Mark { start: @start, end: @end(), answer } }
@@ -143,6 +149,26 @@ pub proof fn same_sentences_have_same_words(sentences: [Sentence], others: [Sent
   }
 }
 
+// The people before a restatement. Going by "it" has a say in how a name may be shortened.
+data Era { people: Frozen<List<Person>>, spellings: List<Spelling> }
+
+fn eras_of(account: Account, people: [Person]) -> List<Era> {
+  List.filled_by(account.restatements.size, number => {
+    then = account.people_before(number, people)
+    Era { spellings: names.spellings(then), people: Frozen.of(then) }
+  })
+}
+
+// The end and the era of each word that was typed before a restatement, by its start.
+fn earlier_words(account: Account) -> Map<Size, (Size, Size)> {
+  var found = Map<Size, (Size, Size)>()
+  for era, restatement in account.restatements {
+    for word in restatement.words { found[word.start] = (word.end, era) }
+  }
+
+  found
+}
+
 pub fn split(account: Account, people: [Person]) -> List<Word> {
   claim is_all_of(result, account.text)
   claim every word in result { is_word_of(word, account.text) and word.role is :literal }
@@ -151,6 +177,7 @@ pub fn split(account: Account, people: [Person]) -> List<Word> {
   text = account.text
   spellings = names.spellings(people)
   answers = Map.of(account.marks, mark => ((mark.start, mark.end), mark.answer))
+  (eras, earlier) = (eras_of(account, people), earlier_words(account))
   var words = List<Word>(), at: Size = 0, open_passages = 0
   loop {
     invariant typed_text(words) == text.bytes[..at]
@@ -158,7 +185,9 @@ pub fn split(account: Account, people: [Person]) -> List<Word> {
     gap = leading_space(text[at..])
     start = at + gap.size
     if start == text.size { break }
-    (kind, end, named) = read_word(text, start, spellings, is_in_passage: open_passages > 0)
+    typed = earlier.get(start)
+    known: [Spelling] = if typed is some((_, era)) { eras[era].spellings } else { spellings }
+    (kind, end, named) = read_word(text, start, known, is_in_passage: open_passages > 0)
     if kind is :opening_mark(_) { open_passages += 1 }
     if kind is :closing_mark { open_passages -= 1 }
     key = unicode.lower(text[start..end]).replace("’", "'")
@@ -170,6 +199,11 @@ pub fn split(account: Account, people: [Person]) -> List<Word> {
       kind,
       named,
       answer: answers.get((start, end)),
+      earlier_people: if typed is some((last, era)) and last == end {
+        eras[era].people
+      } else {
+        none
+      },
     })
 
     at = end
