@@ -368,3 +368,29 @@ test "a number in a passage is in the Re: line of that passage's readers alone" 
   expect headings("Ms. Vale has no heat. [[agency: Her claim number is 4471.]]")
     == ["", "Re: Ms. Vale, claim number 4471¶", "Re: Ms. Vale¶"]
 }
+
+test "half a number never gets into the Re: line" {
+  number = each(
+    "1:24-cv-01234.",
+    "2026–0147.",
+    "4,471.",
+    "24_117.",
+    "44\u{ad}71.",
+    "4471-\n22.",
+    "24 CV 1234.",
+  )
+  text = "The case number is {number}"
+  expect headings(text) == ["", "Re: Ms. Vale¶", "Re: Ms. Vale¶"]
+  expect samples.bodies(text) == [text, text, text]
+  expect headings("{text} The file number is 88-A.")[1] == "Re: Ms. Vale, file number 88-A¶"
+}
+
+test "a whole one still does, whatever comes later" {
+  text = each(
+    "The claim number is 4471, and 2 forms are missing.",
+    "(The claim number is 4471.)",
+    "I opened claim number 4471 in 2026.",
+    "Claim number: 4471\n12 Oak Road",
+  )
+  expect headings(text)[1] == "Re: Ms. Vale, claim number 4471¶"
+}
