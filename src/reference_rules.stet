@@ -1,5 +1,6 @@
 // What a number is, and what a reader may be told, for the claims in references.stet. This is kept
 // apart from that code on purpose, so that one slip can't change both.
+import unicode
 import ./people { Reader }
 import ./words { Sentence }
 
@@ -31,6 +32,32 @@ pub spec fn has_whole_number(text: [u8], start: Int, number: [u8]) -> Bool {
         if is_number(text, first, last) { first == start and last == end }
       }
     }
+}
+
+spec fn is_letter_or_digit(c: Char) -> Bool { unicode.is_letter(c) or c.is_digit() }
+
+// Whether these characters, straight after a number, may be more of it.
+pub spec fn may_be_more(rest: [Char]) -> Bool {
+  // As in "1:24-cv".
+  is_unspaced = any at in 0..rest.size {
+    is_letter_or_digit(rest[at]) and every before in 0..at { not rest[before].is_space() }
+  }
+
+  // As in "24 CV 1234".
+  has_capitals = any end in 2..rest.size - 1 {
+    rest[0] == ' '
+      and every at in 1..end { unicode.is_upper(rest[at]) and not rest[at].is_space() }
+      and rest[end] == ' '
+      and rest[end + 1].is_digit()
+  }
+
+  is_unspaced or has_capitals or (rest is ['-', '\n', next, ..] and is_letter_or_digit(next))
+}
+
+// Whether the text has this number at `start`, with nothing after it that may be more of it.
+pub spec fn has_all_of_number(text: Str, start: Int, number: Str) -> Bool {
+  has_whole_number(text.bytes, start, number.bytes)
+    and not may_be_more(text[start + number.size..].char_list())
 }
 
 // The words that this reader gets, as they were typed, with the gaps of that reader's letter.

@@ -30,6 +30,16 @@ pub fn first_for(sentences: [Sentence], account: Str, reader: Reader) -> Referen
     }
   }
 
+  // Nothing that may be more of it follows, in that text or in the account without its marks.
+  claim if result is some(found) {
+    any start: Size {
+      rules.has_all_of_number(text_for(sentences, reader), start, found.number)
+    }
+      and any start: Size {
+        rules.has_all_of_number(without_marks(sentences), start, found.number)
+      }
+  }
+
   // All of the reference is read from that text, and not just its number.
   claim if result is some(found) {
     any start: Size { reference_at(text_for(sentences, reader), start) == found }
@@ -86,9 +96,7 @@ fn text_for(sentences: [Sentence], reader: Reader) -> Text {
 
 // Returns the reference whose number begins at this offset.
 fn reference_at(text: Str, start: Size) -> Reference? {
-  claim if result is some(found) {
-    rules.has_whole_number(text.bytes, start, found.number.bytes)
-  }
+  claim if result is some(found) { rules.has_all_of_number(text, start, found.number) }
 
   number = try number_at(text, start)
   Reference { kind: try kind_ending(text[..start]), number }

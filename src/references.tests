@@ -168,9 +168,7 @@ fn model_number(text: Str) -> Str? {
     if groups.all(
       group => not group.is_empty() and group.bytes.all(c => c.is_letter() or c.is_digit())
     ) {
-      is_half = text.bytes[end..].starts_with(" ")
-        and text[end..].trim_start_chars(" ").bytes is ['0'..='9', ..]
-      return if is_half or not text[..end].bytes.any(c => c.is_digit()) {
+      return if model_is_half(text[end..]) or not text[..end].bytes.any(c => c.is_digit()) {
         none
       } else {
         text[..end]
@@ -179,6 +177,20 @@ fn model_number(text: Str) -> Str? {
   }
 
   none
+}
+
+// Judges what follows a number.
+fn model_is_half(rest: Str) -> Bool {
+  lines = rest.split('\n').list()
+  parts = lines[0].split(' ').list()
+  if parts[0].bytes.any(c => c.is_letter() or c.is_digit()) { return true }
+  later = parts[1..].filter(part => not part.is_empty())
+  if parts[0] == "-" and later.is_empty() and lines.size > 1 {
+    return lines[1].trim().bytes is ['a'..='z' | 'A'..='Z' | '0'..='9', ..]
+  }
+
+  next = if later.first() is some(word) and word.bytes.all(c => c is 'A'..='Z') { 1 } else { 0 }
+  parts[0].is_empty() and later.get(next) is some(part) and part.bytes[0].is_digit()
 }
 
 // A reference in which any part may be replaced by something else.
@@ -190,7 +202,7 @@ fn near_reference() -> Text {
     ["number", "Number"],
     [" ", ":", ": ", " is ", " IS\n"],
     ["4", "a4", "is", "Kai"],
-    ["", "-", "/", "."],
+    ["", "-", "/", ".", ":", ",", "_", ").", "-\n", "\n", " CV ", " Cv ", " CV"],
     ["", "71", "B"],
   ]
   others: List<Text> = ["", " ", "\n\n", "s", "5", "-", ".", ":", ",", "\"", "'"]
