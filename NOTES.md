@@ -1,11 +1,8 @@
 # Notes
 
 ## Open questions
-- Should a comma, a dash or an underscore inside a number, as in `44,71`, make it no reference? Here it
-  ends the number, so the "Re:" line has 44. So does a line break before more digits.
-- Does "a reference never brings a question" take away one that the editor asks already? It doesn't
-  here. In "Ms. Vale has Claim Number 4471. She is upset." it still asks whether "Claim Number" is a
-  person, by rule 11, since nothing else in a letter may change.
+- Should stating someone's pronouns for the first time count as changing them? It does here, by rule 19. If
+  the account was typed first, each "she" in it is still a question, and has to be answered by itself.
 
 ## What must always hold
 1. Words inside a direct quotation never change.
@@ -86,9 +83,9 @@
 - Words keep their order, except that `"No," says Ms. Vale` becomes `"No," you say`.
 - Renaming someone rewrites their whole name in the account, with any title before it, outside
   quotations. So it does a short name that was said to be theirs, if the new name doesn't cover it.
-- A word goes on being read by the pronouns that everyone had when it was typed, until I change that word. So
-  stating pronouns for the first time answers no question either, and a "they" that meant nobody listed stays
-  as typed. case.json keeps the earlier pronouns for this. Which verbs are asked about follows the new ones.
+- A word goes on being read by the pronouns that everyone had when it was typed, until I change that word. So a
+  "they" that meant nobody listed stays as typed. case.json keeps the earlier pronouns for this. Which verbs
+  are asked about follows the new ones.
 - Removing someone leaves their words as typed. The three readers can't be removed, and no two people
   share a name.
 - A passage's list may have white space around its words. `nobody` beside a reader isn't a proper list.
@@ -118,8 +115,10 @@
   account and in what the reader gets, and no mark may cut its number.
 - Any white space with at most one line break separates the parts of a reference, and only a colon needs
   none beside it. A hyphenated word, such as "cross-claim", isn't the whole word "claim".
-- Several spaces or a tab before another digit make no reference, as one space does. Nor does a number that
-  runs on into a letter outside A to Z, or past a typesetter's hyphen such as the non-breaking one.
+- In the rules against half a number, several spaces or a tab count as one space, and a line break may have
+  spaces around it. A letter or a digit may be of any script, and a hyphen may be soft or non-breaking.
+- A reference takes away no question. In "Ms. Vale has Claim Number 4471. She is upset." the editor still
+  asks whether "Claim Number" is a person, by rule 11.
 - A draft is saved like any other letter, with the doubtful words as typed.
 - An @ after a letter or a digit is just an @, and so is @@.
 - Changes are also saved at Ctrl-C or a signal. If that fails, case.json is printed instead. If a

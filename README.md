@@ -49,9 +49,15 @@ constituent gets "Re: Claim number 4471". A number has letters from A to Z and a
 have a hyphen, slash or period between two of those. One in a quotation counts too.
 
 - Of several references, the first is used. The editor doesn't ask whose number it is.
-- A number can't have spaces. If a space and another digit follow, as in `123 45 6789`, that's no
-  reference, since half a number is worse than none. Nor is "claim number 4471 3 times".
-- A line break, a comma or other punctuation ends the number, so `44,71` gives 44.
+- Half a number is worse than none, so there's no reference if any of these follows the number. A later
+  reference is then used, if there is one.
+  - A space and a digit, as in `123 45 6789`.
+  - Anything with a letter or a digit before the next white space, as in `1:24-cv-01234` and `4,471`.
+  - A hyphen, one line break, and a letter or a digit.
+  - A space, a word all in capitals, a space and a digit, as in `24 CV 1234`.
+- That also loses some whole numbers: "4471 3 times", "4471—she says" and "4471 SSI 2026".
+- Any other white space ends the number, so half of one can still get through. `24 cv 1234`, `24 CV1234`,
+  `24 - 1234` and `24, 1234` all give 24, and so does a line break after 24 with no hyphen.
 - A reference in a passage counts only for that passage's readers, so the three letters can differ.
 
 ## Passages for some readers only
@@ -255,9 +261,10 @@ src/wording_rules.stet states what a letter has to say for each word.
 
 **The "Re:" line,** when a reference is found for a letter
 - The line before the greeting ends with "number" and a number that's exactly as typed in the account.
-- That number is whole: `20/117.b` is never cut to 20, and no space and digit follow it. But other
-  punctuation ends a number, and so does a space before a letter. So `1:24-cv-01234` gives 1, and
-  `24 CV 1234` gives 24.
+- That number is whole: `20/117.b` is never cut to 20, and no space and digit follow it. With the marks of
+  passages taken out, no letter or digit follows before the next white space, or straight after a `-` and a
+  line break. Nor do a space, a word in capitals, a space and a digit. Other kinds of space, hyphen and digit
+  are only tested, and after any other white space the number may go on unnoticed.
 - The reference is read from the words that this reader gets, and its number is whole there too. So it
   never comes from a passage that doesn't name them.
 

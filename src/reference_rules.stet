@@ -38,20 +38,31 @@ spec fn is_letter_or_digit(c: Char) -> Bool { unicode.is_letter(c) or c.is_digit
 
 // Whether these characters, straight after a number, may be more of it.
 pub spec fn may_be_more(rest: [Char]) -> Bool {
-  // As in "1:24-cv".
-  is_unspaced = any at in 0..rest.size {
+  is_unspaced(rest) or is_broken_at_hyphen(rest) or has_capitals_and_digit(rest)
+}
+
+// As in "1:24-cv".
+pub spec fn is_unspaced(rest: [Char]) -> Bool {
+  any at in 0..rest.size {
     is_letter_or_digit(rest[at]) and every before in 0..at { not rest[before].is_space() }
   }
+}
 
-  // As in "24 CV 1234".
-  has_capitals = any end in 2..rest.size - 1 {
-    rest[0] == ' '
-      and every at in 1..end { unicode.is_upper(rest[at]) and not rest[at].is_space() }
-      and rest[end] == ' '
-      and rest[end + 1].is_digit()
+pub spec fn is_broken_at_hyphen(rest: [Char]) -> Bool {
+  rest is ['-', '\n', next, ..] and is_letter_or_digit(next) and not next.is_space()
+}
+
+// As in "24 CV 1234".
+pub spec fn has_capitals_and_digit(rest: [Char]) -> Bool {
+  rest is [' ', first, ..] and is_capital(first) and is_capitals_then_digit(rest[2..])
+}
+
+spec fn is_capital(c: Char) -> Bool { unicode.is_upper(c) and not c.is_space() }
+
+pub spec fn is_capitals_then_digit(rest: [Char]) -> Bool {
+  any end in 0..rest.size - 1 {
+    rest[end] == ' ' and rest[end + 1].is_digit() and every at in 0..end { is_capital(rest[at]) }
   }
-
-  is_unspaced or has_capitals or (rest is ['-', '\n', next, ..] and is_letter_or_digit(next))
 }
 
 // Whether the text has this number at `start`, with nothing after it that may be more of it.

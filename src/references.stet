@@ -99,10 +99,11 @@ fn reference_at(text: Str, start: Size) -> Reference? {
   claim if result is some(found) { rules.has_all_of_number(text, start, found.number) }
 
   number = try number_at(text, start)
-  Reference { kind: try kind_ending(text[..start]), number }
+  kind = try kind_ending(text[..start])
+  if runs_on(text[start + number.size..]) { none } else { Reference { kind, number } }
 }
 
-// Returns the number that begins at this offset, unless that may be only part of one.
+// Returns the number that begins at this offset, unless a space and a digit follow it.
 fn number_at(text: Str, start: Size) -> Str? {
   claim if result is some(number) { rules.has_whole_number(text.bytes, start, number.bytes) }
 
@@ -110,7 +111,7 @@ fn number_at(text: Str, start: Size) -> Str? {
   var end = start
   while is_in_number(text, end) { end += 1 }
   number = text[start..end]
-  if has_digit(number) and not runs_on(text[end..]) { number } else { none }
+  if has_digit(number) and not is_digit_next(text[end..]) { number } else { none }
 }
 
 fn has_digit(text: Str) -> Bool { text.bytes.any(c => c.is_digit()) }
@@ -127,13 +128,85 @@ fn is_in_number(text: Str, at: Int) -> Bool {
   }
 }
 
-// Whether the text after a number may be more of it, as in "123 45" and "12-É4".
+// Whether the text after a number may be more of it.
 fn runs_on(rest: Str) -> Bool {
-  next = chars.after(rest, 0)
-  is_digit_next(rest)
-    or chars.is_in_word(next)
-    or ((is_hyphen(next) or next is '/' | '.')
-      and chars.is_in_word(chars.after(rest, next.utf8_size())))
+  claim if rules.may_be_more(rest.char_list()) { result }
+
+  is_unspaced(rest) or is_broken_at_hyphen(rest) or has_capitals_and_digit(rest)
+}
+
+// Whether a letter or a digit comes before the next white space, as in "1:24-cv" and "4,471".
+fn is_unspaced(rest: Str) -> Bool {
+  claim if rules.is_unspaced(rest.char_list()) { result }
+
+  for c in rest.chars {
+    invariant if rules.is_unspaced(rest.char_list()) { rules.is_unspaced(_rest.char_list()) }
+
+    if could_be_in_number(c) { return true }
+    if c.is_space() { break }
+  }
+
+  false
+}
+
+// The soft hyphen counts here, since the end of a line is where it shows.
+fn is_broken_at_hyphen(rest: Str) -> Bool {
+  claim if rules.is_broken_at_hyphen(rest.char_list()) { result }
+
+  var has_hyphen = false, breaks = 0
+  for c in rest.chars {
+    invariant if rules.is_broken_at_hyphen(rest.char_list()) {
+      breaks <= 1
+        and (has_hyphen or breaks == 0)
+        and breaks >= 0
+        and _rest.char_list() == rest.char_list()[if has_hyphen { 1 + breaks } else { 0 }..]
+    }
+
+    if not has_hyphen {
+      if not is_hyphen(c) and c != '\u{ad}' { break }
+      has_hyphen = true
+    } else if c == '\n' {
+      breaks += 1
+    } else if not c.is_space() {
+      return breaks == 1 and could_be_in_number(c)
+    }
+  }
+
+  false
+}
+
+// As in "24 CV 1234".
+fn has_capitals_and_digit(rest: Str) -> Bool {
+  claim if rules.has_capitals_and_digit(rest.char_list()) { result }
+
+  var has_word = false, is_past_word = false
+  for c in rest.chars {
+    invariant if rules.has_capitals_and_digit(rest.char_list()) {
+      if is_past_word {
+        _rest.char_list() is [next, ..] and next.is_digit()
+      } else if has_word {
+        rules.is_capitals_then_digit(_rest.char_list())
+      } else {
+        _rest == rest or _rest.char_list() == rest.char_list()[1..]
+      }
+    }
+
+    if c == '\n' { break }
+    if c.is_space() {
+      is_past_word = has_word
+    } else if is_past_word or not unicode.is_upper(c) {
+      return is_past_word and c.is_digit()
+    } else {
+      has_word = true
+    }
+  }
+
+  false
+}
+
+// A letter, an accent or a digit, of any script.
+fn could_be_in_number(c: Char) -> Bool {
+  chars.is_in_word(c) or unicode.category(c).label.starts_with("N")
 }
 
 // Whether a digit comes next in this line, past any spaces.

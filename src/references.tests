@@ -66,13 +66,28 @@ test "a number may begin with is" {
 
 test "a hyphen, slash or period belongs to a number only between letters or digits" {
   rest =
-    each("", ".", "-", "/", ". 3 came", "--5", "./5", ", 5", ")", "'s", "—so", " b", "\n3 came")
+    each("", ".", "-", "/", ". 3 came", "-- 5", "./ 5", ", 5", ")", "'", "— so", " b", "\n3 came")
   expect all_in("claim number A.1-b/2{rest}") == "claim A.1-b/2"
 }
 
 test "half a number is no reference" {
   rest = each(" 45 6789", "  45", "\u{a0}45", "\t45", "é5", "e\u{301}", "-É5", "\u{2011}45")
   expect all_in("claim number {each("123", "1-A")}{rest}") == ""
+}
+
+test "nor is one with a letter or a digit before the next white space" {
+  rest = each("--5", "./5", "'s", "—so", ")(b", ".\"É", "\u{200b}5", ":٣", "½")
+  expect all_in("claim number A.1-b/2{rest}") == ""
+}
+
+test "nor is one that a hyphen carries to the next line, or that capitals and a digit follow" {
+  rest = each("-\nB", "- \n  2", "\u{ad}\n2", "\u{2010}\né", " A 2", "  CV\u{a0}2", " ÉT 2")
+  expect all_in("claim number 24{rest}") == ""
+}
+
+test "but a blank line, a small letter or punctuation ends it there" {
+  rest = each("-\n\n2", "-\n(2)", " -\n2", " Cv 2", " CV. 2", " CV\n2", "\nCV 2", " CV B", ", CV 2")
+  expect all_in("claim number 24{rest}") == "claim 24"
 }
 
 expect all_in("case number 1 2, file number 88-A, claim number 4471") == "file 88-A, claim 4471"
@@ -119,11 +134,21 @@ test "leaving out a passage makes up no reference" {
   expect firsts(text) == ["", "", ""]
 }
 
+test "the letters of a mark are no part of a number" {
+  text = each(
+    "[[agency: Claim number 4471.]][[nobody: Is it?]]",
+    "[[agency: Claim number 4471.[[nobody: Is it?]]]]",
+  )
+  expect firsts(text) == ["", "claim 4471", ""]
+}
+
 test "no mark leaves half a number, or joins two" {
   text = each(
     "Claim number 44[[agency:71]].",
     "Claim number 44-[[agency:71]].",
     "Claim number 44[[nobody:x]]71.",
+    "Claim number 44:[[agency:71]].",
+    "Claim number 24 [[agency: CV 1234]].",
     "Claim number 123 [[agency: 45 6789]].",
     "[[agency: Claim number 123]] 45 6789.",
     "[[agency: Claim number 44.]]Call me.",
