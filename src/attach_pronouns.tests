@@ -391,7 +391,7 @@ const done_to_her: List<Text> = [
 
 const hers: List<Text> = [
   "rent", "new lease", "sick son", "very old car", "angry letter", "cold flat", "pending claim",
-  "past due bill", "back pay", "home address", "signed form", "hours",
+  "past due bill", "back pay", "home address", "signed form", "hours", "next appointment",
 ]
 
 fn Case.tells_anyone(self, words: Str) -> Bool {

@@ -99,7 +99,7 @@ pub fn may_own_nothing(sentence: [Word], at: Size) -> Bool {
 
 fn is_describing(key: Str) -> Bool {
   describing_words.has(key)
-    or lexicon.other_prepositions.has(key)
+    or (lexicon.other_prepositions.has(key) and key != "next")
     or lexicon.rare_subordinators.has(key)
     or lexicon.adverbs_in_s.has(key)
     or (key.size > 4

@@ -20,6 +20,7 @@ test "her as an object" {
       "I sent her a form.",
       "I told her that I can't.",
       "I called her last week.",
+      "I will see her next week.",
       "Let her know.",
       "The letter to her was late.",
       "I told her she won.",
