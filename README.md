@@ -93,6 +93,7 @@ child, an official or a job, as in "Ms. Vale cares for her grandma. She has deme
 after a word for a group or an organization too, such as "the police" or "the IRS".
 - The words come from lists, and one that's missing from them can still give "you", with no question.
 - A word that's as often a verb, such as "cook" or "bank", counts only after "the", "her" or the like.
+  One such as "minor" or "two-year-old" also needs to have no noun after it.
 - A thing brings no question, and nor does "the police report" or "her bank account". Those things come from
   a list too, so it does ask after "the hospital elevator".
 - "Grandma" can only be "she", so "Sam Reed cares for their grandma. They are ill" gives "You are ill".

@@ -1,5 +1,6 @@
 // Everyday words for people and groups, beyond those in lexicon.stet. They say nothing about how a
 // sentence is put together, and serve only to put a later pronoun in doubt.
+import ./lexicon
 import ./roles { Stranger }
 import ./syntax { key_at }
 import ./verbs { word_set }
@@ -27,13 +28,13 @@ const anyone = word_set("""
   councilor counsellor courier custodian deacon dealer defendant defender designer detective
   developer dietitian dispatcher doorkeeper doula editor educator eldest emt evaluator ex executor
   exterminator farmer fiance fiance\u{301} fiance\u{301}e fiancee fiancé fiancée firefighter
-  flatmate gardener godparent governor grandbaby grandkid grocer groundskeeper hairdresser
+  flatmate gardener godparent governor gp grandbaby grandkid grocer groundskeeper hairdresser
   headmaster headteacher healer homeowner housekeeper imam immigrant infant inmate installer
   instructor interpreter interviewer intruder investigator janitor juror kindergartener
   kindergartner laborer labourer landscaper lawmaker leader leaseholder lecturer legislator lender
   liaison librarian lieutenant locksmith lover magistrate maid mayor mechanic mediator medic
   merchant midwife monk mover nanny navigator newborn notary ob-gyn obgyn operator organizer orphan
-  painter paralegal paramedic paraprofessional passenger pastor payee pensioner petitioner
+  painter paralegal paramedic paraprofessional passenger pastor payee pcp pensioner petitioner
   phlebotomist photographer plaintiff planner plumber practitioner preacher preparer preschooler
   president preteen priest prisoner professor programmer prosecutor rabbi ranger realtor recipient
   recruiter refugee registrar regulator repairer reporter researcher retiree reverend reviewer
@@ -44,12 +45,12 @@ const anyone = word_set("""
   """)
 
 const groups = word_set("""
-  academy administration agency army association authority bakery bureau business charity clinic
-  co-op college committee company congregation congress consulate cooperative corporation council
-  county courthouse daycare dealership department district embassy enforcement facility factory
-  faculty feds firm folks foundation government headquarters helpline hospice hospital hotel hotline
-  household institution insurer irs jury kindergarten lab laboratory legislature library management
-  medicaid medicare military ministry mosque motel municipality navy non-profit nonprofit
+  academy administration agency army association authority bakery brigade bureau business charity
+  clinic co-op college committee company congregation congress consulate cooperative corporation
+  council county courthouse daycare dealership department district embassy enforcement facility
+  factory faculty feds firm folks foundation government headquarters helpline hospice hospital hotel
+  hotline household institution insurer irs jury kindergarten lab laboratory legislature library
+  management medicaid medicare military ministry mosque motel municipality navy non-profit nonprofit
   organisation organization pantry parish parliament personnel pharmacy police precinct preschool
   prison restaurant senate society supermarket synagogue township tribe tribunal university utility
   """)
@@ -62,17 +63,19 @@ const initials = word_set("""
 // The next two lists are as often verbs, or describe a thing, so they count only after "the" or the
 // like.
 const doubtful_people = word_set("""
-  adult apprentice author broker butcher candidate captain carrier chauffeur chief cleaner coach
-  cook counsel dean doc driver elder engineer executive guard guy host juvenile kid kin lifeguard
-  marshal minister minor orderly pilot porter principal provider referee rep senior server super
-  suspect tailor tech tutor twin vet youth
+  apprentice author broker butcher candidate captain carrier chauffeur chief coach cook counsel dean
+  doc driver engineer guard guy host kid kin lifeguard marshal minister pilot porter principal
+  provider referee rep server super suspect tailor tech tutor vet
   """)
 
 const doubtful_groups = word_set("""
   bank board branch cafe center centre church city club commission community couple court crew
-  division garage group gym institute jail office panel program school service shelter shop state
-  station store team town union village
+  division garage group gym institute jail office panel program school shelter shop state station
+  store team town union village
   """)
+
+// These also need to have no noun after them, since "a minor leak" is a thing.
+const describers = word_set("adult elder executive juvenile minor orderly senior twin youth")
 
 // A word for a person or a group only describes one of these, as in "the police report".
 const things = word_set("""
@@ -101,14 +104,32 @@ pub fn stranger_at(sentence: [Word], at: Size, is_noun: Bool) -> Stranger? {
   noun = key[(key.bytes.find_last_where(c => c is '-' | ' ') else -1) + 1..].trim_prefix("step")
   if women.has(noun) { return :woman }
   if men.has(noun) { return :man }
-  if anyone.has(noun) or (is_noun and doubtful_people.has(noun)) { return :anyone }
+  if anyone.has(noun) or (is_noun and is_doubtful_person(sentence, at, noun)) { return :anyone }
   is_group = are_people(noun) or groups.has(noun) or (is_noun and doubtful_groups.has(noun))
   if is_group { :group } else { none }
+}
+
+fn is_doubtful_person(sentence: [Word], at: Size, noun: Str) -> Bool {
+  (before, after) = (key_at(sentence, at - 1), key_at(sentence, at + 1))
+  if describers.has(noun) or sentence[at].key.ends_with("-old") {
+    next = syntax.next(sentence, at)
+    return not syntax.could_start_noun(sentence, next)
+      or syntax.is_verb_at(sentence, next)
+      or lexicon.dates.has(after)
+  }
+
+  match noun {
+    "chair" | "head" => after == "of"
+    "one" => before is "little" | "loved"
+    "cleaner" => before != "vacuum"
+    else => doubtful_people.has(noun)
+  }
 }
 
 fn is_two_word_group(first: Str, second: Str) -> Bool {
   (first, second) is ("care" | "funeral" | "group" | "nursing", "home")
     | ("front" | "help", "desk")
+    | ("customer" | "postal" | "revenue", "service")
     | ("animal", "control")
     | ("city", "hall")
     | ("emergency", "room")

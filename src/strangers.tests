@@ -55,14 +55,14 @@ const some_people = """
   ombudsman councilmember police_chief principal surgeon plumber mechanic cashier driver cook
   coach tutor professor babysitter nanny pastor rabbi janitor super paramedic firefighter realtor
   banker bank_teller paralegal interpreter engineer cleaner security_guard hairdresser carpenter
-  exterminator dentist social_worker vet
+  exterminator dentist social_worker vet GP two-year-old little_one minor head_of_the_school
   """
 
 const some_groups = """
   police bank IRS DMV VA hospital clinic pharmacy gas_company utility insurer school
   school_district college court city county city_council board committee union church shelter
   charity nursing_home food_bank post_office department housing_authority government army team
-  crew couple jury store grandchildren policemen townspeople plumbers
+  crew couple jury store grandchildren policemen townspeople plumbers fire_brigade postal_service
   """
 
 test "a pronoun that may be someone else's is never you, wherever they came in" {
@@ -103,6 +103,11 @@ test "a thing brings no question, even if it's named after a person or a group" 
     "driver's license",
     "toddler bed",
     "principal balance",
+    "minor leak",
+    "ten-year-old stove",
+    "vacuum cleaner",
+    "phone service",
+    "chair",
   )
   sample =
     case_of("Sam Reed asked about the {thing}. Then {pronoun} left.", [], reeds_people(pronoun))
