@@ -301,9 +301,9 @@ src/wording_rules.stet states what a letter has to say for each word.
 - A save writes the case first, and only ever replaces a reader's file with that reader's letter. If it
   succeeds, it has written all three. No other code writes files, apart from making and locking the
   folder. The files' names, and the copies of edited letters, are only tested.
-- Before a save replaces case.json, it has read that file, and has made a copy of what it found, byte for byte,
-  unless that's what the window has on record. A save that writes the file puts it on record. That opening a
-  case does too is only tested, and so is the message.
+- A save replaces case.json only if, at its last look, that file is what the window has on record or has been
+  copied byte for byte. A save that writes the file puts it on record. That opening a case does too is only
+  tested. So are the message, and that no needless copy is made.
 
 **Switching readers**
 - Switching to another reader and back gives the same retold text, and changes nothing else in the
@@ -333,7 +333,7 @@ src/wording_rules.stet states what a letter has to say for each word.
 test/run.stet pastes over a hundred pages into the built program and compares the saved letters.
 
 ## What's checked as it runs
-That a case's answers and earlier pronouns are all its own people's is checked when it's read, and at each change. That
-a verb is given to a name or a pronoun is checked each time one is attached. That a gap left by a mark
-is only white space is checked each time one is made. Before Ctrl-R adds a `]]`, it checks that every word
-and quotation would still read the same.
+That a case's answers and earlier pronouns are all its own people's is checked when it's read, and at each
+change. That a verb is given to a name or a pronoun is checked each time one is attached. That a gap left by
+a mark is only white space is checked each time one is made. Before Ctrl-R adds a `]]`, it checks that every
+word and quotation would still read the same.
