@@ -210,3 +210,77 @@ test "removing someone whose pronouns had changed leaves the other changes in fo
   expect sample.reopened().told(:agency).starts_with("Sam Jones called. He left.")
   expect samples.doubts(sample).map(word => word.text) == ["she"]
 }
+
+// Sam Reed has the first of these pronouns while the text is typed, and then each of the others.
+fn restated(text: Str, history: [Str]) -> Case {
+  var sample = case_of(text, [], reeds_people(history[0]))
+  for pronouns in history[1..] { sample.give_pronouns(vale, pronouns) }
+  if each(false, true) { sample.reopened() } else { sample }
+}
+
+// The word that's asked about, which has to be the one question of all three letters.
+fn Case.only_question(self) -> Word {
+  for reader in Reader.all {
+    expect letter.write(self, reader).starts_with("DRAFT: 1 question to answer\n")
+  }
+
+  word = samples.doubts(self)[0]
+  expect word.role is :in_doubt(Question { topic: :who, .. })
+  word
+}
+
+test "first pronouns apply to what's already typed" {
+  text = "Sam Reed has no heat. They are cold."
+  sample = restated(text, ["name", "they"])
+  expect samples.doubts(sample).is_empty()
+  expect sample.told(:constituent) == "You have no heat. You are cold."
+  expect sample.told(:agency) == text and sample.told(:legislator) == text
+}
+
+test "first pronouns leave a question that they don't settle, and can bring one" {
+  (text, pronouns, asked) = each(
+    ("Sam Reed met Senator Ortiz and she left.", "she", "she"),
+    ("Sam Reed sent the forms. They got lost.", "they", "They"),
+  )
+  expect restated(text, ["name", pronouns]).only_question().text == asked
+}
+
+test "an answer outlasts first pronouns" {
+  var sample = case_of("Sam Reed has no heat. She is cold.", [:as_typed], reeds_people("name"))
+  sample.give_pronouns(vale, "she")
+  if each(false, true) { sample = sample.reopened() }
+  expect samples.doubts(sample).is_empty()
+  expect sample.told(:constituent) == "You have no heat. She is cold."
+}
+
+test "so does an answer about a name that's spelled like one of them" {
+  name = each("Em", "Em Baker")
+  var sample = case_of(
+    "Sam Reed rents from {name}. Mr. Lee likes {name}, and he stays.",
+    [:about_name(name.lower_ascii(), true), :person(lee)],
+    reeds_people("name"),
+  )
+  sample.give_pronouns(vale, "ey/em/eir/eirs/emself")
+  expect samples.doubts(sample).is_empty()
+  expect sample.told(:constituent)
+    == "You rent from {name}. Mr. Lee likes {name}, and Mr. Lee stays."
+}
+
+test "pronouns that replace stated ones aren't the first, even after those were cleared" {
+  text = "Sam Reed called Mr. Lee. She said he would come."
+  sample = restated(text, each(["name", "she", "he"], ["she", "name", "he"]))
+  expect samples.doubts(sample).is_empty()
+  expect sample.told(:constituent) == "You called Mr. Lee. You said he would come."
+  expect sample.told(:agency) == "Sam Reed called Mr. Lee. Sam Reed said Mr. Lee would come."
+}
+
+test "a case that was saved when first pronouns counted as a change opens with its answers" {
+  account = `{"text":"Sam Reed has no heat. She is cold. She is ill.",`
+    + `"marks":[{"start":35,"end":38,"answer":"as_typed"}],"unlisted_names":{},"restatements":`
+    + `[{"person":0,"earlier":[],"words":[{"start":22,"end":25},{"start":35,"end":38}]}]}`
+  sample = json.decode_strict<Case>(
+    "\{\"people\":{json.encode(reeds_people("she"))},\"account\":{account},\"signature\":\"\"\}"
+  )
+  expect samples.doubts(sample).is_empty()
+  expect sample.told(:constituent) == "You have no heat. You are cold. She is ill."
+}

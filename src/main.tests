@@ -347,3 +347,22 @@ test "a sync during a save is kept, unless it comes between the last look and th
     expect operation > 10 and lost.all(each => each >= operation - 5)
   })
 }
+
+test "notes can be pasted first, and the people filled in afterward" with scenarios {
+  text = "Ms. Vale has no heat. She called twice, and her son is ill."
+  retold = "You have no heat. You called twice, and your son is ill."
+  scenarios.run(main, autostart: false, () => {
+    var program = start()
+    press(program, driver.escape, "fix word")
+    press(program, "\x1b[200~{text}\x1b[201~", "not saved")
+    press(program, "{ctrl('p')}\r{ctrl('u')}Ms. Vale\rshe\r", "Ms. Vale (she/her)")
+    for _ in 0..2 {
+      press(program, ctrl('s'), "Saved three letters.")
+      program.type_text(ctrl('q'))
+      expect program.wait_for_exit(5s) == 0
+      expect holds("constituent.txt", "\n{retold}\n")
+      expect holds("agency.txt", "\n{text}\n") and holds("legislator.txt", "\n{text}\n")
+      program = start()
+    }
+  })
+}
