@@ -100,6 +100,11 @@ pub fn Account.mark(edit self, mark: Mark) {
 
 // The people as they were before this restatement, and all those after it.
 pub fn Account.people_before(self, number: Size, now: [Person]) -> List<Person> {
+  // No word is read as though someone had no pronouns, once they have some.
+  claim result.size == now.size and every id, person in result {
+    if person.pronouns.is_empty() { now[id].pronouns.is_empty() }
+  }
+
   var then = copy now
   for restatement in reverse @restatements[number..] {
     then[restatement.person].pronouns = restatement.earlier

@@ -284,3 +284,82 @@ test "a case that was saved when first pronouns counted as a change opens with i
   expect samples.doubts(sample).is_empty()
   expect sample.told(:constituent) == "You have no heat. You are cold. She is ill."
 }
+
+type Event = write(at_start: Bool) | answer | form(PersonId, List<Pronouns>, is_renamed: Bool)
+
+fn some_or_no_pronouns() -> List<Pronouns> {
+  if Sim.below(3) == 0 { [] } else { person("Jo", sim.one_of(some_pronouns)).pronouns }
+}
+
+fn some_event() -> Event {
+  match Sim.below(6) {
+    0 => :write(Sim.below(2) == 0)
+    1 => :answer
+    else => :form(Sim.below(4), some_or_no_pronouns(), Sim.below(3) == 0)
+  }
+}
+
+// The pronouns that someone has now, or else the next that they're given.
+fn Case.next_pronouns(self, id: PersonId, coming: [Event]) -> List<Pronouns> {
+  var next = copy @people[id].pronouns
+  for event in coming {
+    if event is :form(who, given, _) and who == id and next.is_empty() { next = given }
+  }
+
+  next
+}
+
+// Whether every word that may name this person is their whole name.
+fn Case.has_only_whole_names(self, id: PersonId) -> Bool {
+  words.split(@account, @people).all(word => word.kind is :name or not word.named.has(id))
+}
+
+// `early` is the same case, but has each person's next pronouns whenever `late` has none for them.
+fn compare_with_pronouns_stated_early(events: [Event]) {
+  listed = ["Sam Reed", "Acme Homes", "Senator Ortiz", "Mr. Lee"].map(name => Person {
+    name,
+    pronouns: some_or_no_pronouns(),
+  })
+
+  var late = case_of(some_sentence() + some_sentence() + some_sentence(), [], listed)
+  var early = copy late
+  for id in 0..listed.size { early.people[id].pronouns = late.next_pronouns(id, events) }
+
+  for step, event in events {
+    match event {
+      :write(at_start) => {
+        (at, text) = (if at_start { 0 } else { late.account.text.size }, some_sentence())
+        late.account.replace(at, at, text)
+        early.account.replace(at, at, text)
+      }
+      :answer => if late.some_answer() is some(mark) {
+        late.account.mark(mark)
+        early.account.mark(mark)
+      }
+      :form(id, pronouns, is_renamed) => {
+        // A name that a renaming leaves in the text settles its pronouns, as README.md says.
+        can_rename = late.has_only_whole_names(id) and early.has_only_whole_names(id)
+        name = if is_renamed and can_rename { "Jo Hill{step}" } else { late.people[id].name }
+        late.update_person(id, Person { name, pronouns })
+        early.update_person(id, Person {
+          name,
+          pronouns: late.next_pronouns(id, events[step + 1..]),
+        })
+      }
+    }
+  }
+
+  late = late.reopened()
+  expect late.meanings() == early.meanings()
+  for reader in Reader.all {
+    expect letter.write(late, reader) == letter.write(early, reader)
+  }
+}
+
+test "it makes no difference whether pronouns were left blank until after the typing" (
+  sizes: [u8; 8],
+) {
+  for size in sizes {
+    compare_with_pronouns_stated_early(List.filled_by(size % 6 + 4, _ => some_event()))
+  }
+}
