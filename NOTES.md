@@ -1,8 +1,7 @@
 # Notes
 
 ## Open questions
-- Should stating someone's pronouns for the first time count as changing them? It does here, by rule 19. If
-  the account was typed first, each "she" in it is still a question, and has to be answered by itself.
+None.
 
 ## What must always hold
 1. Words inside a direct quotation never change.
@@ -34,7 +33,9 @@
 16. The number in a "Re:" line is whole, and exactly as typed in the account.
 17. A reference changes nothing in a letter but its "Re:" line, and never brings a question or a draft.
 18. A saved case that my window hasn't read is never replaced without a copy. README.md has the one limit.
-19. Changing someone's pronouns never changes who a word means, and never answers who it is for me.
+19. Changing pronouns that I've stated never gives a word to someone else, and never answers who it is for me.
+20. I get the same letters and questions whether I state someone's first pronouns before I type or after.
+    README.md has the limit.
 
 ## Other rules
 - A quotation is text in double, single or angled marks, or a line that begins with `>`, after any
@@ -83,9 +84,11 @@
 - Words keep their order, except that `"No," says Ms. Vale` becomes `"No," you say`.
 - Renaming someone rewrites their whole name in the account, with any title before it, outside
   quotations. So it does a short name that was said to be theirs, if the new name doesn't cover it.
-- A word goes on being read by the pronouns that everyone had when it was typed, until I change that word. So a
-  "they" that meant nobody listed stays as typed. case.json keeps the earlier pronouns for this. Which verbs
-  are asked about follows the new ones.
+- A word goes on being read by the pronouns that everyone had when it was typed, until I change that word.
+  case.json keeps the earlier pronouns for this. Which verbs are asked about follows the new ones.
+- What I type while someone's pronouns are cleared is read by the next that I give them. A new case's agency
+  already has "it", so giving it others is a change.
+- A name that I've said is a person, such as "Em", stays one even if someone states it as a pronoun.
 - Removing someone leaves their words as typed. The three readers can't be removed, and no two people
   share a name.
 - A passage's list may have white space around its words. `nobody` beside a reader isn't a proper list.

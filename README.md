@@ -35,9 +35,17 @@ A new case opens on its list of people. To try it:
 In the account, each person's name, pronouns and verbs are underlined in one color. In the letter,
 the words that changed are green. Pronouns can be she, he, they, it, xe or ze, a mix such as
 `she/they`, or any five forms, such as `ey/em/eir/eirs/emself`. Someone with none goes by name, and
-can force a name on others in the same sentence. If you change someone's pronouns, the letters use the new
-ones, but each word that's already typed goes on meaning whom it did, and an open question about who it is
-stays open. So state pronouns before you type.
+can force a name on others in the same sentence.
+
+You can type first and fill in the people afterward. What you typed while someone had no pronouns is read as
+though they'd already had the ones that you next give them, and your answers stay. The limit is that two edits
+settle a person's pronouns as they're read just then, which someone else's first pronouns won't undo. One is
+removing that person. The other is changing both their name and their pronouns in one form, while a quotation
+or a short name has the old name.
+
+If you change pronouns that you've stated, the letters use the new ones, but each word that's already typed
+goes on meaning whom it did, and an open question about who it is stays open. Clearing them first makes no
+difference.
 
 The editor reads English by rules of thumb and a table of irregular verbs, so read a letter before
 you send it. NOTES.md has the smaller rules.
@@ -325,7 +333,7 @@ src/wording_rules.stet states what a letter has to say for each word.
 - Looking up each form in a set of pronouns, which the claims and the code share.
 - Which capitals and which kind of apostrophe a new word gets, and the greeting and the signature.
 - Renaming or removing someone, and changing their pronouns. Drawn accounts are compared, word by word, with
-  the same case before its pronouns were changed.
+  the same case before its pronouns were changed, and with one whose first pronouns were stated before typing.
 - The screen, including its DRAFT line and what it dims, and the keys, including what Ctrl-R writes.
 - That saving loses nothing, which is tried with power cuts, a full disk and two copies at once. A save
   that's cut short can leave an earlier letter in a file, and opening the case reports that.

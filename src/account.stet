@@ -48,7 +48,8 @@ pub data Place { start: Size, end: Size } where start < end
 pub Place is Json
 
 // A change of someone's pronouns. `words` were typed before it, and after any earlier change that
-// mattered to them. They're still read by the pronouns that everyone had then.
+// mattered to them. They're still read by the pronouns that everyone had then. Giving pronouns to
+// someone with none is no change, though an older case.json may list it as one.
 pub data Restatement { person: PersonId, earlier: List<Pronouns>, words: List<Place> }
 pub Restatement is Json
 
@@ -98,7 +99,8 @@ pub fn Account.mark(edit self, mark: Mark) {
   @marks.push(mark)
 }
 
-// The people as they were before this restatement, and all those after it.
+// The people as they were before this restatement, and all those after it. Anyone who had no
+// pronouns then has the next that they were given.
 pub fn Account.people_before(self, number: Size, now: [Person]) -> List<Person> {
   // No word is read as though someone had no pronouns, once they have some.
   claim result.size == now.size and every id, person in result {
@@ -107,7 +109,9 @@ pub fn Account.people_before(self, number: Size, now: [Person]) -> List<Person> 
 
   var then = copy now
   for restatement in reverse @restatements[number..] {
-    then[restatement.person].pronouns = restatement.earlier
+    if not restatement.earlier.is_empty() {
+      then[restatement.person].pronouns = restatement.earlier
+    }
   }
 
   then

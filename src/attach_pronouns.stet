@@ -52,6 +52,8 @@ pub fn Contexts.attach(
 
   for at in 0..sentence.size {
     if sentence[at].kind is :plain
+        and (sentence[at].answer is not none
+          or unlisted_names.is_person(sentence[at], unlisted) != true)
         and @pronoun_role(sentence, at, sentence[at].people_then(everyone)) is some(role) {
       sentence[at].role = role
     }

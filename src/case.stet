@@ -95,9 +95,11 @@ pub fn Case.update_person(edit self, id: PersonId, take person: Person) {
 
   is_renamed = person.name != @people[id].name
   if person.pronouns != @people[id].pronouns {
-    // A quotation keeps the old name, and so will no longer show who "she" is.
-    if is_renamed { @pin_pronouns(id) }
-    @restate(id, person.pronouns)
+    if is_renamed and @may_keep_old_name(id) { @pin_pronouns(id) }
+
+    // Someone with no pronouns is taken to have had the new ones all along.
+    if not @people[id].pronouns.is_empty() { @restate(id, person.pronouns) }
+    @people[id].pronouns = person.pronouns
   }
 
   if is_renamed { @rename(id, person.name) }
@@ -108,12 +110,14 @@ pub fn Case.update_person(edit self, id: PersonId, take person: Person) {
 // on being read by the old ones.
 fn Case.restate(edit self, id: PersonId, pronouns: [Pronouns]) {
   (before, after) = (@people[id], Person { ..@people[id], pronouns: copy pronouns })
-  are_names_affected = before.goes_by("it") != after.goes_by("it")
+
+  // "It" has a say in names. Cleared pronouns give way to the next ones, which could be any words.
+  are_all_affected = before.goes_by("it") != after.goes_by("it") or pronouns.is_empty()
   either = @people + [after]
   affected = words.split(@account, @people)
     .filter(
       word => word.earlier_people is none
-        and (are_names_affected or not pronoun_forms.spelled(word.key, either).is_empty())
+        and (are_all_affected or not pronoun_forms.spelled(word.key, either).is_empty())
     )
     .map(word => Place { start: word.start, end: word.end() })
   if not affected.is_empty() or not @account.restatements.is_empty() {
@@ -123,8 +127,15 @@ fn Case.restate(edit self, id: PersonId, pronouns: [Pronouns]) {
       words: affected,
     })
   }
+}
 
-  @people[id] = after
+// A quotation outlasts a renaming, and so may a short name or one that was said to be another's.
+// Such a word will no longer show who "she" is.
+fn Case.may_keep_old_name(self, id: PersonId) -> Bool {
+  words.split(@account, @people).any(
+    word => word.named.has(id)
+      and (word.kind is not :name or (word.answer is some(answer) and answer.who() != id))
+  )
 }
 
 // Without this, a "she" whose person is no longer named would pass to the next nearest woman.
@@ -132,6 +143,7 @@ fn Case.pin_pronouns(edit self, id: PersonId) {
   sentences = @read().sentences
   for sentence in sentences {
     for word in sentence {
+      if word.answer is not none { continue }
       if not word.is_name() and word.role is :mention(mention) and mention.person == id {
         @account.mark(word.marked(:person_as(id, mention.form)))
       } else if word.kind is :plain and word.named == [id] {

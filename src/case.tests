@@ -162,7 +162,11 @@ test "after any changes of pronouns, words mean what they did, and answers do wh
   var unchanged = case_of(List.filled_by(size % 4 + 1, _ => some_sentence()).join(""), [], listed)
   var sample = copy unchanged
   for change in changes {
-    sample.give_pronouns(change % listed.size, sim.one_of(some_pronouns))
+    id = change % listed.size
+    sample.give_pronouns(id, sim.one_of(some_pronouns))
+
+    // Someone's first pronouns are no change.
+    if unchanged.people[id].pronouns.is_empty() { unchanged.people[id] = sample.people[id] }
     sample = sample.reopened()
     expect sample.meanings() == unchanged.meanings()
     if unchanged.some_answer() is some(mark) {
@@ -264,6 +268,14 @@ test "so does an answer about a name that's spelled like one of them" {
   expect samples.doubts(sample).is_empty()
   expect sample.told(:constituent)
     == "You rent from {name}. Mr. Lee likes {name}, and Mr. Lee stays."
+}
+
+test "an answered her follows the words after it, though first pronouns came with a new name" {
+  text = `I heard "Sam Reed called." I thanked her.`
+  var sample = case_of(text, [:person(vale)], reeds_people("name"))
+  sample.update_person(vale, person("Sam Hill", "she"))
+  sample.account.replace(text.size - 1, text.size - 1, " son")
+  expect sample.told(:constituent).ends_with("I thanked your son.")
 }
 
 test "pronouns that replace stated ones aren't the first, even after those were cleared" {

@@ -14,7 +14,7 @@ import ./words { Word }
 pub fn find(sentence: [Word], account: Account, everyone: [Person]) -> List<UnlistedName> {
   var found = List<UnlistedName>(), start: Size = 0
   for end in 0..=sentence.size {
-    if end < sentence.size and could_be_in_name(sentence, end, everyone) { continue }
+    if end < sentence.size and could_be_in_name(sentence, end, account, everyone) { continue }
     if start < end and name_in(sentence, start, end, account) is some(name) { found.push(name) }
     start = end + 1
   }
@@ -22,7 +22,7 @@ pub fn find(sentence: [Word], account: Account, everyone: [Person]) -> List<Unli
   found
 }
 
-fn could_be_in_name(sentence: [Word], at: Size, everyone: [Person]) -> Bool {
+fn could_be_in_name(sentence: [Word], at: Size, account: Account, everyone: [Person]) -> Bool {
   word = sentence[at]
 
   // Part of a listed name can be, once the writer has said that it's somebody else.
@@ -33,8 +33,19 @@ fn could_be_in_name(sentence: [Word], at: Size, everyone: [Person]) -> Bool {
     and not word.key.starts_with("the ")
     and not lexicon.is_function_word(word.key.trim_suffix("'m"))
     and not is_date(sentence, at)
-    and pronoun_forms.spelled(word.key, word.people_then(everyone)).is_empty()
+    and (pronoun_forms.spelled(word.key, word.people_then(everyone)).is_empty()
+      or is_in_a_persons_name(word, account))
     and word.answer is not some(:verb_of(_))
+}
+
+// The writer's answer that "Em" is a person holds even once "em" is somebody's pronoun.
+fn is_in_a_persons_name(word: Word, account: Account) -> Bool {
+  account.unlisted_names.any((key, answer) => answer and key.words().has(names.plainly(word.text)))
+}
+
+// The writer's answer about the name that this word is in.
+pub fn is_person(word: Word, unlisted: [UnlistedName]) -> Bool? {
+  (try unlisted.first_where(name => name.covers(word.start))).is_person
 }
 
 // "Jan" is a month only before a number.
