@@ -375,3 +375,50 @@ test "it makes no difference whether pronouns were left blank until after the ty
     compare_with_pronouns_stated_early(List.filled_by(size % 6 + 4, _ => some_event()))
   }
 }
+
+test "a they that meant nobody is asked about, if it could now mean someone" {
+  text = "The pipes froze. They burst.\n\nSam Reed has no heat. They are cold."
+  var sample = restated(text, each(["she", "they"], ["she", "she/they"], ["name", "she", "they"]))
+  asked = sample.only_question()
+  expect text[asked.start..] == "They are cold."
+  expect sample.told(:constituent).ends_with("You have no heat. They are cold.")
+  sample.account.mark(asked.marked(:person(vale)))
+  if each(false, true) { sample = sample.reopened() }
+  expect samples.doubts(sample).is_empty()
+  expect sample.told(:constituent)
+    == "The pipes froze. They burst.\n\nYou have no heat. You are cold."
+}
+
+test "so is a word that was no pronoun, and the answer outlasts the new pronouns" {
+  ey = "ey/em/eir/eirs/emself"
+  var sample = restated("Sam Reed has no heat. Ey is cold.", each(["she", ey], ["she", "name", ey]))
+  asked = sample.only_question()
+  expect asked.text == "Ey"
+  sample.account.mark(asked.marked(:person(vale)))
+  for next in each([], ["he"], ["name", "they", "she"]) { sample.give_pronouns(vale, next) }
+  if each(false, true) { sample = sample.reopened() }
+  expect samples.doubts(sample).is_empty()
+  expect sample.told(:constituent) == "You have no heat. You are cold."
+}
+
+test "that question settles no other" {
+  // The first "He" was the brother, which leaves a doubt about the second.
+  var sample = restated("Sam Reed met my brother. He left. Later he and Mr. Lee met.", ["she"])
+  before = samples.doubts(sample).map(word => word.start)
+  sample.give_pronouns(vale, "he")
+  expect before == [40] and samples.doubts(sample).map(word => word.start) == [25, 40]
+}
+
+test "a word that I've left as typed isn't asked about again" {
+  var sample = restated("Sam Reed has no heat. They are cold.", ["she", "they"])
+  sample.account.mark(sample.only_question().marked(:as_typed))
+  sample.give_pronouns(vale, "she/they")
+  expect samples.doubts(sample).is_empty()
+  expect sample.told(:constituent) == "You have no heat. They are cold."
+}
+
+test "the question goes away with the pronouns that brought it" {
+  sample = restated("Sam Reed has no heat. They are cold.", ["she", "they", each("she", "he")])
+  expect samples.doubts(sample).is_empty()
+  expect sample.told(:constituent) == "You have no heat. They are cold."
+}

@@ -1,5 +1,6 @@
 import ./case { Case }
 import ./driver { Driver, ctrl, down, escape }
+import ./samples
 
 test "a new case starts with its people" {
   var user = Driver { ..Driver.new(""), app: App.new(Case.blank()) }
@@ -38,4 +39,15 @@ test "anyone but a reader can be removed" {
   expect user.shows("not removed") and user.shows("Mr. Lee")
   user.press("{down.repeat(3)}\x1b[3~")
   expect not user.shows("Mr. Lee")
+}
+
+test "corrected pronouns bring a question, and its first choice is that person" {
+  var user = Driver.new("Sam Reed has no heat. They are cold.", samples.reeds_people("she"))
+  user.press("{ctrl('p')}\r\r{ctrl('u')}they\r")
+  user.press(escape)
+  expect user.shows("DRAFT: 1 question to answer")
+  user.press(ctrl('a'))
+  expect user.shows("Who is “They”?") and user.shows("1  Sam Reed")
+  user.press("1")
+  expect user.letter() == "You have no heat. You are cold." and not user.shows("DRAFT")
 }
