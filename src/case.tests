@@ -152,7 +152,64 @@ fn some_sentence() -> Text {
   ])
 }
 
-test "after any changes of pronouns, words mean what they did, and answers do what they would have" (
+fn Case.words(self) -> List<Word> { @read().sentences.flat_map(sentence => copy sentence) }
+
+// A pronoun has no role while its ending is in question, but it still names its person.
+fn means_nobody(word: Word) -> Bool {
+  word.named.is_empty()
+    and word.role is not :mention(_) | :group(_)
+    and word.role is not :in_doubt(Question { topic: :who | :is_person(_) | :which_sense, .. })
+}
+
+// The words that meant nobody in `unchanged` and have no answer, but don't mean nobody when they're
+// erased and typed again.
+fn Case.due_for_a_question(self, unchanged: Case) -> List<Word> {
+  unchanged.read().sentences.flat_map(sentence => {
+    answered = unlisted_names.find(sentence, unchanged.account, unchanged.people)
+      .filter(name => name.is_person is not none)
+    sentence.filter(word => {
+      if word.kind is not :plain or not means_nobody(word) { return false }
+      if word.answer is not none or answered.any(name => name.covers(word.start)) { return false }
+      var retyped = copy self
+      retyped.account.replace(word.start, word.end(), word.text)
+      retyped.words().any(
+        again => again.start == word.start and again.kind is :plain and not means_nobody(again)
+      )
+    })
+  })
+}
+
+// Each word means what it does in `unchanged`, unless it's due for a question about who it is.
+fn Case.compare_with(self, unchanged: Case) {
+  due = @due_for_a_question(unchanged)
+  (found, expected) = (@meanings(), unchanged.meanings())
+  expect found.size == expected.size
+  for at, word in @words() {
+    if not due.any(each => each.start == word.start) {
+      expect found[at] == expected[at]
+      continue
+    }
+
+    id = Sim.below(@people.size)
+    expect word.role is :in_doubt(Question { topic: :who, choices })
+      and choices.has(:person(id))
+      and choices.has(:as_typed)
+
+    // The answer holds, whatever pronouns anyone has later.
+    var answered = copy self
+    answered.account.mark(word.marked(:person(id)))
+    for other in 0..=@people.size {
+      now = answered.reopened().words()[at]
+      expect now.named == [id]
+        or (now.role is :mention(mention) and mention.person == id)
+        or (now.role is :in_doubt(Question { topic: :which_sense, choices })
+          and choices[0].who() == id)
+      if other < @people.size { answered.give_pronouns(other, sim.one_of(some_pronouns)) }
+    }
+  }
+}
+
+test "after any changes of pronouns, words mean what they did or are due for a question, and answers do what they would have" (
   size: u8,
   changes: [u8; 3],
 ) {
@@ -168,11 +225,11 @@ test "after any changes of pronouns, words mean what they did, and answers do wh
     // Someone's first pronouns are no change.
     if unchanged.people[id].pronouns.is_empty() { unchanged.people[id] = sample.people[id] }
     sample = sample.reopened()
-    expect sample.meanings() == unchanged.meanings()
+    sample.compare_with(unchanged)
     if unchanged.some_answer() is some(mark) {
       unchanged.account.mark(mark)
       sample.account.mark(mark)
-      expect sample.meanings() == unchanged.meanings()
+      sample.compare_with(unchanged)
     }
   }
 }
