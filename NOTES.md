@@ -1,7 +1,9 @@
 # Notes
 
 ## Open questions
-None.
+- Should a question that new pronouns brought outlast them? It doesn't here, since the editor goes by what the
+  word would be if it were typed now. If Sam goes from `she` to `they`, and on to `he` or back to `she` before
+  I answer, "They" means nobody listed again, as it did when I typed it. Rule 19 could be read as keeping it.
 
 ## What must always hold
 1. Words inside a direct quotation never change.
@@ -88,7 +90,10 @@ None.
   case.json keeps the earlier pronouns for this. Which verbs are asked about follows the new ones.
 - What I type while someone's pronouns are cleared is read by the next that I give them. A new case's agency
   already has "it", so giving it others is a change.
-- A name that I've said is a person, such as "Em", stays one even if someone states it as a pronoun.
+- A name that I've said is a person, such as "Em", stays one even if someone states it as a pronoun. After
+  either answer about a name, a change of pronouns brings no question about its words.
+- A question that new pronouns bring changes no other word until I answer it, and each such word is asked about
+  by itself.
 - Removing someone leaves their words as typed. The three readers can't be removed, and no two people
   share a name.
 - A passage's list may have white space around its words. `nobody` beside a reader isn't a proper list.

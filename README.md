@@ -45,7 +45,9 @@ or a short name has the old name.
 
 If you change pronouns that you've stated, the letters use the new ones, but each word that's already typed
 goes on meaning whom it did, and an open question about who it is stays open. Clearing them first makes no
-difference.
+difference. A word that meant nobody listed, and that you haven't answered, is asked about if it would be a
+listed person's pronoun, or one in question, were it typed there now. So changing Sam from `she` to `they` asks
+who "They" is in "Sam Reed has no heat. They are cold."
 
 The editor reads English by rules of thumb and a table of irregular verbs, so read a letter before
 you send it. NOTES.md has the smaller rules.
@@ -334,6 +336,7 @@ src/wording_rules.stet states what a letter has to say for each word.
 - Which capitals and which kind of apostrophe a new word gets, and the greeting and the signature.
 - Renaming or removing someone, and changing their pronouns. Drawn accounts are compared, word by word, with
   the same case before its pronouns were changed, and with one whose first pronouns were stated before typing.
+  The questions that new pronouns bring are compared with erasing each word and typing it again.
 - The screen, including its DRAFT line and what it dims, and the keys, including what Ctrl-R writes.
 - That saving loses nothing, which is tried with power cuts, a full disk and two copies at once. A save
   that's cut short can leave an earlier letter in a file, and opening the case reports that.

@@ -58,10 +58,14 @@ pub fn Contexts.attach(
       sentence[at].role = role
     }
 
+    // The word is noted as it was first read, so that this question changes no other word.
+    doubt = @now_in_doubt(sentence, at, unlisted, everyone)
     @whole.note(sentence, at, unlisted)
     for edit letter in @letters {
       if sentence[at].goes_to(letter.reader) { letter.context.note(sentence, at, unlisted) }
     }
+
+    if doubt is some(likeliest) { sentence[at].role = ask_who([], likeliest, everyone) }
   }
 
   count_unasked_names(edit sentence, @whole.open_names_since(@whole.sentence_number))
@@ -169,12 +173,40 @@ fn Contexts.pronoun_role(self, sentence: [Word], at: Size, everyone: [Person]) -
       some(stranger) => :stranger(stranger)
       none => :literal
     }
-    :unsure(likeliest) => {
-      var choices = groups + likeliest.map(id => Answer.person(id))
-      for id in 0..everyone.size { choices.push_unique(:person(id)) }
-      ask(:who, choices)
-    }
+    :unsure(likeliest) => ask_who(groups, likeliest, everyone)
     :depends_on(name, _) => unlisted_names.ask_about(name)
+  }
+}
+
+fn ask_who(groups: [Answer], likeliest: [PersonId], everyone: [Person]) -> Role {
+  var choices = copy groups
+  for id in likeliest { choices.push_unique(:person(id)) }
+  for id in 0..everyone.size { choices.push_unique(:person(id)) }
+  ask(:who, choices)
+}
+
+// An unanswered word that meant nobody listed is in doubt if it could mean someone by the pronouns
+// that people have now. Returns the likeliest of them if so.
+fn Contexts.now_in_doubt(
+  self,
+  sentence: [Word],
+  at: Size,
+  unlisted: [UnlistedName],
+  everyone: [Person],
+) -> List<PersonId>? {
+  word = sentence[at]
+  meant_nobody =
+    word.kind is :plain and word.earlier_people is not none and word.role is :literal | :stranger(_)
+  if not meant_nobody
+      or word.answer is not none
+      or unlisted_names.is_person(word, unlisted) is not none {
+    return none
+  }
+
+  match try @pronoun_role(sentence, at, everyone) {
+    :mention(mention) => [mention.person]
+    :in_doubt(question) => question.choices.filter_map(choice => choice.who())
+    else => none
   }
 }
 

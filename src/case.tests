@@ -199,7 +199,8 @@ fn Case.compare_with(self, unchanged: Case) {
     var answered = copy self
     answered.account.mark(word.marked(:person(id)))
     for other in 0..=@people.size {
-      now = answered.reopened().words()[at]
+      now = answered.reopened().words().first_where(each => each.start == word.start)
+        else panic("it's gone")
       expect now.named == [id]
         or (now.role is :mention(mention) and mention.person == id)
         or (now.role is :in_doubt(Question { topic: :which_sense, choices })

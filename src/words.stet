@@ -6,6 +6,7 @@ import ./lexicon
 import ./names { Spelling }
 import ./passage_marks { Audience, Span, all_readers }
 import ./people { Person, PersonId, Reader }
+import ./pronoun_forms
 import ./quotes
 import ./roles { Role }
 import ./verbs
@@ -159,7 +160,8 @@ fn eras_of(account: Account, people: [Person]) -> List<Era> {
   })
 }
 
-// The end and the era of each word that was typed before a restatement, by its start.
+// The end and the era of each word that was typed before a restatement, by its start. One that an
+// answer made a pronoun can be listed again, and then has the later era.
 fn earlier_words(account: Account) -> Map<Size, (Size, Size)> {
   var found = Map<Size, (Size, Size)>()
   for era, restatement in account.restatements {
@@ -167,6 +169,14 @@ fn earlier_words(account: Account) -> Map<Size, (Size, Size)> {
   }
 
   found
+}
+
+// Whether the writer has said who a word is, though it was no pronoun then. It counts as typed at
+// that answer, since only the pronouns of that time can tell its form.
+fn is_made_a_pronoun(kind: Kind, key: Str, answer: Answer?, then: [Person]) -> Bool {
+  kind is :plain
+    and answer is some(:person(_) | :person_as(..))
+    and pronoun_forms.spelled(key, then).is_empty()
 }
 
 pub fn split(account: Account, people: [Person]) -> List<Word> {
@@ -191,6 +201,7 @@ pub fn split(account: Account, people: [Person]) -> List<Word> {
     if kind is :opening_mark(_) { open_passages += 1 }
     if kind is :closing_mark { open_passages -= 1 }
     key = unicode.lower(text[start..end]).replace("’", "'")
+    answer = answers.get((start, end))
     words.push(Word {
       gap,
       text: text[start..end],
@@ -198,8 +209,10 @@ pub fn split(account: Account, people: [Person]) -> List<Word> {
       start,
       kind,
       named,
-      answer: answers.get((start, end)),
-      earlier_people: if typed is some((last, era)) and last == end {
+      answer,
+      earlier_people: if typed is some((last, era))
+          and last == end
+          and not is_made_a_pronoun(kind, key, answer, eras[era].people) {
         eras[era].people
       } else {
         none
