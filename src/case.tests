@@ -480,3 +480,12 @@ test "the question goes away with the pronouns that brought it" {
   expect samples.doubts(sample).is_empty()
   expect sample.told(:constituent) == "You have no heat. They are cold."
 }
+
+test "words that were in a quotation during a change are read by the old pronouns too" {
+  text = "Sam Reed called Mr. Lee. She said he would come."
+  var sample = case_of("I said \"no. {text}", [], reeds_people("she"))
+  sample.give_pronouns(vale, "he")
+  sample.swap("no.", "no.\"")
+  expect samples.doubts(sample).is_empty()
+  expect sample.told(:constituent) == "I said \"no.\" You called Mr. Lee. You said he would come."
+}
