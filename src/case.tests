@@ -221,7 +221,12 @@ test "after any changes of pronouns, words mean what they did or are due for a q
   var sample = copy unchanged
   for change in changes {
     id = change % listed.size
+
+    // Any of the text may be in a quotation just while the pronouns are changed.
+    opening = sim.one_of(["", "", "", "“ ", "\" ", "‹ ", "> ", "'So "])
+    sample.account.replace(0, 0, opening)
     sample.give_pronouns(id, sim.one_of(some_pronouns))
+    sample.account.replace(0, opening.size, "")
 
     // Someone's first pronouns are no change.
     if unchanged.people[id].pronouns.is_empty() { unchanged.people[id] = sample.people[id] }
