@@ -87,7 +87,8 @@
 - Renaming someone rewrites their whole name in the account, with any title before it, outside
   quotations. So it does a short name that was said to be theirs, if the new name doesn't cover it.
 - A word goes on being read by the pronouns that everyone had when it was typed, until I change that word.
-  case.json keeps the earlier pronouns for this. Which verbs are asked about follows the new ones.
+  That holds for one that comes out of a quotation. case.json keeps the earlier pronouns for this. Which
+  verbs are asked about follows the new ones.
 - What I type while someone's pronouns are cleared is read by the next that I give them. A new case's agency
   already has "it", so giving it others is a change.
 - A name that I've said is a person, such as "Em", stays one even if someone states it as a pronoun. After

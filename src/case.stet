@@ -107,14 +107,14 @@ pub fn Case.update_person(edit self, id: PersonId, take person: Person) {
 }
 
 // Notes the words that the new pronouns could make the editor read in another way, so that they go
-// on being read by the old ones.
+// on being read by the old ones. That takes in quoted words, whose marks may be moved later.
 fn Case.restate(edit self, id: PersonId, pronouns: [Pronouns]) {
   (before, after) = (@people[id], Person { ..@people[id], pronouns: copy pronouns })
 
   // "It" has a say in names. Cleared pronouns give way to the next ones, which could be any words.
   are_all_affected = before.goes_by("it") != after.goes_by("it") or pronouns.is_empty()
   either = @people + [after]
-  affected = words.split(@account, @people)
+  affected = words.split_unquoted(@account, @people)
     .filter(
       word => word.earlier_people is none
         and (are_all_affected or not pronoun_forms.spelled(word.key, either).is_empty())

@@ -65,6 +65,18 @@ pub fn quotation_at(text: Str, start: Size) -> Quotation? {
   }
 }
 
+// Puts a * for each byte of any mark that could open a quotation, so every word keeps its offset.
+pub fn without_marks(quotation: Str) -> Text {
+  var plain = ""
+  for (at, c) in unicode.char_indices(quotation) {
+    is_mark = c is '"' | '“' | '”' | '„' | '«' | '»' | '‹' | '›' | '‚' | '‘' | '>'
+      or (c == '\'' and not chars.is_in_word(chars.before(quotation, at)))
+    if is_mark { plain.add("*".repeat(c.utf8_size())) } else { plain.push_char(c) }
+  }
+
+  plain
+}
+
 // Whether the last line of these words begins with >.
 pub fn ends_in_quoted_line(words: Str) -> Bool {
   (indent, rest) = last_line(words).cut('>')

@@ -225,6 +225,17 @@ pub fn split(account: Account, people: [Person]) -> List<Word> {
   words
 }
 
+// The words that there would be if nothing were quoted.
+pub fn split_unquoted(account: Account, people: [Person]) -> List<Word> {
+  var text = ""
+  for word in split(account, people) {
+    text.add(word.gap)
+    text.add(if word.kind is :quotation(_) { quotes.without_marks(word.text) } else { word.text })
+  }
+
+  split(Account { ..account, text }, people)
+}
+
 // The marks of passages are in no sentence.
 pub fn into_sentences(take words: List<Word>) -> List<Sentence> {
   claim all_words(result) == (old words).filter(word => not word.is_mark())
