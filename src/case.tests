@@ -333,6 +333,14 @@ test "so does an answer about a name that's spelled like one of them" {
     == "You rent from {name}. Mr. Lee likes {name}, and Mr. Lee stays."
 }
 
+test "so does an answer about a short name, though an organization wouldn't have had it" {
+  listed = [person("Acme Homes", "name")] + reeds_people("name")[office..]
+  var sample = case_of("Acme has no heat.", [:person(vale)], listed)
+  sample.give_pronouns(vale, "it")
+  if each(false, true) { sample = sample.reopened() }
+  expect sample.told(:constituent) == "You have no heat."
+}
+
 test "an answered her follows the words after it, though first pronouns came with a new name" {
   text = `I heard "Sam Reed called." I thanked her.`
   var sample = case_of(text, [:person(vale)], reeds_people("name"))
