@@ -397,6 +397,18 @@ fn Case.has_only_whole_names(self, id: PersonId) -> Bool {
   words.split(@account, @people).all(word => word.kind is :name or not word.named.has(id))
 }
 
+// Each word that was said to be someone still is, unless there's a further question about it.
+fn Case.check_answers(self) {
+  all = @words()
+  for mark in @account.marks {
+    :person(id) = mark.answer else continue
+    word = all.first_where(each => each.end() > mark.start) else panic("it's gone")
+    expect word.named.has(id)
+      or word.role is :in_doubt(_)
+      or (word.role is :mention(mention) and mention.person == id)
+  }
+}
+
 // `early` is the same case, but has each person's next pronouns whenever `late` has none for them.
 fn compare_with_pronouns_stated_early(events: [Event]) {
   listed = ["Sam Reed", "Acme Homes", "Senator Ortiz", "Mr. Lee"].map(name => Person {
@@ -433,6 +445,7 @@ fn compare_with_pronouns_stated_early(events: [Event]) {
   }
 
   late = late.reopened()
+  late.check_answers()
   expect late.meanings() == early.meanings()
   for reader in Reader.all {
     expect letter.write(late, reader) == letter.write(early, reader)
