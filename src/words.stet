@@ -179,6 +179,16 @@ fn is_made_a_pronoun(kind: Kind, key: Str, answer: Answer?, then: [Person]) -> B
     and pronoun_forms.spelled(key, then).is_empty()
 }
 
+// Whether the writer has said whose name this is, by these spellings. "Acme" is short for Acme
+// Homes while that has no pronouns, and once it's answered, stays so even if Acme Homes is given
+// "it".
+fn is_answered_name(text: Str, mark: Mark, spellings: [Spelling]) -> Bool {
+  mark.answer is :person(id) | :person_as(id, _)
+    and longest_name_at(text, mark.start, spellings) is some((_, end, named))
+    and end == mark.end
+    and named.has(id)
+}
+
 pub fn split(account: Account, people: [Person]) -> List<Word> {
   claim is_all_of(result, account.text)
   claim every word in result { is_word_of(word, account.text) and word.role is :literal }
@@ -186,7 +196,8 @@ pub fn split(account: Account, people: [Person]) -> List<Word> {
 
   text = account.text
   spellings = names.spellings(people)
-  answers = Map.of(account.marks, mark => ((mark.start, mark.end), mark.answer))
+  unstated = names.spellings(people.map(person => Person { ..person, pronouns: [] }))
+  marks = Map.of(account.marks, mark => (mark.start, mark))
   (eras, earlier) = (eras_of(account, people), earlier_words(account))
   var words = List<Word>(), at: Size = 0, open_passages = 0
   loop {
@@ -196,12 +207,25 @@ pub fn split(account: Account, people: [Person]) -> List<Word> {
     start = at + gap.size
     if start == text.size { break }
     typed = earlier.get(start)
-    known: [Spelling] = if typed is some((_, era)) { eras[era].spellings } else { spellings }
+    known: [Spelling] = if marks.get(start) is some(mark)
+        and is_answered_name(text, mark, unstated) {
+      unstated
+    } else if typed is some((_, era)) {
+      eras[era].spellings
+    } else {
+      spellings
+    }
+
     (kind, end, named) = read_word(text, start, known, is_in_passage: open_passages > 0)
     if kind is :opening_mark(_) { open_passages += 1 }
     if kind is :closing_mark { open_passages -= 1 }
     key = unicode.lower(text[start..end]).replace("’", "'")
-    answer = answers.get((start, end))
+    answer: Answer? = if marks.get(start) is some(mark) and mark.end == end {
+      mark.answer
+    } else {
+      none
+    }
+
     words.push(Word {
       gap,
       text: text[start..end],
