@@ -52,6 +52,71 @@ who "They" is in "Sam Reed has no heat. They are cold."
 The editor reads English by rules of thumb and a table of irregular verbs, so read a letter before
 you send it. NOTES.md has the smaller rules.
 
+## Known limits
+Unless it says otherwise, each of these happens with no question and no DRAFT line. The constituent is Ms. Vale
+(she), the agency is the Housing Office (it), the legislator is Senator Ortiz (she), and Mr. Lee (he) is listed too.
+
+### A wrong fact, a changed account or a private note that gets out
+- **Renaming can overwrite someone else's name** in the account. Rename the agency to `the Salem Housing Office`,
+  and an unanswered "the Dayton Housing Office" becomes that too. Correct `John Smith` to `Jon Smith`, and
+  "Mrs. John Smith" becomes "Jon Smith". Answer the questions before you rename anyone.
+- **Renaming can hand a quoted person's pronoun to a reader.** List Ms. Fox (she), type `Ms. Vale called. Mr. Lee
+  said, "Ms. Fox lies." She denies it.`, and correct her name to `Ms. Foxe`. Ms. Vale now gets "You deny it."
+- **"She'd" can change its meaning.** Where "she" has to become a name, `She'd run out of oil` becomes "Ms. Vale
+  would run out of oil". Write "had" out.
+- **An answer outlives an edit to its sentence.** In `Ms. Vale met Senator Ortiz. She left.`, answer Ms. Vale, and
+  then replace her name with `Mr. Lee`. She's still told "You left." Ctrl-F changes an answer.
+- **A later "he" can become a name that only a private note had.** `[[nobody: Mr. Lee hit her.]] He has a key.`
+  tells all three "Mr. Lee has a key."
+- **A slip in the brackets lets a note out.** `[nobody: Ms. Vale lies.]` has single ones, and reaches everyone. In
+  `[[nobody: See 5.703[d[2]]. Ms. Vale lies.]]` the first `]]` ends the note, and the rest is in all three drafts.
+- **"They" isn't asked about for someone with no pronouns.** If that's Kai Moss, `Kai Moss has no heat. They are
+  cold.` gives Kai "You have no heat. They are cold.", and the others keep "They".
+- **Any five pronouns are taken for one set.** With `she/her/they/them/theirs`, "her form" becomes "they form".
+  Type `she/they`.
+- **A pronoun for someone unlisted can become "you",** or lose its person. `Anna lives with Ms. Vale. She is
+  five.` gives "You are five." Of `[[agency: Mrs. Fox called.]] She is upset.` the others get just "She is
+  upset." List such a person.
+- **Part of a longer name or an address can become "you".** "Mr. Her" gives "Mr. You", "Her Honor" gives "Your
+  Honor", and `apply?name=her` gives `apply?name=you`. If the agency is `Social Security`, then "applied for
+  Social Security" gives it "applied for you".
+- **Quoted words change if their marks are missed,** as they are in `'cause she lies'` and between backticks or
+  full-width marks. In `"The hole is 6" wide and she made it.` the inch mark ends the quotation.
+- **A forgotten closing mark can go unnoticed** if a later paragraph begins with a quotation. Everything between
+  them then stays as typed.
+- **The "Re:" line can have the wrong number.** It takes someone else's if that comes first. `24 cv 1234` gives
+  24, `4471 ３` gives 4471, and "what her case number is" gives 2 if the next line is "2 weeks ago".
+- **Ctrl-R leaves an item's number behind,** so a bare "2." in a list shows a reader that something was held back.
+
+### Wrong grammar
+| The account | A letter |
+|-|-|
+| `Ms. Vale called. Her Housing Office claim number is 4471.` | "… Her you claim number is 4471." |
+| `The tenant before Ms. Vale was evicted.` | "The tenant before you were evicted." |
+| `Everyone but Ms. Vale has heat.` | "Everyone but you have heat." |
+| `Never has Ms. Vale missed a payment.` | "Never has you missed a payment." |
+| `Ms. Vale:`, and on the next line `- has no heat` | "You:", and then "- has no heat" |
+| `Ms. Vale is/was a tenant.` | "You is/wa a tenant." |
+| `Ms. Vale applied and very much wants a reply.` | "You applied and very much wants a reply." |
+| `Ms. Vale rents a flat and the roof leaks and needs repair.` | "… and the roof leaks and need repair." |
+| `Ms. Vale called. She's since moved.` | "You called. You're since moved." |
+| `Ms. Vale's sure Mr. Lee lied.` | "Your sure Mr. Lee lied." |
+| `Ms. Vale called. Mr. Lee left her frantic.` | "You called. Mr. Lee left your frantic." |
+| `A letter marked "final" asked Ms. Vale, a veteran, to leave.` | "A letter marked "final" you asked, …" |
+| `Mr. and Mrs. Vale have no heat.`, if she's listed as Mrs. Vale | "Mr. and you have no heat." |
+| `Ms. Vale wrote to the Water Dept. She has no water.`, if that's the agency | "… to you She has no water." |
+| `Background`, and on the next line `Ms. Vale has no heat.` | "you have no heat.", with no capital |
+| `Ms. Vale has no heat.She is cold.` | "You have no heat.She is cold." |
+| `Ms. vale has no heat.` | "Ms. vale has no heat.", even in her own |
+
+Renaming can leave wrong grammar in the account too. "Ms. Jones' letter" becomes "Ms. Vale' letter", "Her Housing
+Office case" becomes "Her the Rent Board case", and a name that ended in "Jr." takes the sentence's period with it.
+
+### Slips with keys
+- A question's choices from the tenth on have no key. Pressing 1 and 0 takes the first choice, and types a 0 into
+  the account. Use the arrows and Enter.
+- Ctrl-S saves without what's in an open form, such as a signature that you haven't entered, and Ctrl-Q then drops it.
+
 ## The number in the "Re:" line
 Type "claim", "case" or "file", then "number", then a colon or "is" or neither, and then the number. From
 `Her claim number is 4471.` the agency and the legislator get "Re: Ms. Vale, claim number 4471", and the
@@ -241,7 +306,7 @@ also apostrophes, so double ones are safer.
 The editor first finds the quotations and the marks of passages, and decides what each word means. A word
 is "attached" when the editor takes it to mean a listed person, or to be their verb. The proofs are about
 what it does from there, for every account and every reader. They don't show that it decided rightly, so
-a letter with no DRAFT line can still be wrong, and REVIEWS.md has examples. Nor do they rule out a crash.
+a letter with no DRAFT line can still be wrong, as the known limits show. Nor do they rule out a crash.
 src/wording_rules.stet states what a letter has to say for each word.
 
 **Quotations, and the rest of the text**
