@@ -1,7 +1,7 @@
 import sim
 import ./letter
 import ./roles { Question, Role }
-import ./samples { case_of, lee, office, person, reeds_people, sam, vale }
+import ./samples { case_of, lee, office, person, reeds_people, reopened, sam, vale }
 
 fn Case.told(self, reader: Reader) -> Text { letter.join(letter.body(@read(), @people, reader)) }
 
@@ -79,8 +79,6 @@ test "a whole name after a title is renamed before it's been asked about" {
   expect sample.account.text == "I met Sam Hill."
 }
 
-fn Case.reopened(self) -> Case { json.decode_strict<Case>(json.encode(self)) }
-
 fn Case.give_pronouns(edit self, id: PersonId, pronouns: Str) {
   @update_person(id, Person { ..@people[id], pronouns: person("Jo", pronouns).pronouns })
 }
@@ -88,7 +86,7 @@ fn Case.give_pronouns(edit self, id: PersonId, pronouns: Str) {
 test "new pronouns don't take someone else's words" {
   var sample = case_of("Sam Reed called Mr. Lee. She said he would come.", [], reeds_people("she"))
   sample.give_pronouns(vale, "he")
-  if each(false, true) { sample = sample.reopened() }
+  if each(false, true) { sample = reopened(sample) }
   expect samples.doubts(sample).is_empty()
   expect sample.told(:constituent) == "You called Mr. Lee. You said he would come."
   expect sample.told(:agency) == "Sam Reed called Mr. Lee. Sam Reed said Mr. Lee would come."
@@ -97,7 +95,7 @@ test "new pronouns don't take someone else's words" {
 test "nor do they answer a question" {
   var sample = case_of("Sam Reed met Senator Ortiz and she left.", [], reeds_people("she"))
   sample.give_pronouns(vale, "they")
-  if each(false, true) { sample = sample.reopened() }
+  if each(false, true) { sample = reopened(sample) }
   for reader in Reader.all {
     expect letter.write(sample, reader).starts_with("DRAFT: 1 question to answer\n")
   }
@@ -199,7 +197,7 @@ fn Case.compare_with(self, unchanged: Case) {
     var answered = copy self
     answered.account.mark(word.marked(:person(id)))
     for other in 0..=@people.size {
-      now = answered.reopened().words().first_where(each => each.start == word.start)
+      now = reopened(answered).words().first_where(each => each.start == word.start)
         else panic("it's gone")
       expect now.named == [id]
         or (now.role is :mention(mention) and mention.person == id)
@@ -230,7 +228,7 @@ test "after any changes of pronouns, words mean what they did or are due for a q
 
     // Someone's first pronouns are no change.
     if unchanged.people[id].pronouns.is_empty() { unchanged.people[id] = sample.people[id] }
-    sample = sample.reopened()
+    sample = reopened(sample)
     sample.compare_with(unchanged)
     if unchanged.some_answer() is some(mark) {
       unchanged.account.mark(mark)
@@ -274,7 +272,7 @@ test "removing someone whose pronouns had changed leaves the other changes in fo
   sample.give_pronouns(sam, "he")
   sample.give_pronouns(vale, "he")
   sample.remove_person(lee)
-  expect sample.reopened().told(:agency).starts_with("Sam Jones called. He left.")
+  expect reopened(sample).told(:agency).starts_with("Sam Jones called. He left.")
   expect samples.doubts(sample).map(word => word.text) == ["she"]
 }
 
@@ -282,7 +280,7 @@ test "removing someone whose pronouns had changed leaves the other changes in fo
 fn restated(text: Str, history: [Str]) -> Case {
   var sample = case_of(text, [], reeds_people(history[0]))
   for pronouns in history[1..] { sample.give_pronouns(vale, pronouns) }
-  if each(false, true) { sample.reopened() } else { sample }
+  if each(false, true) { reopened(sample) } else { sample }
 }
 
 // The word that's asked about, which has to be the one question of all three letters.
@@ -315,7 +313,7 @@ test "first pronouns leave a question that they don't settle, and can bring one"
 test "an answer outlasts first pronouns" {
   var sample = case_of("Sam Reed has no heat. She is cold.", [:as_typed], reeds_people("name"))
   sample.give_pronouns(vale, "she")
-  if each(false, true) { sample = sample.reopened() }
+  if each(false, true) { sample = reopened(sample) }
   expect samples.doubts(sample).is_empty()
   expect sample.told(:constituent) == "You have no heat. She is cold."
 }
@@ -337,7 +335,7 @@ test "so does an answer about a short name, though an organization wouldn't have
   listed = [person("Acme Homes", "name")] + reeds_people("name")[office..]
   var sample = case_of("Acme has no heat.", [:person(vale)], listed)
   sample.give_pronouns(vale, "it")
-  if each(false, true) { sample = sample.reopened() }
+  if each(false, true) { sample = reopened(sample) }
   expect sample.told(:constituent) == "You have no heat."
 }
 
@@ -444,7 +442,7 @@ fn compare_with_pronouns_stated_early(events: [Event]) {
     }
   }
 
-  late = late.reopened()
+  late = reopened(late)
   late.check_answers()
   expect late.meanings() == early.meanings()
   for reader in Reader.all {
@@ -467,7 +465,7 @@ test "a they that meant nobody is asked about, if it could now mean someone" {
   expect text[asked.start..] == "They are cold."
   expect sample.told(:constituent).ends_with("You have no heat. They are cold.")
   sample.account.mark(asked.marked(:person(vale)))
-  if each(false, true) { sample = sample.reopened() }
+  if each(false, true) { sample = reopened(sample) }
   expect samples.doubts(sample).is_empty()
   expect sample.told(:constituent)
     == "The pipes froze. They burst.\n\nYou have no heat. You are cold."
@@ -480,7 +478,7 @@ test "so is a word that was no pronoun, and the answer outlasts the new pronouns
   expect asked.text == "Ey"
   sample.account.mark(asked.marked(:person(vale)))
   for next in each([], ["he"], ["name", "they", "she"]) { sample.give_pronouns(vale, next) }
-  if each(false, true) { sample = sample.reopened() }
+  if each(false, true) { sample = reopened(sample) }
   expect samples.doubts(sample).is_empty()
   expect sample.told(:constituent) == "You have no heat. You are cold."
 }

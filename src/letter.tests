@@ -394,3 +394,11 @@ test "a whole one still does, whatever comes later" {
   )
   expect headings(text)[1] == "Re: Ms. Vale, claim number 4471¶"
 }
+
+test "a number with a letter outside A to Z is no reference, so a later one is used" {
+  text = "The case number is É4471. The file number is 88."
+  var sample = case_of(text, [], samples.housing_people())
+  if each(false, true) { sample = samples.reopened(sample) }
+  expect write(sample, :agency).starts_with("Re: Ms. Vale, file number 88\n\n")
+  expect write(sample, :constituent).starts_with("Re: File number 88\n\n")
+}

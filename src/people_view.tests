@@ -1,5 +1,6 @@
 import ./case { Case }
 import ./driver { Driver, ctrl, down, escape }
+import ./letter
 import ./samples
 
 test "a new case starts with its people" {
@@ -50,4 +51,84 @@ test "corrected pronouns bring a question, and its first choice is that person" 
   expect user.shows("Who is “They”?") and user.shows("1  Sam Reed")
   user.press("1")
   expect user.letter() == "You have no heat. You are cold." and not user.shows("DRAFT")
+}
+
+// Opens the constituent's form, and types over the name and the pronouns.
+fn Driver.edit_constituent(edit self, name: Str, pronouns: Str) {
+  @press("{ctrl('p')}\r{ctrl('u')}{name}\r{ctrl('u')}{pronouns}\r")
+  @press(escape)
+}
+
+// The three whole letters, which have to be the same after a save and a reopening.
+fn Driver.letters(self) -> List<Text> {
+  written = Reader.all.map(reader => letter.write(@app.editor.case, reader))
+  opened = samples.reopened(@app.editor.case)
+  expect Reader.all.map(reader => letter.write(opened, reader)) == written
+  written
+}
+
+// Whether the letters are finished, and have just these bodies.
+fn Driver.has_finished(self, bodies: [Str]) -> Bool {
+  letters = @letters()
+  Reader.all.all(
+    reader => not letters[reader.id].starts_with("DRAFT")
+      and letters[reader.id].contains(",\n\n{bodies[reader.id]}\n\nSincerely,")
+  )
+}
+
+const one_question = "DRAFT: 1 question to answer\n"
+
+test "undo takes back a change of pronouns with its question, and redo brings both again" {
+  var user = Driver.new("Sam Reed has no heat. They are cold.", samples.reeds_people("she"))
+  user.edit_constituent("Sam Reed", "they")
+  expect user.letters().all(text => text.starts_with(one_question))
+  user.press(ctrl('z'))
+  expect people.show_pronouns(user.app.editor.case.people[samples.vale].pronouns) == "she/her"
+  expect not user.letters().any(text => text.starts_with("DRAFT"))
+  user.press(ctrl('y'))
+  expect user.letters().all(text => text.starts_with(one_question))
+}
+
+test "a question that new pronouns bring in a passage makes a draft for its reader alone" {
+  text = "Sam Reed has no heat. [[agency: They are cold.]]"
+  var user = Driver.new(text, samples.reeds_people("she"))
+  user.edit_constituent("Sam Reed", "they")
+  letters = user.letters()
+  expect letters[0] == "Dear Sam Reed,\n\nYou have no heat.\n\nSincerely,\n\n"
+  expect letters[1].starts_with(one_question) and not letters[2].starts_with("DRAFT")
+  user.press("{ctrl('a')}1")
+  expect user.has_finished([
+    "You have no heat.",
+    "Sam Reed has no heat. They are cold.",
+    "Sam Reed has no heat.",
+  ])
+}
+
+test "words keep their earlier pronouns when Ctrl-R puts them in a passage" {
+  text = "Sam Reed called Mr. Lee. She said he would come."
+  var user = Driver.new(text, samples.reeds_people("she"))
+  user.edit_constituent("Sam Reed", "he")
+  user.press("{ctrl('r')}3\r")
+  expect user.has_finished([
+    "You called Mr. Lee. You said he would come.",
+    "Sam Reed called Mr. Lee. Sam Reed said Mr. Lee would come.",
+    "Sam Reed called Mr. Lee.",
+  ])
+}
+
+test "words keep their earlier pronouns when a longer name moves them" {
+  text = "Sam Reed called Mr. Lee. She said he would come."
+  var user = Driver.new(text, samples.reeds_people("she"))
+  user.edit_constituent("Sam Reed", "he")
+  user.edit_constituent("Samuel Reed-Hill", "he")
+  others = "Samuel Reed-Hill called Mr. Lee. Samuel Reed-Hill said Mr. Lee would come."
+  expect user.has_finished(["You called Mr. Lee. You said he would come.", others, others])
+}
+
+test "a new name reaches the Re: line, and a passage's number stays with its reader" {
+  text = "Ms. Vale called. [[agency: Ms. Vale has claim number 4471.]]"
+  var user = Driver.new(text, samples.housing_people())
+  user.edit_constituent("Ms. Hill", "she")
+  expect user.letters().map(each => copy each.cut_text("Dear ").0)
+    == ["", "Re: Ms. Hill, claim number 4471\n\n", "Re: Ms. Hill\n\n"]
 }

@@ -1,4 +1,5 @@
 // People and cases for the tests.
+import json
 import ./account { Account, Answer, Mark }
 import ./case { Case }
 import ./letter
@@ -108,3 +109,6 @@ pub fn invented_word(seed: u8) -> Text {
     + ["a", "e", "i", "o"][seed / 4 % 4]
     + ["rp", "mf", "lk", "nt"][seed / 16 % 4]
 }
+
+// The case as it is after it's saved and opened again.
+pub fn reopened(sample: Case) -> Case { json.decode_strict<Case>(json.encode(sample)) }

@@ -1,6 +1,7 @@
 import ./case { Case }
 import ./letter
-import ./samples { body_of, case_of, doubts, housing_people, reeds_people }
+import ./people { Person }
+import ./samples { body_of, case_of, doubts, housing_people, reeds_people, reopened }
 
 fn Case.asked(self) -> List<Text> { doubts(self).map(word => word.text) }
 
@@ -141,4 +142,29 @@ test "an organization with a name may be they, though it isn't a person or the a
 test "a group straight before a name is still a group" {
   expect case_of("At the bank Sam Reed waited. They were rude.", [], reeds_people("they")).asked()
     == ["They"]
+}
+
+// The case as it's typed, and then as it is after a save and a reopening.
+fn typed_or_reopened(text: Str, listed: [Person]) -> Case {
+  sample = case_of(text, [], listed)
+  if each(false, true) { reopened(sample) } else { sample }
+}
+
+test "a step-relative or an in-law counts as a woman or a man, as the plain word does" {
+  woman = each("stepgrandma", "stepsister", "sister-in-law")
+  expect typed_or_reopened("Ms. Vale cares for her {woman}. She is ill.", housing_people()).asked()
+    == ["She"]
+
+  (text, retold) = each(
+    ("Ms. Vale cares for her grandpa. She is ill.", "You care for your grandpa. You are ill."),
+    ("A stepson of Ms. Vale called.", "A stepson of yours called."),
+  )
+  sample = typed_or_reopened(text, housing_people())
+  expect sample.asked().is_empty() and body_of(sample, :constituent) == retold
+}
+
+test "the plural of a word for a person may be they" {
+  others = each("their stepsisters", "their grandmas", "the attorneys")
+  sample = typed_or_reopened("Sam Reed called {others}. They were rude.", reeds_people("they"))
+  expect sample.asked() == ["They"]
 }
