@@ -3,6 +3,7 @@ import ./account { Answer }
 import ./clauses
 import ./lexicon
 import ./people { Form }
+import ./reading_rules
 import ./roles { Ending, Mention, ask }
 import ./syntax { could_start_owned, key_at }
 import ./time_phrases
@@ -10,11 +11,11 @@ import ./verbs
 import ./words { Sentence, Word }
 
 pub fn attach(edit sentence: Sentence) {
-  claim words.are_same(sentence, old sentence)
-  claim if words.has_no_ties(old sentence) { words.is_tied_together(sentence) }
+  claim reading_rules.are_same(sentence, old sentence)
+  claim if reading_rules.has_no_ties(old sentence) { reading_rules.is_tied_together(sentence) }
 
   for at in 1..sentence.size {
-    invariant if words.has_no_ties(old sentence) {
+    invariant if reading_rules.has_no_ties(old sentence) {
       every i, word in sentence {
         word.role is not :verb(..) and (i < at or word.role is not :ending(..))
       }

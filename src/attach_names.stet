@@ -4,14 +4,15 @@ import ./chars
 import ./lexicon
 import ./names
 import ./people { Form, Person, PersonId, Reader, is_organization }
+import ./reading_rules
 import ./roles { Mention, Role, ask }
 import ./syntax { key_at }
 import ./verbs
 import ./words { Sentence, Word }
 
 pub fn attach(edit sentence: Sentence, people: [Person]) {
-  claim words.are_same(sentence, old sentence)
-  claim if words.has_no_ties(old sentence) { words.has_no_ties(sentence) }
+  claim reading_rules.are_same(sentence, old sentence)
+  claim if reading_rules.has_no_ties(old sentence) { reading_rules.has_no_ties(sentence) }
 
   for at in 0..sentence.size {
     if not sentence[at].is_name() { continue }

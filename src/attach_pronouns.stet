@@ -3,6 +3,7 @@ import ./account { Answer }
 import ./lexicon
 import ./people { Form, Person, PersonId, Reader }
 import ./pronoun_forms
+import ./reading_rules
 import ./roles { Mention, Role, Stranger, UnlistedName, ask }
 import ./syntax
 import ./unlisted_names
@@ -40,8 +41,8 @@ pub fn Contexts.attach(
   unlisted: [UnlistedName],
   everyone: [Person],
 ) {
-  claim words.are_same(sentence, old sentence)
-  claim if words.has_no_ties(old sentence) { words.has_no_ties(sentence) }
+  claim reading_rules.are_same(sentence, old sentence)
+  claim if reading_rules.has_no_ties(old sentence) { reading_rules.has_no_ties(sentence) }
 
   @whole.begin_sentence(sentence.any(word => word.starts_paragraph()))
   for edit letter in @letters {
@@ -105,8 +106,8 @@ fn Context.note(edit self, sentence: [Word], at: Size, unlisted: [UnlistedName])
 // A pronoun that the writer has answered brings no question about the names before it. Any of them
 // may still be a person, and so has to force a name as one does.
 fn count_unasked_names(edit sentence: Sentence, open_names: [OpenName]) {
-  claim words.are_same(sentence, old sentence)
-  claim if words.has_no_ties(old sentence) { words.has_no_ties(sentence) }
+  claim reading_rules.are_same(sentence, old sentence)
+  claim if reading_rules.has_no_ties(old sentence) { reading_rules.has_no_ties(sentence) }
 
   last_answered = sentence.find_last_where(
     word => word.kind is :plain and word.role is :mention(_) and word.answer is not none

@@ -6,6 +6,7 @@ import ./lexicon
 import ./people { Person, PersonId, Reader }
 import ./phrases
 import ./possible_subjects
+import ./reading_rules
 import ./retell
 import ./roles { Mention, Question, ask }
 import ./syntax { is_aside_mark, is_verb_at, key_at, next, previous, verb_position }
@@ -17,8 +18,8 @@ import ./words { Sentence, Word }
 data Subject { at: Size, person: PersonId, is_plural: Bool, is_sure: Bool = true }
 
 pub fn attach(edit sentence: Sentence, people: [Person]) {
-  claim words.are_same(sentence, old sentence)
-  claim if words.is_tied_together(old sentence) { words.is_tied_together(sentence) }
+  claim reading_rules.are_same(sentence, old sentence)
+  claim if reading_rules.is_tied_together(old sentence) { reading_rules.is_tied_together(sentence) }
 
   var subjects = List<Subject>()
   phrase_joints = phrases.joints(sentence)
@@ -141,7 +142,7 @@ fn inflect(word: Str, may_be_plural: Bool) -> Inflection? {
 fn link(edit sentence: Sentence, at: Int, subjects: [Subject], is_sure: Bool) {
   require can_be_subject(sentence[subjects[0].at], subjects[0].person)
 
-  claim if words.is_tied_together(old sentence) { words.is_tied_together(sentence) }
+  claim if reading_rules.is_tied_together(old sentence) { reading_rules.is_tied_together(sentence) }
 
   word = sentence.get(at) else return
   if not is_open(word) { return }
@@ -176,7 +177,7 @@ fn ask_whose(edit word: Word, subjects: [Subject]) {
 
 // Asks whose a verb is, unless it's the same in every letter. The subjects are in their order.
 fn ask_if_changed(edit sentence: Sentence, at: Int, subjects: [Subject], people: [Person]) {
-  claim if words.is_tied_together(old sentence) { words.is_tied_together(sentence) }
+  claim if reading_rules.is_tied_together(old sentence) { reading_rules.is_tied_together(sentence) }
 
   if is_open(sentence[at]) and may_change(sentence, at, subjects, people) {
     ask_whose(edit sentence[at], subjects.reversed())
@@ -189,7 +190,7 @@ fn attach_as_answered(edit sentence: Sentence, at: Size, person: PersonId, own: 
   require sentence[at].kind is not :plain or sentence[at].role is not :mention(_)
   require own is not some(earlier) or can_be_subject(sentence[earlier.at], person)
 
-  claim if words.is_tied_together(old sentence) { words.is_tied_together(sentence) }
+  claim if reading_rules.is_tied_together(old sentence) { reading_rules.is_tied_together(sentence) }
 
   forms = inflect(sentence[at].key, may_be_plural: true) else return
   subject = if own is some(earlier) {
@@ -301,7 +302,7 @@ fn attach_like(
 ) {
   require can_be_subject(sentence[subject.at], subject.person)
 
-  claim if words.is_tied_together(old sentence) { words.is_tied_together(sentence) }
+  claim if reading_rules.is_tied_together(old sentence) { reading_rules.is_tied_together(sentence) }
 
   word = sentence[at]
   is_unclaimed = word.kind is :plain and word.role is :literal and word.answer is none
@@ -324,7 +325,7 @@ fn ends_as_verb(key: Str) -> Bool {
 // The word at `start` may be a verb that isn't listed, as in "they certify", or may only lead to
 // one, as in "they very rarely answer".
 fn ask_about_unclear_verb(edit sentence: Sentence, start: Int, subject: Subject, people: [Person]) {
-  claim if words.is_tied_together(old sentence) { words.is_tied_together(sentence) }
+  claim if reading_rules.is_tied_together(old sentence) { reading_rules.is_tied_together(sentence) }
 
   first = sentence.get(start) else return
   if first.kind is :ending or first.key is ")" | ":" { return }
@@ -406,7 +407,7 @@ fn attach_verb_after_phrase(
   described: Subject?,
   people: [Person],
 ) {
-  claim if words.is_tied_together(old sentence) { words.is_tied_together(sentence) }
+  claim if reading_rules.is_tied_together(old sentence) { reading_rules.is_tied_together(sentence) }
 
   var owners = subjects.filter(subject => subject.at < joint)
 

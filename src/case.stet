@@ -13,6 +13,7 @@ import ./passages { Passage }
 import ./people { Person, PersonId, Pronouns, Reader }
 import ./pronoun_forms
 import ./quote_questions
+import ./reading_rules
 import ./strangers
 import ./unlisted_names
 import ./words { Sentence, Word }
@@ -43,19 +44,19 @@ pub data Reading { sentences: List<Sentence>, passages: List<Passage>, mistakes:
 // Splits the account into sentences, and gives each word its readers and its role.
 pub fn Case.read(self) -> Reading {
   // No word is dropped, doubled or changed on the way, and each keeps its readers.
-  claim words.are_same(
-    words.all_words(result.sentences),
+  claim reading_rules.are_same(
+    reading_rules.all_words(result.sentences),
     passages.share_out(words.split(@account, @people), @account.text)
       .filter(word => not word.is_mark()),
   )
 
   // Each quotation is still one word.
   claim every sentence in result.sentences {
-    every word in sentence { words.is_word_of(word, @account.text) }
+    every word in sentence { reading_rules.is_word_of(word, @account.text) }
   }
 
   // So what retell.stet proves of a verb's two forms is about the verb that was typed.
-  claim every sentence in result.sentences { words.is_tied_together(sentence) }
+  claim every sentence in result.sentences { reading_rules.is_tied_together(sentence) }
 
   typed_words = words.split(@account, @people)
   found = passages.find(typed_words)
@@ -74,17 +75,21 @@ pub fn Case.read(self) -> Reading {
     quote_questions.attach(edit sentence, @account.text)
   }
 
-  proof words.same_sentences_have_same_words(sentences, typed)
+  proof reading_rules.same_sentences_have_same_words(sentences, typed)
   Reading { mistakes: mistakes.find(found, sentences), passages: found, sentences }
 }
 
 fn sentences_of(take all: List<Word>, text: Str) -> List<Sentence> {
-  proved require every word in all { words.is_word_of(word, text) and word.role is :literal }
+  proved require every word in all {
+    reading_rules.is_word_of(word, text) and word.role is :literal
+  }
 
-  claim words.all_words(result)
+  claim reading_rules.all_words(result)
     == passages.share_out(old all, text).filter(word => not word.is_mark())
   claim every sentence in result {
-    every word in sentence { words.is_word_of(word, text) and word.role is :literal }
+    every word in sentence {
+      reading_rules.is_word_of(word, text) and word.role is :literal
+    }
   }
 
   words.into_sentences(passages.share_out(all, text))

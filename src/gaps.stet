@@ -1,6 +1,7 @@
 // The white space that's left where a mark or a passage is taken out.
 import ./people { Reader }
 import ./quotes
+import ./reading_rules
 import ./words { Gap, Word }
 
 spec fn breaks_in(gap: [u8]) -> Int { gap.count(c => c == '\n') }
@@ -65,7 +66,7 @@ pub fn close_for(edit all: List<Word>, reader: Reader, text: Str) {
 pub fn close(edit all: List<Word>) {
   claim all.size == (old all).size and every at, word in all {
     word == Word { ..(old all)[at], gap: word.gap }
-      and (word.gap == (old all)[at].gap or words.is_white_space(word.gap))
+      and (word.gap == (old all)[at].gap or reading_rules.is_white_space(word.gap))
   }
 
   var before_marks: Text? = none

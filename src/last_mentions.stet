@@ -1,6 +1,7 @@
 // Notices the pronouns that a letter has without the mention that they point back to.
 import ./passage_marks { Audience }
 import ./people { PersonId, Reader }
+import ./reading_rules
 import ./words { Sentence }
 
 // Who got the last mention of each person so far.
@@ -10,8 +11,8 @@ pub fn LastMentions.new() -> LastMentions { LastMentions {} }
 
 // A pronoun counts as a mention too, and so does a name in a quotation.
 pub fn LastMentions.attach(edit self, edit sentence: Sentence) {
-  claim words.are_same(sentence, old sentence)
-  claim if words.has_no_ties(old sentence) { words.has_no_ties(sentence) }
+  claim reading_rules.are_same(sentence, old sentence)
+  claim if reading_rules.has_no_ties(old sentence) { reading_rules.has_no_ties(sentence) }
 
   for edit word in sentence {
     if word.role is :mention(mention) {

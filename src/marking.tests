@@ -1,8 +1,8 @@
 import sim
 import ./editor { Editor }
 import ./letter
-import ./people { Reader }
 import ./passage_marks { Audience, nobody }
+import ./people { Reader }
 import ./samples { case_of, lee, ortiz }
 
 const agency = Audience { agency: true }

@@ -3,6 +3,7 @@ import ./gaps
 import ./passage_marks { Audience, Span, all_readers, audience_where, nobody }
 import ./passage_rules as rules
 import ./people { Reader }
+import ./reading_rules
 import ./words { Word }
 
 // One that isn't closed runs to the account's end. `listed` is none if it has no proper list.
@@ -55,7 +56,7 @@ pub fn share_out(take all: List<Word>, text: Str) -> List<Word> {
   claim every at, word in result {
     word
         == Word { ..(old all)[at], readers: word.readers, gap: word.gap, gaps_left: word.gaps_left }
-      and (word.gap == (old all)[at].gap or words.is_white_space(word.gap))
+      and (word.gap == (old all)[at].gap or reading_rules.is_white_space(word.gap))
   }
 
   // With no marks, not even that does.

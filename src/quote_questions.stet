@@ -1,13 +1,14 @@
 // Asks about the marks that leave it unclear which words are quoted. A wrong guess would change
 // somebody's words, or leave some of the writer's own untold.
 import ./quotes
+import ./reading_rules
 import ./roles { ask }
 import ./words { Sentence }
 
 // `text` is the whole account.
 pub fn attach(edit sentence: Sentence, text: Str) {
-  claim words.are_same(sentence, old sentence)
-  claim if words.is_tied_together(old sentence) { words.is_tied_together(sentence) }
+  claim reading_rules.are_same(sentence, old sentence)
+  claim if reading_rules.is_tied_together(old sentence) { reading_rules.is_tied_together(sentence) }
 
   for edit word in sentence {
     if word.role is not :literal or word.answer is not none { continue }

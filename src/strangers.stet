@@ -2,14 +2,15 @@
 import ./chars
 import ./everyday_nouns
 import ./lexicon
+import ./reading_rules
 import ./roles { Stranger, UnlistedName }
 import ./syntax { key_at }
 import ./verbs
 import ./words { Sentence, Word }
 
 pub fn attach(edit sentence: Sentence, unlisted: [UnlistedName]) {
-  claim words.are_same(sentence, old sentence)
-  claim if words.has_no_ties(old sentence) { words.has_no_ties(sentence) }
+  claim reading_rules.are_same(sentence, old sentence)
+  claim if reading_rules.has_no_ties(old sentence) { reading_rules.has_no_ties(sentence) }
 
   // A quotation is never taken for a person.
   claim every at, word in sentence {

@@ -8,8 +8,8 @@ import ./passage_marks { Audience, Span, all_readers }
 import ./people { Person, PersonId, Reader }
 import ./pronoun_forms
 import ./quotes
+import ./reading_rules
 import ./roles { Role }
-import ./verbs
 
 // A whole name is one word, and so is a whole quotation. An ending is the 's or 'll of the word
 // before it. The marks of a passage are words only until the sentences are found.
@@ -55,7 +55,7 @@ pub fn Word.gap_for(self, reader: Reader) -> Str {
   claim if @gaps_left.is_empty() {
     result == @gap
   } else {
-    is_white_space(result) or result == @gap
+    reading_rules.is_white_space(result) or result == @gap
   }
 
   if @gaps_left.find_where(left => left.0 == reader) is some(at) { @gaps_left[at].1 } else { @gap }
@@ -75,79 +75,6 @@ pub fn span_of(sentence: [Word]) -> Span {
 // The position of the last sentence that begins at this offset or before it.
 pub fn last_begun(sentences: [Sentence], offset: Size) -> Size? {
   Size.of(sentences.partition_point(sentence => sentence[0].start <= offset) - 1)
-}
-
-// The text that these words make, each after its gap.
-pub spec fn typed_text(words: [Word]) -> [u8] {
-  words.flat_map(word => word.gap.bytes + word.text.bytes)
-}
-
-pub spec fn is_white_space(text: Str) -> Bool {
-  every c in text.chars { c.is_space() }
-}
-
-// Whether the word is what the text has at its offset, after nothing but white space. If a
-// quotation opens there, the word is all of it, and knows whether it's closed. No other word is a
-// quotation.
-pub spec fn is_word_of(word: Word, text: Str) -> Bool {
-  end = word.start + word.text.size
-  is_white_space(word.gap)
-    and end <= text.size
-    and text.bytes[word.start..end] == word.text.bytes
-    and word.key == unicode.lower(word.text).replace("’", "'")
-    and match quotes.quotation_at(text, word.start) {
-      some(quotation) => word.kind == :quotation(quotation.is_closed) and end == quotation.end
-      none => word.kind is not :quotation(_)
-    }
-}
-
-// Whether these words make the whole text, once and in order, less any white space at its end.
-pub spec fn is_all_of(words: [Word], text: Str) -> Bool {
-  any rest: Text {
-    typed_text(words) + rest.bytes == text.bytes and is_white_space(rest)
-  }
-}
-
-pub spec fn all_words(sentences: [Sentence]) -> [Word] { sentences.flat_map(sentence => sentence) }
-
-// Whether no word is a verb or an ending yet.
-pub spec fn has_no_ties(words: [Word]) -> Bool {
-  every word in words { word.role is not :verb(..) | :ending(..) }
-}
-
-// Whether each verb is in one of its own two forms, and it and each ending go with a mention.
-pub spec fn is_tied_together(words: [Word]) -> Bool {
-  every at, word in words {
-    match word.role {
-      :verb(subject, forms) => word.kind is :plain
-        and verbs.are_forms_of(forms, word.key)
-        and subject < words.size
-        and words[subject].role is :mention(mention)
-        and mention.form is :subject | :object
-      :ending(subject, _) =>
-        word.kind is :ending and subject == at - 1 and words[subject].role is :mention(_)
-      else => true
-    }
-  }
-}
-
-// Whether these are the same words, apart from what they're taken to mean.
-pub spec fn are_same(words: [Word], others: [Word]) -> Bool {
-  words.size == others.size and every at, word in words {
-    word
-      == Word { ..others[at], role: word.role, named: word.named, stranded_for: word.stranded_for }
-  }
-}
-
-pub proof fn same_sentences_have_same_words(sentences: [Sentence], others: [Sentence]) {
-  require sentences.size == others.size
-  require every at in 0..others.size { are_same(sentences[at], others[at]) }
-
-  claim are_same(all_words(sentences), all_words(others))
-
-  if others.size > 0 {
-    same_sentences_have_same_words(sentences[..others.size - 1], others[..others.size - 1])
-  }
 }
 
 // The people before a restatement. Going by "it" has a say in how a name may be shortened.
@@ -190,8 +117,11 @@ fn is_answered_name(text: Str, mark: Mark, spellings: [Spelling]) -> Bool {
 }
 
 pub fn split(account: Account, people: [Person]) -> List<Word> {
-  claim is_all_of(result, account.text)
-  claim every word in result { is_word_of(word, account.text) and word.role is :literal }
+  claim reading_rules.is_all_of(result, account.text)
+  claim every word in result {
+    reading_rules.is_word_of(word, account.text) and word.role is :literal
+  }
+
   claim every word in result { word.gaps_left.is_empty() }
 
   text = account.text
@@ -201,7 +131,7 @@ pub fn split(account: Account, people: [Person]) -> List<Word> {
   (eras, earlier) = (eras_of(account, people), earlier_words(account))
   var words = List<Word>(), at: Size = 0, open_passages = 0
   loop {
-    invariant typed_text(words) == text.bytes[..at]
+    invariant reading_rules.typed_text(words) == text.bytes[..at]
 
     gap = leading_space(text[at..])
     start = at + gap.size
@@ -262,7 +192,7 @@ pub fn split_unquoted(account: Account, people: [Person]) -> List<Word> {
 
 // The marks of passages are in no sentence.
 pub fn into_sentences(take words: List<Word>) -> List<Sentence> {
-  claim all_words(result) == (old words).filter(word => not word.is_mark())
+  claim reading_rules.all_words(result) == (old words).filter(word => not word.is_mark())
 
   var sentences = List<Sentence>(), sentence = List<Word>()
   for word in take words {
@@ -276,11 +206,11 @@ pub fn into_sentences(take words: List<Word>) -> List<Sentence> {
 }
 
 fn leading_space(text: Str) -> Text {
-  claim text.starts_with(result) and is_white_space(result)
+  claim text.starts_with(result) and reading_rules.is_white_space(result)
 
   var space = ""
   for c in text.chars {
-    invariant space.bytes + _rest.bytes == text.bytes and is_white_space(space)
+    invariant space.bytes + _rest.bytes == text.bytes and reading_rules.is_white_space(space)
 
     if not c.is_space() { break }
     space.push_char(c)
