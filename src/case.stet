@@ -14,6 +14,8 @@ import ./people { Person, PersonId, Pronouns, Reader }
 import ./pronoun_forms
 import ./quote_questions
 import ./reading_rules
+import ./sentence_ends
+import ./splitting
 import ./strangers
 import ./unlisted_names
 import ./words { Sentence, Word }
@@ -46,7 +48,7 @@ pub fn Case.read(self) -> Reading {
   // No word is dropped, doubled or changed on the way, and each keeps its readers.
   claim reading_rules.are_same(
     reading_rules.all_words(result.sentences),
-    passages.share_out(words.split(@account, @people), @account.text)
+    passages.share_out(splitting.split(@account, @people), @account.text)
       .filter(word => not word.is_mark()),
   )
 
@@ -58,7 +60,7 @@ pub fn Case.read(self) -> Reading {
   // So what retell.stet proves of a verb's two forms is about the verb that was typed.
   claim every sentence in result.sentences { reading_rules.is_tied_together(sentence) }
 
-  typed_words = words.split(@account, @people)
+  typed_words = splitting.split(@account, @people)
   found = passages.find(typed_words)
   var sentences = sentences_of(typed_words, @account.text)
   var contexts = attach_pronouns.Contexts.new(has_passages: not found.is_empty())
@@ -92,7 +94,7 @@ fn sentences_of(take all: List<Word>, text: Str) -> List<Sentence> {
     }
   }
 
-  words.into_sentences(passages.share_out(all, text))
+  sentence_ends.into_sentences(passages.share_out(all, text))
 }
 
 pub fn Case.update_person(edit self, id: PersonId, take person: Person) {
@@ -119,7 +121,7 @@ fn Case.restate(edit self, id: PersonId, pronouns: [Pronouns]) {
   // "It" has a say in names. Cleared pronouns give way to the next ones, which could be any words.
   are_all_affected = before.goes_by("it") != after.goes_by("it") or pronouns.is_empty()
   either = @people + [after]
-  affected = words.split_unquoted(@account, @people)
+  affected = splitting.split_unquoted(@account, @people)
     .filter(
       word => word.earlier_people is none
         and (are_all_affected or not pronoun_forms.spelled(word.key, either).is_empty())
@@ -137,7 +139,7 @@ fn Case.restate(edit self, id: PersonId, pronouns: [Pronouns]) {
 // A quotation outlasts a renaming, and so may a short name or one that was said to be another's.
 // Such a word will no longer show who "she" is.
 fn Case.may_keep_old_name(self, id: PersonId) -> Bool {
-  words.split(@account, @people).any(
+  splitting.split(@account, @people).any(
     word => word.named.has(id)
       and (word.kind is not :name or (word.answer is some(answer) and answer.who() != id))
   )
@@ -166,7 +168,7 @@ fn Case.rename(edit self, id: PersonId, name: Str) {
   old_name = @people[id].name
   var renamed = copy @people
   renamed[id].name = name
-  covered = name_spans(words.split(@account, renamed))
+  covered = name_spans(splitting.split(@account, renamed))
   for sentence in reverse sentences {
     for at, word in reverse sentence {
       if not word.is_name() { continue }

@@ -2,6 +2,7 @@ import sim
 import ./letter
 import ./roles { Question, Role }
 import ./samples { case_of, lee, office, person, reeds_people, reopened, sam, vale }
+import ./splitting
 
 fn Case.told(self, reader: Reader) -> Text { letter.join(letter.body(@read(), @people, reader)) }
 
@@ -392,7 +393,7 @@ fn Case.next_pronouns(self, id: PersonId, coming: [Event]) -> List<Pronouns> {
 
 // Whether every word that may name this person is their whole name.
 fn Case.has_only_whole_names(self, id: PersonId) -> Bool {
-  words.split(@account, @people).all(word => word.kind is :name or not word.named.has(id))
+  splitting.split(@account, @people).all(word => word.kind is :name or not word.named.has(id))
 }
 
 // Each word that was said to be someone still is, unless there's a further question about it.

@@ -8,6 +8,7 @@ import ./gaps
 import ./passage_marks { Span, all_readers }
 import ./people { Person }
 import ./quotes
+import ./splitting
 import ./words { Word }
 
 pub data Marked { account: Account, cursor: Size }
@@ -46,7 +47,7 @@ pub fn write(case: Case, reading: Reading, choice: Choice, cursor: Size) -> Mark
 }
 
 fn unmarked(account: Account, people: [Person]) -> List<Text> {
-  words.split(account, people).filter(word => not word.is_mark()).map(word => word.text)
+  splitting.split(account, people).filter(word => not word.is_mark()).map(word => word.text)
 }
 
 fn word_over(reading: Reading, offset: Size) -> Word? {

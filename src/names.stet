@@ -4,6 +4,10 @@ import ./chars
 import ./lexicon
 import ./people { Person, PersonId }
 import ./verbs
+import ./word_ends
+import ./words { Kind }
+
+const max_leading_words = 4  // as in "State Senator Maria L. Ortiz"
 
 // One way in which a name may be written. "Ms. Vale" is certain, but "Vale", "Mr. Vale" and a name
 // of one word, such as "May", could be someone or something else.
@@ -114,4 +118,75 @@ fn shortenings(parts: [Str], is_organization: Bool) -> List<Text> {
   }
 
   short
+}
+
+fn name_at(text: Str, start: Size, spellings: [Spelling]) -> (Kind, Size, List<PersonId>)? {
+  rest = text[start..]
+  best = try spellings.first_where(
+    each => each.size_in(rest) is some(size) and word_ends.is_word_end(rest, size)
+  )
+  var named = List<PersonId>()
+  for each in spellings {
+    if each.text == best.text and each.is_certain == best.is_certain {
+      named.push_unique(each.person)
+    }
+  }
+
+  (
+    if best.is_certain and named.size == 1 { :name } else { :possible_name },
+    start + (try best.size_in(rest)),
+    named,
+  )
+}
+
+// A name can be longer than it's listed, as in "Sen. Maria Ortiz", "Dana M. Vale" and "the County
+// Benefits Office". It may then be somebody else's.
+pub fn longest_name_at(
+  text: Str,
+  start: Size,
+  spellings: [Spelling],
+) -> (Kind, Size, List<PersonId>)? {
+  claim result is not some((:quotation(_), _, _))
+
+  var longest = name_at(text, start, spellings)
+  if longest is some((:name, _, _)) { return longest }
+
+  has_article = text[start..].starts_with("the ") or text[start..].starts_with("The ")
+  var at = if has_article { start + 4 } else { start }
+  var are_titles = true
+  for _ in 0..max_leading_words {
+    if not unicode.is_upper(chars.after(text, at)) { break }
+    lead = text[at..word_ends.plain_end(text, at)]
+    gap = word_ends.leading_space(text[at + lead.size..])
+
+    // A title comes first, so the name begins later in "In Salem Senator Ortiz".
+    if is_title(lead) and not are_titles and not has_article { break }
+    are_titles = are_titles and is_title(lead)
+    at += lead.size + gap.size
+    is_new_line = gap.contains("\n") and not (are_titles and gap.count("\n") == 1)
+    if gap.is_empty() or is_new_line or not could_lead(lead) { break }
+    if not could_be_led(text[at..]) { break }
+
+    (_, end, named) = name_at(text, at, spellings) else continue
+    found = text[at..end]
+    is_part = spellings.any(each => each.is_part and each.text == found) and not found.contains(" ")
+    if (has_article or are_titles or is_part) and end > (longest?.1 else start) {
+      longest = (:possible_name, end, named)
+    }
+
+    if not is_part { break }
+  }
+
+  longest
+}
+
+pub fn named_in(quotation: Str, spellings: [Spelling]) -> List<PersonId> {
+  var all = List<PersonId>()
+  for (at, _) in unicode.char_indices(quotation) {
+    if chars.is_in_word(chars.before(quotation, at)) { continue }
+    (_, _, named) = name_at(quotation, at, spellings) else continue
+    for id in named { all.push_unique(id) }
+  }
+
+  all
 }

@@ -1,9 +1,10 @@
 import ./account { Account }
 import ./samples { everyone }
+import ./splitting
 
 // The forms that the first pronoun could be.
 fn forms_in(text: Str) -> List<Form> {
-  sentence = words.split(Account { text }, everyone())
+  sentence = splitting.split(Account { text }, everyone())
   for at in 0..sentence.size {
     forms = possible(sentence, at, everyone())
     if not forms.is_empty() { return forms }

@@ -2,10 +2,11 @@
 import ./account { Account }
 import ./roles { Role }
 import ./samples { alex, everyone, kai, office, ortiz, parks, sam, vale }
+import ./splitting
 import ./verbs { Inflection }
 
 fn retold(text: Str, given: [(Int, Role)], reader: PersonId) -> Text {
-  var sentence = words.split(Account { text }, everyone())
+  var sentence = splitting.split(Account { text }, everyone())
   for (at, role) in given { sentence[at].role = role }
   List
     .filled_by(sentence.size, at => sentence[at].gap + wording(sentence, at, everyone(), reader))
@@ -78,7 +79,7 @@ test "each of the five forms is the one that was stated" {
   )
   var listed = everyone()
   listed[kai] = samples.person("Kai", stated)
-  var sentence = words.split(Account { text: "he him his his himself" }, listed)
+  var sentence = splitting.split(Account { text: "he him his his himself" }, listed)
   for at, form in [Form.subject, :object, :determiner, :possessive, :reflexive] {
     sentence[at].role = means(kai, form)
   }
@@ -101,7 +102,7 @@ test "someone with no stated pronouns forces a name for every pronoun but it" {
   var listed = everyone()
   listed[sam] = samples.person("Sam Jones", stated)
   listed[other] = samples.person("Jo Hill", "name")
-  var sentence = words.split(Account { text: "Sam Jones sent {owner} form to Jo Hill" }, listed)
+  var sentence = splitting.split(Account { text: "Sam Jones sent {owner} form to Jo Hill" }, listed)
   sentence[2].role = means(sam, :determiner)
 
   is_forced = stated != "it" and other != office and other != reader

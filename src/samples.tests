@@ -1,6 +1,6 @@
 // People and cases for the tests.
 import json
-import ./account { Account, Answer, Mark }
+import ./account { Account, Answer }
 import ./case { Case }
 import ./letter
 import ./people { Person, Reader }

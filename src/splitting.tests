@@ -1,6 +1,10 @@
 import ./samples { everyone, lee, vale }
+import ./sentence_ends
+import ./words { Sentence }
 
-fn sentences(text: Str) -> List<Sentence> { into_sentences(split(Account { text }, everyone())) }
+fn sentences(text: Str) -> List<Sentence> {
+  sentence_ends.into_sentences(split(Account { text }, everyone()))
+}
 
 fn shown(text: Str) -> Text {
   sentences(text).map(sentence => sentence.map(word => word.text).join("|")).join(" // ")
