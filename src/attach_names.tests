@@ -4,6 +4,7 @@ import ./account { Answer }
 import ./chars
 import ./letter
 import ./people { Person, Reader }
+import ./people_edits
 import ./samples { asked, case_of, everyone, invented_word, office, person, to_vale, told, vale }
 
 test "each reader's own name becomes you" {
@@ -238,7 +239,7 @@ test "however a name is listed, it's known however it's written, and renamed" {
 
   var sample = case_of("{written_as("Zoé O'Núñez", Sim.below(4))} has left.")
   sample.people[vale] = person(listed, "she")
-  sample.update_person(vale, person("Jo Hill", "she"))
+  people_edits.update(edit sample, vale, person("Jo Hill", "she"))
   expect sample.account.text == "Jo Hill has left."
 }
 

@@ -10,6 +10,7 @@ import ./letter
 import ./marking
 import ./passages
 import ./people { Person, PersonId, Reader }
+import ./people_edits
 import ./pronoun_forms
 import ./roles { Question, Role, Stranger, UnlistedName, ask }
 import ./unlisted_names
@@ -176,12 +177,12 @@ pub fn Editor.put_person(edit self, id: PersonId, person: Person) {
   @change((edit draft) => if id == draft.people.size {
     draft.people.push(person)
   } else {
-    draft.update_person(id, person)
+    people_edits.update(edit draft, id, person)
   })
 }
 
 pub fn Editor.remove_person(edit self, id: PersonId) {
-  @change((edit draft) => draft.remove_person(id))
+  @change((edit draft) => people_edits.remove(edit draft, id))
 }
 
 pub fn Editor.sign(edit self, signature: Str) {

@@ -1,6 +1,7 @@
 import sim
 import ./account { Answer }
 import ./chars
+import ./people_edits
 import ./samples { case_of }
 
 test "a letter has a greeting and a signature" {
@@ -123,10 +124,10 @@ test "editing or removing someone changes no quotation" (picks: [u8; 6], quoted:
   quotation = "“So{babble(quoted)} Ms. Vale met Mr. Lee.”"
   var sample = answered("Ms. Vale{babble(picks)} Mr. Lee {quotation} Ms. Vale{babble(picks)}")
   for id in 0..sample.people.size {
-    sample.update_person(id, samples.person("Jo Ünal {id}", "ze"))
+    people_edits.update(edit sample, id, samples.person("Jo Ünal {id}", "ze"))
   }
 
-  sample.remove_person(samples.lee)
+  people_edits.remove(edit sample, samples.lee)
   for reader in Reader.all { expect write(sample, reader).contains(quotation) }
 }
 

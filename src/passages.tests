@@ -1,5 +1,6 @@
 import sim
 import ./letter
+import ./people_edits
 import ./samples { bodies }
 
 test "each reader gets their own passages, and the text outside any" {
@@ -43,7 +44,7 @@ test "brackets in a quotation are just its words" {
 test "a reader's name in a mark is nobody's name" {
   var sample = samples.case_of("[[agency: The agency is slow.]]", [], samples.passage_people())
   sample.people[samples.office] = samples.person("agency", "it")
-  sample.update_person(samples.office, samples.person("the Board", "it"))
+  people_edits.update(edit sample, samples.office, samples.person("the Board", "it"))
   expect sample.account.text == "[[agency: The Board is slow.]]"
 }
 

@@ -1,3 +1,4 @@
+import ./people_edits
 import ./samples { asked, case_of, to_vale, vale }
 
 fn yes(key: Str) -> Answer { :about_name(key, true) }
@@ -56,7 +57,7 @@ test "part of a listed name may be a person, once it's said to be somebody else'
 
 test "a pronoun that waits isn't settled by a change of pronouns" {
   var sample = case_of("Ms. Vale rents from Joan Baker. She left.")
-  sample.update_person(vale, samples.person("Ms. Vale", "she/they"))
+  people_edits.update(edit sample, vale, samples.person("Ms. Vale", "she/they"))
   expect samples.body_of(sample, :constituent) == "You rent from Joan Baker. She left."
 }
 

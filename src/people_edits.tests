@@ -1,15 +1,17 @@
+import json
 import sim
 import ./letter
 import ./roles { Question, Role }
 import ./samples { case_of, lee, office, person, reeds_people, reopened, sam, vale }
 import ./splitting
+import ./unlisted_names
 
 fn Case.told(self, reader: Reader) -> Text { letter.join(letter.body(@read(), @people, reader)) }
 
 test "a new name goes everywhere but into quotations" {
   var sample = case_of(`Ms. Vale's notice from the Benefits Office says "Ms. Vale is late."`)
-  sample.update_person(vale, person("Dana", "she"))
-  sample.update_person(office, person("Medicaid", "it"))
+  update(edit sample, vale, person("Dana", "she"))
+  update(edit sample, office, person("Medicaid", "it"))
   expect sample.account.text == `Dana's notice from Medicaid says "Ms. Vale is late."`
   expect sample.told(:constituent) == `Your notice from Medicaid says "Ms. Vale is late."`
 }
@@ -17,33 +19,33 @@ test "a new name goes everywhere but into quotations" {
 test "new pronouns apply to what's already typed" {
   var sample =
     case_of("Senator Ortiz wrote.\n\nMs. Vale called. She has lost her card and needs it.")
-  sample.update_person(vale, person("Mx. Vale", "they"))
+  update(edit sample, vale, person("Mx. Vale", "they"))
   expect sample.told(:agency)
     == "Senator Ortiz wrote.\n\nMx. Vale called. They have lost their card and need it."
 }
 
 test "a pronoun whose ending is in question doesn't pass to someone else" {
   var sample = case_of("Senator Ortiz wrote.\n\nMs. Vale called. She's gone.")
-  sample.update_person(vale, person("Mx. Vale", "they"))
+  update(edit sample, vale, person("Mx. Vale", "they"))
   sample.account.mark(samples.doubts(sample)[0].marked(:short_for_has))
   expect sample.told(:legislator) == "You wrote.\n\nMx. Vale called. They've gone."
 }
 
 test "removing someone keeps the answers about everyone else" {
   var sample = case_of("Mr. Lee lost his card.\n\nShe has it.", [:person(sam)])
-  sample.remove_person(lee)
+  remove(edit sample, lee)
   expect sample.told(:agency) == "Mr. Lee lost his card.\n\nThey have it."
 }
 
 test "a name that's broken across lines is renamed too" {
   var sample = case_of("I met Ms.\nVale.")
-  sample.update_person(vale, person("Ms. Hill", "she"))
+  update(edit sample, vale, person("Ms. Hill", "she"))
   expect sample.account.text == "I met Ms. Hill."
 }
 
 test "a short name that was said to be theirs still is after a rename" {
   var sample = case_of("Senator Ortiz wrote.\n\nVale has sent her form.", [:person(vale)])
-  sample.update_person(vale, person("Ms. Hill", "she"))
+  update(edit sample, vale, person("Ms. Hill", "she"))
   expect sample.told(:constituent) == "Senator Ortiz wrote.\n\nYou have sent your form."
   expect sample.told(:legislator) == "You wrote.\n\nMs. Hill has sent her form."
 }
@@ -57,7 +59,7 @@ test "renaming someone changes nothing that they're told, and leaves no old name
     sample.account.mark(word.marked(:person(vale)))
   }
 
-  sample.update_person(vale, person(name, "she"))
+  update(edit sample, vale, person(name, "she"))
 
   expect sample.told(:constituent) == "Senator Ortiz wrote.\n\nToday you have sent your form."
   expect samples.doubts(sample).is_empty()
@@ -70,18 +72,18 @@ test "renaming someone changes nothing that they're told, and leaves no old name
 test "renaming someone leaves a name that was said to be somebody else's" {
   var sample = case_of("I met Ms. Vale.")
   sample.account.mark(sample.read().sentences[0][2].marked(each(:person(lee), :person(sam))))
-  sample.update_person(vale, person("Ms. Hill", "she"))
+  update(edit sample, vale, person("Ms. Hill", "she"))
   expect sample.account.text == "I met Ms. Vale."
 }
 
 test "a whole name after a title is renamed before it's been asked about" {
   var sample = case_of("I met Dr. Sam Jones.")
-  sample.update_person(sam, person("Sam Hill", "they"))
+  update(edit sample, sam, person("Sam Hill", "they"))
   expect sample.account.text == "I met Sam Hill."
 }
 
 fn Case.give_pronouns(edit self, id: PersonId, pronouns: Str) {
-  @update_person(id, Person { ..@people[id], pronouns: person("Jo", pronouns).pronouns })
+  update(edit self, id, Person { ..@people[id], pronouns: person("Jo", pronouns).pronouns })
 }
 
 test "new pronouns don't take someone else's words" {
@@ -242,7 +244,7 @@ test "after any changes of pronouns, words mean what they did or are due for a q
 test "a new name with the new pronouns doesn't hand on a pronoun that follows a quotation" {
   text = "Ms. Vale called.\n\nI heard, \"Senator Ortiz lies.\" She denies it."
   var sample = case_of(text)
-  sample.update_person(samples.ortiz, person("Senator Hill", "they"))
+  update(edit sample, samples.ortiz, person("Senator Hill", "they"))
   expect sample.told(:constituent).ends_with("lies.\" They deny it.")
 }
 
@@ -272,7 +274,7 @@ test "removing someone whose pronouns had changed leaves the other changes in fo
   sample.give_pronouns(lee, "they")
   sample.give_pronouns(sam, "he")
   sample.give_pronouns(vale, "he")
-  sample.remove_person(lee)
+  remove(edit sample, lee)
   expect reopened(sample).told(:agency).starts_with("Sam Jones called. He left.")
   expect samples.doubts(sample).map(word => word.text) == ["she"]
 }
@@ -343,7 +345,7 @@ test "so does an answer about a short name, though an organization wouldn't have
 test "an answered her follows the words after it, though first pronouns came with a new name" {
   text = `I heard "Sam Reed called." I thanked her.`
   var sample = case_of(text, [:person(vale)], reeds_people("name"))
-  sample.update_person(vale, person("Sam Hill", "she"))
+  update(edit sample, vale, person("Sam Hill", "she"))
   sample.account.replace(text.size - 1, text.size - 1, " son")
   expect sample.told(:constituent).ends_with("I thanked your son.")
 }
@@ -434,8 +436,8 @@ fn compare_with_pronouns_stated_early(events: [Event]) {
         // A name that a renaming leaves in the text settles its pronouns, as README.md says.
         can_rename = late.has_only_whole_names(id) and early.has_only_whole_names(id)
         name = if is_renamed and can_rename { "Jo Hill{step}" } else { late.people[id].name }
-        late.update_person(id, Person { name, pronouns })
-        early.update_person(id, Person {
+        update(edit late, id, Person { name, pronouns })
+        update(edit early, id, Person {
           name,
           pronouns: late.next_pronouns(id, events[step + 1..]),
         })
