@@ -1,7 +1,8 @@
 // The account as the caseworker typed it, with her tags and her answers. Every letter is worked
 // out afresh from this.
 import json { Json }
-import ./people { Form, Person, PersonId, Pronouns }
+import ./earlier_pronouns { EarlierPronouns }
+import ./people { Form, PersonId }
 
 // What the writer has said that a word means.
 pub type Answer =
@@ -47,20 +48,14 @@ pub Mark is Json
 pub data Place { start: Size, end: Size } where start < end
 pub Place is Json
 
-// A change of someone's pronouns. `words` were typed before it, and after any earlier change that
-// mattered to them. They're still read by the pronouns that everyone had then. Giving pronouns to
-// someone with none is no change, though an older case.json may list it as one.
-pub data Restatement { person: PersonId, earlier: List<Pronouns>, words: List<Place> }
-pub Restatement is Json
-
 pub data Account {
   text: Text = "",
   marks: List<Mark> = [],
-  unlisted_names: Map<Text, Bool> = Map(),  // whether each is a person, by its key
-  restatements: List<Restatement> = [],     // the oldest first
+  unlisted_names: Map<Text, Bool> = Map(),       // whether each is a person, by its key
+  earlier_pronouns: List<EarlierPronouns> = [],  // the oldest first
 }
 
-pub Account is Json
+pub Account is Json { earlier_pronouns as "restatements" }
 
 // The marks on either side stay with their words, and any that the change cuts into are dropped.
 pub fn Account.replace(edit self, start: Size, end: Size, replacement: Str) {
@@ -75,9 +70,9 @@ pub fn Account.replace(edit self, start: Size, end: Size, replacement: Str) {
     }
   }
 
-  for edit restatement in @restatements {
-    restatement.words.retain(word => word.end <= start or end <= word.start)
-    for edit word in restatement.words {
+  for edit earlier in @earlier_pronouns {
+    earlier.words.retain(word => word.end <= start or end <= word.start)
+    for edit word in earlier.words {
       if word.start >= end {
         word = Place { start: word.start + growth, end: word.end + growth }
       }
@@ -99,32 +94,8 @@ pub fn Account.mark(edit self, mark: Mark) {
   @marks.push(mark)
 }
 
-// The people as they were before this restatement, and all those after it. Anyone who had no
-// pronouns then has the next that they were given.
-pub fn Account.people_before(self, number: Size, now: [Person]) -> List<Person> {
-  // No word is read as though someone had no pronouns, once they have some.
-  claim result.size == now.size and every id, person in result {
-    if person.pronouns.is_empty() { now[id].pronouns.is_empty() }
-  }
-
-  var then = copy now
-  for restatement in reverse @restatements[number..] {
-    if not restatement.earlier.is_empty() {
-      then[restatement.person].pronouns = restatement.earlier
-    }
-  }
-
-  then
-}
-
-// Everyone after this person moves up. The words of their restatements pass to the next one.
+// Everyone after this person moves up.
 pub fn Account.forget(edit self, removed: PersonId) {
   @marks = @marks.map(mark => Mark { ..mark, answer: mark.answer.without(removed) })
-  var words = List<Place>()
-  for restatement in replace(edit @restatements, []) {
-    words += restatement.words
-    if restatement.person == removed { continue }
-    person = if restatement.person > removed { restatement.person - 1 } else { restatement.person }
-    @restatements.push(Restatement { ..restatement, person, words: replace(edit words, []) })
-  }
+  @earlier_pronouns = earlier_pronouns.without_person(replace(edit @earlier_pronouns, []), removed)
 }

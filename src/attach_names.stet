@@ -1,6 +1,7 @@
 // Gives each name its role.
 import ./account { Answer }
 import ./chars
+import ./earlier_pronouns { people_for }
 import ./lexicon
 import ./names
 import ./people { Form, Person, PersonId, Reader, is_organization }
@@ -20,7 +21,7 @@ pub fn attach(edit sentence: Sentence, people: [Person]) {
       sentence[at].named = if answer.who() is some(id) { [id] } else { [] }
     }
 
-    sentence[at].role = role_of(sentence, at, sentence[at].people_then(people))
+    sentence[at].role = role_of(sentence, at, people_for(sentence[at], people))
   }
 }
 

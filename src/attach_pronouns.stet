@@ -1,5 +1,6 @@
 // Works out who each pronoun means, reading the account from the start.
 import ./account { Answer }
+import ./earlier_pronouns { people_for }
 import ./lexicon
 import ./people { Form, Person, PersonId, Reader }
 import ./pronoun_forms
@@ -52,10 +53,8 @@ pub fn Contexts.attach(
   }
 
   for at in 0..sentence.size {
-    if sentence[at].kind is :plain
-        and (sentence[at].answer is not none
-          or unlisted_names.is_person(sentence[at], unlisted) != true)
-        and @pronoun_role(sentence, at, sentence[at].people_then(everyone)) is some(role) {
+    if earlier_pronouns.may_be_pronoun(sentence[at], unlisted)
+        and @pronoun_role(sentence, at, people_for(sentence[at], everyone)) is some(role) {
       sentence[at].role = role
     }
 
@@ -195,15 +194,7 @@ fn Contexts.now_in_doubt(
   unlisted: [UnlistedName],
   everyone: [Person],
 ) -> List<PersonId>? {
-  word = sentence[at]
-  meant_nobody =
-    word.kind is :plain and word.earlier_people is not none and word.role is :literal | :stranger(_)
-  if not meant_nobody
-      or word.answer is not none
-      or unlisted_names.is_person(word, unlisted) is not none {
-    return none
-  }
-
+  if not earlier_pronouns.may_be_asked_again(sentence[at], unlisted) { return none }
   match try @pronoun_role(sentence, at, everyone) {
     :mention(mention) => [mention.person]
     :in_doubt(question) => question.choices.filter_map(choice => choice.who())

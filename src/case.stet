@@ -21,7 +21,7 @@ pub data Case { people: List<Person>, account: Account = Account {}, signature: 
   where people.size >= Reader.all.size, "needs a constituent, an agency and a legislator",
     account.marks.all(mark => mark.answer.who() is not some(id) or id < people.size),
     "has an answer about someone who isn't in it",
-    account.restatements.all(each => each.person < people.size),
+    account.earlier_pronouns.all(each => each.person < people.size),
     "has earlier pronouns of someone who isn't in it"
 
 pub Case is Json { is_saved = true }

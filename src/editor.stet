@@ -6,6 +6,7 @@ import ./attach_verbs
 import ./case { Case, Reading }
 import ./chars
 import ./choices { Choice }
+import ./earlier_pronouns { people_for }
 import ./letter
 import ./marking
 import ./passages
@@ -234,7 +235,7 @@ fn any_meaning(sentence: [Word], at: Size, unlisted: UnlistedName?, everyone: [P
         return unlisted_names.ask_about(name)
       }
 
-      forms = pronoun_forms.spelled(sentence[at].key, everyone + sentence[at].people_then(everyone))
+      forms = pronoun_forms.spelled(sentence[at].key, everyone + people_for(sentence[at], everyone))
       if not forms.is_empty() {
         var choices = ids.flat_map(id => forms.map(form => Answer.person_as(id, form)))
         if Stranger.group.could_be(sentence[at].key) {

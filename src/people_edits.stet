@@ -1,11 +1,11 @@
 // Renames or removes one of a case's people, or changes their pronouns, and keeps the account's
 // words meaning whom they did.
-import ./account { Answer, Mark, Place, Restatement }
+import ./account { Answer, Mark }
 import ./case { Case }
 import ./chars
+import ./earlier_pronouns
 import ./names
-import ./people { Person, PersonId, Pronouns, Reader }
-import ./pronoun_forms
+import ./people { Person, PersonId, Reader }
 import ./splitting
 import ./words { Word }
 
@@ -14,38 +14,17 @@ pub fn update(edit case: Case, id: PersonId, take person: Person) {
 
   is_renamed = person.name != case.people[id].name
   if person.pronouns != case.people[id].pronouns {
-    if is_renamed and may_keep_old_name(case, id) { pin_pronouns(edit case, id) }
+    if is_renamed and may_keep_old_name(case, id) { answer_as_read(edit case, id) }
+    if earlier_pronouns.before_change(case.account, case.people, id, person.pronouns)
+        is some(earlier) {
+      case.account.earlier_pronouns.push(earlier)
+    }
 
-    // Someone with no pronouns is taken to have had the new ones all along.
-    if not case.people[id].pronouns.is_empty() { restate(edit case, id, person.pronouns) }
     case.people[id].pronouns = person.pronouns
   }
 
   if is_renamed { rename(edit case, id, person.name) }
   case.people[id] = person
-}
-
-// Notes the words that the new pronouns could make the editor read in another way, so that they go
-// on being read by the old ones. That takes in quoted words, whose marks may be moved later.
-fn restate(edit case: Case, id: PersonId, pronouns: [Pronouns]) {
-  (before, after) = (case.people[id], Person { ..case.people[id], pronouns: copy pronouns })
-
-  // "It" has a say in names. Cleared pronouns give way to the next ones, which could be any words.
-  are_all_affected = before.goes_by("it") != after.goes_by("it") or pronouns.is_empty()
-  either = case.people + [after]
-  affected = splitting.split_unquoted(case.account, case.people)
-    .filter(
-      word => word.earlier_people is none
-        and (are_all_affected or not pronoun_forms.spelled(word.key, either).is_empty())
-    )
-    .map(word => Place { start: word.start, end: word.end() })
-  if not affected.is_empty() or not case.account.restatements.is_empty() {
-    case.account.restatements.push(Restatement {
-      person: id,
-      earlier: before.pronouns,
-      words: affected,
-    })
-  }
 }
 
 // A quotation outlasts a renaming, and so may a short name or one that was said to be another's.
@@ -57,8 +36,9 @@ fn may_keep_old_name(case: Case, id: PersonId) -> Bool {
   )
 }
 
-// Without this, a "she" whose person is no longer named would pass to the next nearest woman.
-fn pin_pronouns(edit case: Case, id: PersonId) {
+// Answers each of this person's pronouns as it's read now. That's for when their name goes, since a
+// "she" whose person is no longer named would pass to the next nearest woman.
+fn answer_as_read(edit case: Case, id: PersonId) {
   sentences = case.read().sentences
   for sentence in sentences {
     for word in sentence {
@@ -114,7 +94,7 @@ fn name_spans(all: [Word]) -> Set<(Size, Size)> {
 pub fn remove(edit case: Case, id: PersonId) {
   require Reader.all.size <= id < case.people.size
 
-  pin_pronouns(edit case, id)
+  answer_as_read(edit case, id)
   case.account.forget(id)
   _ = case.people.remove(id)
 }

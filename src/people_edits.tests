@@ -1,6 +1,7 @@
 import json
 import sim
 import ./letter
+import ./people { Pronouns }
 import ./roles { Question, Role }
 import ./samples { case_of, lee, office, person, reeds_people, reopened, sam, vale }
 import ./splitting

@@ -2,10 +2,10 @@
 // Baker". Only the writer can tell those from "Dayton" and "Medicaid".
 import ./account { Account, Answer }
 import ./chars
+import ./earlier_pronouns
 import ./lexicon
 import ./names
 import ./people { Person }
-import ./pronoun_forms
 import ./roles { Question, Role, UnlistedName }
 import ./syntax { key_at }
 import ./words { Word }
@@ -33,19 +33,8 @@ fn could_be_in_name(sentence: [Word], at: Size, account: Account, everyone: [Per
     and not word.key.starts_with("the ")
     and not lexicon.is_function_word(word.key.trim_suffix("'m"))
     and not is_date(sentence, at)
-    and (pronoun_forms.spelled(word.key, word.people_then(everyone)).is_empty()
-      or is_in_a_persons_name(word, account))
+    and earlier_pronouns.may_be_in_unlisted_name(word, account, everyone)
     and word.answer is not some(:verb_of(_))
-}
-
-// The writer's answer that "Em" is a person holds even once "em" is somebody's pronoun.
-fn is_in_a_persons_name(word: Word, account: Account) -> Bool {
-  account.unlisted_names.any((key, answer) => answer and key.words().has(names.plainly(word.text)))
-}
-
-// The writer's answer about the name that this word is in.
-pub fn is_person(word: Word, unlisted: [UnlistedName]) -> Bool? {
-  (try unlisted.first_where(name => name.covers(word.start))).is_person
 }
 
 // "Jan" is a month only before a number.

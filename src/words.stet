@@ -27,7 +27,7 @@ pub data Word {
   kind: Kind,
   named: List<PersonId>,  // whose name it may be, or who is named inside the quotation
   answer: Answer?,
-  earlier_people: Frozen<List<Person>>? = none,  // if pronouns have changed since it was typed
+  earlier_people: Frozen<List<Person>>? = none,  // see earlier_pronouns.stet
   role: Role = :literal,
   readers: Audience = all_readers,
   gaps_left: List<(Reader, Gap)> = [],  // its gap in each letter, if a mark was before it
@@ -51,11 +51,6 @@ pub fn Word.gap_for(self, reader: Reader) -> Str {
   }
 
   if @gaps_left.find_where(left => left.0 == reader) is some(at) { @gaps_left[at].1 } else { @gap }
-}
-
-// The people with the pronouns that they had when this word was typed, which decide who it means.
-pub fn Word.people_then(self, now: [Person]) -> [Person] {
-  if @earlier_people is some(then) { then } else { now }
 }
 
 pub fn Word.marked(self, answer: Answer) -> Mark { Mark { start: @start, end: @end(), answer } }
