@@ -5,6 +5,7 @@ import ./earlier_pronouns { people_for }
 import ./lexicon
 import ./names
 import ./people { Form, Person, PersonId, Reader, is_organization }
+import ./person_words
 import ./reading_rules
 import ./roles { Mention, Role, ask }
 import ./syntax { key_at }
@@ -59,7 +60,7 @@ fn form_of(sentence: [Word], at: Size) -> Form {
 // "You" can't simply replace the name in "our client Ms. Vale" or "the Benefits Office hotline".
 fn is_in_longer_phrase(sentence: [Word], at: Size, people: [Person], id: PersonId) -> Bool {
   before = key_at(sentence, at - 1)
-  if lexicon.determiners.has(before) or lexicon.person_noun(before) is not none { return true }
+  if lexicon.determiners.has(before) or person_words.common_noun(before) is not none { return true }
   follows_unknown_title(sentence, at) or describes_noun(sentence, at, people, id)
 }
 

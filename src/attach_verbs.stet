@@ -4,6 +4,7 @@ import ./chars
 import ./clauses { is_lone_comma, takes_object }
 import ./lexicon
 import ./people { Person, PersonId, Reader }
+import ./person_words
 import ./phrases
 import ./possible_subjects
 import ./reading_rules
@@ -230,7 +231,8 @@ fn verb_of_doubtful_who(sentence: [Word], name: Size) -> Int? {
 fn follows_another_person(sentence: [Word], at: Size) -> Bool {
   noun = key_at(sentence, at - 2)
   key_at(sentence, at - 1) is "of" | "at" | "for" | "from"
-    and (lexicon.person_noun(noun) is not none or lexicon.is_one_person(verbs.base_of(noun)))
+    and (person_words.common_noun(noun) is not none
+      or person_words.is_one_person(verbs.base_of(noun)))
 }
 
 // As in "Ms. Vale, who has waited".

@@ -1,6 +1,6 @@
 // The small classes of English words that show how a sentence is put together, in lower case.
+// Words for people are in person_words.stet.
 import ./people
-import ./roles { Stranger }
 import ./verbs { word_set }
 
 pub const titles = word_set(
@@ -159,60 +159,3 @@ const personal_verbs = word_set("""
 
 // Whether this is something that one person does to another.
 pub fn is_personal_verb(word: Str) -> Bool { personal_verbs.has(verbs.base_of(word)) }
-
-const women = word_set("""
-  aunt daughter girl girlfriend granddaughter grandmother lady landlady mom mother mrs ms niece sister
-  widow wife woman
-  """)
-
-const men = word_set("""
-  boy boyfriend brother dad father gentleman grandfather grandson husband man mr nephew son uncle widower
-  """)
-
-const anyone = word_set("""
-  adjuster agent aide applicant attorney baby boss caregiver caseworker child claimant clerk client colleague
-  constituent counselor cousin director doctor dr employee employer examiner friend guardian inspector
-  judge landlord lawyer manager neighbor nurse officer official owner parent partner person physician receptionist
-  representative roommate senator spouse supervisor teacher tenant veteran worker
-  """)
-
-// Says what kind of person a noun or a title stands for, if any.
-pub fn person_noun(word: Str) -> Stranger? {
-  noun = word.trim_suffix(".").trim_prefix("ex-").trim_prefix("step").trim_suffix("-in-law")
-  if women.has(noun) { return :woman }
-  if men.has(noun) { return :man }
-  if anyone.has(noun) { return :anyone }
-  one = noun.trim_suffix("s")
-  is_group = women.has(one)
-    or men.has(one)
-    or anyone.has(one)
-    or noun is "children" | "family" | "kids" | "men" | "people" | "staff" | "women"
-  if is_group { :group } else { none }
-}
-
-// More words for a person, which say what they are to someone else.
-const relations = word_set("""
-  accountant acquaintance admirer adviser advisor advocate ally appointee assistant associate backer
-  beneficiary buddy carer caretaker classmate companion confidant contact contractor coworker
-  creditor critic customer delegate dependent deputy descendant donor enemy fan follower godchild
-  grandchild grandparent guest heir helper housemate in-law intern lodger member mentor neighbour
-  opponent patient peer pupil relative renter resident rival secretary sibling spokesman
-  spokesperson spokeswoman sponsor staffer student subordinate supporter teammate therapist victim
-  visitor volunteer voter ward witness
-  """)
-
-pub fn is_one_person(word: Str) -> Bool {
-  (_, last_part) = word.cut_last('-')
-  [word, last_part else word].any(
-    noun => relations.has(noun) or person_noun(noun) is some(:woman | :man | :anyone)
-  )
-}
-
-const not_people = word_set("checklist german human ottoman roman waitlist")
-
-// The same as `person_noun` for the rarer words, which may also be a verb or describe a thing.
-pub fn rarer_person_noun(word: Str) -> Stranger? {
-  if word.ends_with("woman") { return :woman }
-  has_ending = word.size > 5 and ["man", "person", "ist", "cian"].any(end => word.ends_with(end))
-  if is_one_person(word) or (has_ending and not not_people.has(word)) { :anyone } else { none }
-}

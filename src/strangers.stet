@@ -1,7 +1,7 @@
 // Notices people who aren't on the case's list, such as "her daughter" or "Dr. Fox".
 import ./chars
-import ./everyday_nouns
 import ./lexicon
+import ./person_words
 import ./reading_rules
 import ./roles { Stranger, UnlistedName }
 import ./syntax { key_at }
@@ -29,8 +29,8 @@ pub fn attach(edit sentence: Sentence, unlisted: [UnlistedName]) {
 
 // The writer's answer about a name outranks any guess, but "Mr. Fox" is still a man.
 fn stranger_as_answered(sentence: [Word], at: Size, unlisted: [UnlistedName]) -> Stranger? {
-  guess = stranger_at(sentence, at)
-  everyday = everyday_stranger(sentence, at)
+  guess = by_common_noun_or_name(sentence, at)
+  everyday = by_everyday_noun(sentence, at)
   name =
     unlisted.first_where(each => each.covers(sentence[at].start)) else return guess else everyday
 
@@ -43,24 +43,63 @@ fn stranger_as_answered(sentence: [Word], at: Size, unlisted: [UnlistedName]) ->
   }
 }
 
-fn everyday_stranger(sentence: [Word], at: Size) -> Stranger? {
-  is_noun = has_determiner(sentence, at) or sentence[at].key.starts_with("the ")
-  stranger = try everyday_nouns.stranger_at(sentence, at, is_noun)
+fn by_common_noun_or_name(sentence: [Word], at: Size) -> Stranger? {
+  (first_word, _) = sentence[at].key.cut(' ')
+  noun = person_words.common_noun(first_word)
+    else if has_determiner(sentence, at) { person_words.rarer_noun(first_word) } else { none }
+  if noun is some(stranger) {
+    return if describes_known_person(sentence, at) { none } else { stranger }
+  }
+
+  if looks_like_name(sentence, at) { :anyone } else { none }
+}
+
+fn by_everyday_noun(sentence: [Word], at: Size) -> Stranger? {
+  if describes_thing(sentence, at) { return none }
+  key = sentence[at].key
+  is_named_group = person_words.initials.has(sentence[at].text)
+    or person_words.is_two_word_group(key_at(sentence, at - 1), key)
+  stranger = if is_named_group {
+    Stranger.group
+  } else {
+    try (person_words.everyday_noun(key) else by_doubtful_noun(sentence, at))
+  }
 
   // A group is no title for the name after it, as in "the bank Sam Reed uses".
   if stranger is :group and is_name_at(sentence, at + 1) { return stranger }
   if describes_known_person(sentence, at) { none } else { stranger }
 }
 
-fn stranger_at(sentence: [Word], at: Size) -> Stranger? {
-  (first_word, _) = sentence[at].key.cut(' ')
-  noun = lexicon.person_noun(first_word)
-    else if has_determiner(sentence, at) { lexicon.rarer_person_noun(first_word) } else { none }
-  if noun is some(stranger) {
-    return if describes_known_person(sentence, at) { none } else { stranger }
+// As "police" does in "the police report".
+fn describes_thing(sentence: [Word], at: Size) -> Bool {
+  after = key_at(sentence, at + 1)
+  person_words.things.has(after)
+    or (after == "'s" and key_at(sentence, at + 2) is "license" | "licence")
+}
+
+// A word such as "cook" or "bank" counts only after "the" or the like.
+fn by_doubtful_noun(sentence: [Word], at: Size) -> Stranger? {
+  if not has_determiner(sentence, at) and not sentence[at].key.starts_with("the ") { return none }
+  noun = person_words.stem(sentence[at].key)
+  if is_doubtful_person(sentence, at, noun) { return :anyone }
+  if person_words.doubtful_groups.has(noun) { :group } else { none }
+}
+
+fn is_doubtful_person(sentence: [Word], at: Size, noun: Str) -> Bool {
+  (before, after) = (key_at(sentence, at - 1), key_at(sentence, at + 1))
+  if person_words.describers.has(noun) or sentence[at].key.ends_with("-old") {
+    next = syntax.next(sentence, at)
+    return not syntax.could_start_noun(sentence, next)
+      or syntax.is_verb_at(sentence, next)
+      or lexicon.dates.has(after)
   }
 
-  if looks_like_name(sentence, at) { :anyone } else { none }
+  match noun {
+    "chair" | "head" => after == "of"
+    "one" => before is "little" | "loved"
+    "cleaner" => before != "vacuum"
+    else => person_words.doubtful_people.has(noun)
+  }
 }
 
 // As "contact" has in "her new contact", but not in "lost contact".

@@ -1,6 +1,7 @@
 // Questions about a word's neighbors. A position may be outside the sentence, where there's no
 // word.
 import ./lexicon
+import ./person_words
 import ./time_phrases
 import ./verbs
 import ./words { Word }
@@ -119,7 +120,7 @@ pub fn is_inverted(sentence: [Word], at: Size) -> Bool {
 pub spec fn is_after_a_friend_of(sentence: [Word], at: Int) -> Bool {
   3 <= at <= sentence.size
     and sentence[at - 1].key == "of"
-    and lexicon.is_one_person(sentence[at - 2].key)
+    and person_words.is_one_person(sentence[at - 2].key)
     and any article in 0..at - 2 {
       sentence[article].key is "a" | "an"
         and not could_describe(sentence, article)
@@ -131,7 +132,7 @@ pub spec fn is_after_a_friend_of(sentence: [Word], at: Int) -> Bool {
 pub fn follows_a_friend_of(sentence: [Word], at: Int) -> Bool {
   claim result == is_after_a_friend_of(sentence, at)
 
-  if key_at(sentence, at - 1) != "of" or not lexicon.is_one_person(key_at(sentence, at - 2)) {
+  if key_at(sentence, at - 1) != "of" or not person_words.is_one_person(key_at(sentence, at - 2)) {
     return false
   }
 
