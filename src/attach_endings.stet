@@ -1,12 +1,12 @@
 // Works out what an ending such as 's or 'd stands for, after a name or a pronoun.
 import ./account { Answer }
-import ./clauses
 import ./lexicon
 import ./people { Form }
 import ./reading_rules
 import ./roles { Ending, Mention, ask }
 import ./syntax { could_start_owned, key_at }
 import ./time_phrases
+import ./verb_signs { is_verb_by_list, is_verb_by_list_or_ending }
 import ./verbs
 import ./words { Sentence, Word }
 
@@ -91,7 +91,7 @@ fn possible_after_name(sentence: [Word], at: Size) -> List<Ending> {
   }
 
   is_predicate = verbs.is_participle(after) or verbs.is_gerund(after) or lexicon.states.has(after)
-  has_own_verb = any later in position + 1..=position + 2 { syntax.is_verb_at(sentence, later) }
+  has_own_verb = any later in position + 1..=position + 2 { is_verb_by_list(sentence, later) }
   if (is_predicate and not has_own_verb) or not has_verb_in_clause(sentence, position) {
     [:ownership, :be, :have]
   } else {
@@ -117,7 +117,7 @@ fn has_verb_in_clause(sentence: [Word], first: Int) -> Bool {
   if verbs.is_auxiliary(key_at(sentence, first)) { return true }
   for at in first..sentence.size {
     if sentence[at].key is "and" | "but" { break }
-    if at > first and clauses.could_be_verb(sentence, at) { return true }
+    if at > first and is_verb_by_list_or_ending(sentence, at) { return true }
   }
 
   false

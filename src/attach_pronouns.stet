@@ -8,6 +8,7 @@ import ./reading_rules
 import ./roles { Mention, Role, Stranger, UnlistedName, ask }
 import ./syntax
 import ./unlisted_names
+import ./verb_signs { is_verb_by_list }
 import ./verbs
 import ./words { Sentence, Word }
 
@@ -83,7 +84,7 @@ fn Context.note(edit self, sentence: [Word], at: Size, unlisted: [UnlistedName])
   match sentence[at].role {
     :mention(mention) => @people[mention.person] = @sentence_number
     :stranger(stranger) => @strangers[stranger] = @sentence_number
-    else => if verbs.has_s_ending(sentence[at].key) and not syntax.is_verb_at(sentence, at) {
+    else => if verbs.has_s_ending(sentence[at].key) and not is_verb_by_list(sentence, at) {
       @last_plural_noun = @sentence_number
     }
   }
@@ -121,7 +122,7 @@ fn count_unasked_names(edit sentence: Sentence, open_names: [OpenName]) {
 
 fn is_joined(sentence: [Word], at: Size) -> Bool {
   (syntax.key_at(sentence, at + 1) == "and"
-      and not syntax.is_verb_at(sentence, syntax.next(sentence, at + 1)))
+      and not is_verb_by_list(sentence, syntax.next(sentence, at + 1)))
     or (syntax.key_at(sentence, at - 1) == "and" and sentence[at].is_name())
 }
 

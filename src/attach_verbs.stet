@@ -1,7 +1,7 @@
 // Finds the verbs that have to agree with each person in a sentence.
 import ./account { Answer }
 import ./chars
-import ./clauses { is_lone_comma, takes_object }
+import ./clauses { is_lone_comma }
 import ./lexicon
 import ./people { Person, PersonId, Reader }
 import ./person_words
@@ -10,7 +10,11 @@ import ./possible_subjects
 import ./reading_rules
 import ./retell
 import ./roles { Mention, Question, ask }
-import ./syntax { is_aside_mark, is_verb_at, key_at, next, previous, verb_position }
+import ./syntax { is_aside_mark, key_at, next, previous, verb_position }
+import ./verb_signs {
+  is_verb_after_joint, is_verb_by_list, is_verb_by_list_or_ending, is_verb_by_list_or_object,
+  takes_object,
+}
 import ./verbs { Inflection }
 import ./words { Sentence, Word }
 
@@ -84,7 +88,7 @@ pub fn attach(edit sentence: Sentence, people: [Person]) {
     }
 
     if not is_name { continue }
-    if syntax.standing(sentence, at) is :unclear and is_verb_at(sentence, next(sentence, at)) {
+    if syntax.standing(sentence, at) is :unclear and is_verb_by_list(sentence, next(sentence, at)) {
       link(edit sentence, next(sentence, at), [subject], is_sure: false)
     }
 
@@ -117,7 +121,7 @@ fn is_named_in_passing(sentence: [Word], subject: Subject) -> Bool {
 
   if lexicon.prepositions.has(key) {
     for later in at..sentence.size {
-      if is_verb_at(sentence, later) { break }
+      if is_verb_by_list(sentence, later) { break }
       if clauses.is_joint(sentence, later) { return true }
     }
   }
@@ -274,7 +278,7 @@ fn attach_main_verb(edit sentence: Sentence, subject: Subject, people: [Person])
   } else if lexicon.prepositions.has(key) {
     // "Ms. Vale of Elm Street has" is plain enough, but a longer phrase may hold another subject.
     for verb in at + 1..sentence.size {
-      if is_verb_at(sentence, verb) {
+      if is_verb_by_list(sentence, verb) {
         return link(
           edit sentence,
           verb,
@@ -382,7 +386,7 @@ fn attach_verb_after_who(
   }
 
   if (is_in_aside or may_have_later_verbs(sentence, object))
-      and reads_as_verb(sentence, at)
+      and is_verb_after_joint(sentence, at)
       and not is_lone_comma(sentence, joint) {
     link(edit sentence, at, [object] + subjects.reversed(), is_sure: false)
   }
@@ -397,7 +401,7 @@ fn is_in_aside_of(sentence: [Word], object: Subject, at: Int) -> Bool {
 // It may be hers after "This morning Ms. Vale, who is 80,".
 fn may_have_later_verbs(sentence: [Word], object: Subject) -> Bool {
   possible_subjects.verb_of(sentence, object.at) is not none
-    or any earlier in 0..object.at { clauses.could_be_verb(sentence, earlier) }
+    or any earlier in 0..object.at { is_verb_by_list_or_ending(sentence, earlier) }
 }
 
 // As in "Ms. Vale applied in May and after a long wait was denied".
@@ -454,7 +458,7 @@ fn attach_verb_after_phrase(
 fn is_alone_until(sentence: [Word], subject: Subject, joint: Size) -> Bool {
   verb = verb_position(sentence, subject.at)
   leads_main_clause(sentence, subject)
-    and clauses.could_be_verb(sentence, verb)
+    and is_verb_by_list_or_ending(sentence, verb)
     and phrases.joins_only_verbs(sentence, verb, joint)
     and clauses.last_opener(sentence, subject.at, joint) is none
     and not has_another_clause(sentence, subject.at, joint)
@@ -488,9 +492,9 @@ fn may_be_anothers_verb(sentence: [Word], at: Size, subjects: [Subject], people:
 
   // The name only seems to be a subject in "Mold sickens Ms. Vale and is spreading".
   if joint == next(sentence, nearest.at)
-      and clauses.could_be_verb(sentence, nearest.at - 1)
+      and is_verb_by_list_or_ending(sentence, nearest.at - 1)
       and sentence[joint].key != "," {
-    return reads_as_verb(sentence, at)
+    return is_verb_after_joint(sentence, at)
   }
 
   opener = clauses.last_opener(sentence, last_appearance(sentence, nearest), at) else return false
@@ -498,7 +502,7 @@ fn may_be_anothers_verb(sentence: [Word], at: Size, subjects: [Subject], people:
   // There's no list in "The form, which Ms. Vale says was sent, is lost".
   is_past_clause = not leads_main_clause(sentence, nearest) and is_lone_comma(sentence, joint)
   not is_past_clause
-    and (reads_as_verb(sentence, at) or clauses.is_joined_to_verb(sentence, opener, at))
+    and (is_verb_after_joint(sentence, at) or clauses.is_joined_to_verb(sentence, opener, at))
 }
 
 // The position of a "who" that means this person and is a subject too, which it isn't in "Ms. Vale,
@@ -506,23 +510,13 @@ fn may_be_anothers_verb(sentence: [Word], at: Size, subjects: [Subject], people:
 fn own_relative(sentence: [Word], subject: Subject) -> Int? {
   relative = try relative_after(sentence, subject)
   verb = verb_position(sentence, relative)
-  is_subject = clauses.could_be_verb(sentence, verb) or sentence.get(verb)?.role is some(:verb(..))
+  is_subject =
+    is_verb_by_list_or_ending(sentence, verb) or sentence.get(verb)?.role is some(:verb(..))
   if is_subject { relative } else { none }
 }
 
 fn last_appearance(sentence: [Word], subject: Subject) -> Int {
   own_relative(sentence, subject) else subject.at
-}
-
-// Judges the word after a joint. One such as "certifies" isn't a listed verb, but "forms and
-// letters" is just two nouns.
-fn reads_as_verb(sentence: [Word], at: Size) -> Bool {
-  joint = previous(sentence, at)
-  clauses.is_known_verb(sentence, at)
-    or (verbs.has_s_ending(sentence[at].key)
-      and key_at(sentence, joint) != ","
-      and key_at(sentence, joint - 1) != ","
-      and not verbs.has_s_ending(key_at(sentence, joint - 1)))
 }
 
 // As in "Ms. Vale lives alone and has no car".
@@ -531,7 +525,7 @@ fn attach_further_verb(edit sentence: Sentence, at: Size, subjects: [Subject], p
   key = sentence[at].key
   joint = previous(sentence, at)
   if not clauses.is_joint(sentence, joint) { return }
-  if not reads_as_verb(sentence, at) {
+  if not is_verb_after_joint(sentence, at) {
     // An unlisted word may be a verb in "calls and shivers", or a noun in "calls and roofers come".
     follows_own_verb = joint == verb_position(sentence, nearest.at) + 1
     if follows_own_verb and sentence[joint].key != "," and verbs.has_s_ending(key) {
@@ -560,7 +554,7 @@ fn attach_further_verb(edit sentence: Sentence, at: Size, subjects: [Subject], p
   }
 
   // A noun can only be joined to another noun, so "works" is a verb after "lives alone and".
-  may_be_noun = (not clauses.is_known_verb(sentence, at)
+  may_be_noun = (not is_verb_by_list_or_object(sentence, at)
       or lexicon.also_nouns.has(verbs.base_of(key)))
     and not takes_object(sentence, at)
     and sentence[previous(sentence, joint)].role is not :verb(..)
@@ -582,7 +576,7 @@ fn ends_inner_clause(sentence: [Word], subject: Subject, verb: Size) -> Bool {
   // Nothing is opened by the first comma of "called, waited, was cut off".
   any opener in 0..joint {
     sentence[opener].key == ","
-      and (opener < subject.at or not is_verb_at(sentence, next(sentence, opener)))
+      and (opener < subject.at or not is_verb_by_list(sentence, next(sentence, opener)))
   }
 }
 
@@ -607,13 +601,13 @@ fn has_another_clause(sentence: [Word], subject: Int, end: Size) -> Bool {
   for at in subject + 1..end {
     key = sentence[at].key
     is_own = sentence[at].role is :verb(..) or sentence[previous(sentence, at)].role is :verb(..)
-    if has_opened and is_verb_at(sentence, at) and not is_own { return true }
+    if has_opened and is_verb_by_list(sentence, at) and not is_own { return true }
     has_opened = has_opened
       or lexicon.subordinators.has(key)
       or lexicon.is_reporting_verb(key)
       or lexicon.other_subjects.has(key)
       or (syntax.starts_clause(sentence, at)
-        and not is_verb_at(sentence, at)
+        and not is_verb_by_list(sentence, at)
         and not lexicon.is_adverb(key))
   }
 

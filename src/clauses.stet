@@ -3,7 +3,8 @@
 import ./chars
 import ./lexicon
 import ./phrases
-import ./syntax { is_verb_at, key_at, next, previous }
+import ./syntax { key_at, next, previous }
+import ./verb_signs { is_verb_by_list, is_verb_by_list_or_ending, is_verb_by_list_or_object }
 import ./verbs
 import ./words { Word }
 
@@ -66,20 +67,20 @@ fn may_lead_to_subject(sentence: [Word], at: Int) -> Bool {
 // As the "and" does in "called and" and "has a flat, and", but not in "has a lease, a photo, and".
 fn follows_whole_clause(sentence: [Word], conjunction: Int) -> Bool {
   last = previous(sentence, conjunction)
-  if key_at(sentence, last) != "," { return is_verb_at(sentence, last) }
+  if key_at(sentence, last) != "," { return is_verb_by_list(sentence, last) }
   start = sentence[..last].find_last_where(word => word.key == ",") else return true
-  any at in start..last { could_be_verb(sentence, at) }
+  any at in start..last { is_verb_by_list_or_ending(sentence, at) }
 }
 
 // Whether the words from here to the next joint could be a subject and then a verb.
 pub fn looks_like_clause(sentence: [Word], start: Int) -> Bool {
-  if lexicon.prepositions.has(sentence[start].key) or could_be_verb(sentence, start) {
+  if lexicon.prepositions.has(sentence[start].key) or is_verb_by_list_or_ending(sentence, start) {
     return false
   }
 
   for at in start + 1..sentence.size {
     if syntax.starts_clause(sentence, at) { return false }
-    if could_be_verb(sentence, at) { return true }
+    if is_verb_by_list_or_ending(sentence, at) { return true }
   }
 
   false
@@ -94,35 +95,11 @@ pub fn is_lone_comma(sentence: [Word], joint: Size) -> Bool {
   not sentence[joint..].any(word => lexicon.conjunctions.has(word.key))
 }
 
-// Whether this is a known verb, or ends as one would.
-pub fn could_be_verb(sentence: [Word], at: Int) -> Bool {
-  word = sentence.get(at) else return false
-  before = key_at(sentence, at - 1)
-  is_noun = lexicon.spans_of_time.has(word.key)
-    or (lexicon.determiners.has(before) and before != "this")
-    or lexicon.prepositions.has(before)
-    or before is "two" | "three" | "four" | "five" | "few" | "many"
-  is_verb_at(sentence, at)
-    or (word.kind is :plain
-      and (verbs.has_s_ending(word.key) or verbs.is_past(word.key))
-      and not lexicon.is_adverb(word.key)
-      and not is_noun)
-}
-
-// Whether a word such as "calls" shows itself to be a verb by what follows it.
-pub fn takes_object(sentence: [Word], at: Int) -> Bool {
-  after = sentence.get(at + 1) else return false
-  (verbs.has_s_ending(sentence[at].key) or verbs.is_base(sentence[at].key))
-    and (after.is_name()
-      or lexicon.is_pronoun(after.key)
-      or after.key is "a" | "an" | "the" | "me" | "us" | "my" | "our")
-}
-
 // Whether this word is joined straight to the other clause's verb, and so is a verb itself. That
 // holds in "that the roof leaks and drips", but not in "that it lists names and dates".
 pub fn is_joined_to_verb(sentence: [Word], opener: Int, at: Int) -> Bool {
   var verb = opener + 1
-  while verb < at and not could_be_verb(sentence, verb) { verb += 1 }
+  while verb < at and not is_verb_by_list_or_ending(sentence, verb) { verb += 1 }
   has_subject = verb > opener + 1 or sentence[opener].key is "that" | "which" | "who"
   is_list_of_words = every between in verb..at {
     is_joint(sentence, between)
@@ -130,7 +107,10 @@ pub fn is_joined_to_verb(sentence: [Word], opener: Int, at: Int) -> Bool {
       or is_joint(sentence, next(sentence, between))
   }
 
-  verb < at and has_subject and is_list_of_words and not is_verb_at(sentence, next(sentence, at))
+  verb < at
+    and has_subject
+    and is_list_of_words
+    and not is_verb_by_list(sentence, next(sentence, at))
 }
 
 // As in "Ms. Vale, a veteran, has". There's no aside in "her landlord, Mr. Lee, has".
@@ -145,7 +125,7 @@ pub fn verb_after_aside(sentence: [Word], opener: Int) -> Int? {
 
 pub fn ends_aside(sentence: [Word], closer: Int) -> Bool {
   sentence[closer].key is "," | ")" | "—" | "–" | "-"
-    and is_known_verb(sentence, next(sentence, closer))
+    and is_verb_by_list_or_object(sentence, next(sentence, closer))
 }
 
 pub data LateWho { at: Int, follows_age: Bool }
@@ -194,8 +174,4 @@ fn is_age(aside: [Word]) -> Bool {
       years.size <= 3 and years.parse_digits(10) is not none
     else => false
   }
-}
-
-pub fn is_known_verb(sentence: [Word], at: Int) -> Bool {
-  is_verb_at(sentence, at) or takes_object(sentence, at)
 }

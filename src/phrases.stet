@@ -1,11 +1,14 @@
 // Finds the verbs that are joined on across a phrase, as in "applied in May and so far has no
 // answer". Nothing marks where most phrases end, so one may have several words that could be its
 // verb.
-import ./clauses { could_be_verb, is_joint, is_lone_comma, takes_object }
+import ./clauses { is_joint, is_lone_comma }
 import ./lexicon
 import ./roles { Mention }
-import ./syntax { is_aside_mark, is_verb_at, key_at, next, previous, verb_position }
+import ./syntax { is_aside_mark, key_at, next, previous, verb_position }
 import ./time_phrases
+import ./verb_signs {
+  is_verb_and_no_noun, is_verb_by_list, is_verb_by_list_or_ending, takes_object,
+}
 import ./verbs
 import ./words { Word }
 
@@ -50,7 +53,7 @@ pub fn joins_only_verbs(sentence: [Word], start: Int, end: Int) -> Bool {
   every joint in start..end {
     not is_joint(sentence, joint)
       or is_joint(sentence, next(sentence, joint))
-      or is_verb_at(sentence, word_after_time(sentence, joint) else next(sentence, joint))
+      or is_verb_by_list(sentence, word_after_time(sentence, joint) else next(sentence, joint))
   }
 }
 
@@ -67,14 +70,14 @@ pub fn leads_to_clause(sentence: [Word], joint: Int) -> Bool {
   var has_subject = false
   for at in start + 1..sentence.size {
     if has_subject {
-      if could_be_verb(sentence, at) { return true }
+      if is_verb_by_list_or_ending(sentence, at) { return true }
       if lexicon.conjunctions.has(sentence[at].key) { break }
-    } else if is_sure_verb(sentence, at) or phrase_after(sentence, at) is not none {
+    } else if ends_search(sentence, at) or phrase_after(sentence, at) is not none {
       break
     } else {
       is_bare_noun = after_time == at
         and syntax.could_start_noun(sentence, at)
-        and not could_be_verb(sentence, at)
+        and not is_verb_by_list_or_ending(sentence, at)
       has_subject = is_bare_noun
         or (starts_subject(sentence, at) and (after_time == at or not is_object(sentence, at)))
     }
@@ -125,11 +128,11 @@ fn phrase_after(sentence: [Word], joint: Int) -> Int? {
 
 // The position just past a phrase with no preposition, such as "three visits later" or "last week".
 fn end_of_bare_phrase(sentence: [Word], start: Int) -> Int? {
-  if is_verb_at(sentence, start) { return none }
+  if is_verb_by_list(sentence, start) { return none }
   if time_phrases.bare_end(sentence, start) is some(end) { return end }
 
   // The subject comes last in "and so is Mr. Lee".
-  if key_at(sentence, start) == "so" and is_verb_at(sentence, next(sentence, start)) {
+  if key_at(sentence, start) == "so" and is_verb_by_list(sentence, next(sentence, start)) {
     return if sentence.get(start + 2)?.role is some(:mention(_)) { none } else { start + 1 }
   }
 
@@ -150,7 +153,7 @@ fn possible_verbs(sentence: [Word], joint: Int, start: Int) -> List<Int> {
     if starts_subject(sentence, after) and key_at(sentence, start + 1) != "the" { return [] }
   } else if not is_preposition(sentence[start].key) {
     after = word_after(sentence, (end_of_bare_phrase(sentence, start) else return []) - 1)
-    return if may_be_verb(sentence, joint, after) { [after] } else { [] }
+    return if may_be_joined_verb(sentence, joint, after) { [after] } else { [] }
   }
 
   verbs_in_phrase(sentence, joint, start)
@@ -160,7 +163,7 @@ fn possible_verbs(sentence: [Word], joint: Int, start: Int) -> List<Int> {
 fn has_own_verb(sentence: [Word], at: Int) -> Bool {
   after = next(sentence, at)
   is_auxiliary_at(sentence, after)
-    or (not is_verb_at(sentence, at)
+    or (not is_verb_by_list(sentence, at)
       and verbs.is_past(key_at(sentence, after))
       and not syntax.could_start_noun(sentence, after + 1))
 }
@@ -173,12 +176,12 @@ fn is_verb_after_time(sentence: [Word], at: Int) -> Bool {
       and not has_own_verb(sentence, at)
       and (verbs.is_past(key)
         or not has_later_verb(sentence, at)
-        or is_only_a_verb(sentence, at)
+        or is_verb_and_no_noun(sentence, at)
         or lexicon.saying_verbs.has(key)))
 }
 
-// The search ends at the first sure verb, unless that may belong to a clause inside the phrase, as
-// in "after the claim was denied is in debt" and "with the money she saved has paid".
+// The search goes on past a verb that may belong to a clause inside the phrase, as in "after the
+// claim was denied is in debt" and "with the money she saved has paid".
 fn verbs_in_phrase(sentence: [Word], joint: Int, start: Int) -> List<Int> {
   var found = List<Int>(), inner_clauses = 0
   for at in start..sentence.size {
@@ -190,8 +193,8 @@ fn verbs_in_phrase(sentence: [Word], joint: Int, start: Int) -> List<Int> {
     if at == start { continue }
     before = previous(sentence, at)
     is_taken = lexicon.conjunctions.has(sentence[before].key) or is_subject_at(sentence, before)
-    if not is_taken and may_be_verb(sentence, joint, at) { found.push(at) }
-    if is_sure_verb(sentence, at) {
+    if not is_taken and may_be_joined_verb(sentence, joint, at) { found.push(at) }
+    if ends_search(sentence, at) {
       if inner_clauses == 0 { break }
       inner_clauses -= 1
     }
@@ -224,17 +227,19 @@ fn is_auxiliary_at(sentence: [Word], at: Int) -> Bool {
   }
 }
 
-// Whether this is surely a verb, whoever its subject is.
-fn is_sure_verb(sentence: [Word], at: Int) -> Bool {
+// The search through a phrase ends at a word that's surely a verb, whoever its subject is.
+fn ends_search(sentence: [Word], at: Int) -> Bool {
   if is_auxiliary_at(sentence, at) { return true }
-  if not is_verb_at(sentence, at) { return false }
+  if not is_verb_by_list(sentence, at) { return false }
   before = previous(sentence, at)
   if is_subject_at(sentence, before) { return true }
 
   // It isn't in "despite calls and visits" or "with signed and dated forms".
   key = sentence[at].key
   if not is_joint(sentence, before) {
-    return takes_object(sentence, at) and verbs.has_s_ending(key) and is_only_a_verb(sentence, at)
+    return takes_object(sentence, at)
+      and verbs.has_s_ending(key)
+      and is_verb_and_no_noun(sentence, at)
   }
 
   takes_object(sentence, at)
@@ -286,9 +291,9 @@ fn is_subject_at(sentence: [Word], at: Int) -> Bool {
 }
 
 // Whether a word in the phrase after this joint may be the joined verb.
-fn may_be_verb(sentence: [Word], joint: Int, at: Int) -> Bool {
+fn may_be_joined_verb(sentence: [Word], joint: Int, at: Int) -> Bool {
   if is_auxiliary_at(sentence, at) { return true }
-  if not could_be_verb(sentence, at)
+  if not is_verb_by_list_or_ending(sentence, at)
       or key_at(sentence, at - 1) == "her"
       or has_own_verb(sentence, at) {
     return false
@@ -296,8 +301,8 @@ fn may_be_verb(sentence: [Word], joint: Int, at: Int) -> Bool {
 
   key = sentence[at].key
   if takes_object(sentence, at) or lexicon.saying_verbs.has(key) { return true }
-  if is_verb_at(sentence, at) {
-    return is_only_a_verb(sentence, at) or not has_later_verb(sentence, at)
+  if is_verb_by_list(sentence, at) {
+    return is_verb_and_no_noun(sentence, at) or not has_later_verb(sentence, at)
   }
 
   // An unlisted word is a noun in "and on food stamps." and "to me and to the state senators in
@@ -307,10 +312,6 @@ fn may_be_verb(sentence: [Word], joint: Int, at: Int) -> Bool {
     and not is_joint(sentence, at + 1)
     and not has_later_verb(sentence, at)
     and not repeats_preposition(sentence, joint)
-}
-
-fn is_only_a_verb(sentence: [Word], at: Int) -> Bool {
-  is_verb_at(sentence, at) and not lexicon.also_nouns.has(verbs.base_of(sentence[at].key))
 }
 
 fn repeats_preposition(sentence: [Word], joint: Int) -> Bool {
@@ -330,8 +331,8 @@ fn has_later_verb(sentence: [Word], at: Int) -> Bool {
 
     is_verb = is_auxiliary_at(sentence, later)
       or (verbs.has_s_ending(key)
-        and could_be_verb(sentence, later)
-        and (takes_object(sentence, later) or is_only_a_verb(sentence, later)))
+        and is_verb_by_list_or_ending(sentence, later)
+        and (takes_object(sentence, later) or is_verb_and_no_noun(sentence, later)))
     if is_verb { return not is_joint(sentence, previous(sentence, later)) }
   }
 

@@ -3,7 +3,8 @@
 import ./clauses
 import ./lexicon
 import ./pronoun_forms
-import ./syntax { is_verb_at, key_at, previous }
+import ./syntax { key_at, previous }
+import ./verb_signs { is_verb_by_list, is_verb_by_list_or_ending, takes_object }
 import ./verbs
 import ./words { Word }
 
@@ -16,7 +17,7 @@ pub fn verb_of(sentence: [Word], name: Size) -> Int? {
   // There's no aside in "evicted Ms. Vale, changed the locks, sold the car".
   is_aside = syntax.is_aside_mark(key_at(sentence, at))
     and not clauses.is_joint(sentence, at + 1)
-    and not clauses.could_be_verb(sentence, syntax.next(sentence, at))
+    and not is_verb_by_list_or_ending(sentence, syntax.next(sentence, at))
   if is_aside or clauses.who_after_aside(sentence, name) is not none {
     clauses.verb_after_aside(sentence, at)
   } else {
@@ -36,11 +37,11 @@ fn has_verb_after(sentence: [Word], name: Size) -> Bool {
   at = syntax.verb_position(sentence, name)
   key = key_at(sentence, at)
   if verbs.rare_pasts.has(key) { return true }
-  if not clauses.could_be_verb(sentence, at) or lexicon.is_function_word(key) { return false }
+  if not is_verb_by_list_or_ending(sentence, at) or lexicon.is_function_word(key) { return false }
 
   // The verb has no tense in "helped Ms. Vale apply".
   if not verbs.has_s_ending(key) { return verbs.is_auxiliary(key) or verbs.is_past(key) }
-  if is_verb_at(sentence, at) or clauses.takes_object(sentence, at) { return true }
+  if is_verb_by_list(sentence, at) or takes_object(sentence, at) { return true }
 
   // It's a noun in "sends Ms. Vale letters", but not after "was sent".
   before = key_at(sentence, name - 1)

@@ -5,6 +5,7 @@ import ./person_words
 import ./reading_rules
 import ./roles { Stranger, UnlistedName }
 import ./syntax { key_at }
+import ./verb_signs { is_verb_by_list }
 import ./verbs
 import ./words { Sentence, Word }
 
@@ -90,7 +91,7 @@ fn is_doubtful_person(sentence: [Word], at: Size, noun: Str) -> Bool {
   if person_words.describers.has(noun) or sentence[at].key.ends_with("-old") {
     next = syntax.next(sentence, at)
     return not syntax.could_start_noun(sentence, next)
-      or syntax.is_verb_at(sentence, next)
+      or is_verb_by_list(sentence, next)
       or lexicon.dates.has(after)
   }
 

@@ -3,6 +3,7 @@
 import ./lexicon
 import ./person_words
 import ./time_phrases
+import ./verb_signs { is_verb_by_list }
 import ./verbs
 import ./words { Word }
 
@@ -67,18 +68,6 @@ pub fn could_start_owned(sentence: [Word], at: Int) -> Bool {
     "(" => key_at(sentence, at + 2) == ")" and could_start_noun(sentence, next(sentence, at + 2))
     else => could_start_noun(sentence, at)
   }
-}
-
-// Whether this is a known verb with a tense, and not a noun or an infinitive that's spelled alike.
-pub fn is_verb_at(sentence: [Word], at: Int) -> Bool {
-  word = sentence.get(at) else return false
-  before = key_at(sentence, at - 1)
-  if word.kind is not :plain or word.text == "May" or lexicon.prepositions.has(before) {
-    return false
-  }
-
-  is_owned = lexicon.determiners.has(before) or before == "'s"
-  verbs.is_auxiliary(word.key) or (verbs.is_finite(word.key) and not is_owned)
 }
 
 // Whether nothing but punctuation, or an item's number such as "2)", comes before this word.
@@ -155,7 +144,7 @@ fn could_describe(sentence: [Word], at: Int) -> Bool {
     "no" => key_at(sentence, at + 1) == "longer"
     "became" | "becomes" | "remained" | "remains" => false
     // A name does in "a Housing Office clerk", but not in "a judge made Mr. Lee guardian".
-    _ if word.is_name() => not is_verb_at(sentence, at - 1)
+    _ if word.is_name() => not is_verb_by_list(sentence, at - 1)
     else => could_start_noun(sentence, at) or is_adverb_at(sentence, at) or word.text is "IT" | "US"
   }
 }
@@ -168,7 +157,7 @@ pub fn standing(sentence: [Word], at: Size) -> Standing {
   key = key_at(sentence, before)
   if key == "and" {
     // In "a letter to Mr. Lee and Ms. Vale is", no clause has ended, so none can be starting.
-    if not (any earlier in 0..before { is_verb_at(sentence, earlier) }) { return :object }
+    if not (any earlier in 0..before { is_verb_by_list(sentence, earlier) }) { return :object }
     if lexicon.prepositions.has(key_at(sentence, before - 2)) and sentence[before - 1].is_name() {
       return :unclear
     }
@@ -180,7 +169,7 @@ pub fn standing(sentence: [Word], at: Size) -> Standing {
 
   if key == "like" { return :unclear }
   if lexicon.prepositions.has(key) or (verbs.is_gerund(key) and before == 0) { return :object }
-  if is_verb_at(sentence, before)
+  if is_verb_by_list(sentence, before)
       or verbs.is_base(key)
       or verbs.is_participle(key)
       or verbs.is_gerund(key) {
