@@ -1,7 +1,7 @@
 import sim
 import ./account { Answer }
 import ./letter
-import ./people { Reader }
+import ./people { PersonId, Reader }
 import ./samples { asked, everyone, invented_word, lee, office, ortiz, sam, to_vale, told, vale }
 
 test "the spec's example" {

@@ -2,7 +2,6 @@
 // the screen or the keys.
 import unicode
 import ./account { Answer, Mark }
-import ./attach_verbs
 import ./case { Case, Reading }
 import ./chars
 import ./choices { Choice }
@@ -14,6 +13,7 @@ import ./people { Person, PersonId, Reader }
 import ./people_edits
 import ./pronoun_forms
 import ./roles { Question, Role, Stranger, UnlistedName, ask }
+import ./subjects { can_be_subject }
 import ./unlisted_names
 import ./words { Word }
 
@@ -245,7 +245,7 @@ fn any_meaning(sentence: [Word], at: Size, unlisted: UnlistedName?, everyone: [P
         return ask(:who, choices)
       }
 
-      subjects = ids.filter(id => sentence.any(word => attach_verbs.can_be_subject(word, id)))
+      subjects = ids.filter(id => sentence.any(word => can_be_subject(word, id)))
       ask(:whose_verb, subjects.map(id => Answer.verb_of(id)))
     }
   }
