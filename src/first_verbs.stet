@@ -5,16 +5,49 @@ import ./joined_verbs { aside_may_go_on, may_be_anothers_verb }
 import ./lexicon
 import ./people { Person }
 import ./phrases
+import ./possible_subjects
 import ./reading_rules
-import ./subjects { Subject, can_be_subject, follows_another_person, relative_after }
+import ./subjects { Candidate, Subject, can_be_subject, follows_another_person, relative_after }
 import ./syntax { is_aside_mark, key_at, previous, verb_position }
 import ./verb_links { ask_if_changed, ask_whose, inflect, link, would_change }
 import ./verb_signs { is_verb_by_list }
 import ./verbs
 import ./words { Sentence, Word }
 
+pub fn attach(edit sentence: Sentence, candidate: Candidate, people: [Person]) {
+  subject = candidate.subject
+  attach_relative_verb(edit sentence, subject, people)
+  if candidate.verb_of_doubtful_who is some(verb) {
+    ask_if_changed(edit sentence, verb, [subject], people)
+  }
+
+  if not candidate.is_object {
+    attach_main_verb(edit sentence, subject, people)
+  } else if sentence[subject.at].is_name() {
+    ask_about_objects_verb(edit sentence, subject, candidate.possible_verb, people)
+  }
+}
+
+// A name that looks like an object may be a subject all the same.
+fn ask_about_objects_verb(
+  edit sentence: Sentence,
+  object: Subject,
+  possible_verb: Int?,
+  people: [Person],
+) {
+  after = syntax.next(sentence, object.at)
+  if syntax.standing(sentence, object.at) is :unclear and is_verb_by_list(sentence, after) {
+    link(edit sentence, after, [object], is_sure: false)
+  }
+
+  if possible_verb is some(verb)
+      and not possible_subjects.ends_longer_subject(sentence, object.at) {
+    ask_if_changed(edit sentence, verb, [object], people)
+  }
+}
+
 // As in "Ms. Vale, who has waited".
-pub fn attach_relative_verb(edit sentence: Sentence, subject: Subject, people: [Person]) {
+fn attach_relative_verb(edit sentence: Sentence, subject: Subject, people: [Person]) {
   relative = relative_after(sentence, subject) else return
   verb = verb_position(sentence, relative)
   is_sure = if sentence[relative].key == "who" {
@@ -28,7 +61,7 @@ pub fn attach_relative_verb(edit sentence: Sentence, subject: Subject, people: [
   link(edit sentence, verb, [subject], is_sure)
 }
 
-pub fn attach_main_verb(edit sentence: Sentence, subject: Subject, people: [Person]) {
+fn attach_main_verb(edit sentence: Sentence, subject: Subject, people: [Person]) {
   if syntax.is_inverted(sentence, subject.at) {
     return link(edit sentence, subject.at - 1, [subject], is_sure: true)
   }

@@ -6,8 +6,8 @@ import ./phrases
 import ./possible_subjects
 import ./reading_rules
 import ./subjects {
-  Subject, can_be_subject, follows_another_person, is_inside_another_clause, last_appearance,
-  leads_main_clause,
+  Subject, SubjectsSoFar, can_be_subject, follows_another_person, is_inside_another_clause,
+  last_appearance, leads_main_clause,
 }
 import ./syntax { key_at, next, previous, verb_position }
 import ./verb_links { ask_if_changed, link, may_change, would_change }
@@ -18,17 +18,32 @@ import ./verb_signs {
 import ./verbs
 import ./words { Sentence, Word }
 
+// Attaches this word if it's such a verb, or asks about it. `phrase_joint` is the joint that it
+// follows across a phrase, if any.
+pub fn attach(
+  edit sentence: Sentence,
+  at: Size,
+  phrase_joint: Int?,
+  so_far: SubjectsSoFar,
+  people: [Person],
+) {
+  if is_span_of_time(sentence, at) { return }
+  if so_far.still_described() is some(object) {
+    attach_verb_after_who(edit sentence, at, object, so_far.all, people)
+  }
+
+  attach_joined_verb(edit sentence, at, so_far.all, people)
+  if phrase_joint is some(joint) {
+    attach_verb_after_phrase(edit sentence, at, joint, so_far.all, so_far.described, people)
+  }
+}
+
 // As in "and weeks later", which only looks like a joined verb.
-pub fn is_span_of_time(sentence: [Word], at: Size) -> Bool {
+fn is_span_of_time(sentence: [Word], at: Size) -> Bool {
   key_at(sentence, at + 1) is "later" | "ago" and lexicon.spans_of_time.has(sentence[at].key)
 }
 
-pub fn attach_joined_verb(
-  edit sentence: Sentence,
-  at: Size,
-  subjects: [Subject],
-  people: [Person],
-) {
+fn attach_joined_verb(edit sentence: Sentence, at: Size, subjects: [Subject], people: [Person]) {
   if may_be_anothers_verb(sentence, at, subjects, people) {
     ask_if_changed(edit sentence, at, subjects, people)
   } else {
@@ -153,7 +168,7 @@ fn has_another_clause(sentence: [Word], subject: Int, end: Size) -> Bool {
 }
 
 // As in "I wrote to Ms. Vale, who lives alone and has no car".
-pub fn attach_verb_after_who(
+fn attach_verb_after_who(
   edit sentence: Sentence,
   at: Size,
   object: Subject,
@@ -197,7 +212,7 @@ fn may_have_later_verbs(sentence: [Word], object: Subject) -> Bool {
 }
 
 // As in "Ms. Vale applied in May and after a long wait was denied".
-pub fn attach_verb_after_phrase(
+fn attach_verb_after_phrase(
   edit sentence: Sentence,
   at: Size,
   joint: Int,
