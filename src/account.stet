@@ -3,6 +3,7 @@
 import json { Json }
 import ./earlier_pronouns { EarlierPronouns }
 import ./people { Form, PersonId }
+import ./span { Placed, Span, follow_edit }
 
 // What the writer has said that a word means.
 pub type Answer =
@@ -39,63 +40,60 @@ fn Answer.without(self, removed: PersonId) -> Answer {
   }
 }
 
-// A mark counts only while its bytes are exactly one word, so an answer about "her" says nothing
-// once that has grown into "here".
-pub data Mark { start: Size, end: Size, answer: Answer } where start < end
-pub Mark is Json
+// This counts only while its span is exactly one word, so an answer about "her" says nothing once
+// that has grown into "here". It spells its span out only because case.json does.
+pub type Answered { start: Size, end: Size, pub readonly answer: Answer } where start < end
+pub Answered is Json
 
-// Like a mark, this counts only while its bytes are exactly one word.
-pub data Place { start: Size, end: Size } where start < end
-pub Place is Json
+pub fn Answered.new(span: Span, take answer: Answer) -> Answered {
+  Answered { start: span.start, end: span.end, answer }
+}
+
+pub Answered is Placed {
+  fn span(self) -> Span { Span { start: @start, end: @end } }
+
+  fn move_to(edit self, start: Size) {
+    self = Answered { ..self, start, end: @span().moved_to(start).end }
+  }
+}
 
 pub data Account {
   text: Text = "",
-  marks: List<Mark> = [],
+  answers: List<Answered> = [],
   unlisted_names: Map<Text, Bool> = Map(),       // whether each is a person, by its key
   earlier_pronouns: List<EarlierPronouns> = [],  // the oldest first
 }
 
-pub Account is Json { earlier_pronouns as "restatements" }
+pub Account is Json { answers as "marks", earlier_pronouns as "restatements" }
 
-// The marks on either side stay with their words, and any that the change cuts into are dropped.
+// The words on either side keep their answers and their earlier pronouns. Any that the change cuts
+// into lose both.
 pub fn Account.replace(edit self, start: Size, end: Size, replacement: Str) {
   require start <= end <= @text.size
 
   @text = "{@text[..start]}{replacement}{@text[end..]}"
-  @marks.retain(mark => mark.end <= start or end <= mark.start)
-  growth = replacement.size - (end - start)
-  for edit mark in @marks {
-    if mark.start >= end {
-      mark = Mark { ..mark, start: mark.start + growth, end: mark.end + growth }
-    }
-  }
-
+  follow_edit(edit @answers, start, end, replacement.size)
   for edit earlier in @earlier_pronouns {
-    earlier.words.retain(word => word.end <= start or end <= word.start)
-    for edit word in earlier.words {
-      if word.start >= end {
-        word = Place { start: word.start + growth, end: word.end + growth }
-      }
-    }
+    follow_edit(edit earlier.words, start, end, replacement.size)
   }
 }
 
 // Records an answer, in place of any earlier one about the same words. One about an unlisted name
 // holds wherever that name is, and so isn't kept with any word.
-pub fn Account.mark(edit self, mark: Mark) {
+pub fn Account.record(edit self, span: Span, answer: Answer) {
   claim @text == old @text
 
-  if mark.answer is :about_name(key, is_person) {
+  if answer is :about_name(key, is_person) {
     @unlisted_names[key] = is_person
     return
   }
 
-  @marks.retain(other => other.end <= mark.start or mark.end <= other.start)
-  @marks.push(mark)
+  @answers.retain(other => not span.overlaps(other.span()))
+  @answers.push(Answered(span, answer))
 }
 
 // Everyone after this person moves up.
 pub fn Account.forget(edit self, removed: PersonId) {
-  @marks = @marks.map(mark => Mark { ..mark, answer: mark.answer.without(removed) })
+  @answers = @answers.map(each => Answered { ..each, answer: each.answer.without(removed) })
   @earlier_pronouns = earlier_pronouns.without_person(replace(edit @earlier_pronouns, []), removed)
 }

@@ -40,8 +40,9 @@ test "every kind of possessive is your, or is asked about, however the thing beg
   if samples.doubts(sample).first() is some(word) {
     :in_doubt(question) = word.role else panic("it's in doubt")
     owned = Answer.person_as(samples.vale, :determiner)
-    sample.account.mark(
-      word.marked(if question.choices.has(owned) { owned } else { question.choices[0] })
+    sample.account.record(
+      word.span(),
+      if question.choices.has(owned) { owned } else { question.choices[0] },
     )
   }
 

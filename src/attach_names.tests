@@ -153,7 +153,7 @@ test "a verb agrees with your office, or with you, whichever it goes with" {
   var sample = case_of(text)
   sample.people[office] = Person { ..person(name, "it"), is_plural }
   doubts = samples.doubts(sample)
-  for word in doubts { sample.account.mark(word.marked(:verb_of(office))) }
+  for word in doubts { sample.account.record(word.span(), :verb_of(office)) }
   expect letter.write(sample, :agency).contains(retold)
   expect letter.write(sample, :legislator).contains(text)
 }
@@ -166,7 +166,7 @@ fn told_as(name: Str, pronouns: Str, reader: Reader, text: Str) -> Text {
     open = samples.doubts(sample)
     word = open.first() else break
     :in_doubt(question) = word.role else panic("it's in doubt")
-    sample.account.mark(word.marked(question.choices[0]))
+    sample.account.record(word.span(), question.choices[0])
   }
 
   letter.join(letter.body(sample.read(), sample.people, reader))
@@ -289,7 +289,7 @@ test "an agency is asked about in the same places, whichever pronouns it has" (s
   sample.people[office] = person("the Benefits Office", each("it", "they", "it/they", "name"))
   if samples.doubts(sample).first() is some(doubt) {
     expect doubt.text == word and doubt.role is :in_doubt(question) and question.choices.has(answer)
-    sample.account.mark(doubt.marked(answer))
+    sample.account.record(doubt.span(), answer)
   }
 
   expect letter.write(sample, :agency)

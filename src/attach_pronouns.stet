@@ -96,7 +96,7 @@ fn Context.note(edit self, sentence: [Word], at: Size, unlisted: [UnlistedName])
   for id in sentence[at].named { @people[id] = @sentence_number }
 
   // A name that begins as "Mr. Fox" does is plainly a person.
-  if unlisted.first_where(each => each.start == sentence[at].start) is some(name)
+  if unlisted.first_where(each => each.span.start == sentence[at].start) is some(name)
       and name.is_person is none
       and sentence[at].role is not :stranger(:woman | :man) {
     @open_names.push(OpenName { name, sentence_number: @sentence_number })
@@ -114,7 +114,7 @@ fn count_unasked_names(edit sentence: Sentence, open_names: [OpenName]) {
   ) else return
   for at in 0..last_answered {
     if sentence[at].role is :literal
-        and open_names.any(open => open.name.start == sentence[at].start) {
+        and open_names.any(open => open.name.span.start == sentence[at].start) {
       sentence[at].role = :stranger(:anyone)
     }
   }

@@ -68,7 +68,7 @@ test "a name is used after anyone unlisted whom the pronoun fits, and only then"
   pronoun = each("she", "he", "they", "xe")
   var sample = case_of("Jo Hill told {other} that {pronoun} won.")
   sample.people[vale] = person("Jo Hill", pronoun)
-  for word in samples.doubts(sample) { sample.account.mark(word.marked(:person(vale))) }
+  for word in samples.doubts(sample) { sample.account.record(word.span(), :person(vale)) }
   shown = if fits.has(pronoun) { "Jo Hill" } else { pronoun }
   expect letter.write(sample, :agency).contains("\nJo Hill told {other} that {shown} won.\n")
 }
@@ -121,7 +121,7 @@ test "a pronoun is yours after a word for a person, as a name is" {
   var sample = case_of("Jo Hill wrote. A friend of {object} has a photo of {object}.")
   sample.people[vale] = person("Jo Hill", pronouns)
   doubts = samples.doubts(sample)
-  for word in doubts { sample.account.mark(word.marked(:person(vale))) }
+  for word in doubts { sample.account.record(word.span(), :person(vale)) }
   expect letter.write(sample, :constituent)
     .starts_with("Dear Jo Hill,\n\nYou wrote. A friend of yours has a photo of you.")
 }
@@ -195,7 +195,7 @@ fn hills_case(text: Str, pronouns: Str) -> Case {
 fn Case.choose(edit self, row: Size) {
   word = samples.doubts(self).first() else panic("nothing is asked about: {@account.text}")
   :in_doubt(question) = word.role else panic("it's in doubt")
-  @account.mark(word.marked(question.choices[row]))
+  @account.record(word.span(), question.choices[row])
 }
 
 // Some of these end as a verb or an adverb does.

@@ -521,7 +521,7 @@ fn settled(text: Str, own: [Str], person: PersonId, reader: Reader) -> Text {
     word = open.first() else break
     :in_doubt(question) = word.role else panic("it's in doubt")
     answer = question.choices.first_where(each => each.who() == person and own.has(word.text))
-    sample.account.mark(word.marked(answer else :as_typed))
+    sample.account.record(word.span(), answer else :as_typed)
   }
 
   letter.join(letter.body(sample.read(), sample.people, reader))

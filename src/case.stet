@@ -19,7 +19,7 @@ import ./words { Sentence, Word }
 
 pub data Case { people: List<Person>, account: Account = Account {}, signature: Text = "" }
   where people.size >= Reader.all.size, "needs a constituent, an agency and a legislator",
-    account.marks.all(mark => mark.answer.who() is not some(id) or id < people.size),
+    account.answers.all(each => each.answer.who() is not some(id) or id < people.size),
     "has an answer about someone who isn't in it",
     account.earlier_pronouns.all(each => each.person < people.size),
     "has earlier pronouns of someone who isn't in it"

@@ -2,9 +2,10 @@
 import unicode
 import ./case { Reading }
 import ./chars
-import ./passage_marks { Audience, Span, all_readers, audience_where, nobody }
+import ./passage_marks { Audience, all_readers, audience_where, nobody }
 import ./passages { Passage }
 import ./people { Reader }
+import ./span { Span }
 import ./words
 
 // `passage` is none if the text has no marks of its own yet.
@@ -60,7 +61,7 @@ fn uncut(first: Span, reading: Reading, text: Str) -> Span {
   loop {
     before = span
     for whole in wholes {
-      if whole.start < span.end and span.start < whole.end { span = span.join(whole) }
+      if whole.overlaps(span) { span = span.join(whole) }
     }
 
     if span == before { return span }

@@ -5,18 +5,19 @@
 // As the account is split, a `History` of those notes gives each word its `earlier_people`. From
 // then on, whatever decides who a word means has to ask `people_for`.
 import json { Json }
-import ./account { Account, Mark, Place }
+import ./account { Account, Answered }
 import ./names { Spelling }
 import ./people { Person, PersonId, Pronouns }
 import ./pronoun_forms
 import ./roles { UnlistedName }
+import ./span { Span }
 import ./splitting
 import ./words { Word }
 
 // The pronouns that someone had until a change. `words` were typed before it, and after any earlier
 // change that mattered to them. An older case.json may have one with no pronouns, which is no
 // change.
-pub data EarlierPronouns { person: PersonId, pronouns: List<Pronouns>, words: List<Place> }
+pub data EarlierPronouns { person: PersonId, pronouns: List<Pronouns>, words: List<Span> }
 
 pub EarlierPronouns is Json { pronouns as "earlier" }
 
@@ -42,14 +43,14 @@ pub fn before_change(
       word => word.earlier_people is none
         and (are_all_affected or not pronoun_forms.spelled(word.key, either).is_empty())
     )
-    .map(word => Place { start: word.start, end: word.end() })
+    .map(word => word.span())
   if affected.is_empty() and account.earlier_pronouns.is_empty() { return none }
   EarlierPronouns { person: id, pronouns: before.pronouns, words: affected }
 }
 
 // Everyone after this person moves up. The words of their changes pass to the next change.
 pub fn without_person(take all: List<EarlierPronouns>, removed: PersonId) -> List<EarlierPronouns> {
-  var kept = List<EarlierPronouns>(), words = List<Place>()
+  var kept = List<EarlierPronouns>(), words = List<Span>()
   for earlier in take all {
     words += earlier.words
     if earlier.person == removed { continue }
@@ -88,7 +89,7 @@ pub type History {
 data EarlierPeople { people: Frozen<List<Person>>, spellings: List<Spelling> }
 
 // `change` is the first one that mattered to the word.
-data EarlierWord { end: Size, change: Size }
+data EarlierWord { span: Span, change: Size }
 
 pub fn History.new(account: Account, now: [Person]) -> History {
   changes = account.earlier_pronouns
@@ -96,7 +97,7 @@ pub fn History.new(account: Account, now: [Person]) -> History {
   // A word that an answer made a pronoun can be listed again, and then has the later change.
   var words = Map<Size, EarlierWord>()
   for change, earlier in changes {
-    for word in earlier.words { words[word.start] = EarlierWord { end: word.end, change } }
+    for word in earlier.words { words[word.start] = EarlierWord { span: word, change } }
   }
 
   History {
@@ -112,10 +113,10 @@ pub fn History.new(account: Account, now: [Person]) -> History {
 
 // The spellings by which to look for a name at this offset. `answered` is any answer that starts
 // there.
-pub fn History.spellings_at(self, text: Str, start: Size, answered: Mark?) -> [Spelling] {
+pub fn History.spellings_at(self, text: Str, start: Size, answered: Answered?) -> [Spelling] {
   from self
 
-  if answered is some(mark) and is_answered_name(text, mark, @spellings_without_pronouns) {
+  if answered is some(given) and is_answered_name(text, given, @spellings_without_pronouns) {
     return @spellings_without_pronouns
   }
 
@@ -126,7 +127,7 @@ pub fn History.spellings_at(self, text: Str, start: Size, answered: Mark?) -> [S
 pub fn History.earlier_people(self, word: Word) -> Frozen<List<Person>>? {
   typed = try @words.get(word.start)
   people = @earlier[typed.change].people
-  if typed.end != word.end() or is_answered_pronoun(word, people) { none } else { people }
+  if typed.span != word.span() or is_answered_pronoun(word, people) { none } else { people }
 }
 
 // The people with the pronouns that decide who this word means.
@@ -140,10 +141,10 @@ pub fn people_for(word: Word, now: [Person]) -> [Person] {
 // Whether the writer has said whose name this is, by these spellings. "Acme" is short for Acme
 // Homes while that has no pronouns, and once it's answered, stays so even if Acme Homes is given
 // "it".
-fn is_answered_name(text: Str, mark: Mark, spellings: [Spelling]) -> Bool {
-  mark.answer is :person(id) | :person_as(id, _)
-    and names.longest_name_at(text, mark.start, spellings) is some((_, end, named))
-    and end == mark.end
+fn is_answered_name(text: Str, given: Answered, spellings: [Spelling]) -> Bool {
+  given.answer is :person(id) | :person_as(id, _)
+    and names.longest_name_at(text, given.span().start, spellings) is some((_, end, named))
+    and end == given.span().end
     and named.has(id)
 }
 
@@ -181,5 +182,5 @@ pub fn may_be_asked_again(word: Word, unlisted: [UnlistedName]) -> Bool {
 
 // The writer's answer about the unlisted name that this word is in.
 fn is_person(word: Word, unlisted: [UnlistedName]) -> Bool? {
-  (try unlisted.first_where(name => name.covers(word.start))).is_person
+  (try unlisted.first_where(name => name.span.covers(word.start))).is_person
 }

@@ -32,7 +32,7 @@ test "nor do they answer a question" {
     expect letter.write(sample, reader).starts_with("DRAFT: 1 question to answer\n")
   }
 
-  sample.account.mark(samples.doubts(sample)[0].marked(:person(vale)))
+  sample.account.record(samples.doubts(sample)[0].span(), :person(vale))
   expect body_of(sample, :legislator) == "Sam Reed met you and they left."
 }
 
@@ -46,13 +46,13 @@ fn Case.meanings(self) -> List<(Text, List<PersonId>, Role)> {
 }
 
 // One of the answers to one of the questions about who a word is, if there's any.
-fn Case.some_answer(self) -> Mark? {
+fn Case.some_answer(self) -> Answered? {
   open = samples.doubts(self)
     .filter(word => word.role is not :in_doubt(Question { topic: :whose_verb, .. }))
   if open.is_empty() { return none }
   word = open[Sim.below(open.size)]
   :in_doubt(question) = word.role else panic("it's in doubt")
-  word.marked(sim.one_of(question.choices))
+  Answered(word.span(), sim.one_of(question.choices))
 }
 
 const some_pronouns: List<Text> = [
@@ -99,7 +99,10 @@ fn Case.due_for_a_question(self, unchanged: Case) -> List<Word> {
       .filter(name => name.is_person is not none)
     sentence.filter(word => {
       if word.kind is not :plain or not means_nobody(word) { return false }
-      if word.answer is not none or answered.any(name => name.covers(word.start)) { return false }
+      if word.answer is not none or answered.any(name => name.span.covers(word.start)) {
+        return false
+      }
+
       var retyped = copy self
       retyped.account.replace(word.start, word.end(), word.text)
       retyped.words().any(
@@ -127,7 +130,7 @@ fn Case.compare_with(self, unchanged: Case) {
 
     // The answer holds, whatever pronouns anyone has later.
     var answered = copy self
-    answered.account.mark(word.marked(:person(id)))
+    answered.account.record(word.span(), :person(id))
     for other in 0..=@people.size {
       now = reopened(answered).words().first_where(each => each.start == word.start)
         else panic("it's gone")
@@ -162,9 +165,9 @@ test "after any changes of pronouns, words mean what they did or are due for a q
     if unchanged.people[id].pronouns.is_empty() { unchanged.people[id] = sample.people[id] }
     sample = reopened(sample)
     sample.compare_with(unchanged)
-    if unchanged.some_answer() is some(mark) {
-      unchanged.account.mark(mark)
-      sample.account.mark(mark)
+    if unchanged.some_answer() is some(given) {
+      unchanged.account.record(given.span(), given.answer)
+      sample.account.record(given.span(), given.answer)
       sample.compare_with(unchanged)
     }
   }
@@ -323,9 +326,9 @@ fn Case.has_only_whole_names(self, id: PersonId) -> Bool {
 // Each word that was said to be someone still is, unless there's a further question about it.
 fn Case.check_answers(self) {
   all = @words()
-  for mark in @account.marks {
-    :person(id) = mark.answer else continue
-    word = all.first_where(each => each.end() > mark.start) else panic("it's gone")
+  for given in @account.answers {
+    :person(id) = given.answer else continue
+    word = all.first_where(each => each.end() > given.span().start) else panic("it's gone")
     expect word.named.has(id)
       or word.role is :in_doubt(_)
       or (word.role is :mention(mention) and mention.person == id)
@@ -350,9 +353,9 @@ fn compare_with_pronouns_stated_early(events: [Event]) {
         late.account.replace(at, at, text)
         early.account.replace(at, at, text)
       }
-      :answer => if late.some_answer() is some(mark) {
-        late.account.mark(mark)
-        early.account.mark(mark)
+      :answer => if late.some_answer() is some(given) {
+        late.account.record(given.span(), given.answer)
+        early.account.record(given.span(), given.answer)
       }
       :form(id, pronouns, is_renamed) => {
         // A name that a renaming leaves in the text settles its pronouns, as README.md says.
@@ -389,7 +392,7 @@ test "a they that meant nobody is asked about, if it could now mean someone" {
   asked = sample.only_question()
   expect text[asked.start..] == "They are cold."
   expect body_of(sample, :constituent).ends_with("You have no heat. They are cold.")
-  sample.account.mark(asked.marked(:person(vale)))
+  sample.account.record(asked.span(), :person(vale))
   if each(false, true) { sample = reopened(sample) }
   expect samples.doubts(sample).is_empty()
   expect body_of(sample, :constituent)
@@ -401,7 +404,7 @@ test "so is a word that was no pronoun, and the answer outlasts the new pronouns
   var sample = restated("Sam Reed has no heat. Ey is cold.", each(["she", ey], ["she", "name", ey]))
   asked = sample.only_question()
   expect asked.text == "Ey"
-  sample.account.mark(asked.marked(:person(vale)))
+  sample.account.record(asked.span(), :person(vale))
   for next in each([], ["he"], ["name", "they", "she"]) { sample.give_pronouns(vale, next) }
   if each(false, true) { sample = reopened(sample) }
   expect samples.doubts(sample).is_empty()
@@ -418,7 +421,7 @@ test "that question settles no other" {
 
 test "a word that I've left as typed isn't asked about again" {
   var sample = restated("Sam Reed has no heat. They are cold.", ["she", "they"])
-  sample.account.mark(sample.only_question().marked(:as_typed))
+  sample.account.record(sample.only_question().span(), :as_typed)
   sample.give_pronouns(vale, "she/they")
   expect samples.doubts(sample).is_empty()
   expect body_of(sample, :constituent) == "You have no heat. They are cold."

@@ -1,7 +1,7 @@
 // The case being edited, with its cursor, its reader and its undo history. This knows nothing about
 // the screen or the keys.
 import unicode
-import ./account { Answer, Mark }
+import ./account { Answer }
 import ./case { Case, Reading }
 import ./chars
 import ./choices { Choice }
@@ -13,6 +13,7 @@ import ./people { Person, PersonId, Reader }
 import ./people_edits
 import ./pronoun_forms
 import ./roles { Question, Role, Stranger, UnlistedName, ask }
+import ./span { Span }
 import ./subjects { can_be_subject }
 import ./unlisted_names
 import ./words { Word }
@@ -33,13 +34,9 @@ pub type Editor {
 
 pub data Asking { word: Word, question: Question }
 
-// The offsets of the words that it's about.
-pub fn Asking.span(self) -> (Size, Size) {
-  if @question.topic is :is_person(name) {
-    (name.start, name.end)
-  } else {
-    (@word.start, @word.end())
-  }
+// The words that it's about.
+pub fn Asking.span(self) -> Span {
+  if @question.topic is :is_person(name) { name.span } else { @word.span() }
 }
 
 pub fn Editor.new(take case: Case) -> Editor {
@@ -109,7 +106,7 @@ pub fn Editor.redo(edit self) {
   @restore(version)
 }
 
-// allow(slow-guard): each change reads every mark anyway.
+// allow(slow-guard): each change reads every answer anyway.
 pub fn Editor.insert(edit self, typed: Str) {
   text = typed.replace("\r\n", "\n").replace("\r", "\n")
   at = @cursor
@@ -121,7 +118,7 @@ pub fn Editor.insert(edit self, typed: Str) {
 }
 
 // Erases everything between the cursor and this offset.
-// allow(slow-guard): each change reads every mark anyway.
+// allow(slow-guard): each change reads every answer anyway.
 pub fn Editor.erase_to(edit self, offset: Size) {
   (start, end) = (min(offset, @cursor), max(offset, @cursor))
   if start == end { return }
@@ -139,7 +136,7 @@ fn Editor.char_before_gap(self) -> Char {
   }
 }
 
-// allow(slow-guard): each change reads every mark anyway.
+// allow(slow-guard): each change reads every answer anyway.
 pub fn Editor.tag(edit self, id: PersonId) {
   at = @cursor
   starts_sentence = @char_before_gap() is '.' | '!' | '?' | '\n'
@@ -151,15 +148,15 @@ pub fn Editor.tag(edit self, id: PersonId) {
 
   @change((edit draft) => {
     draft.account.replace(at, at, name)
-    draft.account.mark(Mark { start: at, end: at + name.size, answer: :tagged(id) })
+    draft.account.record(Span { start: at, end: at + name.size }, :tagged(id))
   })
 
   @cursor = at + name.size
 }
 
-// allow(slow-guard): each change reads every mark anyway.
+// allow(slow-guard): each change reads every answer anyway.
 pub fn Editor.answer(edit self, word: Word, answer: Answer) {
-  @change((edit draft) => draft.account.mark(word.marked(answer)))
+  @change((edit draft) => draft.account.record(word.span(), answer))
 }
 
 // Returns false if the marks can't be written there.
@@ -213,7 +210,7 @@ pub fn Editor.question_at_cursor(self) -> Asking? {
       word => word.kind is not :punctuation and word.start <= @cursor <= word.end()
     ) else continue
     unlisted = unlisted_names.find(sentence, @case.account, @case.people)
-      .filter(name => name.covers(sentence[at].start))
+      .filter(name => name.span.covers(sentence[at].start))
     :in_doubt(question) = any_meaning(sentence, at, unlisted.first(), @case.people) else return none
     return Asking { word: sentence[at], question }
   }

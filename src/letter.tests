@@ -87,7 +87,7 @@ fn answered(text: Str) -> Case {
     open = samples.doubts(sample)
     word = open.first() else return sample
     :in_doubt(question) = word.role else panic("it's in doubt")
-    sample.account.mark(word.marked(question.choices[Sim.below(question.choices.size)]))
+    sample.account.record(word.span(), question.choices[Sim.below(question.choices.size)])
   }
 
   panic("the questions never end")
@@ -114,8 +114,9 @@ test "no letter says she in a sentence with two women" (
   for piece in body(sample.read(), sample.people, :agency) {
     // A word is left alone only if the writer asked for that, of it or of its ending, or if it
     // means a third woman.
-    is_left_alone =
-      sample.account.marks.any(mark => mark.answer is :as_typed and mark.start <= piece.source + 3)
+    is_left_alone = sample.account.answers.any(
+      each => each.answer is :as_typed and each.span().start <= piece.source + 3
+    )
     expect piece.text is not "she" | "her" | "hers" or is_left_alone
   }
 }
@@ -134,7 +135,7 @@ test "editing or removing someone changes no quotation" (picks: [u8; 6], quoted:
 test "a word that the writer leaves as typed is the same in every letter" (picks: [u8; 12]) {
   var sample = answered("Ms. Vale{babble(picks)}")
   word = sim.one_of(sample.read().sentences.flat_map(sentence => copy sentence))
-  sample.account.mark(word.marked(:as_typed))
+  sample.account.record(word.span(), :as_typed)
   for reader in Reader.all {
     pieces = body(sample.read(), sample.people, reader)
     expect pieces.any(piece => piece.source == word.start and piece.text == word.text)

@@ -5,9 +5,10 @@ import ./case { Case, Reading }
 import ./chars
 import ./choices { Choice }
 import ./gaps
-import ./passage_marks { Span, all_readers }
+import ./passage_marks { all_readers }
 import ./people { Person }
 import ./quotes
+import ./span { Span }
 import ./splitting
 import ./words { Word }
 
@@ -52,7 +53,7 @@ fn unmarked(account: Account, people: [Person]) -> List<Text> {
 
 fn word_over(reading: Reading, offset: Size) -> Word? {
   sentence = reading.sentences[try words.last_begun(reading.sentences, offset)]
-  sentence.first_where(word => word.start <= offset < word.end())
+  sentence.first_where(word => word.span().covers(offset))
 }
 
 // Beside a > line a mark has a line of its own, which leaves that line as it was typed.

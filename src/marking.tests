@@ -60,7 +60,8 @@ test "tags and answers are kept, and it's one step to undo" {
   before = editor.case
   expect editor.give_to(agency) and editor.give_to(agency)
   text = editor.text()
-  expect editor.case.account.marks.map(mark => text[mark.start..mark.end]) == ["She", "Mr. Lee"]
+  expect editor.case.account.answers.map(each => text[each.span().start..each.span().end])
+    == ["She", "Mr. Lee"]
   expect editor.give_to(all_readers) and editor.case == before
   editor.undo()
   expect editor.text() == "Senator Ortiz met Ms. Vale. [[agency: She thanked Mr. Lee]]"

@@ -1,6 +1,7 @@
 // Finds the marks of passages that need mending.
-import ./passage_marks { Span }
+import ./passage_marks
 import ./passages { Passage }
+import ./span { Span }
 import ./words { Sentence }
 
 pub table Fault  | message: Str {
@@ -23,8 +24,10 @@ pub fn find(all: [Passage], sentences: [Sentence]) -> List<Mistake> {
         found.push(Mistake { fault: :closes_nothing, mark: word.span() })
       } else if word.kind is :quotation(_) {
         for inner in passage_marks.readers_marks_in(word.text) {
-          mark = Span { start: word.start + inner.start, end: word.start + inner.end }
-          found.push(Mistake { fault: :in_quotation, mark })
+          found.push(Mistake {
+            fault: :in_quotation,
+            mark: inner.moved_to(word.start + inner.start),
+          })
         }
       }
     }

@@ -5,9 +5,9 @@ import ./app { App }
 import ./editor { Editor }
 import ./letter
 import ./page { Page }
-import ./passage_marks { Span }
 import ./people { PersonId }
 import ./roles { Question }
+import ./span { Span }
 import ./words { Word }
 
 pub const doubt_style = Style { color: :black, background: :yellow }
@@ -37,7 +37,7 @@ pub fn show(edit app: App) {
 
 // The offset in the account that both panes keep in view.
 fn focus_of(app: App) -> Size {
-  if app.asking() is some(asking) { asking.span().0 } else { app.editor.cursor }
+  if app.asking() is some(asking) { asking.span().start } else { app.editor.cursor }
 }
 
 // Returns false if the event isn't for typing or moving the cursor.
@@ -119,19 +119,14 @@ fn draw_account(edit frame: Frame, app: App) {
       style = style_of(word, sentence) else continue
       styles.push(styled(word.span(), Style { ..style, dim: not word.goes_to(reader) }))
       if word.role is :in_doubt(Question { topic: :is_person(name), .. }) {
-        span = Span { start: name.start, end: name.end }
-        styles.push(styled(span, Style { ..style, dim: not name.readers.has(reader) }))
+        styles.push(styled(name.span, Style { ..style, dim: not name.readers.has(reader) }))
       }
     }
   }
 
   for mistake in app.editor.reading.mistakes { styles.push(styled(mistake.mark, doubt_style)) }
 
-  if app.asking() is some(asking) {
-    (start, end) = asking.span()
-    styles.push(StyledRange { start, end, style: asked_style })
-  }
-
+  if app.asking() is some(asking) { styles.push(styled(asking.span(), asked_style)) }
   if app.mode is :choosing_readers(choice) { styles.push(styled(choice.span, asked_style)) }
 
   place = Page.new(app.editor.text(), frame.columns).draw(edit frame, styles, focus_of(app))

@@ -1,6 +1,7 @@
 // Reads the marks around a passage that's for some readers only: [[agency, legislator: and ]].
 import unicode
 import ./people { Reader }
+import ./span { Span }
 
 // Some of the three readers.
 pub data Audience { constituent: Bool = false, agency: Bool = false, legislator: Bool = false }
@@ -18,13 +19,6 @@ pub fn Audience.has(self, reader: Reader) -> Bool {
 
 pub fn audience_where(test: fn(Reader) -> Bool) -> Audience {
   Audience { constituent: test(:constituent), agency: test(:agency), legislator: test(:legislator) }
-}
-
-// The text between two offsets.
-pub data Span { start: Size, end: Size }
-
-pub fn Span.join(self, other: Span) -> Span {
-  Span { start: min(@start, other.start), end: max(@end, other.end) }
 }
 
 // `listed` is none if there's no proper list and colon.

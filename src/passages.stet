@@ -1,9 +1,10 @@
 // Works out which readers get each word of an account.
 import ./gaps
-import ./passage_marks { Audience, Span, all_readers, audience_where, nobody }
+import ./passage_marks { Audience, all_readers, audience_where, nobody }
 import ./passage_rules as rules
 import ./people { Reader }
 import ./reading_rules
+import ./span { Span }
 import ./words { Word }
 
 // One that isn't closed runs to the account's end. `listed` is none if it has no proper list.

@@ -19,7 +19,7 @@ test "new pronouns apply to what's already typed" {
 test "a pronoun whose ending is in question doesn't pass to someone else" {
   var sample = case_of("Senator Ortiz wrote.\n\nMs. Vale called. She's gone.")
   update(edit sample, vale, person("Mx. Vale", "they"))
-  sample.account.mark(samples.doubts(sample)[0].marked(:short_for_has))
+  sample.account.record(samples.doubts(sample)[0].span(), :short_for_has)
   expect body_of(sample, :legislator) == "You wrote.\n\nMx. Vale called. They've gone."
 }
 
@@ -48,7 +48,7 @@ test "renaming someone changes nothing that they're told, and leaves no old name
   var sample = case_of("Senator Ortiz wrote.\n\nToday {typed} has sent her form.")
   sample.people[vale] = person("Dana Vale", "she")
   if samples.doubts(sample).first() is some(word) {
-    sample.account.mark(word.marked(:person(vale)))
+    sample.account.record(word.span(), :person(vale))
   }
 
   update(edit sample, vale, person(name, "she"))
@@ -63,7 +63,7 @@ test "renaming someone changes nothing that they're told, and leaves no old name
 
 test "renaming someone leaves a name that was said to be somebody else's" {
   var sample = case_of("I met Ms. Vale.")
-  sample.account.mark(sample.read().sentences[0][2].marked(each(:person(lee), :person(sam))))
+  sample.account.record(sample.read().sentences[0][2].span(), each(:person(lee), :person(sam)))
   update(edit sample, vale, person("Ms. Hill", "she"))
   expect sample.account.text == "I met Ms. Vale."
 }

@@ -2,6 +2,7 @@
 import ./account { Answer }
 import ./passage_marks { Audience }
 import ./people { Form, PersonId }
+import ./span { Span }
 import ./verbs { Inflection }
 
 // `subject` is the position in the sentence of the mention that the word goes with.
@@ -40,18 +41,8 @@ pub fn Stranger.could_be(self, pronoun: Str) -> Bool {
   }
 }
 
-// Words such as "Joan Baker" or "Dayton", between two offsets in the account. `is_person` is the
-// writer's answer.
-pub data UnlistedName {
-  text: Text,
-  key: Text,
-  start: Size,
-  end: Size,
-  readers: Audience,
-  is_person: Bool?,
-}
-
-pub fn UnlistedName.covers(self, offset: Size) -> Bool { @start <= offset < @end }
+// Words such as "Joan Baker" or "Dayton". `is_person` is the writer's answer.
+pub data UnlistedName { text: Text, key: Text, span: Span, readers: Audience, is_person: Bool? }
 
 pub type Topic =
   | who

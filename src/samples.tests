@@ -63,7 +63,7 @@ pub fn case_of(text: Str, answers: [Answer] = [], listed: [Person] = everyone())
     open = doubts(sample)
     word = open.first() else panic("nothing more is asked about: {text}")
     expect word.role is :in_doubt(question) and question.choices.has(answer)
-    sample.account.mark(word.marked(answer))
+    sample.account.record(word.span(), answer)
   }
 
   sample

@@ -21,7 +21,7 @@ pub fn split(account: Account, people: [Person]) -> List<Word> {
 
   text = account.text
   history = History.new(account, people)
-  marks = Map.of(account.marks, mark => (mark.start, mark))
+  answers = Map.of(account.answers, each => (each.span().start, each))
   var words = List<Word>(), at: Size = 0, open_passages = 0
   loop {
     invariant reading_rules.typed_text(words) == text.bytes[..at]
@@ -29,7 +29,7 @@ pub fn split(account: Account, people: [Person]) -> List<Word> {
     gap = word_ends.leading_space(text[at..])
     start = at + gap.size
     if start == text.size { break }
-    answered = marks.get(start)
+    answered = answers.get(start)
     spellings = history.spellings_at(text, start, answered)
     (kind, end, named) = read_word(text, start, spellings, is_in_passage: open_passages > 0)
     if kind is :opening_mark(_) { open_passages += 1 }
@@ -41,7 +41,7 @@ pub fn split(account: Account, people: [Person]) -> List<Word> {
       start,
       kind,
       named,
-      answer: if answered is some(mark) and mark.end == end { mark.answer } else { none },
+      answer: if answered is some(given) and given.span().end == end { given.answer } else { none },
     }
 
     word.earlier_people = history.earlier_people(word)

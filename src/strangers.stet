@@ -32,14 +32,15 @@ pub fn attach(edit sentence: Sentence, unlisted: [UnlistedName]) {
 fn stranger_as_answered(sentence: [Word], at: Size, unlisted: [UnlistedName]) -> Stranger? {
   guess = by_common_noun_or_name(sentence, at)
   everyday = by_everyday_noun(sentence, at)
-  name =
-    unlisted.first_where(each => each.covers(sentence[at].start)) else return guess else everyday
+  name = unlisted.first_where(each => each.span.covers(sentence[at].start))
+    else return guess else everyday
 
   // "Joan Baker" is no baker, but "Mercy Hospital" is a hospital whatever the answer.
   group = if everyday is some(:group) { everyday } else { none }
   match name.is_person {
     some(false) => group
-    some(true) if name.start == sentence[at].start and guess is not some(:woman | :man) => :anyone
+    some(true) if name.span.start == sentence[at].start and guess is not some(:woman | :man) =>
+      :anyone
     else => guess else group
   }
 }

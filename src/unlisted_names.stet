@@ -8,7 +8,7 @@ import ./names
 import ./people { Person }
 import ./roles { Question, Role, UnlistedName }
 import ./syntax { key_at }
-import ./words { Word }
+import ./words { Word, span_of }
 
 // Returns those that may be a person, and any others that the writer has answered about.
 pub fn find(sentence: [Word], account: Account, everyone: [Person]) -> List<UnlistedName> {
@@ -66,8 +66,7 @@ fn name_of(words: [Word], account: Account) -> UnlistedName {
   UnlistedName {
     text,
     key,
-    start: words[0].start,
-    end: words[words.size - 1].end(),
+    span: span_of(words),
     readers: words[0].readers,
     is_person: account.unlisted_names.get(key),
   }

@@ -1,9 +1,10 @@
 // A word of an account, with all that the editor has worked out about it.
-import ./account { Answer, Mark }
-import ./passage_marks { Audience, Span, all_readers }
+import ./account { Answer }
+import ./passage_marks { Audience, all_readers }
 import ./people { Person, PersonId, Reader }
 import ./reading_rules
 import ./roles { Role }
+import ./span { Span }
 
 // A whole name is one word, and so is a whole quotation. An ending is the 's or 'll of the word
 // before it. The marks of a passage are words only until the sentences are found.
@@ -52,8 +53,6 @@ pub fn Word.gap_for(self, reader: Reader) -> Str {
 
   if @gaps_left.find_where(left => left.0 == reader) is some(at) { @gaps_left[at].1 } else { @gap }
 }
-
-pub fn Word.marked(self, answer: Answer) -> Mark { Mark { start: @start, end: @end(), answer } }
 
 pub fn span_of(sentence: [Word]) -> Span {
   Span { start: sentence[0].start, end: sentence[sentence.size - 1].end() }
