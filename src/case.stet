@@ -46,7 +46,7 @@ pub fn Case.read(self) -> Reading {
   claim reading_rules.are_same(
     reading_rules.all_words(result.sentences),
     passages.share_out(splitting.split(@account, @people), @account.text)
-      .filter(word => not word.is_mark()),
+      .filter(word => not word.is_passage_mark()),
   )
 
   // Each quotation is still one word.
@@ -84,7 +84,7 @@ fn sentences_of(take all: List<Word>, text: Str) -> List<Sentence> {
   }
 
   claim reading_rules.all_words(result)
-    == passages.share_out(old all, text).filter(word => not word.is_mark())
+    == passages.share_out(old all, text).filter(word => not word.is_passage_mark())
   claim every sentence in result {
     every word in sentence {
       reading_rules.is_word_of(word, text) and word.role is :literal

@@ -140,7 +140,7 @@ pub fn who_after_aside(sentence: [Word], name: Size) -> LateWho? {
   LateWho { at, follows_age: is_age(sentence[name + 2..closer]) }
 }
 
-// The mark that closes the comma or the bracket at `opener`, past any brackets inside.
+// What closes the comma or the bracket at `opener`, past any brackets inside.
 fn end_of_aside(sentence: [Word], opener: Int) -> Int? {
   if key_at(sentence, opener) is not "," | "(" | "[" { return none }
   is_in_commas = sentence[opener].key == ","

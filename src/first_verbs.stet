@@ -8,7 +8,7 @@ import ./phrases
 import ./possible_subjects
 import ./reading_rules
 import ./subjects { Candidate, Subject, can_be_subject, follows_another_person, relative_after }
-import ./syntax { is_aside_mark, key_at, previous, verb_position }
+import ./syntax { is_aside_punctuation, key_at, previous, verb_position }
 import ./verb_links { ask_if_changed, ask_whose, inflect, link, would_change }
 import ./verb_signs { is_verb_by_list }
 import ./verbs
@@ -69,7 +69,7 @@ fn attach_main_verb(edit sentence: Sentence, subject: Subject, people: [Person])
   at = verb_position(sentence, subject.at)
   key = key_at(sentence, at)
   who = clauses.who_after_aside(sentence, subject.at)
-  if (is_aside_mark(key) and key != ")") or who is not none {
+  if (is_aside_punctuation(key) and key != ")") or who is not none {
     if clauses.verb_after_aside(sentence, at) is some(verb) {
       is_sure = key_at(sentence, subject.at - 1) != ","
         and not (aside_may_go_on(sentence, verb)

@@ -44,7 +44,7 @@ pub fn close_for(edit all: List<Word>, reader: Reader, text: Str) {
   var before_marks: Text? = none, has_begun = false
   for edit word in all {
     if not word.goes_to(reader) { continue }
-    if word.is_mark() {
+    if word.is_passage_mark() {
       before_marks = larger(before_marks else "", word.gap)
       continue
     }
@@ -72,6 +72,6 @@ pub fn close(edit all: List<Word>) {
   var before_marks: Text? = none
   for edit word in all {
     if before_marks.take() is some(before) { word.gap = larger(before, word.gap) }
-    if word.is_mark() { before_marks = word.gap }
+    if word.is_passage_mark() { before_marks = word.gap }
   }
 }

@@ -48,7 +48,7 @@ pub fn write(case: Case, reading: Reading, choice: Choice, cursor: Size) -> Mark
 }
 
 fn unmarked(account: Account, people: [Person]) -> List<Text> {
-  splitting.split(account, people).filter(word => not word.is_mark()).map(word => word.text)
+  splitting.split(account, people).filter(word => not word.is_passage_mark()).map(word => word.text)
 }
 
 fn word_over(reading: Reading, offset: Size) -> Word? {

@@ -61,12 +61,12 @@ pub fn share_out(take all: List<Word>, text: Str) -> List<Word> {
   }
 
   // With no marks, not even that does.
-  claim if not (old all).any(word => word.is_mark()) {
+  claim if not (old all).any(word => word.is_passage_mark()) {
     every at, word in result { word == Word { ..(old all)[at], readers: word.readers } }
   }
 
   address(edit all)
-  if not all.any(word => word.is_mark()) { return all }
+  if not all.any(word => word.is_passage_mark()) { return all }
   for reader in Reader.all { gaps.close_for(edit all, reader, text) }
   gaps.close(edit all)
   all

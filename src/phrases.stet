@@ -4,7 +4,7 @@
 import ./clauses { is_joint, is_lone_comma }
 import ./lexicon
 import ./roles { Mention }
-import ./syntax { is_aside_mark, key_at, next, previous, verb_position }
+import ./syntax { is_aside_punctuation, key_at, next, previous, verb_position }
 import ./time_phrases
 import ./verb_signs {
   is_verb_and_no_noun, is_verb_by_list, is_verb_by_list_or_ending, takes_object,
@@ -95,10 +95,13 @@ fn is_object(sentence: [Word], at: Int) -> Bool {
     or (opener == "to" and verbs.is_base(before))
 }
 
-// The next word, past adverbs, "herself", "no longer" and marks such as a comma.
+// The next word, past adverbs, "herself", "no longer" and punctuation such as a comma.
 fn word_after(sentence: [Word], at: Int) -> Int {
   var position = verb_position(sentence, at)
-  while is_aside_mark(key_at(sentence, position)) { position = verb_position(sentence, position) }
+  while is_aside_punctuation(key_at(sentence, position)) {
+    position = verb_position(sentence, position)
+  }
+
   position
 }
 

@@ -15,7 +15,7 @@ pub fn verb_of(sentence: [Word], name: Size) -> Int? {
   if has_verb_after(sentence, name) { return at }
 
   // There's no aside in "evicted Ms. Vale, changed the locks, sold the car".
-  is_aside = syntax.is_aside_mark(key_at(sentence, at))
+  is_aside = syntax.is_aside_punctuation(key_at(sentence, at))
     and not clauses.is_joint(sentence, at + 1)
     and not is_verb_by_list_or_ending(sentence, syntax.next(sentence, at))
   if is_aside or clauses.who_after_aside(sentence, name) is not none {

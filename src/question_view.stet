@@ -16,7 +16,7 @@ pub fn title(asking: Asking) -> Text {
     :which_sense => "What does “{asking.word.text}” mean here?"
     :whose_verb => "Whose verb is “{asking.word.text}”?"
     :quotation_end => "Does the quotation end at {last_words(asking.word.text)}?"
-    :stray_mark => "Is this {asking.word.text} just an apostrophe?"
+    :stray_quote => "Is this {asking.word.text} just an apostrophe?"
   }
 }
 
@@ -42,7 +42,7 @@ fn describe(answer: Answer, topic: Topic, everyone: [Person]) -> Text {
     :about_name(_, false) if topic is :who => "Not a person"
     :about_name(_, true) => "Yes, it's someone who isn't listed"
     :about_name(_, false) => "No, it isn't a person"
-    :as_typed if topic is :quotation_end | :stray_mark =>
+    :as_typed if topic is :quotation_end | :stray_quote =>
       `Yes. If not, press Esc and mark the quotation "like this"`
     :as_typed => "None of these, so leave it as typed"
   }

@@ -1,5 +1,5 @@
-// Asks about the marks that leave it unclear which words are quoted. A wrong guess would change
-// somebody's words, or leave some of the writer's own untold.
+// Asks about the quotation marks that leave it unclear which words are quoted. A wrong guess would
+// change somebody's words, or leave some of the writer's own untold.
 import ./quotes
 import ./reading_rules
 import ./roles { ask }
@@ -14,8 +14,8 @@ pub fn attach(edit sentence: Sentence, text: Str) {
     if word.role is not :literal or word.answer is not none { continue }
     if word.kind is :quotation(true) and quotes.may_end_elsewhere(text, word.start, word.end()) {
       word.role = ask(:quotation_end, [])
-    } else if word.text.char_count() == 1 and quotes.is_stray_mark(text, word.start) {
-      word.role = ask(:stray_mark, [])
+    } else if word.text.char_count() == 1 and quotes.is_stray_quote(text, word.start) {
+      word.role = ask(:stray_quote, [])
     }
   }
 }

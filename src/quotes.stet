@@ -1,5 +1,7 @@
 // Finds direct quotations. Wherever the marks could be read in two ways, the quotation is taken to
 // be the longer one, since changing somebody's words is worse than leaving the writer's alone.
+//
+// In names, a quotation mark is a `quote`, since elsewhere a `mark` is a passage's [[ or ]].
 import unicode
 import ./chars
 import ./passage_marks
@@ -32,13 +34,13 @@ pub fn quotation_at(text: Str, start: Size) -> Quotation? {
   // that has that mark. If not, it takes all the rest.
   claim if result is some(quotation) and chars.after(text, start) != '>' {
     if quotation.is_closed {
-      any mark_end in start..=quotation.end {
-        ends_with_mark(text, start, mark_end)
+      any quote_end in start..=quotation.end {
+        ends_with_quote(text, start, quote_end)
           and quotation.end
-            == if ends_in_quoted_line(text[start..mark_end]) {
-              mark_end + text[mark_end..].find_or_end('\n')
+            == if ends_in_quoted_line(text[start..quote_end]) {
+              quote_end + text[quote_end..].find_or_end('\n')
             } else {
-              mark_end
+              quote_end
             }
       }
     } else {
@@ -48,7 +50,7 @@ pub fn quotation_at(text: Str, start: Size) -> Quotation? {
 
   found = match chars.after(text, start) {
     '>' if begins_line(text, start) => some(line_end(text, start))
-    '"' | '“' | '„' | '«' | '”' if not is_inch_mark(text, start) => double_end(text, start)
+    '"' | '“' | '„' | '«' | '”' if not is_inch_sign(text, start) => double_end(text, start)
     '\'' | '‘' if opens_single(text, start) => single_end(text, start)
     '‹' => end_after(text, start, '›')
     '›' if leads_word(text, start) => end_after(text, start, '‹')
@@ -58,7 +60,7 @@ pub fn quotation_at(text: Str, start: Size) -> Quotation? {
   }
 
   end = found else return Quotation { end: text.size, is_closed: false }
-  prove chars.after(text, start) == '>' or ends_with_mark(text, start, end)
+  prove chars.after(text, start) == '>' or ends_with_quote(text, start, end)
   Quotation {
     end: if ends_in_quoted_line(text[start..end]) { line_end(text, end) } else { end },
     is_closed: true,
@@ -66,12 +68,12 @@ pub fn quotation_at(text: Str, start: Size) -> Quotation? {
 }
 
 // Puts a * for each byte of any mark that could open a quotation, so every word keeps its offset.
-pub fn without_marks(quotation: Str) -> Text {
+pub fn without_quotes(quotation: Str) -> Text {
   var plain = ""
   for (at, c) in unicode.char_indices(quotation) {
-    is_mark = c is '"' | '“' | '”' | '„' | '«' | '»' | '‹' | '›' | '‚' | '‘' | '>'
+    is_quote = c is '"' | '“' | '”' | '„' | '«' | '»' | '‹' | '›' | '‚' | '‘' | '>'
       or (c == '\'' and not chars.is_in_word(chars.before(quotation, at)))
-    if is_mark { plain.add("*".repeat(c.utf8_size())) } else { plain.push_char(c) }
+    if is_quote { plain.add("*".repeat(c.utf8_size())) } else { plain.push_char(c) }
   }
 
   plain
@@ -108,7 +110,7 @@ pub fn may_end_elsewhere(text: Str, start: Size, end: Size) -> Bool {
   last = unicode.grapheme_start(text, end - 1)
   match chars.after(text, last) {
     '\'' | '’' => is_likely_apostrophe(text, last)
-    _ if is_inch_mark(text, last) => any earlier in start + 1..last { is_inch_mark(text, earlier) }
+    _ if is_inch_sign(text, last) => any earlier in start + 1..last { is_inch_sign(text, earlier) }
     '"' => follows_gap(text, last) or chars.is_in_word(chars.after(text, end))
     '“' | '”' | '«' | '»' | '‘' | '‹' | '›' => false
     else => ends_in_quoted_line(text[start..end])  // Its mark is somewhere inside that line.
@@ -122,11 +124,11 @@ spec fn has_only_indent_before(text: Str, at: Size) -> Bool {
 }
 
 // Whether a quotation mark ends at `end`, other than the one at `start`.
-spec fn ends_with_mark(text: Str, start: Size, end: Int) -> Bool {
+spec fn ends_with_quote(text: Str, start: Size, end: Int) -> Bool {
   any last in start + 1..text.size {
-    mark = chars.after(text, last)
-    mark is '"' | '“' | '”' | '«' | '»' | '\'' | '‘' | '’' | '‹' | '›'
-      and last + mark.utf8_size() == end
+    quote = chars.after(text, last)
+    quote is '"' | '“' | '”' | '«' | '»' | '\'' | '‘' | '’' | '‹' | '›'
+      and last + quote.utf8_size() == end
   }
 }
 
@@ -153,7 +155,7 @@ fn end_after(text: Str, start: Size, closer: Char) -> Size? {
   none
 }
 
-fn is_inch_mark(text: Str, at: Size) -> Bool {
+fn is_inch_sign(text: Str, at: Size) -> Bool {
   chars.after(text, at) is '"' | '”'
     and chars.before(text, at).is_digit()
     and not chars.is_in_word(chars.after(text, past_char(text, at)))
@@ -182,7 +184,7 @@ fn follows_lead_in(text: Str, at: Size) -> Bool {
 }
 
 fn double_end(text: Str, start: Size) -> Size? {
-  claim if result is some(end) { ends_with_mark(text, start, end) }
+  claim if result is some(end) { ends_with_quote(text, start, end) }
 
   var at = past_char(text, start), depth = 1
   var possible_end: Size? = none
@@ -197,7 +199,7 @@ fn double_end(text: Str, start: Size) -> Size? {
     } else if c is '"' | '“' | '”' | '»' {
       if depth > 1 {
         depth -= 1
-      } else if is_inch_mark(text, at) {
+      } else if is_inch_sign(text, at) {
         possible_end = next
       } else {
         return next
@@ -219,7 +221,7 @@ fn is_elision(text: Str, at: Size) -> Bool {
 
 // Whether this is a single mark with no plain use as an apostrophe. Outside any quotation, that's a
 // sign that one was missed.
-pub fn is_stray_mark(text: Str, at: Size) -> Bool {
+pub fn is_stray_quote(text: Str, at: Size) -> Bool {
   chars.after(text, at) is '\'' | '‘' | '’'
     and not is_likely_apostrophe(text, at)
     and not is_elision(text, at)
@@ -239,7 +241,7 @@ fn opens_single(text: Str, at: Size) -> Bool {
 // last one before another quotation or paragraph begins. Once it has had a likely end, a likely
 // apostrophe doesn't count.
 fn single_end(text: Str, start: Size) -> Size? {
-  claim if result is some(end) { ends_with_mark(text, start, end) }
+  claim if result is some(end) { ends_with_quote(text, start, end) }
 
   var at = past_char(text, start), depth = 1, has_likely_end = false
   var possible_end: Size? = none

@@ -50,7 +50,7 @@ pub type Topic =
   | which_sense
   | whose_verb
   | quotation_end
-  | stray_mark
+  | stray_quote
 
 pub data Question { topic: Topic, choices: List<Answer> }
 

@@ -8,11 +8,11 @@ import ./words { Sentence, Word }
 
 // The marks of passages are in no sentence.
 pub fn into_sentences(take words: List<Word>) -> List<Sentence> {
-  claim reading_rules.all_words(result) == (old words).filter(word => not word.is_mark())
+  claim reading_rules.all_words(result) == (old words).filter(word => not word.is_passage_mark())
 
   var sentences = List<Sentence>(), sentence = List<Word>()
   for word in take words {
-    if word.is_mark() { continue }
+    if word.is_passage_mark() { continue }
     if starts_sentence(word, sentence) { sentences.push(replace(edit sentence, [])) }
     sentence.push(word)
   }

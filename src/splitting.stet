@@ -57,7 +57,7 @@ pub fn split_unquoted(account: Account, people: [Person]) -> List<Word> {
   var text = ""
   for word in split(account, people) {
     text.add(word.gap)
-    text.add(if word.kind is :quotation(_) { quotes.without_marks(word.text) } else { word.text })
+    text.add(if word.kind is :quotation(_) { quotes.without_quotes(word.text) } else { word.text })
   }
 
   split(Account { ..account, text }, people)

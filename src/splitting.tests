@@ -64,7 +64,7 @@ test "splitting loses nothing but the white space at the end" (picks: List<u8>, 
   joined = all.map(word => word.gap + word.text).join("")
   expect text.starts_with(joined) and unicode.trim(text[joined.size..]).is_empty()
   expect sentences(text).flat_map(sentence => copy sentence)
-    == all.filter(word => not word.is_mark())
+    == all.filter(word => not word.is_passage_mark())
 }
 
 // The claims are about a quotation that opens where a word starts.

@@ -5,7 +5,7 @@ import ./people { Person, PersonId, Reader }
 import ./person_words
 import ./possible_subjects
 import ./roles { Mention }
-import ./syntax { is_aside_mark, key_at, verb_position }
+import ./syntax { is_aside_punctuation, key_at, verb_position }
 import ./verb_signs { is_verb_by_list, is_verb_by_list_or_ending }
 import ./verbs
 import ./words { Word }
@@ -93,7 +93,7 @@ fn is_named_in_passing(sentence: [Word], subject: Subject) -> Bool {
   before = key_at(sentence, subject.at - 1)
   at = verb_position(sentence, subject.at)
   key = key_at(sentence, at)
-  if is_aside_mark(key) {
+  if is_aside_punctuation(key) {
     return before == "," or clauses.verb_after_aside(sentence, at) is none
   }
 
@@ -106,8 +106,8 @@ fn is_named_in_passing(sentence: [Word], subject: Subject) -> Bool {
 
   lexicon.conjunctions.has(key)
     or (lexicon.saying_verbs.has(key)
-      and is_aside_mark(before)
-      and is_aside_mark(key_at(sentence, at + 1)))
+      and is_aside_punctuation(before)
+      and is_aside_punctuation(key_at(sentence, at + 1)))
 }
 
 pub fn relative_after(sentence: [Word], subject: Subject) -> Int? {

@@ -29,7 +29,7 @@ pub fn previous(sentence: [Word], at: Int) -> Int {
   position
 }
 
-pub fn is_aside_mark(key: Str) -> Bool { key is "," | "(" | ")" | "—" | "–" | "-" }
+pub fn is_aside_punctuation(key: Str) -> Bool { key is "," | "(" | ")" | "—" | "–" | "-" }
 
 // Where a subject's verb would be, as in "she herself no longer drives".
 pub fn verb_position(sentence: [Word], subject: Int) -> Int {

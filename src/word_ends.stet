@@ -36,11 +36,11 @@ pub fn is_word_end(text: Str, at: Size) -> Bool {
 
 // The size of the 's, 'll or the like that begins here, if one does.
 pub fn ending_size(text: Str, at: Size) -> Size? {
-  mark = chars.after(text, at)
-  if mark is not '\'' | '’' or chars.before(text, at).is_space() { return none }
-  (letters, _) = unicode.split_prefix_where(text[at + mark.utf8_size()..], chars.is_in_word)
+  apostrophe = chars.after(text, at)
+  if apostrophe is not '\'' | '’' or chars.before(text, at).is_space() { return none }
+  (letters, _) = unicode.split_prefix_where(text[at + apostrophe.utf8_size()..], chars.is_in_word)
   if letters.lower_ascii() is "s" | "re" | "ve" | "ll" | "d" | "" {
-    mark.utf8_size() + letters.size
+    apostrophe.utf8_size() + letters.size
   } else {
     none
   }

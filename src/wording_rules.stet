@@ -21,11 +21,11 @@ spec fn has_letters(shown: Str, word: Str) -> Bool {
 
 // Whether what's shown is the person's name, as in "Kai", "Kai's" and "Kai's self".
 pub spec fn names(shown: Str, person: Person, form: Form) -> Bool {
-  mark = if person.is_plural and person.name.ends_with("s") { "'" } else { "'s" }
+  ending = if person.is_plural and person.name.ends_with("s") { "'" } else { "'s" }
   name = match form {
     :subject | :object => "{person.name}"
-    :determiner | :possessive => "{person.name}{mark}"
-    :reflexive => "{person.name}{mark} self"
+    :determiner | :possessive => "{person.name}{ending}"
+    :reflexive => "{person.name}{ending} self"
   }
 
   shown == name or shown == chars.capitalized(name)

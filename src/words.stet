@@ -40,7 +40,7 @@ pub type Sentence = List<Word>
 pub fn Word.end(self) -> Size { @start + @text.size }
 pub fn Word.span(self) -> Span { Span { start: @start, end: @end() } }
 pub fn Word.is_name(self) -> Bool { @kind is :name | :possible_name }
-pub fn Word.is_mark(self) -> Bool { @kind is :opening_mark(_) | :closing_mark }
+pub fn Word.is_passage_mark(self) -> Bool { @kind is :opening_mark(_) | :closing_mark }
 pub fn Word.is_quoted_line(self) -> Bool { @kind is :quotation(_) and @text.starts_with(">") }
 pub fn Word.goes_to(self, reader: Reader) -> Bool { @readers.has(reader) }
 
