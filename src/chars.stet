@@ -15,6 +15,7 @@ pub fn is_in_word(c: Char) -> Bool {
   unicode.is_letter(c) or c.is_digit() or unicode.category(c).label.starts_with("M")
 }
 
+pub fn is_hyphen(c: Char) -> Bool { c is '-' | '\u{2010}' | '\u{2011}' }
 pub fn is_capitalized(word: Str) -> Bool { unicode.is_upper(after(word, 0)) }
 
 // The word with its first character as a capital, and the rest as it was.

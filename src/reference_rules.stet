@@ -4,7 +4,7 @@ import unicode
 import ./people { Reader }
 import ./words { Sentence }
 
-spec fn is_plain(c: u8) -> Bool { c is 'A'..='Z' | 'a'..='z' | '0'..='9' }
+spec fn is_ascii_alphanumeric(c: u8) -> Bool { c is 'A'..='Z' | 'a'..='z' | '0'..='9' }
 
 // Whether the bytes from `start` up to `end` are letters and digits, with at least one digit, and
 // with a hyphen, slash or period only between two of them.
@@ -12,11 +12,11 @@ pub spec fn is_number(text: [u8], start: Int, end: Int) -> Bool {
   0 <= start < end <= text.size
     and any at in start..end { text[at] is '0'..='9' }
     and every at in start..end {
-      is_plain(text[at])
+      is_ascii_alphanumeric(text[at])
         or (text[at] is '-' | '/' | '.'
           and start < at < end - 1
-          and is_plain(text[at - 1])
-          and is_plain(text[at + 1]))
+          and is_ascii_alphanumeric(text[at - 1])
+          and is_ascii_alphanumeric(text[at + 1]))
     }
 }
 
@@ -34,7 +34,7 @@ pub spec fn has_whole_number(text: [u8], start: Int, number: [u8]) -> Bool {
     }
 }
 
-spec fn is_letter_or_digit(c: Char) -> Bool { unicode.is_letter(c) or c.is_digit() }
+spec fn is_any_letter_or_ascii_digit(c: Char) -> Bool { unicode.is_letter(c) or c.is_digit() }
 
 // Whether these characters, straight after a number, may be more of it.
 pub spec fn may_be_more(rest: [Char]) -> Bool {
@@ -44,12 +44,12 @@ pub spec fn may_be_more(rest: [Char]) -> Bool {
 // As in "1:24-cv".
 pub spec fn is_unspaced(rest: [Char]) -> Bool {
   any at in 0..rest.size {
-    is_letter_or_digit(rest[at]) and every before in 0..at { not rest[before].is_space() }
+    is_any_letter_or_ascii_digit(rest[at]) and every before in 0..at { not rest[before].is_space() }
   }
 }
 
 pub spec fn is_broken_at_hyphen(rest: [Char]) -> Bool {
-  rest is ['-', '\n', next, ..] and is_letter_or_digit(next) and not next.is_space()
+  rest is ['-', '\n', next, ..] and is_any_letter_or_ascii_digit(next) and not next.is_space()
 }
 
 // As in "24 CV 1234".

@@ -1,6 +1,7 @@
 // Finds the reference for a letter's "Re:" line, such as "claim number 4471".
 import unicode
 import ./chars
+import ./half_numbers
 import ./people { Reader }
 import ./reference_rules as rules
 import ./words { Sentence }
@@ -57,8 +58,10 @@ pub fn first_for(sentences: [Sentence], account: Str, reader: Reader) -> Referen
       // A quotation is one word, so a number can begin anywhere in it.
       for left in reverse 1..=word.text.size {
         found = reference_at(own, in_own - left) else continue
-        is_uncut = number_at(account, word.end() - left) == found.number
-        if is_uncut and reference_at(whole, in_whole - left) == found { return found }
+        if is_uncut(account, word.end() - left, found.number)
+            and reference_at(whole, in_whole - left) == found {
+          return found
+        }
       }
     }
   }
@@ -100,131 +103,46 @@ fn reference_at(text: Str, start: Size) -> Reference? {
 
   number = try number_at(text, start)
   kind = try kind_ending(text[..start])
-  if runs_on(text[start + number.size..]) { none } else { Reference { kind, number } }
+  if half_numbers.runs_on(text[start + number.size..]) { none } else { Reference { kind, number } }
 }
 
-// Returns the number that begins at this offset, unless a space and a digit follow it.
-fn number_at(text: Str, start: Size) -> Str? {
-  claim if result is some(number) { rules.has_whole_number(text.bytes, start, number.bytes) }
+// Whether the account has this number at this offset, with no mark to cut it. The account still has
+// its marks, whose letters most of the rules against half a number would take for more of it, as in
+// "4471.]][[nobody:". So this applies only the one that they can't mislead.
+fn is_uncut(account: Str, start: Size, number: Str) -> Bool {
+  claim if result { rules.has_whole_number(account.bytes, start, number.bytes) }
 
-  if not is_letter_or_digit(text, start) or is_in_number(text, start - 1) { return none }
+  number_at(account, start) == number
+    and not half_numbers.is_digit_next(account[start + number.size..])
+}
+
+// Returns the number that begins at this offset, whatever follows it.
+fn number_at(text: Str, start: Size) -> Str? {
+  claim if result is some(number) {
+    rules.has_whole_number(text.bytes, start, number.bytes)
+      or text[start + number.size..].bytes is [' ', '0'..='9', ..]
+  }
+
+  if not is_ascii_letter_or_digit(text, start) or is_in_number(text, start - 1) { return none }
   var end = start
   while is_in_number(text, end) { end += 1 }
   number = text[start..end]
-  if has_digit(number) and not is_digit_next(text[end..]) { number } else { none }
+  if has_digit(number) { number } else { none }
 }
 
 fn has_digit(text: Str) -> Bool { text.bytes.any(c => c.is_digit()) }
 
-fn is_letter_or_digit(text: Str, at: Int) -> Bool {
+fn is_ascii_letter_or_digit(text: Str, at: Int) -> Bool {
   text.get(at) is some('a'..='z' | 'A'..='Z' | '0'..='9')
 }
 
 fn is_in_number(text: Str, at: Int) -> Bool {
   if text.get(at) is some('-' | '/' | '.') {
-    is_letter_or_digit(text, at - 1) and is_letter_or_digit(text, at + 1)
+    is_ascii_letter_or_digit(text, at - 1) and is_ascii_letter_or_digit(text, at + 1)
   } else {
-    is_letter_or_digit(text, at)
+    is_ascii_letter_or_digit(text, at)
   }
 }
-
-// Whether the text after a number may be more of it.
-fn runs_on(rest: Str) -> Bool {
-  claim if rules.may_be_more(rest.char_list()) { result }
-
-  is_unspaced(rest) or is_broken_at_hyphen(rest) or has_capitals_and_digit(rest)
-}
-
-// Whether a letter or a digit comes before the next white space, as in "1:24-cv" and "4,471".
-fn is_unspaced(rest: Str) -> Bool {
-  claim if rules.is_unspaced(rest.char_list()) { result }
-
-  for c in rest.chars {
-    invariant if rules.is_unspaced(rest.char_list()) { rules.is_unspaced(_rest.char_list()) }
-
-    if could_be_in_number(c) { return true }
-    if c.is_space() { break }
-  }
-
-  false
-}
-
-// The soft hyphen counts here, since the end of a line is where it shows.
-fn is_broken_at_hyphen(rest: Str) -> Bool {
-  claim if rules.is_broken_at_hyphen(rest.char_list()) { result }
-
-  var has_hyphen = false, breaks = 0
-  for c in rest.chars {
-    invariant if rules.is_broken_at_hyphen(rest.char_list()) {
-      breaks <= 1
-        and (has_hyphen or breaks == 0)
-        and breaks >= 0
-        and _rest.char_list() == rest.char_list()[if has_hyphen { 1 + breaks } else { 0 }..]
-    }
-
-    if not has_hyphen {
-      if not is_hyphen(c) and c != '\u{ad}' { break }
-      has_hyphen = true
-    } else if c == '\n' {
-      breaks += 1
-    } else if not c.is_space() {
-      return breaks == 1 and could_be_in_number(c)
-    }
-  }
-
-  false
-}
-
-// As in "24 CV 1234".
-fn has_capitals_and_digit(rest: Str) -> Bool {
-  claim if rules.has_capitals_and_digit(rest.char_list()) { result }
-
-  var has_word = false, is_past_word = false
-  for c in rest.chars {
-    invariant if rules.has_capitals_and_digit(rest.char_list()) {
-      if is_past_word {
-        _rest.char_list() is [next, ..] and next.is_digit()
-      } else if has_word {
-        rules.is_capitals_then_digit(_rest.char_list())
-      } else {
-        _rest == rest or _rest.char_list() == rest.char_list()[1..]
-      }
-    }
-
-    if c == '\n' { break }
-    if c.is_space() {
-      is_past_word = has_word
-    } else if is_past_word or not unicode.is_upper(c) {
-      return is_past_word and c.is_digit()
-    } else {
-      has_word = true
-    }
-  }
-
-  false
-}
-
-// A letter, an accent or a digit, of any script.
-fn could_be_in_number(c: Char) -> Bool {
-  chars.is_in_word(c) or unicode.category(c).label.starts_with("N")
-}
-
-// Whether a digit comes next in this line, past any spaces.
-fn is_digit_next(text: Str) -> Bool {
-  claim if text.bytes is [' ', '0'..='9', ..] { result }
-
-  for c in text.chars {
-    invariant if text.bytes is [' ', '0'..='9', ..] {
-      _rest == text or _rest.bytes == text.bytes[1..]
-    }
-
-    if c == '\n' or not c.is_space() { return c.is_digit() }
-  }
-
-  false
-}
-
-fn is_hyphen(c: Char) -> Bool { c is '-' | '\u{2010}' | '\u{2011}' }
 
 // Reads "claim number is " or the like, backward from the end of the text.
 fn kind_ending(text: Str) -> Kind? {
@@ -261,6 +179,6 @@ fn before_word(text: Str, word: Str) -> Str? {
 fn ends_inside_word(text: Str) -> Bool {
   last = chars.before(text, text.size)
   chars.is_in_word(
-    if is_hyphen(last) { chars.before(text, text.size - last.utf8_size()) } else { last }
+    if chars.is_hyphen(last) { chars.before(text, text.size - last.utf8_size()) } else { last }
   )
 }
