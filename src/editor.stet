@@ -160,6 +160,7 @@ pub fn Editor.answer(edit self, word: Word, answer: Answer) {
 }
 
 // Returns false if the marks can't be written there.
+// allow(slow-guard): each change reads every answer anyway.
 pub fn Editor.set_readers(edit self, choice: Choice) -> Bool {
   marked = marking.write(@case, @reading, choice, @cursor) else return false
   if marked.account.text != @text() {
