@@ -15,6 +15,9 @@ import ./verbs
 import ./words { Sentence, Word }
 
 pub fn attach(edit sentence: Sentence, candidate: Candidate, people: [Person]) {
+  claim reading_rules.are_same(sentence, old sentence)
+  claim if reading_rules.is_tied_together(old sentence) { reading_rules.is_tied_together(sentence) }
+
   subject = candidate.subject
   attach_relative_verb(edit sentence, subject, people)
   if candidate.verb_of_doubtful_who is some(verb) {

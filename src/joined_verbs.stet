@@ -27,6 +27,9 @@ pub fn attach(
   so_far: SubjectsSoFar,
   people: [Person],
 ) {
+  claim reading_rules.are_same(sentence, old sentence)
+  claim if reading_rules.is_tied_together(old sentence) { reading_rules.is_tied_together(sentence) }
+
   if is_span_of_time(sentence, at) { return }
   if so_far.still_described() is some(object) {
     attach_verb_after_who(edit sentence, at, object, so_far.all, people)
@@ -44,6 +47,8 @@ fn is_span_of_time(sentence: [Word], at: Size) -> Bool {
 }
 
 fn attach_joined_verb(edit sentence: Sentence, at: Size, subjects: [Subject], people: [Person]) {
+  claim if reading_rules.is_tied_together(old sentence) { reading_rules.is_tied_together(sentence) }
+
   if may_be_anothers_verb(sentence, at, subjects, people) {
     ask_if_changed(edit sentence, at, subjects, people)
   } else {
@@ -175,6 +180,8 @@ fn attach_verb_after_who(
   subjects: [Subject],
   people: [Person],
 ) {
+  claim if reading_rules.is_tied_together(old sentence) { reading_rules.is_tied_together(sentence) }
+
   who = last_appearance(sentence, object)
   joint = previous(sentence, at)
   if joint < who
