@@ -183,13 +183,11 @@ test "and a capital brings only the question of whether it's a person" {
   expect to_vale(text, [:about_name("german", false)]) == "You speak German. Then you left."
 }
 
-// Jo Hill is the constituent, and nobody else who is listed has any pronouns.
-fn hills_case(text: Str, pronouns: Str) -> Case {
-  case_of(
-    text,
-    [],
-    [person("Jo Hill", pronouns), person("the Office", "name"), person("Al Ortiz", "name")],
-  )
+// Jo Hill is the constituent, and the other two readers have no pronouns.
+fn with_only_hills_pronouns(text: Str, pronouns: Str) -> Case {
+  var readers = copy samples.housing_people("Jo Hill", pronouns)[..=ortiz]
+  for id in [office, ortiz] { readers[id].pronouns = [] }
+  case_of(text, [], readers)
 }
 
 fn Case.choose(edit self, row: Size) {
@@ -233,7 +231,7 @@ test "no pronoun near an unlisted name is you until the writer has been asked" (
     ", but {owner} car broke.",
     ". I lost {owner} card.\n\nThen {pronoun} left.",
   ])
-  sample = hills_case("Jo Hill {start}{rest}", pronoun)
+  sample = with_only_hills_pronouns("Jo Hill {start}{rest}", pronoun)
 
   expect samples.body_of(sample, :constituent).ends_with(rest)
   expect letter.write(sample, :constituent).starts_with("DRAFT")
@@ -247,8 +245,8 @@ test "after yes a name counts as one that was called does, and after no as a thi
   pronoun = sim.one_of(["she", "he"])
   typed = "Jo Hill @ and {pronoun} left. Jo Hill @ again. Then {pronoun} left."
   (words, like) = ("relied on {name}", if is_person { "called Joan Baker" } else { "bought food" })
-  var sample = hills_case(typed.replace("@", words), pronoun)
-  var model = hills_case(typed.replace("@", like), pronoun)
+  var sample = with_only_hills_pronouns(typed.replace("@", words), pronoun)
+  var model = with_only_hills_pronouns(typed.replace("@", like), pronoun)
 
   sample.choose(if is_person { 0 } else { 1 })
   while not samples.doubts(model).is_empty() {
@@ -282,7 +280,8 @@ test "a month, a weekday, capitals, and a name after in or an article bring no q
 }
 
 test "someone with no stated pronouns forces a name on others" {
-  sample = case_of("Ms. Vale met Kai Moss and she left.", [:person(vale)], samples.housing_people())
+  listed = samples.housing_people() + [person("Kai Moss", "name")]
+  sample = case_of("Ms. Vale met Kai Moss and she left.", [:person(vale)], listed)
   expect samples.body_of(sample, :constituent) == "You met Kai Moss and you left."
   expect samples.body_of(sample, each(:agency, :legislator))
     == "Ms. Vale met Kai Moss and Ms. Vale left."

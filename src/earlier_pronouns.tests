@@ -5,7 +5,7 @@ import ./letter
 import ./people { Reader }
 import ./people_edits
 import ./roles { Question, Role }
-import ./samples { body_of, case_of, lee, office, person, reeds_people, reopened, sam, vale }
+import ./samples { body_of, case_of, housing_people, lee, office, person, reopened, sam, vale }
 import ./unlisted_names
 
 fn Case.give_pronouns(edit self, id: PersonId, pronouns: Str) {
@@ -16,7 +16,11 @@ fn Case.give_pronouns(edit self, id: PersonId, pronouns: Str) {
 }
 
 test "new pronouns don't take someone else's words" {
-  var sample = case_of("Sam Reed called Mr. Lee. She said he would come.", [], reeds_people("she"))
+  var sample = case_of(
+    "Sam Reed called Mr. Lee. She said he would come.",
+    [],
+    housing_people("Sam Reed", "she"),
+  )
   sample.give_pronouns(vale, "he")
   if each(false, true) { sample = reopened(sample) }
   expect samples.doubts(sample).is_empty()
@@ -25,7 +29,8 @@ test "new pronouns don't take someone else's words" {
 }
 
 test "nor do they answer a question" {
-  var sample = case_of("Sam Reed met Senator Ortiz and she left.", [], reeds_people("she"))
+  var sample =
+    case_of("Sam Reed met Senator Ortiz and she left.", [], housing_people("Sam Reed", "she"))
   sample.give_pronouns(vale, "they")
   if each(false, true) { sample = reopened(sample) }
   for reader in Reader.all {
@@ -179,7 +184,11 @@ fn Case.swap(edit self, typed: Str, replacement: Str) {
 }
 
 test "a word that's typed or changed afterward goes by the new pronouns, and the rest by the old" {
-  var sample = case_of("Sam Reed called Mr. Lee. She said he would come.", [], reeds_people("she"))
+  var sample = case_of(
+    "Sam Reed called Mr. Lee. She said he would come.",
+    [],
+    housing_people("Sam Reed", "she"),
+  )
   sample.give_pronouns(vale, "he")
   sample.swap("", "Hi. ")
   expect body_of(sample, :constituent) == "Hi. You called Mr. Lee. You said he would come."
@@ -206,7 +215,7 @@ test "removing someone whose pronouns had changed leaves the other changes in fo
 
 // Sam Reed has the first of these pronouns while the text is typed, and then each of the others.
 fn restated(text: Str, history: [Str]) -> Case {
-  var sample = case_of(text, [], reeds_people(history[0]))
+  var sample = case_of(text, [], housing_people("Sam Reed", history[0]))
   for pronouns in history[1..] { sample.give_pronouns(vale, pronouns) }
   if each(false, true) { reopened(sample) } else { sample }
 }
@@ -239,7 +248,8 @@ test "first pronouns leave a question that they don't settle, and can bring one"
 }
 
 test "an answer outlasts first pronouns" {
-  var sample = case_of("Sam Reed has no heat. She is cold.", [:as_typed], reeds_people("name"))
+  var sample =
+    case_of("Sam Reed has no heat. She is cold.", [:as_typed], housing_people("Sam Reed", "name"))
   sample.give_pronouns(vale, "she")
   if each(false, true) { sample = reopened(sample) }
   expect samples.doubts(sample).is_empty()
@@ -251,7 +261,7 @@ test "so does an answer about a name that's spelled like one of them" {
   var sample = case_of(
     "Sam Reed rents from {name}. Mr. Lee likes {name}, and he stays.",
     [:about_name(name.lower_ascii(), true), :person(lee)],
-    reeds_people("name"),
+    housing_people("Sam Reed", "name"),
   )
   sample.give_pronouns(vale, "ey/em/eir/eirs/emself")
   expect samples.doubts(sample).is_empty()
@@ -260,7 +270,7 @@ test "so does an answer about a name that's spelled like one of them" {
 }
 
 test "so does an answer about a short name, though an organization wouldn't have had it" {
-  listed = [person("Acme Homes", "name")] + reeds_people("name")[office..]
+  listed = [person("Acme Homes", "name")] + housing_people("Sam Reed", "name")[office..]
   var sample = case_of("Acme has no heat.", [:person(vale)], listed)
   sample.give_pronouns(vale, "it")
   if each(false, true) { sample = reopened(sample) }
@@ -269,7 +279,7 @@ test "so does an answer about a short name, though an organization wouldn't have
 
 test "an answered her follows the words after it, though first pronouns came with a new name" {
   text = `I heard "Sam Reed called." I thanked her.`
-  var sample = case_of(text, [:person(vale)], reeds_people("name"))
+  var sample = case_of(text, [:person(vale)], housing_people("Sam Reed", "name"))
   people_edits.update(edit sample, vale, person("Sam Hill", "she"))
   sample.account.replace(text.size - 1, text.size - 1, " son")
   expect body_of(sample, :constituent).ends_with("I thanked your son.")
@@ -288,7 +298,7 @@ test "a case that was saved when first pronouns counted as a change opens with i
     + `"marks":[{"start":35,"end":38,"answer":"as_typed"}],"unlisted_names":{},"restatements":`
     + `[{"person":0,"earlier":[],"words":[{"start":22,"end":25},{"start":35,"end":38}]}]}`
   sample = json.decode_strict<Case>(
-    "\{\"people\":{json.encode(reeds_people("she"))},\"account\":{account},\"signature\":\"\"\}"
+    "\{\"people\":{json.encode(housing_people("Sam Reed", "she"))},\"account\":{account},\"signature\":\"\"\}"
   )
   expect samples.doubts(sample).is_empty()
   expect body_of(sample, :constituent) == "You have no heat. You are cold. She is ill."
@@ -435,7 +445,7 @@ test "the question goes away with the pronouns that brought it" {
 
 test "words that were in a quotation during a change are read by the old pronouns too" {
   text = "Sam Reed called Mr. Lee. She said he would come."
-  var sample = case_of("I said \"no. {text}", [], reeds_people("she"))
+  var sample = case_of("I said \"no. {text}", [], housing_people("Sam Reed", "she"))
   sample.give_pronouns(vale, "he")
   sample.swap("no.", "no.\"")
   expect samples.doubts(sample).is_empty()

@@ -102,7 +102,8 @@ test "a tag after a mark has the capital that it would have without it" {
 
 test "a word can be corrected to a pronoun that's new, or to one that's no longer anyone's" {
   (before, after) = each(("she", "ey/em/eir/eirs/emself"), ("ey/em/eir/eirs/emself", "she"))
-  var editor = Editor.new(case_of("Sam Reed called. Ey left.", [], samples.reeds_people(before)))
+  var editor =
+    Editor.new(case_of("Sam Reed called. Ey left.", [], samples.housing_people("Sam Reed", before)))
   editor.put_person(vale, person("Sam Reed", after))
   editor.move_to(18)
   asking = editor.question_at_cursor() else panic("the cursor is on a word")

@@ -313,7 +313,7 @@ test "a letter is a draft only for the questions in its own text, and counts onl
 
 // The three whole letters. ¶ stands for a blank line.
 fn letters(text: Str) -> List<Text> {
-  sample = case_of(text.replace("¶", "\n\n"), [], samples.passage_people())
+  sample = case_of(text.replace("¶", "\n\n"), [], samples.housing_people())
   Reader.all.map(reader => write(sample, reader).replace("\n\n", "¶"))
 }
 

@@ -219,7 +219,7 @@ test "the key help has Ctrl-R, and still takes one row" with scenarios {
 }
 
 test "the Re: line follows the typing, and is saved as it's shown" with scenarios {
-  sample = case_of("Ms. Vale has claim number 44", [], samples.passage_people())
+  sample = case_of("Ms. Vale has claim number 44", [], samples.housing_people())
   scenarios.run(main, autostart: false, () => {
     write_file("vale/case.json", json.encode(sample))
     program = start()

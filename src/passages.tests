@@ -42,7 +42,7 @@ test "brackets in a quotation are just its words" {
 }
 
 test "a reader's name in a mark is nobody's name" {
-  var sample = samples.case_of("[[agency: The agency is slow.]]", [], samples.passage_people())
+  var sample = samples.case_of("[[agency: The agency is slow.]]", [], samples.housing_people())
   sample.people[samples.office] = samples.person("agency", "it")
   people_edits.update(edit sample, samples.office, samples.person("the Board", "it"))
   expect sample.account.text == "[[agency: The Board is slow.]]"

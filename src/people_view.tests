@@ -43,7 +43,8 @@ test "anyone but a reader can be removed" {
 }
 
 test "corrected pronouns bring a question, and its first choice is that person" {
-  var user = Driver.new("Sam Reed has no heat. They are cold.", samples.reeds_people("she"))
+  var user =
+    Driver.new("Sam Reed has no heat. They are cold.", samples.housing_people("Sam Reed", "she"))
   user.press("{ctrl('p')}\r\r{ctrl('u')}they\r")
   user.press(escape)
   expect user.shows("DRAFT: 1 question to answer")
@@ -79,7 +80,8 @@ fn Driver.has_finished(self, bodies: [Str]) -> Bool {
 const one_question = "DRAFT: 1 question to answer\n"
 
 test "undo takes back a change of pronouns with its question, and redo brings both again" {
-  var user = Driver.new("Sam Reed has no heat. They are cold.", samples.reeds_people("she"))
+  var user =
+    Driver.new("Sam Reed has no heat. They are cold.", samples.housing_people("Sam Reed", "she"))
   user.edit_constituent("Sam Reed", "they")
   expect user.letters().all(text => text.starts_with(one_question))
   user.press(ctrl('z'))
@@ -91,7 +93,7 @@ test "undo takes back a change of pronouns with its question, and redo brings bo
 
 test "a question that new pronouns bring in a passage makes a draft for its reader alone" {
   text = "Sam Reed has no heat. [[agency: They are cold.]]"
-  var user = Driver.new(text, samples.reeds_people("she"))
+  var user = Driver.new(text, samples.housing_people("Sam Reed", "she"))
   user.edit_constituent("Sam Reed", "they")
   letters = user.letters()
   expect letters[0] == "Dear Sam Reed,\n\nYou have no heat.\n\nSincerely,\n\n"
@@ -106,7 +108,7 @@ test "a question that new pronouns bring in a passage makes a draft for its read
 
 test "words keep their earlier pronouns when Ctrl-R puts them in a passage" {
   text = "Sam Reed called Mr. Lee. She said he would come."
-  var user = Driver.new(text, samples.reeds_people("she"))
+  var user = Driver.new(text, samples.housing_people("Sam Reed", "she"))
   user.edit_constituent("Sam Reed", "he")
   user.press("{ctrl('r')}3\r")
   expect user.has_finished([
@@ -118,7 +120,7 @@ test "words keep their earlier pronouns when Ctrl-R puts them in a passage" {
 
 test "words keep their earlier pronouns when a longer name moves them" {
   text = "Sam Reed called Mr. Lee. She said he would come."
-  var user = Driver.new(text, samples.reeds_people("she"))
+  var user = Driver.new(text, samples.housing_people("Sam Reed", "she"))
   user.edit_constituent("Sam Reed", "he")
   user.edit_constituent("Samuel Reed-Hill", "he")
   others = "Samuel Reed-Hill called Mr. Lee. Samuel Reed-Hill said Mr. Lee would come."

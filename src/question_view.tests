@@ -60,8 +60,8 @@ test "it asks whether an unlisted name is a person, and then who the pronoun is"
   user.press(ctrl('a'))
   expect ui.highlighted_text(user.frame()).starts_with("Constituent\nJoan Baker\n1  Yes")
   user.press("1")
-  expect user.shows("Who is “She”?") and user.shows("6  None of these")
-  user.press("6")
+  expect user.shows("Who is “She”?") and user.shows("5  None of these")
+  user.press("5")
   expect user.letter() == "You rent from Joan Baker. She has not returned the deposit."
   expect not user.shows("DRAFT")
 }
@@ -90,8 +90,8 @@ test "part of a listed name that's somebody else's keeps its other choices" {
   var user = Driver.new("Ms. Vale rents from Joan Lee. She left.", samples.housing_people())
   user.press("{ctrl('a')}22{left.repeat(12)}{ctrl('f')}")
   expect user.letter() == "You rent from Joan Lee. You left."
-  expect user.shows("4  Mr. Lee") and user.shows("6  A person who isn't listed")
-  user.press("6")
+  expect user.shows("4  Mr. Lee") and user.shows("5  A person who isn't listed")
+  user.press("5")
   expect user.shows("Who is “She”?")
 }
 

@@ -1,4 +1,4 @@
-// People and cases for the tests.
+// What the tests share: two casts of people, and the ways to answer questions and read a letter.
 import json
 import ./account { Account, Answer }
 import ./case { Case }
@@ -20,6 +20,7 @@ pub const alex = 5
 pub const kai = 6
 pub const parks = 7
 
+// Someone for each kind of name and pronouns.
 pub fn everyone() -> List<Person> {
   [
     person("Ms. Vale", "she"),
@@ -33,23 +34,14 @@ pub fn everyone() -> List<Person> {
   ]
 }
 
-// The people of another case, whose first four have the same ids.
-pub fn housing_people() -> List<Person> {
+// Just the three readers and Mr. Lee, with the same ids.
+pub fn housing_people(constituent: Str = "Ms. Vale", pronouns: Str = "she") -> List<Person> {
   [
-    person("Ms. Vale", "she"),
+    person(constituent, pronouns),
     person("the Housing Office", "it"),
     person("Senator Ortiz", "she"),
     person("Mr. Lee", "he"),
-    person("Kai Moss", "name"),
   ]
-}
-
-// The people of the cases that have passages.
-pub fn passage_people() -> List<Person> { housing_people()[..sam] + [person("Sam Reed", "they")] }
-
-// The same first four, with Sam Reed for the constituent.
-pub fn reeds_people(pronouns: Str) -> List<Person> {
-  [person("Sam Reed", pronouns)] + housing_people()[office..=lee]
 }
 
 pub fn doubts(of: Case) -> List<Word> {
@@ -93,9 +85,11 @@ pub fn body_of(sample: Case, reader: Reader) -> Text {
   letter.join(letter.body(sample.read(), sample.people, reader))
 }
 
-// The bodies of the three letters, after any DRAFT line. ¶ stands for a blank line.
+// The bodies of the three letters, after any DRAFT line. ¶ stands for a blank line. The people are
+// `housing_people` and Sam Reed, who goes by they.
 pub fn bodies(text: Str, answers: [Answer] = []) -> List<Text> {
-  sample = case_of(text.replace("¶", "\n\n"), answers, passage_people())
+  listed = housing_people() + [person("Sam Reed", "they")]
+  sample = case_of(text.replace("¶", "\n\n"), answers, listed)
   Reader.all.map(reader => {
     (first_line, _) = letter.write(sample, reader).cut('\n')
     body = body_of(sample, reader).replace("\n\n", "¶")

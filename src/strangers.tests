@@ -1,7 +1,7 @@
 import ./case { Case }
 import ./letter
 import ./people { Person }
-import ./samples { body_of, case_of, doubts, housing_people, reeds_people, reopened }
+import ./samples { body_of, case_of, doubts, housing_people, reopened }
 
 fn Case.asked(self) -> List<Text> { doubts(self).map(word => word.text) }
 
@@ -26,7 +26,8 @@ test "she is asked about after an everyday word for a person" {
 
 test "they is asked about after an everyday word for a group" {
   other = each("the police", "the bank", "the IRS", "the hospital", "the gas company")
-  draft = case_of("Sam Reed called {other}. They were rude.", [], reeds_people("they"))
+  draft =
+    case_of("Sam Reed called {other}. They were rude.", [], housing_people("Sam Reed", "they"))
   expect draft.asked() == ["They"]
   expect body_of(draft, :constituent) == "You called {other}. They were rude."
 }
@@ -34,7 +35,8 @@ test "they is asked about after an everyday word for a group" {
 test "a form brings no question" {
   expect samples.bodies("Ms. Vale sent her form. She is upset.")[0]
     == "You sent your form. You are upset."
-  sample = case_of("Sam Reed sent the form. They are upset.", [], reeds_people("they"))
+  sample =
+    case_of("Sam Reed sent the form. They are upset.", [], housing_people("Sam Reed", "they"))
   expect sample.asked().is_empty()
   expect body_of(sample, :constituent) == "You sent the form. You are upset."
 }
@@ -81,7 +83,8 @@ test "a pronoun that may be someone else's is never you, wherever they came in" 
   var missed = List<Text>()
   for word in others.words() {
     other = word.replace("_", " ")
-    sample = case_of("{before} {other}{after} {pronoun} left.", [], reeds_people(pronoun))
+    sample =
+      case_of("{before} {other}{after} {pronoun} left.", [], housing_people("Sam Reed", pronoun))
     if not body_of(sample, :constituent).ends_with(" {pronoun} left.") { missed.push(other) }
   }
 
@@ -110,15 +113,18 @@ test "a thing brings no question, even if it's named after a person or a group" 
     "phone service",
     "chair",
   )
-  sample =
-    case_of("Sam Reed asked about the {thing}. Then {pronoun} left.", [], reeds_people(pronoun))
+  sample = case_of(
+    "Sam Reed asked about the {thing}. Then {pronoun} left.",
+    [],
+    housing_people("Sam Reed", pronoun),
+  )
   expect body_of(sample, :constituent) == "You asked about the {thing}. Then you left."
 }
 
 test "nor does a word for a job or a place that's used as a verb" {
   pronoun = each("she", "they")
   rest = each("can cook", "will coach", "had to bank online", "had to board a bus")
-  sample = case_of("Sam Reed {rest}. Then {pronoun} left.", [], reeds_people(pronoun))
+  sample = case_of("Sam Reed {rest}. Then {pronoun} left.", [], housing_people("Sam Reed", pronoun))
   expect body_of(sample, :constituent) == "You {rest}. Then you left."
 }
 
@@ -133,15 +139,18 @@ test "an organization with a name may be they, though it isn't a person or the a
   var sample = case_of(
     "Sam Reed wrote to {name}. They were rude.",
     List.filled(answers, :as_typed),
-    reeds_people("they"),
+    housing_people("Sam Reed", "they"),
   )
   sample.account.unlisted_names[name.lower_ascii()] = false
   expect sample.asked() == ["They"]
 }
 
 test "a group straight before a name is still a group" {
-  expect case_of("At the bank Sam Reed waited. They were rude.", [], reeds_people("they")).asked()
-    == ["They"]
+  expect case_of(
+    "At the bank Sam Reed waited. They were rude.",
+    [],
+    housing_people("Sam Reed", "they"),
+  ).asked() == ["They"]
 }
 
 // The case as it's typed, and then as it is after a save and a reopening.
@@ -165,6 +174,9 @@ test "a step-relative or an in-law counts as a woman or a man, as the plain word
 
 test "the plural of a word for a person may be they" {
   others = each("their stepsisters", "their grandmas", "the attorneys")
-  sample = typed_or_reopened("Sam Reed called {others}. They were rude.", reeds_people("they"))
+  sample = typed_or_reopened(
+    "Sam Reed called {others}. They were rude.",
+    housing_people("Sam Reed", "they"),
+  )
   expect sample.asked() == ["They"]
 }
