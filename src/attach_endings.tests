@@ -37,14 +37,12 @@ test "every kind of possessive is your, or is asked about, however the thing beg
   (owner, pronouns) = each(("Jo Hill's", "she"), ("her", "she"), ("his", "he"), ("its", "it"))
   var sample = samples.case_of("Jo Hill wrote. I asked about {owner} {thing}.")
   sample.people[samples.vale] = samples.person("Jo Hill", pronouns)
-  if samples.doubts(sample).first() is some(word) {
-    :in_doubt(question) = word.role else panic("it's in doubt")
-    owned = Answer.person_as(samples.vale, :determiner)
-    sample.account.record(
-      word.span(),
-      if question.choices.has(owned) { owned } else { question.choices[0] },
-    )
-  }
+  owned = Answer.person_as(samples.vale, :determiner)
+  _ = samples.answer_next(edit sample, (_, choices) => if choices.has(owned) {
+    owned
+  } else {
+    choices[0]
+  })
 
   expect letter.write(sample, :constituent)
     .starts_with("Dear Jo Hill,\n\nYou wrote. I asked about your {thing}.")

@@ -152,24 +152,16 @@ test "a verb agrees with your office, or with you, whichever it goes with" {
   )
   var sample = case_of(text)
   sample.people[office] = Person { ..person(name, "it"), is_plural }
-  doubts = samples.doubts(sample)
-  for word in doubts { sample.account.record(word.span(), :verb_of(office)) }
+  samples.correct_doubts(edit sample, :verb_of(office))
   expect letter.write(sample, :agency).contains(retold)
   expect letter.write(sample, :legislator).contains(text)
 }
 
 // The letter to someone with this name, once each question is answered with its first choice.
-fn told_as(name: Str, pronouns: Str, reader: Reader, text: Str) -> Text {
+fn to_renamed(name: Str, pronouns: Str, reader: Reader, text: Str) -> Text {
   var sample = case_of(text)
   sample.people[reader.id] = person(name, pronouns)
-  loop {
-    open = samples.doubts(sample)
-    word = open.first() else break
-    :in_doubt(question) = word.role else panic("it's in doubt")
-    sample.account.record(word.span(), question.choices[0])
-  }
-
-  letter.join(letter.body(sample.read(), sample.people, reader))
+  samples.body_of(samples.answer_all(sample, samples.first_choice), reader)
 }
 
 test "a title or a first name goes with the rest of the name" {
@@ -181,7 +173,7 @@ test "a title or a first name goes with the rest of the name" {
     ("Senator Ortiz", "U.S. Senator Ortiz"),
     ("Senator Ortiz", "Maria Ortiz"),
   )
-  expect told_as(listed, "she", :legislator, "{typed} has written.") == "You have written."
+  expect to_renamed(listed, "she", :legislator, "{typed} has written.") == "You have written."
 }
 
 test "no part of a longer name is left beside you" (seed: u8) {
@@ -195,7 +187,7 @@ test "no part of a longer name is left beside you" (seed: u8) {
   )
   (before, you) =
     sim.one_of([("", "You"), ("Today ", "you"), ("On Monday ", "you"), ("I hear ", "you")])
-  expect told_as(listed, "she", :constituent, "{before}{title}{typed} has left.")
+  expect to_renamed(listed, "she", :constituent, "{before}{title}{typed} has left.")
     == "{before}{you} have left."
 }
 
@@ -207,7 +199,7 @@ test "an unknown title is asked about, and no other word is taken into a name" (
 
   before = each("Call", "Evicting", "Thankfully", "In May", "With", "I told Mr. Lee")
   name = each("Hill", "Jo Hill")
-  expect told_as("Jo Hill", "she", :constituent, "{before} {name}.") == "{before} you."
+  expect to_renamed("Jo Hill", "she", :constituent, "{before} {name}.") == "{before} you."
   expect to_vale("In {other} Ms. Vale has a flat.") == "In {other} you have a flat."
 }
 
@@ -217,7 +209,7 @@ test "a pasted name is known with the other kind of apostrophe or accent" {
     ("Ms. Núñez", "Ms. Nu\u{301}n\u{303}ez"),
     ("Ms. Vale", "Ms. VALE"),
   )
-  expect told_as(listed, "she", :constituent, "{typed} has left.") == "You have left."
+  expect to_renamed(listed, "she", :constituent, "{typed} has left.") == "You have left."
 }
 
 fn written_as(name: Str, way: Int) -> Text {
@@ -235,7 +227,7 @@ test "however a name is listed, it's known however it's written, and renamed" {
     each("Zoé O'Núñez", "ZOÉ O'NÚÑEZ", "Ms. O'Núñez", "Zoé O'NÚÑEZ", "O'NÚÑEZ"),
     each(0..4),
   )
-  expect told_as(listed, "she", :constituent, "{typed} has left.") == "You have left."
+  expect to_renamed(listed, "she", :constituent, "{typed} has left.") == "You have left."
 
   var sample = case_of("{written_as("Zoé O'Núñez", Sim.below(4))} has left.")
   sample.people[vale] = person(listed, "she")
@@ -287,10 +279,10 @@ test "an agency is asked about in the same places, whichever pronouns it has" (s
   )
   var sample = case_of(text)
   sample.people[office] = person("the Benefits Office", each("it", "they", "it/they", "name"))
-  if samples.doubts(sample).first() is some(doubt) {
-    expect doubt.text == word and doubt.role is :in_doubt(question) and question.choices.has(answer)
-    sample.account.record(doubt.span(), answer)
-  }
+  _ = samples.answer_next(edit sample, (doubt, _) => {
+    expect doubt.text == word
+    answer
+  })
 
   expect letter.write(sample, :agency)
     .starts_with("Re: Ms. Vale\n\nDear Benefits Office,\n\n{retold}\n")
@@ -299,7 +291,7 @@ test "an agency is asked about in the same places, whichever pronouns it has" (s
 expect to_vale("Update:\nMs. Vale has left.\n1) Ms. Vale is ill.")
   == "Update:\nYou have left.\n1) You are ill."
 
-expect told_as("Jo Hill", "e/em/eir/eirs/emself", :constituent, "Jo Hill called. E has left.")
+expect to_renamed("Jo Hill", "e/em/eir/eirs/emself", :constituent, "Jo Hill called. E has left.")
   == "You called. You have left."
 
 test "you has a capital just where it begins a sentence or an item" {
@@ -323,7 +315,7 @@ test "you has a capital just where it begins a sentence or an item" {
 
 test "a pronoun of any length passes on just its own capital" {
   (set, subject) = each(("e/em/eir/eirs/emself", "E"), ("he", "He"), ("she", "She"))
-  expect told_as("Jo Hill", set, :constituent, "Jo Hill called. {subject} has left.")
+  expect to_renamed("Jo Hill", set, :constituent, "Jo Hill called. {subject} has left.")
     == "You called. You have left."
 }
 
@@ -335,6 +327,6 @@ test "a word before a whole name, or before a title, is never lost with it" (see
     ("Maria Ortiz", "Senator Ortiz"),
     ("Maria Ortiz", "Sen. Maria Ortiz"),
   )
-  expect told_as(listed, "she", :legislator, "In {place} {typed} has an aide.")
+  expect to_renamed(listed, "she", :legislator, "In {place} {typed} has an aide.")
     == "In {place} you have an aide."
 }

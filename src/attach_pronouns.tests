@@ -3,7 +3,9 @@ import ./account { Answer }
 import ./case { Case }
 import ./chars
 import ./letter
-import ./samples { asked, case_of, kai, office, ortiz, person, sam, to_vale, told, vale }
+import ./samples {
+  answer_next, asked, case_of, kai, office, ortiz, person, sam, to_vale, told, vale,
+}
 
 expect to_vale("Ms. Vale sent her form. She signed it herself. I told her it was hers.")
   == "You sent your form. You signed it yourself. I told you it was yours."
@@ -68,7 +70,7 @@ test "a name is used after anyone unlisted whom the pronoun fits, and only then"
   pronoun = each("she", "he", "they", "xe")
   var sample = case_of("Jo Hill told {other} that {pronoun} won.")
   sample.people[vale] = person("Jo Hill", pronoun)
-  for word in samples.doubts(sample) { sample.account.record(word.span(), :person(vale)) }
+  samples.correct_doubts(edit sample, :person(vale))
   shown = if fits.has(pronoun) { "Jo Hill" } else { pronoun }
   expect letter.write(sample, :agency).contains("\nJo Hill told {other} that {shown} won.\n")
 }
@@ -120,8 +122,7 @@ test "a pronoun is yours after a word for a person, as a name is" {
   (pronouns, object) = each(("she", "her"), ("he", "him"), ("they", "them"), ("xe", "xem"))
   var sample = case_of("Jo Hill wrote. A friend of {object} has a photo of {object}.")
   sample.people[vale] = person("Jo Hill", pronouns)
-  doubts = samples.doubts(sample)
-  for word in doubts { sample.account.record(word.span(), :person(vale)) }
+  samples.correct_doubts(edit sample, :person(vale))
   expect letter.write(sample, :constituent)
     .starts_with("Dear Jo Hill,\n\nYou wrote. A friend of yours has a photo of you.")
 }
@@ -190,12 +191,6 @@ fn with_only_hills_pronouns(text: Str, pronouns: Str) -> Case {
   case_of(text, [], readers)
 }
 
-fn Case.choose(edit self, row: Size) {
-  word = samples.doubts(self).first() else panic("nothing is asked about: {@account.text}")
-  :in_doubt(question) = word.role else panic("it's in doubt")
-  @account.record(word.span(), question.choices[row])
-}
-
 // Some of these end as a verb or an adverb does.
 fn some_name(seed: u8) -> Text {
   word = chars.capitalize(samples.invented_word(seed))
@@ -248,11 +243,11 @@ test "after yes a name counts as one that was called does, and after no as a thi
   var sample = with_only_hills_pronouns(typed.replace("@", words), pronoun)
   var model = with_only_hills_pronouns(typed.replace("@", like), pronoun)
 
-  sample.choose(if is_person { 0 } else { 1 })
+  expect answer_next(edit sample, (_, choices) => choices[if is_person { 0 } else { 1 }])
   while not samples.doubts(model).is_empty() {
     row = Sim.below(4)
-    model.choose(row)
-    sample.choose(row)
+    expect answer_next(edit model, (_, choices) => choices[row])
+    expect answer_next(edit sample, (_, choices) => choices[row])
   }
 
   expect samples.doubts(sample).is_empty()

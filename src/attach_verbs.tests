@@ -1,8 +1,9 @@
 import sim
 import ./account { Answer }
-import ./letter
 import ./people { PersonId, Reader }
-import ./samples { asked, everyone, invented_word, lee, office, ortiz, sam, to_vale, told, vale }
+import ./samples {
+  asked, everyone, if_asked, invented_word, lee, office, ortiz, sam, to_vale, told, vale,
+}
 
 test "the spec's example" {
   text = "Ms. Vale has sent her form."
@@ -441,7 +442,7 @@ test "a comma that closes an aside joins no verb" {
 fn expect_agreement(reader: Reader, before: Str, middle: Str, predicate: (Str, Str, Str)) {
   (singular, plural, rest) = predicate
   text = "{before} {everyone()[reader.id].name} {middle} {singular} {rest}."
-  answers: List<Answer> = if asked(text) == singular { [:verb_of(reader.id)] } else { [] }
+  answers = if_asked(text, :verb_of(reader.id), about: singular)
   expect told(reader, text, answers) == "{before} you {middle} {plural} {rest}."
   expect told(reader.after(1), text, answers) == text
 }
@@ -481,8 +482,7 @@ test "a verb agrees or is asked about when other words come between it and its s
     ("who lives alone has no car", "who live alone have no car"),
   )
   text = "Ms. Vale {typed}."
-  expect to_vale(text, if asked(text).is_empty() { [] } else { [:verb_of(vale)] })
-    == "You {retold}."
+  expect to_vale(text, if_asked(text, :verb_of(vale))) == "You {retold}."
 }
 
 test "a word that's no verb isn't given a verb's ending" {
@@ -513,18 +513,15 @@ const words_before_a_verb = [
   "most days",
 ]
 
-// Gives every question about one of these words to the person, and leaves the rest as typed.
-fn settled(text: Str, own: [Str], person: PersonId, reader: Reader) -> Text {
-  var sample = samples.case_of(text)
-  loop {
-    open = samples.doubts(sample)
-    word = open.first() else break
-    :in_doubt(question) = word.role else panic("it's in doubt")
-    answer = question.choices.first_where(each => each.who() == person and own.has(word.text))
-    sample.account.record(word.span(), answer else :as_typed)
-  }
-
-  letter.join(letter.body(sample.read(), sample.people, reader))
+// Ms. Vale's letter, once every question about one of these words has given it to the person, and
+// the rest are left as typed.
+fn with_own_words(text: Str, own: [Str], person: PersonId) -> Text {
+  sample = samples.answer_all(
+    samples.case_of(text),
+    (word, choices) => choices.first_where(each => each.who() == person and own.has(word.text))
+      else Answer.as_typed,
+  )
+  samples.body_of(sample, :constituent)
 }
 
 test "whatever comes between a subject and its verb stays, and the verb agrees" (seed: u8) {
@@ -536,11 +533,11 @@ test "whatever comes between a subject and its verb stays, and the verb agrees" 
     ("calls", "call", "me"),
     ("sent", "sent", "forms"),
   )
-  expect settled("Ms. Vale {between} {one} {rest}.", [one], vale, :constituent)
+  expect with_own_words("Ms. Vale {between} {one} {rest}.", [one], vale)
     == "You {between} {many} {rest}."
 
   start = "I called the Benefits Office."
-  expect settled("{start} They {between} {many} {rest}.", ["They", many], office, :constituent)
+  expect with_own_words("{start} They {between} {many} {rest}.", ["They", many], office)
     == "{start} It {between} {one} {rest}."
 }
 

@@ -2,7 +2,6 @@
 import extra/term_ui as ui
 import extra/tui { Frame, Style }
 import ./app { App }
-import ./letter
 import ./people { Person }
 import ./samples { case_of }
 import ./view
@@ -45,4 +44,4 @@ pub fn Driver.styled(edit self, test: fn(Style) -> Bool) -> Text {
 }
 
 pub fn Driver.account(self) -> Str { @app.editor.text() }
-pub fn Driver.letter(self) -> Text { letter.join(@app.editor.letter_body()) }
+pub fn Driver.letter(self) -> Text { samples.body_shown(@app.editor) }

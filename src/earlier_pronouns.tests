@@ -37,7 +37,7 @@ test "nor do they answer a question" {
     expect letter.write(sample, reader).starts_with("DRAFT: 1 question to answer\n")
   }
 
-  sample.account.record(samples.doubts(sample)[0].span(), :person(vale))
+  expect samples.answer_next(edit sample, (_, _) => :person(vale))
   expect body_of(sample, :legislator) == "Sam Reed met you and they left."
 }
 

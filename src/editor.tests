@@ -1,13 +1,11 @@
-import ./samples { case_of, office, ortiz, person, vale }
-
-fn Editor.shown(self) -> Text { letter.join(@letter_body()) }
+import ./samples { body_shown, case_of, office, ortiz, person, vale }
 
 test "tagging and typing are retold at once, and undone a word at a time" {
   var editor = Editor.new(case_of(""))
   editor.tag(office)
   for typed in [" ", "ow", "es", " "] { editor.insert(typed) }
   editor.tag(vale)
-  expect editor.shown() == "The Benefits Office owes you"
+  expect body_shown(editor) == "The Benefits Office owes you"
   for _ in 0..3 { editor.undo() }
   expect editor.text() == "The Benefits Office "
   editor.redo()
@@ -21,7 +19,7 @@ test "a wrong guess can be corrected" {
   expect asking.question.choices.has(:person_as(ortiz, :determiner))
   editor.answer(asking.word, :person_as(ortiz, :determiner))
   editor.switch_reader(:legislator)
-  expect editor.shown() == "Ms. Vale read your speech."
+  expect body_shown(editor) == "Ms. Vale read your speech."
 }
 
 test "a word that was called a verb stays one when it becomes somebody's pronoun" {
@@ -31,9 +29,9 @@ test "a word that was called a verb stays one when it becomes somebody's pronoun
   asking = editor.question_at_cursor() else panic("the cursor is on a word")
   expect asking.word.text == "fae" and asking.question.choices.has(:verb_of(vale))
   editor.answer(asking.word, :verb_of(vale))
-  before = editor.shown()
+  before = body_shown(editor)
   editor.put_person(vale, person("Ms. Vale", "fae/faer/faer/faers/faerself"))
-  expect editor.shown() == before
+  expect body_shown(editor) == before
 }
 
 type Step =
@@ -81,11 +79,11 @@ test "after any edits, switching readers and back restores the text" (
   }
 
   editor.switch_reader(first)
-  before = editor.shown()
+  before = body_shown(editor)
   editor.switch_reader(second)
-  expect letter.write(editor.case, second).contains(editor.shown())
+  expect letter.write(editor.case, second).contains(body_shown(editor))
   editor.switch_reader(first)
-  expect editor.shown() == before
+  expect body_shown(editor) == before
 }
 
 test "a tag after a mark has the capital that it would have without it" {

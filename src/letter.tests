@@ -1,8 +1,7 @@
 import sim
-import ./account { Answer }
 import ./chars
 import ./people_edits
-import ./samples { case_of }
+import ./samples { answer_all, any_choice, case_of }
 
 test "a letter has a greeting and a signature" {
   sample = Case {
@@ -80,19 +79,6 @@ fn babble(picks: [u8]) -> Text {
   picks.map(pick => vocabulary[Int(pick) % vocabulary.size]).join("")
 }
 
-// Gives any of the offered answers to every question, which also shows that the questions run out.
-fn answered(text: Str) -> Case {
-  var sample = case_of(text)
-  for _ in 0..=text.size {
-    open = samples.doubts(sample)
-    word = open.first() else return sample
-    :in_doubt(question) = word.role else panic("it's in doubt")
-    sample.account.record(word.span(), question.choices[Sim.below(question.choices.size)])
-  }
-
-  panic("the questions never end")
-}
-
 test "a quotation reaches every letter unchanged" (
   before: [u8; 4],
   quoted: [u8; 6],
@@ -101,8 +87,10 @@ test "a quotation reaches every letter unchanged" (
 ) {
   (open, close) = [("\"", "\""), ("“", "”"), ("'", "'"), ("‘", "’"), ("\n> ", "\n")][Sim.below(5)]
   quotation = "{open}So{babble(quoted)}.{close}"
-  expect write(answered("So{babble(before)} {quotation} so{babble(after)}"), reader)
-    .contains(quotation)
+  expect write(
+    answer_all(case_of("So{babble(before)} {quotation} so{babble(after)}"), any_choice),
+    reader,
+  ).contains(quotation)
 }
 
 test "no letter says she in a sentence with two women" (
@@ -110,7 +98,10 @@ test "no letter says she in a sentence with two women" (
   middle: [u8; 5],
   end: [u8; 5],
 ) {
-  sample = answered("So{babble(start)} Ms. Vale{babble(middle)} Senator Ortiz{babble(end)}")
+  sample = answer_all(
+    case_of("So{babble(start)} Ms. Vale{babble(middle)} Senator Ortiz{babble(end)}"),
+    any_choice,
+  )
   for piece in body(sample.read(), sample.people, :agency) {
     // A word is left alone only if the writer asked for that, of it or of its ending, or if it
     // means a third woman.
@@ -123,7 +114,10 @@ test "no letter says she in a sentence with two women" (
 
 test "editing or removing someone changes no quotation" (picks: [u8; 6], quoted: [u8; 6]) {
   quotation = "“So{babble(quoted)} Ms. Vale met Mr. Lee.”"
-  var sample = answered("Ms. Vale{babble(picks)} Mr. Lee {quotation} Ms. Vale{babble(picks)}")
+  var sample = answer_all(
+    case_of("Ms. Vale{babble(picks)} Mr. Lee {quotation} Ms. Vale{babble(picks)}"),
+    any_choice,
+  )
   for id in 0..sample.people.size {
     people_edits.update(edit sample, id, samples.person("Jo Ünal {id}", "ze"))
   }
@@ -133,7 +127,7 @@ test "editing or removing someone changes no quotation" (picks: [u8; 6], quoted:
 }
 
 test "a word that the writer leaves as typed is the same in every letter" (picks: [u8; 12]) {
-  var sample = answered("Ms. Vale{babble(picks)}")
+  var sample = answer_all(case_of("Ms. Vale{babble(picks)}"), any_choice)
   word = sim.one_of(sample.read().sentences.flat_map(sentence => copy sentence))
   sample.account.record(word.span(), :as_typed)
   for reader in Reader.all {
@@ -247,12 +241,7 @@ test "no mark inside a sentence hides a verb or a second woman" (seed: u8) {
     "{word} (why?)",
   )
   joined = "Ms. Vale went to {stop} and is upset."
-  answers: List<Answer> = if samples.asked(joined).is_empty() {
-    []
-  } else {
-    [:verb_of(samples.vale)]
-  }
-
+  answers = samples.if_asked(joined, :verb_of(samples.vale))
   expect samples.to_vale(joined, answers) == "You went to {stop} and are upset."
 
   text = "Ms. Vale told Senator Ortiz that at {stop} she fell."
@@ -284,7 +273,8 @@ test "a line that begins with > reaches every letter as typed, whatever is aroun
     sim.one_of(["", "Ms.\n", "He wrote:\n\n", "> So\n", "I said 'no'\n", "I said \"no\n", "“So\n"])
   after = sim.one_of(["", "\nMs. Vale has not.", "\n\n> So"])
 
-  expect write(answered("{before}{line}{after}"), reader).contains("\n{line}\n")
+  expect write(answer_all(case_of("{before}{line}{after}"), any_choice), reader)
+    .contains("\n{line}\n")
 }
 
 test "a quotation that's closed inside a > line takes the rest of it, and is asked about" {

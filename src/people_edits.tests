@@ -19,7 +19,7 @@ test "new pronouns apply to what's already typed" {
 test "a pronoun whose ending is in question doesn't pass to someone else" {
   var sample = case_of("Senator Ortiz wrote.\n\nMs. Vale called. She's gone.")
   update(edit sample, vale, person("Mx. Vale", "they"))
-  sample.account.record(samples.doubts(sample)[0].span(), :short_for_has)
+  expect samples.answer_next(edit sample, (_, _) => :short_for_has)
   expect body_of(sample, :legislator) == "You wrote.\n\nMx. Vale called. They've gone."
 }
 
@@ -47,10 +47,7 @@ test "renaming someone changes nothing that they're told, and leaves no old name
   name = each("Dana Hill", "Jo Vale", "Ms. Hill", "Jo")
   var sample = case_of("Senator Ortiz wrote.\n\nToday {typed} has sent her form.")
   sample.people[vale] = person("Dana Vale", "she")
-  if samples.doubts(sample).first() is some(word) {
-    sample.account.record(word.span(), :person(vale))
-  }
-
+  _ = samples.answer_next(edit sample, (_, _) => :person(vale))
   update(edit sample, vale, person(name, "she"))
 
   expect body_of(sample, :constituent) == "Senator Ortiz wrote.\n\nToday you have sent your form."

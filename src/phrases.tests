@@ -1,12 +1,9 @@
 import sim
-import ./account { Answer }
 import ./people { Reader }
-import ./samples { asked, everyone, invented_word, office, ortiz, to_vale, told, vale }
+import ./samples { asked, everyone, if_asked, invented_word, office, ortiz, to_vale, told, vale }
 
 // Her letter, with any question answered as her verb.
-fn finished(text: Str) -> Text {
-  to_vale(text, if asked(text).is_empty() { [] } else { [:verb_of(vale)] })
-}
+fn with_her_verb(text: Str) -> Text { to_vale(text, if_asked(text, :verb_of(vale))) }
 
 test "a verb is still joined after a phrase" {
   (typed, retold) = each(
@@ -17,7 +14,7 @@ test "a verb is still joined after a phrase" {
     ("as a result is in debt", "as a result are in debt"),
   )
   text = "Ms. Vale applied in May and {typed}."
-  expect finished(text) == "You applied in May and {retold}."
+  expect with_her_verb(text) == "You applied in May and {retold}."
   expect told(each(:agency, :legislator), text).starts_with(text)
 }
 
@@ -129,7 +126,7 @@ test "whatever the phrase, the verb after it agrees or is asked about" (reader: 
   middle = "{sim.one_of([" and", " but", ", and", " and then", ", yet"])} {each(phrases)}"
   (singular, plural, rest) = sim.one_of(predicates)
   text = "{start.replace("NAME", everyone()[reader.id].name)}{middle} {singular} {rest}."
-  answers: List<Answer> = if asked(text) == singular { [:verb_of(reader.id)] } else { [] }
+  answers = if_asked(text, :verb_of(reader.id), about: singular)
 
   expect told(reader, text, answers) == "{retold_start}{middle} {plural} {rest}."
   expect told(reader.after(1), text, answers) == text
@@ -213,7 +210,7 @@ test "each person whose verb it may be is offered" {
   expect told(:legislator, across, [:verb_of(ortiz)]).ends_with(" you were seen.")
 }
 
-expect finished("Ms. Vale is 80 and no longer drives.") == "You are 80 and no longer drive."
+expect with_her_verb("Ms. Vale is 80 and no longer drives.") == "You are 80 and no longer drive."
 
 test "a verb is still joined after a time with no preposition, or after so" {
   (typed, retold) = each(
@@ -221,17 +218,17 @@ test "a verb is still joined after a time with no preposition, or after so" {
     ("the next day was denied", "the next day were denied"),
     ("so is in debt", "so are in debt"),
   )
-  expect finished("Ms. Vale called and {typed}.") == "You called and {retold}."
+  expect with_her_verb("Ms. Vale called and {typed}.") == "You called and {retold}."
 }
 
-expect finished("This morning Ms. Vale, a veteran, called and is upset.")
+expect with_her_verb("This morning Ms. Vale, a veteran, called and is upset.")
   == "This morning you, a veteran, called and are upset."
 
 test "after any such time, a verb agrees or is asked about, and never changes unasked" {
   lead = each("last", "next", "this", "that", "every", "the next", "the following", "the same")
   time = each("week", "morning", "Monday", "June")
   start = "called {sim.one_of(["and", "but", "and then"])} {lead} {time}"
-  expect finished("Ms. Vale {start} was denied.") == "You {start} were denied."
+  expect with_her_verb("Ms. Vale {start} was denied.") == "You {start} were denied."
   expect to_vale("Ms. Vale {start} was hard.").starts_with("You {start} was hard.")
   expect to_vale("Ms. Vale {start} the claim was denied.") == "You {start} the claim was denied."
 }
@@ -240,7 +237,7 @@ test "an aside never hides a verb from a name that may be its subject" {
   start = each("This morning", "Records show", "When the check stopped")
   aside = each(", a veteran,", " (case 12)", " - my client -", ", 82,")
   (typed, retold) = each(("is upset", "are upset"), ("called and is upset", "called and are upset"))
-  expect finished("{start} Ms. Vale{aside} {typed}.") == "{start} you{aside} {retold}."
+  expect with_her_verb("{start} Ms. Vale{aside} {typed}.") == "{start} you{aside} {retold}."
   expect asked("The landlord evicted Ms. Vale{aside} and has left.") == ""
 }
 

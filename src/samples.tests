@@ -1,7 +1,9 @@
 // What the tests share: two casts of people, and the ways to answer questions and read a letter.
 import json
+import sim
 import ./account { Account, Answer }
 import ./case { Case }
+import ./editor { Editor }
 import ./letter
 import ./people { Person, Reader }
 import ./roles { Question }
@@ -48,17 +50,54 @@ pub fn doubts(of: Case) -> List<Word> {
   of.read().sentences.flat_map(sentence => sentence.filter(word => word.role is :in_doubt(_)))
 }
 
-// Answers the editor's questions in order. Each answer has to be one that it offers.
+// Answers the first open question, and returns false if there's none. `pick` is given the word and
+// the choices, and has to return one of those.
+pub fn answer_next(edit sample: Case, pick: fn(Word, [Answer]) -> Answer) -> Bool {
+  open = doubts(sample)
+  word = open.first() else return false
+  :in_doubt(question) = word.role else panic("it's in doubt")
+  answer = pick(word, question.choices)
+  expect question.choices.has(answer)
+  sample.account.record(word.span(), answer)
+  true
+}
+
+// The case once no question is left, which also shows that the questions run out.
+pub fn answer_all(take sample: Case, pick: fn(Word, [Answer]) -> Answer) -> Case {
+  for _ in 0..=sample.account.text.size {
+    if not answer_next(edit sample, pick) { return sample }
+  }
+
+  panic("the questions never end")
+}
+
+pub fn first_choice(_word: Word, choices: [Answer]) -> Answer { choices[0] }
+pub fn any_choice(_word: Word, choices: [Answer]) -> Answer { choices[Sim.below(choices.size)] }
+
+// Says this of each word that's in doubt now, as Ctrl-F would, whatever is asked about it.
+pub fn correct_doubts(edit sample: Case, answer: Answer) {
+  open = doubts(sample)
+  for word in open { sample.account.record(word.span(), answer) }
+}
+
+// A case whose first questions have had these answers, in order.
 pub fn case_of(text: Str, answers: [Answer] = [], listed: [Person] = everyone()) -> Case {
   var sample = Case { people: copy listed, account: Account { text } }
   for answer in answers {
-    open = doubts(sample)
-    word = open.first() else panic("nothing more is asked about: {text}")
-    expect word.role is :in_doubt(question) and question.choices.has(answer)
-    sample.account.record(word.span(), answer)
+    if not answer_next(edit sample, (_, _) => answer) {
+      panic("nothing more is asked about: {text}")
+    }
   }
 
   sample
+}
+
+// The answers for a text that may or may not bring a question. With `about`, the question has to be
+// about that word, and be the only one.
+pub fn if_asked(text: Str, answer: Answer, about: Str? = none) -> List<Answer> {
+  open = asked(text)
+  is_asked = if about is some(word) { open == word } else { not open.is_empty() }
+  if is_asked { [answer] } else { [] }
 }
 
 // The words that the editor asks about. An unlisted name stands in for the pronoun that waits.
@@ -84,6 +123,9 @@ pub fn to_vale(text: Str, answers: [Answer] = []) -> Text { told(:constituent, t
 pub fn body_of(sample: Case, reader: Reader) -> Text {
   letter.join(letter.body(sample.read(), sample.people, reader))
 }
+
+// The same as an editor shows it, which is from the reading that it keeps.
+pub fn body_shown(editor: Editor) -> Text { letter.join(editor.letter_body()) }
 
 // The bodies of the three letters, after any DRAFT line. ¶ stands for a blank line. The people are
 // `housing_people` and Sam Reed, who goes by they.
