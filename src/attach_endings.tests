@@ -18,7 +18,7 @@ expect to_vale("Ms. Vale's been ill. She's waiting, she'll call and she'd like n
 expect to_vale("He'd left.", [:person(kai)]) == "Kai had left."
 expect to_vale("He'd leave.", [:person(kai)]) == "Kai would leave."
 
-test "it asks what 's stands for, and changes neither half until it knows" {
+test "the editor asks what 's stands for, and changes neither half until it knows" {
   text = "Ms. Vale called. She's paid."
   expect to_vale(text) == "You called. She's paid. [asks: 's]"
   expect to_vale(text, [:short_for_has]) == "You called. You've paid."
@@ -48,12 +48,12 @@ test "every kind of possessive is your, or is asked about, however the thing beg
     .starts_with("Dear Jo Hill,\n\nYou wrote. I asked about your {thing}.")
 }
 
-test "but her is an object before a time or an aside" {
+test "her is an object before a time or an aside" {
   rest = each("several times", "every day", "(twice)", "(twice) in May")
   expect to_vale("Ms. Vale wrote. I called her {rest}.") == "You wrote. I called you {rest}."
 }
 
-test "it asks about an 's that no verb follows, or that comes before so" {
+test "the editor asks about an 's that no verb follows, or that comes before so" {
   text = "Ms. Vale's ill and needs help."
   expect asked(text) == "'s"
   expect to_vale(text, [:short_for_is]) == "You're ill and need help."
@@ -90,7 +90,7 @@ test "an 's for is never passes for a possessive, whatever describes the person"
   expect to_vale(text, answers) == "{you}'re {degree}{state}{retold}"
 }
 
-test "before very, so or quite it asks even if a verb follows, or a verb of saying leads" {
+test "an 's before very, so or quite is asked about even if a verb follows, or a verb of saying leads" {
   degree = each("very", "so", "quite")
   expect asked("Ms. Vale's {degree} sure Mr. Lee lied.") == "'s"
   start = each("I worry", "It looks like", "This morning", "I wrote to Mr. Lee and")
@@ -98,7 +98,7 @@ test "before very, so or quite it asks even if a verb follows, or a verb of sayi
   expect to_vale("Ms. Vale's very old car broke.", [:ownership]) == "Your very old car broke."
 }
 
-test "it doesn't ask where a verb follows, or where the name is no subject" {
+test "an 's brings no question where a verb follows, or where the name is no subject" {
   expect asked(
     each(
       "Ms. Vale's roof leaks.",

@@ -17,12 +17,12 @@ test "each reader's own name becomes you" {
 expect to_vale(`Ms. Vale read "Ms. Vale failed to appear."`)
   == `You read "Ms. Vale failed to appear."`
 
-test "it asks about part of a name" {
+test "the editor asks about part of a name" {
   expect asked("Vale met Mr. Vale.") == "Vale, Mr. Vale"
   expect to_vale("Vale met Mr. Vale.", [:person(vale), :as_typed]) == "You met Mr. Vale."
 }
 
-test "it asks about a name inside a longer phrase" {
+test "the editor asks about a name inside a longer phrase" {
   expect asked("Our client Ms. Vale called.") == "Ms. Vale"
   expect told(:agency, "I tried the Benefits Office hotline.", [:person_as(office, :determiner)])
     == "I tried your hotline."
@@ -243,7 +243,7 @@ test "a name that describes a thing is asked about, whatever its pronouns" {
     == "I opened your case."
 }
 
-test "it may mean the agency, whatever its pronouns" {
+test "the word it may mean the agency, whatever its pronouns" {
   var sample = case_of("I called the Benefits Office. It has not replied.")
   sample.people[office] = person("the Benefits Office", "they")
   expect letter.write(sample, :agency).starts_with("DRAFT")

@@ -25,20 +25,20 @@ expect to_vale("Ms. Vale called. Senator Ortiz thanked her.")
 expect to_vale("Ms. Vale called. She thanked Senator Ortiz.")
   == "You called. You thanked Senator Ortiz."
 
-test "it asks when two people fit, and one answer settles the sentence" {
+test "the editor asks when two people fit, and one answer settles the sentence" {
   text = "Senator Ortiz met Ms. Vale. She lost her card."
   expect asked(text) == "She, her"
   expect to_vale(text, [:person(vale)]) == "Senator Ortiz met you. You lost your card."
   expect to_vale(text, [:person(ortiz)]) == "Senator Ortiz met you. She lost her card."
 }
 
-test "it asks which kind of her" {
+test "the editor asks which kind of her" {
   text = "Ms. Vale called. Mr. Lee sent her forms."
   expect to_vale(text, [:person_as(vale, :object)]) == "You called. Mr. Lee sent you forms."
   expect to_vale(text, [:person_as(vale, :determiner)]) == "You called. Mr. Lee sent your forms."
 }
 
-test "someone who isn't tagged could be meant too" {
+test "a pronoun could mean someone who isn't tagged" {
   text = "Ms. Vale told her daughter that she won."
   expect asked(text) == "she"
   expect to_vale(text, [:as_typed]) == "You told your daughter that she won."
@@ -49,7 +49,7 @@ test "someone who isn't tagged could be meant too" {
   expect asked(each("Ms. Vale, a veteran, lost her card.", "Ms. Vale is a nurse. She left.")) == ""
 }
 
-test "so could someone who only shares part of a listed name" {
+test "a pronoun could mean someone who only shares part of a listed name" {
   text = "Ms. Vale called {each("Sam", "Kai", "Sam Hill", "Ortiz")} and she left."
   expect asked(text, [:as_typed]) == "she"
   expect told(:agency, text, [:as_typed, :person(vale)]) == text.replace(" she ", " Ms. Vale ")
@@ -88,7 +88,7 @@ test "they may be a person, an agency or some things" {
   expect told(:agency, text, [:person(office)]) == "I called you. You refused."
 }
 
-test "it is an agency only where that's plain" {
+test "the word it is an agency only where that's plain" {
   expect told(:agency, "The Benefits Office lost its copy and never found it.")
     == "You lost your copy and never found it."
   expect asked("The Benefits Office got the form. It vanished.") == "It"
@@ -167,7 +167,7 @@ test "a pronoun is never taken for the reader's when it may be the other person'
   expect samples.doubts(sample).any(word => word.text == pronoun)
 }
 
-test "but a word that only looks like one for a person brings no question" {
+test "a word that only looks like one for a person brings no question" {
   rest = each("lost contact", "will volunteer", "is a resident", "wrote to the Benefits Office")
   var sample = case_of("Jo Hill {rest}. Then he left.")
   sample.people[vale] = person("Jo Hill", "he")
@@ -178,7 +178,7 @@ test "but a word that only looks like one for a person brings no question" {
 expect to_vale("Ms. Vale lives in Dayton. She gets SSI. Ms. Vale applied for Medicaid.")
   == "You live in Dayton. You get SSI. You applied for Medicaid."
 
-test "and a capital brings only the question of whether it's a person" {
+test "a word with a capital brings only the question of whether it's a person" {
   text = "Ms. Vale speaks German. Then she left."
   expect asked(text) == "German?"
   expect to_vale(text, [:about_name("german", false)]) == "You speak German. Then you left."
@@ -284,7 +284,7 @@ test "someone with no stated pronouns forces a name on others" {
 
 const two_readings = "Ms. Vale called. [[legislator: Senator Ortiz has the file.]] She is upset."
 
-test "it asks if what's left in a letter would attach a pronoun to someone else" {
+test "the editor asks if what's left in a letter would attach a pronoun to someone else" {
   expect asked(two_readings) == "She"
   expect samples.bodies(two_readings)
     == [
@@ -294,7 +294,7 @@ test "it asks if what's left in a letter would attach a pronoun to someone else"
     ].map(body => "DRAFT: 1 question to answer | {body}")
 }
 
-test "one answer holds for all three letters" {
+test "one answer about a pronoun after a passage holds for all three letters" {
   expect samples.bodies(two_readings, [:person(vale)]) == [
     "You called. You are upset.",
     "Ms. Vale called. She is upset.",
@@ -308,14 +308,14 @@ test "one answer holds for all three letters" {
   expect asked("{two_readings} She wants a reply.", [:person(each(vale, ortiz))]) == ""
 }
 
-test "it asks who before it asks which form, and where someone unlisted may be meant" {
+test "the editor asks who before it asks which form, and where someone unlisted may be meant" {
   hidden = "[[legislator: Senator Ortiz has the file.]]"
   expect asked("Ms. Vale called. {hidden} I sent her forms.", [:person(vale)]) == "her"
   expect asked("{each("Mrs. Fox called.", "Ms. Vale likes Dayton.")} {hidden} She is upset.")
     == "She"
 }
 
-test "it doesn't ask for a letter that hasn't the pronoun, or that would only be in doubt" {
+test "a passage brings no question for a letter that hasn't the pronoun, or that would only be in doubt" {
   expect asked("Ms. Vale called. [[legislator: Senator Ortiz has the file. She is upset.]]") == ""
   text = "Ms. Vale met Senator Ortiz. [[legislator: Ms. Vale left.]] She is upset."
   expect asked(text) == ""
@@ -410,7 +410,7 @@ test "no letter makes an owner of someone to whom a thing was done" {
   expect garbled == []
 }
 
-test "and what she owns is still yours, with no question" {
+test "her before a thing that she owns is your, with no question" {
   (verb, thing) = (each("saw to", "ignored"), each(hers))
   rest = each(".", " yesterday.", " for good.")
   expect of_mr_lee("{verb} her {thing}{rest}") == "{verb} your {thing}{rest}"

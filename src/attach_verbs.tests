@@ -53,7 +53,7 @@ test "one subject may have several verbs" {
     == "You send forms and letters and call the bank."
 }
 
-test "it asks about a word that may be a noun, or someone else's verb" {
+test "the editor asks about a word that may be a noun, or someone else's verb" {
   expect asked("Ms. Vale makes visits and calls.") == "calls"
   expect asked("Ms. Vale says the form is lost and needs replacing.") == "needs"
   expect asked("The man who called Ms. Vale is here.") == "is"
@@ -187,7 +187,7 @@ test "nothing is asked about a word that's the same in every letter" {
   ) == ""
 }
 
-test "a verb that a stated pronoun would change is asked about too" {
+test "a doubtful verb is asked about if a stated pronoun would change it" {
   expect asked("Sam Jones called. She says the roof leaks and needs repair.", [:person(sam)])
     == "needs"
 }
@@ -253,7 +253,7 @@ test "a who makes a subject of someone who was an object" {
   expect asked("Medicaid dropped Ms. Vale, who is 80, and has not replied.") == "has"
 }
 
-test "a verb after such a who may be either person's" {
+test "a verb after an object's who may be that person's or the subject's" {
   text = "Ms. Vale wrote to Senator Ortiz, who chairs the panel and wants a vote."
   expect told(:legislator, text, [:verb_of(ortiz)])
     == "Ms. Vale wrote to you, who chair the panel and want a vote."
@@ -402,7 +402,7 @@ test "whatever comes before a name and its verb, a joined verb is asked about" (
   expect told(reader.after(1), text, [:verb_of(reader.id)]) == text
 }
 
-test "the verb straight after such a name is asked about too, listed or not" {
+test "the verb straight after a name that may be a subject is asked about, listed or not" {
   before = each(beginnings)
   (singular, plural, rest) = each(predicates)
   text = "{before} Ms. Vale {singular} {rest} and has no car."
@@ -546,7 +546,7 @@ test "a who after an age is the person" {
     == "You, 82, who live alone, have no heat."
 }
 
-test "a who after any other aside is asked about" {
+test "a who after any aside but an age is asked about" {
   text = "Ms. Vale, a veteran, who lives alone, has no heat."
   expect asked(text) == "lives"
   expect to_vale(text, [:verb_of(vale)]) == "You, a veteran, who live alone, have no heat."
@@ -597,7 +597,7 @@ fn all_vales(text: Str) -> List<Answer> {
     .map(word => if word.text == "is" { Answer.as_typed } else { :verb_of(vale) })
 }
 
-test "after any other aside, the verbs of a who change only when the writer says so" {
+test "after any aside but an age, the verbs of a who change only when the writer says so" {
   place = places_for_who[each(0..places_for_who.size)]
   marks = each(", _,", " (_),", " (_)", " [_],")
   aside = each(
@@ -618,7 +618,7 @@ test "after any other aside, the verbs of a who change only when the writer says
   expect to_vale(text, all_vales(text)) == for_you(with_who(place, you, marks, aside))
 }
 
-test "but there's no question if no letter would change, or if there's no aside" {
+test "a who's verb brings no question if no letter would change, or if there's no aside" {
   expect asked(
     each(
       "Mr. Lee, a veteran, who lives alone, has no heat.",

@@ -9,7 +9,7 @@ fn chosen(typed: Str, is_widened: Bool = false) -> Text {
   text[choice.span.start..choice.span.end]
 }
 
-test "inside passages it's the innermost one" {
+test "inside passages, the innermost one is chosen" {
   is_widened = each(false, true)
   expect chosen(
     each(
@@ -24,7 +24,7 @@ test "inside passages it's the innermost one" {
   expect chosen("I came. [[agency: I saw.\n|") == "[[agency: I saw.\n"
 }
 
-test "outside them it's the cursor's sentence" {
+test "outside passages, the cursor's sentence is chosen" {
   expect chosen(
     each(
       "I came. |I saw. I won.",
@@ -38,12 +38,12 @@ test "outside them it's the cursor's sentence" {
   expect chosen(each("|", " |\n")) == "nothing"
 }
 
-test "it widens to the paragraph, with any passages in that" {
+test "a choice widens to the paragraph, with any passages in that" {
   expect chosen("I came.\n\n[[agency: I saw.]] I |won.\nI left.\n\nI slept.", is_widened: true)
     == "[[agency: I saw.]] I won.\nI left."
 }
 
-test "it never takes part of a passage" {
+test "a choice never takes part of a passage" {
   expect chosen("|I came. [[agency: I saw.\n\nI won.]] I left.", is_widened: true)
     == "I came. [[agency: I saw.\n\nI won.]]"
   expect chosen("I came. I [[agency: saw. I]] won [[nobody: it. I]] |left. I slept.")

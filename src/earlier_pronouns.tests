@@ -28,7 +28,7 @@ test "new pronouns don't take someone else's words" {
   expect body_of(sample, :agency) == "Sam Reed called Mr. Lee. Sam Reed said Mr. Lee would come."
 }
 
-test "nor do they answer a question" {
+test "new pronouns don't answer a question" {
   var sample =
     case_of("Sam Reed met Senator Ortiz and she left.", [], housing_people("Sam Reed", "she"))
   sample.give_pronouns(vale, "they")
@@ -183,7 +183,7 @@ fn Case.swap(edit self, typed: Str, replacement: Str) {
   @account.replace(start, start + typed.size, replacement)
 }
 
-test "a word that's typed or changed afterward goes by the new pronouns, and the rest by the old" {
+test "a word that's typed or edited after a change goes by the new pronouns, and the rest by the old" {
   var sample = case_of(
     "Sam Reed called Mr. Lee. She said he would come.",
     [],
@@ -256,7 +256,7 @@ test "an answer outlasts first pronouns" {
   expect body_of(sample, :constituent) == "You have no heat. She is cold."
 }
 
-test "so does an answer about a name that's spelled like one of them" {
+test "an answer about a name outlasts first pronouns that are spelled like it" {
   name = each("Em", "Em Baker")
   var sample = case_of(
     "Sam Reed rents from {name}. Mr. Lee likes {name}, and he stays.",
@@ -269,7 +269,7 @@ test "so does an answer about a name that's spelled like one of them" {
     == "You rent from {name}. Mr. Lee likes {name}, and Mr. Lee stays."
 }
 
-test "so does an answer about a short name, though an organization wouldn't have had it" {
+test "an answer about a short name outlasts first pronouns, though an organization wouldn't have had that name" {
   listed = [person("Acme Homes", "name")] + housing_people("Sam Reed", "name")[office..]
   var sample = case_of("Acme has no heat.", [:person(vale)], listed)
   sample.give_pronouns(vale, "it")
@@ -409,7 +409,7 @@ test "a they that meant nobody is asked about, if it could now mean someone" {
     == "The pipes froze. They burst.\n\nYou have no heat. You are cold."
 }
 
-test "so is a word that was no pronoun, and the answer outlasts the new pronouns" {
+test "a word that was no pronoun is asked about once it's one, and the answer outlasts the new pronouns" {
   ey = "ey/em/eir/eirs/emself"
   var sample = restated("Sam Reed has no heat. Ey is cold.", each(["she", ey], ["she", "name", ey]))
   asked = sample.only_question()
@@ -421,7 +421,7 @@ test "so is a word that was no pronoun, and the answer outlasts the new pronouns
   expect body_of(sample, :constituent) == "You have no heat. You are cold."
 }
 
-test "that question settles no other" {
+test "a question that new pronouns bring settles no other" {
   // The first "He" was the brother, which leaves a doubt about the second.
   var sample = restated("Sam Reed met my brother. He left. Later he and Mr. Lee met.", ["she"])
   before = samples.doubts(sample).map(word => word.start)
@@ -437,7 +437,7 @@ test "a word that I've left as typed isn't asked about again" {
   expect body_of(sample, :constituent) == "You have no heat. They are cold."
 }
 
-test "the question goes away with the pronouns that brought it" {
+test "a question goes away with the pronouns that brought it" {
   sample = restated("Sam Reed has no heat. They are cold.", ["she", "they", each("she", "he")])
   expect samples.doubts(sample).is_empty()
   expect body_of(sample, :constituent) == "You have no heat. They are cold."

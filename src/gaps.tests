@@ -10,7 +10,7 @@ test "a passage that's left out leaves the larger of the gaps on its two sides" 
   expect found[1] == "I came.{sizes[before]}I saw.{inside}I won.{sizes[after]}I left."
 }
 
-test "so does a mark, but the gaps inside a passage go with it" {
+test "a mark leaves the larger of its two gaps, but the gaps inside a passage go with the passage" {
   (outside, inside) = (each(0..sizes.size), each(0..sizes.size))
   (outer, inner, left) = (sizes[outside], sizes[inside], sizes[max(outside, inside)])
   found = bodies("I came.{outer}[[agency:{inner}I saw.{inner}]]{outer}I left.")

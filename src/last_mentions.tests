@@ -6,7 +6,7 @@ test "a pronoun becomes a name where a letter leaves out the mention before it" 
     == [others, "Mr. Lee has the file. He has not replied, and he is away.", others]
 }
 
-test "its verb, its ending and its form go with the name" {
+test "when a pronoun becomes a name, its verb, its ending and its form go with the name" {
   (typed, retold) = each(
     ("They are away.", "Sam Reed is away."),
     ("They're away.", "Sam Reed is away."),
@@ -18,7 +18,7 @@ test "its verb, its ending and its form go with the name" {
     == [retold, "Sam Reed has the file. {typed}", retold]
 }
 
-test "the reader is still you" {
+test "the reader is you even where their letter leaves out their last mention" {
   expect bodies("[[agency: Ms. Vale called.]] She is upset.")
     == ["You are upset.", "Ms. Vale called. She is upset.", "Ms. Vale is upset."]
   expect bodies("[[nobody: I called the Housing Office.]] It is shut.", [:person(office)])

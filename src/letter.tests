@@ -377,7 +377,7 @@ test "half a number never gets into the Re: line" {
   expect headings("{text} The file number is 88-A.")[1] == "Re: Ms. Vale, file number 88-A¶"
 }
 
-test "a whole one still does, whatever comes later" {
+test "a whole number gets into the Re: line, whatever comes later" {
   text = each(
     "The claim number is 4471, and 2 forms are missing.",
     "(The claim number is 4471.)",

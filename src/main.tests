@@ -77,7 +77,7 @@ test "just looking at a case changes no file" with scenarios {
   })
 }
 
-test "on a full disk it stays open, and prints the case if it has to stop" with scenarios {
+test "on a full disk the editor stays open, and prints the case if it has to stop" with scenarios {
   scenarios.run(main, autostart: false, () => {
     program = start_typing()
     set_disk_fault(:full, checks_next_run: false)
@@ -106,7 +106,7 @@ test "a damaged case is reported and left alone" with scenarios {
   })
 }
 
-test "it says so if there's no terminal" with scenarios {
+test "the program says so if there's no terminal" with scenarios {
   scenarios.run(main, autostart: false, () => {
     result = run_command("vale")
     expect result.exit_code == 1 and result.stderr.contains("can't use the terminal")

@@ -66,7 +66,8 @@ type Part = sentence | reference | quotation | quoted_line | open(Audience) | cl
 
 const gap_sizes = [" ", "\n", "\n\n"]
 
-// A slow model of the ticket's rules, which builds an account and one reader's letter side by side.
+// A slow model of passages, which builds an account and one reader's letter side by side. A reader
+// gets what every open passage names them for, and the largest gap since their last text.
 data Model {
   reader: Reader,
   account: Text = "",

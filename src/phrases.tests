@@ -182,7 +182,7 @@ test "a verb agrees with no question after a plain phrase of time" {
     == "You applied in May and {phrase} have no answer."
 }
 
-test "it asks if the subject may be elsewhere, even after such a phrase" {
+test "the editor asks if the subject may be elsewhere, even after a plain phrase of time" {
   expect asked(
     each(
       "Ms. Vale applied in May and in June was the hearing.",
@@ -224,7 +224,7 @@ test "a verb is still joined after a time with no preposition, or after so" {
 expect with_her_verb("This morning Ms. Vale, a veteran, called and is upset.")
   == "This morning you, a veteran, called and are upset."
 
-test "after any such time, a verb agrees or is asked about, and never changes unasked" {
+test "after a time with no preposition, a verb agrees or is asked about, and never changes unasked" {
   lead = each("last", "next", "this", "that", "every", "the next", "the following", "the same")
   time = each("week", "morning", "Monday", "June")
   start = "called {sim.one_of(["and", "but", "and then"])} {lead} {time}"

@@ -13,7 +13,7 @@ fn forms_in(text: Str) -> List<Form> {
   []
 }
 
-test "her as an object" {
+test "her is an object if no thing follows it" {
   expect forms_in(
     each(
       "I called her.",
@@ -30,7 +30,7 @@ test "her as an object" {
   ) == [:object]
 }
 
-test "her before a noun" {
+test "her is a determiner before a thing" {
   expect forms_in(
     each(
       "I sent her form.",
@@ -46,7 +46,7 @@ test "her before a noun" {
   ) == [:determiner]
 }
 
-test "her that could be either" {
+test "her could be an object or a determiner before a gift, an amount or the like" {
   expect forms_in(
     each(
       "I sent her forms.",

@@ -52,7 +52,7 @@ test "a quotation's end is asked about on the screen" {
   expect not user.shows("DRAFT")
 }
 
-test "it asks whether an unlisted name is a person, and then who the pronoun is" {
+test "the editor asks whether an unlisted name is a person, and then who the pronoun is" {
   text = "Ms. Vale rents from Joan Baker. She has not returned the deposit."
   var user = Driver.new(text, samples.housing_people())
   expect user.letter() == "You rent from Joan Baker. She has not returned the deposit."

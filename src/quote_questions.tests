@@ -6,7 +6,7 @@ test "the writer can say that a quotation ends where it seems to" {
   expect to_vale(text, [:as_typed]) == "You said 'Yes' and you are upset."
 }
 
-test "a plain end brings no question" {
+test "a quotation with a plain end brings no question" {
   said = each(
     "'No'",
     "'Yes,'",

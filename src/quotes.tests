@@ -18,7 +18,7 @@ fn check(expected: Str) {
   expect bracketed(expected.replace("[", "").replace("]", "")) == expected
 }
 
-test "each kind of mark" {
+test "each kind of quotation mark makes a quotation" {
   check(`She said ["I sent it,"] and [“it's lost”] and [«non»] and [„nein“] too.`)
   check(`She said ['I didn't'] and [‘he won’t’] too.`)
   check("It says:\n[> She is late.]\nShe isn't > 65.")
@@ -45,7 +45,7 @@ test "a quotation may run over paragraphs" {
   check("[“She left.\n\nShe came back.”] She")
 }
 
-test "one that isn't closed runs to the end" {
+test "a quotation that isn't closed runs to the end" {
   check("She said [\"he left.\n\nHe did.")
   check("She said ['he said 'no' to her.\n\nHe did.")
 }
@@ -55,7 +55,7 @@ test "a single mark opens a quotation after any punctuation, unless it's an apos
   check(`Jo Fox Jr.'s form, the (late) clerk)'s and ["Al"]'s are here, as are the Foxes Jr.' too.`)
 }
 
-test "single angled marks, and those that point the other way" {
+test "single angled marks make a quotation, and so do those that point the other way" {
   check(`She said [‹she is late›] and [»she is late«] and [‚she is late‘] too.`)
   check(`[»He said ›she lied‹ to her«] she says, at Home » Forms › Rent.`)
 }
@@ -81,7 +81,7 @@ test "a single quotation goes on to a closing mark that nothing else opened" {
   check(`['I moved in '26'] she says, ['so get 'em'] and ['rock 'n' roll'] too`)
 }
 
-test "but not on to an apostrophe, or into the next paragraph" {
+test "a single quotation doesn't go on to an apostrophe, or into the next paragraph" {
   check(`['No'] she says to the kids' teacher and Mr. Ruiz' son, by the 6' fence`)
   check("['No'] she says\n\nHe said so'")
 }
@@ -94,7 +94,7 @@ test "a quotation inside another may come first, or follow any punctuation" {
   check(`["He said:"$5 is hers" to me"] she says`)
 }
 
-test "but a mark with no word after it still closes one" {
+test "a double mark with no word after it closes a quotation, even after punctuation" {
   check(`[""] is what she wrote, then ["Why?"], ["No."]—she says—and ["(no)"]'s twin`)
 }
 

@@ -45,7 +45,7 @@ test "Esc changes nothing, and other keys don't reach the account meanwhile" {
   expect user.account() == first_account and user.is_on_doubt() and user.app.mode is :typing
 }
 
-test "it says which readers an outer passage keeps out" {
+test "Ctrl-R says which readers an outer passage keeps out" {
   var user = Driver.new("[[agency: [[agency, legislator: I saw.]]]]")
   user.press("{left.repeat(6)}{ctrl('r')}\t")
   expect user.styled(style => style.reverse) == "[[agency, legislator: I saw.]]"
@@ -54,7 +54,7 @@ test "it says which readers an outer passage keeps out" {
     and not user.shows("Office (kept")
 }
 
-test "it says why there's nothing to mark" {
+test "Ctrl-R says why there's nothing to mark" {
   (text, keys, notice) =
     each(("", "", "Type a sentence first."), (`I said "no.`, "1\r", "Close the quotation"))
   var user = Driver.new(text)

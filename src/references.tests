@@ -17,7 +17,7 @@ test "a reference has one of three words, in any capitals, and a colon or is or 
   expect all_in("{typed} {each("number", "NUMBER")}{link}hX-20/117.b") == "{kind} hX-20/117.b"
 }
 
-test "spaces or one line break may separate its parts, but not a blank line" {
+test "spaces or one line break may separate a reference's parts, but not a blank line" {
   var gaps: List<Text> = [" ", " ", " "]
   (gap, expected) = each(
     ("   ", "file 7"),
@@ -31,12 +31,12 @@ test "spaces or one line break may separate its parts, but not a blank line" {
   expect all_in("file{gaps[0]}number{gaps[1]}{each("is", ":")}{gaps[2]}7") == expected
 }
 
-test "its words are whole" {
+test "a reference's words are whole" {
   expect all_in("{each("show", "é", "e\u{301}", "7", "cross-")}case number 9") == ""
   expect all_in("{each("(", "“", "-", "so--", "so—", "claim/", "so.")}case number 9") == "case 9"
 }
 
-test "other words make no reference" {
+test "words that are only like a reference's make none" {
   text = each(
     "",
     "9",
@@ -75,17 +75,17 @@ test "half a number is no reference" {
   expect all_in("claim number {each("123", "1-A")}{rest}") == ""
 }
 
-test "nor is one with a letter or a digit before the next white space" {
+test "a number with a letter or a digit before the next white space is no reference" {
   rest = each("--5", "./5", "'s", "—so", ")(b", ".\"É", "\u{200b}5", ":٣", "½")
   expect all_in("claim number A.1-b/2{rest}") == ""
 }
 
-test "nor is one that a hyphen carries to the next line, or that capitals and a digit follow" {
+test "a number that a hyphen carries to the next line, or that capitals and a digit follow, is no reference" {
   rest = each("-\nB", "- \n  2", "\u{ad}\n2", "\u{2010}\né", " A 2", "  CV\u{a0}2", " ÉT 2")
   expect all_in("claim number 24{rest}") == ""
 }
 
-test "but a blank line, a small letter or punctuation ends it there" {
+test "a number is whole if a blank line, a small letter or punctuation comes before the next digit" {
   rest = each("-\n\n2", "-\n(2)", " -\n2", " Cv 2", " CV. 2", " CV\n2", "\nCV 2", " CV B", ", CV 2")
   expect all_in("claim number 24{rest}") == "claim 24"
 }
@@ -157,8 +157,8 @@ test "no mark leaves half a number, or joins two" {
   expect firsts("Claim number 123 [[agency: or]] 45.") == ["", "claim 123", ""]
 }
 
-// A slow model of the ticket's words, which reads forward and tries every way to divide the text.
-// It knows only ASCII, and no passages.
+// A slow model of the rules for a reference, as README.md gives them. It reads forward and tries
+// every way to divide the text, and knows only ASCII, and no passages.
 fn model_first(text: Str) -> Text {
   for start in 0..text.size {
     if text.bytes[..start] is [.., 'a'..='z' | 'A'..='Z' | '0'..='9']

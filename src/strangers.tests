@@ -121,7 +121,7 @@ test "a thing brings no question, even if it's named after a person or a group" 
   expect body_of(sample, :constituent) == "You asked about the {thing}. Then you left."
 }
 
-test "nor does a word for a job or a place that's used as a verb" {
+test "a word for a job or a place brings no question where it's used as a verb" {
   pronoun = each("she", "they")
   rest = each("can cook", "will coach", "had to bank online", "had to board a bus")
   sample = case_of("Sam Reed {rest}. Then {pronoun} left.", [], housing_people("Sam Reed", pronoun))

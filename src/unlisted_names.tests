@@ -76,7 +76,7 @@ test "a name that was never asked about forces a name, until it's said not to be
   expect samples.body_of(sample, :legislator) == "Ms. Vale told you about Joan Baker and she left."
 }
 
-test "but not on a pronoun that can't mean it" {
+test "an unlisted name forces no name on a pronoun that can't mean it" {
   text = each("At Walmart Ms. Vale hurt herself.", "Ms. Vale sent her form to Joan Baker.")
   expect samples.told(:agency, text) == text
 }

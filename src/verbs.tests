@@ -43,7 +43,7 @@ test "a verb whose spelling misleads keeps its stem" {
   expect inflect(singular, is_plural: false) == Inflection { singular, plural: base }
 }
 
-test "so does one that doubles its last letter, or ends in a vowel or a single s" {
+test "a verb keeps its stem if it doubles its last letter, or ends in a vowel or a single s" {
   (singular, plural) = each(
     ("quizzes", "quiz"),
     ("skis", "ski"),

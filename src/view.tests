@@ -104,7 +104,7 @@ test "the account dims what the reader doesn't get" {
   expect user.shows("│I came. Mr. Lee left. I saw.")
 }
 
-test "it dims everything from a quotation that stops the letters" {
+test "the account dims everything from a quotation that stops the letters" {
   var user = Driver.new(`I said "a [[agency: b]]" to Mr. Lee.`)
   expect user.styled(style => style.dim) == `"a|b]]" to Mr. Lee.`
 }
