@@ -4,7 +4,7 @@ import extra/tui
 import server/scenarios {
   HostProcess, becomes_true, read_file, run_command, set_disk_fault, start_command, write_file,
 }
-import ./driver { backspace, ctrl }
+import ./driver { backspace, ctrl, down }
 import ./samples { case_of }
 
 fn screen(program: HostProcess) -> Text {
@@ -364,5 +364,30 @@ test "notes can be pasted first, and the people filled in afterward" with scenar
       expect holds("agency.txt", "\n{text}\n") and holds("legislator.txt", "\n{text}\n")
       program = start()
     }
+  })
+}
+
+test "the example in README.md gives the letters that it shows" with scenarios {
+  scenarios.run(main, autostart: false, () => {
+    program = start()
+    press(program, "\r{ctrl('u')}Ms. Vale\rshe\r", "Ms. Vale (she/her)")
+    press(program, "{down}\r{ctrl('u')}the Housing Office\r\r", "the Housing Office (it/its)")
+    press(program, "{down}\r{ctrl('u')}Senator Ortiz\rshe\r", "Senator Ortiz (she/her)")
+    press(program, "sJo Park\r", "Jo Park")
+    press(program, driver.escape, "fix word")
+    sent = "Ms. Vale has sent her form to the Housing Office."
+    press(program, "{sent} Ms. Vale met Senator Ortiz, and she wants an answer.", "DRAFT")
+    press(program, ctrl('a'), "1  Ms. Vale")
+    press(program, "1", "no questions left")
+    program.type_text(ctrl('q'))
+    expect program.wait_for_exit(5s) == 0
+
+    end = "\n\nSincerely,\nJo Park\n"
+    expect read_file("vale/constituent.txt")
+      == "Dear Ms. Vale,\n\nYou have sent your form to the Housing Office. You met Senator Ortiz, and you want an answer.{end}"
+    expect read_file("vale/agency.txt")
+      == "Re: Ms. Vale\n\nDear Housing Office,\n\nMs. Vale has sent her form to you. Ms. Vale met Senator Ortiz, and Ms. Vale wants an answer.{end}"
+    expect read_file("vale/legislator.txt")
+      == "Re: Ms. Vale\n\nDear Senator Ortiz,\n\n{sent} Ms. Vale met you, and she wants an answer.{end}"
   })
 }
