@@ -30,6 +30,8 @@ pub fn before_change(
   id: PersonId,
   pronouns: [Pronouns],
 ) -> EarlierPronouns? {
+  claim if result is some(earlier) { earlier.person == id }
+
   (before, after) = (now[id], Person { ..now[id], pronouns: copy pronouns })
 
   // Someone with no pronouns is taken to have had the new ones all along.
