@@ -214,7 +214,7 @@ test "removing someone whose pronouns had changed leaves the other changes in fo
 }
 
 // Sam Reed has the first of these pronouns while the text is typed, and then each of the others.
-fn restated(text: Str, history: [Str]) -> Case {
+fn with_changes(text: Str, history: [Str]) -> Case {
   var sample = case_of(text, [], housing_people("Sam Reed", history[0]))
   for pronouns in history[1..] { sample.give_pronouns(vale, pronouns) }
   if each(false, true) { reopened(sample) } else { sample }
@@ -233,7 +233,7 @@ fn Case.only_question(self) -> Word {
 
 test "first pronouns apply to what's already typed" {
   text = "Sam Reed has no heat. They are cold."
-  sample = restated(text, ["name", "they"])
+  sample = with_changes(text, ["name", "they"])
   expect samples.doubts(sample).is_empty()
   expect body_of(sample, :constituent) == "You have no heat. You are cold."
   expect body_of(sample, :agency) == text and body_of(sample, :legislator) == text
@@ -244,7 +244,7 @@ test "first pronouns leave a question that they don't settle, and can bring one"
     ("Sam Reed met Senator Ortiz and she left.", "she", "she"),
     ("Sam Reed sent the forms. They got lost.", "they", "They"),
   )
-  expect restated(text, ["name", pronouns]).only_question().text == asked
+  expect with_changes(text, ["name", pronouns]).only_question().text == asked
 }
 
 test "an answer outlasts first pronouns" {
@@ -287,7 +287,7 @@ test "an answered her follows the words after it, though first pronouns came wit
 
 test "pronouns that replace stated ones aren't the first, even after those were cleared" {
   text = "Sam Reed called Mr. Lee. She said he would come."
-  sample = restated(text, each(["name", "she", "he"], ["she", "name", "he"]))
+  sample = with_changes(text, each(["name", "she", "he"], ["she", "name", "he"]))
   expect samples.doubts(sample).is_empty()
   expect body_of(sample, :constituent) == "You called Mr. Lee. You said he would come."
   expect body_of(sample, :agency) == "Sam Reed called Mr. Lee. Sam Reed said Mr. Lee would come."
@@ -398,7 +398,8 @@ test "it makes no difference whether pronouns were left blank until after the ty
 
 test "a they that meant nobody is asked about, if it could now mean someone" {
   text = "The pipes froze. They burst.\n\nSam Reed has no heat. They are cold."
-  var sample = restated(text, each(["she", "they"], ["she", "she/they"], ["name", "she", "they"]))
+  var sample =
+    with_changes(text, each(["she", "they"], ["she", "she/they"], ["name", "she", "they"]))
   asked = sample.only_question()
   expect text[asked.start..] == "They are cold."
   expect body_of(sample, :constituent).ends_with("You have no heat. They are cold.")
@@ -411,7 +412,8 @@ test "a they that meant nobody is asked about, if it could now mean someone" {
 
 test "a word that was no pronoun is asked about once it's one, and the answer outlasts the new pronouns" {
   ey = "ey/em/eir/eirs/emself"
-  var sample = restated("Sam Reed has no heat. Ey is cold.", each(["she", ey], ["she", "name", ey]))
+  var sample =
+    with_changes("Sam Reed has no heat. Ey is cold.", each(["she", ey], ["she", "name", ey]))
   asked = sample.only_question()
   expect asked.text == "Ey"
   sample.account.record(asked.span(), :person(vale))
@@ -423,14 +425,14 @@ test "a word that was no pronoun is asked about once it's one, and the answer ou
 
 test "a question that new pronouns bring settles no other" {
   // The first "He" was the brother, which leaves a doubt about the second.
-  var sample = restated("Sam Reed met my brother. He left. Later he and Mr. Lee met.", ["she"])
+  var sample = with_changes("Sam Reed met my brother. He left. Later he and Mr. Lee met.", ["she"])
   before = samples.doubts(sample).map(word => word.start)
   sample.give_pronouns(vale, "he")
   expect before == [40] and samples.doubts(sample).map(word => word.start) == [25, 40]
 }
 
 test "a word that I've left as typed isn't asked about again" {
-  var sample = restated("Sam Reed has no heat. They are cold.", ["she", "they"])
+  var sample = with_changes("Sam Reed has no heat. They are cold.", ["she", "they"])
   sample.account.record(sample.only_question().span(), :as_typed)
   sample.give_pronouns(vale, "she/they")
   expect samples.doubts(sample).is_empty()
@@ -438,7 +440,7 @@ test "a word that I've left as typed isn't asked about again" {
 }
 
 test "a question goes away with the pronouns that brought it" {
-  sample = restated("Sam Reed has no heat. They are cold.", ["she", "they", each("she", "he")])
+  sample = with_changes("Sam Reed has no heat. They are cold.", ["she", "they", each("she", "he")])
   expect samples.doubts(sample).is_empty()
   expect body_of(sample, :constituent) == "You have no heat. They are cold."
 }
